@@ -32,3 +32,4 @@ What's saved:
 
 ## Other rules
 - Every date and time is Chennai's, wherever the device is.
+- A caretaker can't have two buildings with the same name, unless one was handed to them.

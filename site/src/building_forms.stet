@@ -1,0 +1,64 @@
+// The screens on which a caretaker describes a building.
+import editing { Draft }
+import router
+import ../../src/buildings { Details }
+import ./layout { Field, Shell }
+
+view NewBuilding() at "/new-building" in Shell {
+  var draft = Draft<Details>.blank()
+
+  <title>"Add a building"</title>
+  <form
+    class="card form-page"
+    edits={edit @draft}
+    key="new"
+    on.submit={
+      _ = await Server.buildings.add(form)
+      router.replace("/")
+    }
+  >
+    <h1>"Add a building"</h1>
+    <DetailFields details={edit @draft}/>
+    <footer>
+      <button type="button" on.click={router.push("/")}>"Cancel"</button>
+      <button class="primary">"Add building"</button>
+    </footer>
+  </form>
+}
+
+view DetailFields(edit details: Draft<Details>) {
+  <div class="pair">
+    <Field label="Building name" value={edit @details.name} required autofocus/>
+    <Field label="Area" placeholder="Velachery" value={edit @details.area} required/>
+  </div>
+  <Field
+    label="Address"
+    hint="Add a landmark or a gate, if it helps the driver."
+    value={edit @details.address}
+    required
+  />
+  <Field
+    label="Phone"
+    hint="The dispatcher and the driver call this number."
+    type="tel"
+    autocomplete="tel"
+    value={edit @details.phone}
+    required
+  />
+  <div class="pair">
+    <Field
+      label="Tank size in litres"
+      hint="What the storage tank holds when it's full."
+      inputmode="numeric"
+      value={edit @details.tank}
+      required
+    />
+    <Field
+      label="Full load in litres"
+      hint="Most tankers carry 6000, 9000 or 12000."
+      inputmode="numeric"
+      value={edit @details.load}
+      required
+    />
+  </div>
+}
