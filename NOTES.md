@@ -33,3 +33,7 @@ What's saved:
 ## Other rules
 - Every date and time is Chennai's, wherever the device is.
 - A caretaker can't have two buildings with the same name, unless one was handed to them.
+- Daily use is all the water used between readings, divided by all the time between them, to the nearest litre. That time has to come to 12 hours.
+- A reading includes a delivery that finished at the very same moment.
+- If the level rose by more than was delivered, the time between those two readings is left out.
+- The time up to a reading of an empty tank is left out if it would lower the daily use, since the tank may have been dry for days.

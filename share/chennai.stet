@@ -1,0 +1,18 @@
+// Chennai's calendar and clock, which the app uses wherever the server or the device is.
+import time
+
+// India has had no daylight saving time since 1945.
+const utc_offset = 330m
+
+pub fn day(at: Moment) -> time.Date { time.date(at + utc_offset) }
+
+pub fn clock(at: Moment) -> time.TimeOfDay { time.time_of_day(at + utc_offset) }
+
+pub fn moment(date: time.Date, of_day: time.TimeOfDay) -> Moment { date.at(of_day) - utc_offset }
+
+pub fn midnight(date: time.Date) -> Moment { date.start_of_day() - utc_offset }
+
+// Returns `count` days in a row, from `first` on.
+pub fn days_from(first: time.Date, count: Size) -> List<time.Date> {
+  List.filled_by(count, i => day(midnight(first) + 24h * i))
+}

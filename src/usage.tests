@@ -1,0 +1,80 @@
+import ../share/chennai { march_at }
+
+pub fn reading(day: Int, litres: Litres, hour: Int = 8) -> Reading {
+  Reading { at: march_at(day, hour), litres }
+}
+
+pub fn delivery(day: Int, litres: Litres, hour: Int = 8) -> Delivery {
+  Delivery { at: march_at(day, hour), litres }
+}
+
+fn daily(readings: List<Reading>, deliveries: List<Delivery> = []) -> Int? {
+  History { readings, deliveries }.usage()?.daily
+}
+
+test "one reading gives no daily use, whatever was delivered" {
+  expect daily([]) is none
+  expect daily([reading(2, 9_000)], [delivery(1, 6_000), delivery(3, 6_000)]) is none
+}
+
+test "readings have to cover twelve hours" {
+  expect daily([reading(1, 9_000), reading(1, 8_000, hour: 19)]) is none
+  expect daily([reading(1, 9_000), reading(1, 8_000, hour: 20)]) == 2_000
+}
+
+test "daily use allows for every delivery between two readings, and for no other" {
+  deliveries: List<Delivery> = [
+    delivery(0, 500), delivery(2, 12_000), delivery(4, 6_000), delivery(6, 700),
+  ]
+  expect daily([reading(1, 5_000), reading(5, 11_000)], deliveries) == 3_000
+}
+
+test "a delivery at the moment of a reading is counted once, before that reading" {
+  history = History {
+    readings: [reading(1, 5_000), reading(2, 15_000), reading(3, 13_500)],
+    deliveries: [delivery(2, 12_000)],
+  }
+
+  expect history.spans().map(span => (span.delivered, span.used)) == [(12_000, 2_000), (0, 1_500)]
+}
+
+test "a long span weighs more than a short one" {
+  // 8,000 L in three days is 2,666.67 L a day. The mean of the two rates would be 3,500.
+  expect daily([reading(1, 10_000), reading(2, 4_000), reading(4, 2_000)]) == 2_667
+}
+
+test "a rise that no delivery explains is left out" {
+  expect daily([reading(1, 9_000), reading(3, 5_000), reading(4, 16_000)]) == 2_000
+  expect daily([reading(3, 5_000), reading(4, 16_000)]) is none
+}
+
+test "a tank that's found empty can raise the estimate, but not lower it" {
+  expect daily([reading(1, 9_000), reading(3, 5_000), reading(13, 0)]) == 2_000
+  expect daily([reading(1, 9_000), reading(3, 5_000), reading(4, 0)]) == 3_000
+  expect daily([reading(3, 5_000), reading(13, 0)]) == 500
+}
+
+type Small = Int where 1 <= it <= 40
+
+// What happens on one day of a simulated building.
+data Day { is_read: Bool, extra: Small }
+
+test "a steady building's use is found exactly, however its tankers and readings fall" (
+  hundreds: Small,
+  days: List<Day>,
+) {
+  use = hundreds * 100
+  var level = 5_000, history = History { readings: [reading(0, 5_000)] }
+  for i, day in days {
+    if level <= use {
+      load = use + day.extra * 100
+      history.deliveries.push(delivery(i, load, hour: 9))
+      level += load
+    }
+
+    level -= use
+    if day.is_read { history.readings.push(reading(i + 1, level)) }
+  }
+
+  expect history.usage()?.daily == if days.any(day => day.is_read) { some(use) } else { none }
+}
