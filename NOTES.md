@@ -37,3 +37,5 @@ What's saved:
 - A reading includes a delivery that finished at the very same moment.
 - If the level rose by more than was delivered, the time between those two readings is left out.
 - The time up to a reading of an empty tank is left out if it would lower the daily use, since the tank may have been dry for days.
+- A building whose readings show no use gets no forecast.
+- The forecast starts from the last reading and adds the deliveries since. Its level never goes below empty or above full.

@@ -1,0 +1,52 @@
+import ../share/chennai { march, march_at }
+import ./usage { Reading, delivery, reading }
+
+// These tests use a 20,000 L tank and a 12,000 L load.
+fn outlook_of(readings: List<Reading>, deliveries: List<Delivery> = []) -> Outlook {
+  outlook(History { readings, deliveries }, tank: 20_000, load: 12_000)
+}
+
+fn window_of(readings: List<Reading>, deliveries: List<Delivery> = []) -> Window {
+  outlook_of(readings, deliveries).forecast()?.window else panic("there's no forecast")
+}
+
+test "each reason for having no forecast is told apart" {
+  expect outlook_of([]) is :too_few_readings
+  expect outlook_of([reading(1, 9_000)], [delivery(2, 6_000)]) is :too_few_readings
+  expect outlook_of([reading(1, 9_000), reading(1, 8_000, hour: 9)]) is :too_little_time
+  expect outlook_of([reading(1, 9_000), reading(5, 9_000)]) is :no_use
+}
+
+test "the window runs from the day that a load fits to the day that the tank is empty" {
+  found = window_of([reading(1, 19_000), reading(3, 15_000)])
+  expect found == Window { fits_at: march_at(6, 20), empty_at: march_at(10, 20) }
+  expect [5, 6, 10, 11].map(day => found.has(march(day))) == [false, true, true, false]
+}
+
+test "a load that fitted at the last reading fits from then on" {
+  expect window_of([reading(1, 10_000), reading(3, 6_000)])
+    == Window { fits_at: march_at(3, 8), empty_at: march_at(6, 8) }
+}
+
+test "a delivery since the last reading moves the window, and an earlier one isn't added again" {
+  readings: List<Reading> = [reading(1, 4_000), reading(3, 6_000)]
+  expect window_of(readings, [delivery(3, 6_000), delivery(4, 12_000)])
+    == Window { fits_at: march_at(8, 8), empty_at: march_at(12, 8) }
+}
+
+test "a delivery to a dry tank starts from nothing, and none takes it past full" {
+  readings: List<Reading> = [reading(1, 18_000), reading(3, 14_000)]
+  expect window_of(readings, [delivery(20, 12_000)]).empty_at == march_at(26, 8)
+  expect window_of(readings, [delivery(4, 12_000)]).empty_at == march_at(14, 8)
+}
+
+test "a load as large as the tank fits only on the day that it's empty" {
+  history = History { readings: [reading(1, 9_000), reading(2, 6_000)] }
+  found = outlook(history, tank: 9_000, load: 9_000).forecast()?.window
+  expect found == Window { fits_at: march_at(4, 8), empty_at: march_at(4, 8) }
+}
+
+test "the largest tank at the slowest use still gets a date" {
+  history = History { readings: [reading(1, 2_000_000), reading(2, 1_999_999)] }
+  expect outlook(history, tank: 2_000_000, load: 1).forecast()?.window.last_day().year == 7502
+}
