@@ -39,3 +39,6 @@ What's saved:
 - The time up to a reading of an empty tank is left out if it would lower the daily use, since the tank may have been dry for days.
 - A building whose readings show no use gets no forecast.
 - The forecast starts from the last reading and adds the deliveries since. Its level never goes below empty or above full.
+- Only the 30 days up to the last reading count toward daily use, along with the reading before them.
+- A reading or a delivery can be dated up to a year back. To correct one, remove it and enter it again.
+- A second reading for the same moment is refused, and so is a delivery within ten minutes of another.

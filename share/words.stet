@@ -1,4 +1,6 @@
 // How amounts and dates are written, on the page and in the server's messages.
+import time
+import ./chennai
 
 // Groups the digits as is usual in India, as in 1,20,000.
 pub fn number(n: Int) -> Text {
@@ -15,5 +17,27 @@ pub fn number(n: Int) -> Text {
 
 pub fn litres(n: Int) -> Text { "{number(n)} L" }
 
+const weekday_names: [Str; 7] = ["Mon", "Tue", "Wed", "Thu", "Fri", "Sat", "Sun"]
+
+pub fn weekday(date: time.Date) -> Text { weekday_names[time.days_between(date.monday(), date)] }
+
+pub fn day_and_month(date: time.Date) -> Text {
+  "{date.day} {time.month_names[date.month - 1].first_bytes(3)}"
+}
+
+pub fn day(date: time.Date) -> Text { "{weekday(date)} {day_and_month(date)}" }
+
+pub fn clock(at: Moment) -> Text {
+  time.TimeOfDay { hour, minute, .. } = chennai.clock(at)
+  minutes = if minute == 0 { "" } else { ":{minute.zero_pad(2)}" }
+  half = if hour < 12 { "am" } else { "pm" }
+  "{(hour + 11) % 12 + 1}{minutes} {half}"
+}
+
+pub fn moment(at: Moment) -> Text { "{day(chennai.day(at))}, {clock(at)}" }
+
 expect [0, 999, 1_000, 12_000, 120_000, -2_000_000].map(number)
   == ["0", "999", "1,000", "12,000", "1,20,000", "−20,00,000"]
+
+expect [390m, 1115m].map(later => moment(Moment.epoch() + later))
+  == ["Thu 1 Jan, 12 pm", "Fri 2 Jan, 12:05 am"]

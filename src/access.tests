@@ -3,6 +3,7 @@ import server/scenarios { anonymous }
 import server/two_worlds
 import ./account { joined, signed_in }
 import ./buildings { add_building }
+import ./logbook { deliver, read_twice }
 import ./main { play }
 import ./people { invited }
 
@@ -46,11 +47,13 @@ fn set_up_users(name: Str) -> Customer {
   expect signed_out.post("/_calls/sign_out", "").status() == 204
   ((clerk, _), (leaver, leaver_id)) =
     (invited("clerk-{name}", :dispatcher), invited("left-{name}", :dispatcher))
-  _ = add_building(user, state.PlaceName.of("{name} Flats") else panic("the name is too long"))
+  id = add_building(user, state.PlaceName.of("{name} Flats") else panic("the name is too long"))
+  read_twice(user, id)
+  deliver(clerk, id, day: -5, litres: 6_000)
   Customer {
     people: [user],
     staff: [copy admin, copy clerk],  // They may see every user's data.
-    staff_only: ["/_calls/people/*"],
+    staff_only: ["/_calls/people/*", "/_calls/deliveries/*"],
     refused: [(signed_out, "/_calls/account/my_name"), (clerk, only_for_admins)],
     leavers: [(leaver, admin.new_call(Server.people.set_disabled(leaver_id, true)))],
   }

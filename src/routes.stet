@@ -4,7 +4,10 @@ import server/http
 import ./account
 import ./account_mail
 import ./buildings
+import ./deliveries
+import ./logbook
 import ./people
+import ./readings
 import ./reset
 import ./state { database }
 
@@ -19,7 +22,10 @@ pub fn config() -> http.Config {
 pub fn add(edit router: backend.Router) {
   account.add_routes(edit router)
   buildings.add_routes(edit router)
+  deliveries.add_routes(edit router)
+  logbook.add_routes(edit router)
   people.add_routes(edit router)
+  readings.add_routes(edit router)
   reset.add_routes(edit router)
   backend.add_sign_out(edit router, database)
   router.background(() => account_mail.send_codes(database))

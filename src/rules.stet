@@ -9,35 +9,98 @@ pub State is saved_state.Stored {
 
   fn rules(before: State, after: State, edit tx: saved_state.Tx) {
     // A new table won't compile until it's listed here.
-    State { names, buildings: _ } = after
+    State { names, buildings: _, readings, deliveries } = after
+    is_dispatcher = roles.can_dispatch(tx.role)
 
     only_own_name = names.all_changes(before.names, (member_id, _, _) => member_id == tx.user_id)
+    tx.guard_rule("only a dispatcher can set someone else's name", only_own_name or is_dispatcher)
+
+    // The helpers are handed their way into a building, so a route can't borrow one of theirs.
     tx.guard_rule(
-      "only a dispatcher can set someone else's name",
-      only_own_name or roles.can_dispatch(tx.role),
+      "only its caretaker adds, edits or removes a building",
+      edits_own_details(before, after, tx, owner => private_rows.read_as(owner)),
+    )
+    tx.guard_rule(
+      "no reading or delivery is larger than the tank",
+      entries_fit(before, after, owner => private_rows.read_as(owner)),
     )
 
-    // The helpers are handed a way to look inside a building, so that no route can borrow theirs.
-    building_rules(before, after, edit tx, stored => {
-      stored.read(private_rows.read_as(stored.owner))?.details
+    by_caretaker =
+      readings.all_changes(before.readings, (key, _, _) => before.is_caretaker(tx.user_id, key.0))
+    kept_readings = tx.keeps_rule("only its caretaker changes a building's readings", by_caretaker)
+    proved require kept_readings
+
+    by_dispatcher = deliveries.all_changes(before.deliveries, (_, _, _) => is_dispatcher)
+    kept_deliveries = tx.keeps_rule("only a dispatcher changes the deliveries", by_dispatcher)
+    proved require kept_deliveries
+
+    are_past = all_new_entries(before, after, (key, _) => key.1 <= tx.now)
+    kept_times = tx.keeps_rule("no reading or delivery is dated in the future", are_past)
+    proved require kept_times
+  }
+
+  fn invariants(before: State, after: State, edit checks: saved_state.Checks) {
+    State { buildings, readings, deliveries, .. } = after
+
+    have_buildings = readings.all_changes(
+      before.readings,
+      (key, _, row) => row is none or buildings.has(key.0),
+    )
+      and deliveries.all_changes(
+        before.deliveries,
+        (key, _, row) => row is none or buildings.has(key.0),
+      )
+    checks.guard_rule("every record belongs to a building", have_buildings)
+
+    leaves_nothing = buildings.all_changes(before.buildings, (id, _, row) => {
+      row is not none or (readings.count_under(id) == 0 and deliveries.count_under(id) == 0)
     })
+
+    checks.guard_rule("a building that's removed leaves no records", leaves_nothing)
   }
 }
 
-fn building_rules(
+fn State.is_caretaker(self, user_id: Str, building_id: Str) -> Bool {
+  claim result == (@buildings.row(building_id) is some(row) and row.owner == user_id)
+
+  @buildings.get(building_id)?.owner == user_id
+}
+
+// All that a dispatcher may change is what's outside the details, such as the caretaker.
+fn edits_own_details(
   before: State,
   after: State,
-  edit tx: saved_state.Tx,
-  details_of: fn(Private<Building>) -> Details?,
-) {
-  // All that a dispatcher may change is what's outside the details, such as the caretaker.
-  only_own_details = after.buildings.all_changes(before.buildings, (_, was, now) => {
-    is_own =
-      (was?.owner else tx.user_id) == tx.user_id and (now?.owner else tx.user_id) == tx.user_id
-    keeps_details =
-      was is some(old_row) and now is some(new_row) and details_of(old_row) == details_of(new_row)
-    is_own or (keeps_details and roles.can_dispatch(tx.role))
+  tx: saved_state.Tx,
+  reader_for: fn(Str) -> Reader,
+) -> Bool {
+  after.buildings.all_changes(before.buildings, (_, old_row, new_row) => match (old_row, new_row) {
+    (some(was), some(now)) => {
+      keeps_details =
+        was.read(reader_for(was.owner))?.details == now.read(reader_for(now.owner))?.details
+      (was.owner == tx.user_id and now.owner == tx.user_id)
+        or (keeps_details and roles.can_dispatch(tx.role))
+    }
+    (some(row), none) | (none, some(row)) => row.owner == tx.user_id
+    (none, none) => true
   })
+}
 
-  tx.guard_rule("only its caretaker adds, edits or removes a building", only_own_details)
+fn entries_fit(before: State, after: State, reader_for: fn(Str) -> Reader) -> Bool {
+  all_new_entries(before, after, (key, entry) => {
+    after.details_of(key.0, reader_for) is some(details) and entry.litres <= details.tank
+  })
+}
+
+fn State.details_of(self, id: Str, reader_for: fn(Str) -> Reader) -> Details? {
+  row = try @buildings.get(id)
+  row.read(reader_for(row.owner))?.details
+}
+
+// Tests each reading and each delivery that a change has added or edited.
+fn all_new_entries(before: State, after: State, passes: fn((Text, Moment), Entry) -> Bool) -> Bool {
+  after.readings.all_changes(before.readings, (key, _, row) => passes(key, row else return true))
+    and after.deliveries.all_changes(
+      before.deliveries,
+      (key, _, row) => passes(key, row else return true),
+    )
 }

@@ -1,12 +1,16 @@
 // What the server saves. Rows are held in memory, and each change is synced to a log on disk before
-// the reply is sent. rules.stet has the rules that every change has to follow.
+// the reply is sent. rules.stet has the rules that every change has to follow, and records.stet
+// is the way to a building's own rows.
+part records
 part rules
 
 import server/members
-import server/private_rows { Private }
+import server/private_rows { Private, Reader }
 import server/saved_state
 import server/store
+import ./access { Permit }
 import ./roles { Role }
+import ./usage { Delivery, History, Litres, Reading }
 
 // A form shows the message that follows each `where`.
 pub type UserName = Text
@@ -43,6 +47,11 @@ pub BuildingIndexes is store.Indexes<Text, Private<Building>> {
   fn add_keys(edit self, _id: Text, stored: Private<Building>) { @caretaker.add(stored.owner) }
 }
 
+// A reading or a delivery. Its building and its time are its key.
+pub data Entry { litres: Litres, author_id: Text }
+
+type Entries = store.Table<(Text, Moment), Entry>
+
 pub type State {
   // By user id. Show these to others, and not email addresses.
   pub names: store.Table<Text, UserName> = store.Table(),
@@ -50,6 +59,9 @@ pub type State {
   // By id. A building's owner is its caretaker, and only access.stet can look inside one.
   pub buildings: store.Table<Text, Private<Building>, store.InMemory, BuildingIndexes> =
     store.Table(),
+
+  readings: Entries = store.Table(),
+  deliveries: Entries = store.Table(),
 }
 
 pub State is store.Tables

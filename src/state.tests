@@ -1,5 +1,6 @@
 // These tests break each rule in rules.stet on purpose. The mutations never do, so nothing else
 // would notice if a rule were weakened or removed.
+import ../share/chennai { march_at }
 import ./buildings { kaveri }
 
 // Mani looks after the building "k". Selvi is another caretaker, and Devi is a dispatcher.
@@ -9,19 +10,25 @@ fn building_of(person: Person, details: Details = kaveri) -> Private<Building> {
   Private(person.name, Building { details })
 }
 
+fn entry(litres: Litres) -> Entry { Entry { litres, author_id: "" } }
+
+// The building's window is from 3 to 7 March.
 fn usual_state() -> State {
   var db = State {}
   db.buildings.insert("k", building_of(:mani))
+  db.readings.insert(("k", march_at(-2, 8)), entry(19_000))
+  db.readings.insert(("k", march_at(0, 8)), entry(15_000))
+  db.deliveries.insert(("k", march_at(-3, 8)), entry(12_000))
   db
 }
 
-// Returns the people whom the rules let make this edit.
+// Returns the people whom the rules let make this edit, at noon on 4 March.
 fn who_may(make_edit: fn(edit State), before: State = usual_state()) -> List<Person> {
   var after = copy before
   make_edit(edit after)
   Person.all.filter(person => {
     role = if person is :devi { Role.dispatcher } else { Role.caretaker }
-    var tx = saved_state.fake_tx(person.name, Moment.epoch(), role.rank())
+    var tx = saved_state.fake_tx(person.name, march_at(4, 12), role.rank())
     saved_state.run_rules(before, after, edit tx)
     tx.broken_rule is none
   })
@@ -35,9 +42,33 @@ test "only its caretaker adds, edits or removes a building" {
   expect who_may(db => db.buildings.put("new", building_of(:selvi))) == [:selvi]
   larger = Details { ..kaveri, tank: 30_000 }
   expect who_may(db => db.buildings.put("k", building_of(:mani, larger))) == [:mani]
-  expect who_may(db => db.buildings.remove("k")) == [:mani]
+
+  var unused = State {}
+  unused.buildings.insert("k", building_of(:mani))
+  expect who_may(db => db.buildings.remove("k"), unused) == [:mani]
 }
 
 test "only a dispatcher hands a building over" {
   expect who_may(db => db.buildings.put("k", building_of(:selvi))) == [:devi]
+}
+
+test "only its caretaker changes a building's readings" {
+  expect who_may(db => db.readings.put(("k", march_at(4, 12)), entry(20_000))) == [:mani]
+  expect who_may(db => db.readings.remove(("k", march_at(0, 8)))) == [:mani]
+}
+
+test "only a dispatcher changes the deliveries" {
+  expect who_may(db => db.deliveries.put(("k", march_at(4, 12)), entry(20_000))) == [:devi]
+  expect who_may(db => db.deliveries.remove(("k", march_at(-3, 8)))) == [:devi]
+}
+
+test "nobody saves an entry that's too large, in the future, or for no building" {
+  (id, hour, litres) =
+    each(("k", 12, Litres(20_001)), ("k", 13, Litres(100)), ("gone", 12, Litres(100)))
+  expect who_may(db => db.readings.put((id, march_at(4, hour)), entry(litres))).is_empty()
+  expect who_may(db => db.deliveries.put((id, march_at(4, hour)), entry(litres))).is_empty()
+}
+
+test "a building that's removed leaves no records" {
+  expect who_may(db => db.buildings.remove("k")).is_empty()
 }

@@ -1,0 +1,120 @@
+import calls { Seen }
+import tasks
+import server/scenarios { TestClient, kill, start }
+import ../share/chennai { march }
+import ./account { joined }
+import ./buildings { add_building }
+import ./deliveries
+import ./main { play }
+import ./people { invited }
+import ./readings
+import ./state { Volume }
+import ./usage { Litres }
+
+// Returns Mani the caretaker, Devi the dispatcher, and the id of Mani's building, Kaveri Flats.
+pub fn usual_people() -> (TestClient, TestClient, Text) {
+  mani = joined("mani")
+  id = add_building(mani)
+  (mani, invited("devi", :dispatcher).0, id)
+}
+
+fn when(day: Int, hour: Int) -> When {
+  When { day: march(day), clock: time.TimeOfDay.of(hour, 0, 0) else panic("no such hour") }
+}
+
+pub fn read_tank(caretaker: TestClient, id: Str, day: Int, litres: Litres, hour: Int = 8) {
+  caretaker.send(Server.readings.add(id, litres, when(day, hour)))
+}
+
+pub fn deliver(dispatcher: TestClient, id: Str, day: Int, litres: Volume, hour: Int = 8) {
+  dispatcher.send(Server.deliveries.record(id, litres, when(day, hour)))
+}
+
+// This comes to 2,000 L a day. A load fits at 8 pm on Wed 3 March, and the tank is empty at 8 pm on
+// Sun 7 March.
+pub fn read_twice(caretaker: TestClient, id: Str) {
+  read_tank(caretaker, id, day: -2, litres: 19_000)
+  read_tank(caretaker, id, day: 0, litres: 15_000)
+}
+
+fn listed(reader: TestClient, id: Str) -> List<Text> {
+  reader.send(Server.logbook.lines(id)).map(it => "{it.kind.name} {it.litres} {it.author}")
+}
+
+test "readings and deliveries are listed by when they happened" with scenarios {
+  play(() => {
+    (mani, devi, id) = usual_people()
+    mani.send(Server.readings.add(id, 9_000, none))
+    read_twice(mani, id)
+    deliver(devi, id, day: 0, litres: 500)
+    expect listed(mani, id)
+      == ["reading 9000 mani", "reading 15000 mani", "delivery 500 devi", "reading 19000 mani"]
+    expect listed(mani, add_building(mani, "Palar Court")).is_empty()
+  })
+}
+
+test "a mistaken amount or time is refused, with the reason" with scenarios {
+  play(() => {
+    (mani, devi, id) = usual_people()
+    too_much = "The tank only holds 20,000 L."
+    expect read_tank(mani, id, 1, 20_001) fails e and e.message == too_much
+    expect deliver(devi, id, 1, 20_001) fails e and e.message == too_much
+
+    too_soon = "That's in the future. In Chennai it's now Mon 1 Mar, 2:30 pm."
+    expect read_tank(mani, id, 1, 100, hour: 15) fails e and e.message == too_soon
+    expect deliver(devi, id, 1, 100, hour: 15) fails e and e.message == too_soon
+    expect read_tank(mani, id, -365, 100) fails e and e.message.contains("over a year ago")
+
+    read_tank(mani, id, 1, 20_000, hour: 14)
+    expect read_tank(mani, id, 1, 100, hour: 14) fails e
+      and e.message.contains("already a reading for Mon 1 Mar, 2 pm")
+    expect listed(mani, id) == ["reading 20000 mani"]
+  })
+}
+
+test "readings are the caretaker's to add and remove, and deliveries the dispatcher's"
+    with scenarios {
+  play(() => {
+    (mani, devi, id) = usual_people()
+    expect read_tank(devi, id, 1, 100) fails e
+      and e.message == "Only this building's caretaker can do that."
+    expect deliver(mani, id, 0, 200) fails e and e.kind is :forbidden
+    read_tank(mani, id, 1, 100)
+    deliver(devi, id, 0, 200)
+
+    seen = mani.send(Server.logbook.lines(id)).map(it => Seen.of(it))
+    expect devi.send(Server.readings.remove(seen[0])) fails e and e.kind is :forbidden
+    expect mani.send(Server.deliveries.remove(seen[1])) fails e and e.kind is :forbidden
+    mani.send(Server.readings.remove(seen[0]))
+    devi.send(Server.deliveries.remove(seen[1]))
+    expect listed(mani, id).is_empty()
+
+    // An old screen can't remove the corrections.
+    read_tank(mani, id, 1, 1_000)
+    deliver(devi, id, 0, 2_000)
+    expect mani.send(Server.readings.remove(seen[0])) fails e and e.message.contains("changed")
+    expect devi.send(Server.deliveries.remove(seen[1])) fails e and e.message.contains("changed")
+  })
+}
+
+test "two dispatchers who record the same tanker at once save one delivery" with scenarios {
+  play(() => {
+    (mani, devi, id) = usual_people()
+    both = [devi, invited("ravi", :dispatcher).0]
+    replies = tasks.map(both, one => one.post_call(Server.deliveries.record(id, 12_000, none)))
+    expect replies.count(reply => reply.contains("already recorded for Mon 1 Mar, 2:30 pm")) == 1
+    expect listed(mani, id).size == 1
+  })
+}
+
+test "a reading that's sent again after a crash is saved once" with scenarios {
+  play(() => {
+    (mani, _, id) = usual_people()
+    same_call = mani.with_header("idempotency-key", "k1")
+    same_call.send(Server.readings.add(id, 9_000, none))
+    kill()
+    start([])
+    same_call.send(Server.readings.add(id, 9_000, none))
+    expect listed(mani, id) == ["reading 9000 mani"]
+  })
+}

@@ -1,0 +1,37 @@
+// A caretaker's readings of how much water is left.
+import calls { Seen }
+import server/backend { Tx, User }
+import ../share/words
+import ./access
+import ./logbook
+import ./logbook { Line, When }
+import ./state { Entry, State }
+import ./usage { Litres }
+
+export mutation add(
+  user: User,
+  edit db: State,
+  edit tx: Tx,
+  id: Text,
+  litres: Litres,
+  when: When?,
+) {
+  permit = access.permit(db, user, id, :look_after)
+  logbook.check_fits(permit, litres)
+  at = logbook.past_moment(when, tx.now)
+  if db.reading(permit, at) is not none {
+    fail calls.invalid(
+      "There's already a reading for {words.moment(at)}. To correct it, remove it first."
+    )
+  }
+
+  db.add_reading(permit, at, Entry { litres, author_id: user.id })
+}
+
+export mutation remove(user: User, edit db: State, seen: Seen<Line>) {
+  Line { building_id, at, .. } = seen.value
+  permit = access.permit(db, user, building_id, :look_after)
+  entry = db.reading(permit, at) else return
+  seen.check_unchanged(logbook.line(db, permit, :reading, at, entry))
+  db.remove_reading(permit, at)
+}
