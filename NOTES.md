@@ -42,3 +42,6 @@ What's saved:
 - Only the 30 days up to the last reading count toward daily use, along with the reading before them.
 - A reading or a delivery can be dated up to a year back. To correct one, remove it and enter it again.
 - A second reading for the same moment is refused, and so is a delivery within ten minutes of another.
+- Only a caretaker can add a building. One who is later made a dispatcher keeps theirs until they're handed over.
+- A tank is "running low" within 48 hours of empty. One whose last reading was empty is "dry" until a delivery, even with no forecast.
+- A new reading is asked for once the last is a week old.

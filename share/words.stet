@@ -36,6 +36,31 @@ pub fn clock(at: Moment) -> Text {
 
 pub fn moment(at: Moment) -> Text { "{day(chennai.day(at))}, {clock(at)}" }
 
+pub fn from_today(date: time.Date, today: time.Date) -> Text {
+  match time.days_between(today, date) {
+    0 => "today"
+    1 => "tomorrow"
+    -1 => "yesterday"
+    days if days > 0 => "in {number(days)} days"
+    days => "{number(-days)} days ago"
+  }
+}
+
+// Gives days to the nearest tenth, or hours or minutes for less than a day.
+pub fn length(duration: Duration) -> Text {
+  if duration < 1h { return (duration / 1m).with_noun("minute", "minutes") }
+  if duration < 24h { return ((duration + 30m) / 1h).with_noun("hour", "hours") }
+  tenths = (duration * 10 + 12h) / 24h
+  if tenths % 10 == 0 {
+    (tenths / 10).with_noun("day", "days")
+  } else {
+    "{tenths / 10}.{tenths % 10} days"
+  }
+}
+
+expect [59m, 90m, 24h, 60h, 71h].map(length)
+  == ["59 minutes", "2 hours", "1 day", "2.5 days", "3 days"]
+
 expect [0, 999, 1_000, 12_000, 120_000, -2_000_000].map(number)
   == ["0", "999", "1,000", "12,000", "1,20,000", "−20,00,000"]
 

@@ -41,10 +41,27 @@ pub fn permit(db: State, user: User, id: Str, action: Action) -> Permit {
   found
 }
 
-// The buildings that this user is the caretaker of.
-pub fn own_buildings(db: State, user: User) -> List<Permit> {
-  ids = db.buildings.all_with_key(it => it.caretaker, user.id).keys()
+// A caretaker's own buildings, or all of them for a dispatcher.
+pub fn visible_buildings(db: State, user: User) -> List<Permit> {
+  ids = if roles.can_dispatch(user.role) {
+    db.buildings.all().keys()
+  } else {
+    db.buildings.all_with_key(it => it.caretaker, user.id).keys()
+  }
+
   ids.filter_map(id => open(db, user, id))
+}
+
+// The page goes by this, so it offers only what the server would allow.
+pub fn allowed(user: User, found: Permit) -> List<Action> {
+  Action.all.filter(action => refusal(user, found, action) is none)
+}
+
+// Otherwise a dispatcher could confirm their own proposals.
+pub fn check_may_add_building(user: User) {
+  if roles.can_dispatch(user.role) {
+    fail calls.forbidden("A building is added by its caretaker. You can invite them from People.")
+  }
 }
 
 fn refusal(user: User, found: Permit, action: Action) -> Str? {

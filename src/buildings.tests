@@ -2,6 +2,7 @@ import test_tabs { BrowserTab, css, open_tab }
 import server/scenarios { TestClient }
 import ./account { join_by_form, joined }
 import ./main { play }
+import ./people { invited }
 
 // Most tests use this building. A load fits once its tank is down to 8,000 L.
 pub const kaveri = Details {
@@ -48,6 +49,15 @@ test "a caretaker can't add the same name twice, but another can use it" with sc
     expect add_building(mani, "kaveri flats") fails e
       and e.message == "You already have a building with that name."
     id = add_building(selvi)
-    expect selvi.send(Server.buildings.mine()).map(it => it.id) == [id]
+    expect selvi.send(Server.buildings.list()).map(it => it.id) == [id]
+  })
+}
+
+test "a dispatcher sees every building, and can't add one" with scenarios {
+  play(() => {
+    (devi, _) = invited("devi", :dispatcher)
+    _ = (add_building(joined("selvi"), "Palar Court"), add_building(joined("mani")))
+    expect devi.send(Server.buildings.list()).map(it => it.caretaker) == ["mani", "selvi"]
+    expect add_building(devi, "Devi Towers") fails e and e.kind is :forbidden
   })
 }

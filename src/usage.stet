@@ -1,4 +1,5 @@
 // Works out how much water a building uses in a day, from its readings and deliveries.
+import time
 
 pub type Litres = Int where 0 <= it <= 2_000_000, "Enter from 0 to 20,00,000 litres."
 
@@ -15,7 +16,7 @@ pub data History { readings: List<Reading>, deliveries: List<Delivery> = [] }
 pub data Span { start: Reading, end: Reading, delivered: Int, used: Int }
 
 // `daily` is `used` spread over `length`, to the nearest litre a day.
-pub data Usage { daily: Int, used: Int, length: Duration, counts_dry_spans: Bool }
+pub data Usage { daily: Int, used: Int, length: time.Milliseconds, counts_dry_spans: Bool }
 
 // Over less time than this, one run of the pump would pass for the whole day's rate.
 const min_length = 12h

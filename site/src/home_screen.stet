@@ -2,20 +2,54 @@
 import icons { Icon }
 import ../../share/words
 import ../../src/buildings
+import ../../src/summary { Summary }
+import ./entry_forms { AddReadingButton }
 import ./layout { Shell }
+import ./tank { Forecast, StageBadge }
 
 view Home() at "/" in Shell {
-  live mine = await Server.buildings.mine()
+  live list = await Server.buildings.list()
 
+  <OwnBuildings list={@list}/>
+}
+
+view OwnBuildings(list: List<Summary>) {
   <header>
     <h1>"Your buildings"</h1>
-    <a class="button" href="/new-building"><Icon name={icons.plus}/>"Add a building"</a>
+    <a class="button" class.primary={list.is_empty()} href="/new-building">
+      <Icon name={icons.plus}/>"Add a building"
+    </a>
   </header>
-  if @mine.is_empty() { <p class="empty">"You haven't added a building yet."</p> }
-  for building in @mine {
-    <article class="card">
-      <h2>{building.details.name}</h2>
-      <p>"{building.details.area} · {words.litres(building.details.tank)} tank"</p>
-    </article>
+  if list.is_empty() {
+    <div class="empty">
+      <Icon name={icons.building_2}/>
+      <h2>"Start with your building"</h2>
+      <p>
+        "Enter the size of its tank, and then two readings. We'll work out when there's room for a tanker."
+      </p>
+    </div>
   }
+  <div class="building-cards">
+    for building in list { <BuildingCard building={building}/> }
+  </div>
+}
+
+view BuildingCard(building: Summary) {
+  live details = building.details
+
+  <article class="card building-card">
+    <header class="row">
+      <hgroup>
+        <h2>{@details.name}</h2>
+        <p>
+          "{@details.area} · {words.litres(@details.tank)} tank · {words.litres(@details.load)} load"
+        </p>
+      </hgroup>
+      <StageBadge stage={building.stage}/>
+    </header>
+    <Forecast building={building}/>
+    <footer class="row">
+      <AddReadingButton building={building}/>
+    </footer>
+  </article>
 }

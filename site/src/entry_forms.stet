@@ -1,0 +1,85 @@
+// The dialogs for entering a reading and recording a delivery.
+import form_state
+import icons { Icon }
+import time
+import widgets/dialog
+import widgets/toasts
+import ../../share/words
+import ../../src/readings
+import ../../src/summary { Summary }
+import ./layout { Field }
+
+pub view AddReadingButton(building: Summary, ...button) {
+  var is_open = false
+
+  <button aria-label="Add a reading for {building.details.name}" on.click={@is_open = true} ...>
+    <Icon name={icons.ruler}/>"Add a reading"
+  </button>
+  if @is_open {
+    <ReadingDialog building={building} on.close={@is_open = false}/>
+  }
+}
+
+// Many tanks have no gauge, so a caretaker can pick how full it looks.
+table Mark       | label: Str | quarters: Int {
+  empty          | "Empty"    | 0
+  quarter        | "¼"        | 1
+  half           | "½"        | 2
+  three_quarters | "¾"        | 3
+  full           | "Full"     | 4
+}
+
+view ReadingDialog(building: Summary, on.close) {
+  live tank = building.details.tank
+
+  <dialog.Dialog aria-label="Add a reading" on.close={on.close()}>
+    <form
+      id="reading"
+      key={building.id}
+      on.submit={
+        await Server.readings.add(building.id, form)
+        toasts.show("Reading saved.", kind: :success)
+        on.close()
+      }
+    >
+      <hgroup><h2>"How much water is left?"</h2><p>{building.details.name}</p></hgroup>
+      <Field
+        label="Litres in the tank"
+        hint="It holds {words.litres(@tank)}. Type the litres, or pick how full it looks."
+        name="litres"
+        inputmode="numeric"
+        autocomplete="off"
+        required
+        autofocus
+      />
+      <div class="marks">
+        for mark in Mark.all {
+          <button
+            type="button"
+            on.click={await form_state.enter("reading", "litres", "{@tank * mark.quarters / 4}")}
+          >
+            {mark.label}
+          </button>
+        }
+      </div>
+      <WhenFields question="I read it earlier, not just now" today={building.today}/>
+      <footer>
+        <button type="button" on.click={on.close()}>"Cancel"</button>
+        <button class="primary">"Save reading"</button>
+      </footer>
+    </form>
+  </dialog.Dialog>
+}
+
+// While the date and time aren't drawn, the server is sent none and uses its own clock.
+view WhenFields(question: Str, today: time.Date) {
+  var was_earlier = false
+
+  <label><input type="checkbox" checked={edit @was_earlier}/> {question}</label>
+  if @was_earlier {
+    <div class="pair">
+      <Field label="Date" name="when.day" type="date" value={today} required/>
+      <Field label="Time" name="when.clock" type="time" required/>
+    </div>
+  }
+}

@@ -1,0 +1,59 @@
+// A building as the screens show it, with its forecast worked out.
+import time
+import server/backend { User }
+import ../share/chennai
+import ./access
+import ./access { Permit }
+import ./account
+import ./forecast
+import ./forecast { Outlook }
+import ./state { Details, State }
+import ./usage { History, Reading }
+
+// How a tank stands, with the most urgent first.
+pub type Stage = dry | running_low | has_room | no_room | no_forecast
+
+// `water` is the estimate for now, to the nearest ten litres. `allowed` is what this user may do.
+pub data Summary {
+  key id: Text,
+  details: Details,
+  caretaker: Text,
+  today: time.Date,
+  last_reading: Reading?,
+  outlook: Outlook,
+  water: Int?,
+  stage: Stage,
+  allowed: List<access.Action>,
+}
+
+pub fn of(db: State, user: User, permit: Permit, now: Moment) -> Summary {
+  details = permit.building.details
+  history = db.recent_history(permit)
+  outlook = forecast.outlook(history, details.tank, details.load)
+  water = outlook.forecast().map(it => it.start.left_at(now, it.usage.daily))
+  Summary {
+    id: permit.id,
+    details,
+    caretaker: account.name_of(db, permit.caretaker_id),
+    today: chennai.day(now),
+    last_reading: history.readings.last(),
+    outlook,
+    water: water.map(litres => min(details.tank, (litres + 5) / 10 * 10)),
+    stage: stage(history, outlook, now),
+    allowed: access.allowed(user, permit),
+  }
+}
+
+fn stage(history: History, outlook: Outlook, now: Moment) -> Stage {
+  window = outlook.forecast()?.window
+    else return if was_left_empty(history) { :dry } else { :no_forecast }
+  if now >= window.empty_at { return :dry }
+  if window.empty_at - now <= 48h { return :running_low }
+  if now >= window.fits_at { :has_room } else { :no_room }
+}
+
+// It takes no forecast to know that an empty tank stays empty.
+fn was_left_empty(history: History) -> Bool {
+  last = history.readings.last() else return false
+  last.litres == 0 and history.deliveries.all(delivery => delivery.at <= last.at)
+}

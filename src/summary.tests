@@ -1,0 +1,93 @@
+// What a caretaker's card shows. Each figure here was worked out by hand.
+import test_tabs { BrowserTab, css }
+import server/scenarios { move_clock }
+import ./account { signed_in }
+import ./logbook { deliver, read_tank, read_twice, usual_people }
+import ./main { play }
+import ./buildings
+
+fn enter_reading(tab: BrowserTab, litres: Str, date: Str) {
+  tab.click("Add a reading for Kaveri Flats")
+  tab.type("Litres in the tank", litres)
+  tab.click("I read it earlier, not just now")
+  tab.type("Date", date)
+  tab.type("Time", "08:00")
+  tab.click("Save reading")
+}
+
+test "the forecast appears with the second reading, and not the first" with scenarios, test_tabs {
+  play(() => {
+    tab = usual_people().0.open_tab("/")
+    expect tab.has_text(css(".no-forecast"), "No readings yet.")
+    enter_reading(tab, "19000", "2027-02-26")
+    expect tab.has_text(css(".no-forecast"), "One reading isn't enough")
+    expect tab.count(css(".figure")) == 0 and tab.is_visible("No forecast")
+
+    enter_reading(tab, "15000", "2027-02-28")
+
+    // It's 30.5 hours later, so 2,541 L have gone.
+    expect tab.texts(css(".figure")) == ["12,460 L", "2,000 L", "Wed 3 Mar", "Sun 7 Mar"]
+    expect tab.texts(css(".note"))
+      == ["estimated", "over 2 days", "in 2 days, about 8 pm", "in 6 days, about 8 pm"]
+    expect tab.is_visible("Last read yesterday: 15,000 L.") and tab.is_visible("No room yet")
+    expect tab.attribute(css(".water"), "style")?.contains("62%") == true
+    expect tab.attribute(css(".room"), "style")?.contains("60%") == true
+  })
+}
+
+test "a reading by eye is saved once, though its reply is lost" with scenarios, test_tabs {
+  play(() => {
+    (mani, _, id) = usual_people()
+    tab = mani.open_tab("/")
+    tab.click("Add a reading for Kaveri Flats")
+    tab.type("Litres in the tank", "25000")
+    tab.click("Save reading")
+    expect tab.is_visible("The tank only holds 20,000 L.")
+    tab.click("¾")
+    tab.set_network(:lost_reply(1))
+    tab.click("Save reading")
+    test_tabs.wait(10s)
+    expect tab.is_visible("Last read today: 15,000 L.")
+    expect mani.send(Server.logbook.lines(id)).size == 1
+  })
+}
+
+test "a tank goes from having no room to being dry as the days pass" with scenarios, test_tabs {
+  play(() => {
+    (mani, _, id) = usual_people()
+    read_twice(mani, id)
+
+    // These reach 7:30 and 8:30 pm on each of 3, 5 and 7 March.
+    stages = [53h, 1h, 47h, 1h, 47h, 1h].map(step => {
+      move_clock(step)
+      signed_in("mani").send(Server.buildings.list())[0].stage
+    })
+
+    expect stages == [:no_room, :has_room, :has_room, :running_low, :running_low, :dry]
+    tab = signed_in("mani").open_tab("/")
+    expect tab.texts(css(".figure")) == ["0 L", "2,000 L", "Wed 3 Mar", "Sun 7 Mar"]
+    expect tab.is_visible("Last read 7 days ago: 15,000 L. It's time for a new reading.")
+  })
+}
+
+test "a tank whose only reading is empty is dry until a tanker comes" with scenarios {
+  play(() => {
+    (mani, devi, id) = usual_people()
+    read_tank(mani, id, day: 0, litres: 0)
+    expect devi.send(Server.buildings.list())[0].stage is :dry
+    deliver(devi, id, day: 1, litres: 12_000)
+    expect devi.send(Server.buildings.list())[0].stage is :no_forecast
+  })
+}
+
+test "daily use covers the last 30 days of readings, with their deliveries" with scenarios {
+  play(() => {
+    (mani, devi, id) = usual_people()
+    read_tank(mani, id, day: -41, litres: 20_000)
+    read_tank(mani, id, day: -40, litres: 10_000)
+    deliver(devi, id, day: -35, litres: 12_000)
+    read_tank(mani, id, day: -29, litres: 18_000)
+    read_tank(mani, id, day: 0, litres: 2_000)
+    expect mani.send(Server.buildings.list())[0].outlook.forecast()?.usage.daily == 500
+  })
+}
