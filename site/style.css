@@ -7,6 +7,9 @@
   --font-size: 15px;
   --water: light-dark(#8fd0f5, #2f7fb8);
   --deep-water: light-dark(#2b8fd6, #174f7d);
+  /* A tanker is the yellow of a Chennai lorry's cab, wherever it appears. */
+  --tanker: #ffc933;
+  --on-tanker: #3d2b00;
 }
 
 /* A caretaker's buildings */
@@ -15,6 +18,14 @@
 .building-card > header { justify-content: space-between; align-items: start; margin: 0 }
 .building-card h2 { font-size: 1.25rem }
 .building-card > footer { margin-top: auto }
+
+/* One building */
+.building-heading { flex: 1 1 24rem; display: grid; gap: 0.375rem }
+.back { display: flex; gap: 0.25rem; align-items: center; justify-self: start; font-size: 0.875rem; text-decoration: none }
+.facts { display: flex; flex-wrap: wrap; gap: 0.25rem 1.25rem; margin: 0; padding: 0; color: var(--muted-foreground); font-size: 0.875rem }
+.facts li { display: flex; gap: 0.375rem; margin: 0; overflow-wrap: anywhere }
+.facts svg { flex: none; margin-top: 0.15em }
+.badge.tanker { background: var(--tanker); color: var(--on-tanker) }
 
 /* Forms */
 .form-page { width: 100%; max-width: 40rem; margin-inline: auto }

@@ -1,5 +1,5 @@
-// Adding a building, and listing those that a user may see.
-import calls
+// Adding and editing buildings, and listing those that a user may see.
+import calls { Edit }
 import unicode
 import server/backend { Now, Tx, User }
 import server/private_rows { Private }
@@ -16,15 +16,35 @@ export query list(user: User, db: State, now: Now) -> List<Summary> {
   found.sorted_by(it => unicode.name_key(it.details.name))
 }
 
+export query one(user: User, db: State, now: Now, id: Text) -> Summary {
+  summary.of(db, user, access.permit(db, user, id, :see), now)
+}
+
 export mutation add(user: User, edit db: State, edit tx: Tx, details: Details) -> Text {
   access.check_may_add_building(user)
-  name = unicode.name_key(details.name)
-  if access.visible_buildings(db, user)
-      .any(own => unicode.name_key(own.building.details.name) == name) {
-    fail calls.invalid("You already have a building with that name.", field: "name")
-  }
-
+  check_name_is_free(db, user, details.name)
   id = tx.new_id()
   db.buildings.insert(id, Private(user.id, state.Building { details }))
   id
 }
+
+export mutation update(user: User, edit db: State, id: Text, change: Edit<Details>) -> Details {
+  var building = copy access.permit(db, user, id, :look_after).building
+  details = change.over(building.details)
+  if not is_same_name(details.name, building.details.name) {
+    check_name_is_free(db, user, details.name)
+  }
+
+  building.details = details
+  db.buildings.put(id, Private(user.id, building))
+  details
+}
+
+fn check_name_is_free(db: State, user: User, name: Str) {
+  if access.visible_buildings(db, user)
+      .any(other => is_same_name(other.building.details.name, name)) {
+    fail calls.invalid("You already have a building with that name.", field: "name")
+  }
+}
+
+fn is_same_name(a: Str, b: Str) -> Bool { unicode.name_key(a) == unicode.name_key(b) }

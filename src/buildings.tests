@@ -1,6 +1,7 @@
 import test_tabs { BrowserTab, css, open_tab }
 import server/scenarios { TestClient }
 import ./account { join_by_form, joined }
+import ./logbook { read_twice, usual_people }
 import ./main { play }
 import ./people { invited }
 
@@ -59,5 +60,27 @@ test "a dispatcher sees every building, and can't add one" with scenarios {
     _ = (add_building(joined("selvi"), "Palar Court"), add_building(joined("mani")))
     expect devi.send(Server.buildings.list()).map(it => it.caretaker) == ["mani", "selvi"]
     expect add_building(devi, "Devi Towers") fails e and e.kind is :forbidden
+  })
+}
+
+test "a smaller load opens the window sooner, and only the caretaker can choose it"
+    with scenarios, test_tabs {
+  play(() => {
+    (mani, devi, id) = usual_people()
+    read_twice(mani, id)
+    office = devi.open_tab("/buildings/{id}")
+    expect office.attribute("98400 12345", "href") == "tel:9840012345"
+    expect not office.is_visible("Edit") and not office.is_visible("Add a reading for Kaveri Flats")
+    change = Edit.of(kaveri, Details { ..kaveri, load: 9_000 })
+    expect devi.send(Server.buildings.update(id, change)) fails e and e.kind is :forbidden
+
+    tab = mani.open_tab("/buildings/{id}")
+    tab.click("Edit")
+    tab.type("Phone", "+91 98400 12345")
+    tab.type("Full load in litres", "9000")
+    tab.click("Save")
+    expect tab.texts(css(".figure"))[2..] == ["Tue 2 Mar", "Sun 7 Mar"]
+    expect tab.attribute("+91 98400 12345", "href") == "tel:+919840012345"
+    expect mani.send(Server.buildings.update(id, change)) fails e and e.message.contains("changed")
   })
 }

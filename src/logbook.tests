@@ -1,5 +1,6 @@
 import calls { Seen }
 import tasks
+import test_tabs { BrowserTab, css }
 import server/scenarios { TestClient, kill, start }
 import ../share/chennai { march }
 import ./account { joined }
@@ -116,5 +117,38 @@ test "a reading that's sent again after a crash is saved once" with scenarios {
     start([])
     same_call.send(Server.readings.add(id, 9_000, none))
     expect listed(mani, id) == ["reading 9000 mani"]
+  })
+}
+
+// Returns the cells of a table's row, counting from 1.
+pub fn cells(tab: BrowserTab, row: Int) -> List<Text> {
+  tab.texts(css("tbody tr:nth-child({row}) > *"))
+}
+
+test "a delivery moves the caretaker's forecast, and removing it moves it back"
+    with scenarios, test_tabs {
+  play(() => {
+    (mani, devi, id) = usual_people()
+    read_twice(mani, id)
+    (tab, office) = (mani.open_tab("/buildings/{id}"), devi.open_tab("/buildings/{id}"))
+    office.click("Record a delivery to Kaveri Flats")
+    expect office.value("Litres delivered") == "12000"
+    office.type("Litres delivered", "6000")
+    office.click("Save delivery")
+    test_tabs.wait(3s)
+    expect tab.texts(css(".figure")) == ["18,460 L", "2,000 L", "Sat 6 Mar", "Wed 10 Mar"]
+    expect cells(tab, 1)[..4] == ["Mon 1 Mar, 2:30 pm", "Delivery", "+6,000", "devi"]
+    expect cells(tab, 2)[..4] == ["Sun 28 Feb, 8 am", "Reading", "15,000", "mani"]
+
+    (undo_delivery, undo_reading) =
+      ("Remove the delivery of Mon 1 Mar, 2:30 pm", "Remove the reading of Sun 28 Feb, 8 am")
+    expect not tab.is_visible(undo_delivery) and not office.is_visible(undo_reading)
+    office.click(undo_delivery)
+    office.click("Remove it")
+    expect office.texts(css(".figure"))[3] == "Sun 7 Mar"
+    test_tabs.wait(3s)
+    tab.click(undo_reading)
+    tab.click("Remove it")
+    expect tab.has_text(css(".no-forecast"), "One reading isn't enough")
   })
 }

@@ -5,6 +5,7 @@ import site
 import ./layout { Narrow }
 import ./account_screen
 import ./building_forms
+import ./building_screen
 import ./home_screen
 import ./people_screen
 import ./reset_screens

@@ -13,8 +13,8 @@ view NewBuilding() at "/new-building" in Shell {
     edits={edit @draft}
     key="new"
     on.submit={
-      _ = await Server.buildings.add(form)
-      router.replace("/")
+      id = await Server.buildings.add(form)
+      router.replace("/buildings/{id}")
     }
   >
     <h1>"Add a building"</h1>
@@ -22,6 +22,29 @@ view NewBuilding() at "/new-building" in Shell {
     <footer>
       <button type="button" on.click={router.push("/")}>"Cancel"</button>
       <button class="primary">"Add building"</button>
+    </footer>
+  </form>
+}
+
+view EditBuilding(id: Text) at "/buildings/{id}/edit" in Shell {
+  live building = await Server.buildings.one(id)
+  var draft = Draft.of(@building.details)
+
+  <title>"Edit {@building.details.name}"</title>
+  <form
+    class="card form-page"
+    edits={edit @draft}
+    key={id}
+    on.submit={
+      await Server.buildings.update(id, form)
+      router.push("/buildings/{id}")
+    }
+  >
+    <h1>"Edit {@building.details.name}"</h1>
+    <DetailFields details={edit @draft}/>
+    <footer>
+      <button type="button" on.click={router.push("/buildings/{id}")}>"Cancel"</button>
+      <button class="primary">"Save"</button>
     </footer>
   </form>
 }

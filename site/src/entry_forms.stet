@@ -5,14 +5,15 @@ import time
 import widgets/dialog
 import widgets/toasts
 import ../../share/words
+import ../../src/deliveries
 import ../../src/readings
 import ../../src/summary { Summary }
 import ./layout { Field }
 
-pub view AddReadingButton(building: Summary, ...button) {
+pub view AddReadingButton(building: Summary) {
   var is_open = false
 
-  <button aria-label="Add a reading for {building.details.name}" on.click={@is_open = true} ...>
+  <button aria-label="Add a reading for {building.details.name}" on.click={@is_open = true}>
     <Icon name={icons.ruler}/>"Add a reading"
   </button>
   if @is_open {
@@ -66,6 +67,46 @@ view ReadingDialog(building: Summary, on.close) {
       <footer>
         <button type="button" on.click={on.close()}>"Cancel"</button>
         <button class="primary">"Save reading"</button>
+      </footer>
+    </form>
+  </dialog.Dialog>
+}
+
+pub view RecordDeliveryButton(building: Summary) {
+  var is_open = false
+
+  <button aria-label="Record a delivery to {building.details.name}" on.click={@is_open = true}>
+    <Icon name={icons.truck}/>"Record a delivery"
+  </button>
+  if @is_open {
+    <DeliveryDialog building={building} on.close={@is_open = false}/>
+  }
+}
+
+view DeliveryDialog(building: Summary, on.close) {
+  <dialog.Dialog aria-label="Record a delivery" on.close={on.close()}>
+    <form
+      key={building.id}
+      on.submit={
+        await Server.deliveries.record(building.id, form)
+        toasts.show("Delivery recorded.", kind: :success)
+        on.close()
+      }
+    >
+      <hgroup><h2>"Record a delivery"</h2><p>{building.details.name}</p></hgroup>
+      <Field
+        label="Litres delivered"
+        hint="Count only what went into the tank."
+        name="litres"
+        inputmode="numeric"
+        value={building.details.load}
+        required
+        autofocus
+      />
+      <WhenFields question="It finished unloading earlier, not just now" today={building.today}/>
+      <footer>
+        <button type="button" on.click={on.close()}>"Cancel"</button>
+        <button class="primary">"Save delivery"</button>
       </footer>
     </form>
   </dialog.Dialog>

@@ -40,7 +40,7 @@ view BuildingCard(building: Summary) {
   <article class="card building-card">
     <header class="row">
       <hgroup>
-        <h2>{@details.name}</h2>
+        <h2><a href="/buildings/{building.id}">{@details.name}</a></h2>
         <p>
           "{@details.area} · {words.litres(@details.tank)} tank · {words.litres(@details.load)} load"
         </p>
@@ -50,6 +50,9 @@ view BuildingCard(building: Summary) {
     <Forecast building={building}/>
     <footer class="row">
       <AddReadingButton building={building}/>
+      <a class="button ghost end" href="/buildings/{building.id}">
+        "Details"<Icon name={icons.arrow_right}/>
+      </a>
     </footer>
   </article>
 }

@@ -1,0 +1,73 @@
+// Everything about one building, for its caretaker or a dispatcher.
+import icons { Icon }
+import ../../share/words
+import ../../src/buildings
+import ../../src/logbook
+import ../../src/summary { Summary }
+import ../../src/workings
+import ./entry_forms { AddReadingButton, RecordDeliveryButton }
+import ./layout { Shell }
+import ./record_tables { RecordTabs }
+import ./tank { Forecast, StageBadge }
+
+view BuildingScreen(id: Text) at "/buildings/{id}" in Shell {
+  live building = await Server.buildings.one(id)
+  live lines = await Server.logbook.lines(id)
+  live sums = await Server.workings.sums(id)
+
+  <title>{@building.details.name}</title>
+  <Heading building={@building}/>
+  <section class="card stack" aria-label="Forecast">
+    <Forecast building={@building}/>
+    if @sums.first_where(it => it.verdict is :unexplained_rise) is some(odd) {
+      <p class="alert warning">
+        "The reading of {words.moment(odd.span.end.at)} is {words.litres(-odd.span.used)} higher than the deliveries explain, so the time before it is left out of daily use. Is a delivery missing, or a reading wrong?"
+      </p>
+    }
+  </section>
+  <RecordTabs building={@building} lines={@lines} sums={@sums}/>
+}
+
+view Heading(building: Summary) {
+  live details = building.details
+
+  <header>
+    <div class="building-heading">
+      <a class="back" href="/"><Icon name={icons.arrow_left}/>"All buildings"</a>
+      <div class="row"><h1>{@details.name}</h1><StageBadge stage={building.stage}/></div>
+      <ul class="facts">
+        <li>
+          <Icon name={icons.cylinder}/>
+          "{words.litres(@details.tank)} tank · {words.litres(@details.load)} load"
+        </li>
+        <Contact building={building}/>
+      </ul>
+    </div>
+    if building.allowed.has(:look_after) {
+      <a class="button ghost" href="/buildings/{building.id}/edit">
+        <Icon name={icons.pencil}/>"Edit"
+      </a>
+      <AddReadingButton building={building}/>
+    }
+    if building.allowed.has(:dispatch) { <RecordDeliveryButton building={building}/> }
+  </header>
+}
+
+// These are items for a list whose class is "facts".
+pub view Contact(building: Summary) {
+  live details = building.details
+
+  <li><Icon name={icons.map_pin}/>"{@details.address}, {@details.area}"</li>
+  <li>
+    <Icon name={icons.phone}/>
+    <span>
+      "{building.caretaker}, " <a href={dial_link(@details.phone)}>{@details.phone}</a>
+    </span>
+  </li>
+}
+
+// A plus sign would be escaped if it came through a hole, and not every phone dials that.
+fn dial_link(phone: Str) -> Href {
+  digits = phone.bytes.filter(c => c.is_digit()).utf8_lossy()
+  if phone.has('+') { "tel:+{digits}" } else { "tel:{digits}" }
+}
