@@ -7,6 +7,7 @@
   --font-size: 15px;
   --water: light-dark(#8fd0f5, #2f7fb8);
   --deep-water: light-dark(#2b8fd6, #174f7d);
+  --window: light-dark(#b5e8c4, #1f6040);
   /* A tanker is the yellow of a Chennai lorry's cab, wherever it appears. */
   --tanker: #ffc933;
   --on-tanker: #3d2b00;

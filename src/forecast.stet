@@ -1,9 +1,9 @@
 // Carries a tank's level forward from its last reading, to find its window.
 import ../share/window { Window }
-import ./usage { Delivery, History, Litres, Usage, ms_a_day }
+import ./usage { Delivery, History, Litres, Reading, Usage, ms_a_day }
 
 // In litres a day.
-type Rate = Int where it >= 1
+pub type Rate = Int where it >= 1
 
 // How much water is thought to be in the tank at some moment.
 pub data Level { at: Moment, litres: Litres }
@@ -28,7 +28,7 @@ pub fn outlook(history: History, tank: Litres, load: Litres) -> Outlook {
   daily = Rate.of(estimate.daily) else return :no_use
 
   last = history.readings[history.readings.size - 1]
-  var start = Level { at: last.at, litres: min(last.litres, tank) }
+  var start = Level.of_reading(last, tank)
   for delivery in history.deliveries {
     if delivery.at > last.at { start = start.filled_by(delivery, daily, tank) }
   }
@@ -39,6 +39,13 @@ pub fn outlook(history: History, tank: Litres, load: Litres) -> Outlook {
 pub fn Outlook.forecast(self) -> Forecast? {
   if self is :known(found) { found } else { none }
 }
+
+// A reading can be over the tank's size, if that size has been corrected since.
+pub fn Level.of_reading(reading: Reading, tank: Litres) -> Level {
+  Level { at: reading.at, litres: min(reading.litres, tank) }
+}
+
+pub fn Level.empty_at(self, daily: Rate) -> Moment { @at + time_to_use(@litres, daily) }
 
 // What's left at a later moment, if nothing is delivered meanwhile.
 pub fn Level.left_at(self, later: Moment, daily: Int) -> Litres {
@@ -53,10 +60,7 @@ pub fn Level.filled_by(self, delivery: Delivery, daily: Int, tank: Litres) -> Le
 
 fn window_from(start: Level, daily: Rate, tank: Litres, load: Litres) -> Window {
   excess = max(0, start.litres + load - tank)
-  Window {
-    fits_at: start.at + time_to_use(excess, daily),
-    empty_at: start.at + time_to_use(start.litres, daily),
-  }
+  Window { fits_at: start.at + time_to_use(excess, daily), empty_at: start.empty_at(daily) }
 }
 
 fn time_to_use(litres: Int, daily: Rate) -> Duration {

@@ -4,6 +4,7 @@ import server/http
 import ./account
 import ./account_mail
 import ./buildings
+import ./chart
 import ./deliveries
 import ./logbook
 import ./people
@@ -23,6 +24,7 @@ pub fn config() -> http.Config {
 pub fn add(edit router: backend.Router) {
   account.add_routes(edit router)
   buildings.add_routes(edit router)
+  chart.add_routes(edit router)
   deliveries.add_routes(edit router)
   logbook.add_routes(edit router)
   people.add_routes(edit router)

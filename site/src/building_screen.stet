@@ -2,17 +2,20 @@
 import icons { Icon }
 import ../../share/words
 import ../../src/buildings
+import ../../src/chart
 import ../../src/logbook
 import ../../src/summary { Summary }
 import ../../src/workings
 import ./entry_forms { AddReadingButton, RecordDeliveryButton }
 import ./layout { Shell }
+import ./level_chart { LevelChart }
 import ./record_tables { RecordTabs }
 import ./tank { Forecast, StageBadge }
 
 view BuildingScreen(id: Text) at "/buildings/{id}" in Shell {
   live building = await Server.buildings.one(id)
   live lines = await Server.logbook.lines(id)
+  live points = await Server.chart.points(id)
   live sums = await Server.workings.sums(id)
 
   <title>{@building.details.name}</title>
@@ -23,6 +26,9 @@ view BuildingScreen(id: Text) at "/buildings/{id}" in Shell {
       <p class="alert warning">
         "The reading of {words.moment(odd.span.end.at)} is {words.litres(-odd.span.used)} higher than the deliveries explain, so the time before it is left out of daily use. Is a delivery missing, or a reading wrong?"
       </p>
+    }
+    if @building.outlook is :known(forecast) {
+      <LevelChart chart={@points} window={forecast.window} details={@building.details}/>
     }
   </section>
   <RecordTabs building={@building} lines={@lines} sums={@sums}/>
