@@ -45,3 +45,5 @@ What's saved:
 - Only a caretaker can add a building. One who is later made a dispatcher keeps theirs until they're handed over.
 - A tank is "running low" within 48 hours of empty. One whose last reading was empty is "dry" until a delivery, even with no forecast.
 - A new reading is asked for once the last is a week old.
+- A caretaker can decline a proposal, with a reason, even after confirming it. A declined day can't be confirmed unless it's proposed again.
+- A delivery closes the proposal, whatever its answer, if it's on or after the proposed day and later than the proposal itself. Removing that delivery reopens it.

@@ -6,6 +6,7 @@ import ./buildings { add_building }
 import ./logbook { deliver, read_twice }
 import ./main { play }
 import ./people { invited }
+import ./proposals { propose_day }
 
 // This fails if a user can see or change what's another's, or use what's only for staff. It finds
 // each export by itself, so keep it when you replace the example. If the app is meant to share
@@ -50,10 +51,14 @@ fn set_up_users(name: Str) -> Customer {
   id = add_building(user, state.PlaceName.of("{name} Flats") else panic("the name is too long"))
   read_twice(user, id)
   deliver(clerk, id, day: -5, litres: 6_000)
+  propose_day(clerk, id, 4)
   Customer {
     people: [user],
     staff: [copy admin, copy clerk],  // They may see every user's data.
-    staff_only: ["/_calls/people/*", "/_calls/deliveries/*"],
+    staff_only: [
+      "/_calls/people/*", "/_calls/deliveries/*", "/_calls/proposals/propose",
+      "/_calls/proposals/withdraw",
+    ],
     refused: [(signed_out, "/_calls/account/my_name"), (clerk, only_for_admins)],
     leavers: [(leaver, admin.new_call(Server.people.set_disabled(leaver_id, true)))],
   }

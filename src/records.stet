@@ -60,3 +60,22 @@ pub fn State.add_delivery(edit self, permit: Permit, at: Moment, take entry: Ent
 pub fn State.remove_delivery(edit self, permit: Permit, at: Moment) {
   @deliveries.remove((permit.id, at))
 }
+
+// ## Proposals
+
+pub fn State.proposal(self, permit: Permit) -> Proposal? { @proposals.get(permit.id) }
+
+// This is for claims, and can't be called by code.
+pub spec fn State.saved_proposal(self, building_id: Str) -> Proposal? {
+  @proposals.row(building_id)
+}
+
+pub fn State.open_proposal(self, permit: Permit) -> Proposal? {
+  if @proposal(permit) is some(latest) and latest.delivered_at is none { latest } else { none }
+}
+
+pub fn State.set_proposal(edit self, permit: Permit, take proposal: Proposal) {
+  @proposals.put(permit.id, proposal)
+}
+
+pub fn State.remove_proposal(edit self, permit: Permit) { @proposals.remove(permit.id) }

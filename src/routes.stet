@@ -8,6 +8,7 @@ import ./chart
 import ./deliveries
 import ./logbook
 import ./people
+import ./proposals
 import ./readings
 import ./reset
 import ./state { database }
@@ -28,6 +29,7 @@ pub fn add(edit router: backend.Router) {
   deliveries.add_routes(edit router)
   logbook.add_routes(edit router)
   people.add_routes(edit router)
+  proposals.add_routes(edit router)
   readings.add_routes(edit router)
   reset.add_routes(edit router)
   workings.add_routes(edit router)

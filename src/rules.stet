@@ -9,7 +9,7 @@ pub State is saved_state.Stored {
 
   fn rules(before: State, after: State, edit tx: saved_state.Tx) {
     // A new table won't compile until it's listed here.
-    State { names, buildings: _, readings, deliveries } = after
+    State { names, buildings: _, readings, deliveries, proposals: _ } = after
     is_dispatcher = roles.can_dispatch(tx.role)
 
     only_own_name = names.all_changes(before.names, (member_id, _, _) => member_id == tx.user_id)
@@ -37,10 +37,33 @@ pub State is saved_state.Stored {
     are_past = all_new_entries(before, after, (key, _) => key.1 <= tx.now)
     kept_times = tx.keeps_rule("no reading or delivery is dated in the future", are_past)
     proved require kept_times
+
+    kept_proposals = tx.keeps_rule(
+      "only a dispatcher makes, withdraws or closes a proposal",
+      is_dispatcher or only_answers_change(before, after),
+    )
+    proved require kept_proposals
+
+    kept_answers = tx.keeps_rule(
+      "only its caretaker answers a proposal, and an answer never moves to another day",
+      answers_are_own(before, after, tx.user_id),
+    )
+    proved require kept_answers
+
+    kept_days = tx.keeps_rule(
+      "no day is proposed or confirmed once it has passed",
+      days_are_ahead(before, after, chennai.day(tx.now)),
+    )
+    proved require kept_days
+
+    tx.guard_rule(
+      "a delivery is only proposed within the window",
+      days_are_in_windows(before, after, owner => private_rows.read_as(owner)),
+    )
   }
 
   fn invariants(before: State, after: State, edit checks: saved_state.Checks) {
-    State { buildings, readings, deliveries, .. } = after
+    State { buildings, readings, deliveries, proposals, .. } = after
 
     have_buildings = readings.all_changes(
       before.readings,
@@ -50,10 +73,14 @@ pub State is saved_state.Stored {
         before.deliveries,
         (key, _, row) => row is none or buildings.has(key.0),
       )
+      and proposals.all_changes(before.proposals, (id, _, row) => row is none or buildings.has(id))
     checks.guard_rule("every record belongs to a building", have_buildings)
 
     leaves_nothing = buildings.all_changes(before.buildings, (id, _, row) => {
-      row is not none or (readings.count_under(id) == 0 and deliveries.count_under(id) == 0)
+      row is not none
+        or (readings.count_under(id) == 0
+          and deliveries.count_under(id) == 0
+          and not proposals.has(id))
     })
 
     checks.guard_rule("a building that's removed leaves no records", leaves_nothing)
@@ -103,4 +130,42 @@ fn all_new_entries(before: State, after: State, passes: fn((Text, Moment), Entry
       before.deliveries,
       (key, _, row) => passes(key, row else return true),
     )
+}
+
+fn only_answers_change(before: State, after: State) -> Bool {
+  after.proposals.all_changes(before.proposals, (_, old_row, new_row) => {
+    old_row is some(was)
+      and new_row is some(now)
+      and was.terms == now.terms
+      and was.delivered_at == now.delivered_at
+  })
+}
+
+fn answers_are_own(before: State, after: State, user_id: Str) -> Bool {
+  after.proposals.all_changes(before.proposals, (id, old_row, new_row) => {
+    now = new_row else return true
+    if old_row is some(was) and was.terms == now.terms {
+      now.answer is :awaited or now.answer == was.answer or before.is_caretaker(user_id, id)
+    } else {
+      now.answer is :awaited
+    }
+  })
+}
+
+fn days_are_ahead(before: State, after: State, today: time.Date) -> Bool {
+  after.proposals.all_changes(before.proposals, (_, was, new_row) => {
+    now = new_row else return true
+    is_being_confirmed = now.answer is :confirmed and was?.answer != :confirmed
+    now.terms.day >= today or (was?.terms == now.terms and not is_being_confirmed)
+  })
+}
+
+fn days_are_in_windows(before: State, after: State, reader_for: fn(Str) -> Reader) -> Bool {
+  after.proposals.all_changes(before.proposals, (id, was, new_row) => {
+    now = new_row else return true
+    if was?.terms == now.terms { return true }
+    details = after.details_of(id, reader_for) else return false
+    outlook = forecast.outlook(after.history_of(id), details.tank, details.load)
+    outlook is :known(found) and found.window.has(now.terms.day)
+  })
 }

@@ -4,11 +4,14 @@
 part records
 part rules
 
+import time
 import server/members
 import server/private_rows { Private, Reader }
 import server/saved_state
 import server/store
+import ../share/chennai
 import ./access { Permit }
+import ./forecast
 import ./roles { Role }
 import ./usage { Delivery, History, Litres, Reading }
 
@@ -52,6 +55,16 @@ pub data Entry { litres: Litres, author_id: Text }
 
 type Entries = store.Table<(Text, Moment), Entry>
 
+// `made_at` tells a proposal from an earlier one for the same day.
+pub data Terms { day: time.Date, litres: Volume, made_at: Moment }
+
+pub type Reason = Text where it.char_count() <= 200, "Keep it to 200 characters."
+
+pub type Answer = awaited | confirmed | declined(reason: Reason)
+
+// A proposal is open until `delivered_at` has the time of the delivery that met it.
+pub data Proposal { terms: Terms, answer: Answer = :awaited, delivered_at: Moment? = none }
+
 pub type State {
   // By user id. Show these to others, and not email addresses.
   pub names: store.Table<Text, UserName> = store.Table(),
@@ -62,6 +75,7 @@ pub type State {
 
   readings: Entries = store.Table(),
   deliveries: Entries = store.Table(),
+  proposals: store.Table<Text, Proposal> = store.Table(),  // Each building's latest, by its id.
 }
 
 pub State is store.Tables

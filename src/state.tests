@@ -1,6 +1,6 @@
 // These tests break each rule in rules.stet on purpose. The mutations never do, so nothing else
 // would notice if a rule were weakened or removed.
-import ../share/chennai { march_at }
+import ../share/chennai { march, march_at }
 import ./buildings { kaveri }
 
 // Mani looks after the building "k". Selvi is another caretaker, and Devi is a dispatcher.
@@ -71,4 +71,44 @@ test "nobody saves an entry that's too large, in the future, or for no building"
 
 test "a building that's removed leaves no records" {
   expect who_may(db => db.buildings.remove("k")).is_empty()
+}
+
+fn proposal_for(day: Int, answer: Answer = :awaited) -> Proposal {
+  Proposal { terms: Terms { day: march(day), litres: 12_000, made_at: march_at(1, 12) }, answer }
+}
+
+fn proposed(day: Int, answer: Answer = :awaited) -> State {
+  var db = usual_state()
+  db.proposals.put("k", proposal_for(day, answer))
+  db
+}
+
+test "only a dispatcher makes, withdraws or closes a proposal" {
+  expect who_may(db => db.proposals.put("k", proposal_for(each(4, 7)))) == [:devi]
+  expect who_may(db => db.proposals.remove("k"), proposed(5)) == [:devi]
+  closed = Proposal { ..proposal_for(4), delivered_at: march_at(4, 9) }
+  expect who_may(db => db.proposals.put("k", closed), proposed(4)) == [:devi]
+}
+
+test "only its caretaker answers a proposal, and an answer never moves to another day" {
+  answer = each(Answer.confirmed, Answer.declined("No"))
+  expect who_may(db => db.proposals.put("k", proposal_for(4, answer)), proposed(4)) == [:mani]
+  expect who_may(db => db.proposals.put("k", proposal_for(6, answer)), proposed(4)).is_empty()
+  expect who_may(db => db.proposals.put("k", proposal_for(6, answer)), proposed(4, answer))
+    .is_empty()
+}
+
+test "no day is proposed or confirmed once it has passed" {
+  expect who_may(db => db.proposals.put("k", proposal_for(3))).is_empty()
+  expect who_may(db => db.proposals.put("k", proposal_for(3, :confirmed)), proposed(3)).is_empty()
+}
+
+test "a delivery is only proposed within the window" {
+  expect who_may(db => db.proposals.put("k", proposal_for(8))).is_empty()
+
+  var full = usual_state(), read_once = usual_state()
+  full.readings.put(("k", march_at(4, 8)), entry(20_000))
+  read_once.readings.remove(("k", march_at(-2, 8)))
+  expect who_may(db => db.proposals.put("k", proposal_for(5)), full).is_empty()
+  expect who_may(db => db.proposals.put("k", proposal_for(5)), read_once).is_empty()
 }

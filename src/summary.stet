@@ -7,6 +7,8 @@ import ./access { Permit }
 import ./account
 import ./forecast
 import ./forecast { Outlook }
+import ./proposals
+import ./proposals { Plan }
 import ./state { Details, State }
 import ./usage { History, Reading }
 
@@ -23,6 +25,7 @@ pub data Summary {
   outlook: Outlook,
   water: Int?,
   stage: Stage,
+  plan: Plan,
   allowed: List<access.Action>,
 }
 
@@ -40,6 +43,7 @@ pub fn of(db: State, user: User, permit: Permit, now: Moment) -> Summary {
     outlook,
     water: water.map(litres => min(details.tank, (litres + 5) / 10 * 10)),
     stage: stage(history, outlook, now),
+    plan: proposals.plan(db, permit),
     allowed: access.allowed(user, permit),
   }
 }

@@ -1,0 +1,105 @@
+// A dispatcher proposes a day for a building's next tanker, and its caretaker answers.
+import calls { Seen }
+import time
+import server/backend { Staff, Tx, User }
+import ../share/chennai
+import ../share/words
+import ./access
+import ./access { Permit }
+import ./forecast
+import ./forecast { Outlook }
+import ./state { Answer, Proposal, Reason, State, Terms }
+
+// All that a decision about the next tanker depends on. The page sends back the one that it showed,
+// and each mutation here refuses if any of it has changed since.
+pub data Plan { building_id: Text, load: Int, offer: Offer? }
+
+// A proposal whose tanker hasn't come yet.
+pub data Offer { terms: Terms, answer: Answer }
+
+pub fn plan(db: State, permit: Permit) -> Plan {
+  offer = db.open_proposal(permit).map(it => Offer { terms: it.terms, answer: it.answer })
+  Plan { building_id: permit.id, load: permit.building.details.load, offer }
+}
+
+// This replaces any earlier proposal, along with its answer.
+export mutation propose(
+  staff: Staff,
+  edit db: State,
+  edit tx: Tx,
+  seen: Seen<Plan>,
+  day: time.Date,
+) {
+  permit = access.permit(db, User.of_staff(staff), seen.value.building_id, :dispatch)
+  seen.check_unchanged(plan(db, permit))
+  details = permit.building.details
+  outlook = forecast.outlook(db.recent_history(permit), details.tank, details.load)
+  check_day(outlook, day, today: chennai.day(tx.now))
+  db.set_proposal(permit, Proposal { terms: Terms { day, litres: details.load, made_at: tx.now } })
+}
+
+fn check_day(outlook: Outlook, day: time.Date, today: time.Date) {
+  claim succeeds
+    == (day >= today
+      and outlook is :known(found)
+      and chennai.day(found.window.fits_at) <= day <= chennai.day(found.window.empty_at))
+
+  window = outlook.forecast()?.window
+    else fail calls.invalid("This building has no forecast, so there's no window to propose in.")
+  if day < today { fail calls.invalid("{words.day(day)} has already passed.") }
+  if day < window.first_day() {
+    fail calls.invalid("A full load won't fit until {words.day(window.first_day())}.")
+  }
+
+  if day > window.last_day() {
+    fail calls.invalid("That's too late. The tank runs dry on {words.day(window.last_day())}.")
+  }
+}
+
+export mutation withdraw(staff: Staff, edit db: State, seen: Seen<Plan>) {
+  permit = access.permit(db, User.of_staff(staff), seen.value.building_id, :dispatch)
+  _ = as_seen(db, permit, seen)
+  db.remove_proposal(permit)
+}
+
+export mutation confirm(user: User, edit db: State, edit tx: Tx, seen: Seen<Plan>) {
+  // What's confirmed is the day and the load that were on the screen.
+  claim if succeeds {
+    db.saved_proposal(seen.value.building_id) is some(saved)
+      and saved.answer is :confirmed
+      and seen.value.offer?.terms == saved.terms
+  }
+
+  permit = access.permit(db, user, seen.value.building_id, :look_after)
+  proposal = as_seen(db, permit, seen)
+  if proposal.answer is :declined(_) {
+    fail calls.invalid("You've declined that day. The dispatcher will propose another.")
+  }
+
+  if proposal.terms.day < chennai.day(tx.now) {
+    fail calls.invalid(
+      "{words.day(proposal.terms.day)} has passed. The dispatcher will propose another day."
+    )
+  }
+
+  db.set_proposal(permit, Proposal { ..proposal, answer: :confirmed })
+}
+
+// A caretaker can also call off a day that they've confirmed.
+export mutation decline(user: User, edit db: State, seen: Seen<Plan>, reason: Reason) {
+  permit = access.permit(db, user, seen.value.building_id, :look_after)
+  proposal = as_seen(db, permit, seen)
+  db.set_proposal(permit, Proposal { ..proposal, answer: :declined(reason) })
+}
+
+// Returns the open proposal, if it's still the one that was on the screen.
+fn as_seen(db: State, permit: Permit, seen: Seen<Plan>) -> Proposal {
+  proposal = db.open_proposal(permit)
+    else fail calls.invalid("That proposal has been withdrawn, or its tanker has already come.")
+  day = words.day(proposal.terms.day)
+  seen.check_unchanged(
+    plan(db, permit),
+    "Nothing was saved, because the proposal has changed since you saw it. It's now for {day}.",
+  )
+  proposal
+}

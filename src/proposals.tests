@@ -1,0 +1,155 @@
+// In these scenes it's Monday 1 March, and the window is from Wednesday 3 to Sunday 7 March.
+import tasks
+import server/scenarios { TestClient, kill, move_clock, start }
+import ../share/chennai { march }
+import ./account { signed_in }
+import ./buildings
+import ./deliveries
+import ./logbook { deliver, read_twice, usual_people }
+import ./main { play }
+
+pub fn seen_plan(reader: TestClient, id: Str) -> Seen<Plan> {
+  Seen.of(reader.send(Server.buildings.one(id)).plan)
+}
+
+pub fn propose_day(dispatcher: TestClient, id: Str, day: Int) {
+  dispatcher.send(Server.proposals.propose(seen_plan(dispatcher, id), march(day)))
+}
+
+pub fn confirm_day(caretaker: TestClient, id: Str) {
+  caretaker.send(Server.proposals.confirm(seen_plan(caretaker, id)))
+}
+
+// Returns the open proposal's day of the month, and its answer.
+pub fn standing(reader: TestClient, id: Str) -> (Int, Answer)? {
+  seen_plan(reader, id).value.offer.map(it => (Int(it.terms.day.day), copy it.answer))
+}
+
+// The usual people, with a tanker proposed for Thursday 4 March.
+pub fn with_proposal() -> (TestClient, TestClient, Text) {
+  (mani, devi, id) = usual_people()
+  read_twice(mani, id)
+  propose_day(devi, id, 4)
+  (mani, devi, id)
+}
+
+test "a day can be proposed only in the window, and only until it has passed" with scenarios {
+  play(() => {
+    (mani, devi, id) = usual_people()
+    expect propose_day(devi, id, 4) fails e and e.message.contains("has no forecast")
+    read_twice(mani, id)
+    expect propose_day(devi, id, 2) fails e
+      and e.message == "A full load won't fit until Wed 3 Mar."
+    expect propose_day(devi, id, 8) fails e
+      and e.message == "That's too late. The tank runs dry on Sun 7 Mar."
+    for day in 3..=7 { propose_day(devi, id, day) }
+
+    // It's now 12:30 am on the 5th in Chennai, and still the 4th in UTC.
+    move_clock(82h)
+    expect propose_day(signed_in("devi"), id, 4) fails e
+      and e.message == "Thu 4 Mar has already passed."
+    propose_day(signed_in("devi"), id, 5)
+  })
+}
+
+test "a confirmation outlasts a crash, but not a change of date" with scenarios {
+  play(() => {
+    (mani, devi, id) = with_proposal()
+    confirm_day(mani, id)
+    kill()
+    start([])
+    expect standing(devi, id) == (4, :confirmed)
+    propose_day(devi, id, 6)
+    expect standing(devi, id) == (6, :awaited)
+  })
+}
+
+test "an answer from an old screen is refused, even if the date has moved back" with scenarios {
+  play(() => {
+    (mani, devi, id) = with_proposal()
+    seen = seen_plan(mani, id)
+    propose_day(devi, id, 6)
+    expect mani.send(Server.proposals.confirm(seen)) fails e
+      and e.message.contains("It's now for Sat 6 Mar.")
+    expect mani.send(Server.proposals.decline(seen, "")) fails e
+      and e.message.contains("has changed")
+    propose_day(devi, id, 4)
+    expect mani.send(Server.proposals.confirm(seen)) fails e and e.message.contains("has changed")
+    expect standing(mani, id) == (4, :awaited)
+
+    devi.send(Server.proposals.withdraw(seen_plan(devi, id)))
+    expect mani.send(Server.proposals.confirm(seen)) fails e and e.message.contains("withdrawn")
+  })
+}
+
+test "of a confirmation and a new date that are sent at once, just one is saved" with scenarios {
+  is_reversed = each(false, true)
+  play(() => {
+    (mani, devi, id) = with_proposal()
+    seen = seen_plan(mani, id)
+    var both = [
+      mani.new_call(Server.proposals.confirm(seen)),
+      devi.new_call(Server.proposals.propose(seen, march(6))),
+    ]
+    if is_reversed { both.reverse() }
+    expect tasks.map(both, call => call.send()).count(reply => reply.contains("changed")) == 1
+    expect standing(mani, id) is some((4, :confirmed)) | some((6, :awaited))
+  })
+}
+
+test "a day that has passed can't be confirmed" with scenarios {
+  play(() => {
+    (_, _, id) = with_proposal()
+    move_clock(82h)
+    expect confirm_day(signed_in("mani"), id) fails e
+      and e.message.contains("Thu 4 Mar has passed.")
+  })
+}
+
+test "a confirmed day can be called off, but not confirmed again" with scenarios {
+  play(() => {
+    (mani, _, id) = with_proposal()
+    confirm_day(mani, id)
+    mani.send(Server.proposals.decline(seen_plan(mani, id), "Road works"))
+    expect confirm_day(mani, id) fails e and e.message.contains("You've declined")
+    expect standing(mani, id) == (4, :declined("Road works"))
+  })
+}
+
+test "neither side can take the other's part" with scenarios {
+  play(() => {
+    (mani, devi, id) = with_proposal()
+    seen = seen_plan(mani, id)
+    expect propose_day(mani, id, 5) fails e and e.kind is :forbidden
+    expect mani.send(Server.proposals.withdraw(seen)) fails e and e.kind is :forbidden
+    for office in [devi, signed_in("admin")] {
+      expect confirm_day(office, id) fails e and e.kind is :forbidden
+      expect office.send(Server.proposals.decline(seen, "")) fails e and e.kind is :forbidden
+    }
+  })
+}
+
+test "a delivery closes the proposal once its day has come, and removing it reopens that"
+    with scenarios {
+  play(() => {
+    (mani, _, id) = with_proposal()
+    confirm_day(mani, id)
+    move_clock(72h)
+    devi = signed_in("devi")
+    deliver(devi, id, day: 3, litres: 500, hour: 23)
+    expect standing(devi, id) == (4, :confirmed)
+    deliver(devi, id, day: 4, litres: 12_000)
+    expect standing(devi, id) is none
+
+    lines = devi.send(Server.logbook.lines(id))
+    devi.send(Server.deliveries.remove(Seen.of(lines[1])))
+    expect standing(devi, id) is none
+    devi.send(Server.deliveries.remove(Seen.of(lines[0])))
+    expect standing(devi, id) == (4, :confirmed)
+
+    // This morning's tanker can't be the one that's proposed this afternoon.
+    propose_day(devi, id, 4)
+    deliver(devi, id, day: 4, litres: 500)
+    expect standing(devi, id) == (4, :awaited)
+  })
+}
