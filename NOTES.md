@@ -47,3 +47,4 @@ What's saved:
 - A new reading is asked for once the last is a week old.
 - A caretaker can decline a proposal, with a reason, even after confirming it. A declined day can't be confirmed unless it's proposed again.
 - A delivery closes the proposal, whatever its answer, if it's on or after the proposed day and later than the proposal itself. Removing that delivery reopens it.
+- The dispatcher is offered the first 28 days that are left of a window.

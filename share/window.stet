@@ -1,6 +1,7 @@
 // The time in which a tank has room for a full load, and hasn't yet run dry.
 import time
 import ./chennai
+import ./words
 
 pub data Window { fits_at: Moment, empty_at: Moment }
 
@@ -9,3 +10,13 @@ pub fn Window.first_day(self) -> time.Date { chennai.day(@fits_at) }
 pub fn Window.last_day(self) -> time.Date { chennai.day(@empty_at) }
 
 pub fn Window.has(self, day: time.Date) -> Bool { @first_day() <= day <= @last_day() }
+
+// Says which part of the window's first or last day is inside it. Any other day gets none.
+pub fn Window.hours_on(self, day: time.Date) -> Text? {
+  match (day == @first_day(), day == @last_day()) {
+    (true, true) => "from {words.clock(@fits_at)} to {words.clock(@empty_at)}"
+    (true, false) => "after {words.clock(@fits_at)}"
+    (false, true) => "before {words.clock(@empty_at)}"
+    (false, false) => none
+  }
+}

@@ -1,12 +1,14 @@
 // In these scenes it's Monday 1 March, and the window is from Wednesday 3 to Sunday 7 March.
 import tasks
+import test_tabs { css, wait }
 import server/scenarios { TestClient, kill, move_clock, start }
 import ../share/chennai { march }
 import ./account { signed_in }
-import ./buildings
+import ./buildings { kaveri }
 import ./deliveries
-import ./logbook { deliver, read_twice, usual_people }
+import ./logbook { deliver, read_tank, read_twice, usual_people }
 import ./main { play }
+import ./readings
 
 pub fn seen_plan(reader: TestClient, id: Str) -> Seen<Plan> {
   Seen.of(reader.send(Server.buildings.one(id)).plan)
@@ -151,5 +153,95 @@ test "a delivery closes the proposal once its day has come, and removing it reop
     propose_day(devi, id, 4)
     deliver(devi, id, day: 4, litres: 500)
     expect standing(devi, id) == (4, :awaited)
+  })
+}
+
+test "a proposal is flagged when the window or the load changes under it" with scenarios {
+  play(() => {
+    (mani, devi, id) = with_proposal()
+    expect mani.send(Server.buildings.one(id)).trouble is none
+    read_tank(mani, id, day: 1, litres: 4_000)
+    expect mani.send(Server.buildings.one(id)).trouble == :too_late
+    mani.send(Server.readings.remove(Seen.of(mani.send(Server.logbook.lines(id))[0])))
+    deliver(devi, id, day: 1, litres: 6_000)
+    expect mani.send(Server.buildings.one(id)).trouble == :too_early
+    mani.send(Server.readings.remove(Seen.of(mani.send(Server.logbook.lines(id))[1])))
+    expect mani.send(Server.buildings.one(id)).trouble == :no_forecast
+    _ = mani.send(Server.buildings.update(id, calls.Edit.of(kaveri, state.Details {
+      ..kaveri,
+      load: 6_000,
+    })))
+
+    expect mani.send(Server.buildings.one(id)).trouble == :other_load
+  })
+}
+
+// ## Through the page
+
+test "a day is proposed, declined, changed, confirmed and withdrawn" with scenarios, test_tabs {
+  play(() => {
+    (mani, devi, id) = usual_people()
+    read_twice(mani, id)
+    (tab, office) = (mani.open_tab("/"), devi.open_tab("/buildings/{id}"))
+    office.click("Propose a day for Kaveri Flats")
+    expect office.texts(css(".day strong"))
+      == ["Wed 3 Mar", "Thu 4 Mar", "Fri 5 Mar", "Sat 6 Mar", "Sun 7 Mar"]
+    expect office.texts(css(".day .hours"))
+      == ["after 8 pm", "any time", "any time", "any time", "before 8 pm"]
+    office.click(css("[value='2027-03-03']"))
+    office.click("Propose it")
+    expect not office.is_visible("Confirm Wed 3 Mar")
+
+    wait(3s)
+    expect tab.is_visible("12,000 L, in 2 days, best after 8 pm.")
+      and not tab.is_visible("Withdraw")
+    tab.click("Not that day")
+    tab.type("Note for the dispatcher", "Friday, please")
+    tab.click("Decline it")
+
+    wait(3s)
+    office.click("Change the day for Kaveri Flats")
+    expect office.is_visible("Wed 3 Mar was declined: “Friday, please”")
+    office.click(css("[value='2027-03-05']"))
+    office.click("Propose it")
+
+    wait(3s)
+    tab.click("Confirm Fri 5 Mar")
+    expect tab.is_visible("A tanker is confirmed for Fri 5 Mar")
+
+    office.reload()
+    office.click("Withdraw")
+    office.click("Withdraw it")
+    wait(3s)
+    expect tab.is_visible("No tanker is planned")
+  })
+}
+
+test "a slow confirmation doesn't land on a date that was changed meanwhile"
+    with scenarios, test_tabs {
+  play(() => {
+    (mani, devi, id) = with_proposal()
+    tab = mani.open_tab("/")
+    tab.set_network(:late_request(1s))
+    tab.click("Confirm Thu 4 Mar")
+    propose_day(devi, id, 6)
+    wait(5s)
+    expect tab.has_text(css("body"), "It's now for Sat 6 Mar.")
+    expect standing(mani, id) == (6, :awaited)
+    tab.click("Confirm Sat 6 Mar")
+    expect standing(mani, id) == (6, :confirmed)
+  })
+}
+
+test "once its day has passed, a proposal says so and has no Confirm" with scenarios, test_tabs {
+  play(() => {
+    (_, _, id) = with_proposal()
+    move_clock(82h)
+    tab = signed_in("mani").open_tab("/")
+    expect tab.is_visible("That day has passed, and no delivery is recorded.")
+    expect not tab.is_visible("Confirm Thu 4 Mar")
+    office = signed_in("devi").open_tab("/buildings/{id}")
+    office.click("Change the day for Kaveri Flats")
+    expect office.texts(css(".day strong")) == ["Fri 5 Mar", "Sat 6 Mar", "Sun 7 Mar"]
   })
 }

@@ -2,6 +2,7 @@
 import time
 import server/backend { User }
 import ../share/chennai
+import ../share/window { Window }
 import ./access
 import ./access { Permit }
 import ./account
@@ -15,6 +16,9 @@ import ./usage { History, Reading }
 // How a tank stands, with the most urgent first.
 pub type Stage = dry | running_low | has_room | no_room | no_forecast
 
+// Why a proposal that was sound when it was made needs another look.
+pub type Trouble = passed | other_load | no_forecast | too_early | too_late
+
 // `water` is the estimate for now, to the nearest ten litres. `allowed` is what this user may do.
 pub data Summary {
   key id: Text,
@@ -23,9 +27,11 @@ pub data Summary {
   today: time.Date,
   last_reading: Reading?,
   outlook: Outlook,
+  window: Window?,
   water: Int?,
   stage: Stage,
   plan: Plan,
+  trouble: Trouble?,
   allowed: List<access.Action>,
 }
 
@@ -34,6 +40,8 @@ pub fn of(db: State, user: User, permit: Permit, now: Moment) -> Summary {
   history = db.recent_history(permit)
   outlook = forecast.outlook(history, details.tank, details.load)
   water = outlook.forecast().map(it => it.start.left_at(now, it.usage.daily))
+  window = outlook.forecast()?.window
+  plan = proposals.plan(db, permit)
   Summary {
     id: permit.id,
     details,
@@ -41,9 +49,11 @@ pub fn of(db: State, user: User, permit: Permit, now: Moment) -> Summary {
     today: chennai.day(now),
     last_reading: history.readings.last(),
     outlook,
+    window,
     water: water.map(litres => min(details.tank, (litres + 5) / 10 * 10)),
     stage: stage(history, outlook, now),
-    plan: proposals.plan(db, permit),
+    plan,
+    trouble: trouble(plan, window, chennai.day(now)),
     allowed: access.allowed(user, permit),
   }
 }
@@ -60,4 +70,23 @@ fn stage(history: History, outlook: Outlook, now: Moment) -> Stage {
 fn was_left_empty(history: History) -> Bool {
   last = history.readings.last() else return false
   last.litres == 0 and history.deliveries.all(delivery => delivery.at <= last.at)
+}
+
+fn trouble(plan: Plan, latest_window: Window?, today: time.Date) -> Trouble? {
+  // Nobody is left expecting a tanker outside the window without a warning.
+  claim if plan.offer is some(open) and open.answer is not :declined(_) {
+    (result is none)
+      == (open.terms.day >= today
+        and open.terms.litres == plan.load
+        and latest_window is some(days)
+        and days.has(open.terms.day))
+  }
+
+  offer = try plan.offer
+  if offer.answer is :declined(_) { return none }
+  if offer.terms.day < today { return :passed }
+  if offer.terms.litres != plan.load { return :other_load }
+  window = latest_window else return :no_forecast
+  if offer.terms.day < window.first_day() { return :too_early }
+  if offer.terms.day > window.last_day() { :too_late } else { none }
 }

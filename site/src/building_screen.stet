@@ -9,6 +9,7 @@ import ../../src/workings
 import ./entry_forms { AddReadingButton, RecordDeliveryButton }
 import ./layout { Shell }
 import ./level_chart { LevelChart }
+import ./proposal_panel { ProposalPanel }
 import ./record_tables { RecordTabs }
 import ./tank { Forecast, StageBadge }
 
@@ -20,6 +21,7 @@ view BuildingScreen(id: Text) at "/buildings/{id}" in Shell {
 
   <title>{@building.details.name}</title>
   <Heading building={@building}/>
+  <ProposalPanel building={@building}/>
   <section class="card stack" aria-label="Forecast">
     <Forecast building={@building}/>
     if @sums.first_where(it => it.verdict is :unexplained_rise) is some(odd) {

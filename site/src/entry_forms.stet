@@ -34,6 +34,7 @@ view ReadingDialog(building: Summary, on.close) {
   live tank = building.details.tank
 
   <dialog.Dialog aria-label="Add a reading" on.close={on.close()}>
+    // allow(unchecked-edit): It adds a reading, and only suggests today's date.
     <form
       id="reading"
       key={building.id}
@@ -85,6 +86,7 @@ pub view RecordDeliveryButton(building: Summary) {
 
 view DeliveryDialog(building: Summary, on.close) {
   <dialog.Dialog aria-label="Record a delivery" on.close={on.close()}>
+    // allow(unchecked-edit): It adds a delivery, and only suggests the usual load.
     <form
       key={building.id}
       on.submit={

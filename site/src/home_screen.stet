@@ -5,6 +5,7 @@ import ../../src/buildings
 import ../../src/summary { Summary }
 import ./entry_forms { AddReadingButton }
 import ./layout { Shell }
+import ./proposal_panel { ProposalPanel }
 import ./tank { Forecast, StageBadge }
 
 view Home() at "/" in Shell {
@@ -48,6 +49,7 @@ view BuildingCard(building: Summary) {
       <StageBadge stage={building.stage}/>
     </header>
     <Forecast building={building}/>
+    <ProposalPanel building={building}/>
     <footer class="row">
       <AddReadingButton building={building}/>
       <a class="button ghost end" href="/buildings/{building.id}">

@@ -1,0 +1,12 @@
+.proposal { display: flex; flex-wrap: wrap; gap: 0.75rem 1rem; align-items: center; padding: 1rem; border-radius: calc(var(--radius) * 1.4); background: var(--secondary) }
+.awaited { background: var(--warning-soft); box-shadow: inset 0 0 0 1.5px var(--tanker) }
+.confirmed { background: var(--success-soft) }
+
+.lorry { display: grid; place-items: center; flex: none; width: 2.5rem; height: 2.5rem; border-radius: 50%; background: var(--card); color: var(--muted-foreground); font-size: 1.125rem }
+.awaited .lorry { background: var(--tanker); color: var(--on-tanker) }
+.confirmed .lorry { background: var(--success); color: var(--card) }
+
+.words { flex: 1 1 12rem; overflow-wrap: anywhere }
+p { margin: 0.125rem 0 0; font-size: 0.875rem }
+.buttons:not(:has(button)) { display: none }
+.trouble { display: flex; gap: 0.375rem; align-items: center; color: var(--destructive); font-weight: 600 }
