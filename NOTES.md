@@ -48,3 +48,4 @@ What's saved:
 - A caretaker can decline a proposal, with a reason, even after confirming it. A declined day can't be confirmed unless it's proposed again.
 - A delivery closes the proposal, whatever its answer, if it's on or after the proposed day and later than the proposal itself. Removing that delivery reopens it.
 - The dispatcher is offered the first 28 days that are left of a window.
+- A building "needs a day" if its proposal was declined or has a warning, or if it has none and is dry or within 7 days of its window.

@@ -1,17 +1,44 @@
-// A caretaker's first screen, with a card for each of their buildings.
+// The first screen. A caretaker gets a card for each of their buildings, and a dispatcher the
+// board.
 import icons { Icon }
+import extra/data_table { Query }
 import ../../share/words
+import ../../src/account
 import ../../src/buildings
 import ../../src/summary { Summary }
+import ./board { Board }
 import ./entry_forms { AddReadingButton }
 import ./layout { Shell }
 import ./proposal_panel { ProposalPanel }
 import ./tank { Forecast, StageBadge }
 
-view Home() at "/" in Shell {
+// The board's search, filters and order are in the address, so Back returns to them.
+view Home(
+  edit search: Text = "",
+  edit filter: Text = "",
+  edit sort: Text = "",
+  edit page: Int = 1,
+  edit page_size: Int = 25,
+) at "/" in Shell {
   live list = await Server.buildings.list()
+  live is_dispatcher = await Server.account.is_dispatcher()
+  live query = Query {
+    search: @search,
+    filter: @filter,
+    sort: @sort,
+    page: @page,
+    page_size: @page_size,
+  }
 
-  <OwnBuildings list={@list}/>
+  if @is_dispatcher {
+    <Board
+      list={@list}
+      query={@query}
+      on.query={(@search, @filter, @sort, @page, @page_size) = value.parts()}
+    />
+  } else {
+    <OwnBuildings list={@list}/>
+  }
 }
 
 view OwnBuildings(list: List<Summary>) {

@@ -48,6 +48,9 @@ view DispatcherLinks() {
   live section = router.segments().first() else ""
 
   <nav>
+    <a href="/" aria-current={if @section is "" | "buildings" { "page" }}>
+      <Icon name={icons.building_2}/>"Buildings"
+    </a>
     <a href="/people" aria-current={if @section == "people" { "page" }}>
       <Icon name={icons.users}/>"People"
     </a>

@@ -1,0 +1,186 @@
+// The dispatcher's first screen: every building, with the most urgent first.
+import fields
+import time
+import extra/data_table { FilterOption, Query }
+import ../../share/chennai
+import ../../share/words
+import ../../src/state { Answer }
+import ../../src/summary { Stage, Summary, Trouble }
+import ./contact { dial_link }
+import ./fortnight { Fortnight, FortnightKey }
+import ./proposal_dialogs { ProposeButton, open_days }
+import ./tank { StageBadge, stage_name }
+
+table Booking | label: Str {
+  needed      | "Need a day"
+  awaited     | "Waiting for an answer"
+  confirmed   | "Confirmed"
+  not_yet     | "Nothing to do yet"
+}
+
+// A building with no tanker planned needs a day once its window is within a week.
+fn booking_of(building: Summary) -> Booking {
+  if building.trouble is not none { return :needed }
+  is_due =
+    building.window is some(window) and time.days_between(building.today, window.first_day()) <= 7
+  match building.plan.offer?.answer {
+    some(:awaited) => :awaited
+    some(:confirmed) => :confirmed
+    some(:declined(_)) => :needed
+    none => if is_due or building.stage is :dry { :needed } else { :not_yet }
+  }
+}
+
+// The table sorts, searches and filters by these fields. `position` is in the list of buildings.
+data Row {
+  id: Text,
+  position: Int,
+  name: Text,
+  area: Text,
+  caretaker: Text,
+  stage: Stage,
+  empty_at: Moment?,
+  booking: Booking,
+}
+
+Row is fields.Fields
+
+fn row_for(position: Int, building: Summary) -> Row {
+  Row {
+    id: building.id,
+    position,
+    name: building.details.name,
+    area: building.details.area.trim(),
+    caretaker: building.caretaker,
+    stage: building.stage,
+    empty_at: building.window?.empty_at,
+    booking: booking_of(building),
+  }
+}
+
+fn board_columns() -> List<data_table.Column> {
+  stages = Stage.all.map(it => FilterOption { value: it.name, label: stage_name(it) })
+  bookings = Booking.all.map(it => FilterOption { value: it.name, label: it.label })
+  [
+    data_table.column("name", "Building", cell_class: "wrap", also_shows: ["area", "caretaker"]),
+    data_table.column("area", "Area", filter: true, hidden: true),
+    data_table.column("stage", "Tank", options: stages),
+    data_table.column("empty_at", "Empty on"),
+    data_table.column("days", "The next two weeks", cell_class: "wide-only", has_data: false),
+    data_table.column("booking", "Tanker", options: bookings),
+  ]
+}
+
+pub view Board(list: List<Summary>, query: Query, on.query: Query) {
+  live rows = List.filled_by(list.size, i => row_for(i, list[i]))
+  live table = data_table.table(
+    @rows,
+    row => row.id,
+    board_columns(),
+    query,
+    default_sort: "stage,empty_at",
+    on.query: on.query(value),
+  )
+
+  <title>"Buildings"</title>
+  <header>
+    <hgroup>
+      <h1>"Who has room for a tanker?"</h1>
+      if list.first() is some(first) {
+        <p>"{words.day(first.today)} · {list.size.with_noun("building", "buildings")}"</p>
+      }
+    </hgroup>
+  </header>
+  <div class="tallies">
+    <Tally
+      label="Dry or running low"
+      count={@rows.count(it => it.stage is :dry | :running_low)}
+      filter="stage:dry,stage:running_low"
+      query={query}
+      class="urgent"
+    />
+    for booking in [Booking.needed, Booking.awaited, Booking.confirmed] {
+      <Tally
+        label={booking.label}
+        count={@rows.count(it => it.booking == booking)}
+        filter="booking:{booking.name}"
+        query={query}
+      />
+    }
+  </div>
+  <data_table.DataTable
+    table={@table}
+    label="Buildings"
+    empty="There are no buildings yet. Each appears here when its caretaker adds it."
+  >
+    view cell(row, field) {
+      if list.get(row.position) is some(building) { <Cell building={building} field={field}/> }
+    }
+  </data_table.DataTable>
+  if not list.is_empty() { <FortnightKey/> }
+}
+
+// A count, which is also a link that shows just those buildings, or all of them again.
+view Tally(label: Str, count: Int, filter: Str, query: Query, ...a) {
+  live is_chosen = query.filter == filter
+
+  <a
+    href={if @is_chosen { "/" } else { "/?filter={filter}" }}
+    aria-current={if @is_chosen { "true" }}
+    class.zero={count == 0}
+    ...
+  >
+    <strong>"{count}"</strong><span>{label}</span>
+  </a>
+}
+
+view Cell(building: Summary, field: Str) {
+  match field {
+    "name" => <div class="two-lines">
+      <a class="name" href="/buildings/{building.id}">{building.details.name}</a>
+      <small>"{building.details.area} · {building.caretaker}"</small>
+    </div>
+    "area" => "{building.details.area}"
+    "stage" => <StageBadge stage={building.stage}/>
+    "empty_at" => <EmptyOn building={building}/>
+    "days" => <Fortnight building={building}/>
+    else => <NextTanker building={building}/>
+  }
+}
+
+view EmptyOn(building: Summary) {
+  <div class="two-lines">
+    <span class="empty-on">
+      if building.window is some(window) { {words.day(window.last_day())} } else { "Not known" }
+    </span>
+    if building.last_reading is some(reading) {
+      <small>"read {words.from_today(chennai.day(reading.at), building.today)}"</small>
+    }
+  </div>
+}
+
+view NextTanker(building: Summary) {
+  live is_needed = booking_of(building) is :needed
+
+  <div class="two-lines tanker-cell">
+    if @is_needed and open_days(building).is_empty() {
+      <a href={dial_link(building.details.phone)}>"Call {building.details.phone}"</a>
+    }
+    <ProposeButton building={building} class="small" hidden={not @is_needed}/>
+    if building.plan.offer is some(offer) {
+      <small class="offer" class.danger={@is_needed}>
+        "{words.day(offer.terms.day)} {standing(offer.answer, building.trouble)}"
+      </small>
+    }
+  </div>
+}
+
+table standing(answer: Answer, trouble: Trouble?) -> Str {
+  :declined(_) | _                => "was declined"
+  _            | some(:passed)    => "has passed"
+  _            | some(:too_early) => "is too early"
+  _            | some(:too_late)  => "is too late"
+  _            | some(_)          => "needs checking"
+  :awaited     | none             => "is proposed"
+  :confirmed   | none             => "is confirmed"
+}

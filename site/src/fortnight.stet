@@ -1,0 +1,54 @@
+// A strip of the next 14 days, which shows a building's window and its tanker.
+import icons { Icon }
+import time
+import ../../share/chennai
+import ../../share/window { Window }
+import ../../share/words
+import ../../src/summary { Summary }
+
+table DayKind | label: Str {
+  full        | "No room yet"
+  fits        | "A load fits"
+  dry         | "Dry without a tanker"
+}
+
+fn kind_of(day: time.Date, window: Window) -> DayKind {
+  if window.has(day) { :fits } else if day < window.first_day() { :full } else { :dry }
+}
+
+pub view Fortnight(building: Summary) {
+  live offer = building.plan.offer
+
+  if building.window is some(window) {
+    <div
+      class="fortnight"
+      role="img"
+      aria-label="Window from {words.day(window.first_day())} to {words.day(window.last_day())}"
+    >
+      for day in chennai.days_from(building.today, 14) key day {
+        kind = kind_of(day, window)
+        <span class="day-{kind.name}" data-tip="{words.day(day)}: {kind.label}">
+          if @offer?.terms.day == day and @offer?.answer is some(:awaited | :confirmed) {
+            <Lorry is_confirmed={@offer?.answer == :confirmed}/>
+          } else {
+            "{day.day}"
+          }
+        </span>
+      }
+    </div>
+  } else {
+    <small class="muted">"Waiting for more readings"</small>
+  }
+}
+
+view Lorry(is_confirmed: Bool) {
+  <b class.confirmed={is_confirmed}><Icon name={icons.truck}/></b>
+}
+
+pub view FortnightKey() {
+  <ul class="key wide-only">
+    for kind in DayKind.all { <li><span class="day-{kind.name}"></span>{kind.label}</li> }
+    <li><span><Lorry is_confirmed={false}/></span>"Proposed"</li>
+    <li><span><Lorry is_confirmed={true}/></span>"Confirmed"</li>
+  </ul>
+}

@@ -1,0 +1,103 @@
+// The dispatcher's board, with a building in each state. It's Monday 1 March.
+import test_tabs { css }
+import server/scenarios { TestClient }
+import ./account { joined }
+import ./buildings { add_building }
+import ./logbook { deliver, read_tank }
+import ./main { play }
+import ./people { invited }
+import ./proposals { confirm_day, propose_day, seen_plan, with_proposal }
+import ./state { PlaceName }
+import ./usage { Litres }
+
+// Adds a building that was read on 26 and 28 February.
+fn add_read(caretaker: TestClient, name: PlaceName, first: Litres, second: Litres) -> Text {
+  id = add_building(caretaker, name)
+  read_tank(caretaker, id, day: -2, litres: first)
+  read_tank(caretaker, id, day: 0, litres: second)
+  id
+}
+
+// Returns the dispatcher. Each comment gives a building's window, in March.
+pub fn busy_week() -> TestClient {
+  (mani, devi, _) = with_proposal()  // Kaveri Flats, 3 to 7
+  _ = add_building(mani, "Adyar Nest")
+  _ = add_read(mani, "Vaigai Towers", 8_000, 1_000)    // It ran dry yesterday.
+  _ = add_read(mani, "Bhavani Villa", 20_000, 19_000)  // From the 22nd
+
+  palar = add_read(mani, "Palar Court", 9_000, 5_000)  // Until the 2nd
+  propose_day(devi, palar, 1)
+  confirm_day(mani, palar)
+
+  noyyal = add_read(mani, "Noyyal House", 11_000, 9_000)  // 1 to 9
+  propose_day(devi, noyyal, 2)
+  mani.send(Server.proposals.decline(seen_plan(mani, noyyal), ""))
+
+  cooum = add_read(mani, "Cooum View", 19_000, 15_000)  // 6 to 10, after this delivery
+  propose_day(devi, cooum, 4)
+  confirm_day(mani, cooum)
+  deliver(devi, cooum, day: 1, litres: 6_000)
+  devi
+}
+
+test "the board has the most urgent first, and says what each needs" with scenarios, test_tabs {
+  play(() => {
+    tab = busy_week().open_tab("/")
+    expect tab.texts(css("a.name")) == [
+      "Vaigai Towers", "Palar Court", "Noyyal House", "Kaveri Flats", "Cooum View", "Bhavani Villa",
+      "Adyar Nest",
+    ]
+    expect tab.texts(css(".stage")) == [
+      "Dry", "Running low", "Room for a load", "No room yet", "No room yet", "No room yet",
+      "No forecast",
+    ]
+    expect tab.texts(css(".empty-on")) == [
+      "Sun 28 Feb", "Tue 2 Mar", "Tue 9 Mar", "Sun 7 Mar", "Wed 10 Mar", "Wed 7 Apr", "Not known",
+    ]
+    expect tab.texts(css(".offer")) == [
+      "Mon 1 Mar is confirmed",
+      "Tue 2 Mar was declined",
+      "Thu 4 Mar is proposed",
+      "Thu 4 Mar is too early",
+    ]
+    expect tab.count("Call 98400 12345") == 1
+      and not tab.is_visible("Propose a day for Vaigai Towers")
+    expect tab.is_visible("Change the day for Cooum View")
+      and not tab.is_visible("Change the day for Palar Court")
+  })
+}
+
+test "each count leads to the buildings that it counts" with scenarios, test_tabs {
+  play(() => {
+    tab = busy_week().open_tab("/")
+    expect tab.texts(css(".tallies strong")) == ["2", "3", "1", "1"]
+    tab.click(css(".tallies span", text: "Need a day"))
+    expect tab.texts(css("a.name")) == ["Vaigai Towers", "Noyyal House", "Cooum View"]
+    tab.click(css(".tallies span", text: "Dry or running low"))
+    expect tab.texts(css("a.name")) == ["Vaigai Towers", "Palar Court"]
+    tab.click(css(".tallies span", text: "Dry or running low"))
+    expect tab.count(css("a.name")) == 7
+  })
+}
+
+test "a building's strip marks its window and its tanker" with scenarios, test_tabs {
+  play(() => {
+    tab = busy_week().open_tab("/?search=kaveri")
+    expect tab.texts(css(".fortnight .day-full")) == ["1", "2"]
+    expect tab.texts(css(".fortnight .day-fits")) == ["3", "", "5", "6", "7"]
+    expect tab.texts(css(".fortnight .day-dry")) == ["8", "9", "10", "11", "12", "13", "14"]
+    expect tab.count(css(".fortnight b")) == 1 and tab.count(css(".fortnight b.confirmed")) == 0
+  })
+}
+
+test "a building needs a day once its window is a week away" with scenarios, test_tabs {
+  play(() => {
+    (mani, (devi, _)) = (joined("mani"), invited("devi", :dispatcher))
+    tab = devi.open_tab("/")
+    expect tab.has_text(css("main"), "There are no buildings yet.")
+    _ = add_read(mani, "Fits on the 8th", 18_000, 16_000)
+    _ = add_read(mani, "Fits on the 9th", 19_000, 17_000)
+    tab.visit("/?filter=booking:needed")
+    expect tab.texts(css("a.name")) == ["Fits on the 8th"]
+  })
+}
