@@ -56,7 +56,7 @@ fn set_up_users(name: Str) -> Customer {
     people: [user],
     staff: [copy admin, copy clerk],  // They may see every user's data.
     staff_only: [
-      "/_calls/people/*", "/_calls/deliveries/*", "/_calls/proposals/propose",
+      "/_calls/people/*", "/_calls/runs/*", "/_calls/deliveries/*", "/_calls/proposals/propose",
       "/_calls/proposals/withdraw",
     ],
     refused: [(signed_out, "/_calls/account/my_name"), (clerk, only_for_admins)],

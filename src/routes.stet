@@ -11,6 +11,7 @@ import ./people
 import ./proposals
 import ./readings
 import ./reset
+import ./runs
 import ./state { database }
 import ./workings
 
@@ -32,6 +33,7 @@ pub fn add(edit router: backend.Router) {
   proposals.add_routes(edit router)
   readings.add_routes(edit router)
   reset.add_routes(edit router)
+  runs.add_routes(edit router)
   workings.add_routes(edit router)
   backend.add_sign_out(edit router, database)
   router.background(() => account_mail.send_codes(database))

@@ -106,6 +106,13 @@ view DeliveryDialog(building: Summary, on.close) {
         autofocus
       />
       <WhenFields question="It finished unloading earlier, not just now" today={building.today}/>
+      if building.plan.offer is some(offer)
+          and offer.terms.day > building.today
+          and offer.answer is not :declined(_) {
+        <p class="alert warning">
+          "The tanker for {words.day(offer.terms.day)} will stay planned. Withdraw it if this one takes its place."
+        </p>
+      }
       <footer>
         <button type="button" on.click={on.close()}>"Cancel"</button>
         <button class="primary">"Save delivery"</button>

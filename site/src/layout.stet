@@ -51,6 +51,9 @@ view DispatcherLinks() {
     <a href="/" aria-current={if @section is "" | "buildings" { "page" }}>
       <Icon name={icons.building_2}/>"Buildings"
     </a>
+    <a href="/runs" aria-current={if @section == "runs" { "page" }}>
+      <Icon name={icons.truck}/>"Run sheet"
+    </a>
     <a href="/people" aria-current={if @section == "people" { "page" }}>
       <Icon name={icons.users}/>"People"
     </a>

@@ -6,6 +6,7 @@ import widgets/toasts
 import ../../share/chennai
 import ../../share/words
 import ../../src/proposals { Offer }
+import ../../src/runs { Run }
 import ../../src/summary { Summary }
 import ./layout { Field }
 
@@ -31,6 +32,7 @@ pub view ProposeButton(building: Summary, ...button) {
 
 view ProposeDialog(building: Summary, on.close) {
   live decision = calls.deciding_on(building.plan)
+  live planned = Server.runs.planned()
 
   <dialog.Dialog aria-label="Propose a day" class="day-dialog" on.close={on.close()}>
     <form
@@ -46,7 +48,9 @@ view ProposeDialog(building: Summary, on.close) {
         <p>"{words.litres(building.plan.load)} for {building.details.name}"</p>
       </hgroup>
       <fieldset name="day" class="days" aria-label="Days in the window">
-        for day in open_days(building) key day { <DayChoice building={building} day={day}/> }
+        for day in open_days(building) key day {
+          <DayChoice building={building} day={day} planned={@planned}/>
+        }
       </fieldset>
       if building.plan.offer is some(offer) { <p class="alert">{what_it_replaces(offer)}</p> }
       <footer>
@@ -57,11 +61,20 @@ view ProposeDialog(building: Summary, on.close) {
   </dialog.Dialog>
 }
 
-view DayChoice(building: Summary, day: time.Date) {
+view DayChoice(building: Summary, day: time.Date, planned: List<Run>?) {
   <label class="day">
     <input type="radio" name="day" value="{day}" aria-label={words.day(day)} required/>
     <strong>{words.day(day)}</strong>
     <small class="hours">{building.window?.hours_on(day) else "any time"}</small>
+    if planned is some(all_runs) {
+      others = all_runs
+          .first_where(it => it.day == day)?.stops
+          .count(it => it.building.id != building.id)
+        else 0
+      <small class="others">
+        if others == 0 { "no others" } else { {others.with_noun("other tanker", "other tankers")} }
+      </small>
+    }
   </label>
 }
 

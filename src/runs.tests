@@ -1,0 +1,46 @@
+import test_tabs { css }
+import server/scenarios
+import ./account { joined, signed_in }
+import ./board { busy_week }
+import ./main { play }
+
+test "the run sheet totals each day's tankers, and drops one that's delivered"
+    with scenarios, test_tabs {
+  play(() => {
+    tab = busy_week().open_tab("/runs")
+    expect tab.texts(css(".run h2")) == ["Mon 1 Mar", "Thu 4 Mar"]
+    expect tab.texts(css(".run-total"))
+      == ["1 tanker · 12,000 of 12,000 L confirmed", "2 tankers · 12,000 of 24,000 L confirmed"]
+    expect tab.texts(css("a.name")) == ["Palar Court", "Kaveri Flats", "Cooum View"]
+    expect tab.texts(css(".badge")) == ["Confirmed", "Not confirmed", "Confirmed"]
+    expect tab.texts(css(".amount strong")) == ["12,000 L", "12,000 L", "12,000 L"]
+    expect tab.texts(css(".trouble")) == ["By the latest forecast, a full load won't fit that day."]
+
+    tab.click("Record a delivery to Kaveri Flats")
+    expect tab.has_text(css("dialog"), "The tanker for Thu 4 Mar will stay planned.")
+    tab.click("Cancel")
+    tab.click("Record a delivery to Palar Court")
+    tab.click("Save delivery")
+    expect tab.texts(css(".run h2")) == ["Thu 4 Mar"] and tab.is_visible("Delivery recorded.")
+  })
+}
+
+test "the choice of days shows how busy each is with other buildings" with scenarios, test_tabs {
+  play(() => {
+    tab = busy_week().open_tab("/")
+    tab.click("Change the day for Noyyal House")
+    expect tab.texts(css(".day .others"))[..4]
+      == ["1 other tanker", "no others", "no others", "2 other tankers"]
+    tab.click("Cancel")
+    tab.click("Kaveri Flats")
+    tab.click("Change the day for Kaveri Flats")
+    expect tab.texts(css(".day .others"))[..2] == ["no others", "1 other tanker"]
+  })
+}
+
+test "the run sheet starts empty, and a caretaker can't open it" with scenarios, test_tabs {
+  play(() => {
+    expect signed_in("admin").open_tab("/runs").is_visible("No tankers are planned")
+    expect joined("mani").send(Server.runs.planned()) fails e and e.kind is :forbidden
+  })
+}
