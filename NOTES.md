@@ -49,3 +49,4 @@ What's saved:
 - A delivery closes the proposal, whatever its answer, if it's on or after the proposed day and later than the proposal itself. Removing that delivery reopens it.
 - The dispatcher is offered the first 28 days that are left of a window.
 - A building "needs a day" if its proposal was declined or has a warning, or if it has none and is dry or within 7 days of its window.
+- A caretaker is mailed each proposal. Nothing else about deliveries is mailed, not even a withdrawal.

@@ -8,6 +8,7 @@ import ./access
 import ./access { Permit }
 import ./forecast
 import ./forecast { Outlook }
+import ./proposal_mail
 import ./state { Answer, Proposal, Reason, State, Terms }
 
 // All that a decision about the next tanker depends on. The page sends back the one that it showed,
@@ -35,7 +36,10 @@ export mutation propose(
   details = permit.building.details
   outlook = forecast.outlook(db.recent_history(permit), details.tank, details.load)
   check_day(outlook, day, today: chennai.day(tx.now))
-  db.set_proposal(permit, Proposal { terms: Terms { day, litres: details.load, made_at: tx.now } })
+
+  terms = Terms { day, litres: details.load, made_at: tx.now }
+  db.set_proposal(permit, Proposal { terms })
+  proposal_mail.announce(edit tx, permit, terms)
 }
 
 fn check_day(outlook: Outlook, day: time.Date, today: time.Date) {
@@ -56,10 +60,11 @@ fn check_day(outlook: Outlook, day: time.Date, today: time.Date) {
   }
 }
 
-export mutation withdraw(staff: Staff, edit db: State, seen: Seen<Plan>) {
+export mutation withdraw(staff: Staff, edit db: State, edit tx: Tx, seen: Seen<Plan>) {
   permit = access.permit(db, User.of_staff(staff), seen.value.building_id, :dispatch)
   _ = as_seen(db, permit, seen)
   db.remove_proposal(permit)
+  proposal_mail.cancel(edit tx, permit)
 }
 
 export mutation confirm(user: User, edit db: State, edit tx: Tx, seen: Seen<Plan>) {

@@ -8,6 +8,7 @@ import ./chart
 import ./deliveries
 import ./logbook
 import ./people
+import ./proposal_mail
 import ./proposals
 import ./readings
 import ./reset
@@ -38,6 +39,7 @@ pub fn add(edit router: backend.Router) {
   backend.add_sign_out(edit router, database)
   router.background(() => account_mail.send_codes(database))
   router.background(() => account_mail.send_links(database))
+  router.background(() => proposal_mail.send_all())
 }
 
 // Says who sent each request.
