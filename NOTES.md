@@ -50,3 +50,6 @@ What's saved:
 - The dispatcher is offered the first 28 days that are left of a window.
 - A building "needs a day" if its proposal was declined or has a warning, or if it has none and is dry or within 7 days of its window.
 - A caretaker is mailed each proposal. Nothing else about deliveries is mailed, not even a withdrawal.
+- A building that's handed over keeps its records, its phone number and its proposal, along with any answer. It can only go to a caretaker whose account is enabled, and their invitation can't then be withdrawn.
+- Its caretaker or a dispatcher can pause a building, unless a tanker is proposed or confirmed for today or later. A paused building gets no proposals.
+- A caretaker can remove a building only while it has no deliveries and no proposal.

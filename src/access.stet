@@ -8,7 +8,7 @@ import ./state { Building, State }
 
 // To look after a building is to edit it, read its tank and answer its proposals. To dispatch is to
 // propose and record its deliveries, or to hand it over.
-pub type Action = see | look_after | dispatch
+pub type Action = see | pause | look_after | dispatch
 
 // A building that the caller may see. Only this module can make one.
 pub check Permit {
@@ -74,9 +74,9 @@ fn refusal(user: User, found: Permit, action: Action) -> Str? {
 
 // The first row that matches wins.
 table refusals(action: Action, is_caretaker: Bool, is_dispatcher: Bool) -> Str? {
-  :see        | _     | _     => none
-  :look_after | true  | _     => none
-  :look_after | false | _     => "Only this building's caretaker can do that."
-  :dispatch   | _     | true  => none
-  :dispatch   | _     | false => "Only a dispatcher can do that."
+  :see or :pause | _     | _     => none
+  :look_after    | true  | _     => none
+  :look_after    | false | _     => "Only this building's caretaker can do that."
+  :dispatch      | _     | true  => none
+  :dispatch      | _     | false => "Only a dispatcher can do that."
 }

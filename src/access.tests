@@ -56,8 +56,8 @@ fn set_up_users(name: Str) -> Customer {
     people: [user],
     staff: [copy admin, copy clerk],  // They may see every user's data.
     staff_only: [
-      "/_calls/people/*", "/_calls/runs/*", "/_calls/deliveries/*", "/_calls/proposals/propose",
-      "/_calls/proposals/withdraw",
+      "/_calls/people/*", "/_calls/upkeep/hand_over", "/_calls/runs/*", "/_calls/deliveries/*",
+      "/_calls/proposals/propose", "/_calls/proposals/withdraw",
     ],
     refused: [(signed_out, "/_calls/account/my_name"), (clerk, only_for_admins)],
     leavers: [(leaver, admin.new_call(Server.people.set_disabled(leaver_id, true)))],

@@ -33,6 +33,7 @@ export mutation propose(
 ) {
   permit = access.permit(db, User.of_staff(staff), seen.value.building_id, :dispatch)
   seen.check_unchanged(plan(db, permit))
+  if permit.building.is_paused { fail calls.invalid("This building's deliveries are paused.") }
   details = permit.building.details
   outlook = forecast.outlook(db.recent_history(permit), details.tank, details.load)
   check_day(outlook, day, today: chennai.day(tx.now))

@@ -43,6 +43,10 @@ pub fn State.remove_reading(edit self, permit: Permit, at: Moment) {
   @readings.remove((permit.id, at))
 }
 
+pub fn State.remove_all_readings(edit self, permit: Permit) {
+  _ = @readings.remove_range(:under(permit.id))
+}
+
 // ## Deliveries
 
 pub fn State.all_deliveries(self, permit: Permit) -> List<(Moment, Entry)> {

@@ -14,6 +14,7 @@ import ./readings
 import ./reset
 import ./runs
 import ./state { database }
+import ./upkeep
 import ./workings
 
 // To keep one user from filling the server, add `calls_per_tenant` (`stet doc OVERLOAD`).
@@ -35,6 +36,7 @@ pub fn add(edit router: backend.Router) {
   readings.add_routes(edit router)
   reset.add_routes(edit router)
   runs.add_routes(edit router)
+  upkeep.add_routes(edit router)
   workings.add_routes(edit router)
   backend.add_sign_out(edit router, database)
   router.background(() => account_mail.send_codes(database))

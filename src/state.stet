@@ -42,7 +42,8 @@ pub data Details {
   load: Volume,
 } where load <= tank, "A full load has to fit in the empty tank. Choose a smaller load."
 
-pub data Building { details: Details }
+// A paused building wants no tankers for now, as in the monsoon.
+pub data Building { details: Details, is_paused: Bool = false }
 
 pub data BuildingIndexes { caretaker: store.Index<Text> }
 

@@ -14,7 +14,7 @@ import ./state { Details, State }
 import ./usage { History, Reading }
 
 // How a tank stands, with the most urgent first.
-pub type Stage = dry | running_low | has_room | no_room | no_forecast
+pub type Stage = dry | running_low | has_room | no_room | no_forecast | paused
 
 // Why a proposal that was sound when it was made needs another look.
 pub type Trouble = passed | other_load | no_forecast | too_early | too_late
@@ -23,6 +23,7 @@ pub type Trouble = passed | other_load | no_forecast | too_early | too_late
 pub data Summary {
   key id: Text,
   details: Details,
+  caretaker_id: Text,
   caretaker: Text,
   today: time.Date,
   last_reading: Reading?,
@@ -45,13 +46,14 @@ pub fn of(db: State, user: User, permit: Permit, now: Moment) -> Summary {
   Summary {
     id: permit.id,
     details,
+    caretaker_id: permit.caretaker_id,
     caretaker: account.name_of(db, permit.caretaker_id),
     today: chennai.day(now),
     last_reading: history.readings.last(),
     outlook,
     window,
     water: water.map(litres => min(details.tank, (litres + 5) / 10 * 10)),
-    stage: stage(history, outlook, now),
+    stage: if permit.building.is_paused { :paused } else { stage(history, outlook, now) },
     plan,
     trouble: trouble(plan, window, chennai.day(now)),
     allowed: access.allowed(user, permit),

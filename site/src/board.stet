@@ -21,6 +21,7 @@ table Booking | label: Str {
 // A building with no tanker planned needs a day once its window is within a week.
 fn booking_of(building: Summary) -> Booking {
   if building.trouble is not none { return :needed }
+  if building.stage is :paused { return :not_yet }
   is_due =
     building.window is some(window) and time.days_between(building.today, window.first_day()) <= 7
   match building.plan.offer?.answer {

@@ -13,6 +13,7 @@ import ./level_chart { LevelChart }
 import ./proposal_panel { ProposalPanel }
 import ./record_tables { RecordTabs }
 import ./tank { Forecast, StageBadge }
+import ./upkeep_menu { UpkeepMenu }
 
 view BuildingScreen(id: Text) at "/buildings/{id}" in Shell {
   live building = await Server.buildings.one(id)
@@ -59,5 +60,6 @@ view Heading(building: Summary) {
       <AddReadingButton building={building}/>
     }
     if building.allowed.has(:dispatch) { <RecordDeliveryButton building={building}/> }
+    <UpkeepMenu building={building}/>
   </header>
 }

@@ -19,7 +19,9 @@ fn kind_of(day: time.Date, window: Window) -> DayKind {
 pub view Fortnight(building: Summary) {
   live offer = building.plan.offer
 
-  if building.window is some(window) {
+  if building.stage is :paused {
+    <small class="muted">"Wants no tankers for now"</small>
+  } else if building.window is some(window) {
     <div
       class="fortnight"
       role="img"

@@ -12,6 +12,7 @@ import ./layout { Field }
 
 // Returns the days that can be proposed now, up to four weeks' worth.
 pub fn open_days(building: Summary) -> List<time.Date> {
+  if building.stage is :paused { return [] }
   window = building.window else return []
   chennai.days_from(max(building.today, window.first_day()), 28).filter(day => window.has(day))
 }

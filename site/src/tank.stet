@@ -11,14 +11,15 @@ pub table stage_name(stage: Stage) -> Str {
   :has_room    => "Room for a load"
   :no_room     => "No room yet"
   :no_forecast => "No forecast"
+  :paused      => "Paused"
 }
 
 table stage_tone(stage: Stage) -> Literal {
-  :dry         => "danger"
-  :running_low => "warning"
-  :has_room    => "success"
-  :no_room     => "primary"
-  :no_forecast => "muted"
+  :dry                    => "danger"
+  :running_low            => "warning"
+  :has_room               => "success"
+  :no_room                => "primary"
+  :no_forecast or :paused => "muted"
 }
 
 pub view StageBadge(stage: Stage) {

@@ -1,0 +1,93 @@
+import test_tabs { css }
+import server/scenarios
+import ./account { signed_in }
+import ./buildings { add_building, kaveri }
+import ./logbook { deliver, read_twice, usual_people }
+import ./main { play }
+import ./people { id_of, invited }
+import ./proposals { confirm_day, propose_day, seen_plan, standing, with_proposal }
+
+fn tenure(building_id: Str, caretaker: Str) -> Seen<Tenure> {
+  Seen.of(Tenure { building_id, caretaker_id: id_of(signed_in("admin"), caretaker) })
+}
+
+test "a building that's handed over leaves one caretaker's screen for another's"
+    with scenarios, test_tabs {
+  play(() => {
+    ((mani, devi, id), (selvi, _)) = (with_proposal(), invited("selvi"))
+    (old_tab, old_plan) = (mani.open_tab("/buildings/{id}"), seen_plan(mani, id))
+    office = devi.open_tab("/buildings/{id}")
+    office.click("More")
+    office.click("Change the caretaker")
+    office.type("New caretaker", "sel")
+    office.click("selvi (selvi@example.com)")
+    office.click("Hand it over")
+
+    test_tabs.wait(5s)
+    expect not old_tab.screen().contains("Kaveri")
+    expect mani.send(Server.proposals.confirm(old_plan)) fails e and e.kind is :not_found
+    confirm_day(selvi, id)
+    expect standing(devi, id) == (4, :confirmed)
+  })
+}
+
+test "only a dispatcher hands over, from a fresh screen, to a working caretaker" with scenarios {
+  play(() => {
+    ((mani, devi, id), (_, selvi_id)) = (usual_people(), invited("selvi"))
+    to_selvi = Server.upkeep.hand_over(tenure(id, "mani"), selvi_id)
+    expect mani.send(to_selvi) fails e and e.kind is :forbidden
+    expect devi.send(Server.upkeep.hand_over(tenure(id, "selvi"), selvi_id)) fails e
+      and e.message.contains("changed")
+    expect devi.send(Server.upkeep.hand_over(tenure(id, "mani"), id_of(devi, "devi"))) fails e
+      and e.message.contains("Choose a caretaker")
+    devi.send(Server.people.set_disabled(selvi_id, true))
+    expect devi.send(to_selvi) fails e and e.message.contains("Choose a caretaker")
+  })
+}
+
+test "an invitation can't be withdrawn from someone who has been handed a building" with scenarios {
+  play(() => {
+    (_, devi, id) = usual_people()
+    devi.send(Server.people.invite("Anbu", "anbu@example.com", :caretaker))
+    devi.send(Server.upkeep.hand_over(tenure(id, "mani"), id_of(devi, "anbu")))
+    expect devi.send(Server.people.withdraw(id_of(devi, "anbu"))) fails e
+      and e.message == "Hand their buildings to another caretaker first."
+  })
+}
+
+test "a paused building gets no proposals until it's resumed" with scenarios, test_tabs {
+  play(() => {
+    (mani, devi, id) = with_proposal()
+    expect mani.send(Server.upkeep.set_paused(id, true)) fails e
+      and e.message.contains("Thu 4 Mar has to be declined")
+    mani.send(Server.proposals.decline(seen_plan(mani, id), "The monsoon has filled our well"))
+    tab = mani.open_tab("/buildings/{id}")
+    tab.click("More")
+    tab.click("Pause deliveries")
+
+    office = devi.open_tab("/")
+    expect office.is_visible("Paused") and office.texts(css(".tallies strong"))[1] == "0"
+    expect propose_day(devi, id, 5) fails e
+      and e.message == "This building's deliveries are paused."
+    devi.send(Server.upkeep.set_paused(id, false))
+    propose_day(devi, id, 5)
+  })
+}
+
+test "a caretaker removes a building, unless it has had a delivery" with scenarios, test_tabs {
+  play(() => {
+    (mani, devi, id) = usual_people()
+    read_twice(mani, id)
+    expect devi.send(Server.upkeep.remove(id, Seen.of(kaveri))) fails e and e.kind is :forbidden
+    tab = mani.open_tab("/buildings/{id}")
+    tab.click("More")
+    tab.click("Remove this building")
+    tab.click("Remove it")
+    expect tab.is_visible("Start with your building")
+
+    served = add_building(mani)
+    deliver(devi, served, day: 1, litres: 12_000)
+    expect mani.send(Server.upkeep.remove(served, Seen.of(kaveri))) fails e
+      and e.message.contains("can't be removed")
+  })
+}
