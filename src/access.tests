@@ -1,16 +1,20 @@
+import calls { Edit, Seen }
 import server/access_test { Customer }
-import server/scenarios { anonymous }
+import server/scenarios { TestClient, anonymous }
 import server/two_worlds
 import ./account { joined, signed_in }
-import ./buildings { add_building }
-import ./logbook { deliver, read_twice }
+import ./buildings { add_building, kaveri }
+import ./logbook { Line, deliver, read_twice }
 import ./main { play }
 import ./people { invited }
-import ./proposals { propose_day }
+import ./proposals { Plan, propose_day, with_proposal }
+import ./readings
+import ./chart
+import ./workings
+import ./upkeep
 
 // This fails if a user can see or change what's another's, or use what's only for staff. It finds
-// each export by itself, so keep it when you replace the example. If the app is meant to share
-// something, list that here.
+// each export by itself.
 test "each route keeps users apart" with scenarios {
   set_time_limit(5m)
   access_test.run(play, set_up_users, [
@@ -20,8 +24,7 @@ test "each route keeps users apart" with scenarios {
 }
 
 // The test above lets a `:shared` route send anything. This one plays a scene twice, changing only
-// a secret, and fails if any route then sends an outsider something different. Copy it for each
-// thing that your app hides, such as a private title or a bid.
+// a secret, and fails if any route then sends an outsider something different.
 test "only dispatchers can tell what a caretaker's email address is" with scenarios {
   set_time_limit(5m)
   two_worlds.run(play, worlds => {
@@ -33,6 +36,52 @@ test "only dispatchers can tell what a caretaker's email address is" with scenar
       () => admin.post_call(Server.people.invite("Ann", "amy@example.com", :caretaker)),
     )
   })
+}
+
+test "no reply to another caretaker depends on a building's readings" with scenarios {
+  set_time_limit(5m)
+  two_worlds.run(play, worlds => {
+    ((mani, _, id), selvi) = (with_proposal(), joined("selvi"))
+    read_twice(selvi, add_building(selvi))
+    _ = worlds.secretly_either(
+      owner: mani,
+      outsiders: [copy selvi, anonymous()],
+      () => mani.post_call(Server.readings.add(id, 1_000, none)),
+      () => mani.post_call(Server.readings.add(id, 9_000, none)),
+    )
+    _ = try_everything(selvi, id)
+  })
+}
+
+test "to another caretaker, a building is just like one that doesn't exist" with scenarios {
+  play(() => {
+    ((_, _, id), selvi) = (with_proposal(), joined("selvi"))
+    expect selvi.send(Server.buildings.list()).is_empty()
+    expect try_everything(selvi, id).all(reply => reply.0 == 404)
+    expect try_everything(selvi, id) == try_everything(selvi, "no-such-id")
+    expect try_everything(anonymous(), id).all(reply => reply.0 == 401)
+  })
+}
+
+// Makes each call that a caretaker can make about a building, and returns each status and body.
+fn try_everything(caller: TestClient, id: Str) -> List<(Int, Text)> {
+  plan = Seen.of(Plan { building_id: id, load: 12_000, offer: none })
+  line = Line { building_id: id, kind: :reading, at: Moment.epoch(), litres: 0, author: "" }
+  replies = [
+    caller.post_call(Server.buildings.one(id)),
+    caller.post_call(Server.buildings.update(id, Edit.of(kaveri, kaveri))),
+    caller.post_call(Server.chart.points(id)),
+    caller.post_call(Server.logbook.lines(id)),
+    caller.post_call(Server.workings.sums(id)),
+    caller.post_call(Server.readings.add(id, 30_000, none)),
+    caller.post_call(Server.readings.remove(Seen.of(line))),
+    caller.post_call(Server.proposals.confirm(plan)),
+    caller.post_call(Server.proposals.decline(plan, "")),
+    caller.post_call(Server.upkeep.set_paused(id, true)),
+    caller.post_call(Server.upkeep.remove(id, Seen.of(kaveri))),
+  ]
+
+  replies.map(reply => (Int(reply.status()), copy reply.body))
 }
 
 // List what a lower role may use after `except`, so that a route that's added later is refused too.
