@@ -65,7 +65,7 @@ test "a tank goes from having no room to being dry as the days pass" with scenar
 
     expect stages == [:no_room, :has_room, :has_room, :running_low, :running_low, :dry]
     tab = signed_in("mani").open_tab("/")
-    expect tab.texts(css(".figure")) == ["0 L", "2,000 L", "Wed 3 Mar", "Sun 7 Mar"]
+    expect tab.texts(css(".figure")) == ["0 L", "2,000 L", "Now", "Sun 7 Mar"]
     expect tab.is_visible("Last read 7 days ago: 15,000 L. It's time for a new reading.")
   })
 }

@@ -52,7 +52,7 @@ view EditBuilding(id: Text) at "/buildings/{id}/edit" in Shell {
 view DetailFields(edit details: Draft<Details>) {
   <div class="pair">
     <Field label="Building name" value={edit @details.name} required autofocus/>
-    <Field label="Area" placeholder="Velachery" value={edit @details.area} required/>
+    <Field label="Area" hint="Such as Velachery or T. Nagar." value={edit @details.area} required/>
   </div>
   <Field
     label="Address"

@@ -32,7 +32,7 @@ pub view Shell(children: view()) in Layout {
   task live { await Server.follow_changes() }
 
   <div class="shell">
-    <header>
+    <header class="dark">
       <a class="brand" href="/"><Icon name={icons.droplets}/>"Room for a Tanker"</a>
       if @is_dispatcher { <DispatcherLinks/> }
       <div class="row end"><AccountMenu name={@name}/></div>
@@ -63,7 +63,7 @@ view DispatcherLinks() {
 view AccountMenu(name: Str) {
   <menus.Menu class="ghost" aria-label="Account menu">
     view label() {
-      <Avatar name={name}/>
+      <Avatar name={name} class="light"/>
       <span class="wide-only">{name}</span>
     }
     <menus.MenuLink href="/account">"Your account"</menus.MenuLink>

@@ -8,5 +8,5 @@
 
 .words { flex: 1 1 12rem; overflow-wrap: anywhere }
 p { margin: 0.125rem 0 0; font-size: 0.875rem }
-.buttons:not(:has(button)) { display: none }
+.buttons:empty { display: none }
 .trouble { display: flex; gap: 0.375rem; align-items: center; color: var(--destructive); font-weight: 600 }

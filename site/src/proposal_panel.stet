@@ -28,7 +28,7 @@ pub view ProposalPanel(building: Summary) {
   <div
     class="proposal"
     class.awaited={@is_current and @offer?.answer == :awaited}
-    class.confirmed={@is_current and @offer?.answer == :confirmed}
+    class.confirmed={building.trouble is none and @offer?.answer == :confirmed}
   >
     <span class="lorry"><Icon name={icons.truck}/></span>
     <div class="words" role="status">

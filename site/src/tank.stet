@@ -50,11 +50,15 @@ pub view Forecast(building: Summary) {
             value={words.litres(forecast.usage.daily)}
             note="over {words.length(forecast.usage.length)}"
           />
-          <DayFigure
-            label="A full load fits from"
-            at={forecast.window.fits_at}
-            today={building.today}
-          />
+          if forecast.window.first_day() < building.today {
+            <Figure label="A full load fits" value="Now" note="there's room already"/>
+          } else {
+            <DayFigure
+              label="A full load fits from"
+              at={forecast.window.fits_at}
+              today={building.today}
+            />
+          }
           <DayFigure label="Empty on" at={forecast.window.empty_at} today={building.today}/>
         </dl>
       } else {
