@@ -53,3 +53,4 @@ What's saved:
 - A building that's handed over keeps its records, its phone number and its proposal, along with any answer. It can only go to a caretaker whose account is enabled, and their invitation can't then be withdrawn.
 - Its caretaker or a dispatcher can pause a building, unless a tanker is proposed or confirmed for today or later. A paused building gets no proposals.
 - A caretaker can remove a building only while it has no deliveries and no proposal.
+- A caretaker can add up to 50 buildings, and up to 24 readings for one building on one day.

@@ -10,6 +10,9 @@ import ./summary { Summary }
 
 pub type Details = state.Details
 
+// Anyone can join, so this keeps one account from flooding the dispatcher's board.
+const max_buildings_each = 50
+
 // The order is by name, so that a new reading doesn't move the cards about.
 export query list(user: User, db: State, now: Now) -> List<Summary> {
   found = access.visible_buildings(db, user).map(permit => summary.of(db, user, permit, now))
@@ -22,6 +25,10 @@ export query one(user: User, db: State, now: Now, id: Text) -> Summary {
 
 export mutation add(user: User, edit db: State, edit tx: Tx, details: Details) -> Text {
   access.check_may_add_building(user)
+  if access.visible_buildings(db, user).size >= max_buildings_each {
+    fail calls.invalid("One caretaker can add up to {max_buildings_each} buildings.")
+  }
+
   check_name_is_free(db, user, details.name)
   id = tx.new_id()
   db.buildings.insert(id, Private(user.id, state.Building { details }))

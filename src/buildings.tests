@@ -84,3 +84,14 @@ test "a smaller load opens the window sooner, and only the caretaker can choose 
     expect mani.send(Server.buildings.update(id, change)) fails e and e.message.contains("changed")
   })
 }
+
+test "a caretaker can add 50 buildings, and no more" with scenarios {
+  play(() => {
+    mani = joined("mani")
+    for n in 1..=50 {
+      _ = add_building(mani, state.PlaceName.of("Block {n}") else panic("too long"))
+    }
+
+    expect add_building(mani) fails e and e.message == "One caretaker can add up to 50 buildings."
+  })
+}

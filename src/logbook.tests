@@ -98,6 +98,16 @@ test "readings are the caretaker's to add and remove, and deliveries the dispatc
   })
 }
 
+test "a day takes 24 readings, and no more" with scenarios {
+  play(() => {
+    (mani, _, id) = usual_people()
+    for _ in 0..24 { mani.send(Server.readings.add(id, 9_000, none)) }
+    expect read_tank(mani, id, 1, 9_000) fails e
+      and e.message.contains("Mon 1 Mar already has 24 readings")
+    read_tank(mani, id, 0, 9_000, hour: 23)
+  })
+}
+
 test "two dispatchers who record the same tanker at once save one delivery" with scenarios {
   play(() => {
     (mani, devi, id) = usual_people()

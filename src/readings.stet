@@ -1,12 +1,16 @@
 // A caretaker's readings of how much water is left.
 import calls { Seen }
 import server/backend { Tx, User }
+import ../share/chennai
 import ../share/words
 import ./access
 import ./logbook
 import ./logbook { Line, When }
 import ./state { Entry, State }
 import ./usage { Litres }
+
+// Anyone can join, and the dispatcher's board goes through every building's recent readings.
+const max_readings_a_day = 24
 
 export mutation add(
   user: User,
@@ -22,6 +26,13 @@ export mutation add(
   if db.reading(permit, at) is not none {
     fail calls.invalid(
       "There's already a reading for {words.moment(at)}. To correct it, remove it first."
+    )
+  }
+
+  day = chennai.day(at)
+  if db.all_readings(permit).count(it => chennai.day(it.0) == day) >= max_readings_a_day {
+    fail calls.invalid(
+      "{words.day(day)} already has {max_readings_a_day} readings. Remove one first."
     )
   }
 
