@@ -162,3 +162,20 @@ test "a delivery moves the caretaker's forecast, and removing it moves it back"
     expect tab.has_text(css(".no-forecast"), "One reading isn't enough")
   })
 }
+
+test "a tanker that a reading already shows is dated before it, and counted once"
+    with scenarios, test_tabs {
+  play(() => {
+    (mani, devi, id) = usual_people()
+    read_tank(mani, id, day: -1, litres: 6_000)
+    read_tank(mani, id, day: 1, litres: 14_000)
+    office = devi.open_tab("/buildings/{id}")
+    office.click("Record a delivery to Kaveri Flats")
+    expect office.has_text(css("dialog"), "The tank was read on Mon 1 Mar, 8 am.")
+    office.type("Litres delivered", "12,000")
+    office.click("It finished unloading earlier, not just now")
+    office.type("Time", "06:45")
+    office.click("Save delivery")
+    expect office.texts(css(".figure")) == ["13,460 L", "2,000 L", "Thu 4 Mar", "Mon 8 Mar"]
+  })
+}
