@@ -46,7 +46,7 @@ pub State is saved_state.Stored {
 
     kept_answers = tx.keeps_rule(
       "only its caretaker answers a proposal, and an answer never moves to another day",
-      answers_are_own(before, after, tx.user_id),
+      answers_are_own(before, after, tx.user_id, is_dispatcher),
     )
     proved require kept_answers
 
@@ -141,14 +141,14 @@ fn only_answers_change(before: State, after: State) -> Bool {
   })
 }
 
-fn answers_are_own(before: State, after: State, user_id: Str) -> Bool {
+// A dispatcher can only ask. Any answer stays with the terms that it was given to.
+fn answers_are_own(before: State, after: State, user_id: Str, is_dispatcher: Bool) -> Bool {
   after.proposals.all_changes(before.proposals, (id, old_row, new_row) => {
     now = new_row else return true
-    if old_row is some(was) and was.terms == now.terms {
-      now.answer is :awaited or now.answer == was.answer or before.is_caretaker(user_id, id)
-    } else {
-      now.answer is :awaited
-    }
+    if now.answer is :awaited and is_dispatcher { return true }
+    old_row is some(was)
+      and was.terms == now.terms
+      and (was.answer == now.answer or before.is_caretaker(user_id, id))
   })
 }
 

@@ -93,6 +93,7 @@ test "only a dispatcher makes, withdraws or closes a proposal" {
 test "only its caretaker answers a proposal, and an answer never moves to another day" {
   answer = each(Answer.confirmed, Answer.declined("No"))
   expect who_may(db => db.proposals.put("k", proposal_for(4, answer)), proposed(4)) == [:mani]
+  expect not who_may(db => db.proposals.put("k", proposal_for(4)), proposed(4, answer)).has(:selvi)
   expect who_may(db => db.proposals.put("k", proposal_for(6, answer)), proposed(4)).is_empty()
   expect who_may(db => db.proposals.put("k", proposal_for(6, answer)), proposed(4, answer))
     .is_empty()

@@ -107,8 +107,11 @@ view DeliveryDialog(building: Summary, on.close) {
         autofocus
       />
       // A load that's dated after a reading which already shows it would be counted twice.
-      if building.last_reading is some(reading) and time.days_between(chennai.day(reading.at), building.today) <= 1 {
-        <p class="alert">"The tank was read on {words.moment(reading.at)}. If the tanker came before that, enter its time below."</p>
+      if building.last_reading is some(reading)
+          and time.days_between(chennai.day(reading.at), building.today) <= 1 {
+        <p class="alert">
+          "The tank was read on {words.moment(reading.at)}. If the tanker came before that, enter its time below."
+        </p>
       }
       <WhenFields question="It finished unloading earlier, not just now" today={building.today}/>
       if building.plan.offer is some(offer)
