@@ -36,6 +36,12 @@ pub fn clock(at: Moment) -> Text {
 
 pub fn moment(at: Moment) -> Text { "{day(chennai.day(at))}, {clock(at)}" }
 
+// Gives the year too, if it isn't this one.
+pub fn past_moment(at: Moment, today: time.Date) -> Text {
+  date = chennai.day(at)
+  if date.year == today.year { moment(at) } else { "{day(date)} {date.year}, {clock(at)}" }
+}
+
 pub fn from_today(date: time.Date, today: time.Date) -> Text {
   match time.days_between(today, date) {
     0 => "today"
@@ -66,3 +72,6 @@ expect [0, 999, 1_000, 12_000, 120_000, -2_000_000].map(number)
 
 expect [390m, 1115m].map(later => moment(Moment.epoch() + later))
   == ["Thu 1 Jan, 12 pm", "Fri 2 Jan, 12:05 am"]
+
+expect past_moment(Moment.epoch(), time.Date { year: 1971, month: 1, day: 1 })
+  == "Thu 1 Jan 1970, 5:30 am"

@@ -37,7 +37,7 @@ test "a caretaker joins and adds a building, whose load has to fit its tank"
     fill_in(tab, tank: "11999", load: "12000")
     tab.click("Add building")
     expect tab.is_visible("A full load has to fit in the empty tank. Choose a smaller load.")
-    tab.type("Tank size in litres", "120000")
+    tab.type("Tank size in litres", "1,20,000")
     tab.click("Add building")
     expect tab.has_text(css("main"), "1,20,000 L tank")
   })

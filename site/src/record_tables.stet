@@ -66,7 +66,7 @@ view Logbook(building: Summary, lines: List<Line>) {
 
 view LineCell(building: Summary, line: Line, field: Str) {
   match (field, line.kind) {
-    ("at", _) => "{words.moment(line.at)}"
+    ("at", _) => "{words.past_moment(line.at, building.today)}"
     ("kind", :reading) => <span class="badge primary">"Reading"</span>
     ("kind", :delivery) => <span class="badge tanker">"Delivery"</span>
     ("litres", :reading) => "{words.number(line.litres)}"
