@@ -31,6 +31,7 @@ test "the chart draws each reading and delivery, and the window" with scenarios,
     expect tab.attribute(css("line.now"), "x1")?.starts_with("36.04") == true
     expect tab.attribute(css("circle.reading:last-of-type"), "cy") == "40%"
     expect tab.count(css("circle.delivery")) == 2
+    expect tab.attribute(css("circle.delivery:first-of-type"), "cx") == "10%"
     expect tab.texts(css("text.date")) == ["26 Feb", "28 Feb", "2 Mar", "4 Mar", "6 Mar"]
     expect tab.texts(css("text.litres")) == ["0", "5,000", "10,000", "15,000", "20,000"]
     expect tab.is_visible("A load fits below 8,000 L")

@@ -1,8 +1,12 @@
+import calls { Edit }
 import test_tabs { css }
 import server/scenarios
 import ./account { joined, signed_in }
 import ./board { busy_week }
+import ./buildings { Details, kaveri }
+import ./logbook { read_twice }
 import ./main { play }
+import ./proposals { propose_day, with_proposal }
 
 test "the run sheet totals each day's tankers, and drops one that's delivered"
     with scenarios, test_tabs {
@@ -22,6 +26,23 @@ test "the run sheet totals each day's tankers, and drops one that's delivered"
     tab.click("Record a delivery to Palar Court")
     tab.click("Save delivery")
     expect tab.texts(css(".run h2")) == ["Thu 4 Mar"] and tab.is_visible("Delivery recorded.")
+  })
+}
+
+test "a day's stops are in order of area, each with the load that was proposed"
+    with scenarios, test_tabs {
+  play(() => {
+    (mani, devi, _) = with_proposal()
+    nest = Details { ..kaveri, name: "The Nest", area: "Adyar", load: 9_000 }
+    id = mani.send(Server.buildings.add(nest))
+    read_twice(mani, id)
+    propose_day(devi, id, 4)
+    _ = mani.send(Server.buildings.update(id, Edit.of(nest, Details { ..nest, load: 6_000 })))
+
+    tab = devi.open_tab("/runs")
+    expect tab.texts(css("a.name")) == ["The Nest", "Kaveri Flats"]
+    expect tab.texts(css(".amount strong")) == ["9,000 L", "12,000 L"]
+    expect tab.texts(css(".run-total")) == ["2 tankers · 0 of 21,000 L confirmed"]
   })
 }
 

@@ -1,6 +1,7 @@
 // What a caretaker's card shows. Each figure here was worked out by hand.
 import test_tabs { BrowserTab, css }
 import server/scenarios { move_clock }
+import ../share/chennai { march, march_at }
 import ./account { signed_in }
 import ./logbook { deliver, read_tank, read_twice, usual_people }
 import ./main { play }
@@ -90,4 +91,28 @@ test "daily use covers the last 30 days of readings, with their deliveries" with
     read_tank(mani, id, day: 0, litres: 2_000)
     expect mani.send(Server.buildings.list())[0].outlook.forecast()?.usage.daily == 500
   })
+}
+
+test "deliveries since the last reading are added in the order that they came" with scenarios {
+  play(() => {
+    (mani, devi, id) = usual_people()
+    read_tank(mani, id, day: -9, litres: 6_000)
+    read_tank(mani, id, day: -7, litres: 2_000)
+    deliver(devi, id, day: 0, litres: 12_000)
+    deliver(devi, id, day: -4, litres: 12_000)
+
+    // The first found the tank dry, and 4,000 L of it was left when the second came.
+    expect mani.send(Server.buildings.one(id)).window?.last_day().day == 8
+  })
+}
+
+test "a tanker on the window's first or last day has no warning" {
+  window = Window { fits_at: march_at(3, 20), empty_at: march_at(7, 20) }
+  troubles = [2, 3, 7, 8].map(day => {
+    terms = state.Terms { day: march(day), litres: 12_000, made_at: march_at(1, 12) }
+    offer = proposals.Offer { terms, answer: :confirmed }
+    trouble(Plan { building_id: "k", load: 12_000, offer }, window, today: march(2))
+  })
+
+  expect troubles == [some(:too_early), none, none, some(:too_late)]
 }
