@@ -1,14 +1,14 @@
 # Notes
 
 ## Open questions
-- **May a delivery be proposed for a tank that has already run dry, or that has no forecast?** The brief says "within that window", and such a tank has none, so the answer here is no. A dry tank goes to the top of the dispatcher's board. The dispatcher phones the caretaker, sends a tanker and records the delivery, which needs no proposal.
+- **May a delivery be proposed for a tank that ran dry before today, or that has no forecast?** The brief says "within that window", and such a tank has none, so the answer here is no. A dry tank goes to the top of the dispatcher's board. The dispatcher phones the caretaker, sends a tanker and records the delivery, which needs no proposal.
 - **Do the window's first and last days count, when only part of each is any use?** Here they do, since a small tank's whole window may be a few hours. The screens give the hour, as in "after 4 pm".
 - **What if a new reading moves the window away from a proposed day?** Here the proposal stands and can still be confirmed, since a late tanker is better than none. Both people are warned, and the dispatcher is asked to propose again.
 - **Who decides how large a full load is?** Here the caretaker does, for each building, since they know which tanker gets down their street.
 
 ## Rules that always hold
 Who may see and do what:
-- A visitor sees nothing but the forms for signing in and joining. Whoever joins is a caretaker.
+- A visitor sees nothing but the forms for signing in, joining and choosing a password. Whoever joins is a caretaker.
 - A caretaker sees only their own buildings, and can't tell whether any other exists.
 - Only a building's caretaker changes its details, enters or removes its readings, and confirms or declines its deliveries.
 - A dispatcher sees every building. Only a dispatcher records or removes a delivery, proposes or withdraws one, or hands a building to another caretaker.
@@ -17,7 +17,7 @@ Who may see and do what:
 The forecast:
 - Daily use always allows for the water that was delivered between two readings.
 - A building with only one reading gets no forecast.
-- All through the window, the forecast has room for a full load and still has water in the tank.
+- From the hour that the window opens until the hour that it closes, the forecast has room for a full load and still has water in the tank.
 
 Deliveries:
 - A delivery is only proposed for a day in the window, and never for a day that has passed.
