@@ -23,13 +23,18 @@ pub fn outlook(history: History, tank: Litres, load: Litres) -> Outlook {
       and found.window == window_from(found.start, found.usage.daily, tank, load)
   }
 
+  claim is_outlook_for(result, history, tank, load)
+
   if history.readings.size < 2 { return :too_few_readings }
   estimate = history.usage() else return :too_little_time
   daily = Rate.of(estimate.daily) else return :no_use
 
   last = history.readings[history.readings.size - 1]
   var start = Level.of_reading(last, tank)
-  for delivery in history.deliveries {
+  for done, delivery in history.deliveries {
+    invariant (start.at, Int(start.litres))
+      == level_after(last, history.deliveries[..done], daily, tank)
+
     if delivery.at > last.at { start = start.filled_by(delivery, daily, tank) }
   }
 
@@ -49,6 +54,10 @@ pub fn Level.empty_at(self, daily: Rate) -> Moment { @at + time_to_use(@litres, 
 
 // What's left at a later moment, if nothing is delivered meanwhile.
 pub fn Level.left_at(self, later: Moment, daily: Int) -> Litres {
+  claim if daily >= 0 {
+    result == water_left(@litres, since: @at, until: later, daily)
+  }
+
   used = i128((later - @at).ms()) * daily / ms_a_day
   Int((@litres - used).clamp(0, @litres))
 }
@@ -59,6 +68,9 @@ pub fn Level.filled_by(self, delivery: Delivery, daily: Int, tank: Litres) -> Le
 }
 
 fn window_from(start: Level, daily: Rate, tank: Litres, load: Litres) -> Window {
+  claim result.fits_at.micros() == used_up_at(max(0, start.litres + load - tank), start.at, daily)
+  claim result.empty_at.micros() == used_up_at(start.litres, start.at, daily)
+
   excess = max(0, start.litres + load - tank)
   Window { fits_at: start.at + time_to_use(excess, daily), empty_at: start.empty_at(daily) }
 }
@@ -83,4 +95,62 @@ pub proof fn window_is_exact(
   claim (arrival >= found.fits_at) == (start.left_at(arrival, daily) + load <= tank)
   claim (arrival < found.empty_at) == (start.left_at(arrival, daily) > 0)
   claim found.fits_at <= found.empty_at
+}
+
+// ## What the claims mean by a forecast
+// As in usage.stet, these share no function with the code above.
+
+// Only whole litres count as used, and a dry tank owes no water.
+pub spec fn water_left(litres: Int, since: Moment, until: Moment, daily: Int) -> Int {
+  ms = max(0, (until - since).ms())
+  max(0, litres - ms * daily / 86_400_000)
+}
+
+// When the tank was last read or filled, and what it then held. That's the reading, plus each later
+// delivery up to the brim, less what was used meanwhile.
+spec fn level_after(last: Reading, deliveries: [Delivery], daily: Int, tank: Int) -> (Moment, Int) {
+  latest = deliveries.last() else return (last.at, min(Int(last.litres), tank))
+  (at, litres) = level_after(last, deliveries[..deliveries.size - 1], daily, tank)
+  if latest.at <= last.at { return (at, litres) }
+  (latest.at, min(tank, water_left(litres, since: at, until: latest.at, daily) + latest.litres))
+}
+
+// When this much water has been used, to the next millisecond.
+spec fn used_up_at(litres: Int, since: Moment, daily: Int) -> Int {
+  opaque
+
+  if daily < 1 { return 0 }
+  min(1 << 59, since.micros() + (litres * 86_400_000).ceil_div(daily) * 1_000)
+}
+
+pub spec fn is_outlook_for(given: Outlook, history: History, tank: Int, load: Int) -> Bool {
+  if history.readings.size < 2 { return given is :too_few_readings }
+  if not history.has_enough_time(with_dry: true) { return given is :too_little_time }
+  daily = history.daily_use()
+  if daily < 1 { return given is :no_use }
+
+  last = history.readings[history.readings.size - 1]
+  (at, litres) = level_after(last, history.deliveries, daily, tank)
+  given is :known(found)
+    and found.usage.daily == daily
+    and found.start.at == at
+    and found.start.litres == litres
+    and found.window.fits_at.micros() == used_up_at(max(0, litres + load - tank), at, daily)
+    and found.window.empty_at.micros() == used_up_at(litres, at, daily)
+}
+
+// The harm to rule out is a tanker that overflows the tank, or that comes when it's already dry.
+pub proof fn window_is_safe(history: History, tank: Litres, load: Litres, arrival: Moment) {
+  require load <= tank and arrival.micros() <= 1 << 58
+
+  claim if outlook(history, tank, load) is :known(found) and history.readings.last() is some(last) {
+    (at, litres) = level_after(last, history.deliveries, history.daily_use(), tank)
+    left = water_left(litres, since: at, until: arrival, history.daily_use())
+    (found.window.fits_at <= arrival < found.window.empty_at)
+      == (at <= arrival and left + load <= tank and left > 0)
+  }
+
+  if outlook(history, tank, load) is :known(found) and found.start.at <= arrival {
+    window_is_exact(found.start, found.usage.daily, tank, load, arrival)
+  }
 }
