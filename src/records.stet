@@ -7,24 +7,98 @@ const recent = 24h * 30
 
 // Returns what the forecast needs: the readings of the 30 days up to the last one, the reading
 // before those, and every delivery since.
-pub fn State.recent_history(self, permit: Permit) -> History { @history_of(permit.id) }
+pub fn State.recent_history(self, permit: Permit) -> History {
+  claim @is_recent_history(permit.id, result)
+
+  @history_of(permit.id)
+}
 
 fn State.history_of(self, id: Str) -> History {
-  var readings = List<Reading>(), deliveries = List<Delivery>()
+  claim @is_recent_history(id, result)
+
+  readings = @recent_readings(id)
+  since = readings.first()?.at else return History { readings }
+  History { readings, deliveries: @deliveries_since(id, since) }
+}
+
+fn State.recent_readings(self, id: Str) -> List<Reading> {
+  claim @are_recent_readings(id, result)
+
+  var found = List<Reading>()
   for row in @readings.all().under(id).reversed() {
+    invariant every it in found { @readings.row((id, it.at))?.litres == it.litres }
+    invariant every i in 1..found.size { found[i].at < found[i - 1].at }
+    invariant every it in found { found[0].at - it.at < recent }
+    invariant every at: Moment {
+      if _rest.rows_left().has((id, at)) {
+        every it in found { at < it.at }
+      } else {
+        @readings.row((id, at)) is none or any it in found { it.at == at }
+      }
+    }
+
     at = row.key().1
-    readings.push(Reading { at, litres: row.value().litres })
-    if readings[0].at - at >= recent { break }
+    found.push(Reading { at, litres: row.value().litres })
+    if found[0].at - at >= recent { break }
   }
 
-  since = readings.last()?.at else return History { readings }
+  found.reversed()
+}
+
+fn State.deliveries_since(self, id: Str, since: Moment) -> List<Delivery> {
+  claim @are_deliveries_since(id, since, result)
+
+  var found = List<Delivery>()
   for row in @deliveries.all().under(id).reversed() {
+    invariant every it in found { it.at > since and @deliveries.row((id, it.at))?.litres == it.litres }
+    invariant every i in 1..found.size { found[i].at < found[i - 1].at }
+    invariant every at: Moment {
+      if _rest.rows_left().has((id, at)) {
+        every it in found { at < it.at }
+      } else {
+        @deliveries.row((id, at)) is none or any it in found { it.at == at }
+      }
+    }
+
     at = row.key().1
     if at <= since { break }
-    deliveries.push(Delivery { at, litres: row.value().litres })
+    found.push(Delivery { at, litres: row.value().litres })
   }
 
-  History { readings: readings.reversed(), deliveries: deliveries.reversed() }
+  found.reversed()
+}
+
+// Whether `history` is this building's saved records, with none missing and none made up.
+pub spec fn State.is_recent_history(self, id: Str, history: History) -> Bool {
+  @are_recent_readings(id, history.readings) and match history.readings.first() {
+    some(first) => @are_deliveries_since(id, first.at, history.deliveries)
+    none => history.deliveries.is_empty()
+  }
+}
+
+spec fn State.are_recent_readings(self, id: Str, found: [Reading]) -> Bool {
+  are_saved = every it in found { @readings.row((id, it.at))?.litres == it.litres }
+  are_in_order = every i in 1..found.size { found[i - 1].at < found[i].at }
+
+  // Only the first may be 30 days older than the last, and only what's before such a one is left out.
+  are_recent = every i in 1..found.size { found[found.size - 1].at - found[i].at < 720h }
+  miss_none = every at: Moment {
+    @readings.row((id, at)) is none
+      or (any it in found { it.at == at })
+      or (found.size > 0 and at < found[0].at and found[found.size - 1].at - found[0].at >= 720h)
+  }
+
+  are_saved and are_in_order and are_recent and miss_none
+}
+
+spec fn State.are_deliveries_since(self, id: Str, since: Moment, found: [Delivery]) -> Bool {
+  are_saved = every it in found { it.at > since and @deliveries.row((id, it.at))?.litres == it.litres }
+  are_in_order = every i in 1..found.size { found[i - 1].at < found[i].at }
+  miss_none = every at: Moment {
+    at <= since or @deliveries.row((id, at)) is none or any it in found { it.at == at }
+  }
+
+  are_saved and are_in_order and miss_none
 }
 
 // ## Readings

@@ -93,6 +93,16 @@ test "daily use covers the last 30 days of readings, with their deliveries" with
   })
 }
 
+test "a reading exactly 30 days before the last is the oldest that counts" with scenarios {
+  play(() => {
+    (mani, _, id) = usual_people()
+    read_tank(mani, id, day: -31, litres: 20_000)
+    read_tank(mani, id, day: -30, litres: 10_000)
+    read_tank(mani, id, day: 0, litres: 4_000)
+    expect mani.send(Server.buildings.one(id)).outlook.forecast()?.usage.daily == 200
+  })
+}
+
 test "deliveries since the last reading are added in the order that they came" with scenarios {
   play(() => {
     (mani, devi, id) = usual_people()
