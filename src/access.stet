@@ -17,6 +17,11 @@ pub check Permit {
   pub readonly building: Building,
 }
 
+// For claims. It doesn't ask roles.stet, so that a slip there can't change it too.
+pub spec fn may_see(db: State, user: User, id: Str) -> Bool {
+  db.buildings.row(id) is some(row) and (row.owner == user.id or user.role >= 1)
+}
+
 // This is the only way for a query or a mutation to look inside a building.
 pub fn open(db: State, user: User, id: Str) -> Permit? {
   // Its caretaker and the dispatchers always get in, and nobody else does.
@@ -25,6 +30,7 @@ pub fn open(db: State, user: User, id: Str) -> Permit? {
   claim if result is some(permit) {
     permit.id == id and db.buildings.row(id)?.owner == permit.caretaker_id
   }
+  claim if result is some(permit) { db.saved_building(id) == permit.building }
 
   stored = try db.buildings.get(id)
   if stored.owner != user.id and not roles.can_dispatch(user.role) { return none }
@@ -43,6 +49,11 @@ pub fn permit(db: State, user: User, id: Str, action: Action) -> Permit {
 
 // A caretaker's own buildings, or all of them for a dispatcher.
 pub fn visible_buildings(db: State, user: User) -> List<Permit> {
+  claim every found in result {
+    may_see(db, user, found.id) and db.saved_building(found.id) == found.building
+  }
+  claim every id: Text { if may_see(db, user, id) { any found in result { found.id == id } } }
+
   ids = if roles.can_dispatch(user.role) {
     db.buildings.all().keys()
   } else {

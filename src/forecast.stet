@@ -24,6 +24,7 @@ pub fn outlook(history: History, tank: Litres, load: Litres) -> Outlook {
   }
 
   claim is_outlook_for(result, history, tank, load)
+  claim if result is :known(found) { found.start.litres <= tank }
 
   if history.readings.size < 2 { return :too_few_readings }
   estimate = history.usage() else return :too_little_time

@@ -101,6 +101,22 @@ spec fn State.are_deliveries_since(self, id: Str, since: Moment, found: [Deliver
   are_saved and are_in_order and miss_none
 }
 
+// Whether the tank has been read at two different times.
+pub spec fn State.has_two_readings(self, id: Str) -> Bool {
+  any first: Moment {
+    any second: Moment {
+      first < second
+        and @readings.row((id, first)) is not none
+        and @readings.row((id, second)) is not none
+    }
+  }
+}
+
+pub spec fn State.saved_building(self, id: Str) -> Building? {
+  row = try @buildings.row(id)
+  row.read(private_rows.read_as(row.owner))
+}
+
 // ## Readings
 
 pub fn State.all_readings(self, permit: Permit) -> List<(Moment, Entry)> {

@@ -36,7 +36,53 @@ pub data Summary {
   allowed: List<access.Action>,
 }
 
+// Whether the forecast and the proposal here are the ones that the building's saved rows give.
+pub spec fn Summary.is_true_to(self, db: State, now: Moment) -> Bool {
+  has_saved_details = db.saved_building(@id)?.details == @details
+  has_its_outlook = any history: History {
+    db.is_recent_history(@id, history)
+      and forecast.is_outlook_for(@outlook, history, @details.tank, @details.load)
+      and @last_reading == history.readings.last()
+  }
+
+  figures_agree = if @outlook is :known(found) {
+    left = forecast.water_left(found.start.litres, found.start.at, now, found.usage.daily)
+    db.has_two_readings(@id)
+      and @window == found.window
+      and @water is some(litres)
+      and left - 5 <= litres <= left + 5
+  } else {
+    @window is none and @water is none
+  }
+
+  has_saved_offer = if db.saved_proposal(@id) is some(saved) and saved.delivered_at is none {
+    @plan.offer is some(offer) and offer.terms == saved.terms and offer.answer == saved.answer
+  } else {
+    @plan.offer is none
+  }
+
+  is_flagged_if_unsound = if @plan.offer is some(open) and open.answer is not :declined(_) {
+    (@trouble is none)
+      == (open.terms.day >= chennai.day(now)
+        and open.terms.litres == @details.load
+        and @window?.has(open.terms.day) == true)
+  } else {
+    @trouble is none
+  }
+
+  has_saved_details
+    and has_its_outlook
+    and figures_agree
+    and has_saved_offer
+    and is_flagged_if_unsound
+    and @plan.building_id == @id
+    and @today == chennai.day(now)
+}
+
 pub fn of(db: State, user: User, permit: Permit, now: Moment) -> Summary {
+  claim result.id == permit.id
+  claim if db.saved_building(permit.id) == permit.building { result.is_true_to(db, now) }
+
   details = permit.building.details
   history = db.recent_history(permit)
   outlook = forecast.outlook(history, details.tank, details.load)
