@@ -30,6 +30,7 @@ pub fn open(db: State, user: User, id: Str) -> Permit? {
   claim if result is some(permit) {
     permit.id == id and db.buildings.row(id)?.owner == permit.caretaker_id
   }
+
   claim if result is some(permit) { db.saved_building(id) == permit.building }
 
   stored = try db.buildings.get(id)
@@ -52,7 +53,12 @@ pub fn visible_buildings(db: State, user: User) -> List<Permit> {
   claim every found in result {
     may_see(db, user, found.id) and db.saved_building(found.id) == found.building
   }
-  claim every id: Text { if may_see(db, user, id) { any found in result { found.id == id } } }
+
+  claim every id: Text {
+    if may_see(db, user, id) {
+      any found in result { found.id == id }
+    }
+  }
 
   ids = if roles.can_dispatch(user.role) {
     db.buildings.all().keys()

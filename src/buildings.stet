@@ -15,8 +15,15 @@ const max_buildings_each = 50
 
 // The order is by name, so that a new reading doesn't move the cards about.
 export query list(user: User, db: State, now: Now) -> List<Summary> {
-  claim succeeds and every shown in result { access.may_see(db, user, shown.id) and shown.is_true_to(db, now) }
-  claim succeeds and every id: Text { if access.may_see(db, user, id) { any shown in result { shown.id == id } } }
+  claim succeeds and every shown in result {
+    access.may_see(db, user, shown.id) and shown.is_true_to(db, now)
+  }
+
+  claim succeeds and every id: Text {
+    if access.may_see(db, user, id) {
+      any shown in result { shown.id == id }
+    }
+  }
 
   found = access.visible_buildings(db, user).map(permit => summary.of(db, user, permit, now))
   found.sorted_by(it => unicode.name_key(it.details.name))

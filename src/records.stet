@@ -50,7 +50,10 @@ fn State.deliveries_since(self, id: Str, since: Moment) -> List<Delivery> {
 
   var found = List<Delivery>()
   for row in @deliveries.all().under(id).reversed() {
-    invariant every it in found { it.at > since and @deliveries.row((id, it.at))?.litres == it.litres }
+    invariant every it in found {
+      it.at > since and @deliveries.row((id, it.at))?.litres == it.litres
+    }
+
     invariant every i in 1..found.size { found[i].at < found[i - 1].at }
     invariant every at: Moment {
       if _rest.rows_left().has((id, at)) {
@@ -80,7 +83,8 @@ spec fn State.are_recent_readings(self, id: Str, found: [Reading]) -> Bool {
   are_saved = every it in found { @readings.row((id, it.at))?.litres == it.litres }
   are_in_order = every i in 1..found.size { found[i - 1].at < found[i].at }
 
-  // Only the first may be 30 days older than the last, and only what's before such a one is left out.
+  // Only the first may be 30 days older than the last, and only what's before such a one is left
+  // out.
   are_recent = every i in 1..found.size { found[found.size - 1].at - found[i].at < 720h }
   miss_none = every at: Moment {
     @readings.row((id, at)) is none
@@ -92,7 +96,10 @@ spec fn State.are_recent_readings(self, id: Str, found: [Reading]) -> Bool {
 }
 
 spec fn State.are_deliveries_since(self, id: Str, since: Moment, found: [Delivery]) -> Bool {
-  are_saved = every it in found { it.at > since and @deliveries.row((id, it.at))?.litres == it.litres }
+  are_saved = every it in found {
+    it.at > since and @deliveries.row((id, it.at))?.litres == it.litres
+  }
+
   are_in_order = every i in 1..found.size { found[i - 1].at < found[i].at }
   miss_none = every at: Moment {
     at <= since or @deliveries.row((id, at)) is none or any it in found { it.at == at }
@@ -142,6 +149,8 @@ pub fn State.remove_all_readings(edit self, permit: Permit) {
 pub fn State.all_deliveries(self, permit: Permit) -> List<(Moment, Entry)> {
   @deliveries.all().under(permit.id).map(row => (row.key().1, row.value()))
 }
+
+pub fn State.has_deliveries(self, permit: Permit) -> Bool { @deliveries.count_under(permit.id) > 0 }
 
 pub fn State.delivery(self, permit: Permit, at: Moment) -> Entry? {
   @deliveries.get((permit.id, at))

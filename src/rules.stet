@@ -16,14 +16,17 @@ pub State is saved_state.Stored {
     tx.guard_rule("only a dispatcher can set someone else's name", only_own_name or is_dispatcher)
 
     // The helpers are handed their way into a building, so a route can't borrow one of theirs.
-    tx.guard_rule(
+    kept_details = tx.keeps_rule(
       "only its caretaker adds, edits or removes a building",
       edits_own_details(before, after, tx, owner => private_rows.read_as(owner)),
     )
-    tx.guard_rule(
+    proved require kept_details
+
+    kept_sizes = tx.keeps_rule(
       "no reading or delivery is larger than the tank",
       entries_fit(before, after, owner => private_rows.read_as(owner)),
     )
+    proved require kept_sizes
 
     by_caretaker =
       readings.all_changes(before.readings, (key, _, _) => before.is_caretaker(tx.user_id, key.0))
@@ -56,10 +59,11 @@ pub State is saved_state.Stored {
     )
     proved require kept_days
 
-    tx.guard_rule(
+    kept_windows = tx.keeps_rule(
       "a delivery is only proposed within the window",
       days_are_in_windows(before, after, owner => private_rows.read_as(owner)),
     )
+    proved require kept_windows
   }
 
   fn invariants(before: State, after: State, edit checks: saved_state.Checks) {
@@ -74,7 +78,8 @@ pub State is saved_state.Stored {
         (key, _, row) => row is none or buildings.has(key.0),
       )
       and proposals.all_changes(before.proposals, (id, _, row) => row is none or buildings.has(id))
-    checks.guard_rule("every record belongs to a building", have_buildings)
+    kept_buildings = checks.keeps_rule("every record belongs to a building", have_buildings)
+    proved require kept_buildings
 
     leaves_nothing = buildings.all_changes(before.buildings, (id, _, row) => {
       row is not none
@@ -83,7 +88,8 @@ pub State is saved_state.Stored {
           and not proposals.has(id))
     })
 
-    checks.guard_rule("a building that's removed leaves no records", leaves_nothing)
+    kept_tidy = checks.keeps_rule("a building that's removed leaves no records", leaves_nothing)
+    proved require kept_tidy
   }
 }
 

@@ -52,6 +52,11 @@ test "only a dispatcher hands a building over" {
   expect who_may(db => db.buildings.put("k", building_of(:selvi))) == [:devi]
 }
 
+test "nobody edits a building's details while handing it over" {
+  larger = Details { ..kaveri, tank: 30_000 }
+  expect who_may(db => db.buildings.put("k", building_of(each(:selvi, :devi), larger))).is_empty()
+}
+
 test "only its caretaker changes a building's readings" {
   expect who_may(db => db.readings.put(("k", march_at(4, 12)), entry(20_000))) == [:mani]
   expect who_may(db => db.readings.remove(("k", march_at(0, 8)))) == [:mani]
@@ -71,6 +76,18 @@ test "nobody saves an entry that's too large, in the future, or for no building"
 
 test "a building that's removed leaves no records" {
   expect who_may(db => db.buildings.remove("k")).is_empty()
+}
+
+test "one reading, delivery or proposal is enough to keep a building from being removed" {
+  var db = State {}
+  db.buildings.insert("k", building_of(:mani))
+  match each("reading", "delivery", "proposal") {
+    "reading" => db.readings.insert(("k", march_at(0, 8)), entry(100))
+    "delivery" => db.deliveries.insert(("k", march_at(0, 8)), entry(100))
+    else => db.proposals.insert("k", proposal_for(5))
+  }
+
+  expect who_may(after => after.buildings.remove("k"), db).is_empty()
 }
 
 fn proposal_for(day: Int, answer: Answer = :awaited) -> Proposal {

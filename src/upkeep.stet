@@ -53,7 +53,7 @@ export mutation set_paused(user: User, edit db: State, edit tx: Tx, id: Text, is
 export mutation remove(user: User, edit db: State, id: Text, seen: Seen<Details>) {
   permit = access.permit(db, user, id, :look_after)
   seen.check_unchanged(permit.building.details)
-  if not db.all_deliveries(permit).is_empty() or db.proposal(permit) is not none {
+  if db.has_deliveries(permit) or db.proposal(permit) is not none {
     fail calls.invalid(
       "A building that has a delivery or a proposal can't be removed. Pause its deliveries instead."
     )
