@@ -4,7 +4,19 @@ import time
 // India has had no daylight saving time since 1945.
 const utc_offset = 330m
 
-pub fn day(at: Moment) -> time.Date { time.date(at + utc_offset) }
+pub fn day(at: Moment) -> time.Date {
+  claim result.day_number() == day_number_of(at)
+
+  time.date(at + utc_offset)
+}
+
+// Counts days from 1 January 1970. Each begins at 18:30 UTC, and dates stop at the years 0 and
+// 9999.
+pub spec fn day_number_of(at: Moment) -> Int {
+  minutes = at.micros().floor_div(60_000_000)
+  days = (minutes - (18 * 60 + 30)).floor_div(24 * 60) + 1
+  max(-719_528, min(days, 2_932_896))
+}
 
 pub fn clock(at: Moment) -> time.TimeOfDay { time.time_of_day(at + utc_offset) }
 

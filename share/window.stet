@@ -9,7 +9,12 @@ pub fn Window.first_day(self) -> time.Date { chennai.day(@fits_at) }
 
 pub fn Window.last_day(self) -> time.Date { chennai.day(@empty_at) }
 
-pub fn Window.has(self, day: time.Date) -> Bool { @first_day() <= day <= @last_day() }
+pub fn Window.has(self, day: time.Date) -> Bool {
+  claim result
+    == (chennai.day_number_of(@fits_at) <= day.day_number() <= chennai.day_number_of(@empty_at))
+
+  @first_day() <= day <= @last_day()
+}
 
 // Says which part of the window's first or last day is inside it. Any other day gets none.
 pub fn Window.hours_on(self, day: time.Date) -> Text? {
@@ -19,4 +24,11 @@ pub fn Window.hours_on(self, day: time.Date) -> Text? {
     (false, true) => "before {words.clock(@empty_at)}"
     (false, false) => none
   }
+}
+
+// No day on which a tanker could come is left out, and only the first and last have a bad hour.
+pub proof fn days_cover_the_window(window: Window, arrival: Moment) {
+  spec is_inside = window.fits_at <= arrival < window.empty_at
+  claim if is_inside { window.has(chennai.day(arrival)) }
+  claim if window.first_day() < chennai.day(arrival) < window.last_day() { is_inside }
 }

@@ -19,6 +19,11 @@ export mutation record(
   litres: Volume,
   when: When?,
 ) {
+  claim if succeeds {
+    db.saved_delivery(id, logbook.moment_meant(when, tx.now)) is some(saved)
+      and saved.litres == litres
+  }
+
   permit = access.permit(db, User.of_staff(staff), id, :dispatch)
   logbook.check_fits(permit, litres)
   at = logbook.past_moment(when, tx.now)

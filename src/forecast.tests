@@ -46,6 +46,12 @@ test "a load as large as the tank fits only on the day that it's empty" {
   expect found == Window { fits_at: march_at(4, 8), empty_at: march_at(4, 8) }
 }
 
+test "a tank that's empty on the stroke of midnight is empty on the day that then begins" {
+  found = window_of([reading(1, 5_000), reading(2, 2_000)])
+  expect found.empty_at == march_at(3, 0) and found.last_day() == march(3)
+  expect found.hours_on(march(3)) == "before 12 am"
+}
+
 test "the largest tank at the slowest use still gets a date" {
   history = History { readings: [reading(1, 2_000_000), reading(2, 1_999_999)] }
   expect outlook(history, tank: 2_000_000, load: 1).forecast()?.window.last_day().year == 7502

@@ -32,7 +32,7 @@ pub fn line(db: State, permit: Permit, kind: Kind, at: Moment, entry: state.Entr
 
 // With no time given, it happened just now, by the server's clock.
 pub fn past_moment(when: When?, now: Moment) -> Moment {
-  claim if succeeds { result <= now }
+  claim if succeeds { result <= now and result == moment_meant(when, now) }
 
   typed = when else return now
   at = chennai.moment(typed.day, typed.clock)
@@ -45,6 +45,10 @@ pub fn past_moment(when: When?, now: Moment) -> Moment {
   }
 
   at
+}
+
+pub spec fn moment_meant(when: When?, now: Moment) -> Moment {
+  if when is some(typed) { typed.day.at(typed.clock) - 5h - 30m } else { now }
 }
 
 pub fn check_fits(permit: Permit, litres: Int) {

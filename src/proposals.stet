@@ -31,6 +31,15 @@ export mutation propose(
   seen: Seen<Plan>,
   day: time.Date,
 ) {
+  // What's proposed is the day that was picked and the load that was shown, with no answer yet.
+  claim if succeeds {
+    db.saved_proposal(seen.value.building_id) is some(saved)
+      and saved.terms.day == day
+      and saved.terms.litres == seen.value.load
+      and saved.answer is :awaited
+      and saved.delivered_at is none
+  }
+
   permit = access.permit(db, User.of_staff(staff), seen.value.building_id, :dispatch)
   seen.check_unchanged(plan(db, permit))
   if permit.building.is_paused { fail calls.invalid("This building's deliveries are paused.") }
@@ -75,6 +84,17 @@ export mutation confirm(user: User, edit db: State, edit tx: Tx, seen: Seen<Plan
       and saved.answer is :confirmed
       and seen.value.offer?.terms == saved.terms
   }
+
+  // Its caretaker's confirmation goes through unless the screen was out of date, or it's too late.
+  spec shown = seen.value
+  claim succeeds
+    == ((old db).buildings.row(shown.building_id)?.owner == user.id
+      and (old db).saved_building(shown.building_id)?.details.load == shown.load
+      and (old db).saved_proposal(shown.building_id) is some(open)
+      and open.delivered_at is none
+      and shown.offer == Offer { terms: open.terms, answer: open.answer }
+      and open.answer is not :declined(_)
+      and open.terms.day >= chennai.day(tx.now))
 
   permit = access.permit(db, user, seen.value.building_id, :look_after)
   proposal = as_seen(db, permit, seen)

@@ -20,6 +20,10 @@ export mutation add(
   litres: Litres,
   when: When?,
 ) {
+  claim if succeeds {
+    db.saved_reading(id, logbook.moment_meant(when, tx.now))?.litres == litres
+  }
+
   permit = access.permit(db, user, id, :look_after)
   logbook.check_fits(permit, litres)
   at = logbook.past_moment(when, tx.now)

@@ -132,6 +132,8 @@ pub fn State.all_readings(self, permit: Permit) -> List<(Moment, Entry)> {
 
 pub fn State.reading(self, permit: Permit, at: Moment) -> Entry? { @readings.get((permit.id, at)) }
 
+pub spec fn State.saved_reading(self, id: Str, at: Moment) -> Entry? { @readings.row((id, at)) }
+
 pub fn State.add_reading(edit self, permit: Permit, at: Moment, take entry: Entry) {
   @readings.insert((permit.id, at), entry)
 }
@@ -155,6 +157,8 @@ pub fn State.has_deliveries(self, permit: Permit) -> Bool { @deliveries.count_un
 pub fn State.delivery(self, permit: Permit, at: Moment) -> Entry? {
   @deliveries.get((permit.id, at))
 }
+
+pub spec fn State.saved_delivery(self, id: Str, at: Moment) -> Entry? { @deliveries.row((id, at)) }
 
 pub fn State.add_delivery(edit self, permit: Permit, at: Moment, take entry: Entry) {
   @deliveries.insert((permit.id, at), entry)
