@@ -2,16 +2,19 @@ import calls { Edit, Seen }
 import server/access_test { Customer }
 import server/scenarios { TestClient, anonymous }
 import server/two_worlds
+import ../share/chennai { march }
 import ./account { joined, signed_in }
-import ./buildings { add_building, kaveri }
+import ./buildings { Details, add_building, kaveri }
+import ./deliveries
 import ./logbook { Line, deliver, read_twice }
 import ./main { play }
 import ./people { invited }
-import ./proposals { Plan, propose_day, with_proposal }
+import ./proposals { Plan, propose_day, seen_plan, with_proposal }
 import ./readings
+import ./reset
 import ./chart
 import ./workings
-import ./upkeep
+import ./upkeep { tenure }
 
 // This fails if a user can see or change what's another's, or use what's only for staff. It finds
 // each export by itself.
@@ -31,10 +34,11 @@ test "only dispatchers can tell what a caretaker's email address is" with scenar
     (admin, (bo, _)) = (signed_in("admin"), invited("bo"))
     _ = worlds.secretly_either(
       owner: admin,
-      outsiders: [bo, anonymous()],
+      outsiders: [copy bo, anonymous()],
       () => admin.post_call(Server.people.invite("Ann", "ann@example.com", :caretaker)),
       () => admin.post_call(Server.people.invite("Ann", "amy@example.com", :caretaker)),
     )
+    _ = bo.post_call(Server.deliveries.record("no-such-id", 6_000, none))
   })
 }
 
@@ -50,6 +54,76 @@ test "no reply to another caretaker depends on a building's readings" with scena
       () => mani.post_call(Server.readings.add(id, 9_000, none)),
     )
     _ = try_everything(selvi, id)
+  })
+}
+
+// Something that happens to Mani's building in one world, and not in the other.
+type Secret =
+  | delivery
+  | removed_reading
+  | new_day
+  | withdrawal
+  | confirmation
+  | refusal
+  | details
+  | pause
+  | handover
+
+test "no reply to another caretaker depends on anything else about a building" with scenarios {
+  set_time_limit(10m)
+  secret = each(Secret.all)
+  two_worlds.run(play, worlds => {
+    ((mani, devi, id), selvi) = (with_proposal(), joined("selvi"))
+    hers = add_building(selvi, "Palar Court")
+    read_twice(selvi, hers)
+    propose_day(devi, hers, 4)
+    call = secret_call(secret, mani, devi, id)
+    _ = worlds.secretly(owner: copy devi, outsiders: [copy selvi], () => call.send())
+    _ = try_everything(selvi, id)
+  })
+}
+
+fn secret_call(secret: Secret, mani: TestClient, devi: TestClient, id: Str) -> scenarios.Call {
+  plan = seen_plan(mani, id)
+  match secret {
+    :delivery => devi.new_call(Server.deliveries.record(id, 6_000, none))
+    :removed_reading => {
+      mani.new_call(Server.readings.remove(Seen.of(mani.send(Server.logbook.lines(id))[0])))
+    }
+    :new_day => devi.new_call(Server.proposals.propose(plan, march(6)))
+    :withdrawal => devi.new_call(Server.proposals.withdraw(plan))
+    :confirmation => mani.new_call(Server.proposals.confirm(plan))
+    :refusal => mani.new_call(Server.proposals.decline(plan, "Road works"))
+    :details => mani.new_call(Server.buildings.update(id, Edit.of(kaveri, Details {
+      name: "Palar Court",
+      area: "Adyar",
+      address: "1, Beach Road",
+      phone: "98400 54321",
+      tank: 30_000,
+      load: 9_000,
+    })))
+    :pause => {
+      mani.send(Server.proposals.decline(plan, ""))
+      mani.new_call(Server.upkeep.set_paused(id, true))
+    }
+    :handover => devi.new_call(Server.upkeep.hand_over(tenure(id, "mani"), invited("anbu").1))
+  }
+}
+
+test "another caretaker can't tell that a building was added, even by adding one" with scenarios {
+  set_time_limit(5m)
+  two_worlds.run(play, worlds => {
+    (mani, selvi) = (joined("mani"), joined("selvi"))
+    added = worlds.secretly(
+      owner: copy mani,
+      outsiders: [copy selvi, anonymous()],
+      () => mani.post_call(Server.buildings.add(kaveri)),
+    )
+    read_twice(selvi, add_building(selvi))
+    _ = try_everything(selvi, added.text_at(""))
+    for outsider in [selvi, anonymous()] {
+      _ = outsider.post_call(Server.reset.set_password("no-such-code", "another-password"))
+    }
   })
 }
 

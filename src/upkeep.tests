@@ -7,7 +7,7 @@ import ./main { play }
 import ./people { id_of, invited }
 import ./proposals { confirm_day, propose_day, seen_plan, standing, with_proposal }
 
-fn tenure(building_id: Str, caretaker: Str) -> Seen<Tenure> {
+pub fn tenure(building_id: Str, caretaker: Str) -> Seen<Tenure> {
   Seen.of(Tenure { building_id, caretaker_id: id_of(signed_in("admin"), caretaker) })
 }
 
