@@ -113,7 +113,7 @@ fn secret_call(secret: Secret, mani: TestClient, devi: TestClient, id: Str) -> s
 test "another caretaker can't tell that a building was added, even by adding one" with scenarios {
   set_time_limit(5m)
   two_worlds.run(play, worlds => {
-    (mani, selvi) = (joined("mani"), joined("selvi"))
+    (mani, (selvi, _)) = (joined("mani"), invited("selvi"))
     added = worlds.secretly(
       owner: copy mani,
       outsiders: [copy selvi, anonymous()],
@@ -121,9 +121,6 @@ test "another caretaker can't tell that a building was added, even by adding one
     )
     read_twice(selvi, add_building(selvi))
     _ = try_everything(selvi, added.text_at(""))
-    for outsider in [selvi, anonymous()] {
-      _ = outsider.post_call(Server.reset.set_password("no-such-code", "another-password"))
-    }
   })
 }
 

@@ -1,0 +1,78 @@
+// Proves that what a user is told about buildings doesn't depend on any that they may not see.
+// Nothing calls this code. Give each new export that a caretaker can call a case here.
+import calls { CallError, Edit, Seen }
+import server/backend { Now, Tx, User }
+import ./access
+import ./access { may_see }
+import ./buildings
+import ./chart
+import ./logbook
+import ./logbook { Line, When }
+import ./proposals
+import ./proposals { Plan }
+import ./readings
+import ./state { Details, Reason, State }
+import ./upkeep
+import ./usage { Litres }
+import ./workings
+
+type Outcome<T, E> = replied(T) | refused(E)
+
+fn outcome<T, E>(call: fn() -> T fails E) -> Outcome<T, E> {
+  :replied(call() catch failure { return :refused(failure) })
+}
+
+// Every call about one building that a caretaker can make.
+pub type Request =
+  | one(id: Text)
+  | chart(id: Text)
+  | logbook(id: Text)
+  | sums(id: Text)
+  | update(id: Text, change: Edit<Details>)
+  | add_reading(id: Text, litres: Litres, when: When?)
+  | remove_reading(seen: Seen<Line>)
+  | confirm(seen: Seen<Plan>)
+  | decline(seen: Seen<Plan>, reason: Reason)
+  | set_paused(id: Text, is_paused: Bool)
+  | remove(id: Text, seen: Seen<Details>)
+
+fn Request.building_id(self) -> Text {
+  match self {
+    :one(id) | :chart(id) | :logbook(id) | :sums(id) => id
+    :update(id, _) | :add_reading(id, _, _) | :set_paused(id, _) | :remove(id, _) => id
+    :remove_reading(seen) => seen.value.building_id
+    :confirm(seen) | :decline(seen, _) => seen.value.building_id
+  }
+}
+
+fn send(request: Request, user: User, edit db: State, edit tx: Tx, now: Now) {
+  match request {
+    :one(id) => _ = buildings.one(user, db, now, id)
+    :chart(id) => _ = chart.points(user, db, now, id)
+    :logbook(id) => _ = logbook.lines(user, db, id)
+    :sums(id) => _ = workings.sums(user, db, id)
+    :update(id, change) => _ = buildings.update(user, edit db, id, change)
+    :add_reading(id, litres, when) => readings.add(user, edit db, edit tx, id, litres, when)
+    :remove_reading(seen) => readings.remove(user, edit db, seen)
+    :confirm(seen) => proposals.confirm(user, edit db, edit tx, seen)
+    :decline(seen, reason) => proposals.decline(user, edit db, seen, reason)
+    :set_paused(id, is_paused) => upkeep.set_paused(user, edit db, edit tx, id, is_paused)
+    :remove(id, seen) => upkeep.remove(user, edit db, id, seen)
+  }
+}
+
+// Someone else's building and one that doesn't exist get the same fixed refusal.
+pub fn a_stranger_is_told_nothing(
+  request: Request,
+  user: User,
+  edit db: State,
+  edit tx: Tx,
+  now: Now,
+) -> ProofOnly<Bool> fails nothing {
+  claim result
+
+  spec is_allowed = may_see(db, user, request.building_id())
+  given = outcome(() => send(request, user, edit db, edit tx, now))
+  unknown = calls.not_found("That building isn't on your list. It may have been removed or handed over.")
+  proof_only(is_allowed or (given is :refused(CallError(refusal)) and identical(refusal, unknown)))
+}
