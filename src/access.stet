@@ -60,6 +60,9 @@ pub fn visible_buildings(db: State, user: User) -> List<Permit> {
     }
   }
 
+  claim every found in result { db.buildings.row(found.id)?.owner == found.caretaker_id }
+  claim every i in 1..result.size { result[i - 1].id < result[i].id }
+
   ids = if roles.can_dispatch(user.role) {
     db.buildings.all().keys()
   } else {

@@ -11,7 +11,6 @@ import ./main { play }
 import ./people { invited }
 import ./proposals { Plan, propose_day, seen_plan, with_proposal }
 import ./readings
-import ./reset
 import ./chart
 import ./workings
 import ./upkeep { tenure }

@@ -12,6 +12,7 @@ import ./proposals
 import ./proposals { Plan }
 import ./readings
 import ./state { Details, Reason, State }
+import ./summary
 import ./upkeep
 import ./usage { Litres }
 import ./workings
@@ -73,6 +74,94 @@ pub fn a_stranger_is_told_nothing(
 
   spec is_allowed = may_see(db, user, request.building_id())
   given = outcome(() => send(request, user, edit db, edit tx, now))
-  unknown = calls.not_found("That building isn't on your list. It may have been removed or handed over.")
+  unknown =
+    calls.not_found("That building isn't on your list. It may have been removed or handed over.")
   proof_only(is_allowed or (given is :refused(CallError(refusal)) and identical(refusal, unknown)))
+}
+
+// Whether two states differ only in buildings that the user may not see.
+spec fn look_alike(db: State, other: State, user: User) -> Bool {
+  identical(db.names, other.names) and every id: Text {
+    if may_see(db, user, id) or may_see(other, user, id) { db.agrees_on(other, id) }
+  }
+}
+
+pub fn other_buildings_change_no_forecast(
+  db: State,
+  other: State,
+  user: User,
+  now: Now,
+  id: Text,
+) -> ProofOnly<Bool> fails nothing {
+  proved require look_alike(db, other, user)
+  claim result
+
+  if access.open(db, user, id) is some(permit) {
+    (ours, theirs) = (db.recent_history(permit), other.recent_history(permit))
+    proof state.same_history(db, other, id, ours, theirs)
+  }
+
+  summaries = in_both(db, other, it => buildings.one(user, it, now, id))
+  charts = in_both(db, other, it => chart.points(user, it, now, id))
+  sums = in_both(db, other, it => workings.sums(user, it, id))
+  proof_only(
+    identical(summaries.0, summaries.1)
+      and identical(charts.0, charts.1)
+      and identical(sums.0, sums.1)
+  )
+}
+
+pub fn other_buildings_change_no_logbook(
+  db: State,
+  other: State,
+  user: User,
+  id: Text,
+) -> ProofOnly<Bool> fails nothing {
+  proved require look_alike(db, other, user)
+  claim result
+
+  if access.open(db, user, id) is some(permit) {
+    taken = (db.all_readings(permit), other.all_readings(permit))
+    delivered = (db.all_deliveries(permit), other.all_deliveries(permit))
+    proof state.same_entries(db, other, id, taken.0, taken.1)
+    proof state.same_entries(db, other, id, delivered.0, delivered.1)
+  }
+
+  logbooks = in_both(db, other, it => logbook.lines(user, it, id))
+  proof_only(identical(logbooks.0, logbooks.1))
+}
+
+pub fn other_buildings_change_no_list(
+  db: State,
+  other: State,
+  user: User,
+  now: Now,
+) -> ProofOnly<Bool> fails nothing {
+  proved require look_alike(db, other, user)
+  claim result
+
+  (ours, theirs) = (access.visible_buildings(db, user), access.visible_buildings(other, user))
+  proof same_members_sorted(ours, theirs, (a, b) => a.id < b.id)
+  lists = in_both(db, other, it => buildings.list(user, it, now))
+  prove every permit in ours {
+    identical(summary.of(db, user, permit, now), summary.of(other, user, permit, now))
+  } by {
+    state.same_history(
+      db,
+      other,
+      permit.id,
+      db.recent_history(permit),
+      other.recent_history(permit),
+    )
+  }
+
+  proof_only(identical(lists.0, lists.1))
+}
+
+fn in_both<T, E>(
+  db: State,
+  other: State,
+  query: fn(State) -> T fails E,
+) -> (Outcome<T, E>, Outcome<T, E>) {
+  (outcome(() => query(db)), outcome(() => query(other)))
 }

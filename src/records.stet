@@ -124,10 +124,63 @@ pub spec fn State.saved_building(self, id: Str) -> Building? {
   row.read(private_rows.read_as(row.owner))
 }
 
+fn entries_of(entries: Entries, id: Str) -> List<(Moment, Entry)> {
+  claim are_all_of(entries, id, result)
+
+  var found = List<(Moment, Entry)>()
+  for row in entries.all().under(id) {
+    invariant every it in found { entries.row((id, it.0)) == it.1 }
+    invariant every i in 1..found.size { found[i - 1].0 < found[i].0 }
+    invariant every at: Moment {
+      if _rest.rows_left().has((id, at)) {
+        every it in found { it.0 < at }
+      } else {
+        entries.row((id, at)) is none or any it in found { it.0 == at }
+      }
+    }
+
+    found.push((row.key().1, row.value()))
+  }
+
+  found
+}
+
+spec fn are_all_of(entries: Entries, id: Str, found: [(Moment, Entry)]) -> Bool {
+  are_saved = every it in found { entries.row((id, it.0)) == it.1 }
+  are_in_order = every i in 1..found.size { found[i - 1].0 < found[i].0 }
+  miss_none = every at: Moment {
+    entries.row((id, at)) is none or any it in found { it.0 == at }
+  }
+
+  are_saved and are_in_order and miss_none
+}
+
+pub spec fn State.are_all_readings(self, id: Str, found: [(Moment, Entry)]) -> Bool {
+  are_all_of(@readings, id, found)
+}
+
+pub spec fn State.are_all_deliveries(self, id: Str, found: [(Moment, Entry)]) -> Bool {
+  are_all_of(@deliveries, id, found)
+}
+
+// Whether two states have the same rows for this building.
+pub spec fn State.agrees_on(self, other: State, id: Str) -> Bool {
+  identical(@buildings.row(id), other.buildings.row(id))
+    and identical(@proposals.row(id), other.proposals.row(id))
+    and (every at: Moment {
+      identical(@readings.row((id, at)), other.readings.row((id, at)))
+    })
+    and (every at: Moment {
+      identical(@deliveries.row((id, at)), other.deliveries.row((id, at)))
+    })
+}
+
 // ## Readings
 
 pub fn State.all_readings(self, permit: Permit) -> List<(Moment, Entry)> {
-  @readings.all().under(permit.id).map(row => (row.key().1, row.value()))
+  claim @are_all_readings(permit.id, result)
+
+  entries_of(@readings, permit.id)
 }
 
 pub fn State.reading(self, permit: Permit, at: Moment) -> Entry? { @readings.get((permit.id, at)) }
@@ -149,7 +202,9 @@ pub fn State.remove_all_readings(edit self, permit: Permit) {
 // ## Deliveries
 
 pub fn State.all_deliveries(self, permit: Permit) -> List<(Moment, Entry)> {
-  @deliveries.all().under(permit.id).map(row => (row.key().1, row.value()))
+  claim @are_all_deliveries(permit.id, result)
+
+  entries_of(@deliveries, permit.id)
 }
 
 pub fn State.has_deliveries(self, permit: Permit) -> Bool { @deliveries.count_under(permit.id) > 0 }

@@ -3,6 +3,7 @@
 // is the way to a building's own rows.
 part records
 part rules
+part proofs/records
 
 import time
 import server/members
