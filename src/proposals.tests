@@ -4,7 +4,7 @@ import test_tabs { css, wait }
 import server/scenarios { TestClient, kill, move_clock, start }
 import ../share/chennai { march }
 import ./account { signed_in }
-import ./buildings { kaveri }
+import ./buildings { add_building, kaveri }
 import ./deliveries
 import ./logbook { deliver, read_tank, read_twice, usual_people }
 import ./main { play }
@@ -230,6 +230,53 @@ test "a slow confirmation doesn't land on a date that was changed meanwhile"
     expect standing(mani, id) == (6, :awaited)
     tab.click("Confirm Sat 6 Mar")
     expect standing(mani, id) == (6, :confirmed)
+  })
+}
+
+test "a press just after the date changed on the screen confirms nothing"
+    with scenarios, test_tabs {
+  is_on_home = each(true, false)
+  play(() => {
+    (mani, devi, id) = with_proposal()
+    tab = mani.open_tab(if is_on_home { "/" } else { "/buildings/{id}" })
+    propose_day(devi, id, 6)
+    wait(3s)
+    expect tab.is_visible("A tanker is proposed for Sat 6 Mar")
+    tab.click("Confirm Sat 6 Mar")
+    expect standing(mani, id) == (6, :awaited)
+    wait(3s)
+    tab.click("Confirm Sat 6 Mar")
+    expect standing(mani, id) == (6, :confirmed)
+  })
+}
+
+test "each card confirms its own building's day" with scenarios, test_tabs {
+  play(() => {
+    (mani, devi, id) = with_proposal()
+    tab = mani.open_tab("/")
+
+    // This card comes first, and pushes the other along.
+    nest = add_building(mani, "Adyar Nest")
+    read_twice(mani, nest)
+    propose_day(devi, nest, 6)
+    wait(3s)
+    tab.click("Confirm Thu 4 Mar")
+    expect standing(mani, id) == (4, :confirmed) and standing(mani, nest) == (6, :awaited)
+  })
+}
+
+test "a confirmation that's sent again doesn't land on a newer date" with scenarios, test_tabs {
+  was_received = each(true, false)
+  play(() => {
+    (mani, devi, id) = with_proposal()
+    tab = mani.open_tab("/")
+    tab.set_network(if was_received { :lost_reply(3) } else { :offline })
+    tab.click("Confirm Thu 4 Mar")
+    expect standing(mani, id) == (4, if was_received { :confirmed } else { :awaited })
+    propose_day(devi, id, 6)
+    tab.set_network(:ok)
+    wait(1m)
+    expect standing(mani, id) == (6, :awaited) and tab.is_visible("Confirm Sat 6 Mar")
   })
 }
 

@@ -2,15 +2,25 @@
 // import that file here.
 import calls { CallError }
 import site
+import ../../share/words
+import ../../src/proposals
 import ./layout { Layout }
 import ./account_screen
 import ./building_forms
 import ./building_screen
+import ./confirmation { Confirmation }
 import ./home_screen
 import ./people_screen
 import ./reset_screens
 import ./runs_screen
 import ./welcome { Welcome }
+
+// On every screen, a confirmation is for the very day that its button's label names.
+claim before Server.proposals.confirm(sent) {
+  any Confirmation.to_send(button) returned _ {
+    sent.value.offer is some(offer) and button.label == "Confirm {words.day(offer.terms.day)}"
+  }
+}
 
 // The page's settings, which an ordinary app leaves as they are.
 const config = site.Config {}

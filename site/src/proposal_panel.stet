@@ -5,6 +5,7 @@ import widgets/dialog
 import ../../share/words
 import ../../src/proposals { Offer }
 import ../../src/summary { Summary, Trouble }
+import ./confirmation { Confirmation }
 import ./proposal_dialogs { DeclineButton, ProposeButton, open_days }
 
 pub view ProposalPanel(building: Summary) {
@@ -40,9 +41,9 @@ pub view ProposalPanel(building: Summary) {
     </div>
     <div class="row buttons">
       if building.allowed.has(:look_after) and @is_current and @offer is some(offer) {
-        if offer.answer is :awaited {
-          <button class="primary" on.click={await Server.proposals.confirm(@decision.seen)}>
-            "Confirm {words.day(offer.terms.day)}"
+        if Confirmation.of(@decision.seen) is some(shown) {
+          <button class="primary" on.click={await Server.proposals.confirm(shown.to_send())}>
+            {shown.label}
           </button>
         }
         <DeclineButton building={building} offer={offer}/>
