@@ -1,0 +1,221 @@
+// Plays generated days at the office against the real server and against a plain model of NOTES.md,
+// and compares what's accepted and what's then shown. The model calls none of the server's code.
+import calls { Edit, Seen }
+import server/scenarios { TestClient, kill, move_clock, start }
+import ../share/chennai { march }
+import ./account { joined, signed_in }
+import ./buildings { Details, add_building, kaveri }
+import ./deliveries
+import ./logbook { deliver, read_tank, read_twice, usual_people }
+import ./main { play }
+import ./proposals { confirm_day, propose_day, seen_plan }
+import ./readings
+import ./state { Answer }
+import ./upkeep
+
+type Thousands = Int where 0 <= it <= 21
+type HoursAgo = Int where -1 <= it <= 100
+type DaysAhead = Int where -1 <= it <= 7
+type Position = Int where 0 <= it <= 3
+
+type Step =
+  | take_reading(HoursAgo, Thousands)
+  | record_delivery(HoursAgo)
+  | remove_line(Position)
+  | propose(DaysAhead)
+  | withdraw
+  | confirm
+  | decline
+  | set_paused(Bool)
+  | change_load
+  | next_day
+  | crash
+
+type Steps = List<Step> where it.size <= 20
+
+// Times are in hours, and 24 * n is the midnight that begins day n of March.
+data Event { hour: Int, is_reading: Bool, litres: Int }
+data Booking { day: Int, load: Int, made: Int, answer: Answer = :awaited, closed_by: Int? = none }
+
+// It's always half past the hour in `now`. The events have the oldest first.
+data Model { now: Int, events: List<Event>, load: Int, is_paused: Bool, booking: Booking? }
+
+fn Model.open_booking(self) -> Booking? {
+  if @booking is some(found) and found.closed_by is none { found } else { none }
+}
+
+fn Model.average(self, with_dry: Bool) -> Int {
+  var used = 0, hours = 0, water = 0
+  var last_read: Int? = none
+  for event in @events {
+    if not event.is_reading {
+      water += event.litres
+      continue
+    }
+
+    if last_read is some(since) and water >= event.litres and (with_dry or event.litres > 0) {
+      used += water - event.litres
+      hours += event.hour - since
+    }
+
+    (water, last_read) = (event.litres, event.hour)
+  }
+
+  if hours < 12 { 0 } else { (used * 48 + hours) / (2 * hours) }
+}
+
+// Returns the daily use, the first day that a load fits, and the day that the tank is empty.
+fn Model.forecast(self) -> (Int, Int, Int)? {
+  daily = max(@average(with_dry: true), @average(with_dry: false))
+  if daily == 0 { return none }
+  var water = 0, hour = @events[0].hour
+  for event in @events {
+    left = if event.is_reading { 0 } else { max(0, water - (event.hour - hour) * daily / 24) }
+    (water, hour) = (min(20_000, left + event.litres), event.hour)
+  }
+
+  days = [max(0, water + @load - 20_000), water].map(
+    litres => (hour * daily + litres * 24).floor_div(24 * daily)
+  )
+  (daily, days[0], days[1])
+}
+
+fn Model.log(edit self, event: Event) -> Bool {
+  is_repeat = @events.any(it => it.hour == event.hour and it.is_reading == event.is_reading)
+  if is_repeat or event.hour > @now or event.litres > 20_000 { return false }
+  @events.push(event)
+  @events.sort_by(it => (it.hour, it.is_reading))
+  true
+}
+
+// Returns false if the step is refused.
+fn Model.apply(edit self, step: Step) -> Bool {
+  (today, open) = (@now / 24, @open_booking())
+  is_coming = open is some(planned) and planned.answer is not :declined(_) and planned.day >= today
+  match step {
+    :take_reading(ago, thousands) => {
+      return @log(Event { hour: @now - ago, is_reading: true, litres: thousands * 1_000 })
+    }
+    :record_delivery(ago) => {
+      hour = @now - ago
+      if not @log(Event { hour, is_reading: false, litres: 6_000 }) { return false }
+      if open is some(met) and hour > met.made and hour >= met.day * 24 {
+        @booking = Booking { ..met, closed_by: hour }
+      }
+    }
+    :remove_line(position) => if position < @events.size {
+      removed = @events.remove(@events.size - 1 - position)
+      if not removed.is_reading and @booking is some(met) and met.closed_by == removed.hour {
+        @booking = Booking { ..met, closed_by: none }
+      }
+    }
+    :propose(ahead) => {
+      (_, first, last) = @forecast() else return false
+      if @is_paused or not (max(today, first) <= today + ahead <= last) { return false }
+      @booking = Booking { day: today + ahead, load: @load, made: @now }
+    }
+    :withdraw => if open is none { return false } else { @booking = none }
+    :confirm if not is_coming => return false
+    :confirm | :decline => {
+      answered = open else return false
+      @booking = Booking {
+        ..answered,
+        answer: if step is :confirm { :confirmed } else { :declined("") },
+      }
+    }
+    :set_paused(is_paused) => if is_paused and is_coming {
+      return false
+    } else {
+      @is_paused = is_paused
+    }
+    :change_load => @load = other_load(@load)
+    :next_day => @now += 24
+    :crash => {}
+  }
+
+  true
+}
+
+fn other_load(load: Int) -> state.Volume {
+  if load == 12_000 { 6_000 } else { 12_000 }
+}
+
+// Fails if the server refuses the step.
+fn send(step: Step, now: Int, mani: TestClient, devi: TestClient, id: Str) {
+  match step {
+    :take_reading(ago, thousands) => {
+      read_tank(
+        mani,
+        id,
+        (now - ago).floor_div(24),
+        thousands * 1_000,
+        hour: (now - ago).floor_mod(24),
+      )
+    }
+    :record_delivery(ago) => {
+      deliver(devi, id, (now - ago).floor_div(24), 6_000, hour: (now - ago).floor_mod(24))
+    }
+    :remove_line(position) => if mani.send(Server.logbook.lines(id)).get(position) is some(line) {
+      match line.kind {
+        :reading => mani.send(Server.readings.remove(Seen.of(line)))
+        :delivery => devi.send(Server.deliveries.remove(Seen.of(line)))
+      }
+    }
+    :propose(ahead) => propose_day(devi, id, now / 24 + ahead)
+    :withdraw => devi.send(Server.proposals.withdraw(seen_plan(devi, id)))
+    :confirm => confirm_day(mani, id)
+    :decline => mani.send(Server.proposals.decline(seen_plan(mani, id), ""))
+    :set_paused(is_paused) => mani.send(Server.upkeep.set_paused(id, is_paused))
+    :change_load => {
+      saved = mani.send(Server.buildings.one(id)).details
+      changed = Details { ..kaveri, load: other_load(saved.load) }
+      _ = mani.send(Server.buildings.update(id, Edit.of(saved, changed)))
+    }
+    :next_day => move_clock(24h)
+    :crash => {
+      kill()
+      start([])
+    }
+  }
+}
+
+// It begins on Wednesday 3 March, with a tanker proposed for that day.
+test "the server accepts and shows what a plain model does" (steps: Steps) with scenarios {
+  set_time_limit(5m)
+  play(() => {
+    var (mani, devi, id) = usual_people()
+    read_twice(mani, id)
+    neighbour = joined("selvi")
+    next_door = add_building(neighbour)
+    read_tank(neighbour, next_door, day: -1, litres: 3_000)
+    deliver(devi, next_door, day: 1, litres: 9_000)
+
+    events: List<Event> = [
+      Event { hour: -40, is_reading: true, litres: 19_000 },
+      Event { hour: 8, is_reading: true, litres: 15_000 },
+    ]
+    var model = Model { now: 38, events, load: 12_000, is_paused: false, booking: none }
+    opening: List<Step> = [:next_day, :next_day, :propose(0)]
+    for step in opening + steps {
+      var is_accepted = true
+      send(step, model.now, mani, devi, id) catch refusal {
+        expect refusal.kind is :invalid
+        is_accepted = false
+      }
+
+      is_allowed = model.apply(step)
+      expect is_accepted == is_allowed
+      if step is :next_day { (mani, devi) = (signed_in("mani"), signed_in("devi")) }
+
+      shown = mani.send(Server.buildings.one(id))
+      expect shown.outlook.forecast()
+          .map(it => (it.usage.daily, it.window.first_day(), it.window.last_day()))
+        == model.forecast().map(it => (it.0, march(it.1), march(it.2)))
+      expect shown.plan.offer.map(it => (it.terms.day, Int(it.terms.litres), it.answer))
+        == model.open_booking().map(it => (march(it.day), it.load, it.answer))
+      expect (shown.stage is :paused) == model.is_paused
+      expect mani.send(Server.logbook.lines(id)).map(it => (it.kind is :reading, it.litres))
+        == model.events.reversed().map(it => (it.is_reading, it.litres))
+    }
+  })
+}
