@@ -72,6 +72,11 @@ pub fn visible_buildings(db: State, user: User) -> List<Permit> {
   ids.filter_map(id => open(db, user, id))
 }
 
+// A caretaker who has become a dispatcher may still have some.
+pub fn own_buildings(db: State, user: User) -> List<Permit> {
+  visible_buildings(db, user).filter(found => found.caretaker_id == user.id)
+}
+
 // The page goes by this, so it offers only what the server would allow.
 pub fn allowed(user: User, found: Permit) -> List<Action> {
   Action.all.filter(action => refusal(user, found, action) is none)

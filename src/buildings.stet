@@ -61,8 +61,7 @@ export mutation update(user: User, edit db: State, id: Text, change: Edit<Detail
 }
 
 fn check_name_is_free(db: State, user: User, name: Str) {
-  if access.visible_buildings(db, user)
-      .any(other => is_same_name(other.building.details.name, name)) {
+  if access.own_buildings(db, user).any(other => is_same_name(other.building.details.name, name)) {
     fail calls.invalid("You already have a building with that name.", field: "name")
   }
 }

@@ -1,6 +1,6 @@
 import test_tabs { BrowserTab, css, open_tab }
 import server/scenarios { TestClient }
-import ./account { join_by_form, joined }
+import ./account { join_by_form, joined, signed_in }
 import ./logbook { read_twice, usual_people }
 import ./main { play }
 import ./people { invited }
@@ -51,6 +51,22 @@ test "a caretaker can't add the same name twice, but another can use it" with sc
       and e.message == "You already have a building with that name."
     id = add_building(selvi)
     expect selvi.send(Server.buildings.list()).map(it => it.id) == [id]
+  })
+}
+
+test "a rename only clashes with one's own buildings, even after becoming a dispatcher"
+    with scenarios {
+  play(() => {
+    (mani, mani_id) = invited("mani")
+    id = add_building(mani)
+    _ = (add_building(mani, "Adyar Nest"), add_building(joined("selvi"), "Palar Court"))
+    signed_in("admin").send(Server.people.set_role(mani_id, :dispatcher))
+
+    to_own = Edit.of(kaveri, Details { ..kaveri, name: "Adyar Nest" })
+    expect mani.send(Server.buildings.update(id, to_own)) fails e
+      and e.message == "You already have a building with that name."
+    to_selvis = Edit.of(kaveri, Details { ..kaveri, name: "Palar Court" })
+    expect mani.send(Server.buildings.update(id, to_selvis)).name == "Palar Court"
   })
 }
 
