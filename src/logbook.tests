@@ -98,6 +98,27 @@ test "readings are the caretaker's to add and remove, and deliveries the dispatc
   })
 }
 
+test "an entry can be dated 365 days back, and no further" with scenarios {
+  play(() => {
+    (mani, devi, id) = usual_people()
+    read_tank(mani, id, -364, 100, hour: 15)
+    deliver(devi, id, -364, 100, hour: 15)
+    expect deliver(devi, id, -364, 100, hour: 14) fails e and e.message.contains("over a year ago")
+  })
+}
+
+test "a second tanker is taken ten minutes either side of the first, and no closer" with scenarios {
+  play(() => {
+    (_, devi, id) = usual_people()
+    statuses = [30, 21, 39, 20, 40].map(minute => {
+      clock = time.TimeOfDay.of(8, minute, 0) else panic("no such minute")
+      devi.post_call(Server.deliveries.record(id, 6_000, When { day: march(1), clock })).status()
+    })
+
+    expect statuses == [200, 400, 400, 200, 200]
+  })
+}
+
 test "a day takes 24 readings, and no more" with scenarios {
   play(() => {
     (mani, _, id) = usual_people()

@@ -1,7 +1,9 @@
-import server/scenarios { checkpoint, set_peer, wait }
+import server/scenarios { checkpoint, move_clock, set_peer, wait }
 import ./logbook { read_twice, usual_people }
 import ./main { play }
+import ./people { id_of, invited }
 import ./proposals { propose_day, seen_plan }
+import ./upkeep { tenure }
 
 test "a caretaker is mailed the day, the amount and a link" with scenarios {
   play(() => {
@@ -33,5 +35,45 @@ test "after an outage, no mail goes for a day that was changed or withdrawn" wit
     sent = since.outgoing_calls("MAIL mani@example.com")
     expect sent.size == if is_withdrawn { 0 } else { 1 }
     expect sent.all(it => it.body.contains("Sat 6 Mar"))
+  })
+}
+
+test "a delayed mail never goes to a caretaker who has since left" with scenarios {
+  is_handed_over = each(false, true)
+  play(() => {
+    ((mani, devi, id), (_, selvi_id)) = (usual_people(), invited("selvi"))
+    read_twice(mani, id)
+    set_peer("smtp", :down)
+    propose_day(devi, id, 4)
+    if is_handed_over {
+      devi.send(Server.upkeep.hand_over(tenure(id, "mani"), selvi_id))
+    } else {
+      devi.send(Server.people.set_disabled(id_of(devi, "mani"), true))
+    }
+
+    wait(20s)
+    since = checkpoint()
+    set_peer("smtp", :ok)
+    wait(15m)
+    expect since.outgoing_calls("MAIL mani@example.com").is_empty()
+    expect since.outgoing_calls("MAIL selvi@example.com").size == if is_handed_over { 1 } else { 0 }
+  })
+}
+
+test "a delayed mail still goes on the proposed day, but not after it" with scenarios {
+  // These reach the afternoons of 4 and 5 March.
+  (delay, mails) = each((72h, 1), (96h, 0))
+  play(() => {
+    (mani, devi, id) = usual_people()
+    read_twice(mani, id)
+    set_peer("smtp", :down)
+    propose_day(devi, id, 4)
+    wait(20s)
+    move_clock(delay)
+
+    since = checkpoint()
+    set_peer("smtp", :ok)
+    wait(15m)
+    expect since.outgoing_calls("MAIL mani@example.com").size == mails
   })
 }

@@ -99,6 +99,16 @@ test "of a confirmation and a new date that are sent at once, just one is saved"
   })
 }
 
+test "an old screen can't withdraw a day that has been confirmed since" with scenarios {
+  play(() => {
+    (mani, devi, id) = with_proposal()
+    seen = seen_plan(devi, id)
+    confirm_day(mani, id)
+    expect devi.send(Server.proposals.withdraw(seen)) fails e and e.message.contains("has changed")
+    expect standing(mani, id) == (4, :confirmed)
+  })
+}
+
 test "a day that has passed can't be confirmed" with scenarios {
   play(() => {
     (_, _, id) = with_proposal()
@@ -214,6 +224,18 @@ test "a day is proposed, declined, changed, confirmed and withdrawn" with scenar
     office.click("Withdraw it")
     wait(3s)
     expect tab.is_visible("No tanker is planned")
+  })
+}
+
+test "of a long window, the first 28 days are offered" with scenarios, test_tabs {
+  play(() => {
+    (mani, devi, id) = usual_people()
+    read_tank(mani, id, day: -2, litres: 8_200)
+    read_tank(mani, id, day: 0, litres: 8_000)
+    office = devi.open_tab("/buildings/{id}")
+    office.click("Propose a day for Kaveri Flats")
+    days = office.texts(css(".day strong"))
+    expect days.size == 28 and days[0] == "Mon 1 Mar" and days[27] == "Sun 28 Mar"
   })
 }
 

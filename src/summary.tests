@@ -76,6 +76,8 @@ test "a tank whose only reading is empty is dry until a tanker comes" with scena
     (mani, devi, id) = usual_people()
     read_tank(mani, id, day: 0, litres: 0)
     expect devi.send(Server.buildings.list())[0].stage is :dry
+    deliver(devi, id, day: 0, litres: 500)  // The reading already includes this one.
+    expect devi.send(Server.buildings.list())[0].stage is :dry
     deliver(devi, id, day: 1, litres: 12_000)
     expect devi.send(Server.buildings.list())[0].stage is :no_forecast
   })

@@ -1,3 +1,4 @@
+import calls { Edit }
 import test_tabs { css }
 import server/scenarios
 import ./account { signed_in }
@@ -89,5 +90,41 @@ test "a caretaker removes a building, unless it has had a delivery" with scenari
     deliver(devi, served, day: 1, litres: 12_000)
     expect mani.send(Server.upkeep.remove(served, Seen.of(kaveri))) fails e
       and e.message.contains("can't be removed")
+  })
+}
+
+test "a building isn't removed while it has a proposal, or from an old screen" with scenarios {
+  play(() => {
+    (mani, devi, id) = with_proposal()
+    removal = Server.upkeep.remove(id, Seen.of(kaveri))
+    expect mani.send(removal) fails e and e.message.contains("can't be removed")
+    devi.send(Server.proposals.withdraw(seen_plan(devi, id)))
+    _ = mani.send(Server.buildings.update(id, Edit.of(kaveri, Details { ..kaveri, load: 9_000 })))
+    expect mani.send(removal) fails e and e.message.contains("changed")
+  })
+}
+
+test "after a handover, the old caretaker can't get the details by repeating a call"
+    with scenarios {
+  play(() => {
+    ((mani, devi, id), (_, selvi_id)) = (usual_people(), invited("selvi"))
+    same_call = mani.with_header("idempotency-key", "k1")
+    change = Server.buildings.update(id, Edit.of(kaveri, Details { ..kaveri, load: 9_000 }))
+    for _ in 0..2 { expect same_call.post_call(change).contains("Kaveri") }
+    devi.send(Server.upkeep.hand_over(tenure(id, "mani"), selvi_id))
+    expect not same_call.post_call(change).contains("Kaveri")
+  })
+}
+
+test "a building that's handed over keeps its forecast, its answer and its pause" with scenarios {
+  play(() => {
+    ((mani, devi, id), (selvi, selvi_id)) = (with_proposal(), invited("selvi"))
+    mani.send(Server.proposals.decline(seen_plan(mani, id), "Monsoon"))
+    mani.send(Server.upkeep.set_paused(id, true))
+    was = mani.send(Server.buildings.one(id))
+    devi.send(Server.upkeep.hand_over(tenure(id, "mani"), selvi_id))
+    now = selvi.send(Server.buildings.one(id))
+    expect now.details == was.details and now.outlook == was.outlook and now.plan == was.plan
+    expect now.stage is :paused
   })
 }
