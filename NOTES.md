@@ -2,7 +2,8 @@
 
 ## Open questions
 - **May a delivery be proposed for a tank that ran dry before today, or that has no forecast?** The brief says "within that window", and such a tank has none, so the answer here is no. A dry tank goes to the top of the dispatcher's board. The dispatcher phones the caretaker, sends a tanker and records the delivery, which needs no proposal.
-- **Do the window's first and last days count, when only part of each is any use?** Here they do, since a small tank's whole window may be a few hours. The screens give the hour, as in "after 4 pm".
+- **Do the window's first and last days count, when only part of each is any use?** Here they do, since a small tank's whole window may be a few hours. The screens give the hour, as in "after 4 pm". The last day counts even if the tank is empty at the very midnight that begins it ("before 12 am"), or ran dry earlier today, since the brief's window runs to "the day the tank will be empty". A tanker on such a day finds the tank dry.
+- **Should a second tanker keep a proposal closed?** If two deliveries would each close it and the one that did is removed, here the proposal reopens, and the dispatcher has to withdraw it.
 - **What if a new reading moves the window away from a proposed day?** Here the proposal stands and can still be confirmed, since a late tanker is better than none. Both people are warned, and the dispatcher is asked to propose again.
 - **Who decides how large a full load is?** Here the caretaker does, for each building, since they know which tanker gets down their street.
 
@@ -36,7 +37,7 @@ What's saved:
 - Daily use is all the water used between readings, divided by all the time between them, to the nearest litre. That time has to come to 12 hours.
 - A reading includes a delivery that finished at the very same moment.
 - If the level rose by more than was delivered, the time between those two readings is left out.
-- The time up to a reading of an empty tank is left out if it would lower the daily use, since the tank may have been dry for days.
+- The time up to a reading of an empty tank is left out if it would lower the daily use, since the tank may have been dry for days. If there are several such spans, they all count or none does. They always count if the others come to less than 12 hours.
 - A building whose readings show no use gets no forecast.
 - The forecast starts from the last reading and adds the deliveries since. Its level never goes below empty or above full.
 - Only the 30 days up to the last reading count toward daily use, along with the reading before them.

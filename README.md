@@ -20,30 +20,51 @@ Open http://127.0.0.1:8081 and sign in as that admin, or create an account to be
     stet accept                       # records the saved types, after they change
 
 ## What's proved
-The proofs take Stet's libraries on trust, and are about calls that don't panic.
+The proofs take Stet's libraries on trust, including the store, signing in and carrying calls between the page and the server. They're about calls that don't panic. No proof says what a screen draws.
 
-For every change that the server can make (src/rules.stet):
-- Only its caretaker changes a building's readings, or confirms or declines its proposal.
-- Only a dispatcher changes deliveries, or makes, withdraws or closes a proposal.
-- An answer never carries over to another day.
-- No day is proposed or confirmed once it has passed, and no reading or delivery is dated in the future.
+**Every change that the server can make** (src/rules.stet). These are also checked as each change is saved.
+- Only its caretaker adds or removes a building, edits its details, changes its readings, or confirms or declines its proposal.
+- Only a dispatcher hands a building over, changes deliveries, or makes, withdraws or closes a proposal.
+- A new proposal is for a day in the window that the building's saved records give.
+- An answer never carries over to another day, and no day is proposed or confirmed once it has passed.
+- When it's entered, no reading or delivery is dated in the future, or is larger than the tank.
+- Every record belongs to a building, and a building that's removed leaves none behind.
 
-For the functions that decide:
-- A confirmation that succeeds is for the day and the load that the page sent. That the page sends what it shows is only tested.
-- The water used between two readings is the first, plus the deliveries between them, less the second. Daily use is the average over the spans that count, to the nearest litre. Fetching the recent records, and choosing which spans count, are only tested.
-- Fewer than two readings never give a forecast.
-- From a given level and daily use, the window is exactly the time in which a full load fits and there's still water. Finding that level is only tested.
-- A day passes the check for proposing exactly when it's in the window and hasn't passed. A proposed or confirmed day that's no longer in the window is flagged. Turning a moment into Chennai's date, and showing the flag, are only tested.
-- A building's saved details open for its caretaker and for dispatchers, and for nobody else.
+**The forecast,** from what's typed to what's sent for the cards, the board and a building's screen:
+- A reading or a delivery that's accepted is saved under its building, with the amount and the Chennai time that were given (src/readings.stet, src/deliveries.stet).
+- The history that's fetched is exactly that building's saved readings from the 30 days up to the last, the reading before those, and every saved delivery since, each once and in order (src/records.stet).
+- Daily use allows for every delivery between two readings. The spans that count are the ones that NOTES.md says, and there's an estimate whenever they come to 12 hours. If no rise is unexplained and the tank was never found empty, the water used is the first reading less the last, plus all that was delivered between them (src/usage.stet).
+- There's a forecast exactly when that estimate is at least a litre a day, and never with fewer than two saved readings.
+- It starts from the last reading plus the deliveries since, less what was used meanwhile, and stays between empty and full. From then on, the window is exactly the time in which a full load fits and there's still water (src/forecast.stet).
+- The window's days are Chennai's, and only the first and last have hours outside it (share/window.stet).
+- What's sent for a building is that forecast, the water left now to within five litres, and its saved details and open proposal. Unless it was declined, that proposal is flagged exactly when its day has passed or isn't in the window, or the load has changed (src/summary.stet, src/buildings.stet).
 
-## What's checked on every change
-A new proposal is within the window. Only its caretaker adds, edits or removes a building. A load, a reading or a delivery is no larger than the tank. Every record belongs to a building. A change that breaks one of these saves nothing.
+**Caretakers see only their own buildings** (src/privacy.stet, src/buildings.stet).
+- A caretaker's list has all of their buildings and no others. A dispatcher's has every one.
+- Each of a caretaker's eleven calls about a building gives the same refusal for someone else's as for one that doesn't exist.
+- Their list, summaries, charts, logbooks and sums are the same whatever other buildings exist, and whatever details, readings, deliveries, proposals and answers those have.
+- These proofs list the calls by hand, so they don't cover one that's added later. It's only tested that nothing leaks through the reply when a caretaker adds or changes a building of their own, and that they can't use a dispatcher's calls.
+
+**Proposing and confirming** (src/proposals.stet, site/src/app.stet).
+- A day passes the check for proposing exactly when it's in the window and hasn't passed. What's then saved is the day and the load that the page sent, with no answer.
+- Any confirmation that the page sends is for the day that's named in the label made for its button. This rests on Stet's experimental model of pages. Drawing that label on that button, and how a date is written, are only tested.
+- The server accepts a confirmation exactly when it's from the building's caretaker, the proposal and the load are still as the page sent them, and the day hasn't passed or been declined. What's confirmed is that day and load.
+
+## What's checked at run time
+A full load is no larger than the tank, and only a dispatcher sets someone else's name. A change that breaks either saves nothing.
 
 ## What's only tested
-Everything else. That includes the figures, lists and drawings on the screens, the mail, and that a caretaker can learn nothing of another's readings, deliveries or proposals. Scenes also try old screens, two people acting at once, lost replies and crashes. The forecast assumes steady use, and hasn't been compared with real tanks.
+Everything else. That includes:
+- All that the screens draw, the chart's points, the list of sums, a tank's stage, the run sheet and the mail.
+- Pausing, when a delivery closes a proposal, and that valid changes other than a confirmation are accepted. src/model.tests compares the main ones with a plain model, over generated steps.
+- Accounts, roles, who can be handed a building, when one can be removed, and the limits on names, counts and dates in NOTES.md.
+- Old screens, two people acting at once, lost replies and crashes.
+
+Nothing checks whether the time that a reply takes gives anything away. The forecast assumes steady use, and hasn't been compared with real tanks.
 
 ## Finding your way
 - src/usage.stet and src/forecast.stet are the arithmetic. src/state.stet is what's saved, and src/access.stet says who may do what. Most other files in src/ export what the page calls.
+- src/privacy.stet and src/proofs/ are only for proofs, as is each `spec fn`. `stet prove` keeps its slower proofs in proofs/found/, so commit that.
 - site/src/ is the page, which starts in app.stet. share/ is what both sides use.
 - The page uses Stet's look, data tables, dialogs, menus, tabs, toasts, tooltips, combobox, avatars and icons. Stet has no chart, so that's drawn here. The run sheet and People don't use extra/data_table: the first is a printed list of addresses with no columns to sort, and the second is the starter's list.
 
