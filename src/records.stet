@@ -71,6 +71,88 @@ fn State.deliveries_since(self, id: Str, since: Moment) -> List<Delivery> {
   found.reversed()
 }
 
+fn entries_of(entries: Entries, id: Str) -> List<(Moment, Entry)> {
+  claim are_all_of(entries, id, result)
+
+  var found = List<(Moment, Entry)>()
+  for row in entries.all().under(id) {
+    invariant every it in found { entries.row((id, it.0)) == it.1 }
+    invariant every i in 1..found.size { found[i - 1].0 < found[i].0 }
+    invariant every at: Moment {
+      if _rest.rows_left().has((id, at)) {
+        every it in found { it.0 < at }
+      } else {
+        entries.row((id, at)) is none or any it in found { it.0 == at }
+      }
+    }
+
+    found.push((row.key().1, row.value()))
+  }
+
+  found
+}
+
+// ## Readings
+
+pub fn State.all_readings(self, permit: Permit) -> List<(Moment, Entry)> {
+  claim @are_all_readings(permit.id, result)
+
+  entries_of(@readings, permit.id)
+}
+
+pub fn State.reading(self, permit: Permit, at: Moment) -> Entry? { @readings.get((permit.id, at)) }
+
+pub fn State.add_reading(edit self, permit: Permit, at: Moment, take entry: Entry) {
+  @readings.insert((permit.id, at), entry)
+}
+
+pub fn State.remove_reading(edit self, permit: Permit, at: Moment) {
+  @readings.remove((permit.id, at))
+}
+
+pub fn State.remove_all_readings(edit self, permit: Permit) {
+  _ = @readings.remove_range(:under(permit.id))
+}
+
+// ## Deliveries
+
+pub fn State.all_deliveries(self, permit: Permit) -> List<(Moment, Entry)> {
+  claim @are_all_deliveries(permit.id, result)
+
+  entries_of(@deliveries, permit.id)
+}
+
+pub fn State.has_deliveries(self, permit: Permit) -> Bool { @deliveries.count_under(permit.id) > 0 }
+
+pub fn State.delivery(self, permit: Permit, at: Moment) -> Entry? {
+  @deliveries.get((permit.id, at))
+}
+
+pub fn State.add_delivery(edit self, permit: Permit, at: Moment, take entry: Entry) {
+  @deliveries.insert((permit.id, at), entry)
+}
+
+pub fn State.remove_delivery(edit self, permit: Permit, at: Moment) {
+  @deliveries.remove((permit.id, at))
+}
+
+// ## Proposals
+
+pub fn State.proposal(self, permit: Permit) -> Proposal? { @proposals.get(permit.id) }
+
+pub fn State.open_proposal(self, permit: Permit) -> Proposal? {
+  if @proposal(permit) is some(latest) and latest.delivered_at is none { latest } else { none }
+}
+
+pub fn State.set_proposal(edit self, permit: Permit, take proposal: Proposal) {
+  @proposals.put(permit.id, proposal)
+}
+
+pub fn State.remove_proposal(edit self, permit: Permit) { @proposals.remove(permit.id) }
+
+// ## For claims
+// Code can't call these, so they need no Permit.
+
 // Whether `history` is this building's saved records, with none missing and none made up.
 pub spec fn State.is_recent_history(self, id: Str, history: History) -> Bool {
   @are_recent_readings(id, history.readings) and match history.readings.first() {
@@ -124,27 +206,6 @@ pub spec fn State.saved_building(self, id: Str) -> Building? {
   row.read(private_rows.read_as(row.owner))
 }
 
-fn entries_of(entries: Entries, id: Str) -> List<(Moment, Entry)> {
-  claim are_all_of(entries, id, result)
-
-  var found = List<(Moment, Entry)>()
-  for row in entries.all().under(id) {
-    invariant every it in found { entries.row((id, it.0)) == it.1 }
-    invariant every i in 1..found.size { found[i - 1].0 < found[i].0 }
-    invariant every at: Moment {
-      if _rest.rows_left().has((id, at)) {
-        every it in found { it.0 < at }
-      } else {
-        entries.row((id, at)) is none or any it in found { it.0 == at }
-      }
-    }
-
-    found.push((row.key().1, row.value()))
-  }
-
-  found
-}
-
 spec fn are_all_of(entries: Entries, id: Str, found: [(Moment, Entry)]) -> Bool {
   are_saved = every it in found { entries.row((id, it.0)) == it.1 }
   are_in_order = every i in 1..found.size { found[i - 1].0 < found[i].0 }
@@ -175,69 +236,10 @@ pub spec fn State.agrees_on(self, other: State, id: Str) -> Bool {
     })
 }
 
-// ## Readings
-
-pub fn State.all_readings(self, permit: Permit) -> List<(Moment, Entry)> {
-  claim @are_all_readings(permit.id, result)
-
-  entries_of(@readings, permit.id)
-}
-
-pub fn State.reading(self, permit: Permit, at: Moment) -> Entry? { @readings.get((permit.id, at)) }
-
 pub spec fn State.saved_reading(self, id: Str, at: Moment) -> Entry? { @readings.row((id, at)) }
-
-pub fn State.add_reading(edit self, permit: Permit, at: Moment, take entry: Entry) {
-  @readings.insert((permit.id, at), entry)
-}
-
-pub fn State.remove_reading(edit self, permit: Permit, at: Moment) {
-  @readings.remove((permit.id, at))
-}
-
-pub fn State.remove_all_readings(edit self, permit: Permit) {
-  _ = @readings.remove_range(:under(permit.id))
-}
-
-// ## Deliveries
-
-pub fn State.all_deliveries(self, permit: Permit) -> List<(Moment, Entry)> {
-  claim @are_all_deliveries(permit.id, result)
-
-  entries_of(@deliveries, permit.id)
-}
-
-pub fn State.has_deliveries(self, permit: Permit) -> Bool { @deliveries.count_under(permit.id) > 0 }
-
-pub fn State.delivery(self, permit: Permit, at: Moment) -> Entry? {
-  @deliveries.get((permit.id, at))
-}
 
 pub spec fn State.saved_delivery(self, id: Str, at: Moment) -> Entry? { @deliveries.row((id, at)) }
 
-pub fn State.add_delivery(edit self, permit: Permit, at: Moment, take entry: Entry) {
-  @deliveries.insert((permit.id, at), entry)
-}
-
-pub fn State.remove_delivery(edit self, permit: Permit, at: Moment) {
-  @deliveries.remove((permit.id, at))
-}
-
-// ## Proposals
-
-pub fn State.proposal(self, permit: Permit) -> Proposal? { @proposals.get(permit.id) }
-
-// This is for claims, and can't be called by code.
 pub spec fn State.saved_proposal(self, building_id: Str) -> Proposal? {
   @proposals.row(building_id)
 }
-
-pub fn State.open_proposal(self, permit: Permit) -> Proposal? {
-  if @proposal(permit) is some(latest) and latest.delivered_at is none { latest } else { none }
-}
-
-pub fn State.set_proposal(edit self, permit: Permit, take proposal: Proposal) {
-  @proposals.put(permit.id, proposal)
-}
-
-pub fn State.remove_proposal(edit self, permit: Permit) { @proposals.remove(permit.id) }
