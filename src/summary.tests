@@ -83,6 +83,16 @@ test "a tank whose only reading is empty is dry until a tanker comes" with scena
   })
 }
 
+test "an empty reading is dry despite a delivery at the same moment" with scenarios {
+  play(() => {
+    (mani, devi, id) = usual_people()
+    read_tank(mani, id, day: 0, litres: 100, hour: 7)
+    read_tank(mani, id, day: 0, litres: 0)
+    deliver(devi, id, day: 0, litres: 500)
+    expect devi.send(Server.buildings.one(id)).stage is :dry
+  })
+}
+
 test "daily use covers the last 30 days of readings, with their deliveries" with scenarios {
   play(() => {
     (mani, devi, id) = usual_people()
