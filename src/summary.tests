@@ -93,6 +93,20 @@ test "an empty reading is dry despite a delivery at the same moment" with scenar
   })
 }
 
+test "the days that an empty tank waited for its tanker don't lower its daily use" with scenarios {
+  play(() => {
+    (mani, devi, id) = usual_people()
+    read_tank(mani, id, day: -5, litres: 0)
+    deliver(devi, id, day: -1, litres: 12_000)
+    read_tank(mani, id, day: 0, litres: 10_000)
+
+    // 2,000 L went in the one day that there was water, so the rest lasts five more.
+    shown = mani.send(Server.buildings.one(id))
+    expect shown.outlook.forecast()?.usage.daily == 2_000
+    expect shown.window?.empty_at == march_at(5, 8)
+  })
+}
+
 test "daily use covers the last 30 days of readings, with their deliveries" with scenarios {
   play(() => {
     (mani, devi, id) = usual_people()
