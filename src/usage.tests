@@ -78,3 +78,34 @@ test "a steady building's use is found exactly, however its tankers and readings
 
   expect history.usage()?.daily == if days.any(day => day.is_read) { some(use) } else { none }
 }
+
+type DaysOfWater = Int where 0 <= it <= 3
+
+// A tanker may come just after the day begins, and the tank may be read as it ends.
+data LeanDay { brings: DaysOfWater, is_read: Bool }
+
+// The caretaker always reports an empty tank, and after that reads it when they please.
+test "a steady building's use is found exactly, however long it waits with an empty tank" (
+  hundreds: Small,
+  at_first: DaysOfWater,
+  days: List<LeanDay>,
+) {
+  use = hundreds * 100
+  var level = at_first * use, has_used = false, has_read_use = false
+  var history = History { readings: [reading(0, level)] }
+  for i, day in days {
+    if day.brings > 0 {
+      history.deliveries.push(Delivery { at: march_at(i, 8) + 1ms, litres: day.brings * use })
+      level += day.brings * use
+    }
+
+    runs_dry = level == use
+    if level > 0 { (level, has_used) = (level - use, true) }
+    if day.is_read or runs_dry {
+      history.readings.push(reading(i + 1, level))
+      has_read_use = has_used
+    }
+  }
+
+  expect (history.usage()?.daily else 0) == if has_read_use { use } else { 0 }
+}
