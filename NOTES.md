@@ -35,6 +35,7 @@ What's saved:
 - Every date and time is Chennai's, wherever the device is.
 - A caretaker can't have two buildings with the same name, unless one was handed to them.
 - Daily use is all the water used between readings, divided by all the time between them, to the nearest litre. That time has to come to 12 hours.
+- The wait from a reading of an empty tank until the next delivery isn't part of that time, since there was no water to use.
 - A reading includes a delivery that finished at the very same moment.
 - If the level rose by more than was delivered, the time between those two readings is left out.
 - The time up to a reading of an empty tank is left out if it would lower the daily use, since the tank may have been dry for days. If there are several such spans, they all count or none does. They always count if the others come to less than 12 hours.

@@ -33,7 +33,7 @@ The proofs take Stet's libraries on trust, including the store, signing in and c
 **The forecast,** from what's typed to what's sent for the cards, the board and a building's screen:
 - A reading or a delivery that's accepted is saved under its building, with the amount and the Chennai time that were given (src/readings.stet, src/deliveries.stet).
 - The history that's fetched is exactly that building's saved readings from the 30 days up to the last, the reading before those, and every saved delivery since, each once and in order (src/records.stet).
-- Daily use allows for every delivery between two readings. The spans that count are the ones that NOTES.md says, and there's an estimate whenever they come to 12 hours. If no rise is unexplained and the tank was never found empty, the water used is the first reading less the last, plus all that was delivered between them (src/usage.stet).
+- Daily use allows for every delivery between two readings. The spans that count are the ones that NOTES.md says, less any wait for a tanker after an empty reading, and there's an estimate whenever they come to 12 hours. If no rise is unexplained and the tank was never found empty, the water used is the first reading less the last, plus all that was delivered between them (src/usage.stet).
 - There's a forecast exactly when that estimate is at least a litre a day, and never with fewer than two saved readings.
 - It starts from the last reading plus the deliveries since, less what was used meanwhile, and stays between empty and full. From then on, the window is exactly the time in which a full load fits and there's still water (src/forecast.stet).
 - The window's days are Chennai's, and only the first and last have hours outside it (share/window.stet).

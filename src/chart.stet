@@ -21,9 +21,10 @@ export query points(user: User, db: State, now: Now, id: Text) -> Chart {
   }
 }
 
-// Between two readings, the level is taken to fall at that span's own rate.
+// Between two readings, the level is taken to fall at that span's own rate. It has none if the tank
+// was empty throughout.
 fn across(span: Span, deliveries: [Delivery], tank: Litres) -> List<Level> {
-  daily = max(0, span.used) * ms_a_day / span.ms()
+  daily = if span.ms() == 0 { 0 } else { max(0, span.used) * ms_a_day / span.ms() }
   within = deliveries.filter(it => it.is_between(span.start, span.end))
   var levels = steps(span.start, within, daily, tank)
   levels.push(Level.of_reading(span.end, tank))

@@ -46,19 +46,20 @@ fn Model.open_booking(self) -> Booking? {
 
 fn Model.average(self, with_dry: Bool) -> Int {
   var used = 0, hours = 0, water = 0
-  var last_read: Int? = none
+  var since: Int? = none  // The last reading, or the tanker that ended its wait if it was empty.
   for event in @events {
     if not event.is_reading {
+      if water == 0 and since is not none { since = event.hour }
       water += event.litres
       continue
     }
 
-    if last_read is some(since) and water >= event.litres and (with_dry or event.litres > 0) {
+    if since is some(hour) and water >= max(1, event.litres) and (with_dry or event.litres > 0) {
       used += water - event.litres
-      hours += event.hour - since
+      hours += event.hour - hour
     }
 
-    (water, last_read) = (event.litres, event.hour)
+    (water, since) = (event.litres, event.hour)
   }
 
   if hours < 12 { 0 } else { (used * 48 + hours) / (2 * hours) }

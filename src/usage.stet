@@ -12,8 +12,9 @@ pub data Delivery { at: Moment, litres: Litres }
 // Both lists have the oldest first.
 pub data History { readings: List<Reading>, deliveries: List<Delivery> = [] }
 
-// The time from one reading to the next.
-pub data Span { start: Reading, end: Reading, delivered: Int, used: Int }
+// The time from one reading to the next. A tank that starts empty has nothing to use until a tanker
+// comes, so only the time from `wet_from` on counts.
+pub data Span { start: Reading, end: Reading, wet_from: Moment, delivered: Int, used: Int }
 
 // `daily` is `used` spread over `length`, to the nearest litre a day.
 pub data Usage { daily: Int, used: Int, length: time.Milliseconds, counts_dry_spans: Bool }
@@ -35,18 +36,21 @@ pub fn History.spans(self) -> List<Span> {
     added = @deliveries.filter(it => start.at < it.at and it.at <= end.at).sum(it => Int(it.litres))
     result[i].start == start
       and result[i].end == end
+      and result[i].ms() == @ms_in_span(i)
       and result[i].delivered == added
       and result[i].used == start.litres + added - end.litres
   }
 
   List.filled_by(max(0, @readings.size - 1), i => {
     (start, end) = (@readings[i], @readings[i + 1])
-    delivered = @deliveries.filter(it => it.is_between(start, end)).sum(it => Int(it.litres))
-    Span { start, end, delivered, used: start.litres + delivered - end.litres }
+    tankers = @deliveries.filter(it => it.is_between(start, end))
+    delivered = tankers.sum(it => Int(it.litres))
+    wet_from = if start.litres > 0 { start.at } else { tankers.first()?.at else end.at }
+    Span { start, end, wet_from, delivered, used: start.litres + delivered - end.litres }
   })
 }
 
-pub fn Span.ms(self) -> Int { (@end.at - @start.at).ms() }
+pub fn Span.ms(self) -> Int { (@end.at - @wet_from).ms() }
 
 // If the level rose by more than was delivered, there's no telling how much was used meanwhile.
 pub fn Span.is_counted(self, counts_dry_spans: Bool) -> Bool {
@@ -112,9 +116,12 @@ spec fn History.delivered_between(self, after: Moment, through: Moment) -> Int {
   @deliveries.filter(it => after < it.at and it.at <= through).sum(it => Int(it.litres))
 }
 
+// The wait from an empty reading to the next tanker is left out.
 spec fn History.ms_in_span(self, i: Int) -> Int {
   (some(start), some(end)) = (@readings.get(i), @readings.get(i + 1)) else return 0
-  (end.at - start.at).ms()
+  if start.litres != 0 { return (end.at - start.at).ms() }
+  refill = @deliveries.filter(it => start.at < it.at and it.at <= end.at).first() else return 0
+  (end.at - refill.at).ms()
 }
 
 // Whether a tanker came makes no difference to whether a span counts.

@@ -141,6 +141,9 @@ fn sum_text(sum: Sum, field: Str) -> Text {
   span = sum.span
   match (field, sum.verdict) {
     ("at", _) => words.moment(span.end.at)
+    ("length", :counted) if span.start.litres == 0 => {
+      "{words.length(span.end.at - span.wet_from)} with water"
+    }
     ("length", _) => words.length(span.end.at - span.start.at)
     ("start", _) => words.number(span.start.litres)
     ("delivered", _) => words.number(span.delivered)
