@@ -54,6 +54,25 @@ test "a day can be proposed only in the window, and only until it has passed" wi
   })
 }
 
+test "a day can't be proposed if the tank is empty by the midnight that begins it"
+    with scenarios, test_tabs {
+  play(() => {
+    // At 3,000 L a day, the last 2,000 L go in 16 hours.
+    (mani, devi, id) = usual_people()
+    read_tank(mani, id, day: 0, litres: 5_000)
+    read_tank(mani, id, day: 1, litres: 2_000)
+    expect propose_day(devi, id, 2) fails e
+      and e.message == "That's too late. The tank runs dry on Tue 2 Mar."
+
+    office = devi.open_tab("/")
+    expect office.texts(css(".empty-on")) == ["Tue 2 Mar"]
+    expect office.texts(css(".fortnight .day-fits")) == ["1"]
+    office.click("Propose a day for Kaveri Flats")
+    expect office.texts(css(".day strong")) == ["Mon 1 Mar"]
+    expect office.texts(css(".day .hours")) == ["after 8 am"]
+  })
+}
+
 test "a confirmation outlasts a crash, but not a change of date" with scenarios {
   play(() => {
     (mani, devi, id) = with_proposal()
