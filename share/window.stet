@@ -32,3 +32,21 @@ pub proof fn days_cover_the_window(window: Window, arrival: Moment) {
   claim if is_inside { window.has(chennai.day(arrival)) }
   claim if window.first_day() < chennai.day(arrival) < window.last_day() { is_inside }
 }
+
+// No day is offered on which a tanker would find the tank too full or already dry at every hour.
+pub proof fn every_day_has_a_good_moment(window: Window, day: time.Date) {
+  require window.fits_at < window.empty_at
+
+  claim if window.has(day) {
+    any arrival: Moment {
+      window.fits_at <= arrival < window.empty_at
+        and chennai.day_number_of(arrival) == day.day_number()
+    }
+  }
+
+  spec earliest = if day == window.first_day() { window.fits_at } else { chennai.midnight(day) }
+  prove if window.has(day) {
+    window.fits_at <= earliest < window.empty_at
+      and chennai.day_number_of(earliest) == day.day_number()
+  }
+}
