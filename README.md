@@ -36,7 +36,7 @@ The proofs take Stet's libraries on trust, including the store, signing in and c
 - Daily use allows for every delivery between two readings. The spans that count are the ones that NOTES.md says, less any wait for a tanker after an empty reading, and there's an estimate whenever they come to 12 hours. If no rise is unexplained and the tank was never found empty, the water used is the first reading less the last, plus all that was delivered between them (src/usage.stet).
 - There's a forecast exactly when that estimate is at least a litre a day, and never with fewer than two saved readings.
 - It starts from the last reading plus the deliveries since, less what was used meanwhile, and stays between empty and full. From then on, the window is exactly the time in which a full load fits and there's still water (src/forecast.stet).
-- The window's days are Chennai's, and only the first and last have hours outside it (share/window.stet).
+- The window's days are Chennai's, and only the first and last have hours outside it. Each has a moment inside it, unless the window has no length (share/window.stet).
 - What's sent for a building is that forecast, the water left now to within five litres, and its saved details and open proposal. Unless it was declined, that proposal is flagged exactly when its day has passed or isn't in the window, or the load has changed (src/summary.stet, src/buildings.stet).
 
 **Caretakers see only their own buildings** (src/privacy.stet, src/buildings.stet).

@@ -7,18 +7,22 @@ pub data Window { fits_at: Moment, empty_at: Moment }
 
 pub fn Window.first_day(self) -> time.Date { chennai.day(@fits_at) }
 
-pub fn Window.last_day(self) -> time.Date { chennai.day(@empty_at) }
+pub fn Window.empty_day(self) -> time.Date { chennai.day(@empty_at) }
+
+// That's the day the tank is empty, unless it's empty from that day's very start.
+pub fn Window.last_day(self) -> time.Date { chennai.day(max(@fits_at, @empty_at - 1us)) }
 
 pub fn Window.has(self, day: time.Date) -> Bool {
-  claim result
-    == (chennai.day_number_of(@fits_at) <= day.day_number() <= chennai.day_number_of(@empty_at))
+  spec first = chennai.day_number_of(@fits_at)
+  spec last_with_water = chennai.day_number_of(@empty_at - 1us)
+  claim result == (first <= day.day_number() <= max(first, last_with_water))
 
   @first_day() <= day <= @last_day()
 }
 
-// Says which part of the window's first or last day is inside it. Any other day gets none.
+// Says which part of a day is inside the window, if it opens or the tank runs dry on that day.
 pub fn Window.hours_on(self, day: time.Date) -> Text? {
-  match (day == @first_day(), day == @last_day()) {
+  match (day == @first_day(), day == @empty_day()) {
     (true, true) => "from {words.clock(@fits_at)} to {words.clock(@empty_at)}"
     (true, false) => "after {words.clock(@fits_at)}"
     (false, true) => "before {words.clock(@empty_at)}"

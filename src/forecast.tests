@@ -46,10 +46,15 @@ test "a load as large as the tank fits only on the day that it's empty" {
   expect found == Window { fits_at: march_at(4, 8), empty_at: march_at(4, 8) }
 }
 
-test "a tank that's empty on the stroke of midnight is empty on the day that then begins" {
+test "a tank that's empty on the stroke of midnight is empty on the day after its window" {
   found = window_of([reading(1, 5_000), reading(2, 2_000)])
-  expect found.empty_at == march_at(3, 0) and found.last_day() == march(3)
-  expect found.hours_on(march(3)) == "before 12 am"
+  expect found.empty_at == march_at(3, 0) and found.empty_day() == march(3)
+  expect found.last_day() == march(2) and not found.has(march(3))
+}
+
+test "a window that's only the stroke of midnight still has its day" {
+  found = Window { fits_at: march_at(3, 0), empty_at: march_at(3, 0) }
+  expect [2, 3, 4].map(day => found.has(march(day))) == [false, true, false]
 }
 
 test "the largest tank at the slowest use still gets a date" {

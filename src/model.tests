@@ -65,7 +65,7 @@ fn Model.average(self, with_dry: Bool) -> Int {
   if hours < 12 { 0 } else { (used * 48 + hours) / (2 * hours) }
 }
 
-// Returns the daily use, the first day that a load fits, and the day that the tank is empty.
+// Returns the daily use, the first day that a load fits, and the last that begins with water.
 fn Model.forecast(self) -> (Int, Int, Int)? {
   daily = max(@average(with_dry: true), @average(with_dry: false))
   if daily == 0 { return none }
@@ -75,10 +75,9 @@ fn Model.forecast(self) -> (Int, Int, Int)? {
     (water, hour) = (min(20_000, left + event.litres), event.hour)
   }
 
-  days = [max(0, water + @load - 20_000), water].map(
-    litres => (hour * daily + litres * 24).floor_div(24 * daily)
-  )
-  (daily, days[0], days[1])
+  first = (hour * daily + max(0, water + @load - 20_000) * 24).floor_div(24 * daily)
+  last = (hour * daily + water * 24 - 1).floor_div(24 * daily)
+  (daily, first, max(first, last))
 }
 
 fn Model.log(edit self, event: Event) -> Bool {

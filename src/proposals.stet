@@ -53,10 +53,7 @@ export mutation propose(
 }
 
 fn check_day(outlook: Outlook, day: time.Date, today: time.Date) {
-  claim succeeds
-    == (day >= today
-      and outlook is :known(found)
-      and chennai.day(found.window.fits_at) <= day <= chennai.day(found.window.empty_at))
+  claim succeeds == (day >= today and outlook is :known(found) and found.window.has(day))
 
   window = outlook.forecast()?.window
     else fail calls.invalid("This building has no forecast, so there's no window to propose in.")
@@ -66,7 +63,7 @@ fn check_day(outlook: Outlook, day: time.Date, today: time.Date) {
   }
 
   if day > window.last_day() {
-    fail calls.invalid("That's too late. The tank runs dry on {words.day(window.last_day())}.")
+    fail calls.invalid("That's too late. The tank runs dry on {words.day(window.empty_day())}.")
   }
 }
 

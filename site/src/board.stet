@@ -152,7 +152,7 @@ view Cell(building: Summary, field: Str) {
 view EmptyOn(building: Summary) {
   <div class="two-lines">
     <span class="empty-on">
-      if building.window is some(window) { {words.day(window.last_day())} } else { "Not known" }
+      if building.window is some(window) { {words.day(window.empty_day())} } else { "Not known" }
     </span>
     if building.last_reading is some(reading) {
       <small>"read {words.from_today(chennai.day(reading.at), building.today)}"</small>

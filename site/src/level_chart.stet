@@ -37,7 +37,7 @@ pub view LevelChart(chart: Chart, window: Window, details: Details) {
     <svg
       class="plot"
       role="img"
-      aria-label="The tank's level, falling to empty on {words.day(window.last_day())}"
+      aria-label="The tank's level, falling to empty on {words.day(window.empty_day())}"
     >
       <Axes frame={@frame}/>
       <svg viewBox="0 0 100 100" preserveAspectRatio="none">
