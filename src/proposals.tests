@@ -185,6 +185,22 @@ test "a delivery closes the proposal once its day has come, and removing it reop
   })
 }
 
+test "correcting a delivery's time doesn't put its tanker back on the run sheet" with scenarios {
+  play(() => {
+    (mani, _, id) = with_proposal()
+    confirm_day(mani, id)
+    move_clock(72h)
+    devi = signed_in("devi")
+    deliver(devi, id, day: 4, litres: 12_000, hour: 8)
+    deliver(devi, id, day: 4, litres: 12_000, hour: 10)
+    devi.send(Server.deliveries.remove(Seen.of(devi.send(Server.logbook.lines(id))[1])))
+    expect standing(devi, id) is none
+
+    devi.send(Server.deliveries.remove(Seen.of(devi.send(Server.logbook.lines(id))[0])))
+    expect standing(devi, id) == (4, :confirmed)
+  })
+}
+
 test "a proposal is flagged when the window or the load changes under it" with scenarios {
   play(() => {
     (mani, devi, id) = with_proposal()
