@@ -150,6 +150,20 @@ pub fn State.set_proposal(edit self, permit: Permit, take proposal: Proposal) {
 
 pub fn State.remove_proposal(edit self, permit: Permit) { @proposals.remove(permit.id) }
 
+// Returns the time of the first delivery on or after the proposed day. One from before the proposal
+// was made may be one that nobody had entered, so it mustn't cancel a tanker that's still needed.
+fn State.delivery_that_meets(self, id: Str, terms: Terms) -> Moment? {
+  claim (result is not none) == any at: Moment {
+    @deliveries.row((id, at)) is not none
+      and at >= terms.made_at
+      and chennai.day_number_of(at) >= terms.day.day_number()
+  }
+
+  entries_of(@deliveries, id)
+    .first_where(it => it.0 >= terms.made_at and chennai.day(it.0) >= terms.day)
+    .map(it => it.0)
+}
+
 // ## For claims
 // Code can't call these, so they need no Permit.
 

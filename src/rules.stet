@@ -64,6 +64,12 @@ pub State is saved_state.Stored {
       days_are_in_windows(before, after, owner => private_rows.read_as(owner)),
     )
     proved require kept_windows
+
+    kept_closed = tx.keeps_rule(
+      "a change of deliveries leaves a proposal open exactly when none of them meets it",
+      after.deliveries.all_changes(before.deliveries, (key, _, _) => after.is_settled(key.0)),
+    )
+    proved require kept_closed
   }
 
   fn invariants(before: State, after: State, edit checks: saved_state.Checks) {
@@ -136,6 +142,11 @@ fn all_new_entries(before: State, after: State, passes: fn((Text, Moment), Entry
       before.deliveries,
       (key, _, row) => passes(key, row else return true),
     )
+}
+
+fn State.is_settled(self, id: Str) -> Bool {
+  proposal = @proposals.get(id) else return true
+  (proposal.delivered_at is none) == (@delivery_that_meets(id, proposal.terms) is none)
 }
 
 fn only_answers_change(before: State, after: State) -> Bool {

@@ -130,3 +130,24 @@ test "a delivery is only proposed within the window" {
   expect who_may(db => db.proposals.put("k", proposal_for(5)), full).is_empty()
   expect who_may(db => db.proposals.put("k", proposal_for(5)), read_once).is_empty()
 }
+
+test "a change of deliveries leaves a proposal open exactly when none of them meets it" {
+  early = ("k", march_at(3, 23))
+  on_time = ("k", march_at(4, 0))
+  expect who_may(db => db.deliveries.put(early, entry(100)), proposed(4)) == [:devi]
+  expect who_may(db => db.deliveries.put(on_time, entry(100)), proposed(4)).is_empty()
+
+  var met = usual_state()
+  met.deliveries.put(on_time, entry(100))
+  met.proposals.put("k", Proposal { ..proposal_for(4), delivered_at: on_time.1 })
+  expect who_may(db => db.deliveries.remove(on_time), met).is_empty()
+
+  has_another = each(false, true)
+  if has_another { met.deliveries.put(("k", march_at(4, 9)), entry(100)) }
+  may_reopen = who_may(db => {
+    db.deliveries.remove(on_time)
+    db.proposals.put("k", proposal_for(4))
+  }, met)
+
+  expect may_reopen.is_empty() == has_another
+}
