@@ -3,7 +3,6 @@
 ## Open questions
 - **May a delivery be proposed for a tank that ran dry before today, or that has no forecast?** The brief says "within that window", and such a tank has none, so the answer here is no. A dry tank goes to the top of the dispatcher's board. The dispatcher phones the caretaker, sends a tanker and records the delivery, which needs no proposal.
 - **Do the window's first and last days count, when only part of each is any use?** Here they do, since a small tank's whole window may be a few hours. The screens give the hour, as in "after 4 pm". So a day counts even if the tank runs dry at 2 am, before any tanker is out. It also counts if the tank ran dry earlier today, since today is then the soonest that one can come. If tankers keep set hours, the window could go by those instead.
-- **Should a second tanker keep a proposal closed?** If two deliveries would each close it and the one that did is removed, here the proposal reopens, and the dispatcher has to withdraw it.
 - **What if a new reading moves the window away from a proposed day?** Here the proposal stands and can still be confirmed, since a late tanker is better than none. Both people are warned, and the dispatcher is asked to propose again.
 - **Who decides how large a full load is?** Here the caretaker does, for each building, since they know which tanker gets down their street.
 
@@ -49,7 +48,7 @@ What's saved:
 - A tank is "running low" within 48 hours of empty. One whose last reading was empty is "dry" until a delivery, even with no forecast.
 - A new reading is asked for once the last is a week old.
 - A caretaker can decline a proposal, with a reason, even after confirming it. A declined day can't be confirmed unless it's proposed again.
-- A delivery closes the proposal, whatever its answer, if it's on or after the proposed day and later than the proposal itself. Removing that delivery reopens it.
+- A delivery closes the proposal, whatever its answer, if it's on or after the proposed day and later than the proposal itself. It reopens if every such delivery is removed.
 - The dispatcher is offered the first 28 days that are left of a window.
 - A building "needs a day" if its proposal was declined or has a warning, or if it has none and is dry or within 7 days of its window.
 - A caretaker is mailed each proposal. Nothing else about deliveries is mailed, not even a withdrawal.

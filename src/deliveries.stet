@@ -1,12 +1,11 @@
 // The dispatcher's record of what the tankers have delivered.
 import calls { Seen }
 import server/backend { Staff, Tx, User }
-import ../share/chennai
 import ../share/words
 import ./access
 import ./logbook
 import ./logbook { Line, When }
-import ./state { Entry, Proposal, State, Volume }
+import ./state { Entry, State, Volume }
 
 // No tanker unloads this quickly, so two deliveries this close are one that's been entered twice.
 const min_gap = 10m
@@ -34,15 +33,6 @@ export mutation record(
   }
 
   db.add_delivery(permit, at, Entry { litres, author_id: staff.id })
-  if db.open_proposal(permit) is some(proposal) and meets(proposal, at) {
-    db.set_proposal(permit, Proposal { ..proposal, delivered_at: at })
-  }
-}
-
-// An earlier delivery may be one that nobody had entered, so it mustn't cancel a tanker that the
-// caretaker is counting on.
-fn meets(proposal: Proposal, delivered_at: Moment) -> Bool {
-  delivered_at >= proposal.terms.made_at and chennai.day(delivered_at) >= proposal.terms.day
 }
 
 export mutation remove(staff: Staff, edit db: State, seen: Seen<Line>) {
@@ -51,7 +41,4 @@ export mutation remove(staff: Staff, edit db: State, seen: Seen<Line>) {
   entry = db.delivery(permit, at) else return
   seen.check_unchanged(logbook.line(db, permit, :delivery, at, entry))
   db.remove_delivery(permit, at)
-  if db.proposal(permit) is some(proposal) and proposal.delivered_at == at {
-    db.set_proposal(permit, Proposal { ..proposal, delivered_at: none })
-  }
 }

@@ -35,13 +35,15 @@ type Steps = List<Step> where it.size <= 20
 
 // Times are in hours, and 24 * n is the midnight that begins day n of March.
 data Event { hour: Int, is_reading: Bool, litres: Int }
-data Booking { day: Int, load: Int, made: Int, answer: Answer = :awaited, closed_by: Int? = none }
+data Booking { day: Int, load: Int, made: Int, answer: Answer = :awaited }
 
 // It's always half past the hour in `now`. The events have the oldest first.
 data Model { now: Int, events: List<Event>, load: Int, is_paused: Bool, booking: Booking? }
 
 fn Model.open_booking(self) -> Booking? {
-  if @booking is some(found) and found.closed_by is none { found } else { none }
+  found = try @booking
+  has_come = @events.any(it => not it.is_reading and it.hour > max(found.made, found.day * 24 - 1))
+  if has_come { none } else { found }
 }
 
 fn Model.average(self, with_dry: Bool) -> Int {
@@ -97,17 +99,10 @@ fn Model.apply(edit self, step: Step) -> Bool {
       return @log(Event { hour: @now - ago, is_reading: true, litres: thousands * 1_000 })
     }
     :record_delivery(ago) => {
-      hour = @now - ago
-      if not @log(Event { hour, is_reading: false, litres: 6_000 }) { return false }
-      if open is some(met) and hour > met.made and hour >= met.day * 24 {
-        @booking = Booking { ..met, closed_by: hour }
-      }
+      return @log(Event { hour: @now - ago, is_reading: false, litres: 6_000 })
     }
     :remove_line(position) => if position < @events.size {
-      removed = @events.remove(@events.size - 1 - position)
-      if not removed.is_reading and @booking is some(met) and met.closed_by == removed.hour {
-        @booking = Booking { ..met, closed_by: none }
-      }
+      _ = @events.remove(@events.size - 1 - position)
     }
     :propose(ahead) => {
       (_, first, last) = @forecast() else return false

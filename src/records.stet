@@ -130,10 +130,12 @@ pub fn State.delivery(self, permit: Permit, at: Moment) -> Entry? {
 
 pub fn State.add_delivery(edit self, permit: Permit, at: Moment, take entry: Entry) {
   @deliveries.insert((permit.id, at), entry)
+  @settle_proposal(permit)
 }
 
 pub fn State.remove_delivery(edit self, permit: Permit, at: Moment) {
   @deliveries.remove((permit.id, at))
+  @settle_proposal(permit)
 }
 
 // ## Proposals
@@ -149,6 +151,15 @@ pub fn State.set_proposal(edit self, permit: Permit, take proposal: Proposal) {
 }
 
 pub fn State.remove_proposal(edit self, permit: Permit) { @proposals.remove(permit.id) }
+
+// Closes or reopens the proposal, to agree with the deliveries as they now stand.
+fn State.settle_proposal(edit self, permit: Permit) {
+  proposal = @proposal(permit) else return
+  delivered_at = @delivery_that_meets(permit.id, proposal.terms)
+  if delivered_at != proposal.delivered_at {
+    @set_proposal(permit, Proposal { ..proposal, delivered_at })
+  }
+}
 
 // Returns the time of the first delivery on or after the proposed day. One from before the proposal
 // was made may be one that nobody had entered, so it mustn't cancel a tanker that's still needed.
