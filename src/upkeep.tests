@@ -3,10 +3,12 @@ import test_tabs { css }
 import server/scenarios
 import ./account { signed_in }
 import ./buildings { add_building, kaveri }
-import ./logbook { deliver, read_twice, usual_people }
+import ./deliveries
+import ./logbook { deliver, read_tank, read_twice, usual_people }
 import ./main { play }
 import ./people { id_of, invited }
 import ./proposals { confirm_day, propose_day, seen_plan, standing, with_proposal }
+import ./runs
 
 pub fn tenure(building_id: Str, caretaker: Str) -> Seen<Tenure> {
   Seen.of(Tenure { building_id, caretaker_id: id_of(signed_in("admin"), caretaker) })
@@ -72,6 +74,24 @@ test "a paused building gets no proposals until it's resumed" with scenarios, te
       and e.message == "This building's deliveries are paused."
     devi.send(Server.upkeep.set_paused(id, false))
     propose_day(devi, id, 5)
+  })
+}
+
+test "removing a delivery doesn't send a tanker to a building that has since been paused"
+    with scenarios {
+  play(() => {
+    (mani, devi, id) = usual_people()
+    read_tank(mani, id, day: -2, litres: 9_000)
+    read_tank(mani, id, day: 0, litres: 5_000)
+    propose_day(devi, id, 1)
+    confirm_day(mani, id)
+    devi.send(Server.deliveries.record(id, 12_000, none))
+    mani.send(Server.upkeep.set_paused(id, true))
+
+    devi.send(Server.deliveries.remove(Seen.of(devi.send(Server.logbook.lines(id))[0])))
+    expect devi.send(Server.runs.planned()).is_empty()
+    mani.send(Server.upkeep.set_paused(id, false))
+    expect standing(mani, id) is none
   })
 }
 
