@@ -70,6 +70,12 @@ pub State is saved_state.Stored {
       after.deliveries.all_changes(before.deliveries, (key, _, _) => after.is_settled(key.0)),
     )
     proved require kept_closed
+
+    kept_pauses = tx.keeps_rule(
+      "no change leaves a tanker on its way to a paused building",
+      pauses_hold(before, after, chennai.day(tx.now), owner => private_rows.read_as(owner)),
+    )
+    proved require kept_pauses
   }
 
   fn invariants(before: State, after: State, edit checks: saved_state.Checks) {
@@ -185,4 +191,27 @@ fn days_are_in_windows(before: State, after: State, reader_for: fn(Str) -> Reade
     outlook = forecast.outlook(after.history_of(id), details.tank, details.load)
     outlook is :known(found) and found.window.has(now.terms.day)
   })
+}
+
+// A building that an earlier release left this way can still be changed.
+fn pauses_hold(
+  before: State,
+  after: State,
+  today: time.Date,
+  reader_for: fn(Str) -> Reader,
+) -> Bool {
+  after.proposals.all_changes(before.proposals, (id, _, _) => {
+    before.breaks_pause(id, today, reader_for) or not after.breaks_pause(id, today, reader_for)
+  })
+    and after.buildings.all_changes(before.buildings, (id, _, _) => {
+      before.breaks_pause(id, today, reader_for) or not after.breaks_pause(id, today, reader_for)
+    })
+}
+
+fn State.breaks_pause(self, id: Str, today: time.Date, reader_for: fn(Str) -> Reader) -> Bool {
+  (some(row), some(proposal)) = (@buildings.get(id), @proposals.get(id)) else return false
+  row.read(reader_for(row.owner))?.is_paused == true
+    and proposal.delivered_at is none
+    and proposal.answer is not :declined(_)
+    and proposal.terms.day >= today
 }

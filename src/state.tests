@@ -151,3 +151,14 @@ test "a change of deliveries leaves a proposal open exactly when none of them me
 
   expect may_reopen.is_empty() == has_another
 }
+
+test "no change leaves a tanker on its way to a paused building" {
+  paused = Private("mani", Building { details: kaveri, is_paused: true })
+  expect who_may(db => db.buildings.put("k", paused), proposed(4)).is_empty()
+  harmless = each(proposed(3), proposed(4, :declined("")))
+  expect who_may(db => db.buildings.put("k", paused), harmless) == [:mani, :devi]
+
+  var resting = usual_state()
+  resting.buildings.put("k", paused)
+  expect who_may(db => db.proposals.put("k", proposal_for(4)), resting).is_empty()
+}
