@@ -24,6 +24,7 @@ Deliveries:
 - A confirmation applies only to the date that was on the caretaker's screen. A new date needs a new confirmation.
 - Nobody confirms a date that has passed.
 - A building has at most one proposal at a time.
+- No tanker is on its way to a paused building.
 
 What's saved:
 - A full load is never larger than the tank. Nor is a reading or a delivery, when it's entered.
@@ -48,7 +49,7 @@ What's saved:
 - A tank is "running low" within 48 hours of empty. One whose last reading was empty is "dry" until a delivery, even with no forecast.
 - A new reading is asked for once the last is a week old.
 - A caretaker can decline a proposal, with a reason, even after confirming it. A declined day can't be confirmed unless it's proposed again.
-- A delivery closes the proposal, whatever its answer, if it's on or after the proposed day and later than the proposal itself. It reopens if every such delivery is removed.
+- A delivery closes the proposal, whatever its answer, if it's on or after the proposed day and later than the proposal itself. It reopens if every such delivery is removed, or is withdrawn if the building has been paused by then.
 - The dispatcher is offered the first 28 days that are left of a window.
 - A building "needs a day" if its proposal was declined or has a warning, or if it has none and is dry or within 7 days of its window.
 - A caretaker is mailed each proposal. Nothing else about deliveries is mailed, not even a withdrawal.

@@ -103,6 +103,7 @@ fn Model.apply(edit self, step: Step) -> Bool {
     }
     :remove_line(position) => if position < @events.size {
       _ = @events.remove(@events.size - 1 - position)
+      if @is_paused and open is none and @open_booking() is not none { @booking = none }
     }
     :propose(ahead) => {
       (_, first, last) = @forecast() else return false

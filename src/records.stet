@@ -152,11 +152,15 @@ pub fn State.set_proposal(edit self, permit: Permit, take proposal: Proposal) {
 
 pub fn State.remove_proposal(edit self, permit: Permit) { @proposals.remove(permit.id) }
 
-// Closes or reopens the proposal, to agree with the deliveries as they now stand.
+// Closes or reopens the proposal, to agree with the deliveries as they now stand. A paused building
+// wants no tanker, so its proposal is withdrawn where it would have reopened.
 fn State.settle_proposal(edit self, permit: Permit) {
   proposal = @proposal(permit) else return
   delivered_at = @delivery_that_meets(permit.id, proposal.terms)
-  if delivered_at != proposal.delivered_at {
+  if delivered_at == proposal.delivered_at { return }
+  if delivered_at is none and permit.building.is_paused {
+    @remove_proposal(permit)
+  } else {
     @set_proposal(permit, Proposal { ..proposal, delivered_at })
   }
 }
