@@ -1,12 +1,13 @@
 import calls { Edit }
-import test_tabs { css }
-import server/scenarios
+import test_tabs { BrowserTab, css }
+import server/scenarios { move_clock }
+import ../share/chennai { march_at }
 import ./account { joined, signed_in }
 import ./board { busy_week }
 import ./buildings { Details, kaveri }
-import ./logbook { read_twice }
+import ./logbook { read_tank, read_twice }
 import ./main { play }
-import ./proposals { propose_day, with_proposal }
+import ./proposals { confirm_day, propose_day, with_proposal }
 
 test "the run sheet totals each day's tankers, and drops one that's delivered"
     with scenarios, test_tabs {
@@ -27,6 +28,30 @@ test "the run sheet totals each day's tankers, and drops one that's delivered"
     tab.click("Save delivery")
     expect tab.texts(css(".run h2")) == ["Thu 4 Mar"] and tab.is_visible("Delivery recorded.")
   })
+}
+
+test "a tanker that's recorded days late isn't added to a reading that shows it"
+    with scenarios, test_tabs {
+  play(() => {
+    (mani, _, id) = with_proposal()
+    confirm_day(mani, id)
+
+    // The tanker came on Thursday, the tank was read on Friday, and it's now Sunday.
+    move_clock(144h)
+    read_tank(signed_in("mani"), id, day: 5, litres: 17_000)
+    tab = signed_in("devi").open_tab("/runs")
+    tab.click("Record a delivery to Kaveri Flats")
+    save_delivery(tab)
+
+    // 17,000 L lasts eight and a half days.
+    expect signed_in("mani").send(Server.buildings.one(id)).window?.empty_at == march_at(13, 20)
+  })
+}
+
+// Takes all that the dialog suggests, and types a time only if it asks for one.
+fn save_delivery(tab: BrowserTab) {
+  if tab.is_visible("Time") { tab.type("Time", "10:00") }
+  tab.click("Save delivery")
 }
 
 test "a day's stops are in order of area, each with the load that was proposed"
