@@ -1,7 +1,7 @@
 import calls { Edit }
 import test_tabs { BrowserTab, css }
 import server/scenarios { move_clock }
-import ../share/chennai { march_at }
+import ../share/chennai { march, march_at }
 import ./account { joined, signed_in }
 import ./board { busy_week }
 import ./buildings { Details, kaveri }
@@ -45,6 +45,30 @@ test "a tanker that's recorded days late isn't added to a reading that shows it"
 
     // 17,000 L lasts eight and a half days.
     expect signed_in("mani").send(Server.buildings.one(id)).window?.empty_at == march_at(13, 20)
+  })
+}
+
+test "a tanker that's recorded as suggested is saved with the run sheet's day and load"
+    with scenarios, test_tabs {
+  days_late = each(0, 1, 3)
+  load_now = each(state.Volume(12_000), state.Volume(6_000))
+  is_on_run_sheet = each(true, false)
+  play(() => {
+    (mani, _, id) = with_proposal()
+    _ = mani.send(Server.buildings.update(id, Edit.of(kaveri, Details {
+      ..kaveri,
+      load: load_now,
+    })))
+
+    move_clock(72h + 24h * days_late)
+    devi = signed_in("devi")
+    tab = devi.open_tab(if is_on_run_sheet { "/runs" } else { "/buildings/{id}" })
+    tab.click("Record a delivery to Kaveri Flats")
+    save_delivery(tab)
+
+    saved = devi.send(Server.logbook.lines(id))[0]
+    expect (chennai.day(saved.at), saved.litres) == (march(4), 12_000)
+    expect devi.send(Server.runs.planned()).is_empty()
   })
 }
 
