@@ -43,6 +43,7 @@ What's saved:
 - The forecast starts from the last reading and adds the deliveries since. Its level never goes below empty or above full.
 - Only the 30 days up to the last reading count toward daily use, along with the reading before them.
 - A reading or a delivery can be dated up to a year back. To correct one, remove it and enter it again.
+- Once a proposed day has come, the form for a delivery suggests that tanker's load. If the day has passed, it also suggests that day and asks for the time.
 - A second reading for the same moment is refused, and so is a delivery within ten minutes of another.
 - Only a caretaker can add a building. One who is later made a dispatcher keeps theirs until they're handed over.
 - A tank that's empty on the stroke of midnight is empty on the day that then begins, and its window ends the day before. A window with no length, as when a load is as large as the tank, has the one day that it falls on.

@@ -72,6 +72,21 @@ test "a tanker that's recorded as suggested is saved with the run sheet's day an
   })
 }
 
+test "a late tanker that has only just come can still be recorded as of now"
+    with scenarios, test_tabs {
+  play(() => {
+    (_, _, id) = with_proposal()
+    move_clock(96h)
+    devi = signed_in("devi")
+    tab = devi.open_tab("/runs")
+    tab.click("Record a delivery to Kaveri Flats")
+    expect tab.has_text(css("dialog"), "This tanker was planned for Thu 4 Mar.")
+    tab.click("It finished unloading earlier, not just now")
+    tab.click("Save delivery")
+    expect chennai.day(devi.send(Server.logbook.lines(id))[0].at) == march(5)
+  })
+}
+
 // Takes all that the dialog suggests, and types a time only if it asks for one.
 fn save_delivery(tab: BrowserTab) {
   if tab.is_visible("Time") { tab.type("Time", "10:00") }

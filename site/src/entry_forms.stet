@@ -8,6 +8,7 @@ import ../../share/chennai
 import ../../share/words
 import ../../src/deliveries
 import ../../src/readings
+import ../../src/state { Terms }
 import ../../src/summary { Summary }
 import ./layout { Field }
 
@@ -65,7 +66,7 @@ view ReadingDialog(building: Summary, on.close) {
           </button>
         }
       </div>
-      <WhenFields question="I read it earlier, not just now" today={building.today}/>
+      <WhenFields question="I read it earlier, not just now" today={building.today} likely_day={building.today}/>
       <footer>
         <button type="button" on.click={on.close()}>"Cancel"</button>
         <button class="primary">"Save reading"</button>
@@ -85,9 +86,18 @@ pub view RecordDeliveryButton(building: Summary) {
   }
 }
 
+// A tanker whose day has come is most likely the one that's being recorded.
+fn due_tanker(building: Summary) -> Terms? {
+  offer = try building.plan.offer
+  if offer.answer is :declined(_) or offer.terms.day > building.today { none } else { offer.terms }
+}
+
 view DeliveryDialog(building: Summary, on.close) {
+  live due = due_tanker(building)
+  live likely_day = @due?.day else building.today
+
   <dialog.Dialog aria-label="Record a delivery" on.close={on.close()}>
-    // allow(unchecked-edit): It adds a delivery, and only suggests the usual load.
+    // allow(unchecked-edit): It adds a delivery, and only suggests its load and its day.
     <form
       key={building.id}
       on.submit={
@@ -102,7 +112,7 @@ view DeliveryDialog(building: Summary, on.close) {
         hint="Count only what went into the tank."
         name="litres"
         inputmode="numeric"
-        value={building.details.load}
+        value={@due?.litres else building.details.load}
         required
         autofocus
       />
@@ -113,7 +123,16 @@ view DeliveryDialog(building: Summary, on.close) {
           "The tank was read on {words.moment(reading.at)}. If the tanker came before that, enter its time below."
         </p>
       }
-      <WhenFields question="It finished unloading earlier, not just now" today={building.today}/>
+      if @likely_day < building.today {
+        <p class="alert">
+          "This tanker was planned for {words.day(@likely_day)}. Check the date below, or clear the tick if it has only just come."
+        </p>
+      }
+      <WhenFields
+        question="It finished unloading earlier, not just now"
+        today={building.today}
+        likely_day={@likely_day}
+      />
       if building.plan.offer is some(offer)
           and offer.terms.day > building.today
           and offer.answer is not :declined(_) {
@@ -130,13 +149,13 @@ view DeliveryDialog(building: Summary, on.close) {
 }
 
 // While the date and time aren't drawn, the server is sent none and uses its own clock.
-view WhenFields(question: Str, today: time.Date) {
-  var was_earlier = false
+view WhenFields(question: Str, today: time.Date, likely_day: time.Date) {
+  var was_earlier = likely_day < today
 
   <label><input type="checkbox" checked={edit @was_earlier}/> {question}</label>
   if @was_earlier {
     <div class="pair">
-      <Field label="Date" name="when.day" type="date" value={today} required/>
+      <Field label="Date" name="when.day" type="date" value={likely_day} required/>
       <Field label="Time" name="when.clock" type="time" required/>
     </div>
   }
