@@ -5,7 +5,7 @@ import ../share/chennai { march, march_at }
 import ./account { joined, signed_in }
 import ./board { busy_week }
 import ./buildings { Details, kaveri }
-import ./logbook { read_tank, read_twice }
+import ./logbook { read_tank, read_twice, usual_people }
 import ./main { play }
 import ./proposals { confirm_day, propose_day, with_proposal }
 
@@ -107,6 +107,17 @@ test "a day's stops are in order of area, each with the load that was proposed"
     expect tab.texts(css("a.name")) == ["The Nest", "Kaveri Flats"]
     expect tab.texts(css(".amount strong")) == ["9,000 L", "12,000 L"]
     expect tab.texts(css(".run-total")) == ["2 tankers · 0 of 21,000 L confirmed"]
+  })
+}
+
+test "the run sheet doesn't give the driver of a dry tank an hour that has passed"
+    with scenarios, test_tabs {
+  play(() => {
+    (mani, devi, id) = usual_people()
+    read_tank(mani, id, day: 0, litres: 5_000)
+    read_tank(mani, id, day: 1, litres: 0)
+    propose_day(devi, id, 1)
+    expect devi.open_tab("/runs").texts(css(".amount small")) == ["as early as possible"]
   })
 }
 
