@@ -121,6 +121,25 @@ test "the run sheet doesn't give the driver of a dry tank an hour that has passe
   })
 }
 
+test "every screen gives the hour that a tank runs dry until then, and then says to hurry"
+    with scenarios, test_tabs {
+  // The tank is empty at 8 pm on Sunday 7 March. It's half past one of that day's hours.
+  hour = each(0, 19, 20, 23)
+  advice = if hour < 20 { "before 8 pm" } else { "as early as possible" }
+  play(() => {
+    (_, devi, id) = with_proposal()
+    propose_day(devi, id, 7)
+    move_clock(130h + 1h * hour)
+    expect signed_in("mani").open_tab("/").is_visible("12,000 L, today, best {advice}.")
+
+    office = signed_in("devi").open_tab("/runs")
+    expect office.texts(css(".amount small")) == [advice]
+    office.click("Kaveri Flats")
+    office.click("Change the day for Kaveri Flats")
+    expect office.texts(css(".day .hours")) == [advice]
+  })
+}
+
 test "the choice of days shows how busy each is with other buildings" with scenarios, test_tabs {
   play(() => {
     tab = busy_week().open_tab("/")
