@@ -9,6 +9,7 @@ import ../../src/proposals { Offer }
 import ../../src/runs { Run }
 import ../../src/summary { Summary }
 import ./layout { Field }
+import ./tank { best_hours }
 
 // Returns the days that can be proposed now, up to four weeks' worth.
 pub fn open_days(building: Summary) -> List<time.Date> {
@@ -66,7 +67,7 @@ view DayChoice(building: Summary, day: time.Date, planned: List<Run>?) {
   <label class="day">
     <input type="radio" name="day" value="{day}" aria-label={words.day(day)} required/>
     <strong>{words.day(day)}</strong>
-    <small class="hours">{building.window?.hours_on(day) else "any time"}</small>
+    <small class="hours">{best_hours(building, day) else "any time"}</small>
     if planned is some(all_runs) {
       others = all_runs
           .first_where(it => it.day == day)?.stops

@@ -7,6 +7,7 @@ import ../../src/proposals { Offer }
 import ../../src/summary { Summary, Trouble }
 import ./confirmation { Confirmation }
 import ./proposal_dialogs { DeclineButton, ProposeButton, open_days }
+import ./tank { best_hours }
 
 pub view ProposalPanel(building: Summary) {
   live offer = building.plan.offer
@@ -60,7 +61,7 @@ pub view ProposalPanel(building: Summary) {
 
 view OfferText(building: Summary, offer: Offer) {
   live day = words.day(offer.terms.day)
-  live hours = building.window?.hours_on(offer.terms.day)
+  live hours = best_hours(building, offer.terms.day)
 
   <strong>
     match offer.answer {

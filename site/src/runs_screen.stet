@@ -6,6 +6,7 @@ import ./contact { Contact }
 import ./entry_forms { RecordDeliveryButton }
 import ./layout { Shell }
 import ./proposal_panel { TroubleNote }
+import ./tank { best_hours }
 
 view RunSheet() at "/runs" in Shell {
   live planned = await Server.runs.planned()
@@ -52,7 +53,7 @@ view StopRow(stop: Stop) {
   <div class="stop">
     <div class="amount">
       <strong>{words.litres(@terms.litres)}</strong>
-      if @building.window?.hours_on(@terms.day) is some(hours) { <small>{hours}</small> }
+      if best_hours(@building, @terms.day) is some(hours) { <small>{hours}</small> }
     </div>
     <div class="place">
       <div class="row">

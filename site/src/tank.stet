@@ -26,6 +26,12 @@ pub view StageBadge(stage: Stage) {
   <span class="badge stage {stage_tone(stage)}">{stage_name(stage)}</span>
 }
 
+// When a tanker should come on this day. It's none if any hour will do, or if none will.
+pub fn best_hours(building: Summary, day: time.Date) -> Text? {
+  if building.stage is :dry and day == building.today { return "as early as possible" }
+  building.window?.hours_on(day)
+}
+
 // Draws the tank from the side. A full load fits once the water is below the dashed line.
 view Gauge(building: Summary) {
   live tank = building.details.tank
