@@ -4,6 +4,10 @@
 - **May a delivery be proposed for a tank that ran dry before today, or that has no forecast?** The brief says "within that window", and such a tank has none, so the answer here is no. A dry tank goes to the top of the dispatcher's board. The dispatcher phones the caretaker, sends a tanker and records the delivery, which needs no proposal.
 - **Do the window's first and last days count, when only part of each is any use?** Here they do, since a small tank's whole window may be a few hours. The screens give the hour, as in "after 4 pm". So a day counts even if the tank runs dry at 2 am, before any tanker is out. It also counts if the tank ran dry earlier today, since today is the soonest that one can come, and the screens then say "as early as possible". If tankers keep set hours, the window could go by those instead.
 - **What if a new reading moves the window away from a proposed day?** Here the proposal stands and can still be confirmed, since a late tanker is better than none. Both people are warned, and the dispatcher is asked to propose again.
+- **Should the app guess that a tank ran dry between two readings, if nobody read it as empty?** Here it doesn't, so those dry days lower the daily use, and the forecast is too hopeful. With 4,000 L, then a 12,000 L tanker eight days later, and 10,000 L the day after, it says 667 L a day where the truth may be 2,000. The dispatcher could instead be asked whether each tanker found the tank dry.
+- **Should a caretaker be mailed when a confirmed tanker is withdrawn?** Here they aren't, so one who doesn't open the app may wait for a tanker that isn't coming.
+- **May a caretaker who's been made a dispatcher confirm their own proposals?** Here they may, until their buildings are handed over. The promotion could be refused until then instead.
+- **Should anyone be able to join?** Here they can, and a stranger's 50 buildings go straight onto the board. A dispatcher can disable the account and pause each building, but not remove one. share/joining.stet can make it by invitation only.
 - **Who decides how large a full load is?** Here the caretaker does, for each building, since they know which tanker gets down their street.
 
 ## Rules that always hold
@@ -32,7 +36,7 @@ What's saved:
 - Every reading, delivery and proposal belongs to a building that exists.
 
 ## Other rules
-- Every date and time is Chennai's, wherever the device is.
+- Every date and time is Chennai's, wherever the device is. Only the logbook writes a year, even for a window that's more than a year away.
 - A caretaker can't have two buildings with the same name, unless one was handed to them.
 - Daily use is all the water used between readings, divided by all the time between them, to the nearest litre. That time has to come to 12 hours.
 - The wait from a reading of an empty tank until the next delivery isn't part of that time, since there was no water to use.
@@ -52,7 +56,7 @@ What's saved:
 - A caretaker can decline a proposal, with a reason, even after confirming it. A declined day can't be confirmed unless it's proposed again.
 - A delivery closes the proposal, whatever its answer, if it's on or after the proposed day and later than the proposal itself. It reopens if every such delivery is removed, or is withdrawn if the building has been paused by then.
 - The dispatcher is offered the first 28 days that are left of a window.
-- A building "needs a day" if its proposal was declined or has a warning, or if it has none and is dry or within 7 days of its window.
+- A building "needs a day" if its proposal was declined or has a warning, or if it has none and is dry or within 7 days of its window. A paused one does only for a warning.
 - A caretaker is mailed each proposal. Nothing else about deliveries is mailed, not even a withdrawal.
 - A building that's handed over keeps its records, its phone number and its proposal, along with any answer. It can only go to a caretaker whose account is enabled, and their invitation can't then be withdrawn.
 - Its caretaker or a dispatcher can pause a building, unless a tanker is proposed or confirmed for today or later. A paused building gets no proposals.

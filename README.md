@@ -27,7 +27,7 @@ The proofs take Stet's libraries on trust, including the store, signing in and c
 - Only a dispatcher hands a building over, changes deliveries, or makes, withdraws or closes a proposal.
 - A new proposal is for a day in the window that the building's saved records give.
 - An answer never carries over to another day, and no day is proposed or confirmed once it has passed.
-- Whenever a building's deliveries change, its proposal is left open exactly when none of them is both on or after its day and later than the proposal itself.
+- Whenever a building's deliveries change, any proposal that it's left with is open exactly when none of them is both on or after the proposed day and no earlier than the proposal itself.
 - No change brings about a paused building with a tanker that's proposed or confirmed for today or later.
 - When it's entered, no reading or delivery is dated in the future, or is larger than the tank.
 - Every record belongs to a building, and a building that's removed leaves none behind.
@@ -58,11 +58,11 @@ A full load is no larger than the tank, and only a dispatcher sets someone else'
 ## What's only tested
 Everything else. That includes:
 - All that the screens draw, the chart's points, the list of sums, a tank's stage, the run sheet and the mail.
-- That valid changes other than a confirmation are accepted. src/model.tests compares the main ones with a plain model, over generated steps.
+- That a change of deliveries keeps the proposal, unless the building is paused, and that valid changes other than a confirmation are accepted. src/model.tests compares the main ones with a plain model, over generated steps.
 - Accounts, roles, who can be handed a building, when one can be removed, and the limits on names, counts and dates in NOTES.md.
 - Old screens, two people acting at once, lost replies and crashes.
 
-Nothing checks whether the time that a reply takes gives anything away. The forecast assumes steady use, and hasn't been compared with real tanks.
+Nothing checks whether the time that a reply takes gives anything away. The forecast assumes steady use, only knows that a tank was dry if it was read as empty, and hasn't been compared with real tanks.
 
 ## Finding your way
 - src/usage.stet and src/forecast.stet are the arithmetic. src/state.stet is what's saved, and src/access.stet says who may do what. Most other files in src/ export what the page calls.
