@@ -66,7 +66,11 @@ view ReadingDialog(building: Summary, on.close) {
           </button>
         }
       </div>
-      <WhenFields question="I read it earlier, not just now" today={building.today} likely_day={building.today}/>
+      <WhenFields
+        question="I read it earlier, not just now"
+        today={building.today}
+        likely_day={building.today}
+      />
       <footer>
         <button type="button" on.click={on.close()}>"Cancel"</button>
         <button class="primary">"Save reading"</button>
