@@ -91,10 +91,11 @@ test "a steady building's use is found exactly, however long it waits with an em
   days: List<LeanDay>,
 ) {
   use = hundreds * 100
+  tank = 2_000_000
   var level = at_first * use, has_used = false, has_read_use = false
   var history = History { readings: [reading(0, level)] }
   for i, day in days {
-    if day.brings > 0 {
+    if day.brings > 0 and level + day.brings * use <= tank {
       history.deliveries.push(Delivery { at: march_at(i, 8) + 1ms, litres: day.brings * use })
       level += day.brings * use
     }
