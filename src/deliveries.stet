@@ -17,10 +17,12 @@ export mutation record(
   id: Text,
   litres: Volume,
   when: When?,
+  was_dry: Bool = false,
 ) {
   claim if succeeds {
     db.saved_delivery(id, logbook.moment_meant(when, tx.now)) is some(saved)
       and saved.litres == litres
+      and saved.was_dry == was_dry
   }
 
   permit = access.permit(db, User.of_staff(staff), id, :dispatch)
@@ -32,7 +34,7 @@ export mutation record(
     )
   }
 
-  db.add_delivery(permit, at, Entry { litres, author_id: staff.id })
+  db.add_delivery(permit, at, Entry { litres, author_id: staff.id, was_dry })
 }
 
 export mutation remove(staff: Staff, edit db: State, seen: Seen<Line>) {

@@ -11,7 +11,14 @@ import ./state { State }
 
 pub type Kind = reading | delivery
 
-pub data Line { building_id: Text, kind: Kind, at: Moment, litres: Int, author: Text }
+pub data Line {
+  building_id: Text,
+  kind: Kind,
+  at: Moment,
+  litres: Int,
+  author: Text,
+  was_dry: Bool = false,
+}
 
 // A date and a time in Chennai, as someone types them.
 pub data When { day: time.Date, clock: time.TimeOfDay }
@@ -27,7 +34,7 @@ export query lines(user: User, db: State, id: Text) -> List<Line> {
 
 pub fn line(db: State, permit: Permit, kind: Kind, at: Moment, entry: state.Entry) -> Line {
   author = account.name_of(db, entry.author_id)
-  Line { building_id: permit.id, kind, at, litres: entry.litres, author }
+  Line { building_id: permit.id, kind, at, litres: entry.litres, author, was_dry: entry.was_dry }
 }
 
 // With no time given, it happened just now, by the server's clock.

@@ -27,8 +27,15 @@ pub fn read_tank(caretaker: TestClient, id: Str, day: Int, litres: Litres, hour:
   caretaker.send(Server.readings.add(id, litres, when(day, hour)))
 }
 
-pub fn deliver(dispatcher: TestClient, id: Str, day: Int, litres: Volume, hour: Int = 8) {
-  dispatcher.send(Server.deliveries.record(id, litres, when(day, hour)))
+pub fn deliver(
+  dispatcher: TestClient,
+  id: Str,
+  day: Int,
+  litres: Volume,
+  hour: Int = 8,
+  was_dry: Bool = false,
+) {
+  dispatcher.send(Server.deliveries.record(id, litres, when(day, hour), was_dry))
 }
 
 // This comes to 2,000 L a day. A load fits at 8 pm on Wed 3 March, and the tank is empty at 8 pm on

@@ -50,10 +50,7 @@ fn State.deliveries_since(self, id: Str, since: Moment) -> List<Delivery> {
 
   var found = List<Delivery>()
   for row in @deliveries.all().under(id).reversed() {
-    invariant every it in found {
-      it.at > since and @deliveries.row((id, it.at))?.litres == it.litres
-    }
-
+    invariant every it in found { it.at > since and @has_saved(id, it) }
     invariant every i in 1..found.size { found[i].at < found[i - 1].at }
     invariant every at: Moment {
       if _rest.rows_left().has((id, at)) {
@@ -65,7 +62,7 @@ fn State.deliveries_since(self, id: Str, since: Moment) -> List<Delivery> {
 
     at = row.key().1
     if at <= since { break }
-    found.push(Delivery { at, litres: row.value().litres })
+    found.push(Delivery { at, litres: row.value().litres, was_dry: row.value().was_dry })
   }
 
   found.reversed()
@@ -207,16 +204,19 @@ spec fn State.are_recent_readings(self, id: Str, found: [Reading]) -> Bool {
 }
 
 spec fn State.are_deliveries_since(self, id: Str, since: Moment, found: [Delivery]) -> Bool {
-  are_saved = every it in found {
-    it.at > since and @deliveries.row((id, it.at))?.litres == it.litres
-  }
-
+  are_saved = every it in found { it.at > since and @has_saved(id, it) }
   are_in_order = every i in 1..found.size { found[i - 1].at < found[i].at }
   miss_none = every at: Moment {
     at <= since or @deliveries.row((id, at)) is none or any it in found { it.at == at }
   }
 
   are_saved and are_in_order and miss_none
+}
+
+spec fn State.has_saved(self, id: Str, delivery: Delivery) -> Bool {
+  @deliveries.row((id, delivery.at)) is some(saved)
+    and saved.litres == delivery.litres
+    and saved.was_dry == delivery.was_dry
 }
 
 // Whether the tank has been read at two different times.

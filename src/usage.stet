@@ -6,8 +6,8 @@ pub type Litres = Int where 0 <= it <= 2_000_000, "Enter from 0 to 20,00,000 lit
 // How much was left in the tank.
 pub data Reading { at: Moment, litres: Litres }
 
-// How much a tanker put in, and when it finished.
-pub data Delivery { at: Moment, litres: Litres }
+// How much a tanker put in, when it finished, and whether it's ticked as having found the tank dry.
+pub data Delivery { at: Moment, litres: Litres, was_dry: Bool = false }
 
 // Both lists have the oldest first.
 pub data History { readings: List<Reading>, deliveries: List<Delivery> = [] }

@@ -120,6 +120,7 @@ view DeliveryDialog(building: Summary, on.close) {
         required
         autofocus
       />
+      <label><input type="checkbox" name="was_dry"/> "The tank was dry"</label>
       // A load that's dated after a reading which already shows it would be counted twice.
       if building.last_reading is some(reading)
           and time.days_between(chennai.day(reading.at), building.today) <= 1 {

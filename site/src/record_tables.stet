@@ -68,7 +68,10 @@ view LineCell(building: Summary, line: Line, field: Str) {
   match (field, line.kind) {
     ("at", _) => "{words.past_moment(line.at, building.today)}"
     ("kind", :reading) => <span class="badge primary">"Reading"</span>
-    ("kind", :delivery) => <span class="badge tanker">"Delivery"</span>
+    ("kind", :delivery) => {
+      <span class="badge tanker">"Delivery"</span>
+      if line.was_dry { " " <span class="badge danger">"The tank was dry"</span> }
+    }
     ("litres", :reading) => "{words.number(line.litres)}"
     ("litres", :delivery) => "+{words.number(line.litres)}"
     ("author", _) => "{line.author}"
