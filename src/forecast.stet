@@ -108,12 +108,13 @@ pub spec fn water_left(litres: Int, since: Moment, until: Moment, daily: Int) ->
 }
 
 // When the tank was last read or filled, and what it then held. That's the reading, plus each later
-// delivery up to the brim, less what was used meanwhile.
+// delivery up to the brim, less what was used meanwhile. A ticked delivery found nothing there.
 spec fn level_after(last: Reading, deliveries: [Delivery], daily: Int, tank: Int) -> (Moment, Int) {
   latest = deliveries.last() else return (last.at, min(Int(last.litres), tank))
   (at, litres) = level_after(last, deliveries[..deliveries.size - 1], daily, tank)
   if latest.at <= last.at { return (at, litres) }
-  (latest.at, min(tank, water_left(litres, since: at, until: latest.at, daily) + latest.litres))
+  found = if latest.was_dry { 0 } else { water_left(litres, since: at, until: latest.at, daily) }
+  (latest.at, min(tank, found + latest.litres))
 }
 
 // When this much water has been used, to the next millisecond.

@@ -61,3 +61,48 @@ test "the largest tank at the slowest use still gets a date" {
   history = History { readings: [reading(1, 2_000_000), reading(2, 1_999_999)] }
   expect outlook(history, tank: 2_000_000, load: 1).forecast()?.window.last_day().year == 7502
 }
+
+type Hundreds = Int where 1 <= it <= 40
+type DaysOfWater = Int where 0 <= it <= 3
+
+// At 8 am a tanker may come, and then the tank may be read.
+data Morning { brings: DaysOfWater, is_read: Bool }
+
+// The caretaker reads the tank when they please, and the driver always says if it was dry.
+test "a steady building is told when it will really be empty, however often it ran dry unseen" (
+  hundreds: Hundreds,
+  at_first: DaysOfWater,
+  mornings: List<Morning>,
+) {
+  use = hundreds * 100
+  tank = 2_000_000
+  var level = at_first * use, history = History { readings: [reading(0, level)] }
+  var empty_on = at_first, wet_days = 0, has_read_use = false
+  for i, morning in mornings {
+    day = i + 1
+    if level > 0 { (level, wet_days) = (level - use, wet_days + 1) }
+    load = morning.brings * use
+    if load > 0 and level + load <= tank {
+      history.deliveries.push(Delivery { ..delivery(day, load), was_dry: level == 0 })
+      if level == 0 { wet_days = 0 }
+      level += load
+      empty_on = day + level / use
+    }
+
+    if morning.is_read {
+      history.readings.push(reading(day, level))
+      if level > 0 and wet_days > 0 { has_read_use = true }
+      (wet_days, empty_on) = (0, day + level / use)
+    }
+  }
+
+  // Until a day's use is read with water still left, the records only give a lower bound.
+  found = outlook(history, tank, load: 1).forecast()
+  if has_read_use {
+    expect found?.usage.daily == use and found?.window.empty_at == march_at(empty_on, 8)
+  } else {
+    expect (found?.usage.daily else 0) <= use
+  }
+
+  if history.readings.size < 2 { expect found is none and history.usage() is none }
+}

@@ -20,7 +20,7 @@ type Position = Int where 0 <= it <= 3
 
 type Step =
   | take_reading(HoursAgo, Thousands)
-  | record_delivery(HoursAgo)
+  | record_delivery(HoursAgo, Bool)
   | remove_line(Position)
   | propose(DaysAhead)
   | withdraw
@@ -34,7 +34,7 @@ type Step =
 type Steps = List<Step> where it.size <= 20
 
 // Times are in hours, and 24 * n is the midnight that begins day n of March.
-data Event { hour: Int, is_reading: Bool, litres: Int }
+data Event { hour: Int, is_reading: Bool, litres: Int, was_dry: Bool = false }
 data Booking { day: Int, load: Int, made: Int, answer: Answer = :awaited }
 
 // It's always half past the hour in `now`. The events have the oldest first.
@@ -46,10 +46,24 @@ fn Model.open_booking(self) -> Booking? {
   if has_come { none } else { found }
 }
 
+// Each tick after the first reading puts a reading of 0 L just before its delivery.
+fn Model.events_with_ticks(self) -> List<Event> {
+  var all = List<Event>()
+  for event in @events {
+    if event.was_dry and all.any(it => it.is_reading) {
+      all.push(Event { hour: event.hour, is_reading: true, litres: 0 })
+    }
+
+    all.push(event)
+  }
+
+  all
+}
+
 fn Model.average(self, with_dry: Bool) -> Int {
   var used = 0, hours = 0, water = 0
   var since: Int? = none  // The last reading, or the tanker that ended its wait if it was empty.
-  for event in @events {
+  for event in @events_with_ticks() {
     if not event.is_reading {
       if water == 0 and since is not none { since = event.hour }
       water += event.litres
@@ -70,9 +84,9 @@ fn Model.average(self, with_dry: Bool) -> Int {
 // Returns the daily use, the first day that a load fits, and the last that begins with water.
 fn Model.forecast(self) -> (Int, Int, Int)? {
   daily = max(@average(with_dry: true), @average(with_dry: false))
-  if daily == 0 { return none }
+  if daily == 0 or @events.count(it => it.is_reading) < 2 { return none }
   var water = 0, hour = @events[0].hour
-  for event in @events {
+  for event in @events_with_ticks() {
     left = if event.is_reading { 0 } else { max(0, water - (event.hour - hour) * daily / 24) }
     (water, hour) = (min(20_000, left + event.litres), event.hour)
   }
@@ -98,8 +112,8 @@ fn Model.apply(edit self, step: Step) -> Bool {
     :take_reading(ago, thousands) => {
       return @log(Event { hour: @now - ago, is_reading: true, litres: thousands * 1_000 })
     }
-    :record_delivery(ago) => {
-      return @log(Event { hour: @now - ago, is_reading: false, litres: 6_000 })
+    :record_delivery(ago, was_dry) => {
+      return @log(Event { hour: @now - ago, is_reading: false, litres: 6_000, was_dry })
     }
     :remove_line(position) => if position < @events.size {
       _ = @events.remove(@events.size - 1 - position)
@@ -148,8 +162,8 @@ fn send(step: Step, now: Int, mani: TestClient, devi: TestClient, id: Str) {
         hour: (now - ago).floor_mod(24),
       )
     }
-    :record_delivery(ago) => {
-      deliver(devi, id, (now - ago).floor_div(24), 6_000, hour: (now - ago).floor_mod(24))
+    :record_delivery(ago, was_dry) => {
+      deliver(devi, id, (now - ago).floor_div(24), 6_000, (now - ago).floor_mod(24), was_dry)
     }
     :remove_line(position) => if mani.send(Server.logbook.lines(id)).get(position) is some(line) {
       match line.kind {
@@ -210,8 +224,9 @@ test "the server accepts and shows what a plain model does" (steps: Steps) with 
       expect shown.plan.offer.map(it => (it.terms.day, Int(it.terms.litres), it.answer))
         == model.open_booking().map(it => (march(it.day), it.load, it.answer))
       expect (shown.stage is :paused) == model.is_paused
-      expect mani.send(Server.logbook.lines(id)).map(it => (it.kind is :reading, it.litres))
-        == model.events.reversed().map(it => (it.is_reading, it.litres))
+      expect mani.send(Server.logbook.lines(id))
+          .map(it => (it.kind is :reading, it.litres, it.was_dry))
+        == model.events.reversed().map(it => (it.is_reading, it.litres, it.was_dry))
     }
   })
 }
