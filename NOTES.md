@@ -4,7 +4,6 @@
 - **May a delivery be proposed for a tank that ran dry before today, or that has no forecast?** The brief says "within that window", and such a tank has none, so the answer here is no. A dry tank goes to the top of the dispatcher's board. The dispatcher phones the caretaker, sends a tanker and records the delivery, which needs no proposal.
 - **Do the window's first and last days count, when only part of each is any use?** Here they do, since a small tank's whole window may be a few hours. The screens give the hour, as in "after 4 pm". So a day counts even if the tank runs dry at 2 am, before any tanker is out. It also counts if the tank ran dry earlier today, since today is the soonest that one can come, and the screens then say "as early as possible". If tankers keep set hours, the window could go by those instead.
 - **What if a new reading moves the window away from a proposed day?** Here the proposal stands and can still be confirmed, since a late tanker is better than none. Both people are warned, and the dispatcher is asked to propose again.
-- **Should the app guess that a tank ran dry between two readings, if nobody read it as empty?** Here it doesn't, so those dry days lower the daily use, and the forecast is too hopeful. With 4,000 L, then a 12,000 L tanker eight days later, and 10,000 L the day after, it says 667 L a day where the truth may be 2,000. The dispatcher could instead be asked whether each tanker found the tank dry.
 - **Should a caretaker be mailed when a confirmed tanker is withdrawn?** Here they aren't, so one who doesn't open the app may wait for a tanker that isn't coming.
 - **May a caretaker who's been made a dispatcher confirm their own proposals?** Here they may, until their buildings are handed over. The promotion could be refused until then instead.
 - **Should anyone be able to join?** Here they can, and a stranger's 50 buildings go straight onto the board. A dispatcher can disable the account and pause each building, but not remove one. share/joining.stet can make it by invitation only.
@@ -19,8 +18,8 @@ Who may see and do what:
 - An admin is a dispatcher who also gives out roles.
 
 The forecast:
-- Daily use always allows for the water that was delivered between two readings.
-- A building with only one reading gets no forecast.
+- Daily use always allows for the water that was delivered between two readings, ticked or not.
+- A building with only one reading gets no forecast, whatever is ticked.
 - From the hour that the window opens until the hour that it closes, the forecast has room for a full load and still has water in the tank.
 
 Deliveries:
@@ -40,7 +39,10 @@ What's saved:
 - A caretaker can't have two buildings with the same name, unless one was handed to them.
 - Daily use is all the water used between readings, divided by all the time between them, to the nearest litre. That time has to come to 12 hours.
 - The wait from a reading of an empty tank until the next delivery isn't part of that time, since there was no water to use.
-- A reading includes a delivery that finished at the very same moment.
+- A caretaker's reading includes a delivery that finished at the very same moment, ticked or not.
+- A delivery can be ticked "The tank was dry". The box always starts unticked, and the tick goes when its delivery is removed. Both people see it in the logbook.
+- For daily use and the level, a ticked delivery is a reading of 0 L just before its water went in, under all the rules for empty readings. That goes for every tick later than the earliest reading that counts toward daily use. The sums and the chart count the same ticks.
+- The two readings that a forecast needs, the 30 days, the 24 readings a day and the request for a new reading go by the caretaker's readings alone.
 - If the level rose by more than was delivered, the time between those two readings is left out.
 - The time up to a reading of an empty tank is left out if it would lower the daily use, since the tank may have been dry for days. If there are several such spans, they all count or none does. They always count if the others come to less than 12 hours.
 - A building whose readings show no use gets no forecast.

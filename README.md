@@ -3,7 +3,7 @@
 A Chennai water supplier's portal. It finds the days when a building's tank has room for a whole load and hasn't yet run dry.
 
 - **Caretakers** add their buildings and enter readings. They see the daily use and the sums behind it, the first day that a load fits, and the day that the tank is empty. They're mailed each proposed day, and confirm or decline it.
-- **Dispatchers** have a board of every building's window, with the most urgent first. They propose days, print a run sheet and record deliveries.
+- **Dispatchers** have a board of every building's window, with the most urgent first. They propose days, print a run sheet and record deliveries, with a tick if the tanker found the tank dry.
 - **Admins** are dispatchers who also give out roles, on the People screen. They can demote or disable each other.
 
 SPEC.md is the brief. NOTES.md has the rules, and the questions that the brief leaves open.
@@ -33,11 +33,12 @@ The proofs take Stet's libraries on trust, including the store, signing in and c
 - Every record belongs to a building, and a building that's removed leaves none behind.
 
 **The forecast,** from what's typed to what's sent for the cards, the board and a building's screen:
-- A reading or a delivery that's accepted is saved under its building, with the amount and the Chennai time that were given (src/readings.stet, src/deliveries.stet).
-- The history that's fetched is exactly that building's saved readings from the 30 days up to the last, the reading before those, and every saved delivery since, each once and in order (src/records.stet).
-- Daily use allows for every delivery between two readings. The spans that count are the ones that NOTES.md says, less any wait for a tanker after an empty reading, and there's an estimate whenever they come to 12 hours. If no rise is unexplained and the tank was never found empty, the water used is the first reading less the last, plus all that was delivered between them (src/usage.stet).
-- There's a forecast exactly when that estimate is at least a litre a day, and never with fewer than two saved readings.
-- It starts from the last reading plus the deliveries since, less what was used meanwhile, and stays between empty and full. From then on, the window is exactly the time in which a full load fits and there's still water (src/forecast.stet).
+- A reading or a delivery that's accepted is saved under its building, with the amount, the Chennai time and any tick that were given (src/readings.stet, src/deliveries.stet).
+- The history that's fetched is exactly that building's saved readings from the 30 days up to the last, the reading before those, and every saved delivery since, with its tick, each once and in order (src/records.stet).
+- Once there are two readings, each delivery after the first that's ticked "The tank was dry" counts as a reading of 0 L just before its water went in. Nothing else counts as one (src/usage.stet).
+- Daily use allows for every delivery between two of those readings, ticked or not. The spans that count are the ones that NOTES.md says, less any wait for a tanker after an empty reading, and there's an estimate whenever they come to 12 hours. If no span is left out, the water used is the first reading less the last, plus all that was delivered between them (src/usage.stet).
+- There's a forecast exactly when that estimate is at least a litre a day, and never with fewer than two saved readings, whatever is ticked.
+- It starts from the last reading plus the deliveries since, less what was used meanwhile, and stays between empty and full. A ticked delivery goes into an empty tank. From then on, the window is exactly the time in which a full load fits and there's still water (src/forecast.stet).
 - The window's days are Chennai's, and only the first and last have hours outside it. Each has a moment inside it, unless the window has no length (share/window.stet).
 - What's sent for a building is that forecast, the water left now to within five litres, and its saved details and open proposal. Unless it was declined, that proposal is flagged exactly when its day has passed or isn't in the window, or the load has changed (src/summary.stet, src/buildings.stet).
 
@@ -62,7 +63,9 @@ Everything else. That includes:
 - Accounts, roles, who can be handed a building, when one can be removed, and the limits on names, counts and dates in NOTES.md.
 - Old screens, two people acting at once, lost replies and crashes.
 
-Nothing checks whether the time that a reply takes gives anything away. The forecast assumes steady use, only knows that a tank was dry if it was read as empty, and hasn't been compared with real tanks.
+Nothing checks whether the time that a reply takes gives anything away. The forecast assumes steady use, and hasn't been compared with real tanks.
+
+It only knows that a tank was dry if it was read as empty, or if its delivery was ticked. It doesn't guess, so a dry spell with neither lowers the daily use, and the tank will be empty sooner than it says.
 
 ## Finding your way
 - src/usage.stet and src/forecast.stet are the arithmetic. src/state.stet is what's saved, and src/access.stet says who may do what. Most other files in src/ export what the page calls.

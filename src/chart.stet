@@ -6,7 +6,7 @@ import ./forecast { Level }
 import ./state { State }
 import ./usage { Delivery, History, Litres, Reading, Span, ms_a_day }
 
-// `measured` runs through the readings, and `projected` goes on from the last one.
+// `measured` runs through the readings and ticks, and `projected` goes on from the last one.
 pub data Chart { now: Moment, history: History, measured: List<Level>, projected: List<Level> }
 
 export query points(user: User, db: State, now: Now, id: Text) -> Chart {
@@ -33,9 +33,9 @@ fn across(span: Span, deliveries: [Delivery], tank: Litres) -> List<Level> {
 
 fn projected(history: History, tank: Litres, load: Litres) -> List<Level> {
   found = forecast.outlook(history, tank, load).forecast() else return []
-  last = history.readings.last() else return []
+  last = history.readings_with_ticks().last() else return []
   var levels =
-    steps(last, history.deliveries.filter(it => it.at > last.at), found.usage.daily, tank)
+    steps(last, history.deliveries.filter(it => not last.includes(it)), found.usage.daily, tank)
   levels.push(Level { at: found.window.empty_at, litres: 0 })
   levels
 }

@@ -65,7 +65,8 @@ pub fn Level.left_at(self, later: Moment, daily: Int) -> Litres {
 
 // A dry tank owes no water, and a full one takes no more.
 pub fn Level.filled_by(self, delivery: Delivery, daily: Int, tank: Litres) -> Level {
-  Level { at: delivery.at, litres: min(tank, @left_at(delivery.at, daily) + delivery.litres) }
+  found = if delivery.was_dry { 0 } else { @left_at(delivery.at, daily) }
+  Level { at: delivery.at, litres: min(tank, found + delivery.litres) }
 }
 
 fn window_from(start: Level, daily: Rate, tank: Litres, load: Litres) -> Window {

@@ -26,7 +26,10 @@ fn State.recent_readings(self, id: Str) -> List<Reading> {
 
   var found = List<Reading>()
   for row in @readings.all().under(id).reversed() {
-    invariant every it in found { @readings.row((id, it.at))?.litres == it.litres }
+    invariant every it in found {
+      @readings.row((id, it.at))?.litres == it.litres and not it.is_tick
+    }
+
     invariant every i in 1..found.size { found[i].at < found[i - 1].at }
     invariant every it in found { found[0].at - it.at < recent }
     invariant every at: Moment {
@@ -188,7 +191,10 @@ pub spec fn State.is_recent_history(self, id: Str, history: History) -> Bool {
 }
 
 spec fn State.are_recent_readings(self, id: Str, found: [Reading]) -> Bool {
-  are_saved = every it in found { @readings.row((id, it.at))?.litres == it.litres }
+  are_saved = every it in found {
+    @readings.row((id, it.at))?.litres == it.litres and not it.is_tick
+  }
+
   are_in_order = every i in 1..found.size { found[i - 1].at < found[i].at }
 
   // Only the first may be 30 days older than the last, and only what's before such a one is left

@@ -52,8 +52,8 @@ pub BuildingIndexes is store.Indexes<Text, Private<Building>> {
   fn add_keys(edit self, _id: Text, stored: Private<Building>) { @caretaker.add(stored.owner) }
 }
 
-// A reading or a delivery. Its building and its time are its key. `was_dry` is the dispatcher's tick
-// on a delivery, which says that the tanker found the tank dry.
+// A reading or a delivery. Its building and its time are its key. `was_dry` is the dispatcher's
+// tick on a delivery, which says that the tanker found the tank dry.
 pub data Entry { litres: Litres, author_id: Text, was_dry: Bool = false }
 
 type Entries = store.Table<(Text, Moment), Entry>

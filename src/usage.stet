@@ -3,13 +3,14 @@ import time
 
 pub type Litres = Int where 0 <= it <= 2_000_000, "Enter from 0 to 20,00,000 litres."
 
-// How much was left in the tank.
-pub data Reading { at: Moment, litres: Litres }
+// How much was left in the tank. If `is_tick`, it's no caretaker's, but the 0 L that a ticked
+// delivery found just before its water went in.
+pub data Reading { at: Moment, litres: Litres, is_tick: Bool = false }
 
 // How much a tanker put in, when it finished, and whether it's ticked as having found the tank dry.
 pub data Delivery { at: Moment, litres: Litres, was_dry: Bool = false }
 
-// Both lists have the oldest first.
+// Both lists have the oldest first, and the readings are the caretaker's alone.
 pub data History { readings: List<Reading>, deliveries: List<Delivery> = [] }
 
 // The time from one reading to the next. A tank that starts empty has nothing to use until a tanker
@@ -24,16 +25,45 @@ const min_length = 12h
 
 pub const ms_a_day = 86_400_000
 
-// A reading includes a delivery that finished at the same moment.
-pub fn Delivery.is_between(self, start: Reading, end: Reading) -> Bool { start.at < @at <= end.at }
+// A caretaker's reading includes a delivery that finished at the same moment, and a tick doesn't.
+pub fn Reading.includes(self, delivery: Delivery) -> Bool {
+  delivery.at < @at or (delivery.at == @at and not @is_tick)
+}
+
+pub fn Delivery.is_between(self, start: Reading, end: Reading) -> Bool {
+  end.includes(self) and not start.includes(self)
+}
+
+// Adds a reading for each tick that's later than the first reading. A tick is no substitute for the
+// second reading that a forecast needs, so none counts until there is one.
+pub fn History.readings_with_ticks(self) -> List<Reading> {
+  claim if @readings.size < 2 {
+    result == @readings
+  } else {
+    ticked = @deliveries.filter(it => it.was_dry and it.at > @readings[0].at)
+    is_permutation(
+      result,
+      @readings + ticked.map(it => Reading { at: it.at, litres: 0, is_tick: true }),
+    )
+  }
+
+  claim every i in 1..result.size { are_in_order(result[i - 1], result[i]) }
+
+  if @readings.size < 2 { return @readings }
+  ticks = @deliveries
+    .filter(it => it.was_dry and it.at > @readings[0].at)
+    .map(it => Reading { at: it.at, litres: 0, is_tick: true })
+  (@readings + ticks).sorted_by(it => (it.at, not it.is_tick))
+}
 
 pub fn History.spans(self) -> List<Span> {
-  claim result.size == max(0, @readings.size - 1)
+  spec known = @readings_with_ticks()
+  claim result.size == max(0, known.size - 1)
 
   // What was used is what was there, plus all that was delivered since, less what's left.
   claim every i in 0..result.size {
-    (start, end) = (@readings[i], @readings[i + 1])
-    added = @deliveries.filter(it => start.at < it.at and it.at <= end.at).sum(it => Int(it.litres))
+    (start, end) = (known[i], known[i + 1])
+    added = delivered_between(@deliveries, start, end)
     result[i].start == start
       and result[i].end == end
       and result[i].ms() == @ms_in_span(i)
@@ -41,8 +71,9 @@ pub fn History.spans(self) -> List<Span> {
       and result[i].used == start.litres + added - end.litres
   }
 
-  List.filled_by(max(0, @readings.size - 1), i => {
-    (start, end) = (@readings[i], @readings[i + 1])
+  readings = @readings_with_ticks()
+  List.filled_by(max(0, readings.size - 1), i => {
+    (start, end) = (readings[i], readings[i + 1])
     tankers = @deliveries.filter(it => it.is_between(start, end))
     delivered = tankers.sum(it => Int(it.litres))
     wet_from = if start.litres > 0 { start.at } else { tankers.first()?.at else end.at }
@@ -104,39 +135,53 @@ fn average(spans: [Span], counts_dry_spans: Bool) -> Usage? {
 }
 
 // ## What the claims mean by daily use
-// These go by the readings and deliveries alone. They share no function or limit with the code
-// above, so that a slip there can't change them too. Span `i` runs from reading `i` to the next.
+// These share no function or limit with the code above, so that a slip there can't change them too,
+// apart from `readings_with_ticks`, whose own claims say what it gives. Span `i` runs from reading
+// `i` of those to the next.
 
-spec fn History.litres_in_span(self, i: Int) -> Int {
-  (some(start), some(end)) = (@readings.get(i), @readings.get(i + 1)) else return 0
-  start.litres + @delivered_between(start.at, end.at) - end.litres
+spec fn History.reading(self, i: Int) -> Reading? { @readings_with_ticks().get(i) }
+
+spec fn History.span_count(self) -> Int { max(0, @readings_with_ticks().size - 1) }
+
+// Within one moment, the tick comes first, then its delivery, and then the caretaker's reading.
+spec fn are_in_order(first: Reading, second: Reading) -> Bool {
+  first.at < second.at or (first.at == second.at and (first.is_tick or not second.is_tick))
 }
 
-spec fn History.delivered_between(self, after: Moment, through: Moment) -> Int {
-  @deliveries.filter(it => after < it.at and it.at <= through).sum(it => Int(it.litres))
+spec fn came_between(at: Moment, start: Reading, end: Reading) -> Bool {
+  (if start.is_tick { start.at <= at } else { start.at < at })
+    and (if end.is_tick { at < end.at } else { at <= end.at })
+}
+
+spec fn History.litres_in_span(self, i: Int) -> Int {
+  (some(start), some(end)) = (@reading(i), @reading(i + 1)) else return 0
+  start.litres + delivered_between(@deliveries, start, end) - end.litres
+}
+
+spec fn delivered_between(deliveries: [Delivery], start: Reading, end: Reading) -> Int {
+  deliveries.filter(it => came_between(it.at, start, end)).sum(it => Int(it.litres))
 }
 
 // The wait from an empty reading to the next tanker is left out.
 spec fn History.ms_in_span(self, i: Int) -> Int {
-  (some(start), some(end)) = (@readings.get(i), @readings.get(i + 1)) else return 0
+  (some(start), some(end)) = (@reading(i), @reading(i + 1)) else return 0
   if start.litres != 0 { return (end.at - start.at).ms() }
-  refill = @deliveries.filter(it => start.at < it.at and it.at <= end.at).first() else return 0
+  refill = @deliveries.filter(it => came_between(it.at, start, end)).first() else return 0
   (end.at - refill.at).ms()
 }
 
 // Whether a tanker came makes no difference to whether a span counts.
 spec fn History.span_counts(self, i: Int, with_dry: Bool) -> Bool {
-  @litres_in_span(i) >= 0 and (with_dry or @readings.get(i + 1)?.litres != 0)
+  @litres_in_span(i) >= 0 and (with_dry or @reading(i + 1)?.litres != 0)
 }
 
 spec fn History.counted_litres(self, with_dry: Bool) -> Int {
-  range_list(0, @readings.size - 1)
+  range_list(0, @span_count())
     .sum(i => if @span_counts(i, with_dry) { @litres_in_span(i) } else { 0 })
 }
 
 spec fn History.counted_ms(self, with_dry: Bool) -> Int {
-  range_list(0, @readings.size - 1)
-    .sum(i => if @span_counts(i, with_dry) { @ms_in_span(i) } else { 0 })
+  range_list(0, @span_count()).sum(i => if @span_counts(i, with_dry) { @ms_in_span(i) } else { 0 })
 }
 
 pub spec fn History.has_enough_time(self, with_dry: Bool) -> Bool {
@@ -175,46 +220,51 @@ proof fn spans_add_up(history: History, spans: [Span], with_dry: Bool) {
   if spans.size > 0 { spans_add_up(history, spans[..spans.size - 1], with_dry) }
 }
 
-// A tanker that's lost from the sums makes a tank seem to last longer than it will. So if no rise
-// is unexplained and the tank was never found empty, the use is the first reading less the last,
-// plus every litre that was delivered between those two, each counted once.
+// A tanker that's lost from the sums makes a tank seem to last longer than it will. So if no span
+// is left out, the use is the first reading less the last, plus every litre that was delivered
+// between those two, ticked or not, each counted once.
 pub proof fn no_delivery_is_lost(history: History) {
   require history.readings.size >= 2
-  require every i in 1..history.readings.size {
-    history.readings[i - 1].at < history.readings[i].at
-      and history.readings[i].litres > 0
-      and history.litres_in_span(i - 1) >= 0
+
+  spec known = history.readings_with_ticks()
+  spec (first, last) = (known[0], known[known.size - 1])
+  claim if history.usage() is some(found)
+      and (every i in 0..known.size - 1 { history.span_counts(i, found.counts_dry_spans) }) {
+    found.used == first.litres + delivered_between(history.deliveries, first, last) - last.litres
   }
 
-  spec first = history.readings[0]
-  spec last = history.readings[history.readings.size - 1]
-  claim if history.usage() is some(found) {
-    found.used == first.litres + history.delivered_between(first.at, last.at) - last.litres
+  if history.usage() is some(found)
+      and (every i in 0..known.size - 1 { history.span_counts(i, found.counts_dry_spans) }) {
+    spans_join_up(history, known.size - 1, found.counts_dry_spans)
   }
-
-  spans_join_up(history, history.readings.size - 1, with_dry: true)
-  spans_join_up(history, history.readings.size - 1, with_dry: false)
 }
 
 proof fn spans_join_up(history: History, count: Int, with_dry: Bool) {
-  require 0 <= count < history.readings.size
-  require every i in 0..count {
-    history.readings[i].at < history.readings[i + 1].at and history.span_counts(i, with_dry)
-  }
+  spec known = history.readings_with_ticks()
 
+  require 0 <= count < known.size
+  require every i in 0..count { history.span_counts(i, with_dry) }
   decreases count
 
-  spec first = history.readings[0]
-  spec last = history.readings[count]
-  claim first.at <= last.at
+  spec first = known[0]
+  spec last = known[count]
+  claim are_in_order(first, last)
   claim range_list(0, count)
       .sum(i => if history.span_counts(i, with_dry) { history.litres_in_span(i) } else { 0 })
-    == first.litres + history.delivered_between(first.at, last.at) - last.litres
+    == first.litres + delivered_between(history.deliveries, first, last) - last.litres
 
   if count > 0 {
     spans_join_up(history, count - 1, with_dry)
-    spec middle = history.readings[count - 1].at
-    prove history.delivered_between(first.at, last.at)
-      == history.delivered_between(first.at, middle) + history.delivered_between(middle, last.at)
+    deliveries_split(history.deliveries, first, known[count - 1], last)
+  }
+}
+
+proof fn deliveries_split(deliveries: [Delivery], first: Reading, middle: Reading, last: Reading) {
+  require are_in_order(first, middle), are_in_order(middle, last)
+  claim delivered_between(deliveries, first, last)
+    == delivered_between(deliveries, first, middle) + delivered_between(deliveries, middle, last)
+
+  if deliveries.size > 0 {
+    deliveries_split(deliveries[..deliveries.size - 1], first, middle, last)
   }
 }

@@ -54,6 +54,26 @@ test "a tank that's found empty can raise the estimate, but not lower it" {
   expect daily([reading(3, 5_000), reading(13, 0)]) == 500
 }
 
+fn ticked(day: Int, litres: Litres, hour: Int = 8) -> Delivery {
+  Delivery { ..delivery(day, litres, hour), was_dry: true }
+}
+
+test "a tick at or before the first reading is ignored" {
+  readings: List<Reading> = [reading(2, 9_000), reading(3, 8_000)]
+  expect daily(readings, [ticked(1, 6_000), ticked(2, 6_000)]) == 1_000
+}
+
+test "a tick loses none of the twelve hours, on either side" {
+  expect daily([reading(1, 900), reading(1, 800, hour: 9)], [ticked(1, 6_000, hour: 20)]) == 1_800
+  expect daily([reading(1, 0), reading(3, 5_000, hour: 20)], [ticked(3, 6_000)]) == 2_000
+}
+
+test "the water of one ticked delivery is used up by the next" {
+  // 1,000 + 8,000 + 6,000 + 3,000 L go in six days.
+  deliveries: List<Delivery> = [ticked(4, 6_000), delivery(5, 3_000), ticked(7, 12_000)]
+  expect daily([reading(1, 9_000), reading(2, 8_000)], deliveries) == 3_000
+}
+
 type Small = Int where 1 <= it <= 40
 
 // What happens on one day of a simulated building.

@@ -121,8 +121,11 @@ view Sums(building: Summary, sums: List<Sum>) {
     column("used", "= Used", numeric: true),
     column("verdict", "Counted"),
   ]
-  live table =
-    data_table.table(sums.map(sum => SumRow { sum }), row => "{row.sum.span.end.at}", @columns)
+  live table = data_table.table(
+    sums.map(sum => SumRow { sum }),
+    row => "{row.sum.span.end.at} {row.sum.span.end.is_tick}",
+    @columns,
+  )
 
   if building.outlook is :known(forecast) {
     <p class="total">
@@ -143,6 +146,7 @@ view Sums(building: Summary, sums: List<Sum>) {
 fn sum_text(sum: Sum, field: Str) -> Text {
   span = sum.span
   match (field, sum.verdict) {
+    ("at", _) if span.end.is_tick => "{words.moment(span.end.at)} (tanker found it dry)"
     ("at", _) => words.moment(span.end.at)
     ("length", :counted) if span.start.litres == 0 => {
       "{words.length(span.end.at - span.wet_from)} with water"
