@@ -1,7 +1,7 @@
 // In these scenes it's Monday 1 March, and the window is from Wednesday 3 to Sunday 7 March.
 import tasks
 import test_tabs { css, wait }
-import server/scenarios { TestClient, kill, move_clock, start }
+import server/scenarios { TestClient, checkpoint, kill, move_clock, start }
 import ../share/chennai { march }
 import ./account { signed_in }
 import ./buildings { add_building, kaveri }
@@ -218,6 +218,63 @@ test "a proposal is flagged when the window or the load changes under it" with s
     })))
 
     expect mani.send(Server.buildings.one(id)).trouble == :other_load
+  })
+}
+
+// ## A dry tank
+
+test "a tank that ran dry two days ago gets a tanker for today or tomorrow"
+    with scenarios, test_tabs {
+  play(() => {
+    (mani, devi, id) = usual_people()
+    read_tank(mani, id, day: -4, litres: 9_000)
+    read_tank(mani, id, day: -2, litres: 3_000)
+    propose_day(devi, id, 1)
+    expect propose_day(devi, id, 0) fails e and e.message == "Sun 28 Feb has already passed."
+    expect propose_day(devi, id, 3) fails e
+      and e.message == "That's too late. The tank is dry, so choose today or tomorrow."
+
+    office = devi.open_tab("/buildings/{id}")
+    office.click("Change the day for Kaveri Flats")
+    expect office.texts(css(".day strong")) == ["Mon 1 Mar", "Tue 2 Mar"]
+    office.click(css("[value='2027-03-02']"))
+    office.click("Propose it")
+    tab = mani.open_tab("/")
+    tab.click("Confirm Tue 2 Mar")
+    office.visit("/runs")
+    expect office.texts(css(".amount small")) == ["as early as possible"]
+    expect office.is_visible("Confirmed")
+    expect office.count(css(".trouble")) == 0 and tab.count(css(".trouble")) == 0
+
+    mani.send(Server.readings.add(id, 19_000, none))
+    wait(3s)
+    expect standing(mani, id) == (2, :confirmed) and tab.texts(css(".figure"))[2] == "Fri 5 Mar"
+    expect office.texts(css(".trouble"))
+      == ["By the latest forecast, a full load won't fit that day."]
+    expect office.count(css(".amount small")) == 0
+  })
+}
+
+test "a dry tank with no forecast gets one tanker, and then no more" with scenarios, test_tabs {
+  play(() => {
+    (mani, devi, id) = usual_people()
+    read_tank(mani, id, day: 1, litres: 0)
+    since = checkpoint()
+    propose_day(devi, id, 1)
+    wait(20s)
+    expect since.outgoing_calls("MAIL mani@example.com").count(it => it.body.contains("Mon 1 Mar"))
+      == 1
+    confirm_day(mani, id)
+    shown = mani.send(Server.buildings.one(id))
+    expect shown.window is none and shown.stage is :dry and shown.trouble is none
+    expect devi.open_tab("/runs").texts(css(".amount small")) == ["as early as possible"]
+
+    move_clock(30m)
+    deliver(devi, id, day: 1, litres: 12_000, hour: 15)
+    expect standing(devi, id) is none
+    for day in 1..=3 {
+      expect propose_day(devi, id, day) fails e and e.message.contains("has no forecast")
+    }
   })
 }
 
