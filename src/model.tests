@@ -81,19 +81,43 @@ fn Model.average(self, with_dry: Bool) -> Int {
   if hours < 12 { 0 } else { (used * 48 + hours) / (2 * hours) }
 }
 
-// Returns the daily use, the first day that a load fits, and the last that begins with water.
-fn Model.forecast(self) -> (Int, Int, Int)? {
-  daily = max(@average(with_dry: true), @average(with_dry: false))
-  if daily == 0 or @events.count(it => it.is_reading) < 2 { return none }
+// Returns the water just after the last event, and that event's hour.
+fn Model.level(self, daily: Int) -> (Int, Int) {
   var water = 0, hour = @events[0].hour
   for event in @events_with_ticks() {
     left = if event.is_reading { 0 } else { max(0, water - (event.hour - hour) * daily / 24) }
     (water, hour) = (min(20_000, left + event.litres), event.hour)
   }
 
+  (water, hour)
+}
+
+// Returns the daily use, the first day that a load fits, and the last that begins with water.
+fn Model.forecast(self) -> (Int, Int, Int)? {
+  daily = max(@average(with_dry: true), @average(with_dry: false))
+  if daily == 0 or @events.count(it => it.is_reading) < 2 { return none }
+  (water, hour) = @level(daily)
   first = (hour * daily + max(0, water + @load - 20_000) * 24).floor_div(24 * daily)
   last = (hour * daily + water * 24 - 1).floor_div(24 * daily)
   (daily, first, max(first, last))
+}
+
+fn Model.is_dry(self) -> Bool {
+  (daily, _, _) = @forecast() else return @events.last() is some(last) and last.litres == 0
+  (water, hour) = @level(daily)
+  water * 48 <= (2 * (@now - hour) + 1) * daily
+}
+
+fn Model.is_good_day(self, day: Int) -> Bool {
+  today = @now / 24
+  if @is_dry() { return day == today or day == today + 1 }
+  (_, first, last) = @forecast() else return false
+  max(today, first) <= day <= last
+}
+
+fn Model.has_warning(self) -> Bool {
+  open = @open_booking() else return false
+  open.answer is not :declined(_) and not (@is_good_day(open.day) and open.load == @load)
 }
 
 fn Model.log(edit self, event: Event) -> Bool {
@@ -120,8 +144,7 @@ fn Model.apply(edit self, step: Step) -> Bool {
       if @is_paused and open is none and @open_booking() is not none { @booking = none }
     }
     :propose(ahead) => {
-      (_, first, last) = @forecast() else return false
-      if @is_paused or not (max(today, first) <= today + ahead <= last) { return false }
+      if @is_paused or not @is_good_day(today + ahead) { return false }
       @booking = Booking { day: today + ahead, load: @load, made: @now }
     }
     :withdraw => if open is none { return false } else { @booking = none }
@@ -224,6 +247,8 @@ test "the server accepts and shows what a plain model does" (steps: Steps) with 
       expect shown.plan.offer.map(it => (it.terms.day, Int(it.terms.litres), it.answer))
         == model.open_booking().map(it => (march(it.day), it.load, it.answer))
       expect (shown.stage is :paused) == model.is_paused
+      expect (shown.stage is :dry) == (model.is_dry() and not model.is_paused)
+      expect (shown.trouble is not none) == model.has_warning()
       expect mani.send(Server.logbook.lines(id))
           .map(it => (it.kind is :reading, it.litres, it.was_dry))
         == model.events.reversed().map(it => (it.is_reading, it.litres, it.was_dry))

@@ -278,6 +278,43 @@ test "a dry tank with no forecast gets one tanker, and then no more" with scenar
   })
 }
 
+// With no first reading, there's no forecast. The rest ran dry days ago, ran dry this morning, or
+// will this afternoon.
+test "whenever the board says dry, just today and tomorrow are offered and accepted"
+    with scenarios, test_tabs {
+  (first, day, last) = each(
+    (none, -3, 0),
+    (some(9_000), -3, 0),
+    (some(9_000), -3, 3_000),
+    (some(9_000), 0, 4_500),
+    (some(9_000), 0, 5_200),
+  )
+
+  // The second is 12:30 am in Chennai, when it's still the day before in UTC.
+  (later, today) = each((0h, 1), (10h, 2))
+  play(() => {
+    (mani, _, id) = usual_people()
+    if first is some(litres) { read_tank(mani, id, day - 1, litres) }
+    read_tank(mani, id, day, last)
+    move_clock(later)
+    devi = signed_in("devi")
+    office = devi.open_tab("/")
+    is_dry = last != 5_200 or today == 2
+    expect (office.texts(css(".stage")) == ["Dry"]) == is_dry
+
+    names: List<Text> = ["Mon 1 Mar", "Tue 2 Mar", "Wed 3 Mar"]
+    good_days: List<Int> = if is_dry { [today, today + 1] } else { [today] }
+    office.click("Propose a day for Kaveri Flats")
+    expect office.texts(css(".day strong")) == good_days.map(it => names[it - 1])
+    expect office.texts(css(".day .hours")).all(it => (it == "as early as possible") == is_dry)
+    for asked in 0..=4 {
+      reply = devi.post_call(Server.proposals.propose(seen_plan(devi, id), march(asked)))
+      expect reply.status() == if good_days.has(asked) { 200 } else { 400 }
+      expect devi.send(Server.buildings.one(id)).trouble is none
+    }
+  })
+}
+
 // ## Through the page
 
 test "a day is proposed, declined, changed, confirmed and withdrawn" with scenarios, test_tabs {

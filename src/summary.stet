@@ -62,10 +62,11 @@ pub spec fn Summary.is_true_to(self, db: State, now: Moment) -> Bool {
   }
 
   is_flagged_if_unsound = if @plan.offer is some(open) and open.answer is not :declined(_) {
+    is_rescue = @stage is :dry and open.terms.day.day_number() <= chennai.day_number_of(now) + 1
     (@trouble is none)
       == (open.terms.day >= chennai.day(now)
         and open.terms.litres == @details.load
-        and @window?.has(open.terms.day) == true)
+        and (is_rescue or @window?.has(open.terms.day) == true))
   } else {
     @trouble is none
   }
