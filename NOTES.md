@@ -1,7 +1,6 @@
 # Notes
 
 ## Open questions
-- **May a delivery be proposed for a tank that ran dry before today, or that has no forecast?** The brief says "within that window", and such a tank has none, so the answer here is no. A dry tank goes to the top of the dispatcher's board. The dispatcher phones the caretaker, sends a tanker and records the delivery, which needs no proposal.
 - **Do the window's first and last days count, when only part of each is any use?** Here they do, since a small tank's whole window may be a few hours. The screens give the hour, as in "after 4 pm". So a day counts even if the tank runs dry at 2 am, before any tanker is out. It also counts if the tank ran dry earlier today, since today is the soonest that one can come, and the screens then say "as early as possible". If tankers keep set hours, the window could go by those instead.
 - **What if a new reading moves the window away from a proposed day?** Here the proposal stands and can still be confirmed, since a late tanker is better than none. Both people are warned, and the dispatcher is asked to propose again.
 - **Should a caretaker be mailed when a confirmed tanker is withdrawn?** Here they aren't, so one who doesn't open the app may wait for a tanker that isn't coming.
@@ -23,7 +22,7 @@ The forecast:
 - From the hour that the window opens until the hour that it closes, the forecast has room for a full load and still has water in the tank.
 
 Deliveries:
-- A delivery is only proposed for a day in the window, and never for a day that has passed.
+- A delivery is proposed only for a day in the window that hasn't passed, or for today or tomorrow if the tank is dry.
 - A confirmation applies only to the date that was on the caretaker's screen. A new date needs a new confirmation.
 - Nobody confirms a date that has passed.
 - A building has at most one proposal at a time.
@@ -58,6 +57,8 @@ What's saved:
 - A caretaker can decline a proposal, with a reason, even after confirming it. A declined day can't be confirmed unless it's proposed again.
 - A delivery closes the proposal, whatever its answer, if it's on or after the proposed day and later than the proposal itself. It reopens if every such delivery is removed, or is withdrawn if the building has been paused by then.
 - The dispatcher is offered the first 28 days that are left of a window.
+- A building that the board calls dry is offered today and tomorrow, with or without a forecast, and any other day is refused. One with no forecast that isn't dry gets no proposal.
+- While a tank is dry, a proposal for today or tomorrow has no warning about the window, and its hours are "as early as possible". Once it isn't dry, the usual rules apply.
 - A building "needs a day" if its proposal was declined or has a warning, or if it has none and is dry or within 7 days of its window. A paused one does only for a warning.
 - A caretaker is mailed each proposal. Nothing else about deliveries is mailed, not even a withdrawal.
 - A building that's handed over keeps its records, its phone number and its proposal, along with any answer. It can only go to a caretaker whose account is enabled, and their invitation can't then be withdrawn.

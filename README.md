@@ -25,7 +25,7 @@ The proofs take Stet's libraries on trust, including the store, signing in and c
 **Every change that the server can make** (src/rules.stet). These are also checked as each change is saved.
 - Only its caretaker adds or removes a building, edits its details, changes its readings, or confirms or declines its proposal.
 - Only a dispatcher hands a building over, changes deliveries, or makes, withdraws or closes a proposal.
-- A new proposal is for a day in the window that the building's saved records give.
+- A new proposal is for a day in the window that the building's saved records give, or for today or tomorrow if they show the tank as dry.
 - An answer never carries over to another day, and no day is proposed or confirmed once it has passed.
 - Whenever a building's deliveries change, any proposal that it's left with is open exactly when none of them is both on or after the proposed day and no earlier than the proposal itself.
 - No change brings about a paused building with a tanker that's proposed or confirmed for today or later.
@@ -40,7 +40,8 @@ The proofs take Stet's libraries on trust, including the store, signing in and c
 - There's a forecast exactly when that estimate is at least a litre a day, and never with fewer than two saved readings, whatever is ticked.
 - It starts from the last reading plus the deliveries since, less what was used meanwhile, and stays between empty and full. A ticked delivery goes into an empty tank. From then on, the window is exactly the time in which a full load fits and there's still water (src/forecast.stet).
 - The window's days are Chennai's, and only the first and last have hours outside it. Each has a moment inside it, unless the window has no length (share/window.stet).
-- What's sent for a building is that forecast, the water left now to within five litres, and its saved details and open proposal. Unless it was declined, that proposal is flagged exactly when its day has passed or isn't in the window, or the load has changed (src/summary.stet, src/buildings.stet).
+- A tank is dry exactly when its forecast has reached empty, or when it has no forecast, was last read as empty and has had no delivery since (src/forecast.stet).
+- What's sent for a building is that forecast, the water left now to within five litres, whether it's dry (unless it's paused), and its saved details and open proposal. Unless it was declined, that proposal is flagged exactly when its day has passed, the load has changed, or its day is neither in the window nor a dry tank's today or tomorrow (src/summary.stet, src/buildings.stet).
 
 **Caretakers see only their own buildings** (src/privacy.stet, src/buildings.stet).
 - A caretaker's list has all of their buildings and no others. A dispatcher's has every one.
@@ -49,7 +50,7 @@ The proofs take Stet's libraries on trust, including the store, signing in and c
 - These proofs list the calls by hand, so they don't cover one that's added later. It's only tested that nothing leaks through the reply when a caretaker adds or changes a building of their own, and that they can't use a dispatcher's calls.
 
 **Proposing and confirming** (src/proposals.stet, site/src/app.stet).
-- A day passes the check for proposing exactly when it's in the window and hasn't passed. What's then saved is the day and the load that the page sent, with no answer.
+- A day passes the check for proposing exactly when it's in the window and hasn't passed, or for a dry tank, exactly when it's today or tomorrow. What's then saved is the day and the load that the page sent, with no answer.
 - Any confirmation that the page sends is for the day that's named in the label made for its button. This rests on Stet's experimental model of pages. Drawing that label on that button, and how a date is written, are only tested.
 - The server accepts a confirmation exactly when it's from the building's caretaker, the proposal and the load are still as the page sent them, and the day hasn't passed or been declined. What's confirmed is that day and load.
 
@@ -58,7 +59,7 @@ A full load is no larger than the tank, and only a dispatcher sets someone else'
 
 ## What's only tested
 Everything else. That includes:
-- All that the screens draw, the chart's points, the list of sums, a tank's stage, the run sheet and the mail.
+- All that the screens draw, the chart's points, the list of sums, a tank's stages other than dry, the run sheet and the mail.
 - That a change of deliveries keeps the proposal, unless the building is paused, and that valid changes other than a confirmation are accepted. src/model.tests compares the main ones with a plain model, over generated steps.
 - Accounts, roles, who can be handed a building, when one can be removed, and the limits on names, counts and dates in NOTES.md.
 - Old screens, two people acting at once, lost replies and crashes.

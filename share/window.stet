@@ -20,6 +20,13 @@ pub fn Window.has(self, day: time.Date) -> Bool {
   @first_day() <= day <= @last_day()
 }
 
+// A dry tank's window is over, if it had one, so these are its days instead.
+pub fn is_today_or_tomorrow(day: time.Date, today: time.Date) -> Bool {
+  claim result == (day == today or day.day_number() == today.day_number() + 1)
+
+  0 <= time.days_between(today, day) <= 1
+}
+
 // Says which part of a day is inside the window, if it opens or the tank runs dry on that day.
 pub fn Window.hours_on(self, day: time.Date) -> Text? {
   match (day == @first_day(), day == @empty_day()) {

@@ -1,4 +1,5 @@
 // The dispatcher's board, with a building in each state. It's Monday 1 March.
+import calls { Seen }
 import test_tabs { css }
 import server/scenarios { TestClient }
 import ./account { joined }
@@ -7,6 +8,7 @@ import ./logbook { deliver, read_tank }
 import ./main { play }
 import ./people { invited }
 import ./proposals { confirm_day, propose_day, seen_plan, with_proposal }
+import ./readings
 import ./state { PlaceName }
 import ./usage { Litres }
 
@@ -60,8 +62,7 @@ test "the board has the most urgent first, and says what each needs" with scenar
       "Thu 4 Mar is proposed",
       "Thu 4 Mar is too early",
     ]
-    expect tab.count("Call 98400 12345") == 1
-      and not tab.is_visible("Propose a day for Vaigai Towers")
+    expect tab.count("Call 98400 12345") == 0 and tab.is_visible("Propose a day for Vaigai Towers")
     expect tab.is_visible("Change the day for Cooum View")
       and not tab.is_visible("Change the day for Palar Court")
   })
@@ -99,5 +100,16 @@ test "a building needs a day once its window is a week away" with scenarios, tes
     _ = add_read(mani, "Fits on the 9th", 19_000, 17_000)
     tab.visit("/?filter=booking:needed")
     expect tab.texts(css("a.name")) == ["Fits on the 8th"]
+  })
+}
+
+test "a building that needs a day and has none to offer gets a phone link"
+    with scenarios, test_tabs {
+  play(() => {
+    (mani, devi, id) = with_proposal()
+    mani.send(Server.readings.remove(Seen.of(mani.send(Server.logbook.lines(id))[0])))
+    tab = devi.open_tab("/")
+    expect tab.is_visible("Call 98400 12345")
+      and not tab.is_visible("Change the day for Kaveri Flats")
   })
 }

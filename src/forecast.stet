@@ -46,6 +46,21 @@ pub fn Outlook.forecast(self) -> Forecast? {
   if self is :known(found) { found } else { none }
 }
 
+// It takes no forecast to know that an empty tank stays empty.
+pub fn Outlook.is_dry(self, history: History, now: Moment) -> Bool {
+  claim if self is :known(found) { result == (now >= found.window.empty_at) }
+  claim if self is not :known(_) {
+    result
+      == (history.readings.last() is some(read)
+        and read.litres == 0
+        and not any delivery in history.deliveries { delivery.at > read.at })
+  }
+
+  if @forecast() is some(found) { return now >= found.window.empty_at }
+  last = history.readings.last() else return false
+  last.litres == 0 and history.deliveries.all(delivery => delivery.at <= last.at)
+}
+
 // A reading can be over the tank's size, if that size has been corrected since.
 pub fn Level.of_reading(reading: Reading, tank: Litres) -> Level {
   Level { at: reading.at, litres: min(reading.litres, tank) }

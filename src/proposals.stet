@@ -3,6 +3,7 @@ import calls { Seen }
 import time
 import server/backend { Staff, Tx, User }
 import ../share/chennai
+import ../share/window { is_today_or_tomorrow }
 import ../share/words
 import ./access
 import ./access { Permit }
@@ -44,16 +45,27 @@ export mutation propose(
   seen.check_unchanged(plan(db, permit))
   if permit.building.is_paused { fail calls.invalid("This building's deliveries are paused.") }
   details = permit.building.details
-  outlook = forecast.outlook(db.recent_history(permit), details.tank, details.load)
-  check_day(outlook, day, today: chennai.day(tx.now))
+  history = db.recent_history(permit)
+  outlook = forecast.outlook(history, details.tank, details.load)
+  check_day(outlook, outlook.is_dry(history, tx.now), day, today: chennai.day(tx.now))
 
   terms = Terms { day, litres: details.load, made_at: tx.now }
   db.set_proposal(permit, Proposal { terms })
   proposal_mail.announce(edit tx, permit, terms)
 }
 
-fn check_day(outlook: Outlook, day: time.Date, today: time.Date) {
-  claim succeeds == (day >= today and outlook is :known(found) and found.window.has(day))
+fn check_day(outlook: Outlook, is_dry: Bool, day: time.Date, today: time.Date) {
+  claim succeeds
+    == if is_dry {
+      is_today_or_tomorrow(day, today)
+    } else {
+      day >= today and outlook is :known(found) and found.window.has(day)
+    }
+
+  if is_dry {
+    if is_today_or_tomorrow(day, today) { return }
+    fail calls.invalid("The tank is dry, so choose today or tomorrow.")
+  }
 
   window = outlook.forecast()?.window
     else fail calls.invalid("This building has no forecast, so there's no window to propose in.")

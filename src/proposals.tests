@@ -230,9 +230,10 @@ test "a tank that ran dry two days ago gets a tanker for today or tomorrow"
     read_tank(mani, id, day: -4, litres: 9_000)
     read_tank(mani, id, day: -2, litres: 3_000)
     propose_day(devi, id, 1)
-    expect propose_day(devi, id, 0) fails e and e.message == "Sun 28 Feb has already passed."
-    expect propose_day(devi, id, 3) fails e
-      and e.message == "That's too late. The tank is dry, so choose today or tomorrow."
+    for day in [0, 3] {
+      expect propose_day(devi, id, day) fails e
+        and e.message == "The tank is dry, so choose today or tomorrow."
+    }
 
     office = devi.open_tab("/buildings/{id}")
     office.click("Change the day for Kaveri Flats")

@@ -60,8 +60,8 @@ pub State is saved_state.Stored {
     proved require kept_days
 
     kept_windows = tx.keeps_rule(
-      "a delivery is only proposed within the window",
-      days_are_in_windows(before, after, owner => private_rows.read_as(owner)),
+      "a delivery is only proposed within the window, or for today or tomorrow if the tank is dry",
+      days_are_in_windows(before, after, tx.now, owner => private_rows.read_as(owner)),
     )
     proved require kept_windows
 
@@ -183,12 +183,19 @@ fn days_are_ahead(before: State, after: State, today: time.Date) -> Bool {
   })
 }
 
-fn days_are_in_windows(before: State, after: State, reader_for: fn(Str) -> Reader) -> Bool {
+fn days_are_in_windows(
+  before: State,
+  after: State,
+  at: Moment,
+  reader_for: fn(Str) -> Reader,
+) -> Bool {
   after.proposals.all_changes(before.proposals, (id, was, new_row) => {
     now = new_row else return true
     if was?.terms == now.terms { return true }
     details = after.details_of(id, reader_for) else return false
-    outlook = forecast.outlook(after.history_of(id), details.tank, details.load)
+    history = after.history_of(id)
+    outlook = forecast.outlook(history, details.tank, details.load)
+    if outlook.is_dry(history, at) { return is_today_or_tomorrow(now.terms.day, chennai.day(at)) }
     outlook is :known(found) and found.window.has(now.terms.day)
   })
 }

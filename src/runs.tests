@@ -136,7 +136,8 @@ test "every screen gives the hour that a tank runs dry until then, and then says
     expect office.texts(css(".amount small")) == [advice]
     office.click("Kaveri Flats")
     office.click("Change the day for Kaveri Flats")
-    expect office.texts(css(".day .hours")) == [advice]
+    expect office.texts(css(".day .hours"))
+      == List<Text>.filled(if hour < 20 { 1 } else { 2 }, advice)
   })
 }
 

@@ -11,6 +11,7 @@ import server/private_rows { Private, Reader }
 import server/saved_state
 import server/store
 import ../share/chennai
+import ../share/window { is_today_or_tomorrow }
 import ./access { Permit }
 import ./forecast
 import ./roles { Role }

@@ -131,6 +131,14 @@ test "a delivery is only proposed within the window" {
   expect who_may(db => db.proposals.put("k", proposal_for(5)), read_once).is_empty()
 }
 
+test "a dry tank's delivery is only proposed for today or tomorrow, with or without a forecast" {
+  var dry = if each(true, false) { usual_state() } else { State {} }
+  dry.buildings.put("k", building_of(:mani))
+  dry.readings.put(("k", march_at(2, 8)), entry(0))
+  expect [3, 4, 5, 6].map(day => who_may(db => db.proposals.put("k", proposal_for(day)), dry).size)
+    == [0, 1, 1, 0]
+}
+
 test "a change of deliveries leaves a proposal open exactly when none of them meets it" {
   early = ("k", march_at(3, 23))
   on_time = ("k", march_at(4, 0))

@@ -2,7 +2,7 @@
 import time
 import server/backend { User }
 import ../share/chennai
-import ../share/window { Window }
+import ../share/window { Window, is_today_or_tomorrow }
 import ./access
 import ./access { Permit }
 import ./account
@@ -39,10 +39,12 @@ pub data Summary {
 // Whether the forecast and the proposal here are the ones that the building's saved rows give.
 pub spec fn Summary.is_true_to(self, db: State, now: Moment) -> Bool {
   has_saved_details = db.saved_building(@id)?.details == @details
+  is_paused = db.saved_building(@id)?.is_paused == true
   has_its_outlook = any history: History {
     db.is_recent_history(@id, history)
       and forecast.is_outlook_for(@outlook, history, @details.tank, @details.load)
       and @last_reading == history.readings.last()
+      and (@stage is :dry) == (not is_paused and @outlook.is_dry(history, now))
   }
 
   figures_agree = if @outlook is :known(found) {
@@ -62,11 +64,11 @@ pub spec fn Summary.is_true_to(self, db: State, now: Moment) -> Bool {
   }
 
   is_flagged_if_unsound = if @plan.offer is some(open) and open.answer is not :declined(_) {
-    is_rescue = @stage is :dry and open.terms.day.day_number() <= chennai.day_number_of(now) + 1
+    is_urgent = @stage is :dry and open.terms.day.day_number() <= chennai.day_number_of(now) + 1
     (@trouble is none)
       == (open.terms.day >= chennai.day(now)
         and open.terms.litres == @details.load
-        and (is_rescue or @window?.has(open.terms.day) == true))
+        and (is_urgent or @window?.has(open.terms.day) == true))
   } else {
     @trouble is none
   }
@@ -90,6 +92,7 @@ pub fn of(db: State, user: User, permit: Permit, now: Moment) -> Summary {
   water = outlook.forecast().map(it => it.start.left_at(now, it.usage.daily))
   window = outlook.forecast()?.window
   plan = proposals.plan(db, permit)
+  stage = if permit.building.is_paused { Stage.paused } else { stage_of(history, outlook, now) }
   Summary {
     id: permit.id,
     details,
@@ -100,41 +103,36 @@ pub fn of(db: State, user: User, permit: Permit, now: Moment) -> Summary {
     outlook,
     window,
     water: water.map(litres => min(details.tank, (litres + 5) / 10 * 10)),
-    stage: if permit.building.is_paused { :paused } else { stage(history, outlook, now) },
+    stage,
     plan,
-    trouble: trouble(plan, window, chennai.day(now)),
+    trouble: trouble(plan, window, is_dry: stage is :dry, chennai.day(now)),
     allowed: access.allowed(user, permit),
   }
 }
 
-fn stage(history: History, outlook: Outlook, now: Moment) -> Stage {
-  window = outlook.forecast()?.window
-    else return if was_left_empty(history) { :dry } else { :no_forecast }
-  if now >= window.empty_at { return :dry }
+fn stage_of(history: History, outlook: Outlook, now: Moment) -> Stage {
+  if outlook.is_dry(history, now) { return :dry }
+  window = outlook.forecast()?.window else return :no_forecast
   if window.empty_at - now <= 48h { return :running_low }
   if now >= window.fits_at { :has_room } else { :no_room }
 }
 
-// It takes no forecast to know that an empty tank stays empty.
-fn was_left_empty(history: History) -> Bool {
-  last = history.readings.last() else return false
-  last.litres == 0 and history.deliveries.all(delivery => delivery.at <= last.at)
-}
-
-fn trouble(plan: Plan, latest_window: Window?, today: time.Date) -> Trouble? {
-  // Nobody is left expecting a tanker outside the window without a warning.
+fn trouble(plan: Plan, latest_window: Window?, is_dry: Bool, today: time.Date) -> Trouble? {
+  // Nobody is left expecting a tanker outside the window without a warning, unless it's on its way
+  // to a dry tank today or tomorrow.
   claim if plan.offer is some(open) and open.answer is not :declined(_) {
     (result is none)
       == (open.terms.day >= today
         and open.terms.litres == plan.load
-        and latest_window is some(days)
-        and days.has(open.terms.day))
+        and ((is_dry and is_today_or_tomorrow(open.terms.day, today))
+          or latest_window?.has(open.terms.day) == true))
   }
 
   offer = try plan.offer
   if offer.answer is :declined(_) { return none }
   if offer.terms.day < today { return :passed }
   if offer.terms.litres != plan.load { return :other_load }
+  if is_dry and is_today_or_tomorrow(offer.terms.day, today) { return none }
   window = latest_window else return :no_forecast
   if offer.terms.day < window.first_day() { return :too_early }
   if offer.terms.day > window.last_day() { :too_late } else { none }

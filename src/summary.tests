@@ -147,8 +147,20 @@ test "a tanker on the window's first or last day has no warning" {
   troubles = [2, 3, 7, 8].map(day => {
     terms = state.Terms { day: march(day), litres: 12_000, made_at: march_at(1, 12) }
     offer = proposals.Offer { terms, answer: :confirmed }
-    trouble(Plan { building_id: "k", load: 12_000, offer }, window, today: march(2))
+    trouble(Plan { building_id: "k", load: 12_000, offer }, window, is_dry: false, today: march(2))
   })
 
   expect troubles == [some(:too_early), none, none, some(:too_late)]
+}
+
+test "a dry tank's tanker is still flagged for another load, or for any other day" {
+  window = each(none, some(Window { fits_at: march_at(-3, 8), empty_at: march_at(0, 8) }))
+  troubles = [(1, 12_000), (2, 12_000), (3, 12_000), (3, 6_000), (4, 12_000)].map(((day, load)) => {
+    terms = state.Terms { day: march(day), litres: 12_000, made_at: march_at(1, 12) }
+    offer = proposals.Offer { terms, answer: :confirmed }
+    trouble(Plan { building_id: "k", load, offer }, window, is_dry: true, today: march(2))
+  })
+
+  later = if window is none { Trouble.no_forecast } else { Trouble.too_late }
+  expect troubles == [some(:passed), none, none, some(:other_load), some(later)]
 }

@@ -77,6 +77,17 @@ test "a paused building gets no proposals until it's resumed" with scenarios, te
   })
 }
 
+test "a paused building gets no proposal, even when it's dry" with scenarios, test_tabs {
+  play(() => {
+    (mani, devi, id) = usual_people()
+    read_tank(mani, id, day: 0, litres: 0)
+    mani.send(Server.upkeep.set_paused(id, true))
+    expect propose_day(devi, id, 1) fails e
+      and e.message == "This building's deliveries are paused."
+    expect not devi.open_tab("/buildings/{id}").is_visible("Propose a day for Kaveri Flats")
+  })
+}
+
 test "removing a delivery doesn't send a tanker to a building that has since been paused"
     with scenarios {
   play(() => {

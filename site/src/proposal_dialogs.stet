@@ -14,6 +14,7 @@ import ./tank { best_hours }
 // Returns the days that can be proposed now, up to four weeks' worth.
 pub fn open_days(building: Summary) -> List<time.Date> {
   if building.stage is :paused { return [] }
+  if building.stage is :dry { return chennai.days_from(building.today, 2) }
   window = building.window else return []
   chennai.days_from(max(building.today, window.first_day()), 28).filter(day => window.has(day))
 }
@@ -49,7 +50,7 @@ view ProposeDialog(building: Summary, on.close) {
         <h2>"Which day should the tanker come?"</h2>
         <p>"{words.litres(building.plan.load)} for {building.details.name}"</p>
       </hgroup>
-      <fieldset name="day" class="days" aria-label="Days in the window">
+      <fieldset name="day" class="days" aria-label="Days to choose from">
         for day in open_days(building) key day {
           <DayChoice building={building} day={day} planned={@planned}/>
         }

@@ -110,7 +110,7 @@ view NoOfferText(building: Summary) {
 
 table advice(stage: summary.Stage, is_dispatcher: Bool, has_days: Bool) -> Str {
   :paused | _     | _     => "Deliveries are paused. They can be resumed from this building's menu."
-  :dry    | true  | _     => "The tank is dry. Phone the caretaker, send a tanker, and record the delivery."
+  :dry    | true  | _     => "The tank is dry. Propose today or tomorrow, for the caretaker to confirm."
   :dry    | false | _     => "Your tank shows as dry on the dispatcher's board. Phone them now, or add a reading if that's wrong."
   _       | _     | false => "One can be proposed as soon as there's a forecast."
   _       | true  | true  => "Pick a day in the window, for the caretaker to confirm."

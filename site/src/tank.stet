@@ -1,6 +1,7 @@
 // The small pieces that say how a building's tank stands.
 import time
 import ../../share/chennai
+import ../../share/window { is_today_or_tomorrow }
 import ../../share/words
 import ../../src/forecast { Outlook }
 import ../../src/summary { Stage, Summary }
@@ -28,7 +29,7 @@ pub view StageBadge(stage: Stage) {
 
 // When a tanker should come on this day. It's none if any hour will do, or if none will.
 pub fn best_hours(building: Summary, day: time.Date) -> Text? {
-  if building.stage is :dry and day == building.today { return "as early as possible" }
+  if building.stage is :dry and is_today_or_tomorrow(day, building.today) { return "as early as possible" }
   building.window?.hours_on(day)
 }
 
