@@ -1,8 +1,8 @@
-import server/scenarios { checkpoint, move_clock, set_peer, wait }
-import ./logbook { read_twice, usual_people }
+import server/scenarios { Checkpoint, checkpoint, move_clock, set_peer, wait }
+import ./logbook { read_tank, read_twice, usual_people }
 import ./main { play }
 import ./people { id_of, invited }
-import ./proposals { propose_day, seen_plan }
+import ./proposals { confirm_day, propose_day, seen_plan }
 import ./upkeep { tenure }
 
 test "a caretaker is mailed the day, the amount and a link" with scenarios {
@@ -75,5 +75,56 @@ test "a delayed mail still goes on the proposed day, but not after it" with scen
     set_peer("smtp", :ok)
     wait(15m)
     expect since.outgoing_calls("MAIL mani@example.com").size == mails
+  })
+}
+
+// ## Tankers that are called off
+
+// Returns how many of the mails to this person have this text.
+pub fn mails_saying(since: Checkpoint, name: Str, text: Str) -> Int {
+  since.outgoing_calls("MAIL {name}@example.com").count(it => it.body.contains(text))
+}
+
+test "a caretaker hears that a withdrawn tanker is off, despite an outage and a later proposal"
+    with scenarios {
+  play(() => {
+    (mani, devi, id) = usual_people()
+    read_tank(mani, id, day: 0, litres: 10_000)
+    read_tank(mani, id, day: 1, litres: 8_000)
+    propose_day(devi, id, 2)
+    confirm_day(mani, id)
+    wait(20s)
+    set_peer("smtp", :down)
+    devi.send(Server.proposals.withdraw(seen_plan(devi, id)))
+    propose_day(devi, id, 3)
+    wait(20s)
+
+    since = checkpoint()
+    set_peer("smtp", :ok)
+    wait(15m)
+    expect mails_saying(since, "mani", "Kaveri Flats on Tue 2 Mar is off") == 1
+    expect mails_saying(since, "mani", "12,000 L to Kaveri Flats on Wed 3 Mar") == 1
+
+    devi.send(Server.proposals.withdraw(seen_plan(devi, id)))
+    wait(15m)
+    expect since.outgoing_calls("MAIL").size == 2
+  })
+}
+
+test "a caretaker hears both that a moved tanker is off and which day is proposed" with scenarios {
+  play(() => {
+    (mani, devi, id) = usual_people()
+    read_tank(mani, id, day: 0, litres: 10_000)
+    read_tank(mani, id, day: 1, litres: 8_000)
+    propose_day(devi, id, 2)
+    confirm_day(mani, id)
+    wait(20s)
+
+    since = checkpoint()
+    propose_day(devi, id, 4)
+    wait(20s)
+    expect mails_saying(since, "mani", "Kaveri Flats on Tue 2 Mar is off") == 1
+    expect mails_saying(since, "mani", "12,000 L to Kaveri Flats on Thu 4 Mar") == 1
+    expect mails_saying(since, "mani", "https://app.example/buildings/{id}") == 2
   })
 }
