@@ -1,13 +1,14 @@
 // Plays generated days at the office against the real server and against a plain model of NOTES.md,
 // and compares what's accepted and what's then shown. The model calls none of the server's code.
 import calls { Edit, Seen }
-import server/scenarios { TestClient, kill, move_clock, start }
+import server/scenarios { TestClient, checkpoint, kill, move_clock, set_peer, start, wait }
 import ../share/chennai { march }
 import ./account { joined, signed_in }
 import ./buildings { Details, add_building, kaveri }
 import ./deliveries
 import ./logbook { deliver, read_tank, read_twice, usual_people }
 import ./main { play }
+import ./proposal_mail { mails_saying }
 import ./proposals { confirm_day, propose_day, seen_plan }
 import ./readings
 import ./state { Answer }
@@ -37,8 +38,16 @@ type Steps = List<Step> where it.size <= 20
 data Event { hour: Int, is_reading: Bool, litres: Int, was_dry: Bool = false }
 data Booking { day: Int, load: Int, made: Int, answer: Answer = :awaited }
 
-// It's always half past the hour in `now`. The events have the oldest first.
-data Model { now: Int, events: List<Event>, load: Int, is_paused: Bool, booking: Booking? }
+// It's always half past the hour in `now`. The events have the oldest first. `called_off` has the
+// day of each tanker that the caretaker has to be told is off.
+data Model {
+  now: Int,
+  events: List<Event>,
+  load: Int,
+  is_paused: Bool,
+  booking: Booking?,
+  called_off: List<Int> = [],
+}
 
 fn Model.open_booking(self) -> Booking? {
   found = try @booking
@@ -132,6 +141,7 @@ fn Model.log(edit self, event: Event) -> Bool {
 fn Model.apply(edit self, step: Step) -> Bool {
   (today, open) = (@now / 24, @open_booking())
   is_coming = open is some(planned) and planned.answer is not :declined(_) and planned.day >= today
+  promised = if is_coming and open?.answer == :confirmed { open?.day } else { none }
   match step {
     :take_reading(ago, thousands) => {
       return @log(Event { hour: @now - ago, is_reading: true, litres: thousands * 1_000 })
@@ -145,9 +155,14 @@ fn Model.apply(edit self, step: Step) -> Bool {
     }
     :propose(ahead) => {
       if @is_paused or not @is_good_day(today + ahead) { return false }
+      if promised is some(day) and day != today + ahead { @called_off.push(day) }
       @booking = Booking { day: today + ahead, load: @load, made: @now }
     }
-    :withdraw => if open is none { return false } else { @booking = none }
+    :withdraw => {
+      if open is none { return false }
+      if promised is some(day) { @called_off.push(day) }
+      @booking = none
+    }
     :confirm if not is_coming => return false
     :confirm | :decline => {
       answered = open else return false
@@ -212,8 +227,10 @@ fn send(step: Step, now: Int, mani: TestClient, devi: TestClient, id: Str) {
   }
 }
 
-// It begins on Wednesday 3 March, with a tanker proposed for that day.
-test "the server accepts and shows what a plain model does" (steps: Steps) with scenarios {
+// It begins on Wednesday 3 March, with a tanker proposed for that day. The mail relay is down
+// until the end, so that every later step has a chance to lose some news.
+test "the server accepts and shows what a plain model does" (starts_confirmed: Bool, steps: Steps)
+    with scenarios {
   set_time_limit(5m)
   play(() => {
     var (mani, devi, id) = usual_people()
@@ -228,7 +245,9 @@ test "the server accepts and shows what a plain model does" (steps: Steps) with 
       Event { hour: 8, is_reading: true, litres: 15_000 },
     ]
     var model = Model { now: 38, events, load: 12_000, is_paused: false, booking: none }
-    opening: List<Step> = [:next_day, :next_day, :propose(0)]
+    var opening: List<Step> = [:next_day, :next_day, :propose(0)]
+    if starts_confirmed { opening.push(:confirm) }
+    set_peer("smtp", :down)
     for step in opening + steps {
       var is_accepted = true
       send(step, model.now, mani, devi, id) catch refusal {
@@ -252,6 +271,15 @@ test "the server accepts and shows what a plain model does" (steps: Steps) with 
       expect mani.send(Server.logbook.lines(id))
           .map(it => (it.kind is :reading, it.litres, it.was_dry))
         == model.events.reversed().map(it => (it.is_reading, it.litres, it.was_dry))
+    }
+
+    since = checkpoint()
+    set_peer("smtp", :ok)
+    wait(15m)
+    expect mails_saying(since, "mani", " is off") == model.called_off.size
+    for day in model.called_off {
+      expect mails_saying(since, "mani", " {day} Mar is off")
+        == model.called_off.count(it => it == day)
     }
   })
 }

@@ -1,8 +1,9 @@
 import server/scenarios { Checkpoint, checkpoint, move_clock, set_peer, wait }
-import ./logbook { read_tank, read_twice, usual_people }
+import ./account { signed_in }
+import ./logbook { deliver, read_tank, read_twice, usual_people }
 import ./main { play }
 import ./people { id_of, invited }
-import ./proposals { confirm_day, propose_day, seen_plan }
+import ./proposals { confirm_day, propose_day, seen_plan, with_proposal }
 import ./upkeep { tenure }
 
 test "a caretaker is mailed the day, the amount and a link" with scenarios {
@@ -126,5 +127,39 @@ test "a caretaker hears both that a moved tanker is off and which day is propose
     expect mails_saying(since, "mani", "Kaveri Flats on Tue 2 Mar is off") == 1
     expect mails_saying(since, "mani", "12,000 L to Kaveri Flats on Thu 4 Mar") == 1
     expect mails_saying(since, "mani", "https://app.example/buildings/{id}") == 2
+  })
+}
+
+type Standing = unanswered | confirmed | declined | delivered
+
+test "just a confirmed tanker that's still to come is mailed as off, when it goes or moves"
+    with scenarios {
+  standing = each(Standing.all)
+  new_day = each(none, some(4), some(6))
+
+  // The tanker is for 4 March. These reach 11:30 pm that day, and 12:30 am on the next.
+  (later, today) = each((0h, 1), (81h, 4), (82h, 5))
+  if (standing is :delivered and today < 4) or (new_day == 4 and today > 4) { return }
+  play(() => {
+    (mani, _, id) = with_proposal()
+    if standing is not :unanswered { confirm_day(mani, id) }
+    if standing is :declined { mani.send(Server.proposals.decline(seen_plan(mani, id), "")) }
+    wait(20s)
+    move_clock(later)
+    devi = signed_in("devi")
+    if standing is :delivered { deliver(devi, id, day: 4, litres: 500) }
+
+    since = checkpoint()
+    if new_day is some(day) {
+      propose_day(devi, id, day)
+    } else {
+      reply = devi.post_call(Server.proposals.withdraw(seen_plan(devi, id)))
+      expect reply.status() == if standing is :delivered { 400 } else { 200 }
+    }
+
+    wait(20s)
+    off = if standing is :confirmed and today <= 4 and new_day != 4 { 1 } else { 0 }
+    expect mails_saying(since, "mani", "Kaveri Flats on Thu 4 Mar is off") == off
+    expect since.outgoing_calls("MAIL").size == off + if new_day is none { 0 } else { 1 }
   })
 }
