@@ -3,7 +3,7 @@
 ## Open questions
 - **Do the window's first and last days count, when only part of each is any use?** Here they do, since a small tank's whole window may be a few hours. The screens give the hour, as in "after 4 pm". So a day counts even if the tank runs dry at 2 am, before any tanker is out. It also counts if the tank ran dry earlier today, since today is the soonest that one can come, and the screens then say "as early as possible". If tankers keep set hours, the window could go by those instead.
 - **What if a new reading moves the window away from a proposed day?** Here the proposal stands and can still be confirmed, since a late tanker is better than none. Both people are warned, and the dispatcher is asked to propose again.
-- **Should a caretaker be mailed when a confirmed tanker is withdrawn?** Here they aren't, so one who doesn't open the app may wait for a tanker that isn't coming.
+- **Should proposing a confirmed day again keep its confirmation?** Here it needs a new one, and isn't mailed as off, since it hasn't moved. If it's then withdrawn or moved before the caretaker answers, it's an unanswered proposal, so no mail says that it's off, though they once confirmed it.
 - **May a caretaker who's been made a dispatcher confirm their own proposals?** Here they may, until their buildings are handed over. The promotion could be refused until then instead.
 - **Should anyone be able to join?** Here they can, and a stranger's 50 buildings go straight onto the board. A dispatcher can disable the account and pause each building, but not remove one. share/joining.stet can make it by invitation only.
 - **Who decides how large a full load is?** Here the caretaker does, for each building, since they know which tanker gets down their street.
@@ -60,7 +60,9 @@ What's saved:
 - A building that the board calls dry is offered today and tomorrow, with or without a forecast, and any other day is refused. One with no forecast that isn't dry gets no proposal.
 - While a tank is dry, a proposal for today or tomorrow has no warning about the window, and its hours are "as early as possible". Once it isn't dry, the usual rules apply.
 - A building "needs a day" if its proposal was declined or has a warning, or if it has none and is dry or within 7 days of its window. A paused one does only for a warning.
-- A caretaker is mailed each proposal. Nothing else about deliveries is mailed, not even a withdrawal.
+- A caretaker is mailed each proposal. A mail that's still waiting is dropped if its proposal is withdrawn or replaced, or its day passes.
+- When a dispatcher withdraws a confirmed tanker for today or later, or moves it to another day, the caretaker is mailed that it's off, with the building and that day. That mail is tried until it goes, whatever is proposed later, and even once the day has passed.
+- Nothing else about deliveries is mailed, such as withdrawing a tanker that's unanswered, declined, past or already recorded as delivered. Mail goes to whoever is the caretaker when it's sent, unless they're disabled or the building is gone.
 - A building that's handed over keeps its records, its phone number and its proposal, along with any answer. It can only go to a caretaker whose account is enabled, and their invitation can't then be withdrawn.
 - Its caretaker or a dispatcher can pause a building, unless a tanker is proposed or confirmed for today or later. A paused building gets no proposals.
 - A caretaker can remove a building only while it has no deliveries and no proposal.

@@ -2,7 +2,7 @@
 
 A Chennai water supplier's portal. It finds the days when a building's tank has room for a whole load and hasn't yet run dry.
 
-- **Caretakers** add their buildings and enter readings. They see the daily use and the sums behind it, the first day that a load fits, and the day that the tank is empty. They're mailed each proposed day, and confirm or decline it.
+- **Caretakers** add their buildings and enter readings. They see the daily use and the sums behind it, the first day that a load fits, and the day that the tank is empty. They're mailed each proposed day, and confirm or decline it. They're also mailed if a confirmed tanker is called off.
 - **Dispatchers** have a board of every building's window, with the most urgent first. They propose days, print a run sheet and record deliveries, with a tick if the tanker found the tank dry.
 - **Admins** are dispatchers who also give out roles, on the People screen. They can demote or disable each other.
 

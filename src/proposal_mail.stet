@@ -1,4 +1,5 @@
-// Mails a caretaker when there's a day to confirm, since they may go days without opening the app.
+// Mails a caretaker when there's a day to confirm, or a confirmed tanker is off, since they may go
+// days without opening the app.
 import error
 import json { Json }
 import smtp
@@ -11,7 +12,7 @@ import ../share/words
 import ./access { Permit }
 import ./mail_settings
 import ./mail_settings { Mailer }
-import ./state { Terms, database }
+import ./state { Proposal, Terms, database }
 
 data Notice { building_id: Text, building_name: Text, day: time.Date, litres: Int }
 Notice is Json { is_saved = true }
@@ -24,40 +25,94 @@ Notices is jobs.Queue {
   Value = Notice
 }
 
-pub fn announce(edit tx: Tx, permit: Permit, terms: Terms) {
-  cancel(edit tx, permit)
-  Notices {}.add(edit tx, permit.id, Notice {
+// These have a queue of their own, so that a later proposal can't cancel them.
+data CallOffs {}
+
+CallOffs is jobs.Queue {
+  name = "call_off_notices"
+  Value = Notice
+}
+
+fn notice_of(permit: Permit, terms: Terms) -> Notice {
+  Notice {
     building_id: permit.id,
     building_name: permit.building.details.name,
     day: terms.day,
     litres: terms.litres,
-  })
+  }
 }
 
-// Drops a mail that's still waiting to go, as it would be while the relay is down.
+pub fn announce(edit tx: Tx, permit: Permit, terms: Terms) {
+  cancel(edit tx, permit)
+  Notices {}.add(edit tx, permit.id, notice_of(permit, terms))
+}
+
+// Drops a proposal's mail that's still waiting to go, as it would be while the relay is down.
 pub fn cancel(edit tx: Tx, permit: Permit) { Notices {}.remove_for(edit tx, permit.id) }
 
-// Sends the mail until the server stops. account_mail.stet logs what's wrong with the settings.
-pub fn send_all() {
-  (mailer, site_url) = (mail_settings.mailer(), mail_settings.site_url()) catch _ { return }
-  Notices {}.run_calls(database, :one_peer, job => send(mailer, site_url, job.value))
+// Says that an open proposal's tanker isn't coming, if its caretaker is expecting it.
+pub fn call_off(edit tx: Tx, permit: Permit, proposal: Proposal) {
+  if proposal.answer is :confirmed and proposal.terms.day >= chennai.day(tx.now) {
+    CallOffs {}.add(edit tx, permit.id, notice_of(permit, proposal.terms))
+  }
 }
 
-// If this fails, it's called again later. By then the building may have another caretaker.
-fn send(mailer: Mailer, site_url: Href, notice: Notice) {
-  building = database.state().buildings.get(notice.building_id) else return
+// These two send mail until the server stops. account_mail.stet logs what's wrong with the
+// settings.
+pub fn send_proposals() {
+  (mailer, site_url) = (mail_settings.mailer(), mail_settings.site_url()) catch _ { return }
+  Notices {}.run_calls(database, :one_peer, job => send_proposal(mailer, site_url, job.value))
+}
+
+pub fn send_call_offs() {
+  (mailer, site_url) = (mail_settings.mailer(), mail_settings.site_url()) catch _ { return }
+  CallOffs {}.run_calls(
+    database,
+    :one_peer,
+    job => send_call_off(mailer, site_url, job.value),
+    jobs.Options { give_up: :not_ever },
+  )
+}
+
+fn send_proposal(mailer: Mailer, site_url: Href, notice: Notice) {
+  if notice.day < chennai.day(Clock.now()) { return }
+  day = words.day(notice.day)
+  send(
+    mailer,
+    site_url,
+    notice.building_id,
+    subject: "Can you take a tanker on {day}?",
+    text: "We'd like to bring {words.litres(notice.litres)} to {notice.building_name} on {day}.\n\nPlease confirm or decline it here:",
+  )
+}
+
+// This may arrive after a newer proposal's mail, so it doesn't say that no tanker is coming.
+fn send_call_off(mailer: Mailer, site_url: Href, notice: Notice) {
+  day = words.day(notice.day)
+  send(
+    mailer,
+    site_url,
+    notice.building_id,
+    subject: "Your tanker on {day} is off",
+    text: "The tanker that was confirmed for {notice.building_name} on {day} is off.\n\nIf another has been proposed since, even for the same day, you'll find it here:",
+  )
+}
+
+// Ends the text with a link to the building. If this fails, it's called again later. By then the
+// building may have another caretaker.
+fn send(mailer: Mailer, site_url: Href, building_id: Str, subject: Str, text: Str) {
+  building = database.state().buildings.get(building_id) else return
   caretaker = database.members().get(building.owner) else return
-  if caretaker.disabled or notice.day < chennai.day(Clock.now()) { return }
+  if caretaker.disabled { return }
 
   address = smtp.Address.parse_international(caretaker.name)
     else fail jobs.give_up(error.other("bad address"))
-  link: Href = "{site_url}/buildings/{notice.building_id}"
-  day = words.day(notice.day)
+  link: Href = "{site_url}/buildings/{building_id}"
   message = smtp.Mail {
     sender: smtp.Mailbox { name: "Room for a Tanker", address: mailer.sender },
     to: [smtp.Mailbox { name: "", address }],
-    subject: "Can you take a tanker on {day}?",
-    text: "We'd like to bring {words.litres(notice.litres)} to {notice.building_name} on {day}.\n\nPlease confirm or decline it here:\n{link}\n",
+    subject,
+    text: "{text}\n{link}\n",
   }
 
   with mail.Transport = mailer.relay { jobs.require_sent(mail.try_send("", message)) }

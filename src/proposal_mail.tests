@@ -1,4 +1,6 @@
-import server/scenarios { Checkpoint, checkpoint, move_clock, set_peer, wait }
+import tasks
+import server/scenarios { Checkpoint, checkpoint, kill, move_clock, set_peer, start, wait }
+import ../share/chennai { march }
 import ./account { signed_in }
 import ./logbook { deliver, read_tank, read_twice, usual_people }
 import ./main { play }
@@ -161,5 +163,51 @@ test "just a confirmed tanker that's still to come is mailed as off, when it goe
     off = if standing is :confirmed and today <= 4 and new_day != 4 { 1 } else { 0 }
     expect mails_saying(since, "mani", "Kaveri Flats on Thu 4 Mar is off") == off
     expect since.outgoing_calls("MAIL").size == off + if new_day is none { 0 } else { 1 }
+  })
+}
+
+test "the news outlasts a crash and a week's outage, and goes to whoever is caretaker by then"
+    with scenarios {
+  is_handed_over = each(false, true)
+  play(() => {
+    ((mani, devi, id), (_, selvi_id)) = (with_proposal(), invited("selvi"))
+    confirm_day(mani, id)
+    wait(20s)
+    set_peer("smtp", :down)
+    devi.send(Server.proposals.withdraw(seen_plan(devi, id)))
+    if is_handed_over {
+      devi.send(Server.upkeep.hand_over(tenure(id, "mani"), selvi_id))
+    }
+
+    kill()
+    start([])
+    for _ in 0..7 {
+      move_clock(24h)
+      wait(15m)
+    }
+
+    since = checkpoint()
+    set_peer("smtp", :ok)
+    wait(15m)
+    expect since.outgoing_calls("MAIL").size == 1
+    expect mails_saying(since, if is_handed_over { "selvi" } else { "mani" }, "Thu 4 Mar is off")
+      == 1
+  })
+}
+
+test "two dispatchers who withdraw and move a tanker at once call it off once" with scenarios {
+  is_reversed = each(false, true)
+  play(() => {
+    ((mani, devi, id), (ravi, _)) = (with_proposal(), invited("ravi", :dispatcher))
+    confirm_day(mani, id)
+    (seen, since) = (seen_plan(devi, id), checkpoint())
+    var both = [
+      devi.new_call(Server.proposals.withdraw(seen)),
+      ravi.new_call(Server.proposals.propose(seen, march(6))),
+    ]
+    if is_reversed { both.reverse() }
+    expect tasks.map(both, call => call.send()).count(reply => reply.status() == 200) == 1
+    wait(20s)
+    expect mails_saying(since, "mani", "Thu 4 Mar is off") == 1
   })
 }

@@ -49,6 +49,10 @@ export mutation propose(
   outlook = forecast.outlook(history, details.tank, details.load)
   check_day(outlook, outlook.is_dry(history, tx.now), day, today: chennai.day(tx.now))
 
+  if db.open_proposal(permit) is some(earlier) and earlier.terms.day != day {
+    proposal_mail.call_off(edit tx, permit, earlier)
+  }
+
   terms = Terms { day, litres: details.load, made_at: tx.now }
   db.set_proposal(permit, Proposal { terms })
   proposal_mail.announce(edit tx, permit, terms)
@@ -81,9 +85,10 @@ fn check_day(outlook: Outlook, is_dry: Bool, day: time.Date, today: time.Date) {
 
 export mutation withdraw(staff: Staff, edit db: State, edit tx: Tx, seen: Seen<Plan>) {
   permit = access.permit(db, User.of_staff(staff), seen.value.building_id, :dispatch)
-  _ = as_seen(db, permit, seen)
+  proposal = as_seen(db, permit, seen)
   db.remove_proposal(permit)
   proposal_mail.cancel(edit tx, permit)
+  proposal_mail.call_off(edit tx, permit, proposal)
 }
 
 export mutation confirm(user: User, edit db: State, edit tx: Tx, seen: Seen<Plan>) {

@@ -41,7 +41,8 @@ pub fn add(edit router: backend.Router) {
   backend.add_sign_out(edit router, database)
   router.background(() => account_mail.send_codes(database))
   router.background(() => account_mail.send_links(database))
-  router.background(() => proposal_mail.send_all())
+  router.background(() => proposal_mail.send_proposals())
+  router.background(() => proposal_mail.send_call_offs())
 }
 
 // Says who sent each request.
