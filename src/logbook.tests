@@ -19,7 +19,7 @@ pub fn usual_people() -> (TestClient, TestClient, Text) {
   (mani, invited("devi", :dispatcher).0, id)
 }
 
-fn when(day: Int, hour: Int) -> When {
+pub fn when(day: Int, hour: Int) -> When {
   When { day: march(day), clock: time.TimeOfDay.of(hour, 0, 0) else panic("no such hour") }
 }
 
