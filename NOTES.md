@@ -34,7 +34,7 @@ What's saved:
 - Every reading, delivery and proposal belongs to a building that exists.
 
 ## Other rules
-- Every date and time is Chennai's, wherever the device is. Only the logbook writes a year, even for a window that's more than a year away.
+- Every date and time is Chennai's, wherever the device is. On every screen, and in refusals and mail, a date outside Chennai's current year has its year. The chart's axis and the numbers in the strip of days go without.
 - A caretaker can't have two buildings with the same name, unless one was handed to them.
 - Daily use is all the water used between readings, divided by all the time between them, to the nearest litre. That time has to come to 12 hours.
 - The wait from a reading of an empty tank until the next delivery isn't part of that time, since there was no water to use.

@@ -25,7 +25,11 @@ pub fn day_and_month(date: time.Date) -> Text {
   "{date.day} {time.month_names[date.month - 1].first_bytes(3)}"
 }
 
-pub fn day(date: time.Date) -> Text { "{weekday(date)} {day_and_month(date)}" }
+// Gives the year too, if it isn't this one.
+pub fn day(date: time.Date, today: time.Date) -> Text {
+  year = if date.year == today.year { "" } else { " {date.year}" }
+  "{weekday(date)} {day_and_month(date)}{year}"
+}
 
 pub fn clock(at: Moment) -> Text {
   time.TimeOfDay { hour, minute, .. } = chennai.clock(at)
@@ -34,13 +38,7 @@ pub fn clock(at: Moment) -> Text {
   "{(hour + 11) % 12 + 1}{minutes} {half}"
 }
 
-pub fn moment(at: Moment) -> Text { "{day(chennai.day(at))}, {clock(at)}" }
-
-// Gives the year too, if it isn't this one.
-pub fn past_moment(at: Moment, today: time.Date) -> Text {
-  date = chennai.day(at)
-  if date.year == today.year { moment(at) } else { "{day(date)} {date.year}, {clock(at)}" }
-}
+pub fn moment(at: Moment, today: time.Date) -> Text { "{day(chennai.day(at), today)}, {clock(at)}" }
 
 pub fn from_today(date: time.Date, today: time.Date) -> Text {
   match time.days_between(today, date) {
@@ -70,8 +68,8 @@ expect [59m, 90m, 24h, 60h, 71h].map(length)
 expect [0, 999, 1_000, 12_000, 120_000, -2_000_000].map(number)
   == ["0", "999", "1,000", "12,000", "1,20,000", "−20,00,000"]
 
-expect [390m, 1115m].map(later => moment(Moment.epoch() + later))
+expect [390m, 1115m].map(later => moment(Moment.epoch() + later, time.date(Moment.epoch())))
   == ["Thu 1 Jan, 12 pm", "Fri 2 Jan, 12:05 am"]
 
-expect past_moment(Moment.epoch(), time.Date { year: 1971, month: 1, day: 1 })
+expect moment(Moment.epoch(), time.Date { year: 1971, month: 1, day: 1 })
   == "Thu 1 Jan 1970, 5:30 am"

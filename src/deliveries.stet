@@ -1,6 +1,7 @@
 // The dispatcher's record of what the tankers have delivered.
 import calls { Seen }
 import server/backend { Staff, Tx, User }
+import ../share/chennai
 import ../share/words
 import ./access
 import ./logbook
@@ -30,7 +31,7 @@ export mutation record(
   at = logbook.past_moment(when, tx.now)
   if db.all_deliveries(permit).first_where(it => (it.0 - at).abs() < min_gap) is some(twin) {
     fail calls.invalid(
-      "A delivery is already recorded for {words.moment(twin.0)}. If this was a second tanker, enter the time that it finished."
+      "A delivery is already recorded for {words.moment(twin.0, chennai.day(tx.now))}. If this was a second tanker, enter the time that it finished."
     )
   }
 

@@ -44,7 +44,9 @@ pub fn past_moment(when: When?, now: Moment) -> Moment {
   typed = when else return now
   at = chennai.moment(typed.day, typed.clock)
   if at > now {
-    fail calls.invalid("That's in the future. In Chennai it's now {words.moment(now)}.")
+    fail calls.invalid(
+      "That's in the future. In Chennai it's now {words.moment(now, chennai.day(now))}."
+    )
   }
 
   if now - at > 24h * 365 {

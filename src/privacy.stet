@@ -56,7 +56,7 @@ fn send(request: Request, user: User, edit db: State, edit tx: Tx, now: Now) {
     :add_reading(id, litres, when) => readings.add(user, edit db, edit tx, id, litres, when)
     :remove_reading(seen) => readings.remove(user, edit db, seen)
     :confirm(seen) => proposals.confirm(user, edit db, edit tx, seen)
-    :decline(seen, reason) => proposals.decline(user, edit db, seen, reason)
+    :decline(seen, reason) => proposals.decline(user, edit db, edit tx, seen, reason)
     :set_paused(id, is_paused) => upkeep.set_paused(user, edit db, edit tx, id, is_paused)
     :remove(id, seen) => upkeep.remove(user, edit db, id, seen)
   }

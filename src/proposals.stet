@@ -73,19 +73,24 @@ fn check_day(outlook: Outlook, is_dry: Bool, day: time.Date, today: time.Date) {
 
   window = outlook.forecast()?.window
     else fail calls.invalid("This building has no forecast, so there's no window to propose in.")
-  if day < today { fail calls.invalid("{words.day(day)} has already passed.") }
+  if day < today {
+    fail calls.invalid("{words.day(day, today)} has already passed.")
+  }
+
   if day < window.first_day() {
-    fail calls.invalid("A full load won't fit until {words.day(window.first_day())}.")
+    fail calls.invalid("A full load won't fit until {words.day(window.first_day(), today)}.")
   }
 
   if day > window.last_day() {
-    fail calls.invalid("That's too late. The tank runs dry on {words.day(window.empty_day())}.")
+    fail calls.invalid(
+      "That's too late. The tank runs dry on {words.day(window.empty_day(), today)}."
+    )
   }
 }
 
 export mutation withdraw(staff: Staff, edit db: State, edit tx: Tx, seen: Seen<Plan>) {
   permit = access.permit(db, User.of_staff(staff), seen.value.building_id, :dispatch)
-  proposal = as_seen(db, permit, seen)
+  proposal = as_seen(db, permit, seen, chennai.day(tx.now))
   db.remove_proposal(permit)
   proposal_mail.cancel(edit tx, permit)
   proposal_mail.call_off(edit tx, permit, proposal)
@@ -111,14 +116,15 @@ export mutation confirm(user: User, edit db: State, edit tx: Tx, seen: Seen<Plan
       and open.terms.day >= chennai.day(tx.now))
 
   permit = access.permit(db, user, seen.value.building_id, :look_after)
-  proposal = as_seen(db, permit, seen)
+  today = chennai.day(tx.now)
+  proposal = as_seen(db, permit, seen, today)
   if proposal.answer is :declined(_) {
     fail calls.invalid("You've declined that day. The dispatcher will propose another.")
   }
 
-  if proposal.terms.day < chennai.day(tx.now) {
+  if proposal.terms.day < today {
     fail calls.invalid(
-      "{words.day(proposal.terms.day)} has passed. The dispatcher will propose another day."
+      "{words.day(proposal.terms.day, today)} has passed. The dispatcher will propose another day."
     )
   }
 
@@ -126,17 +132,17 @@ export mutation confirm(user: User, edit db: State, edit tx: Tx, seen: Seen<Plan
 }
 
 // A caretaker can also call off a day that they've confirmed.
-export mutation decline(user: User, edit db: State, seen: Seen<Plan>, reason: Reason) {
+export mutation decline(user: User, edit db: State, edit tx: Tx, seen: Seen<Plan>, reason: Reason) {
   permit = access.permit(db, user, seen.value.building_id, :look_after)
-  proposal = as_seen(db, permit, seen)
+  proposal = as_seen(db, permit, seen, chennai.day(tx.now))
   db.set_proposal(permit, Proposal { ..proposal, answer: :declined(reason) })
 }
 
 // Returns the open proposal, if it's still the one that was on the screen.
-fn as_seen(db: State, permit: Permit, seen: Seen<Plan>) -> Proposal {
+fn as_seen(db: State, permit: Permit, seen: Seen<Plan>, today: time.Date) -> Proposal {
   proposal = db.open_proposal(permit)
     else fail calls.invalid("That proposal has been withdrawn, or its tanker has already come.")
-  day = words.day(proposal.terms.day)
+  day = words.day(proposal.terms.day, today)
   seen.check_unchanged(
     plan(db, permit),
     "Nothing was saved, because the proposal has changed since you saw it. It's now for {day}.",

@@ -27,16 +27,17 @@ export mutation add(
   permit = access.permit(db, user, id, :look_after)
   logbook.check_fits(permit, litres)
   at = logbook.past_moment(when, tx.now)
+  today = chennai.day(tx.now)
   if db.reading(permit, at) is not none {
     fail calls.invalid(
-      "There's already a reading for {words.moment(at)}. To correct it, remove it first."
+      "There's already a reading for {words.moment(at, today)}. To correct it, remove it first."
     )
   }
 
   day = chennai.day(at)
   if db.all_readings(permit).count(it => chennai.day(it.0) == day) >= max_readings_a_day {
     fail calls.invalid(
-      "{words.day(day)} already has {max_readings_a_day} readings. Remove one first."
+      "{words.day(day, today)} already has {max_readings_a_day} readings. Remove one first."
     )
   }
 

@@ -2,6 +2,7 @@
 import time
 import unicode
 import server/backend { Now, Staff, User }
+import ../share/chennai
 import ./access
 import ./proposals { Offer }
 import ./state { State }
@@ -10,7 +11,7 @@ import ./summary { Summary }
 
 pub data Stop { building: Summary, offer: Offer }
 
-pub data Run { key day: time.Date, stops: List<Stop> }
+pub data Run { key day: time.Date, today: time.Date, stops: List<Stop> }
 
 // A day that has passed stays here until its tankers are recorded, moved or withdrawn. A day's
 // stops are in order of area, so that neighbours are together.
@@ -26,7 +27,7 @@ export query planned(staff: Staff, db: State, now: Now) -> List<Run> {
     by_day.get_or_insert(stop.offer.terms.day, []).push(stop)
   }
 
-  by_day.map((day, days_stops) => Run { day, stops: days_stops })
+  by_day.map((day, days_stops) => Run { day, today: chennai.day(now), stops: days_stops })
 }
 
 fn stop_at(building: Summary) -> Stop? {

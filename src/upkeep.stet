@@ -38,7 +38,7 @@ export mutation set_paused(user: User, edit db: State, edit tx: Tx, id: Text, is
       and proposal.answer is not :declined(_)
       and proposal.terms.day >= chennai.day(tx.now) {
     fail calls.invalid(
-      "The tanker for {words.day(proposal.terms.day)} has to be declined or withdrawn first."
+      "The tanker for {words.day(proposal.terms.day, chennai.day(tx.now))} has to be declined or withdrawn first."
     )
   }
 

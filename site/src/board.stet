@@ -88,7 +88,9 @@ pub view Board(list: List<Summary>, query: Query, on.query: Query) {
     <hgroup>
       <h1>"Who has room for a tanker?"</h1>
       if list.first() is some(first) {
-        <p>"{words.day(first.today)} · {list.size.with_noun("building", "buildings")}"</p>
+        <p>
+          "{words.day(first.today, first.today)} · {list.size.with_noun("building", "buildings")}"
+        </p>
       }
     </hgroup>
   </header>
@@ -152,7 +154,11 @@ view Cell(building: Summary, field: Str) {
 view EmptyOn(building: Summary) {
   <div class="two-lines">
     <span class="empty-on">
-      if building.window is some(window) { {words.day(window.empty_day())} } else { "Not known" }
+      if building.window is some(window) {
+        {words.day(window.empty_day(), building.today)}
+      } else {
+        "Not known"
+      }
     </span>
     if building.last_reading is some(reading) {
       <small>"read {words.from_today(chennai.day(reading.at), building.today)}"</small>
@@ -170,7 +176,7 @@ view NextTanker(building: Summary) {
     <ProposeButton building={building} class="small" hidden={not @is_needed}/>
     if building.plan.offer is some(offer) {
       <small class="offer" class.danger={@is_needed}>
-        "{words.day(offer.terms.day)} {standing(offer.answer, building.trouble)}"
+        "{words.day(offer.terms.day, building.today)} {standing(offer.answer, building.trouble)}"
       </small>
     }
   </div>

@@ -28,11 +28,16 @@ view BuildingScreen(id: Text) at "/buildings/{id}" in Shell {
     <Forecast building={@building}/>
     if @sums.first_where(it => it.verdict is :unexplained_rise) is some(odd) {
       <p class="alert warning">
-        "The reading of {words.moment(odd.span.end.at)} is {words.litres(-odd.span.used)} higher than the deliveries explain, so the time before it is left out of daily use. Is a delivery missing, or a reading wrong?"
+        "The reading of {words.moment(odd.span.end.at, @building.today)} is {words.litres(-odd.span.used)} higher than the deliveries explain, so the time before it is left out of daily use. Is a delivery missing, or a reading wrong?"
       </p>
     }
     if @building.outlook is :known(forecast) {
-      <LevelChart chart={@points} window={forecast.window} details={@building.details}/>
+      <LevelChart
+        chart={@points}
+        window={forecast.window}
+        details={@building.details}
+        today={@building.today}
+      />
     }
   </section>
   <RecordTabs building={@building} lines={@lines} sums={@sums}/>

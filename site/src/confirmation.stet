@@ -1,19 +1,21 @@
 // The words on a Confirm button, tied to what it sends.
 import calls { Seen }
+import time
 import ../../share/words
 import ../../src/proposals { Plan }
 
-pub type Confirmation { pub readonly label: Text, seen: Seen<Plan> }
-  claim @seen.value.offer is some(offer) and @label == "Confirm {words.day(offer.terms.day)}"
+pub type Confirmation { pub readonly label: Text, pub readonly today: time.Date, seen: Seen<Plan> }
+  claim @seen.value.offer is some(offer)
+    and @label == "Confirm {words.day(offer.terms.day, @today)}"
 
 // Returns none unless the plan is waiting for an answer.
-pub fn Confirmation.of(seen: Seen<Plan>) -> Confirmation? {
+pub fn Confirmation.of(seen: Seen<Plan>, today: time.Date) -> Confirmation? {
   claim (result is not none) == (seen.value.offer?.answer == :awaited)
   claim if result is some(made) { made.seen.value == seen.value }
 
   offer = try seen.value.offer
   if offer.answer is not :awaited { return none }
-  Confirmation { label: "Confirm {words.day(offer.terms.day)}", seen }
+  Confirmation { label: "Confirm {words.day(offer.terms.day, today)}", today, seen }
 }
 
 // app.stet claims that the page confirms nothing else.

@@ -125,12 +125,12 @@ view DeliveryDialog(building: Summary, on.close) {
       if building.last_reading is some(reading)
           and time.days_between(chennai.day(reading.at), building.today) <= 1 {
         <p class="alert">
-          "The tank was read on {words.moment(reading.at)}. If the tanker came before that, enter its time below."
+          "The tank was read on {words.moment(reading.at, building.today)}. If the tanker came before that, enter its time below."
         </p>
       }
       if @likely_day < building.today {
         <p class="alert">
-          "This tanker was planned for {words.day(@likely_day)}. Check the date below, or clear the tick if it has only just come."
+          "This tanker was planned for {words.day(@likely_day, building.today)}. Check the date below, or clear the tick if it has only just come."
         </p>
       }
       <WhenFields
@@ -142,7 +142,7 @@ view DeliveryDialog(building: Summary, on.close) {
           and offer.terms.day > building.today
           and offer.answer is not :declined(_) {
         <p class="alert warning">
-          "The tanker for {words.day(offer.terms.day)} will stay planned. Withdraw it if this one takes its place."
+          "The tanker for {words.day(offer.terms.day, building.today)} will stay planned. Withdraw it if this one takes its place."
         </p>
       }
       <footer>

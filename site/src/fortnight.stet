@@ -25,11 +25,11 @@ pub view Fortnight(building: Summary) {
     <div
       class="fortnight"
       role="img"
-      aria-label="Window from {words.day(window.first_day())} to {words.day(window.last_day())}"
+      aria-label="Window from {words.day(window.first_day(), building.today)} to {words.day(window.last_day(), building.today)}"
     >
       for day in chennai.days_from(building.today, 14) key day {
         kind = kind_of(day, window)
-        <span class="day-{kind.name}" data-tip="{words.day(day)}: {kind.label}">
+        <span class="day-{kind.name}" data-tip="{words.day(day, building.today)}: {kind.label}">
           if @offer?.terms.day == day and @offer?.answer is some(:awaited | :confirmed) {
             <Lorry is_confirmed={@offer?.answer == :confirmed}/>
           } else {

@@ -29,7 +29,7 @@ fn Frame.points(self, levels: [Level]) -> Text {
   levels.map(it => "{@x(it.at).to_fixed(1)},{@y(it.litres).to_fixed(1)}").join(" ")
 }
 
-pub view LevelChart(chart: Chart, window: Window, details: Details) {
+pub view LevelChart(chart: Chart, window: Window, details: Details, today: time.Date) {
   live frame = frame_for(chart, window, details.tank)
   live room_line = @frame.y(details.tank - details.load)
 
@@ -37,7 +37,7 @@ pub view LevelChart(chart: Chart, window: Window, details: Details) {
     <svg
       class="plot"
       role="img"
-      aria-label="The tank's level, falling to empty on {words.day(window.empty_day())}"
+      aria-label="The tank's level, falling to empty on {words.day(window.empty_day(), today)}"
     >
       <Axes frame={@frame}/>
       <svg viewBox="0 0 100 100" preserveAspectRatio="none">
@@ -53,7 +53,7 @@ pub view LevelChart(chart: Chart, window: Window, details: Details) {
       <line class="room-line" x2="100%" y1="{@room_line}%" y2="{@room_line}%"/>
       <line class="now" x1="{@frame.x(chart.now)}%" x2="{@frame.x(chart.now)}%" y2="100%"/>
       <text class="now-label" x="{@frame.x(chart.now)}%" dy="-6" text-anchor="middle">"Now"</text>
-      <Marks frame={@frame} chart={chart}/>
+      <Marks frame={@frame} chart={chart} today={today}/>
     </svg>
     <figcaption>
       <span><i class="key-reading"></i>"Reading"</span>
@@ -102,14 +102,14 @@ view Water(frame: Frame, levels: List<Level>, ...g) {
   }
 }
 
-view Marks(frame: Frame, chart: Chart) {
+view Marks(frame: Frame, chart: Chart, today: time.Date) {
   for delivery in chart.history.deliveries.filter(it => it.at >= frame.start) key delivery.at {
     <circle
       class="delivery"
       cx="{frame.x(delivery.at)}%"
       cy="100%"
       r="6"
-      data-tip="{words.litres(delivery.litres)} delivered on {words.moment(delivery.at)}"
+      data-tip="{words.litres(delivery.litres)} delivered on {words.moment(delivery.at, today)}"
     />
   }
   for reading in chart.history.readings.filter(it => it.at >= frame.start) key reading.at {
@@ -118,7 +118,7 @@ view Marks(frame: Frame, chart: Chart) {
       cx="{frame.x(reading.at)}%"
       cy="{frame.y(reading.litres)}%"
       r="5"
-      data-tip="{words.litres(reading.litres)} left on {words.moment(reading.at)}"
+      data-tip="{words.litres(reading.litres)} left on {words.moment(reading.at, today)}"
     />
   }
 }

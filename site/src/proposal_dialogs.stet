@@ -55,7 +55,9 @@ view ProposeDialog(building: Summary, on.close) {
           <DayChoice building={building} day={day} planned={@planned}/>
         }
       </fieldset>
-      if building.plan.offer is some(offer) { <p class="alert">{what_it_replaces(offer)}</p> }
+      if building.plan.offer is some(offer) {
+        <p class="alert">{what_it_replaces(offer, building.today)}</p>
+      }
       <footer>
         <button type="button" on.click={on.close()}>"Cancel"</button>
         <button class="primary">"Propose it"</button>
@@ -66,8 +68,14 @@ view ProposeDialog(building: Summary, on.close) {
 
 view DayChoice(building: Summary, day: time.Date, planned: List<Run>?) {
   <label class="day">
-    <input type="radio" name="day" value="{day}" aria-label={words.day(day)} required/>
-    <strong>{words.day(day)}</strong>
+    <input
+      type="radio"
+      name="day"
+      value="{day}"
+      aria-label={words.day(day, building.today)}
+      required
+    />
+    <strong>{words.day(day, building.today)}</strong>
     <small class="hours">{best_hours(building, day) else "any time"}</small>
     if planned is some(all_runs) {
       others = all_runs
@@ -81,8 +89,8 @@ view DayChoice(building: Summary, day: time.Date, planned: List<Run>?) {
   </label>
 }
 
-fn what_it_replaces(offer: Offer) -> Text {
-  day = words.day(offer.terms.day)
+fn what_it_replaces(offer: Offer, today: time.Date) -> Text {
+  day = words.day(offer.terms.day, today)
   match offer.answer {
     :awaited => "This replaces {day}, which hasn't been answered."
     :confirmed => "This replaces {day}, which is confirmed. The new day will need confirming."
@@ -114,7 +122,8 @@ view DeclineDialog(building: Summary, offer: Offer, on.close) {
       }
     >
       <hgroup>
-        <h2>"No tanker on {words.day(offer.terms.day)}?"</h2><p>{building.details.name}</p>
+        <h2>"No tanker on {words.day(offer.terms.day, building.today)}?"</h2>
+        <p>{building.details.name}</p>
       </hgroup>
       <Field
         label="Note for the dispatcher"

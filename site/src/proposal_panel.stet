@@ -42,7 +42,7 @@ pub view ProposalPanel(building: Summary) {
     </div>
     <div class="row buttons">
       if building.allowed.has(:look_after) and @is_current and @offer is some(offer) {
-        if Confirmation.of(@decision.seen) is some(shown) {
+        if Confirmation.of(@decision.seen, building.today) is some(shown) {
           <button class="primary" on.click={await Server.proposals.confirm(shown.to_send())}>
             {shown.label}
           </button>
@@ -60,7 +60,7 @@ pub view ProposalPanel(building: Summary) {
 }
 
 view OfferText(building: Summary, offer: Offer) {
-  live day = words.day(offer.terms.day)
+  live day = words.day(offer.terms.day, building.today)
   live hours = best_hours(building, offer.terms.day)
 
   <strong>

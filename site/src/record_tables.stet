@@ -2,6 +2,7 @@
 import calls
 import fields
 import icons { Icon }
+import time
 import extra/data_table
 import widgets/dialog
 import widgets/tabs
@@ -66,7 +67,7 @@ view Logbook(building: Summary, lines: List<Line>) {
 
 view LineCell(building: Summary, line: Line, field: Str) {
   match (field, line.kind) {
-    ("at", _) => "{words.past_moment(line.at, building.today)}"
+    ("at", _) => "{words.moment(line.at, building.today)}"
     ("kind", :reading) => <span class="badge primary">"Reading"</span>
     ("kind", :delivery) => {
       <span class="badge tanker">"Delivery"</span>
@@ -75,14 +76,18 @@ view LineCell(building: Summary, line: Line, field: Str) {
     ("litres", :reading) => "{words.number(line.litres)}"
     ("litres", :delivery) => "+{words.number(line.litres)}"
     ("author", _) => "{line.author}"
-    (_, :reading) => if building.allowed.has(:look_after) { <RemoveButton line={line}/> }
-    (_, :delivery) => if building.allowed.has(:dispatch) { <RemoveButton line={line}/> }
+    (_, :reading) => if building.allowed.has(:look_after) {
+      <RemoveButton line={line} today={building.today}/>
+    }
+    (_, :delivery) => if building.allowed.has(:dispatch) {
+      <RemoveButton line={line} today={building.today}/>
+    }
   }
 }
 
-view RemoveButton(line: Line) {
+view RemoveButton(line: Line, today: time.Date) {
   live decision = calls.deciding_on(line)
-  live label = "Remove the {line.kind.name} of {words.moment(line.at)}"
+  live label = "Remove the {line.kind.name} of {words.moment(line.at, today)}"
 
   action remove() {
     skip if running
@@ -138,16 +143,16 @@ view Sums(building: Summary, sums: List<Sum>) {
     label="Use between readings"
     empty="The sums begin with the second reading."
   >
-    view cell(row, field) { {sum_text(row.sum, field)} }
+    view cell(row, field) { {sum_text(row.sum, field, building.today)} }
   </data_table.Table>
   if @table.page_count > 1 { <data_table.Footer table={@table}/> }
 }
 
-fn sum_text(sum: Sum, field: Str) -> Text {
+fn sum_text(sum: Sum, field: Str, today: time.Date) -> Text {
   span = sum.span
   match (field, sum.verdict) {
-    ("at", _) if span.end.is_tick => "{words.moment(span.end.at)} (tanker found it dry)"
-    ("at", _) => words.moment(span.end.at)
+    ("at", _) if span.end.is_tick => "{words.moment(span.end.at, today)} (tanker found it dry)"
+    ("at", _) => words.moment(span.end.at, today)
     ("length", :counted) if span.start.litres == 0 => {
       "{words.length(span.end.at - span.wet_from)} with water"
     }

@@ -37,7 +37,7 @@ view RunCard(run: Run) {
 
   <section class="card run">
     <header>
-      <h2>{words.day(run.day)}</h2>
+      <h2>{words.day(run.day, run.today)}</h2>
       <p class="run-total">
         "{run.stops.size.with_noun("tanker", "tankers")} · {words.number(@confirmed)} of {words.litres(@total)} confirmed"
       </p>

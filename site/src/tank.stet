@@ -29,7 +29,10 @@ pub view StageBadge(stage: Stage) {
 
 // When a tanker should come on this day. It's none if any hour will do, or if none will.
 pub fn best_hours(building: Summary, day: time.Date) -> Text? {
-  if building.stage is :dry and is_today_or_tomorrow(day, building.today) { return "as early as possible" }
+  if building.stage is :dry and is_today_or_tomorrow(day, building.today) {
+    return "as early as possible"
+  }
+
   building.window?.hours_on(day)
 }
 
@@ -87,7 +90,7 @@ view DayFigure(label: Str, at: Moment, today: time.Date) {
 
   <Figure
     label={label}
-    value={words.day(@day)}
+    value={words.day(@day, today)}
     note="{words.from_today(@day, today)}, about {words.clock(at)}"
   />
 }
