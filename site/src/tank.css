@@ -27,4 +27,4 @@ dl { display: grid; grid-template-columns: 1fr 1fr; gap: 0.875rem 1rem; margin: 
 dd, p { margin: 0 }
 dt, .note, .last-reading { font-size: 0.8125rem }
 dt, .note { color: var(--muted-foreground) }
-.figure { font-size: clamp(1.0625rem, 5cqi, 1.625rem); font-weight: 650; line-height: 1.3; white-space: nowrap }
+.figure { font-size: clamp(1.0625rem, 5cqi, 1.625rem); font-weight: 650; line-height: 1.3 }
