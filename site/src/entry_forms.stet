@@ -130,7 +130,7 @@ view DeliveryDialog(building: Summary, on.close) {
       }
       if @likely_day < building.today {
         <p class="alert">
-          "This tanker was planned for {words.day(@likely_day, building.today)}. Check the date below, or clear the tick if it has only just come."
+          "This tanker was planned for {words.day(@likely_day, building.today)}. Check the date below, or untick “It finished unloading earlier” if it has only just come."
         </p>
       }
       <WhenFields
