@@ -1,12 +1,7 @@
 # Notes
 
 ## Open questions
-- **Do the window's first and last days count, when only part of each is any use?** Here they do, since a small tank's whole window may be a few hours. The screens give the hour, as in "after 4 pm". So a day counts even if the tank runs dry at 2 am, before any tanker is out. It also counts if the tank ran dry earlier today, since today is the soonest that one can come, and the screens then say "as early as possible". If tankers keep set hours, the window could go by those instead.
-- **What if a new reading moves the window away from a proposed day?** Here the proposal stands and can still be confirmed, since a late tanker is better than none. Both people are warned, and the dispatcher is asked to propose again.
 - **Should proposing a confirmed day again keep its confirmation?** Here it needs a new one, and isn't mailed as off, since it hasn't moved. If it's then withdrawn or moved before the caretaker answers, it's an unanswered proposal, so no mail says that it's off, though they once confirmed it.
-- **May a caretaker who's been made a dispatcher confirm their own proposals?** Here they may, until their buildings are handed over. The promotion could be refused until then instead.
-- **Should anyone be able to join?** Here they can, and a stranger's 50 buildings go straight onto the board. A dispatcher can disable the account and pause each building, but not remove one. share/joining.stet can make it by invitation only.
-- **Who decides how large a full load is?** Here the caretaker does, for each building, since they know which tanker gets down their street.
 
 ## Rules that always hold
 Who may see and do what:
@@ -50,10 +45,14 @@ What's saved:
 - A reading or a delivery can be dated up to a year back. To correct one, remove it and enter it again.
 - Once a proposed day has come, the form for a delivery suggests that tanker's load. If the day has passed, it also suggests that day and asks for the time.
 - A second reading for the same moment is refused, and so is a delivery within ten minutes of another.
-- Only a caretaker can add a building. One who is later made a dispatcher keeps theirs until they're handed over.
+- Anyone may join. A dispatcher can disable a stranger's account and pause each of their buildings, but not remove one.
+- Only a caretaker can add a building. One who is later made a dispatcher keeps theirs, and may confirm for them, until they're handed over.
+- The caretaker sets the size of a full load, for each building.
+- The window's first and last days count, however little of each is inside it. The screens give the hour, as in "after 4 pm".
 - A tank that's empty on the stroke of midnight is empty on the day that then begins, and its window ends the day before. A window with no length, as when a load is as large as the tank, has the one day that it falls on.
 - A tank is "running low" within 48 hours of empty. One whose last reading was empty is "dry" until a delivery, even with no forecast.
 - A new reading is asked for once the last is a week old.
+- If the window moves away from a proposed day, the proposal stands and can still be confirmed. Both people are warned, and the dispatcher is asked to propose again.
 - A caretaker can decline a proposal, with a reason, even after confirming it. A declined day can't be confirmed unless it's proposed again.
 - A delivery closes the proposal, whatever its answer, if it's on or after the proposed day and later than the proposal itself. It reopens if every such delivery is removed, or is withdrawn if the building has been paused by then.
 - The dispatcher is offered the first 28 days that are left of a window.

@@ -3,7 +3,7 @@
 A Chennai water supplier's portal. It finds the days when a building's tank has room for a whole load and hasn't yet run dry.
 
 - **Caretakers** add their buildings and enter readings. They see the daily use and the sums behind it, the first day that a load fits, and the day that the tank is empty. They're mailed each proposed day, and confirm or decline it. They're also mailed if a confirmed tanker is called off.
-- **Dispatchers** have a board of every building's window, with the most urgent first. They propose days, print a run sheet and record deliveries, with a tick if the tanker found the tank dry.
+- **Dispatchers** have a board of every building's window, with the most urgent first. They propose a day in the window, or today or tomorrow for a dry tank. They print a run sheet and record deliveries, with a tick if the tanker found the tank dry.
 - **Admins** are dispatchers who also give out roles, on the People screen. They can demote or disable each other.
 
 SPEC.md is the brief. NOTES.md has the rules, and the questions that the brief leaves open.
@@ -59,7 +59,7 @@ A full load is no larger than the tank, and only a dispatcher sets someone else'
 
 ## What's only tested
 Everything else. That includes:
-- All that the screens draw, the chart's points, the list of sums, a tank's stages other than dry, the run sheet and the mail.
+- All that the screens draw, the chart's points, the list of sums, a tank's stages other than dry, the run sheet and the mail, including which tankers are mailed as off. So is which dates have a year.
 - That a change of deliveries keeps the proposal, unless the building is paused, and that valid changes other than a confirmation are accepted. src/model.tests compares the main ones with a plain model, over generated steps.
 - Accounts, roles, who can be handed a building, when one can be removed, and the limits on names, counts and dates in NOTES.md.
 - Old screens, two people acting at once, lost replies and crashes.
