@@ -35,8 +35,8 @@ The proofs take Stet's libraries on trust, including the store, signing in and c
 **The forecast,** from what's typed to what's sent for the cards, the board and a building's screen:
 - A reading or a delivery that's accepted is saved under its building, with the amount, the Chennai time and any tick that were given (src/readings.stet, src/deliveries.stet).
 - The history that's fetched is exactly that building's saved readings from the 30 days up to the last, the reading before those, and every saved delivery since, with its tick, each once and in order (src/records.stet).
-- Once there are two readings, each delivery after the first that's ticked "The tank was dry" counts as a reading of 0 L just before its water went in. Nothing else counts as one (src/usage.stet).
-- Daily use allows for every delivery between two of those readings, ticked or not. The spans that count are the ones that NOTES.md says, less any wait for a tanker after an empty reading, and there's an estimate whenever they come to 12 hours. If no span is left out, the water used is the first reading less the last, plus all that was delivered between them (src/usage.stet).
+- Once there are two readings, each delivery in that history that's ticked "The tank was dry" counts as a reading of 0 L just before its water went in. No other delivery does (src/usage.stet).
+- Daily use allows for every delivery between two readings, ticked or not. The spans that count are the ones that NOTES.md says, less any wait for a tanker after an empty reading, and there's an estimate whenever they come to 12 hours. If no span is left out, the water used is the first reading less the last, plus all that was delivered between them (src/usage.stet).
 - There's a forecast exactly when that estimate is at least a litre a day, and never with fewer than two saved readings, whatever is ticked.
 - It starts from the last reading plus the deliveries since, less what was used meanwhile, and stays between empty and full. A ticked delivery goes into an empty tank. From then on, the window is exactly the time in which a full load fits and there's still water (src/forecast.stet).
 - The window's days are Chennai's, and only the first and last have hours outside it. Each has a moment inside it, unless the window has no length (share/window.stet).
@@ -59,14 +59,14 @@ A full load is no larger than the tank, and only a dispatcher sets someone else'
 
 ## What's only tested
 Everything else. That includes:
-- All that the screens draw, the chart's points, the list of sums, a tank's stages other than dry, the run sheet and the mail, including which tankers are mailed as off. So is which dates have a year.
+- All that the screens draw, the chart's points, the list of sums, a tank's stages other than dry, the run sheet and the mail. That covers which tankers are mailed as off, and which dates have a year.
 - That a change of deliveries keeps the proposal, unless the building is paused, and that valid changes other than a confirmation are accepted. src/model.tests compares the main ones with a plain model, over generated steps.
 - Accounts, roles, who can be handed a building, when one can be removed, and the limits on names, counts and dates in NOTES.md.
 - Old screens, two people acting at once, lost replies and crashes.
 
 Nothing checks whether the time that a reply takes gives anything away. The forecast assumes steady use, and hasn't been compared with real tanks.
 
-It only knows that a tank was dry if it was read as empty, or if its delivery was ticked. It doesn't guess, so a dry spell with neither lowers the daily use, and the tank will be empty sooner than it says.
+The app only knows that a tank was dry if it was read as empty, or if its delivery was ticked. It doesn't guess, so a dry spell with neither lowers the daily use, and the tank will be empty sooner than it says.
 
 ## Finding your way
 - src/usage.stet and src/forecast.stet are the arithmetic. src/state.stet is what's saved, and src/access.stet says who may do what. Most other files in src/ export what the page calls.
