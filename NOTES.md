@@ -1,7 +1,8 @@
 # Notes
 
 ## Open questions
-- **Should proposing a confirmed day again keep its confirmation?** Here it needs a new one, and isn't mailed as off, since it hasn't moved. If it's then withdrawn or moved before the caretaker answers, it's an unanswered proposal, so no mail says that it's off, though they once confirmed it.
+- **Does a tanker that already has a warning "gain" one if it changes?** Here it doesn't. So a tanker can be added ahead of one that's too late, even if that one then has no room. It's still warned.
+- **When does the water run out, if the tank goes dry between two tankers?** Here the screens give both times: the first dry spell that's still to come, and the end of the last tanker's water.
 
 ## Rules that always hold
 Who may see and do what:
@@ -17,10 +18,12 @@ The forecast:
 - From the hour that the window opens until the hour that it closes, the forecast has room for a full load and still has water in the tank.
 
 Deliveries:
-- A delivery is proposed only for a day in the window that hasn't passed, or for today or tomorrow if the tank is dry.
-- A confirmation applies only to the date that was on the caretaker's screen. A new date needs a new confirmation.
+- A tanker is proposed only for a day in its own window that hasn't passed, or for today or tomorrow if it's the first that counts for a dry tank.
+- No tanker is proposed, or left without a warning, unless there's room for it on its day after those before it.
+- A confirmation applies only to the one tanker and date that were on the caretaker's screen. A new date needs a new confirmation.
 - Nobody confirms a date that has passed.
-- A building has at most one proposal at a time.
+- A delivery closes one tanker at most.
+- Planned water never counts as delivered. The chart, water now, daily use, the stage and "Empty on" go by what's recorded.
 - No tanker is on its way to a paused building.
 
 What's saved:
@@ -30,6 +33,7 @@ What's saved:
 
 ## Other rules
 - Every date and time is Chennai's, wherever the device is. On every screen, and in refusals and mail, a date outside Chennai's current year has its year. The chart's axis and the numbers in the strip of days go without.
+- No line on a screen breaks inside a time such as "8 pm", or between a day and its month.
 - A caretaker can't have two buildings with the same name, unless one was handed to them.
 - Daily use is all the water used between readings, divided by all the time between them, to the nearest litre. That time has to come to 12 hours.
 - The wait from a reading of an empty tank until the next delivery isn't part of that time, since there was no water to use.
@@ -43,7 +47,8 @@ What's saved:
 - The forecast starts from the last reading and adds the deliveries since. Its level never goes below empty or above full.
 - Only the 30 days up to the last reading count toward daily use, along with the reading before them.
 - A reading or a delivery can be dated up to a year back. To correct one, remove it and enter it again.
-- Once a proposed day has come, the form for a delivery suggests that tanker's load. If the day has passed, it also suggests that day and asks for the time.
+- The form for a delivery asks which open tanker it was, or none. It starts on the stop that was pressed on the run sheet, or else on the first that isn't declined and whose day has come, or else on none.
+- That form suggests the chosen tanker's load. If its day has passed, it also suggests that day and asks for the time.
 - A second reading for the same moment is refused, and so is a delivery within ten minutes of another.
 - Anyone may join. A dispatcher can disable a stranger's account and pause each of their buildings, but not remove one.
 - Only a caretaker can add a building. One who is later made a dispatcher keeps theirs, and may confirm for them, until they're handed over.
@@ -52,17 +57,28 @@ What's saved:
 - A tank that's empty on the stroke of midnight is empty on the day that then begins, and its window ends the day before. A window with no length, as when a load is as large as the tank, has the one day that it falls on.
 - A tank is "running low" within 48 hours of empty. One whose last reading was empty is "dry" until a delivery, even with no forecast.
 - A new reading is asked for once the last is a week old.
-- If the window moves away from a proposed day, the proposal stands and can still be confirmed. Both people are warned, and the dispatcher is asked to propose again.
-- A caretaker can decline a proposal, with a reason, even after confirming it. A declined day can't be confirmed unless it's proposed again.
-- A delivery closes the proposal, whatever its answer, if it's on or after the proposed day and later than the proposal itself. It reopens if every such delivery is removed, or is withdrawn if the building has been paused by then.
-- The dispatcher is offered the first 28 days that are left of a window.
-- A building that the board calls dry is offered today and tomorrow, with or without a forecast, and any other day is refused. One with no forecast that isn't dry gets no proposal.
-- While a tank is dry, a proposal for today or tomorrow has no warning about the window, and its hours are "as early as possible". Once it isn't dry, the usual rules apply.
-- A building "needs a day" if its proposal was declined or has a warning, or if it has none and is dry or within 7 days of its window. A paused one does only for a warning.
-- A caretaker is mailed each proposal. A mail that's still waiting is dropped if its proposal is withdrawn or replaced, or its day passes.
-- When a dispatcher withdraws a confirmed tanker for today or later, or moves it to another day, the caretaker is mailed that it's off, with the building and that day. That mail is tried until it goes, whatever is proposed later, and even once the day has passed.
-- Nothing else about deliveries is mailed, such as withdrawing a tanker that's unanswered, declined, past or already recorded as delivered. Mail goes to whoever is the caretaker when it's sent, unless they're disabled or the building is gone.
-- A building that's handed over keeps its records, its phone number and its proposal, along with any answer. It can only go to a caretaker whose account is enabled, and their invitation can't then be withdrawn.
+- A building can be given up to 30 open tankers, counting those that are declined or past. Each is proposed, answered, moved and withdrawn by itself.
+- Tankers are taken by day, and within a day by when they were last proposed. Each one's window is the usual one, as though those before it had been delivered as expected. Its hours and warnings go by that window.
+- A tanker is expected at the first moment of its day that hasn't passed, isn't before the previous tanker, and has room for its litres. It counts whether or not it's answered, unless it's declined, its day has passed or it has no room on its day.
+- Adding or moving a tanker is refused if another that has no warning would get one, and the refusal names that one's day.
+- Adding or moving is refused from a screen on which any of the building's tankers, or its load, is out of date. An answer or a withdrawal is refused only for a change to its own tanker or the load.
+- If its window moves away from a tanker's day, it stands and can still be confirmed. Both people are warned, with when a load fits or the tank runs dry, and the dispatcher is asked to propose again.
+- A caretaker can decline a tanker, with a reason, even after confirming it. It then stays until it's moved, withdrawn or closed, but isn't on the run sheet or the strip. It can't be confirmed unless it's proposed again.
+- A confirmed tanker that's proposed again for its own day needs a new confirmation.
+- A delivery closes just the tanker that it's recorded as, whatever its answer, and even if it's early or late. It's refused if that tanker has gone, is no longer for the day that the form showed, or was last proposed after the delivery's time.
+- Removing a delivery reopens its tanker with its answer, even beyond the 30. If the building has been paused by then, the tanker is withdrawn instead.
+- The dispatcher is offered the first 28 days that would be accepted.
+- For a building that the board calls dry, the first tanker that counts can only be for today or tomorrow, with or without a forecast. One with no forecast that isn't dry gets no proposal.
+- With no forecast there's no second tanker: while one counts, another can't be added, or brought back from being declined or past.
+- While a tank is dry, the first tanker that counts has no warning about the window if it's for today or tomorrow, and its hours are "as early as possible". Once it isn't dry, the usual rules apply.
+- For a building with a forecast and an open tanker, the card, its screen and the board say when the water runs out with the planned tankers.
+- A building with tankers "needs a day" if any is declined or has a warning, or if the water runs out within 168 hours even with them. Otherwise it's "waiting for an answer" if any is unanswered.
+- One with none needs a day if it's dry or within 7 days of its window. A paused one does only for a warning.
+- A caretaker is mailed each proposal. A mail that's still waiting is dropped if its own tanker is withdrawn or proposed again, or its day passes.
+- When a dispatcher withdraws a confirmed tanker for today or later, or moves it to another day, the caretaker is mailed that this one tanker is off, with the building and that day. That mail is tried until it goes, whatever is proposed later, and even once the day has passed.
+- The same goes for a confirmed tanker that was proposed again for its own day, and hasn't been answered since.
+- Nothing else about deliveries is mailed, such as withdrawing a tanker that was never confirmed for its day, or is declined, past or already recorded as delivered. Mail goes to whoever is the caretaker when it's sent, unless they're disabled or the building is gone.
+- A building that's handed over keeps its records, its phone number and its tankers, along with their answers. It can only go to a caretaker whose account is enabled, and their invitation can't then be withdrawn.
 - Its caretaker or a dispatcher can pause a building, unless a tanker is proposed or confirmed for today or later. A paused building gets no proposals.
 - A caretaker can remove a building only while it has no deliveries and no proposal.
 - A caretaker can add up to 50 buildings, and up to 24 readings for one building on one day.
