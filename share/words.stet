@@ -21,8 +21,9 @@ const weekday_names: [Str; 7] = ["Mon", "Tue", "Wed", "Thu", "Fri", "Sat", "Sun"
 
 pub fn weekday(date: time.Date) -> Text { weekday_names[time.days_between(date.monday(), date)] }
 
+// This and `clock` use a space that a line can't break at.
 pub fn day_and_month(date: time.Date) -> Text {
-  "{date.day} {time.month_names[date.month - 1].first_bytes(3)}"
+  "{date.day}\u{a0}{time.month_names[date.month - 1].first_bytes(3)}"
 }
 
 // Gives the year too, if it isn't this one.
@@ -35,10 +36,13 @@ pub fn clock(at: Moment) -> Text {
   time.TimeOfDay { hour, minute, .. } = chennai.clock(at)
   minutes = if minute == 0 { "" } else { ":{minute.zero_pad(2)}" }
   half = if hour < 12 { "am" } else { "pm" }
-  "{(hour + 11) % 12 + 1}{minutes} {half}"
+  "{(hour + 11) % 12 + 1}{minutes}\u{a0}{half}"
 }
 
 pub fn moment(at: Moment, today: time.Date) -> Text { "{day(chennai.day(at), today)}, {clock(at)}" }
+
+// Gives the same words with ordinary spaces, as for a mail.
+pub fn plain(text: Str) -> Text { text.replace("\u{a0}", " ") }
 
 pub fn from_today(date: time.Date, today: time.Date) -> Text {
   match time.days_between(today, date) {
@@ -69,7 +73,7 @@ expect [0, 999, 1_000, 12_000, 120_000, -2_000_000].map(number)
   == ["0", "999", "1,000", "12,000", "1,20,000", "−20,00,000"]
 
 expect [390m, 1115m].map(later => moment(Moment.epoch() + later, time.date(Moment.epoch())))
-  == ["Thu 1 Jan, 12 pm", "Fri 2 Jan, 12:05 am"]
+  == ["Thu 1\u{a0}Jan, 12\u{a0}pm", "Fri 2\u{a0}Jan, 12:05\u{a0}am"]
 
 expect moment(Moment.epoch(), time.Date { year: 1971, month: 1, day: 1 })
-  == "Thu 1 Jan 1970, 5:30 am"
+  == "Thu 1\u{a0}Jan 1970, 5:30\u{a0}am"

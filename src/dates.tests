@@ -2,6 +2,8 @@
 import test_tabs { css }
 import server/scenarios { checkpoint, move_clock, wait }
 import ../share/chennai { march, march_at }
+import ../share/words
+import ../share/words { unbroken }
 import ./account { joined, signed_in }
 import ./buildings { Details, add_building, kaveri }
 import ./logbook { When, deliver, read_tank, usual_people, when }
@@ -19,7 +21,7 @@ test "a window in October of next year doesn't read as this year's" with scenari
     read_tank(mani, id, day: 0, litres: 200_000)
     read_tank(mani, id, day: 1, litres: 199_980)
     expect propose_day(devi, id, 2) fails e
-      and e.message == "A full load won't fit until Fri 20 Oct 2028."
+      and e.message == unbroken("A full load won't fit until Fri 20 Oct 2028.")
     for address in ["/", "/buildings/{id}"] {
       expect mani.open_tab(address).texts(css(".figure"))[2..]
         == ["Fri 20 Oct 2028", "Thu 16 Jul 2054"]
@@ -28,13 +30,13 @@ test "a window in October of next year doesn't read as this year's" with scenari
     office = devi.open_tab("/")
     expect office.texts(css(".empty-on")) == ["Thu 16 Jul 2054"]
     expect office.attribute(css(".fortnight"), "aria-label")
-      == "Window from Fri 20 Oct 2028 to Thu 16 Jul 2054"
+      == unbroken("Window from Fri 20 Oct 2028 to Thu 16 Jul 2054")
   })
 }
 
 // Checks each date in a text from around New Year 2028, and that there is one.
 fn check_dates(text: Str, this_year: Int) {
-  parts = text.replace("|", " ").words().list()
+  parts = words.plain(text).replace("|", " ").words().list()
   var found = 0
   for i, month in parts {
     year = if month.starts_with("Dec") {
@@ -107,7 +109,8 @@ test "around New Year, every screen, refusal and mail gives just the other year'
     ]
     for reply in refusals { check_dates(reply.text_at("message"), year) }
     if year == 2028 {
-      expect confirm_day(mani, dry) fails e and e.message.starts_with("Fri 31 Dec 2027 has passed.")
+      expect confirm_day(mani, dry) fails e
+        and e.message.starts_with(unbroken("Fri 31 Dec 2027 has passed."))
     }
 
     for (person, address, buttons) in [
@@ -140,7 +143,9 @@ test "around New Year, every screen, refusal and mail gives just the other year'
       check_dates(tab.attribute(css(target), name) else "", year)
     }
 
-    tab.click(if year == 2028 { "Confirm Mon 3 Jan" } else { "Confirm Mon 3 Jan 2028" })
+    tab.click(
+      if year == 2028 { unbroken("Confirm Mon 3 Jan") } else { unbroken("Confirm Mon 3 Jan 2028") }
+    )
     expect seen_plan(mani, id).value.offer?.answer == :confirmed
   })
 }

@@ -3,6 +3,7 @@ import tasks
 import test_tabs { BrowserTab, css }
 import server/scenarios { TestClient, kill, start }
 import ../share/chennai { march }
+import ../share/words { unbroken }
 import ./account { joined }
 import ./buildings { add_building }
 import ./deliveries
@@ -68,14 +69,14 @@ test "a mistaken amount or time is refused, with the reason" with scenarios {
     expect read_tank(mani, id, 1, 20_001) fails e and e.message == too_much
     expect deliver(devi, id, 1, 20_001) fails e and e.message == too_much
 
-    too_soon = "That's in the future. In Chennai it's now Mon 1 Mar, 2:30 pm."
+    too_soon = unbroken("That's in the future. In Chennai it's now Mon 1 Mar, 2:30 pm.")
     expect read_tank(mani, id, 1, 100, hour: 15) fails e and e.message == too_soon
     expect deliver(devi, id, 1, 100, hour: 15) fails e and e.message == too_soon
     expect read_tank(mani, id, -365, 100) fails e and e.message.contains("over a year ago")
 
     read_tank(mani, id, 1, 20_000, hour: 14)
     expect read_tank(mani, id, 1, 100, hour: 14) fails e
-      and e.message.contains("already a reading for Mon 1 Mar, 2 pm")
+      and e.message.contains(unbroken("already a reading for Mon 1 Mar, 2 pm"))
     expect listed(mani, id) == ["reading 20000 mani"]
   })
 }
@@ -131,7 +132,7 @@ test "a day takes 24 readings, and no more" with scenarios {
     (mani, _, id) = usual_people()
     for _ in 0..24 { mani.send(Server.readings.add(id, 9_000, none)) }
     expect read_tank(mani, id, 1, 9_000) fails e
-      and e.message.contains("Mon 1 Mar already has 24 readings")
+      and e.message.contains(unbroken("Mon 1 Mar already has 24 readings"))
     read_tank(mani, id, 0, 9_000, hour: 23)
   })
 }
@@ -141,7 +142,9 @@ test "two dispatchers who record the same tanker at once save one delivery" with
     (mani, devi, id) = usual_people()
     both = [devi, invited("ravi", :dispatcher).0]
     replies = tasks.map(both, one => one.post_call(Server.deliveries.record(id, 12_000, none)))
-    expect replies.count(reply => reply.contains("already recorded for Mon 1 Mar, 2:30 pm")) == 1
+    expect replies.count(
+      reply => reply.contains(unbroken("already recorded for Mon 1 Mar, 2:30 pm"))
+    ) == 1
     expect listed(mani, id).size == 1
   })
 }
@@ -178,8 +181,10 @@ test "a delivery moves the caretaker's forecast, and removing it moves it back"
     expect cells(tab, 1)[..4] == ["Mon 1 Mar, 2:30 pm", "Delivery", "+6,000", "devi"]
     expect cells(tab, 2)[..4] == ["Sun 28 Feb, 8 am", "Reading", "15,000", "mani"]
 
-    (undo_delivery, undo_reading) =
-      ("Remove the delivery of Mon 1 Mar, 2:30 pm", "Remove the reading of Sun 28 Feb, 8 am")
+    (undo_delivery, undo_reading) = (
+      unbroken("Remove the delivery of Mon 1 Mar, 2:30 pm"),
+      unbroken("Remove the reading of Sun 28 Feb, 8 am"),
+    )
     expect not tab.is_visible(undo_delivery) and not office.is_visible(undo_reading)
     office.click(undo_delivery)
     office.click("Remove it")
@@ -199,7 +204,7 @@ test "a tanker that a reading already shows is dated before it, and counted once
     read_tank(mani, id, day: 1, litres: 14_000)
     office = devi.open_tab("/buildings/{id}")
     office.click("Record a delivery to Kaveri Flats")
-    expect office.has_text(css("dialog"), "The tank was read on Mon 1 Mar, 8 am.")
+    expect office.has_text(css("dialog"), unbroken("The tank was read on Mon 1 Mar, 8 am."))
     office.type("Litres delivered", "12,000")
     office.click("It finished unloading earlier, not just now")
     office.type("Time", "06:45")

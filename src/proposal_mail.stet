@@ -77,7 +77,7 @@ pub fn send_call_offs() {
 fn send_proposal(mailer: Mailer, site_url: Href, notice: Notice) {
   today = chennai.day(Clock.now())
   if notice.day < today { return }
-  day = words.day(notice.day, today)
+  day = words.plain(words.day(notice.day, today))
   send(
     mailer,
     site_url,
@@ -89,7 +89,7 @@ fn send_proposal(mailer: Mailer, site_url: Href, notice: Notice) {
 
 // This may arrive after a newer proposal's mail, so it doesn't say that no tanker is coming.
 fn send_call_off(mailer: Mailer, site_url: Href, notice: Notice) {
-  day = words.day(notice.day, chennai.day(Clock.now()))
+  day = words.plain(words.day(notice.day, chennai.day(Clock.now())))
   send(
     mailer,
     site_url,

@@ -3,6 +3,7 @@ import tasks
 import test_tabs { css, wait }
 import server/scenarios { TestClient, checkpoint, kill, move_clock, start }
 import ../share/chennai { march }
+import ../share/words { unbroken }
 import ./account { signed_in }
 import ./buildings { add_building, kaveri }
 import ./deliveries
@@ -41,15 +42,15 @@ test "a day can be proposed only in the window, and only until it has passed" wi
     expect propose_day(devi, id, 4) fails e and e.message.contains("has no forecast")
     read_twice(mani, id)
     expect propose_day(devi, id, 2) fails e
-      and e.message == "A full load won't fit until Wed 3 Mar."
+      and e.message == unbroken("A full load won't fit until Wed 3 Mar.")
     expect propose_day(devi, id, 8) fails e
-      and e.message == "That's too late. The tank runs dry on Sun 7 Mar."
+      and e.message == unbroken("That's too late. The tank runs dry on Sun 7 Mar.")
     for day in 3..=7 { propose_day(devi, id, day) }
 
     // It's now 12:30 am on the 5th in Chennai, and still the 4th in UTC.
     move_clock(82h)
     expect propose_day(signed_in("devi"), id, 4) fails e
-      and e.message == "Thu 4 Mar has already passed."
+      and e.message == unbroken("Thu 4 Mar has already passed.")
     propose_day(signed_in("devi"), id, 5)
   })
 }
@@ -62,7 +63,7 @@ test "a day can't be proposed if the tank is empty by the midnight that begins i
     read_tank(mani, id, day: 0, litres: 5_000)
     read_tank(mani, id, day: 1, litres: 2_000)
     expect propose_day(devi, id, 2) fails e
-      and e.message == "That's too late. The tank runs dry on Tue 2 Mar."
+      and e.message == unbroken("That's too late. The tank runs dry on Tue 2 Mar.")
 
     office = devi.open_tab("/")
     expect office.texts(css(".empty-on")) == ["Tue 2 Mar"]
@@ -91,7 +92,7 @@ test "an answer from an old screen is refused, even if the date has moved back" 
     seen = seen_plan(mani, id)
     propose_day(devi, id, 6)
     expect mani.send(Server.proposals.confirm(seen)) fails e
-      and e.message.contains("It's now for Sat 6 Mar.")
+      and e.message.contains(unbroken("It's now for Sat 6 Mar."))
     expect mani.send(Server.proposals.decline(seen, "")) fails e
       and e.message.contains("has changed")
     propose_day(devi, id, 4)
@@ -133,7 +134,7 @@ test "a day that has passed can't be confirmed" with scenarios {
     (_, _, id) = with_proposal()
     move_clock(82h)
     expect confirm_day(signed_in("mani"), id) fails e
-      and e.message.contains("Thu 4 Mar has passed.")
+      and e.message.contains(unbroken("Thu 4 Mar has passed."))
   })
 }
 
@@ -241,7 +242,7 @@ test "a tank that ran dry two days ago gets a tanker for today or tomorrow"
     office.click(css("[value='2027-03-02']"))
     office.click("Propose it")
     tab = mani.open_tab("/")
-    tab.click("Confirm Tue 2 Mar")
+    tab.click(unbroken("Confirm Tue 2 Mar"))
     office.visit("/runs")
     expect office.texts(css(".amount small")) == ["as early as possible"]
     expect office.is_visible("Confirmed")
@@ -330,10 +331,10 @@ test "a day is proposed, declined, changed, confirmed and withdrawn" with scenar
       == ["after 8 pm", "any time", "any time", "any time", "before 8 pm"]
     office.click(css("[value='2027-03-03']"))
     office.click("Propose it")
-    expect not office.is_visible("Confirm Wed 3 Mar")
+    expect not office.is_visible(unbroken("Confirm Wed 3 Mar"))
 
     wait(3s)
-    expect tab.is_visible("12,000 L, in 2 days, best after 8 pm.")
+    expect tab.is_visible(unbroken("12,000 L, in 2 days, best after 8 pm."))
       and not tab.is_visible("Withdraw")
     tab.click("Not that day")
     tab.type("Note for the dispatcher", "Friday, please")
@@ -341,13 +342,13 @@ test "a day is proposed, declined, changed, confirmed and withdrawn" with scenar
 
     wait(3s)
     office.click("Change the day for Kaveri Flats")
-    expect office.is_visible("Wed 3 Mar was declined: “Friday, please”")
+    expect office.is_visible(unbroken("Wed 3 Mar was declined: “Friday, please”"))
     office.click(css("[value='2027-03-05']"))
     office.click("Propose it")
 
     wait(3s)
-    tab.click("Confirm Fri 5 Mar")
-    expect tab.is_visible("A tanker is confirmed for Fri 5 Mar")
+    tab.click(unbroken("Confirm Fri 5 Mar"))
+    expect tab.is_visible(unbroken("A tanker is confirmed for Fri 5 Mar"))
 
     office.reload()
     office.click("Withdraw")
@@ -375,12 +376,12 @@ test "a slow confirmation doesn't land on a date that was changed meanwhile"
     (mani, devi, id) = with_proposal()
     tab = mani.open_tab("/")
     tab.set_network(:late_request(1s))
-    tab.click("Confirm Thu 4 Mar")
+    tab.click(unbroken("Confirm Thu 4 Mar"))
     propose_day(devi, id, 6)
     wait(5s)
-    expect tab.has_text(css("body"), "It's now for Sat 6 Mar.")
+    expect tab.has_text(css("body"), unbroken("It's now for Sat 6 Mar."))
     expect standing(mani, id) == (6, :awaited)
-    tab.click("Confirm Sat 6 Mar")
+    tab.click(unbroken("Confirm Sat 6 Mar"))
     expect standing(mani, id) == (6, :confirmed)
   })
 }
@@ -393,11 +394,11 @@ test "a press just after the date changed on the screen confirms nothing"
     tab = mani.open_tab(if is_on_home { "/" } else { "/buildings/{id}" })
     propose_day(devi, id, 6)
     wait(3s)
-    expect tab.is_visible("A tanker is proposed for Sat 6 Mar")
-    tab.click("Confirm Sat 6 Mar")
+    expect tab.is_visible(unbroken("A tanker is proposed for Sat 6 Mar"))
+    tab.click(unbroken("Confirm Sat 6 Mar"))
     expect standing(mani, id) == (6, :awaited)
     wait(3s)
-    tab.click("Confirm Sat 6 Mar")
+    tab.click(unbroken("Confirm Sat 6 Mar"))
     expect standing(mani, id) == (6, :confirmed)
   })
 }
@@ -412,7 +413,7 @@ test "each card confirms its own building's day" with scenarios, test_tabs {
     read_twice(mani, nest)
     propose_day(devi, nest, 6)
     wait(3s)
-    tab.click("Confirm Thu 4 Mar")
+    tab.click(unbroken("Confirm Thu 4 Mar"))
     expect standing(mani, id) == (4, :confirmed) and standing(mani, nest) == (6, :awaited)
   })
 }
@@ -423,12 +424,12 @@ test "a confirmation that's sent again doesn't land on a newer date" with scenar
     (mani, devi, id) = with_proposal()
     tab = mani.open_tab("/")
     tab.set_network(if was_received { :lost_reply(3) } else { :offline })
-    tab.click("Confirm Thu 4 Mar")
+    tab.click(unbroken("Confirm Thu 4 Mar"))
     expect standing(mani, id) == (4, if was_received { :confirmed } else { :awaited })
     propose_day(devi, id, 6)
     tab.set_network(:ok)
     wait(1m)
-    expect standing(mani, id) == (6, :awaited) and tab.is_visible("Confirm Sat 6 Mar")
+    expect standing(mani, id) == (6, :awaited) and tab.is_visible(unbroken("Confirm Sat 6 Mar"))
   })
 }
 
@@ -438,7 +439,7 @@ test "once its day has passed, a proposal says so and has no Confirm" with scena
     move_clock(82h)
     tab = signed_in("mani").open_tab("/")
     expect tab.is_visible("That day has passed, and no delivery is recorded.")
-    expect not tab.is_visible("Confirm Thu 4 Mar")
+    expect not tab.is_visible(unbroken("Confirm Thu 4 Mar"))
     office = signed_in("devi").open_tab("/buildings/{id}")
     office.click("Change the day for Kaveri Flats")
     expect office.texts(css(".day strong")) == ["Fri 5 Mar", "Sat 6 Mar", "Sun 7 Mar"]

@@ -2,6 +2,7 @@ import calls { Edit }
 import test_tabs { BrowserTab, css }
 import server/scenarios { move_clock }
 import ../share/chennai { march, march_at }
+import ../share/words { unbroken }
 import ./account { joined, signed_in }
 import ./board { busy_week }
 import ./buildings { Details, kaveri }
@@ -22,7 +23,7 @@ test "the run sheet totals each day's tankers, and drops one that's delivered"
     expect tab.texts(css(".trouble")) == ["By the latest forecast, a full load won't fit that day."]
 
     tab.click("Record a delivery to Kaveri Flats")
-    expect tab.has_text(css("dialog"), "The tanker for Thu 4 Mar will stay planned.")
+    expect tab.has_text(css("dialog"), unbroken("The tanker for Thu 4 Mar will stay planned."))
     tab.click("Cancel")
     tab.click("Record a delivery to Palar Court")
     tab.click("Save delivery")
@@ -80,7 +81,7 @@ test "a late tanker that has only just come can still be recorded as of now"
     devi = signed_in("devi")
     tab = devi.open_tab("/runs")
     tab.click("Record a delivery to Kaveri Flats")
-    expect tab.has_text(css("dialog"), "This tanker was planned for Thu 4 Mar.")
+    expect tab.has_text(css("dialog"), unbroken("This tanker was planned for Thu 4 Mar."))
     tab.click("It finished unloading earlier, not just now")
     tab.click("Save delivery")
     expect chennai.day(devi.send(Server.logbook.lines(id))[0].at) == march(5)
@@ -130,7 +131,7 @@ test "every screen gives the hour that a tank runs dry until then, and then says
     (_, devi, id) = with_proposal()
     propose_day(devi, id, 7)
     move_clock(130h + 1h * hour)
-    expect signed_in("mani").open_tab("/").is_visible("12,000 L, today, best {advice}.")
+    expect signed_in("mani").open_tab("/").is_visible(unbroken("12,000 L, today, best {advice}."))
 
     office = signed_in("devi").open_tab("/runs")
     expect office.texts(css(".amount small")) == [advice]

@@ -1,6 +1,7 @@
 import calls { Edit }
 import test_tabs { css }
 import server/scenarios
+import ../share/words { unbroken }
 import ./account { signed_in }
 import ./buildings { add_building, kaveri }
 import ./deliveries
@@ -62,7 +63,7 @@ test "a paused building gets no proposals until it's resumed" with scenarios, te
   play(() => {
     (mani, devi, id) = with_proposal()
     expect mani.send(Server.upkeep.set_paused(id, true)) fails e
-      and e.message.contains("Thu 4 Mar has to be declined")
+      and e.message.contains(unbroken("Thu 4 Mar has to be declined"))
     mani.send(Server.proposals.decline(seen_plan(mani, id), "The monsoon has filled our well"))
     tab = mani.open_tab("/buildings/{id}")
     tab.click("More")

@@ -1,5 +1,6 @@
 import test_tabs { css }
 import server/scenarios
+import ../share/words { unbroken }
 import ./logbook { cells, deliver, read_tank, usual_people }
 import ./main { play }
 import ./chart
@@ -20,7 +21,7 @@ test "the sums show each delivery, and which spans were left out" with scenarios
       == ["Sun 28 Feb, 8 pm", "3.5 days", "5,000", "12,000", "10,000", "7,000", "Yes"]
     expect cells(tab, 2)[5..] == ["−5,000", "No, the level rose"]
     expect cells(tab, 3)[5..] == ["1,000", "No, it may have been dry"]
-    expect tab.has_text(css(".alert"), "Thu 25 Feb, 8 am is 5,000 L higher")
+    expect tab.has_text(css(".alert"), unbroken("Thu 25 Feb, 8 am is 5,000 L higher"))
   })
 }
 
