@@ -84,7 +84,7 @@ pub fn Level.filled_by(self, delivery: Delivery, daily: Int, tank: Litres) -> Le
   Level { at: delivery.at, litres: min(tank, found + delivery.litres) }
 }
 
-fn window_from(start: Level, daily: Rate, tank: Litres, load: Litres) -> Window {
+pub fn window_from(start: Level, daily: Rate, tank: Litres, load: Litres) -> Window {
   claim result.fits_at.micros() == used_up_at(max(0, start.litres + load - tank), start.at, daily)
   claim result.empty_at.micros() == used_up_at(start.litres, start.at, daily)
 
