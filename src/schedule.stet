@@ -18,8 +18,17 @@ pub type Trouble = passed | other_load | no_forecast | too_early | too_late
 // none before it counts.
 pub data Tanker { offer: Offer, window: Window?, counts: Bool, finds_dry: Bool, trouble: Trouble? }
 
-// `runs_out_at` is when the last of the planned water is gone. It's none with no forecast.
-pub data Schedule { tankers: List<Tanker>, runs_out_at: Moment? }
+// `next_window` is the one after all of the tankers, and is none if there's no forecast.
+pub data Schedule { tankers: List<Tanker>, next_window: Window? }
+
+// When the last of the planned water is gone.
+pub fn Schedule.runs_out_at(self) -> Moment? { @next_window?.empty_at }
+
+pub fn Schedule.counted(self) -> Int { @tankers.count(it => it.counts) }
+
+pub fn Schedule.warns_about(self, id: Str) -> Bool {
+  @tankers.any(it => it.offer.id == id and it.trouble is not none)
+}
 
 pub data Supply { start: Level, daily: Rate }
 
@@ -38,7 +47,7 @@ pub fn Tank.schedule(self, offers: [Offer], now: Moment) -> Schedule {
     tank = tank.after(offer, now)
   }
 
-  Schedule { tankers, runs_out_at: tank.window_for(@load)?.empty_at }
+  Schedule { tankers, next_window: tank.window_for(@load) }
 }
 
 // The id only settles a tie, and a newer tanker's sorts later.

@@ -1,16 +1,16 @@
 // It's Monday 1 March at 2:30 pm, and each figure was worked out by hand.
 import ../share/chennai { march, march_at }
 
-fn afternoon() -> Moment { march_at(1, 14) + 30m }
+pub fn afternoon() -> Moment { march_at(1, 14) + 30m }
 
 // A tank that held this much at 8 am.
-fn tank_with(litres: usage.Litres, daily: Rate, size: Volume = 20_000) -> Tank {
+pub fn tank_with(litres: usage.Litres, daily: Rate, size: Volume = 20_000) -> Tank {
   supply = Supply { start: Level { at: march_at(1, 8), litres }, daily }
   Tank { size, load: 12_000, supply, is_dry: litres == 0 }
 }
 
 // They were proposed in this order.
-fn offers_for(days: [Int]) -> List<Offer> {
+pub fn offers_for(days: [Int]) -> List<Offer> {
   List.filled_by(days.size, i => {
     terms = Terms { day: march(days[i]), litres: 12_000, made_at: march_at(1, 9) + 1m * i }
     Offer { id: "{i}", terms, answer: :awaited }
@@ -28,7 +28,7 @@ test "each tanker's window allows for those before it" {
     some((march_at(4, 8), march_at(5, 16))),
     some((march_at(6, 8), march_at(7, 16))),
   ]
-  expect planned.runs_out_at == march_at(9, 16)
+  expect planned.runs_out_at() == march_at(9, 16)
 }
 
 test "within a day, tankers go by when they were last proposed, for as long as they fit" {
@@ -44,7 +44,7 @@ test "within a day, tankers go by when they were last proposed, for as long as t
     march_at(3, 0),
   ]
   expect planned.tankers.map(it => it.trouble) == [none, none, none, none, some(:too_early)]
-  expect planned.runs_out_at == march_at(3, 22) + 24m
+  expect planned.runs_out_at() == march_at(3, 22) + 24m
 }
 
 test "a tanker that's declined, has passed or has no room brings no water" {
@@ -54,17 +54,17 @@ test "a tanker that's declined, has passed or has no room brings no water" {
   planned = tank_with(14_000, 6_000).schedule(offers, afternoon())
   expect planned.tankers.map(it => it.trouble)
     == [some(:passed), some(:too_early), none, some(:other_load)]
-  expect planned.runs_out_at == march_at(3, 16)
+  expect planned.runs_out_at() == march_at(3, 16)
 }
 
 test "a tanker that's too late, or of another load, still brings its own litres" {
   tank = tank_with(14_000, 6_000)
-  expect tank.schedule(offers_for([5]), afternoon()).runs_out_at == march_at(7, 0)
+  expect tank.schedule(offers_for([5]), afternoon()).runs_out_at() == march_at(7, 0)
 
   // There's room for 6,000 L today, though not for a full load.
   var small = offers_for([1])
   small[0].terms.litres = 6_000
-  expect tank.schedule(small, afternoon()).runs_out_at == march_at(4, 16)
+  expect tank.schedule(small, afternoon()).runs_out_at() == march_at(4, 16)
 }
 
 test "a tanker on the window's first or last day has no warning" {

@@ -1,0 +1,56 @@
+// Decides which days a tanker can be proposed for, given the building's others.
+import time
+import ../share/chennai
+import ./schedule { Offer, Schedule, Tank, Tanker }
+import ./state { Terms }
+
+pub const max_open = 30
+const days_offered = 28
+
+// A tanker is `unsound` if it would have a warning itself, and `harms` one that it would give one.
+pub type Refusal = too_many | no_second | unsound(Tanker) | harms(Tanker)
+
+// Judges a change in which the tanker with this id is added or moved.
+pub fn refusal(before: Schedule, after: Schedule, id: Str) -> Refusal? {
+  if after.tankers.size > max(max_open, before.tankers.size) { return :too_many }
+  if after.next_window is none and after.counted() > max(1, before.counted()) { return :no_second }
+
+  warned = after.tankers.filter(it => it.trouble is not none)
+  if warned.first_where(it => it.offer.id == id) is some(own) { return :unsound(own) }
+  :harms(try warned.first_where(it => not before.warns_about(it.offer.id)))
+}
+
+// Returns the tanker as it would be on each of the first days that would be accepted for it. It's
+// an extra one unless `offers` has its id.
+pub fn choices(tank: Tank, offers: [Offer], id: Str, now: Moment) -> List<Tanker> {
+  before = tank.schedule(offers, now)
+  others = offers.filter(it => it.id != id)
+  var found = List<Tanker>()
+  for day in days_to_try(tank.schedule(others, now), chennai.day(now)) {
+    terms = Terms { day, litres: tank.load, made_at: now }
+    after = tank.schedule(with_offer(others, Offer { id, terms, answer: :awaited }), now)
+    if refusal(before, after, id) is not none { continue }
+    found.extend(after.tankers.filter(it => it.offer.id == id))
+    if found.size == days_offered { break }
+  }
+
+  found
+}
+
+fn with_offer(others: [Offer], offer: Offer) -> List<Offer> { others + [offer] }
+
+// A window can be centuries long, so this takes just the start of the one after each tanker. That
+// misses nothing. From a window's second day until the next tanker, a load leaves the same water
+// whichever day it comes, so those days are all accepted or all refused.
+fn days_to_try(others: Schedule, today: time.Date) -> List<time.Date> {
+  var days = Set<time.Date>(), earliest = today
+  for i in 0..=others.tankers.size {
+    next = others.tankers.get(i)
+    window = if next is some(tanker) { tanker.window } else { others.next_window }
+    first = max(earliest, window?.first_day() else today)
+    for day in chennai.days_from(first, days_offered + 1) { days.add(day) }
+    earliest = max(today, next?.offer.terms.day else today)
+  }
+
+  days.keys().sorted()
+}
