@@ -36,7 +36,7 @@ type Steps = List<Step> where it.size <= 20
 
 // Times are in hours, and 24 * n is the midnight that begins day n of March.
 data Event { hour: Int, is_reading: Bool, litres: Int, was_dry: Bool = false }
-data Booking { day: Int, load: Int, made: Int, answer: Answer = :awaited }
+data Booking { day: Int, load: Int, made: Int, answer: Answer = :awaited, was_agreed: Bool = false }
 
 // It's always half past the hour in `now`. The events have the oldest first. `called_off` has the
 // day of each tanker that the caretaker has to be told is off.
@@ -141,7 +141,7 @@ fn Model.log(edit self, event: Event) -> Bool {
 fn Model.apply(edit self, step: Step) -> Bool {
   (today, open) = (@now / 24, @open_booking())
   is_coming = open is some(planned) and planned.answer is not :declined(_) and planned.day >= today
-  promised = if is_coming and open?.answer == :confirmed { open?.day } else { none }
+  promised = if is_coming and open?.was_agreed == true { open?.day } else { none }
   match step {
     :take_reading(ago, thousands) => {
       return @log(Event { hour: @now - ago, is_reading: true, litres: thousands * 1_000 })
@@ -156,7 +156,12 @@ fn Model.apply(edit self, step: Step) -> Bool {
     :propose(ahead) => {
       if @is_paused or not @is_good_day(today + ahead) { return false }
       if promised is some(day) and day != today + ahead { @called_off.push(day) }
-      @booking = Booking { day: today + ahead, load: @load, made: @now }
+      @booking = Booking {
+        day: today + ahead,
+        load: @load,
+        made: @now,
+        was_agreed: promised == today + ahead,
+      }
     }
     :withdraw => {
       if open is none { return false }
@@ -169,6 +174,7 @@ fn Model.apply(edit self, step: Step) -> Bool {
       @booking = Booking {
         ..answered,
         answer: if step is :confirm { :confirmed } else { :declined("") },
+        was_agreed: step is :confirm,
       }
     }
     :set_paused(is_paused) => if is_paused and is_coming {

@@ -52,7 +52,7 @@ pub fn cancel(edit tx: Tx, permit: Permit) { Notices {}.remove_for(edit tx, perm
 
 // Says that an open proposal's tanker isn't coming, if its caretaker is expecting it.
 pub fn call_off(edit tx: Tx, permit: Permit, proposal: Proposal) {
-  if proposal.answer is :confirmed and proposal.terms.day >= chennai.day(tx.now) {
+  if proposal.is_expected() and proposal.terms.day >= chennai.day(tx.now) {
     CallOffs {}.add(edit tx, permit.id, notice_of(permit, proposal.terms))
   }
 }

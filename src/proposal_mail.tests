@@ -5,7 +5,7 @@ import ./account { signed_in }
 import ./logbook { deliver, read_tank, read_twice, usual_people }
 import ./main { play }
 import ./people { id_of, invited }
-import ./proposals { confirm_day, propose_day, seen_plan, with_proposal }
+import ./proposals { confirm_day, propose_day, seen_plan, standing, with_proposal }
 import ./upkeep { tenure }
 
 test "a caretaker is mailed the day, the amount and a link" with scenarios {
@@ -163,6 +163,30 @@ test "just a confirmed tanker that's still to come is mailed as off, when it goe
     off = if standing is :confirmed and today <= 4 and new_day != 4 { 1 } else { 0 }
     expect mails_saying(since, "mani", "Kaveri Flats on Thu 4 Mar is off") == off
     expect since.outgoing_calls("MAIL").size == off + if new_day is none { 0 } else { 1 }
+  })
+}
+
+test "a confirmed day that's proposed again is still mailed as off, unless it's declined"
+    with scenarios {
+  (repeats, is_declined) = each((1, false), (2, false), (1, true))
+  is_moved = each(false, true)
+  play(() => {
+    (mani, devi, id) = with_proposal()
+    confirm_day(mani, id)
+    since = checkpoint()
+    for _ in 0..repeats { propose_day(devi, id, 4) }
+    expect standing(mani, id) == (4, :awaited)
+    if is_declined {
+      mani.send(Server.proposals.decline(seen_plan(mani, id), ""))
+      propose_day(devi, id, 4)
+    }
+
+    if is_moved { propose_day(devi, id, 6) }
+    devi.send(Server.proposals.withdraw(seen_plan(devi, id)))
+    wait(20s)
+    off = if is_declined { 0 } else { 1 }
+    expect mails_saying(since, "mani", "Thu 4 Mar is off") == off
+    expect mails_saying(since, "mani", " is off") == off
   })
 }
 

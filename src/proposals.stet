@@ -49,12 +49,17 @@ export mutation propose(
   outlook = forecast.outlook(history, details.tank, details.load)
   check_day(outlook, outlook.is_dry(history, tx.now), day, today: chennai.day(tx.now))
 
-  if db.open_proposal(permit) is some(earlier) and earlier.terms.day != day {
-    proposal_mail.call_off(edit tx, permit, earlier)
+  var was_confirmed = false
+  if db.open_proposal(permit) is some(earlier) {
+    if earlier.terms.day == day {
+      was_confirmed = earlier.is_expected()
+    } else {
+      proposal_mail.call_off(edit tx, permit, earlier)
+    }
   }
 
   terms = Terms { day, litres: details.load, made_at: tx.now }
-  db.set_proposal(permit, Proposal { terms })
+  db.set_proposal(permit, Proposal { terms, was_confirmed })
   proposal_mail.announce(edit tx, permit, terms)
 }
 

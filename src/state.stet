@@ -66,8 +66,19 @@ pub type Reason = Text where it.char_count() <= 200, "Keep it to 200 characters.
 
 pub type Answer = awaited | confirmed | declined(reason: Reason)
 
-// A proposal is open until `delivered_at` has the time of the delivery that met it.
-pub data Proposal { terms: Terms, answer: Answer = :awaited, delivered_at: Moment? = none }
+// A proposal is open until `delivered_at` has the time of the delivery that met it. If
+// `was_confirmed`, its day had been confirmed when it was proposed again.
+pub data Proposal {
+  terms: Terms,
+  answer: Answer = :awaited,
+  delivered_at: Moment? = none,
+  was_confirmed: Bool = false,
+}
+
+// Whether the caretaker's last word on its day was yes.
+pub fn Proposal.is_expected(self) -> Bool {
+  @answer is :confirmed or (@answer is :awaited and @was_confirmed)
+}
 
 pub type State {
   // By user id. Show these to others, and not email addresses.
