@@ -1,15 +1,21 @@
 // The dispatcher's record of what the tankers have delivered.
 import calls { Seen }
+import time
 import server/backend { Staff, Tx, User }
 import ../share/chennai
 import ../share/words
 import ./access
+import ./access { Permit }
 import ./logbook
 import ./logbook { Line, When }
-import ./state { Entry, State, Volume }
+import ./proposal_mail
+import ./state { Entry, Proposal, State, Volume }
 
 // No tanker unloads this quickly, so two deliveries this close are one that's been entered twice.
 const min_gap = 10m
+
+// The open tanker that a delivery was, with the day that the form showed for it.
+pub data Choice { id: Text, day: time.Date }
 
 export mutation record(
   staff: Staff,
@@ -19,6 +25,7 @@ export mutation record(
   litres: Volume,
   when: When?,
   was_dry: Bool = false,
+  tanker: Choice? = none,
 ) {
   claim if succeeds {
     db.saved_delivery(id, logbook.moment_meant(when, tx.now)) is some(saved)
@@ -36,12 +43,40 @@ export mutation record(
   }
 
   db.add_delivery(permit, at, Entry { litres, author_id: staff.id, was_dry })
+  if tanker is some(chosen) { close(edit db, permit, chosen, at, chennai.day(tx.now)) }
 }
 
-export mutation remove(staff: Staff, edit db: State, seen: Seen<Line>) {
+fn close(edit db: State, permit: Permit, chosen: Choice, at: Moment, today: time.Date) {
+  proposal = db.open_proposal(permit, chosen.id)
+    else fail calls.invalid("That tanker has been withdrawn, or is already recorded.")
+  if proposal.terms.day != chosen.day {
+    fail calls.invalid(
+      "That tanker has been moved to {words.day(proposal.terms.day, today)}. Check which one this was."
+    )
+  }
+
+  if at < proposal.terms.made_at {
+    fail calls.invalid(
+      "That tanker was last proposed on {words.moment(proposal.terms.made_at, today)}, so it can't have come before then. Check the time, and which one this was."
+    )
+  }
+
+  db.set_proposal(permit, chosen.id, Proposal { ..proposal, delivered_at: at })
+}
+
+export mutation remove(staff: Staff, edit db: State, edit tx: Tx, seen: Seen<Line>) {
   Line { building_id, at, .. } = seen.value
   permit = access.permit(db, User.of_staff(staff), building_id, :dispatch)
   entry = db.delivery(permit, at) else return
   seen.check_unchanged(logbook.line(db, permit, :delivery, at, entry))
   db.remove_delivery(permit, at)
+
+  // A paused building wants no tanker, so its one is withdrawn where it would have reopened.
+  (tanker_id, proposal) = db.closed_by(permit, at) else return
+  if permit.building.is_paused {
+    db.remove_proposal(permit, tanker_id)
+    proposal_mail.cancel(edit tx, tanker_id)
+  } else {
+    db.set_proposal(permit, tanker_id, Proposal { ..proposal, delivered_at: none })
+  }
 }

@@ -35,8 +35,9 @@ pub fn deliver(
   litres: Volume,
   hour: Int = 8,
   was_dry: Bool = false,
+  tanker: deliveries.Choice? = none,
 ) {
-  dispatcher.send(Server.deliveries.record(id, litres, when(day, hour), was_dry))
+  dispatcher.send(Server.deliveries.record(id, litres, when(day, hour), was_dry, tanker))
 }
 
 // This comes to 2,000 L a day. A load fits at 8 pm on Wed 3 March, and the tank is empty at 8 pm on

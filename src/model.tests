@@ -9,7 +9,7 @@ import ./deliveries
 import ./logbook { deliver, read_tank, read_twice, usual_people }
 import ./main { play }
 import ./proposal_mail { mails_saying }
-import ./proposals { confirm_day, propose_day, seen_plan }
+import ./proposals { choice, confirm_day, propose_day, seen_plan }
 import ./readings
 import ./state { Answer }
 import ./upkeep
@@ -21,7 +21,7 @@ type Position = Int where 0 <= it <= 3
 
 type Step =
   | take_reading(HoursAgo, Thousands)
-  | record_delivery(HoursAgo, Bool)
+  | record_delivery(HoursAgo, Bool, Bool)
   | remove_line(Position)
   | propose(DaysAhead)
   | withdraw
@@ -35,7 +35,14 @@ type Step =
 type Steps = List<Step> where it.size <= 20
 
 // Times are in hours, and 24 * n is the midnight that begins day n of March.
-data Event { hour: Int, is_reading: Bool, litres: Int, was_dry: Bool = false }
+data Event {
+  hour: Int,
+  is_reading: Bool,
+  litres: Int,
+  was_dry: Bool = false,
+  closed: Booking? = none,
+}
+
 data Booking { day: Int, load: Int, made: Int, answer: Answer = :awaited, was_agreed: Bool = false }
 
 // It's always half past the hour in `now`. The events have the oldest first. `called_off` has the
@@ -47,12 +54,6 @@ data Model {
   is_paused: Bool,
   booking: Booking?,
   called_off: List<Int> = [],
-}
-
-fn Model.open_booking(self) -> Booking? {
-  found = try @booking
-  has_come = @events.any(it => not it.is_reading and it.hour > max(found.made, found.day * 24 - 1))
-  if has_come { none } else { found }
 }
 
 // Each tick after the first reading puts a reading of 0 L just before its delivery.
@@ -125,7 +126,7 @@ fn Model.is_good_day(self, day: Int) -> Bool {
 }
 
 fn Model.has_warning(self) -> Bool {
-  open = @open_booking() else return false
+  open = @booking else return false
   open.answer is not :declined(_) and not (@is_good_day(open.day) and open.load == @load)
 }
 
@@ -139,19 +140,25 @@ fn Model.log(edit self, event: Event) -> Bool {
 
 // Returns false if the step is refused.
 fn Model.apply(edit self, step: Step) -> Bool {
-  (today, open) = (@now / 24, @open_booking())
+  (today, open) = (@now / 24, @booking)
   is_coming = open is some(planned) and planned.answer is not :declined(_) and planned.day >= today
   promised = if is_coming and open?.was_agreed == true { open?.day } else { none }
   match step {
     :take_reading(ago, thousands) => {
       return @log(Event { hour: @now - ago, is_reading: true, litres: thousands * 1_000 })
     }
-    :record_delivery(ago, was_dry) => {
-      return @log(Event { hour: @now - ago, is_reading: false, litres: 6_000, was_dry })
+    :record_delivery(ago, was_dry, is_planned) => {
+      closed = if is_planned { open } else { none }
+      if closed is some(tanker) and @now - ago <= tanker.made { return false }
+      if not @log(Event { hour: @now - ago, is_reading: false, litres: 6_000, was_dry, closed }) {
+        return false
+      }
+
+      if is_planned { @booking = none }
     }
     :remove_line(position) => if position < @events.size {
-      _ = @events.remove(@events.size - 1 - position)
-      if @is_paused and open is none and @open_booking() is not none { @booking = none }
+      removed = @events.remove(@events.size - 1 - position)
+      if removed.closed is not none and not @is_paused { @booking = removed.closed }
     }
     :propose(ahead) => {
       if @is_paused or not @is_good_day(today + ahead) { return false }
@@ -206,8 +213,17 @@ fn send(step: Step, now: Int, mani: TestClient, devi: TestClient, id: Str) {
         hour: (now - ago).floor_mod(24),
       )
     }
-    :record_delivery(ago, was_dry) => {
-      deliver(devi, id, (now - ago).floor_div(24), 6_000, (now - ago).floor_mod(24), was_dry)
+    :record_delivery(ago, was_dry, is_planned) => {
+      tanker = if is_planned { choice(devi, id) } else { none }
+      deliver(
+        devi,
+        id,
+        (now - ago).floor_div(24),
+        6_000,
+        (now - ago).floor_mod(24),
+        was_dry,
+        tanker,
+      )
     }
     :remove_line(position) => if mani.send(Server.logbook.lines(id)).get(position) is some(line) {
       match line.kind {
@@ -270,7 +286,7 @@ test "the server accepts and shows what a plain model does" (starts_confirmed: B
           .map(it => (it.usage.daily, it.window.first_day(), it.window.last_day()))
         == model.forecast().map(it => (it.0, march(it.1), march(it.2)))
       expect shown.plan.offer.map(it => (it.terms.day, Int(it.terms.litres), it.answer))
-        == model.open_booking().map(it => (march(it.day), it.load, it.answer))
+        == model.booking.map(it => (march(it.day), it.load, it.answer))
       expect (shown.stage is :paused) == model.is_paused
       expect (shown.stage is :dry) == (model.is_dry() and not model.is_paused)
       expect (shown.trouble is not none) == model.has_warning()

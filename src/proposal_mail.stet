@@ -17,7 +17,7 @@ import ./state { Proposal, Terms, database }
 data Notice { building_id: Text, building_name: Text, day: time.Date, litres: Int }
 Notice is Json { is_saved = true }
 
-// A job's owner is its building.
+// A job's owner is its tanker, so that news of one never drops another's.
 data Notices {}
 
 Notices is jobs.Queue {
@@ -42,13 +42,13 @@ fn notice_of(permit: Permit, terms: Terms) -> Notice {
   }
 }
 
-pub fn announce(edit tx: Tx, permit: Permit, terms: Terms) {
-  cancel(edit tx, permit)
-  Notices {}.add(edit tx, permit.id, notice_of(permit, terms))
+pub fn announce(edit tx: Tx, permit: Permit, tanker_id: Str, terms: Terms) {
+  cancel(edit tx, tanker_id)
+  Notices {}.add(edit tx, tanker_id, notice_of(permit, terms))
 }
 
 // Drops a proposal's mail that's still waiting to go, as it would be while the relay is down.
-pub fn cancel(edit tx: Tx, permit: Permit) { Notices {}.remove_for(edit tx, permit.id) }
+pub fn cancel(edit tx: Tx, tanker_id: Str) { Notices {}.remove_for(edit tx, tanker_id) }
 
 // Says that an open proposal's tanker isn't coming, if its caretaker is expecting it.
 pub fn call_off(edit tx: Tx, permit: Permit, proposal: Proposal) {

@@ -5,7 +5,7 @@ import ./account { signed_in }
 import ./logbook { deliver, read_tank, read_twice, usual_people }
 import ./main { play }
 import ./people { id_of, invited }
-import ./proposals { confirm_day, propose_day, seen_plan, standing, with_proposal }
+import ./proposals { choice, confirm_day, propose_day, seen_plan, standing, with_proposal }
 import ./upkeep { tenure }
 
 test "a caretaker is mailed the day, the amount and a link" with scenarios {
@@ -149,7 +149,9 @@ test "just a confirmed tanker that's still to come is mailed as off, when it goe
     wait(20s)
     move_clock(later)
     devi = signed_in("devi")
-    if standing is :delivered { deliver(devi, id, day: 4, litres: 500) }
+    if standing is :delivered {
+      deliver(devi, id, day: 4, litres: 500, tanker: choice(devi, id))
+    }
 
     since = checkpoint()
     if new_day is some(day) {

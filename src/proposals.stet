@@ -10,17 +10,15 @@ import ./access { Permit }
 import ./forecast
 import ./forecast { Outlook }
 import ./proposal_mail
-import ./state { Answer, Proposal, Reason, State, Terms }
+import ./schedule { Offer }
+import ./state { Proposal, Reason, State, Terms }
 
 // All that a decision about the next tanker depends on. The page sends back the one that it showed,
 // and each mutation here refuses if any of it has changed since.
 pub data Plan { building_id: Text, load: Int, offer: Offer? }
 
-// A proposal whose tanker hasn't come yet.
-pub data Offer { terms: Terms, answer: Answer }
-
 pub fn plan(db: State, permit: Permit) -> Plan {
-  offer = db.open_proposal(permit).map(it => Offer { terms: it.terms, answer: it.answer })
+  offer = db.open_offers(permit).first()
   Plan { building_id: permit.id, load: permit.building.details.load, offer }
 }
 
@@ -34,11 +32,13 @@ export mutation propose(
 ) {
   // What's proposed is the day that was picked and the load that was shown, with no answer yet.
   claim if succeeds {
-    db.saved_proposal(seen.value.building_id) is some(saved)
-      and saved.terms.day == day
-      and saved.terms.litres == seen.value.load
-      and saved.answer is :awaited
-      and saved.delivered_at is none
+    any id: Text {
+      db.saved_proposal(seen.value.building_id, id) is some(saved)
+        and saved.terms.day == day
+        and saved.terms.litres == seen.value.load
+        and saved.answer is :awaited
+        and saved.delivered_at is none
+    }
   }
 
   permit = access.permit(db, User.of_staff(staff), seen.value.building_id, :dispatch)
@@ -49,8 +49,9 @@ export mutation propose(
   outlook = forecast.outlook(history, details.tank, details.load)
   check_day(outlook, outlook.is_dry(history, tx.now), day, today: chennai.day(tx.now))
 
+  id = seen.value.offer?.id else tx.new_id()
   var was_confirmed = false
-  if db.open_proposal(permit) is some(earlier) {
+  if db.open_proposal(permit, id) is some(earlier) {
     if earlier.terms.day == day {
       was_confirmed = earlier.is_expected()
     } else {
@@ -59,8 +60,8 @@ export mutation propose(
   }
 
   terms = Terms { day, litres: details.load, made_at: tx.now }
-  db.set_proposal(permit, Proposal { terms, was_confirmed })
-  proposal_mail.announce(edit tx, permit, terms)
+  db.set_proposal(permit, id, Proposal { terms, was_confirmed })
+  proposal_mail.announce(edit tx, permit, id, terms)
 }
 
 fn check_day(outlook: Outlook, is_dry: Bool, day: time.Date, today: time.Date) {
@@ -95,16 +96,16 @@ fn check_day(outlook: Outlook, is_dry: Bool, day: time.Date, today: time.Date) {
 
 export mutation withdraw(staff: Staff, edit db: State, edit tx: Tx, seen: Seen<Plan>) {
   permit = access.permit(db, User.of_staff(staff), seen.value.building_id, :dispatch)
-  proposal = as_seen(db, permit, seen, chennai.day(tx.now))
-  db.remove_proposal(permit)
-  proposal_mail.cancel(edit tx, permit)
+  (id, proposal) = as_seen(db, permit, seen, chennai.day(tx.now))
+  db.remove_proposal(permit, id)
+  proposal_mail.cancel(edit tx, id)
   proposal_mail.call_off(edit tx, permit, proposal)
 }
 
 export mutation confirm(user: User, edit db: State, edit tx: Tx, seen: Seen<Plan>) {
   // What's confirmed is the day and the load that were on the screen.
   claim if succeeds {
-    db.saved_proposal(seen.value.building_id) is some(saved)
+    db.saved_proposal(seen.value.building_id, seen.value.offer?.id else "") is some(saved)
       and saved.answer is :confirmed
       and seen.value.offer?.terms == saved.terms
   }
@@ -114,15 +115,16 @@ export mutation confirm(user: User, edit db: State, edit tx: Tx, seen: Seen<Plan
   claim succeeds
     == ((old db).buildings.row(shown.building_id)?.owner == user.id
       and (old db).saved_building(shown.building_id)?.details.load == shown.load
-      and (old db).saved_proposal(shown.building_id) is some(open)
+      and (old db).saved_proposal(shown.building_id, shown.offer?.id else "") is some(open)
       and open.delivered_at is none
-      and shown.offer == Offer { terms: open.terms, answer: open.answer }
+      and shown.offer?.terms == open.terms
+      and shown.offer?.answer == open.answer
       and open.answer is not :declined(_)
       and open.terms.day >= chennai.day(tx.now))
 
   permit = access.permit(db, user, seen.value.building_id, :look_after)
   today = chennai.day(tx.now)
-  proposal = as_seen(db, permit, seen, today)
+  (id, proposal) = as_seen(db, permit, seen, today)
   if proposal.answer is :declined(_) {
     fail calls.invalid("You've declined that day. The dispatcher will propose another.")
   }
@@ -133,24 +135,25 @@ export mutation confirm(user: User, edit db: State, edit tx: Tx, seen: Seen<Plan
     )
   }
 
-  db.set_proposal(permit, Proposal { ..proposal, answer: :confirmed })
+  db.set_proposal(permit, id, Proposal { ..proposal, answer: :confirmed })
 }
 
 // A caretaker can also call off a day that they've confirmed.
 export mutation decline(user: User, edit db: State, edit tx: Tx, seen: Seen<Plan>, reason: Reason) {
   permit = access.permit(db, user, seen.value.building_id, :look_after)
-  proposal = as_seen(db, permit, seen, chennai.day(tx.now))
-  db.set_proposal(permit, Proposal { ..proposal, answer: :declined(reason) })
+  (id, proposal) = as_seen(db, permit, seen, chennai.day(tx.now))
+  db.set_proposal(permit, id, Proposal { ..proposal, answer: :declined(reason) })
 }
 
 // Returns the open proposal, if it's still the one that was on the screen.
-fn as_seen(db: State, permit: Permit, seen: Seen<Plan>, today: time.Date) -> Proposal {
-  proposal = db.open_proposal(permit)
+fn as_seen(db: State, permit: Permit, seen: Seen<Plan>, today: time.Date) -> (Text, Proposal) {
+  id = db.open_offers(permit).first()?.id else ""
+  proposal = db.open_proposal(permit, id)
     else fail calls.invalid("That proposal has been withdrawn, or its tanker has already come.")
   day = words.day(proposal.terms.day, today)
   seen.check_unchanged(
     plan(db, permit),
     "Nothing was saved, because the proposal has changed since you saw it. It's now for {day}.",
   )
-  proposal
+  (id, proposal)
 }

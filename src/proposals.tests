@@ -23,8 +23,13 @@ pub fn confirm_day(caretaker: TestClient, id: Str) {
   caretaker.send(Server.proposals.confirm(seen_plan(caretaker, id)))
 }
 
+// The first open tanker, as the form for a delivery sends it.
+pub fn choice(reader: TestClient, id: Str) -> deliveries.Choice? {
+  seen_plan(reader, id).value.offer.map(it => deliveries.Choice { id: it.id, day: it.terms.day })
+}
+
 // Returns the open proposal's day of the month, and its answer.
-pub fn standing(reader: TestClient, id: Str) -> (Int, Answer)? {
+pub fn standing(reader: TestClient, id: Str) -> (Int, state.Answer)? {
   seen_plan(reader, id).value.offer.map(it => (Int(it.terms.day.day), copy it.answer))
 }
 
@@ -161,44 +166,47 @@ test "neither side can take the other's part" with scenarios {
   })
 }
 
-test "a delivery closes the proposal once its day has come, and removing it reopens that"
+test "a delivery closes the tanker that it's recorded as, early or late, and removing it reopens that"
     with scenarios {
+  day = each(2, 4, 5)
   play(() => {
     (mani, _, id) = with_proposal()
     confirm_day(mani, id)
-    move_clock(72h)
+    move_clock(96h)
     devi = signed_in("devi")
-    deliver(devi, id, day: 3, litres: 500, hour: 23)
+    deliver(devi, id, day, litres: 500, hour: 7)
     expect standing(devi, id) == (4, :confirmed)
-    deliver(devi, id, day: 4, litres: 12_000)
+    deliver(devi, id, day, litres: 12_000, tanker: choice(devi, id))
     expect standing(devi, id) is none
+    deliver(devi, id, day, litres: 500, hour: 9)
 
     lines = devi.send(Server.logbook.lines(id))
-    devi.send(Server.deliveries.remove(Seen.of(lines[1])))
+    devi.send(Server.deliveries.remove(Seen.of(lines[2])))
     expect standing(devi, id) is none
-    devi.send(Server.deliveries.remove(Seen.of(lines[0])))
+    devi.send(Server.deliveries.remove(Seen.of(lines[1])))
     expect standing(devi, id) == (4, :confirmed)
-
-    // This morning's tanker can't be the one that's proposed this afternoon.
-    propose_day(devi, id, 4)
-    deliver(devi, id, day: 4, litres: 500)
-    expect standing(devi, id) == (4, :awaited)
   })
 }
 
-test "correcting a delivery's time doesn't put its tanker back on the run sheet" with scenarios {
+test "a delivery is refused if its tanker has moved or gone, or was proposed after it"
+    with scenarios {
   play(() => {
-    (mani, _, id) = with_proposal()
-    confirm_day(mani, id)
-    move_clock(72h)
-    devi = signed_in("devi")
-    deliver(devi, id, day: 4, litres: 12_000, hour: 8)
-    deliver(devi, id, day: 4, litres: 12_000, hour: 10)
-    devi.send(Server.deliveries.remove(Seen.of(devi.send(Server.logbook.lines(id))[1])))
-    expect standing(devi, id) is none
+    (mani, devi, id) = with_proposal()
+    thursday = choice(devi, id)
+    expect deliver(devi, id, day: 1, litres: 500, hour: 14, tanker: thursday) fails e
+      and e.message.contains(unbroken("last proposed on Mon 1 Mar, 2:30 pm"))
+    propose_day(devi, id, 5)
+    move_clock(2h)
+    expect deliver(devi, id, day: 1, litres: 500, hour: 15, tanker: thursday) fails e
+      and e.message.contains(unbroken("moved to Fri 5 Mar"))
 
-    devi.send(Server.deliveries.remove(Seen.of(devi.send(Server.logbook.lines(id))[0])))
-    expect standing(devi, id) == (4, :confirmed)
+    // An answer makes no difference.
+    friday = choice(devi, id)
+    mani.send(Server.proposals.decline(seen_plan(mani, id), ""))
+    deliver(devi, id, day: 1, litres: 500, hour: 15, tanker: friday)
+    expect deliver(devi, id, day: 1, litres: 500, hour: 16, tanker: friday) fails e
+      and e.message.contains("already recorded")
+    expect devi.send(Server.logbook.lines(id)).count(it => it.kind is :delivery) == 1
   })
 }
 
@@ -272,7 +280,7 @@ test "a dry tank with no forecast gets one tanker, and then no more" with scenar
     expect devi.open_tab("/runs").texts(css(".amount small")) == ["as early as possible"]
 
     move_clock(30m)
-    deliver(devi, id, day: 1, litres: 12_000, hour: 15)
+    deliver(devi, id, day: 1, litres: 12_000, hour: 15, tanker: choice(devi, id))
     expect standing(devi, id) is none
     for day in 1..=3 {
       expect propose_day(devi, id, day) fails e and e.message.contains("has no forecast")

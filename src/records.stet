@@ -130,53 +130,40 @@ pub fn State.delivery(self, permit: Permit, at: Moment) -> Entry? {
 
 pub fn State.add_delivery(edit self, permit: Permit, at: Moment, take entry: Entry) {
   @deliveries.insert((permit.id, at), entry)
-  @settle_proposal(permit)
 }
 
 pub fn State.remove_delivery(edit self, permit: Permit, at: Moment) {
   @deliveries.remove((permit.id, at))
-  @settle_proposal(permit)
 }
 
 // ## Proposals
 
-pub fn State.proposal(self, permit: Permit) -> Proposal? { @proposals.get(permit.id) }
+pub fn State.has_proposals(self, permit: Permit) -> Bool { @proposals.count_under(permit.id) > 0 }
 
-pub fn State.open_proposal(self, permit: Permit) -> Proposal? {
-  if @proposal(permit) is some(latest) and latest.delivered_at is none { latest } else { none }
+// These are in order of id.
+pub fn State.open_offers(self, permit: Permit) -> List<Offer> { @offers_of(permit.id) }
+
+fn State.offers_of(self, id: Str) -> List<Offer> {
+  @proposals.all_with_key(it => it.open, id).to_list().map(((key, row)) => row.offer(key.1))
 }
 
-pub fn State.set_proposal(edit self, permit: Permit, take proposal: Proposal) {
-  @proposals.put(permit.id, proposal)
+pub fn State.open_proposal(self, permit: Permit, tanker_id: Str) -> Proposal? {
+  found = try @proposals.get((permit.id, tanker_id))
+  if found.delivered_at is none { found } else { none }
 }
 
-pub fn State.remove_proposal(edit self, permit: Permit) { @proposals.remove(permit.id) }
-
-// Closes or reopens the proposal, to agree with the deliveries as they now stand. A paused building
-// wants no tanker, so its proposal is withdrawn where it would have reopened.
-fn State.settle_proposal(edit self, permit: Permit) {
-  proposal = @proposal(permit) else return
-  delivered_at = @delivery_that_meets(permit.id, proposal.terms)
-  if delivered_at == proposal.delivered_at { return }
-  if delivered_at is none and permit.building.is_paused {
-    @remove_proposal(permit)
-  } else {
-    @set_proposal(permit, Proposal { ..proposal, delivered_at })
-  }
+// Returns the tanker that this delivery closed, with its id.
+pub fn State.closed_by(self, permit: Permit, at: Moment) -> (Text, Proposal)? {
+  (key, proposal) = try @proposals.find(it => it.closed_by, (permit.id, at))
+  (key.1, proposal)
 }
 
-// Returns the time of the first delivery on or after the proposed day. One from before the proposal
-// was made may be one that nobody had entered, so it mustn't cancel a tanker that's still needed.
-fn State.delivery_that_meets(self, id: Str, terms: Terms) -> Moment? {
-  claim (result is not none) == any at: Moment {
-    @deliveries.row((id, at)) is not none
-      and at >= terms.made_at
-      and chennai.day_number_of(at) >= terms.day.day_number()
-  }
+pub fn State.set_proposal(edit self, permit: Permit, tanker_id: Str, take proposal: Proposal) {
+  @proposals.put((permit.id, tanker_id), proposal)
+}
 
-  entries_of(@deliveries, id)
-    .first_where(it => it.0 >= terms.made_at and chennai.day(it.0) >= terms.day)
-    .map(it => it.0)
+pub fn State.remove_proposal(edit self, permit: Permit, tanker_id: Str) {
+  @proposals.remove((permit.id, tanker_id))
 }
 
 // ## For claims
@@ -262,7 +249,9 @@ pub spec fn State.are_all_deliveries(self, id: Str, found: [(Moment, Entry)]) ->
 // Whether two states have the same rows for this building.
 pub spec fn State.agrees_on(self, other: State, id: Str) -> Bool {
   identical(@buildings.row(id), other.buildings.row(id))
-    and identical(@proposals.row(id), other.proposals.row(id))
+    and (every tanker_id: Text {
+      identical(@proposals.row((id, tanker_id)), other.proposals.row((id, tanker_id)))
+    })
     and (every at: Moment {
       identical(@readings.row((id, at)), other.readings.row((id, at)))
     })
@@ -275,6 +264,6 @@ pub spec fn State.saved_reading(self, id: Str, at: Moment) -> Entry? { @readings
 
 pub spec fn State.saved_delivery(self, id: Str, at: Moment) -> Entry? { @deliveries.row((id, at)) }
 
-pub spec fn State.saved_proposal(self, building_id: Str) -> Proposal? {
-  @proposals.row(building_id)
+pub spec fn State.saved_proposal(self, building_id: Str, tanker_id: Str) -> Proposal? {
+  @proposals.row((building_id, tanker_id))
 }

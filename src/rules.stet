@@ -66,10 +66,16 @@ pub State is saved_state.Stored {
     proved require kept_windows
 
     kept_closed = tx.keeps_rule(
-      "a change of deliveries leaves a proposal open exactly when none of them meets it",
-      after.deliveries.all_changes(before.deliveries, (key, _, _) => after.is_settled(key.0)),
+      "only a new delivery closes a tanker, and only one, and none that was proposed after it",
+      closings_are_delivered(before, after),
     )
     proved require kept_closed
+
+    kept_reopened = tx.keeps_rule(
+      "a tanker stays closed for just as long as its delivery is recorded",
+      closings_last(before, after),
+    )
+    proved require kept_reopened
 
     kept_pauses = tx.keeps_rule(
       "no change leaves a tanker on its way to a paused building",
@@ -89,7 +95,10 @@ pub State is saved_state.Stored {
         before.deliveries,
         (key, _, row) => row is none or buildings.has(key.0),
       )
-      and proposals.all_changes(before.proposals, (id, _, row) => row is none or buildings.has(id))
+      and proposals.all_changes(
+        before.proposals,
+        (key, _, row) => row is none or buildings.has(key.0),
+      )
     kept_buildings = checks.keeps_rule("every record belongs to a building", have_buildings)
     proved require kept_buildings
 
@@ -97,7 +106,7 @@ pub State is saved_state.Stored {
       row is not none
         or (readings.count_under(id) == 0
           and deliveries.count_under(id) == 0
-          and not proposals.has(id))
+          and proposals.count_under(id) == 0)
     })
 
     kept_tidy = checks.keeps_rule("a building that's removed leaves no records", leaves_nothing)
@@ -150,9 +159,30 @@ fn all_new_entries(before: State, after: State, passes: fn((Text, Moment), Entry
     )
 }
 
-fn State.is_settled(self, id: Str) -> Bool {
-  proposal = @proposals.get(id) else return true
-  (proposal.delivered_at is none) == (@delivery_that_meets(id, proposal.terms) is none)
+fn closings_are_delivered(before: State, after: State) -> Bool {
+  after.proposals.all_changes(before.proposals, (key, was, new_row) => {
+    now = new_row else return true
+    at = now.delivered_at else return true
+    if was?.delivered_at == at { return true }
+    is_alone = after.proposals.all_changes(before.proposals, (other, _, row) => {
+      other == key or other.0 != key.0 or row?.delivered_at != at
+    })
+
+    is_alone
+      and at >= now.terms.made_at
+      and after.deliveries.has((key.0, at))
+      and not before.deliveries.has((key.0, at))
+  })
+}
+
+fn closings_last(before: State, after: State) -> Bool {
+  after.proposals.all_changes(before.proposals, (key, was, now) => {
+    at = was?.delivered_at else return true
+    now == was or not after.deliveries.has((key.0, at))
+  })
+    and after.deliveries.all_changes(before.deliveries, (key, _, row) => {
+      row is not none or after.proposals.count_by(it => it.closed_by, key) == 0
+    })
 }
 
 fn only_answers_change(before: State, after: State) -> Bool {
@@ -166,12 +196,12 @@ fn only_answers_change(before: State, after: State) -> Bool {
 
 // A dispatcher can only ask. Any answer stays with the terms that it was given to.
 fn answers_are_own(before: State, after: State, user_id: Str, is_dispatcher: Bool) -> Bool {
-  after.proposals.all_changes(before.proposals, (id, old_row, new_row) => {
+  after.proposals.all_changes(before.proposals, (key, old_row, new_row) => {
     now = new_row else return true
     if now.answer is :awaited and is_dispatcher { return true }
     old_row is some(was)
       and was.terms == now.terms
-      and (was.answer == now.answer or before.is_caretaker(user_id, id))
+      and (was.answer == now.answer or before.is_caretaker(user_id, key.0))
   })
 }
 
@@ -189,11 +219,11 @@ fn days_are_in_windows(
   at: Moment,
   reader_for: fn(Str) -> Reader,
 ) -> Bool {
-  after.proposals.all_changes(before.proposals, (id, was, new_row) => {
+  after.proposals.all_changes(before.proposals, (key, was, new_row) => {
     now = new_row else return true
     if was?.terms == now.terms { return true }
-    details = after.details_of(id, reader_for) else return false
-    history = after.history_of(id)
+    details = after.details_of(key.0, reader_for) else return false
+    history = after.history_of(key.0)
     outlook = forecast.outlook(history, details.tank, details.load)
     if outlook.is_dry(history, at) { return is_today_or_tomorrow(now.terms.day, chennai.day(at)) }
     outlook is :known(found) and found.window.has(now.terms.day)
@@ -207,16 +237,24 @@ fn pauses_hold(
   today: time.Date,
   reader_for: fn(Str) -> Reader,
 ) -> Bool {
-  after.proposals.all_changes(before.proposals, (id, _, _) => {
-    before.breaks_pause(id, today, reader_for) or not after.breaks_pause(id, today, reader_for)
+  after.proposals.all_changes(before.proposals, (key, _, _) => {
+    before.breaks_pause(key, today, reader_for) or not after.breaks_pause(key, today, reader_for)
   })
     and after.buildings.all_changes(before.buildings, (id, _, _) => {
-      before.breaks_pause(id, today, reader_for) or not after.breaks_pause(id, today, reader_for)
+      after.proposals.all_with_key(it => it.open, id).keys().all(key => {
+        before.breaks_pause(key, today, reader_for)
+          or not after.breaks_pause(key, today, reader_for)
+      })
     })
 }
 
-fn State.breaks_pause(self, id: Str, today: time.Date, reader_for: fn(Str) -> Reader) -> Bool {
-  (some(row), some(proposal)) = (@buildings.get(id), @proposals.get(id)) else return false
+fn State.breaks_pause(
+  self,
+  key: (Text, Text),
+  today: time.Date,
+  reader_for: fn(Str) -> Reader,
+) -> Bool {
+  (some(row), some(proposal)) = (@buildings.get(key.0), @proposals.get(key)) else return false
   row.read(reader_for(row.owner))?.is_paused == true
     and proposal.delivered_at is none
     and proposal.answer is not :declined(_)

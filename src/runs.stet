@@ -4,7 +4,7 @@ import unicode
 import server/backend { Now, Staff, User }
 import ../share/chennai
 import ./access
-import ./proposals { Offer }
+import ./schedule { Offer }
 import ./state { State }
 import ./summary
 import ./summary { Summary }

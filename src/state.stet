@@ -15,6 +15,7 @@ import ../share/window { is_today_or_tomorrow }
 import ./access { Permit }
 import ./forecast
 import ./roles { Role }
+import ./schedule { Offer }
 import ./usage { Delivery, History, Litres, Reading }
 
 // A form shows the message that follows each `where`.
@@ -66,7 +67,7 @@ pub type Reason = Text where it.char_count() <= 200, "Keep it to 200 characters.
 
 pub type Answer = awaited | confirmed | declined(reason: Reason)
 
-// A proposal is open until `delivered_at` has the time of the delivery that met it. If
+// A proposal is open until `delivered_at` has the time of the delivery that closed it. If
 // `was_confirmed`, its day had been confirmed when it was proposed again.
 pub data Proposal {
   terms: Terms,
@@ -75,9 +76,22 @@ pub data Proposal {
   was_confirmed: Bool = false,
 }
 
+pub fn Proposal.offer(self, id: Str) -> Offer { Offer { id, terms: @terms, answer: @answer } }
+
 // Whether the caretaker's last word on its day was yes.
 pub fn Proposal.is_expected(self) -> Bool {
   @answer is :confirmed or (@answer is :awaited and @was_confirmed)
+}
+
+pub data ProposalIndexes { open: store.Index<Text>, closed_by: store.Index<(Text, Moment)> }
+
+pub ProposalIndexes is store.Indexes<(Text, Text), Proposal> {
+  fn add_keys(edit self, key: (Text, Text), proposal: Proposal) {
+    match proposal.delivered_at {
+      some(at) => @closed_by.add_unique((key.0, at))
+      none => @open.add(key.0)
+    }
+  }
 }
 
 pub type State {
@@ -90,10 +104,16 @@ pub type State {
 
   readings: Entries = store.Table(),
   deliveries: Entries = store.Table(),
-  proposals: store.Table<Text, Proposal> = store.Table(),  // Each building's latest, by its id.
+
+  // By the building's id and the tanker's. A closed one is kept, in case its delivery is removed.
+  proposals: store.Table<(Text, Text), Proposal, store.InMemory, ProposalIndexes> = store.Table(),
 }
 
-pub State is store.Tables
+pub State is store.Tables { proposals as store.key_version(2, by: with_tanker_id) }
+
+// A building once had a single proposal. That takes the building's id as its own, since any mail
+// that's waiting to announce it is filed under that.
+fn with_tanker_id(building_id: Text) -> (Text, Text)? { (building_id, building_id) }
 
 pub const database = saved_state.Database<State>.new()
 

@@ -84,11 +84,13 @@ test "one reading, delivery or proposal is enough to keep a building from being 
   match each("reading", "delivery", "proposal") {
     "reading" => db.readings.insert(("k", march_at(0, 8)), entry(100))
     "delivery" => db.deliveries.insert(("k", march_at(0, 8)), entry(100))
-    else => db.proposals.insert("k", proposal_for(5))
+    else => db.proposals.insert(tanker(), proposal_for(5))
   }
 
   expect who_may(after => after.buildings.remove("k"), db).is_empty()
 }
+
+fn tanker(id: Str = "t") -> (Text, Text) { ("k", id) }
 
 fn proposal_for(day: Int, answer: Answer = :awaited) -> Proposal {
   Proposal { terms: Terms { day: march(day), litres: 12_000, made_at: march_at(1, 12) }, answer }
@@ -96,68 +98,87 @@ fn proposal_for(day: Int, answer: Answer = :awaited) -> Proposal {
 
 fn proposed(day: Int, answer: Answer = :awaited) -> State {
   var db = usual_state()
-  db.proposals.put("k", proposal_for(day, answer))
+  db.proposals.put(tanker(), proposal_for(day, answer))
   db
 }
 
 test "only a dispatcher makes, withdraws or closes a proposal" {
-  expect who_may(db => db.proposals.put("k", proposal_for(each(4, 7)))) == [:devi]
-  expect who_may(db => db.proposals.remove("k"), proposed(5)) == [:devi]
-  closed = Proposal { ..proposal_for(4), delivered_at: march_at(4, 9) }
-  expect who_may(db => db.proposals.put("k", closed), proposed(4)) == [:devi]
+  expect who_may(db => db.proposals.put(tanker(), proposal_for(each(4, 7)))) == [:devi]
+  expect who_may(db => db.proposals.remove(tanker()), proposed(5)) == [:devi]
+  expect who_may(db => deliver_as(edit db, ["t"], march_at(4, 9)), proposed(4)) == [:devi]
 }
 
 test "only its caretaker answers a proposal, and an answer never moves to another day" {
   answer = each(Answer.confirmed, Answer.declined("No"))
-  expect who_may(db => db.proposals.put("k", proposal_for(4, answer)), proposed(4)) == [:mani]
-  expect not who_may(db => db.proposals.put("k", proposal_for(4)), proposed(4, answer)).has(:selvi)
-  expect who_may(db => db.proposals.put("k", proposal_for(6, answer)), proposed(4)).is_empty()
-  expect who_may(db => db.proposals.put("k", proposal_for(6, answer)), proposed(4, answer))
+  expect who_may(db => db.proposals.put(tanker(), proposal_for(4, answer)), proposed(4)) == [:mani]
+  expect not who_may(db => db.proposals.put(tanker(), proposal_for(4)), proposed(4, answer))
+    .has(:selvi)
+  expect who_may(db => db.proposals.put(tanker(), proposal_for(6, answer)), proposed(4)).is_empty()
+  expect who_may(db => db.proposals.put(tanker(), proposal_for(6, answer)), proposed(4, answer))
     .is_empty()
 }
 
 test "no day is proposed or confirmed once it has passed" {
-  expect who_may(db => db.proposals.put("k", proposal_for(3))).is_empty()
-  expect who_may(db => db.proposals.put("k", proposal_for(3, :confirmed)), proposed(3)).is_empty()
+  expect who_may(db => db.proposals.put(tanker(), proposal_for(3))).is_empty()
+  expect who_may(db => db.proposals.put(tanker(), proposal_for(3, :confirmed)), proposed(3))
+    .is_empty()
 }
 
 test "a delivery is only proposed within the window" {
-  expect who_may(db => db.proposals.put("k", proposal_for(8))).is_empty()
+  expect who_may(db => db.proposals.put(tanker(), proposal_for(8))).is_empty()
 
   var full = usual_state(), read_once = usual_state()
   full.readings.put(("k", march_at(4, 8)), entry(20_000))
   read_once.readings.remove(("k", march_at(-2, 8)))
-  expect who_may(db => db.proposals.put("k", proposal_for(5)), full).is_empty()
-  expect who_may(db => db.proposals.put("k", proposal_for(5)), read_once).is_empty()
+  expect who_may(db => db.proposals.put(tanker(), proposal_for(5)), full).is_empty()
+  expect who_may(db => db.proposals.put(tanker(), proposal_for(5)), read_once).is_empty()
 }
 
 test "a dry tank's delivery is only proposed for today or tomorrow, with or without a forecast" {
   var dry = if each(true, false) { usual_state() } else { State {} }
   dry.buildings.put("k", building_of(:mani))
   dry.readings.put(("k", march_at(2, 8)), entry(0))
-  expect [3, 4, 5, 6].map(day => who_may(db => db.proposals.put("k", proposal_for(day)), dry).size)
-    == [0, 1, 1, 0]
+  expect [3, 4, 5, 6].map(
+    day => who_may(db => db.proposals.put(tanker(), proposal_for(day)), dry).size
+  ) == [0, 1, 1, 0]
 }
 
-test "a change of deliveries leaves a proposal open exactly when none of them meets it" {
-  early = ("k", march_at(3, 23))
-  on_time = ("k", march_at(4, 0))
-  expect who_may(db => db.deliveries.put(early, entry(100)), proposed(4)) == [:devi]
-  expect who_may(db => db.deliveries.put(on_time, entry(100)), proposed(4)).is_empty()
+fn deliver_as(edit db: State, ids: [Str], at: Moment) {
+  db.deliveries.put(("k", at), entry(100))
+  for id in ids {
+    db.proposals.put(tanker(id), Proposal { ..proposal_for(4), delivered_at: at })
+  }
+}
 
+test "only a new delivery closes a tanker, and none that was proposed after it" {
+  expect who_may(db => deliver_as(edit db, [], march_at(4, 9)), proposed(4)) == [:devi]
+  expect who_may(db => deliver_as(edit db, ["t"], march_at(1, 12)), proposed(4)) == [:devi]
+  expect who_may(db => deliver_as(edit db, ["t"], march_at(1, 11)), proposed(4)).is_empty()
+
+  var before = proposed(4)
+  if each(false, true) { deliver_as(edit before, [], march_at(4, 9)) }
+  closed = Proposal { ..proposal_for(4), delivered_at: march_at(4, 9) }
+  expect who_may(db => db.proposals.put(tanker(), closed), before).is_empty()
+}
+
+test "a delivery closes one tanker at most" {
+  var both = proposed(4)
+  both.proposals.put(tanker("u"), proposal_for(4))
+  expect who_may(db => deliver_as(edit db, ["t", "u"], march_at(4, 9)), both).is_empty()
+}
+
+test "a tanker stays closed for just as long as its delivery is recorded" {
   var met = usual_state()
-  met.deliveries.put(on_time, entry(100))
-  met.proposals.put("k", Proposal { ..proposal_for(4), delivered_at: on_time.1 })
-  expect who_may(db => db.deliveries.remove(on_time), met).is_empty()
-
-  has_another = each(false, true)
-  if has_another { met.deliveries.put(("k", march_at(4, 9)), entry(100)) }
+  deliver_as(edit met, ["t"], march_at(4, 9))
+  delivery = ("k", march_at(4, 9))
+  expect who_may(db => db.deliveries.remove(delivery), met).is_empty()
+  expect who_may(db => db.proposals.put(tanker(), proposal_for(4)), met).is_empty()
   may_reopen = who_may(db => {
-    db.deliveries.remove(on_time)
-    db.proposals.put("k", proposal_for(4))
+    db.deliveries.remove(delivery)
+    db.proposals.put(tanker(), proposal_for(4))
   }, met)
 
-  expect may_reopen.is_empty() == has_another
+  expect may_reopen == [:devi]
 }
 
 test "no change leaves a tanker on its way to a paused building" {
@@ -168,5 +189,5 @@ test "no change leaves a tanker on its way to a paused building" {
 
   var resting = usual_state()
   resting.buildings.put("k", paused)
-  expect who_may(db => db.proposals.put("k", proposal_for(4)), resting).is_empty()
+  expect who_may(db => db.proposals.put(tanker(), proposal_for(4)), resting).is_empty()
 }

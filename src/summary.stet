@@ -57,10 +57,8 @@ pub spec fn Summary.is_true_to(self, db: State, now: Moment) -> Bool {
     @window is none and @water is none
   }
 
-  has_saved_offer = if db.saved_proposal(@id) is some(saved) and saved.delivered_at is none {
-    @plan.offer is some(offer) and offer.terms == saved.terms and offer.answer == saved.answer
-  } else {
-    @plan.offer is none
+  has_saved_offer = if @plan.offer is some(offer) {
+    db.saved_proposal(@id, offer.id) is some(saved) and offer == saved.offer(offer.id)
   }
 
   is_flagged_if_unsound = if @plan.offer is some(open) and open.answer is not :declined(_) {

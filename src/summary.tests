@@ -6,6 +6,7 @@ import ./account { signed_in }
 import ./logbook { deliver, read_tank, read_twice, usual_people }
 import ./main { play }
 import ./buildings
+import ./schedule
 
 fn enter_reading(tab: BrowserTab, litres: Str, date: Str) {
   tab.click("Add a reading for Kaveri Flats")
@@ -146,7 +147,7 @@ test "a tanker on the window's first or last day has no warning" {
   window = Window { fits_at: march_at(3, 20), empty_at: march_at(7, 20) }
   troubles = [2, 3, 7, 8].map(day => {
     terms = state.Terms { day: march(day), litres: 12_000, made_at: march_at(1, 12) }
-    offer = proposals.Offer { terms, answer: :confirmed }
+    offer = schedule.Offer { id: "t", terms, answer: :confirmed }
     trouble(Plan { building_id: "k", load: 12_000, offer }, window, is_dry: false, today: march(2))
   })
 
@@ -157,7 +158,7 @@ test "a dry tank's tanker is still flagged for another load, or for any other da
   window = each(none, some(Window { fits_at: march_at(-3, 8), empty_at: march_at(0, 8) }))
   troubles = [(1, 12_000), (2, 12_000), (3, 12_000), (3, 6_000), (4, 12_000)].map(((day, load)) => {
     terms = state.Terms { day: march(day), litres: 12_000, made_at: march_at(1, 12) }
-    offer = proposals.Offer { terms, answer: :confirmed }
+    offer = schedule.Offer { id: "t", terms, answer: :confirmed }
     trouble(Plan { building_id: "k", load, offer }, window, is_dry: true, today: march(2))
   })
 

@@ -10,7 +10,7 @@ import ./state { Building, Details, State }
 
 pub data Tenure { building_id: Text, caretaker_id: Text }
 
-// The building keeps its records and its proposal, and its old caretaker can no longer see it.
+// The building keeps its records and its tankers, and its old caretaker can no longer see it.
 export mutation hand_over(
   staff: Staff,
   edit db: State,
@@ -33,12 +33,12 @@ export mutation hand_over(
 
 export mutation set_paused(user: User, edit db: State, edit tx: Tx, id: Text, is_paused: Bool) {
   permit = access.permit(db, user, id, :pause)
-  if is_paused
-      and db.open_proposal(permit) is some(proposal)
-      and proposal.answer is not :declined(_)
-      and proposal.terms.day >= chennai.day(tx.now) {
+  today = chennai.day(tx.now)
+  coming =
+    db.open_offers(permit).filter(it => it.answer is not :declined(_) and it.terms.day >= today)
+  if is_paused and coming.min_by(it => it.terms.day) is some(first) {
     fail calls.invalid(
-      "The tanker for {words.day(proposal.terms.day, chennai.day(tx.now))} has to be declined or withdrawn first."
+      "The tanker for {words.day(first.terms.day, today)} has to be declined or withdrawn first."
     )
   }
 
@@ -53,7 +53,7 @@ export mutation set_paused(user: User, edit db: State, edit tx: Tx, id: Text, is
 export mutation remove(user: User, edit db: State, id: Text, seen: Seen<Details>) {
   permit = access.permit(db, user, id, :look_after)
   seen.check_unchanged(permit.building.details)
-  if db.has_deliveries(permit) or db.proposal(permit) is not none {
+  if db.has_deliveries(permit) or db.has_proposals(permit) {
     fail calls.invalid(
       "A building that has a delivery or a proposal can't be removed. Pause its deliveries instead."
     )

@@ -8,7 +8,7 @@ import ./deliveries
 import ./logbook { deliver, read_tank, read_twice, usual_people }
 import ./main { play }
 import ./people { id_of, invited }
-import ./proposals { confirm_day, propose_day, seen_plan, standing, with_proposal }
+import ./proposals { choice, confirm_day, propose_day, seen_plan, standing, with_proposal }
 import ./runs
 
 pub fn tenure(building_id: Str, caretaker: Str) -> Seen<Tenure> {
@@ -97,7 +97,7 @@ test "removing a delivery doesn't send a tanker to a building that has since bee
     read_tank(mani, id, day: 0, litres: 5_000)
     propose_day(devi, id, 1)
     confirm_day(mani, id)
-    devi.send(Server.deliveries.record(id, 12_000, none))
+    devi.send(Server.deliveries.record(id, 12_000, none, false, choice(devi, id)))
     mani.send(Server.upkeep.set_paused(id, true))
 
     devi.send(Server.deliveries.remove(Seen.of(devi.send(Server.logbook.lines(id))[0])))

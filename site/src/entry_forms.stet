@@ -8,7 +8,7 @@ import ../../share/chennai
 import ../../share/words
 import ../../src/deliveries
 import ../../src/readings
-import ../../src/state { Terms }
+import ../../src/schedule { Offer }
 import ../../src/summary { Summary }
 import ./layout { Field }
 
@@ -91,14 +91,14 @@ pub view RecordDeliveryButton(building: Summary) {
 }
 
 // A tanker whose day has come is most likely the one that's being recorded.
-fn due_tanker(building: Summary) -> Terms? {
+fn due_tanker(building: Summary) -> Offer? {
   offer = try building.plan.offer
-  if offer.answer is :declined(_) or offer.terms.day > building.today { none } else { offer.terms }
+  if offer.answer is :declined(_) or offer.terms.day > building.today { none } else { offer }
 }
 
 view DeliveryDialog(building: Summary, on.close) {
   live due = due_tanker(building)
-  live likely_day = @due?.day else building.today
+  live likely_day = @due?.terms.day else building.today
 
   <dialog.Dialog aria-label="Record a delivery" on.close={on.close()}>
     // allow(unchecked-edit): It adds a delivery, and only suggests its load and its day.
@@ -111,12 +111,16 @@ view DeliveryDialog(building: Summary, on.close) {
       }
     >
       <hgroup><h2>"Record a delivery"</h2><p>{building.details.name}</p></hgroup>
+      if @due is some(offer) {
+        <input type="hidden" name="tanker.id" value={offer.id}/>
+        <input type="hidden" name="tanker.day" value="{offer.terms.day}"/>
+      }
       <Field
         label="Litres delivered"
         hint="Count only what went into the tank."
         name="litres"
         inputmode="numeric"
-        value={@due?.litres else building.details.load}
+        value={@due?.terms.litres else building.details.load}
         required
         autofocus
       />

@@ -5,7 +5,8 @@ import widgets/dialog
 import widgets/toasts
 import ../../share/chennai
 import ../../share/words
-import ../../src/proposals { Offer }
+import ../../src/proposals
+import ../../src/schedule { Offer }
 import ../../src/runs { Run }
 import ../../src/summary { Summary }
 import ./layout { Field }

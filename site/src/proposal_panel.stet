@@ -3,7 +3,8 @@ import calls
 import icons { Icon }
 import widgets/dialog
 import ../../share/words
-import ../../src/proposals { Offer }
+import ../../src/proposals
+import ../../src/schedule { Offer }
 import ../../src/summary { Summary, Trouble }
 import ./confirmation { Confirmation }
 import ./proposal_dialogs { DeclineButton, ProposeButton, open_days }
