@@ -9,11 +9,14 @@ import ./deliveries
 import ./logbook { Line, deliver, read_twice }
 import ./main { play }
 import ./people { invited }
-import ./proposals { Plan, propose_day, seen_plan, with_proposal }
+import ./proposals {
+  Question, choice, confirm_day, propose_day, seen_plan, seen_tanker, with_proposal,
+}
 import ./readings
 import ./chart
 import ./workings
 import ./upkeep { tenure }
+import ./schedule
 
 // This fails if a user can see or change what's another's, or use what's only for staff. It finds
 // each export by itself.
@@ -76,23 +79,25 @@ test "no reply to another caretaker depends on anything else about a building" w
     hers = add_building(selvi, "Palar Court")
     read_twice(selvi, hers)
     propose_day(devi, hers, 4)
+    tanker = seen_tanker(mani, id)
     call = secret_call(secret, mani, devi, id)
     _ = worlds.secretly(owner: copy devi, outsiders: [copy selvi], () => call.send())
     _ = try_everything(selvi, id)
+    _ = selvi.post_call(Server.proposals.withdraw(tanker))
   })
 }
 
 fn secret_call(secret: Secret, mani: TestClient, devi: TestClient, id: Str) -> scenarios.Call {
-  plan = seen_plan(mani, id)
+  (plan, tanker) = (seen_plan(mani, id), seen_tanker(mani, id))
   match secret {
     :delivery => devi.new_call(Server.deliveries.record(id, 6_000, none))
     :removed_reading => {
       mani.new_call(Server.readings.remove(Seen.of(mani.send(Server.logbook.lines(id))[0])))
     }
-    :new_day => devi.new_call(Server.proposals.propose(plan, march(6)))
-    :withdrawal => devi.new_call(Server.proposals.withdraw(plan))
-    :confirmation => mani.new_call(Server.proposals.confirm(plan))
-    :refusal => mani.new_call(Server.proposals.decline(plan, "Road works"))
+    :new_day => devi.new_call(Server.proposals.propose(plan, tanker.value.offer.id, march(6)))
+    :withdrawal => devi.new_call(Server.proposals.withdraw(tanker))
+    :confirmation => mani.new_call(Server.proposals.confirm(tanker))
+    :refusal => mani.new_call(Server.proposals.decline(tanker, "Road works"))
     :details => mani.new_call(Server.buildings.update(id, Edit.of(kaveri, Details {
       name: "Palar Court",
       area: "Adyar",
@@ -102,7 +107,7 @@ fn secret_call(secret: Secret, mani: TestClient, devi: TestClient, id: Str) -> s
       load: 9_000,
     })))
     :pause => {
-      mani.send(Server.proposals.decline(plan, ""))
+      mani.send(Server.proposals.decline(tanker, ""))
       mani.new_call(Server.upkeep.set_paused(id, true))
     }
     :handover => devi.new_call(Server.upkeep.hand_over(tenure(id, "mani"), invited("anbu").1))
@@ -133,9 +138,30 @@ test "to another caretaker, a building is just like one that doesn't exist" with
   })
 }
 
+test "a tanker can't be reached through another building" with scenarios {
+  play(() => {
+    ((mani, devi, id), selvi) = (with_proposal(), joined("selvi"))
+    hers = add_building(selvi)
+    read_twice(selvi, hers)
+    his = seen_tanker(mani, id).value
+    borrowed = Seen.of(Question { ..his, building_id: hers })
+    replies = [
+      selvi.post_call(Server.proposals.confirm(borrowed)),
+      selvi.post_call(Server.proposals.decline(borrowed, "")),
+      devi.post_call(Server.proposals.withdraw(borrowed)),
+      devi.post_call(Server.proposals.propose(seen_plan(devi, hers), his.offer.id, march(5))),
+      devi.post_call(Server.deliveries.record(hers, 500, none, false, choice(devi, id))),
+    ]
+    expect replies.all(reply => reply.status() == 400 and reply.contains("has been withdrawn"))
+    expect seen_tanker(mani, id).value == his
+  })
+}
+
 // Makes each call that a caretaker can make about a building, and returns each status and body.
 fn try_everything(caller: TestClient, id: Str) -> List<(Int, Text)> {
-  plan = Seen.of(Plan { building_id: id, load: 12_000, offer: none })
+  terms = state.Terms { day: march(4), litres: 12_000, made_at: Moment.epoch() }
+  offer = schedule.Offer { id, terms, answer: :awaited }
+  tanker = Seen.of(Question { building_id: id, load: 12_000, offer })
   line = Line { building_id: id, kind: :reading, at: Moment.epoch(), litres: 0, author: "" }
   replies = [
     caller.post_call(Server.buildings.one(id)),
@@ -145,8 +171,8 @@ fn try_everything(caller: TestClient, id: Str) -> List<(Int, Text)> {
     caller.post_call(Server.workings.sums(id)),
     caller.post_call(Server.readings.add(id, 30_000, none)),
     caller.post_call(Server.readings.remove(Seen.of(line))),
-    caller.post_call(Server.proposals.confirm(plan)),
-    caller.post_call(Server.proposals.decline(plan, "")),
+    caller.post_call(Server.proposals.confirm(tanker)),
+    caller.post_call(Server.proposals.decline(tanker, "")),
     caller.post_call(Server.upkeep.set_paused(id, true)),
     caller.post_call(Server.upkeep.remove(id, Seen.of(kaveri))),
   ]
@@ -170,13 +196,18 @@ fn set_up_users(name: Str) -> Customer {
   id = add_building(user, state.PlaceName.of("{name} Flats") else panic("the name is too long"))
   read_twice(user, id)
   deliver(clerk, id, day: -5, litres: 6_000)
-  propose_day(clerk, id, 4)
+
+  // Some of these only work once, and the test needs such a call to be its sender's last.
+  propose_day(admin, id, 4)
+  confirm_day(user, id)
+  user.send(Server.proposals.decline(seen_tanker(user, id), "{name} is away"))
+  clerk.send(Server.deliveries.record(id, 500, none, false, choice(clerk, id)))
   Customer {
     people: [user],
     staff: [copy admin, copy clerk],  // They may see every user's data.
     staff_only: [
       "/_calls/people/*", "/_calls/upkeep/hand_over", "/_calls/runs/*", "/_calls/deliveries/*",
-      "/_calls/proposals/propose", "/_calls/proposals/withdraw",
+      "/_calls/proposals/propose", "/_calls/proposals/withdraw", "/_calls/proposals/choices",
     ],
     refused: [(signed_out, "/_calls/account/my_name"), (clerk, only_for_admins)],
     leavers: [(leaver, admin.new_call(Server.people.set_disabled(leaver_id, true)))],

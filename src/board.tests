@@ -7,7 +7,7 @@ import ./buildings { add_building }
 import ./logbook { deliver, read_tank }
 import ./main { play }
 import ./people { invited }
-import ./proposals { confirm_day, propose_day, seen_plan, with_proposal }
+import ./proposals { confirm_day, propose_day, seen_tanker, with_proposal }
 import ./readings
 import ./state { PlaceName }
 import ./usage { Litres }
@@ -33,7 +33,7 @@ pub fn busy_week() -> TestClient {
 
   noyyal = add_read(mani, "Noyyal House", 11_000, 9_000)  // 1 to 9
   propose_day(devi, noyyal, 2)
-  mani.send(Server.proposals.decline(seen_plan(mani, noyyal), ""))
+  mani.send(Server.proposals.decline(seen_tanker(mani, noyyal), ""))
 
   cooum = add_read(mani, "Cooum View", 19_000, 15_000)  // 6 to 10, after this delivery
   propose_day(devi, cooum, 4)

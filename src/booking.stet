@@ -1,10 +1,10 @@
 // Decides which days a tanker can be proposed for, given the building's others.
 import time
 import ../share/chennai
+import ../share/limits { max_open }
 import ./schedule { Offer, Schedule, Tank, Tanker }
 import ./state { Terms }
 
-pub const max_open = 30
 const days_offered = 28
 
 // A tanker is `unsound` if it would have a warning itself, and `harms` one that it would give one.

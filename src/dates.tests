@@ -9,7 +9,7 @@ import ./buildings { Details, add_building, kaveri }
 import ./logbook { When, deliver, read_tank, usual_people, when }
 import ./main { play }
 import ./people { invited }
-import ./proposals { confirm_day, propose_day, seen_plan }
+import ./proposals { confirm_day, first_id, propose_day, seen_plan, seen_tanker }
 import ./upkeep
 import ./readings
 import ./deliveries
@@ -82,7 +82,7 @@ test "around New Year, every screen, refusal and mail gives just the other year'
 
     since = checkpoint()
     propose_day(devi, id, 310)
-    old_plan = seen_plan(mani, id)
+    old_plan = seen_tanker(mani, id)
     confirm_day(mani, id)
     wait(20s)
     propose_day(devi, id, 309)
@@ -91,7 +91,9 @@ test "around New Year, every screen, refusal and mail gives just the other year'
     for mail in since.outgoing_calls("MAIL") { check_dates(mail.body, year) }
 
     for day in [305, 307, 320] {
-      reply = devi.post_call(Server.proposals.propose(seen_plan(devi, id), march(day)))
+      reply = devi.post_call(
+        Server.proposals.propose(seen_plan(devi, id), first_id(devi, id), march(day))
+      )
       check_dates(reply.text_at("message"), year)
     }
 
@@ -146,6 +148,6 @@ test "around New Year, every screen, refusal and mail gives just the other year'
     tab.click(
       if year == 2028 { unbroken("Confirm Mon 3 Jan") } else { unbroken("Confirm Mon 3 Jan 2028") }
     )
-    expect seen_plan(mani, id).value.offer?.answer == :confirmed
+    expect seen_tanker(mani, id).value.offer.answer == :confirmed
   })
 }

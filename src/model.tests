@@ -9,7 +9,7 @@ import ./deliveries
 import ./logbook { deliver, read_tank, read_twice, usual_people }
 import ./main { play }
 import ./proposal_mail { mails_saying }
-import ./proposals { choice, confirm_day, propose_day, seen_plan }
+import ./proposals { choice, confirm_day, propose_day, seen_tanker }
 import ./readings
 import ./state { Answer }
 import ./upkeep
@@ -203,6 +203,10 @@ fn other_load(load: Int) -> state.Volume {
 
 // Fails if the server refuses the step.
 fn send(step: Step, now: Int, mani: TestClient, devi: TestClient, id: Str) {
+  if step is :withdraw | :confirm | :decline and choice(devi, id) is none {
+    fail calls.invalid("There's no tanker.")
+  }
+
   match step {
     :take_reading(ago, thousands) => {
       read_tank(
@@ -232,9 +236,9 @@ fn send(step: Step, now: Int, mani: TestClient, devi: TestClient, id: Str) {
       }
     }
     :propose(ahead) => propose_day(devi, id, now / 24 + ahead)
-    :withdraw => devi.send(Server.proposals.withdraw(seen_plan(devi, id)))
+    :withdraw => devi.send(Server.proposals.withdraw(seen_tanker(devi, id)))
     :confirm => confirm_day(mani, id)
-    :decline => mani.send(Server.proposals.decline(seen_plan(mani, id), ""))
+    :decline => mani.send(Server.proposals.decline(seen_tanker(mani, id), ""))
     :set_paused(is_paused) => mani.send(Server.upkeep.set_paused(id, is_paused))
     :change_load => {
       saved = mani.send(Server.buildings.one(id)).details
@@ -285,11 +289,11 @@ test "the server accepts and shows what a plain model does" (starts_confirmed: B
       expect shown.outlook.forecast()
           .map(it => (it.usage.daily, it.window.first_day(), it.window.last_day()))
         == model.forecast().map(it => (it.0, march(it.1), march(it.2)))
-      expect shown.plan.offer.map(it => (it.terms.day, Int(it.terms.litres), it.answer))
+      expect shown.plan.offers.first().map(it => (it.terms.day, Int(it.terms.litres), it.answer))
         == model.booking.map(it => (march(it.day), it.load, it.answer))
       expect (shown.stage is :paused) == model.is_paused
       expect (shown.stage is :dry) == (model.is_dry() and not model.is_paused)
-      expect (shown.trouble is not none) == model.has_warning()
+      expect shown.schedule.tankers.any(it => it.trouble is not none) == model.has_warning()
       expect mani.send(Server.logbook.lines(id))
           .map(it => (it.kind is :reading, it.litres, it.was_dry))
         == model.events.reversed().map(it => (it.is_reading, it.litres, it.was_dry))

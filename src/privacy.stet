@@ -9,7 +9,7 @@ import ./chart
 import ./logbook
 import ./logbook { Line, When }
 import ./proposals
-import ./proposals { Plan }
+import ./proposals { Question }
 import ./readings
 import ./state { Details, Reason, State }
 import ./summary
@@ -32,8 +32,8 @@ pub type Request =
   | update(id: Text, change: Edit<Details>)
   | add_reading(id: Text, litres: Litres, when: When?)
   | remove_reading(seen: Seen<Line>)
-  | confirm(seen: Seen<Plan>)
-  | decline(seen: Seen<Plan>, reason: Reason)
+  | confirm(seen: Seen<Question>)
+  | decline(seen: Seen<Question>, reason: Reason)
   | set_paused(id: Text, is_paused: Bool)
   | remove(id: Text, seen: Seen<Details>)
 

@@ -87,15 +87,16 @@ fn send_proposal(mailer: Mailer, site_url: Href, notice: Notice) {
   )
 }
 
-// This may arrive after a newer proposal's mail, so it doesn't say that no tanker is coming.
+// The day may have other tankers, or get one before this arrives, so it doesn't say that none is
+// coming.
 fn send_call_off(mailer: Mailer, site_url: Href, notice: Notice) {
   day = words.plain(words.day(notice.day, chennai.day(Clock.now())))
   send(
     mailer,
     site_url,
     notice.building_id,
-    subject: "Your tanker on {day} is off",
-    text: "The tanker that was confirmed for {notice.building_name} on {day} is off.\n\nIf another has been proposed since, even for the same day, you'll find it here:",
+    subject: "One tanker on {day} is off",
+    text: "One tanker that was confirmed for {notice.building_name} on {day} is off.\n\nThis doesn't affect any other, even for the same day. You'll find all that are planned here:",
   )
 }
 

@@ -5,7 +5,9 @@ import ./account { signed_in }
 import ./logbook { deliver, read_tank, read_twice, usual_people }
 import ./main { play }
 import ./people { id_of, invited }
-import ./proposals { choice, confirm_day, propose_day, seen_plan, standing, with_proposal }
+import ./proposals {
+  choice, confirm_day, propose_day, seen_plan, seen_tanker, standing, with_proposal,
+}
 import ./upkeep { tenure }
 
 test "a caretaker is mailed the day, the amount and a link" with scenarios {
@@ -29,7 +31,7 @@ test "after an outage, no mail goes for a day that was changed or withdrawn" wit
     set_peer("smtp", :down)
     propose_day(devi, id, 4)
     propose_day(devi, id, 6)
-    if is_withdrawn { devi.send(Server.proposals.withdraw(seen_plan(devi, id))) }
+    if is_withdrawn { devi.send(Server.proposals.withdraw(seen_tanker(devi, id))) }
     wait(20s)
 
     since = checkpoint()
@@ -98,7 +100,7 @@ test "a caretaker hears that a withdrawn tanker is off, despite an outage and a 
     confirm_day(mani, id)
     wait(20s)
     set_peer("smtp", :down)
-    devi.send(Server.proposals.withdraw(seen_plan(devi, id)))
+    devi.send(Server.proposals.withdraw(seen_tanker(devi, id)))
     propose_day(devi, id, 3)
     wait(20s)
 
@@ -108,7 +110,7 @@ test "a caretaker hears that a withdrawn tanker is off, despite an outage and a 
     expect mails_saying(since, "mani", "Kaveri Flats on Tue 2 Mar is off") == 1
     expect mails_saying(since, "mani", "12,000 L to Kaveri Flats on Wed 3 Mar") == 1
 
-    devi.send(Server.proposals.withdraw(seen_plan(devi, id)))
+    devi.send(Server.proposals.withdraw(seen_tanker(devi, id)))
     wait(15m)
     expect since.outgoing_calls("MAIL").size == 2
   })
@@ -145,10 +147,14 @@ test "just a confirmed tanker that's still to come is mailed as off, when it goe
   play(() => {
     (mani, _, id) = with_proposal()
     if standing is not :unanswered { confirm_day(mani, id) }
-    if standing is :declined { mani.send(Server.proposals.decline(seen_plan(mani, id), "")) }
+    if standing is :declined {
+      mani.send(Server.proposals.decline(seen_tanker(mani, id), ""))
+    }
+
     wait(20s)
     move_clock(later)
     devi = signed_in("devi")
+    seen = seen_tanker(devi, id)
     if standing is :delivered {
       deliver(devi, id, day: 4, litres: 500, tanker: choice(devi, id))
     }
@@ -157,7 +163,7 @@ test "just a confirmed tanker that's still to come is mailed as off, when it goe
     if new_day is some(day) {
       propose_day(devi, id, day)
     } else {
-      reply = devi.post_call(Server.proposals.withdraw(seen_plan(devi, id)))
+      reply = devi.post_call(Server.proposals.withdraw(seen))
       expect reply.status() == if standing is :delivered { 400 } else { 200 }
     }
 
@@ -179,12 +185,12 @@ test "a confirmed day that's proposed again is still mailed as off, unless it's 
     for _ in 0..repeats { propose_day(devi, id, 4) }
     expect standing(mani, id) == (4, :awaited)
     if is_declined {
-      mani.send(Server.proposals.decline(seen_plan(mani, id), ""))
+      mani.send(Server.proposals.decline(seen_tanker(mani, id), ""))
       propose_day(devi, id, 4)
     }
 
     if is_moved { propose_day(devi, id, 6) }
-    devi.send(Server.proposals.withdraw(seen_plan(devi, id)))
+    devi.send(Server.proposals.withdraw(seen_tanker(devi, id)))
     wait(20s)
     off = if is_declined { 0 } else { 1 }
     expect mails_saying(since, "mani", "Thu 4 Mar is off") == off
@@ -200,7 +206,7 @@ test "the news outlasts a crash and a week's outage, and goes to whoever is care
     confirm_day(mani, id)
     wait(20s)
     set_peer("smtp", :down)
-    devi.send(Server.proposals.withdraw(seen_plan(devi, id)))
+    devi.send(Server.proposals.withdraw(seen_tanker(devi, id)))
     if is_handed_over {
       devi.send(Server.upkeep.hand_over(tenure(id, "mani"), selvi_id))
     }
@@ -226,10 +232,10 @@ test "two dispatchers who withdraw and move a tanker at once call it off once" w
   play(() => {
     ((mani, devi, id), (ravi, _)) = (with_proposal(), invited("ravi", :dispatcher))
     confirm_day(mani, id)
-    (seen, since) = (seen_plan(devi, id), checkpoint())
+    (seen, since) = (seen_tanker(devi, id), checkpoint())
     var both = [
       devi.new_call(Server.proposals.withdraw(seen)),
-      ravi.new_call(Server.proposals.propose(seen, march(6))),
+      ravi.new_call(Server.proposals.propose(seen_plan(ravi, id), seen.value.offer.id, march(6))),
     ]
     if is_reversed { both.reverse() }
     expect tasks.map(both, call => call.send()).count(reply => reply.status() == 200) == 1

@@ -1,33 +1,55 @@
-// A dispatcher proposes a day for a building's next tanker, and its caretaker answers.
+// A dispatcher proposes a day for each of a building's tankers, and its caretaker answers.
 import calls { Seen }
 import time
-import server/backend { Staff, Tx, User }
+import server/backend { Now, Staff, Tx, User }
 import ../share/chennai
-import ../share/window { is_today_or_tomorrow }
+import ../share/limits { max_open }
 import ../share/words
 import ./access
 import ./access { Permit }
+import ./booking
+import ./booking { Refusal }
 import ./forecast
-import ./forecast { Outlook }
 import ./proposal_mail
-import ./schedule { Offer }
+import ./schedule { Offer, Tank, Tanker }
 import ./state { Proposal, Reason, State, Terms }
 
-// All that a decision about the next tanker depends on. The page sends back the one that it showed,
-// and each mutation here refuses if any of it has changed since.
-pub data Plan { building_id: Text, load: Int, offer: Offer? }
+// All that adding or moving a tanker depends on. The page sends back the one that it showed, and is
+// refused if any of it has changed since.
+pub data Plan { building_id: Text, load: Int, offers: List<Offer> }
+
+// The same for an answer or a withdrawal, which the building's other tankers make no difference to.
+pub data Question { building_id: Text, load: Int, offer: Offer }
 
 pub fn plan(db: State, permit: Permit) -> Plan {
-  offer = db.open_offers(permit).first()
-  Plan { building_id: permit.id, load: permit.building.details.load, offer }
+  Plan {
+    building_id: permit.id,
+    load: permit.building.details.load,
+    offers: db.open_offers(permit),
+  }
 }
 
-// This replaces any earlier proposal, along with its answer.
+fn tank_of(db: State, permit: Permit, now: Moment) -> Tank {
+  details = permit.building.details
+  history = db.recent_history(permit)
+  outlook = forecast.outlook(history, details.tank, details.load)
+  Tank.of(details, outlook, outlook.is_dry(history, now))
+}
+
+// The days that `propose` would accept now. With no `moved_id`, they're for another tanker.
+export query choices(staff: Staff, db: State, now: Now, id: Text, moved_id: Text?) -> List<Tanker> {
+  permit = access.permit(db, User.of_staff(staff), id, :dispatch)
+  if permit.building.is_paused { return [] }
+  booking.choices(tank_of(db, permit, now), db.open_offers(permit), moved_id else "new", now)
+}
+
+// This adds a tanker, or moves the one with `moved_id`, which then needs a new answer.
 export mutation propose(
   staff: Staff,
   edit db: State,
   edit tx: Tx,
   seen: Seen<Plan>,
+  moved_id: Text?,
   day: time.Date,
 ) {
   // What's proposed is the day that was picked and the load that was shown, with no answer yet.
@@ -42,16 +64,14 @@ export mutation propose(
   }
 
   permit = access.permit(db, User.of_staff(staff), seen.value.building_id, :dispatch)
-  seen.check_unchanged(plan(db, permit))
+  shown = plan(db, permit)
+  seen.check_unchanged(shown)
   if permit.building.is_paused { fail calls.invalid("This building's deliveries are paused.") }
-  details = permit.building.details
-  history = db.recent_history(permit)
-  outlook = forecast.outlook(history, details.tank, details.load)
-  check_day(outlook, outlook.is_dry(history, tx.now), day, today: chennai.day(tx.now))
 
-  id = seen.value.offer?.id else tx.new_id()
+  id = moved_id else tx.new_id()
   var was_confirmed = false
-  if db.open_proposal(permit, id) is some(earlier) {
+  if moved_id is not none {
+    earlier = still_open(db, permit, id)
     if earlier.terms.day == day {
       was_confirmed = earlier.is_expected()
     } else {
@@ -59,72 +79,80 @@ export mutation propose(
     }
   }
 
-  terms = Terms { day, litres: details.load, made_at: tx.now }
+  terms = Terms { day, litres: permit.building.details.load, made_at: tx.now }
   db.set_proposal(permit, id, Proposal { terms, was_confirmed })
   proposal_mail.announce(edit tx, permit, id, terms)
+
+  // It's judged in its place among the others, and a refusal undoes all of the above.
+  tank = tank_of(db, permit, tx.now)
+  before = tank.schedule(shown.offers, tx.now)
+  after = tank.schedule(db.open_offers(permit), tx.now)
+  if booking.refusal(before, after, id) is some(refusal) {
+    fail calls.invalid(reason_for(refusal, chennai.day(tx.now)))
+  }
 }
 
-fn check_day(outlook: Outlook, is_dry: Bool, day: time.Date, today: time.Date) {
-  claim succeeds
-    == if is_dry {
-      is_today_or_tomorrow(day, today)
-    } else {
-      day >= today and outlook is :known(found) and found.window.has(day)
+fn reason_for(refusal: Refusal, today: time.Date) -> Text {
+  match refusal {
+    :too_many => "A building can have up to {max_open} open tankers."
+    :no_second => "This building has no forecast, so it can't have a second tanker."
+    :unsound(own) => why_unsound(own, today)
+    :harms(other) => {
+      harm = match other.trouble {
+        some(:too_early) => "with no room"
+        some(:too_late) => "until after the tank runs dry"
+        else => "with no forecast to go by"
+      }
+
+      "That would leave the tanker for {words.day(other.offer.terms.day, today)} {harm}."
     }
-
-  if is_dry {
-    if is_today_or_tomorrow(day, today) { return }
-    fail calls.invalid("The tank is dry, so choose today or tomorrow.")
-  }
-
-  window = outlook.forecast()?.window
-    else fail calls.invalid("This building has no forecast, so there's no window to propose in.")
-  if day < today {
-    fail calls.invalid("{words.day(day, today)} has already passed.")
-  }
-
-  if day < window.first_day() {
-    fail calls.invalid("A full load won't fit until {words.day(window.first_day(), today)}.")
-  }
-
-  if day > window.last_day() {
-    fail calls.invalid(
-      "That's too late. The tank runs dry on {words.day(window.empty_day(), today)}."
-    )
   }
 }
 
-export mutation withdraw(staff: Staff, edit db: State, edit tx: Tx, seen: Seen<Plan>) {
+fn why_unsound(own: Tanker, today: time.Date) -> Text {
+  if own.finds_dry { return "The tank is dry, so choose today or tomorrow." }
+  window =
+    own.window else return "This building has no forecast, so there's no window to propose in."
+  match own.trouble {
+    some(:passed) => "{words.day(own.offer.terms.day, today)} has already passed."
+    some(:too_late) =>
+      "That's too late. The tank runs dry on {words.day(window.empty_day(), today)}."
+    else => "A full load won't fit until {words.day(window.first_day(), today)}."
+  }
+}
+
+export mutation withdraw(staff: Staff, edit db: State, edit tx: Tx, seen: Seen<Question>) {
   permit = access.permit(db, User.of_staff(staff), seen.value.building_id, :dispatch)
-  (id, proposal) = as_seen(db, permit, seen, chennai.day(tx.now))
-  db.remove_proposal(permit, id)
-  proposal_mail.cancel(edit tx, id)
+  proposal = as_seen(db, permit, seen, chennai.day(tx.now))
+  db.remove_proposal(permit, seen.value.offer.id)
+  proposal_mail.cancel(edit tx, seen.value.offer.id)
   proposal_mail.call_off(edit tx, permit, proposal)
 }
 
-export mutation confirm(user: User, edit db: State, edit tx: Tx, seen: Seen<Plan>) {
-  // What's confirmed is the day and the load that were on the screen.
+export mutation confirm(user: User, edit db: State, edit tx: Tx, seen: Seen<Question>) {
+  spec shown = seen.value
+
+  // What's confirmed is the tanker, the day and the load that were on the screen.
   claim if succeeds {
-    db.saved_proposal(seen.value.building_id, seen.value.offer?.id else "") is some(saved)
+    db.saved_proposal(shown.building_id, shown.offer.id) is some(saved)
       and saved.answer is :confirmed
-      and seen.value.offer?.terms == saved.terms
+      and saved.terms == shown.offer.terms
   }
 
   // Its caretaker's confirmation goes through unless the screen was out of date, or it's too late.
-  spec shown = seen.value
   claim succeeds
     == ((old db).buildings.row(shown.building_id)?.owner == user.id
       and (old db).saved_building(shown.building_id)?.details.load == shown.load
-      and (old db).saved_proposal(shown.building_id, shown.offer?.id else "") is some(open)
+      and (old db).saved_proposal(shown.building_id, shown.offer.id) is some(open)
       and open.delivered_at is none
-      and shown.offer?.terms == open.terms
-      and shown.offer?.answer == open.answer
+      and open.terms == shown.offer.terms
+      and open.answer == shown.offer.answer
       and open.answer is not :declined(_)
       and open.terms.day >= chennai.day(tx.now))
 
   permit = access.permit(db, user, seen.value.building_id, :look_after)
   today = chennai.day(tx.now)
-  (id, proposal) = as_seen(db, permit, seen, today)
+  proposal = as_seen(db, permit, seen, today)
   if proposal.answer is :declined(_) {
     fail calls.invalid("You've declined that day. The dispatcher will propose another.")
   }
@@ -135,25 +163,39 @@ export mutation confirm(user: User, edit db: State, edit tx: Tx, seen: Seen<Plan
     )
   }
 
-  db.set_proposal(permit, id, Proposal { ..proposal, answer: :confirmed })
+  db.set_proposal(permit, seen.value.offer.id, Proposal { ..proposal, answer: :confirmed })
 }
 
 // A caretaker can also call off a day that they've confirmed.
-export mutation decline(user: User, edit db: State, edit tx: Tx, seen: Seen<Plan>, reason: Reason) {
+export mutation decline(
+  user: User,
+  edit db: State,
+  edit tx: Tx,
+  seen: Seen<Question>,
+  reason: Reason,
+) {
   permit = access.permit(db, user, seen.value.building_id, :look_after)
-  (id, proposal) = as_seen(db, permit, seen, chennai.day(tx.now))
-  db.set_proposal(permit, id, Proposal { ..proposal, answer: :declined(reason) })
+  proposal = as_seen(db, permit, seen, chennai.day(tx.now))
+  db.set_proposal(permit, seen.value.offer.id, Proposal { ..proposal, answer: :declined(reason) })
 }
 
-// Returns the open proposal, if it's still the one that was on the screen.
-fn as_seen(db: State, permit: Permit, seen: Seen<Plan>, today: time.Date) -> (Text, Proposal) {
-  id = db.open_offers(permit).first()?.id else ""
-  proposal = db.open_proposal(permit, id)
-    else fail calls.invalid("That proposal has been withdrawn, or its tanker has already come.")
+// Returns the tanker's proposal, if it's still the one that was on the screen.
+fn as_seen(db: State, permit: Permit, seen: Seen<Question>, today: time.Date) -> Proposal {
+  id = seen.value.offer.id
+  proposal = still_open(db, permit, id)
   day = words.day(proposal.terms.day, today)
   seen.check_unchanged(
-    plan(db, permit),
+    Question {
+      building_id: permit.id,
+      load: permit.building.details.load,
+      offer: proposal.offer(id),
+    },
     "Nothing was saved, because the proposal has changed since you saw it. It's now for {day}.",
   )
-  (id, proposal)
+  proposal
+}
+
+fn still_open(db: State, permit: Permit, tanker_id: Str) -> Proposal {
+  db.open_proposal(permit, tanker_id)
+    else fail calls.invalid("That proposal has been withdrawn, or its tanker has already come.")
 }

@@ -15,22 +15,41 @@ pub fn seen_plan(reader: TestClient, id: Str) -> Seen<Plan> {
   Seen.of(reader.send(Server.buildings.one(id)).plan)
 }
 
+// Returns the tanker at this position among the building's, as a screen would send it back.
+pub fn seen_tanker(reader: TestClient, id: Str, position: Int = 0) -> Seen<Question> {
+  shown = reader.send(Server.buildings.one(id))
+  offer = shown.schedule.tankers[position].offer
+  Seen.of(Question { building_id: id, load: shown.plan.load, offer })
+}
+
+pub fn first_id(reader: TestClient, id: Str) -> Text? { choice(reader, id)?.id }
+
+// Moves the building's first tanker, or adds one if it has none.
 pub fn propose_day(dispatcher: TestClient, id: Str, day: Int) {
-  dispatcher.send(Server.proposals.propose(seen_plan(dispatcher, id), march(day)))
+  dispatcher.send(
+    Server.proposals.propose(seen_plan(dispatcher, id), first_id(dispatcher, id), march(day))
+  )
 }
 
-pub fn confirm_day(caretaker: TestClient, id: Str) {
-  caretaker.send(Server.proposals.confirm(seen_plan(caretaker, id)))
+pub fn confirm_day(caretaker: TestClient, id: Str, position: Int = 0) {
+  caretaker.send(Server.proposals.confirm(seen_tanker(caretaker, id, position)))
 }
 
-// The first open tanker, as the form for a delivery sends it.
-pub fn choice(reader: TestClient, id: Str) -> deliveries.Choice? {
-  seen_plan(reader, id).value.offer.map(it => deliveries.Choice { id: it.id, day: it.terms.day })
+// The tanker at this position, as the form for a delivery sends it.
+pub fn choice(reader: TestClient, id: Str, position: Int = 0) -> deliveries.Choice? {
+  offer = try reader.send(Server.buildings.one(id)).schedule.tankers.get(position)?.offer
+  deliveries.Choice { id: offer.id, day: offer.terms.day }
 }
 
 // Returns the open proposal's day of the month, and its answer.
 pub fn standing(reader: TestClient, id: Str) -> (Int, state.Answer)? {
-  seen_plan(reader, id).value.offer.map(it => (Int(it.terms.day.day), copy it.answer))
+  offers = seen_plan(reader, id).value.offers
+  expect offers.size <= 1
+  offers.first().map(it => (Int(it.terms.day.day), copy it.answer))
+}
+
+fn warning(reader: TestClient, id: Str) -> schedule.Trouble? {
+  reader.send(Server.buildings.one(id)).schedule.tankers.first()?.trouble
 }
 
 // The usual people, with a tanker proposed for Thursday 4 March.
@@ -94,7 +113,7 @@ test "a confirmation outlasts a crash, but not a change of date" with scenarios 
 test "an answer from an old screen is refused, even if the date has moved back" with scenarios {
   play(() => {
     (mani, devi, id) = with_proposal()
-    seen = seen_plan(mani, id)
+    seen = seen_tanker(mani, id)
     propose_day(devi, id, 6)
     expect mani.send(Server.proposals.confirm(seen)) fails e
       and e.message.contains(unbroken("It's now for Sat 6 Mar."))
@@ -104,7 +123,7 @@ test "an answer from an old screen is refused, even if the date has moved back" 
     expect mani.send(Server.proposals.confirm(seen)) fails e and e.message.contains("has changed")
     expect standing(mani, id) == (4, :awaited)
 
-    devi.send(Server.proposals.withdraw(seen_plan(devi, id)))
+    devi.send(Server.proposals.withdraw(seen_tanker(devi, id)))
     expect mani.send(Server.proposals.confirm(seen)) fails e and e.message.contains("withdrawn")
   })
 }
@@ -113,10 +132,10 @@ test "of a confirmation and a new date that are sent at once, just one is saved"
   is_reversed = each(false, true)
   play(() => {
     (mani, devi, id) = with_proposal()
-    seen = seen_plan(mani, id)
+    seen = seen_tanker(mani, id)
     var both = [
       mani.new_call(Server.proposals.confirm(seen)),
-      devi.new_call(Server.proposals.propose(seen, march(6))),
+      devi.new_call(Server.proposals.propose(seen_plan(devi, id), seen.value.offer.id, march(6))),
     ]
     if is_reversed { both.reverse() }
     expect tasks.map(both, call => call.send()).count(reply => reply.contains("changed")) == 1
@@ -127,7 +146,7 @@ test "of a confirmation and a new date that are sent at once, just one is saved"
 test "an old screen can't withdraw a day that has been confirmed since" with scenarios {
   play(() => {
     (mani, devi, id) = with_proposal()
-    seen = seen_plan(devi, id)
+    seen = seen_tanker(devi, id)
     confirm_day(mani, id)
     expect devi.send(Server.proposals.withdraw(seen)) fails e and e.message.contains("has changed")
     expect standing(mani, id) == (4, :confirmed)
@@ -147,7 +166,7 @@ test "a confirmed day can be called off, but not confirmed again" with scenarios
   play(() => {
     (mani, _, id) = with_proposal()
     confirm_day(mani, id)
-    mani.send(Server.proposals.decline(seen_plan(mani, id), "Road works"))
+    mani.send(Server.proposals.decline(seen_tanker(mani, id), "Road works"))
     expect confirm_day(mani, id) fails e and e.message.contains("You've declined")
     expect standing(mani, id) == (4, :declined("Road works"))
   })
@@ -156,7 +175,7 @@ test "a confirmed day can be called off, but not confirmed again" with scenarios
 test "neither side can take the other's part" with scenarios {
   play(() => {
     (mani, devi, id) = with_proposal()
-    seen = seen_plan(mani, id)
+    seen = seen_tanker(mani, id)
     expect propose_day(mani, id, 5) fails e and e.kind is :forbidden
     expect mani.send(Server.proposals.withdraw(seen)) fails e and e.kind is :forbidden
     for office in [devi, signed_in("admin")] {
@@ -202,7 +221,7 @@ test "a delivery is refused if its tanker has moved or gone, or was proposed aft
 
     // An answer makes no difference.
     friday = choice(devi, id)
-    mani.send(Server.proposals.decline(seen_plan(mani, id), ""))
+    mani.send(Server.proposals.decline(seen_tanker(mani, id), ""))
     deliver(devi, id, day: 1, litres: 500, hour: 15, tanker: friday)
     expect deliver(devi, id, day: 1, litres: 500, hour: 16, tanker: friday) fails e
       and e.message.contains("already recorded")
@@ -213,20 +232,20 @@ test "a delivery is refused if its tanker has moved or gone, or was proposed aft
 test "a proposal is flagged when the window or the load changes under it" with scenarios {
   play(() => {
     (mani, devi, id) = with_proposal()
-    expect mani.send(Server.buildings.one(id)).trouble is none
+    expect warning(mani, id) is none
     read_tank(mani, id, day: 1, litres: 4_000)
-    expect mani.send(Server.buildings.one(id)).trouble == :too_late
+    expect warning(mani, id) == :too_late
     mani.send(Server.readings.remove(Seen.of(mani.send(Server.logbook.lines(id))[0])))
     deliver(devi, id, day: 1, litres: 6_000)
-    expect mani.send(Server.buildings.one(id)).trouble == :too_early
+    expect warning(mani, id) == :too_early
     mani.send(Server.readings.remove(Seen.of(mani.send(Server.logbook.lines(id))[1])))
-    expect mani.send(Server.buildings.one(id)).trouble == :no_forecast
+    expect warning(mani, id) == :no_forecast
     _ = mani.send(Server.buildings.update(id, calls.Edit.of(kaveri, state.Details {
       ..kaveri,
       load: 6_000,
     })))
 
-    expect mani.send(Server.buildings.one(id)).trouble == :other_load
+    expect warning(mani, id) == :other_load
   })
 }
 
@@ -259,8 +278,9 @@ test "a tank that ran dry two days ago gets a tanker for today or tomorrow"
     mani.send(Server.readings.add(id, 19_000, none))
     wait(3s)
     expect standing(mani, id) == (2, :confirmed) and tab.texts(css(".figure"))[2] == "Fri 5 Mar"
-    expect office.texts(css(".trouble"))
-      == ["By the latest forecast, a full load won't fit that day."]
+    expect office.texts(css(".trouble")) == [
+      "By the latest forecast, a full load won't fit that day. It fits from Fri 5 Mar, 6:30 am.",
+    ]
     expect office.count(css(".amount small")) == 0
   })
 }
@@ -276,7 +296,7 @@ test "a dry tank with no forecast gets one tanker, and then no more" with scenar
       == 1
     confirm_day(mani, id)
     shown = mani.send(Server.buildings.one(id))
-    expect shown.window is none and shown.stage is :dry and shown.trouble is none
+    expect shown.window is none and shown.stage is :dry and warning(mani, id) is none
     expect devi.open_tab("/runs").texts(css(".amount small")) == ["as early as possible"]
 
     move_clock(30m)
@@ -318,9 +338,11 @@ test "whenever the board says dry, just today and tomorrow are offered and accep
     expect office.texts(css(".day strong")) == good_days.map(it => names[it - 1])
     expect office.texts(css(".day .hours")).all(it => (it == "as early as possible") == is_dry)
     for asked in 0..=4 {
-      reply = devi.post_call(Server.proposals.propose(seen_plan(devi, id), march(asked)))
+      reply = devi.post_call(
+        Server.proposals.propose(seen_plan(devi, id), first_id(devi, id), march(asked))
+      )
       expect reply.status() == if good_days.has(asked) { 200 } else { 400 }
-      expect devi.send(Server.buildings.one(id)).trouble is none
+      expect warning(devi, id) is none
     }
   })
 }

@@ -60,10 +60,16 @@ pub State is saved_state.Stored {
     proved require kept_days
 
     kept_windows = tx.keeps_rule(
-      "a delivery is only proposed within the window, or for today or tomorrow if the tank is dry",
+      "a tanker is only proposed within its own window, or for today or tomorrow if it finds the tank dry",
       days_are_in_windows(before, after, tx.now, owner => private_rows.read_as(owner)),
     )
     proved require kept_windows
+
+    are_few = after.proposals.all_changes(before.proposals, (key, was, _) => {
+      was is not none or after.proposals.count_by(it => it.open, key.0) <= 30
+    })
+
+    tx.guard_rule("no tanker is added to a building that has 30 open", are_few)
 
     kept_closed = tx.keeps_rule(
       "only a new delivery closes a tanker, and only one, and none that was proposed after it",
@@ -225,8 +231,8 @@ fn days_are_in_windows(
     details = after.details_of(key.0, reader_for) else return false
     history = after.history_of(key.0)
     outlook = forecast.outlook(history, details.tank, details.load)
-    if outlook.is_dry(history, at) { return is_today_or_tomorrow(now.terms.day, chennai.day(at)) }
-    outlook is :known(found) and found.window.has(now.terms.day)
+    tank = Tank.of(details, outlook, outlook.is_dry(history, at))
+    now.delivered_at is none and not tank.schedule(after.offers_of(key.0), at).warns_about(key.1)
   })
 }
 

@@ -20,11 +20,9 @@ test "the run sheet totals each day's tankers, and drops one that's delivered"
     expect tab.texts(css("a.name")) == ["Palar Court", "Kaveri Flats", "Cooum View"]
     expect tab.texts(css(".badge")) == ["Confirmed", "Not confirmed", "Confirmed"]
     expect tab.texts(css(".amount strong")) == ["12,000 L", "12,000 L", "12,000 L"]
-    expect tab.texts(css(".trouble")) == ["By the latest forecast, a full load won't fit that day."]
+    expect tab.texts(css(".trouble"))
+      == ["By the latest forecast, a full load won't fit that day. It fits from Sat 6 Mar, 8 pm."]
 
-    tab.click("Record a delivery to Kaveri Flats")
-    expect tab.has_text(css("dialog"), unbroken("The tanker for Thu 4 Mar will stay planned."))
-    tab.click("Cancel")
     tab.click("Record a delivery to Palar Court")
     tab.click("Save delivery")
     expect tab.texts(css(".run h2")) == ["Thu 4 Mar"] and tab.is_visible("Delivery recorded.")

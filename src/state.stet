@@ -11,11 +11,10 @@ import server/private_rows { Private, Reader }
 import server/saved_state
 import server/store
 import ../share/chennai
-import ../share/window { is_today_or_tomorrow }
 import ./access { Permit }
 import ./forecast
 import ./roles { Role }
-import ./schedule { Offer }
+import ./schedule { Offer, Tank }
 import ./usage { Delivery, History, Litres, Reading }
 
 // A form shows the message that follows each `where`.

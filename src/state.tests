@@ -134,6 +134,25 @@ test "a delivery is only proposed within the window" {
   expect who_may(db => db.proposals.put(tanker(), proposal_for(5)), read_once).is_empty()
 }
 
+test "a second tanker is only proposed within its own window" {
+  // After the one on the 4th, a load fits from the 9th until the 13th.
+  may_add = [4, 8, 9, 13, 14].map(day => {
+    who_may(db => db.proposals.put(tanker("u"), proposal_for(day)), proposed(4)).size
+  })
+
+  expect may_add == [0, 0, 1, 1, 0]
+}
+
+test "no tanker is added to a building that has 30 open" {
+  (count, allowed) = each((29, 1), (30, 0))
+  var db = usual_state()
+  for i in 0..count {
+    db.proposals.put(tanker("{i}"), proposal_for(4, :declined("")))
+  }
+
+  expect who_may(after => after.proposals.put(tanker(), proposal_for(5)), db).size == allowed
+}
+
 test "a dry tank's delivery is only proposed for today or tomorrow, with or without a forecast" {
   var dry = if each(true, false) { usual_state() } else { State {} }
   dry.buildings.put("k", building_of(:mani))

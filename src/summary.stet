@@ -2,7 +2,7 @@
 import time
 import server/backend { User }
 import ../share/chennai
-import ../share/window { Window, is_today_or_tomorrow }
+import ../share/window { Window }
 import ./access
 import ./access { Permit }
 import ./account
@@ -10,14 +10,12 @@ import ./forecast
 import ./forecast { Outlook }
 import ./proposals
 import ./proposals { Plan }
+import ./schedule { Schedule, Tank }
 import ./state { Details, State }
 import ./usage { History, Reading }
 
 // How a tank stands, with the most urgent first.
 pub type Stage = dry | running_low | has_room | no_room | no_forecast | paused
-
-// Why a proposal that was sound when it was made needs another look.
-pub type Trouble = passed | other_load | no_forecast | too_early | too_late
 
 // `water` is the estimate for now, to the nearest ten litres. `allowed` is what this user may do.
 pub data Summary {
@@ -32,11 +30,11 @@ pub data Summary {
   water: Int?,
   stage: Stage,
   plan: Plan,
-  trouble: Trouble?,
+  schedule: Schedule,
   allowed: List<access.Action>,
 }
 
-// Whether the forecast and the proposal here are the ones that the building's saved rows give.
+// Whether the forecast and the tankers here are the ones that the building's saved rows give.
 pub spec fn Summary.is_true_to(self, db: State, now: Moment) -> Bool {
   has_saved_details = db.saved_building(@id)?.details == @details
   is_paused = db.saved_building(@id)?.is_paused == true
@@ -57,25 +55,14 @@ pub spec fn Summary.is_true_to(self, db: State, now: Moment) -> Bool {
     @window is none and @water is none
   }
 
-  has_saved_offer = if @plan.offer is some(offer) {
+  has_saved_offers = every offer in @plan.offers {
     db.saved_proposal(@id, offer.id) is some(saved) and offer == saved.offer(offer.id)
-  }
-
-  is_flagged_if_unsound = if @plan.offer is some(open) and open.answer is not :declined(_) {
-    is_urgent = @stage is :dry and open.terms.day.day_number() <= chennai.day_number_of(now) + 1
-    (@trouble is none)
-      == (open.terms.day >= chennai.day(now)
-        and open.terms.litres == @details.load
-        and (is_urgent or @window?.has(open.terms.day) == true))
-  } else {
-    @trouble is none
   }
 
   has_saved_details
     and has_its_outlook
     and figures_agree
-    and has_saved_offer
-    and is_flagged_if_unsound
+    and has_saved_offers
     and @plan.building_id == @id
     and @today == chennai.day(now)
 }
@@ -103,7 +90,7 @@ pub fn of(db: State, user: User, permit: Permit, now: Moment) -> Summary {
     water: water.map(litres => min(details.tank, (litres + 5) / 10 * 10)),
     stage,
     plan,
-    trouble: trouble(plan, window, is_dry: stage is :dry, chennai.day(now)),
+    schedule: Tank.of(details, outlook, is_dry: stage is :dry).schedule(plan.offers, now),
     allowed: access.allowed(user, permit),
   }
 }
@@ -113,25 +100,4 @@ fn stage_of(history: History, outlook: Outlook, now: Moment) -> Stage {
   window = outlook.forecast()?.window else return :no_forecast
   if window.empty_at - now <= 48h { return :running_low }
   if now >= window.fits_at { :has_room } else { :no_room }
-}
-
-fn trouble(plan: Plan, latest_window: Window?, is_dry: Bool, today: time.Date) -> Trouble? {
-  // Nobody is left expecting a tanker outside the window without a warning, unless it's on its way
-  // to a dry tank today or tomorrow.
-  claim if plan.offer is some(open) and open.answer is not :declined(_) {
-    (result is none)
-      == (open.terms.day >= today
-        and open.terms.litres == plan.load
-        and ((is_dry and is_today_or_tomorrow(open.terms.day, today))
-          or latest_window?.has(open.terms.day) == true))
-  }
-
-  offer = try plan.offer
-  if offer.answer is :declined(_) { return none }
-  if offer.terms.day < today { return :passed }
-  if offer.terms.litres != plan.load { return :other_load }
-  if is_dry and is_today_or_tomorrow(offer.terms.day, today) { return none }
-  window = latest_window else return :no_forecast
-  if offer.terms.day < window.first_day() { return :too_early }
-  if offer.terms.day > window.last_day() { :too_late } else { none }
 }

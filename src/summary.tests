@@ -1,12 +1,11 @@
 // What a caretaker's card shows. Each figure here was worked out by hand.
 import test_tabs { BrowserTab, css }
 import server/scenarios { move_clock }
-import ../share/chennai { march, march_at }
+import ../share/chennai { march_at }
 import ./account { signed_in }
 import ./logbook { deliver, read_tank, read_twice, usual_people }
 import ./main { play }
 import ./buildings
-import ./schedule
 
 fn enter_reading(tab: BrowserTab, litres: Str, date: Str) {
   tab.click("Add a reading for Kaveri Flats")
@@ -141,27 +140,4 @@ test "deliveries since the last reading are added in the order that they came" w
     // The first found the tank dry, and 4,000 L of it was left when the second came.
     expect mani.send(Server.buildings.one(id)).window?.last_day().day == 8
   })
-}
-
-test "a tanker on the window's first or last day has no warning" {
-  window = Window { fits_at: march_at(3, 20), empty_at: march_at(7, 20) }
-  troubles = [2, 3, 7, 8].map(day => {
-    terms = state.Terms { day: march(day), litres: 12_000, made_at: march_at(1, 12) }
-    offer = schedule.Offer { id: "t", terms, answer: :confirmed }
-    trouble(Plan { building_id: "k", load: 12_000, offer }, window, is_dry: false, today: march(2))
-  })
-
-  expect troubles == [some(:too_early), none, none, some(:too_late)]
-}
-
-test "a dry tank's tanker is still flagged for another load, or for any other day" {
-  window = each(none, some(Window { fits_at: march_at(-3, 8), empty_at: march_at(0, 8) }))
-  troubles = [(1, 12_000), (2, 12_000), (3, 12_000), (3, 6_000), (4, 12_000)].map(((day, load)) => {
-    terms = state.Terms { day: march(day), litres: 12_000, made_at: march_at(1, 12) }
-    offer = schedule.Offer { id: "t", terms, answer: :confirmed }
-    trouble(Plan { building_id: "k", load, offer }, window, is_dry: true, today: march(2))
-  })
-
-  later = if window is none { Trouble.no_forecast } else { Trouble.too_late }
-  expect troubles == [some(:passed), none, none, some(:other_load), some(later)]
 }

@@ -8,7 +8,7 @@ import ./deliveries
 import ./logbook { deliver, read_tank, read_twice, usual_people }
 import ./main { play }
 import ./people { id_of, invited }
-import ./proposals { choice, confirm_day, propose_day, seen_plan, standing, with_proposal }
+import ./proposals { choice, confirm_day, propose_day, seen_tanker, standing, with_proposal }
 import ./runs
 
 pub fn tenure(building_id: Str, caretaker: Str) -> Seen<Tenure> {
@@ -19,7 +19,7 @@ test "a building that's handed over leaves one caretaker's screen for another's"
     with scenarios, test_tabs {
   play(() => {
     ((mani, devi, id), (selvi, _)) = (with_proposal(), invited("selvi"))
-    (old_tab, old_plan) = (mani.open_tab("/buildings/{id}"), seen_plan(mani, id))
+    (old_tab, old_plan) = (mani.open_tab("/buildings/{id}"), seen_tanker(mani, id))
     office = devi.open_tab("/buildings/{id}")
     office.click("More")
     office.click("Change the caretaker")
@@ -64,7 +64,7 @@ test "a paused building gets no proposals until it's resumed" with scenarios, te
     (mani, devi, id) = with_proposal()
     expect mani.send(Server.upkeep.set_paused(id, true)) fails e
       and e.message.contains(unbroken("Thu 4 Mar has to be declined"))
-    mani.send(Server.proposals.decline(seen_plan(mani, id), "The monsoon has filled our well"))
+    mani.send(Server.proposals.decline(seen_tanker(mani, id), "The monsoon has filled our well"))
     tab = mani.open_tab("/buildings/{id}")
     tab.click("More")
     tab.click("Pause deliveries")
@@ -130,7 +130,7 @@ test "a building isn't removed while it has a proposal, or from an old screen" w
     (mani, devi, id) = with_proposal()
     removal = Server.upkeep.remove(id, Seen.of(kaveri))
     expect mani.send(removal) fails e and e.message.contains("can't be removed")
-    devi.send(Server.proposals.withdraw(seen_plan(devi, id)))
+    devi.send(Server.proposals.withdraw(seen_tanker(devi, id)))
     _ = mani.send(Server.buildings.update(id, Edit.of(kaveri, Details { ..kaveri, load: 9_000 })))
     expect mani.send(removal) fails e and e.message.contains("changed")
   })
@@ -151,7 +151,7 @@ test "after a handover, the old caretaker can't get the details by repeating a c
 test "a building that's handed over keeps its forecast, its answer and its pause" with scenarios {
   play(() => {
     ((mani, devi, id), (selvi, selvi_id)) = (with_proposal(), invited("selvi"))
-    mani.send(Server.proposals.decline(seen_plan(mani, id), "Monsoon"))
+    mani.send(Server.proposals.decline(seen_tanker(mani, id), "Monsoon"))
     mani.send(Server.upkeep.set_paused(id, true))
     was = mani.send(Server.buildings.one(id))
     devi.send(Server.upkeep.hand_over(tenure(id, "mani"), selvi_id))

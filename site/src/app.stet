@@ -18,8 +18,7 @@ import ./welcome { Welcome }
 // On every screen, a confirmation is for the very day that its button's label names.
 claim before Server.proposals.confirm(sent) {
   any Confirmation.to_send(button) returned _ {
-    sent.value.offer is some(offer)
-      and button.label == "Confirm {words.day(offer.terms.day, button.today)}"
+    button.label == "Confirm {words.day(sent.value.offer.terms.day, button.today)}"
   }
 }
 

@@ -5,10 +5,11 @@ import extra/data_table { FilterOption, Query }
 import ../../share/chennai
 import ../../share/words
 import ../../src/state { Answer }
-import ../../src/summary { Stage, Summary, Trouble }
+import ../../src/schedule { Tanker, Trouble }
+import ../../src/summary { Stage, Summary }
 import ./contact { dial_link }
 import ./fortnight { Fortnight, FortnightKey }
-import ./proposal_dialogs { ProposeButton, open_days }
+import ./proposal_dialogs { ProposeButton, takes_proposals }
 import ./tank { StageBadge, stage_name }
 
 table Booking | label: Str {
@@ -20,16 +21,21 @@ table Booking | label: Str {
 
 // A building with no tanker planned needs a day once its window is within a week.
 fn booking_of(building: Summary) -> Booking {
-  if building.trouble is not none { return :needed }
+  tankers = building.schedule.tankers
+  if tankers.any(it => it.trouble is not none) { return :needed }
   if building.stage is :paused { return :not_yet }
   is_due =
     building.window is some(window) and time.days_between(building.today, window.first_day()) <= 7
-  match building.plan.offer?.answer {
-    some(:awaited) => :awaited
-    some(:confirmed) => :confirmed
-    some(:declined(_)) => :needed
-    none => if is_due or building.stage is :dry { :needed } else { :not_yet }
+  if tankers.is_empty() {
+    return if is_due or building.stage is :dry { :needed } else { :not_yet }
   }
+
+  if tankers.any(needs_moving) { return :needed }
+  if tankers.any(it => it.offer.answer is :awaited) { :awaited } else { :confirmed }
+}
+
+fn needs_moving(tanker: Tanker) -> Bool {
+  tanker.trouble is not none or tanker.offer.answer is :declined(_)
 }
 
 // The table sorts, searches and filters by these fields. `position` is in the list of buildings.
@@ -168,15 +174,19 @@ view EmptyOn(building: Summary) {
 
 view NextTanker(building: Summary) {
   live is_needed = booking_of(building) is :needed
+  live moved = building.schedule.tankers.first_where(needs_moving)?.offer
 
   <div class="two-lines tanker-cell">
-    if @is_needed and open_days(building).is_empty() {
+    if @is_needed and not takes_proposals(building) {
       <a href={dial_link(building.details.phone)}>"Call {building.details.phone}"</a>
     }
-    <ProposeButton building={building} class="small" hidden={not @is_needed}/>
-    if building.plan.offer is some(offer) {
-      <small class="offer" class.danger={@is_needed}>
-        "{words.day(offer.terms.day, building.today)} {standing(offer.answer, building.trouble)}"
+    if @is_needed and @moved is some(offer) {
+      <ProposeButton key={offer.id} building={building} moved={offer} class="small"/>
+    }
+    <ProposeButton building={building} class="small" hidden={not @is_needed or @moved is not none}/>
+    for tanker in building.schedule.tankers key tanker.offer.id {
+      <small class="offer" class.danger={@is_needed and needs_moving(tanker)}>
+        "{words.day(tanker.offer.terms.day, building.today)} {standing(tanker.offer.answer, tanker.trouble)}"
       </small>
     }
   </div>

@@ -11,6 +11,7 @@ import ../../src/readings
 import ../../src/schedule { Offer }
 import ../../src/summary { Summary }
 import ./layout { Field }
+import ./tankers { label_for, stops }
 
 pub view AddReadingButton(building: Summary) {
   var is_open = false
@@ -79,26 +80,29 @@ view ReadingDialog(building: Summary, on.close) {
   </dialog.Dialog>
 }
 
-pub view RecordDeliveryButton(building: Summary) {
+pub view RecordDeliveryButton(building: Summary, stop: Offer? = none) {
   var is_open = false
+  live purpose = "Record a delivery to {building.details.name}"
 
-  <button aria-label="Record a delivery to {building.details.name}" on.click={@is_open = true}>
+  <button
+    aria-label={if stop is some(offer) { label_for(@purpose, building, offer) } else { @purpose }}
+    on.click={@is_open = true}
+  >
     <Icon name={icons.truck}/>"Record a delivery"
   </button>
   if @is_open {
-    <DeliveryDialog building={building} on.close={@is_open = false}/>
+    <DeliveryDialog building={building} stop={stop} on.close={@is_open = false}/>
   }
 }
 
 // A tanker whose day has come is most likely the one that's being recorded.
 fn due_tanker(building: Summary) -> Offer? {
-  offer = try building.plan.offer
-  if offer.answer is :declined(_) or offer.terms.day > building.today { none } else { offer }
+  stops(building).first_where(it => it.offer.terms.day <= building.today)?.offer
 }
 
-view DeliveryDialog(building: Summary, on.close) {
-  live due = due_tanker(building)
-  live likely_day = @due?.terms.day else building.today
+view DeliveryDialog(building: Summary, stop: Offer?, on.close) {
+  live due = if stop is none { due_tanker(building) } else { stop }
+  live likely_day = min(@due?.terms.day else building.today, building.today)
 
   <dialog.Dialog aria-label="Record a delivery" on.close={on.close()}>
     // allow(unchecked-edit): It adds a delivery, and only suggests its load and its day.
@@ -142,9 +146,7 @@ view DeliveryDialog(building: Summary, on.close) {
         today={building.today}
         likely_day={@likely_day}
       />
-      if building.plan.offer is some(offer)
-          and offer.terms.day > building.today
-          and offer.answer is not :declined(_) {
+      if @due is none and stops(building).first()?.offer is some(offer) {
         <p class="alert warning">
           "The tanker for {words.day(offer.terms.day, building.today)} will stay planned. Withdraw it if this one takes its place."
         </p>

@@ -5,6 +5,7 @@ import ../../share/chennai
 import ../../share/window { Window }
 import ../../share/words
 import ../../src/summary { Summary }
+import ./tankers { stops_on }
 
 table DayKind | label: Str {
   full        | "No room yet"
@@ -17,8 +18,6 @@ fn kind_of(day: time.Date, window: Window) -> DayKind {
 }
 
 pub view Fortnight(building: Summary) {
-  live offer = building.plan.offer
-
   if building.stage is :paused {
     <small class="muted">"Wants no tankers for now"</small>
   } else if building.window is some(window) {
@@ -30,8 +29,9 @@ pub view Fortnight(building: Summary) {
       for day in chennai.days_from(building.today, 14) key day {
         kind = kind_of(day, window)
         <span class="day-{kind.name}" data-tip="{words.day(day, building.today)}: {kind.label}">
-          if @offer?.terms.day == day and @offer?.answer is some(:awaited | :confirmed) {
-            <Lorry is_confirmed={@offer?.answer == :confirmed}/>
+          coming = stops_on(building, day)
+          if not coming.is_empty() {
+            <Lorry is_confirmed={coming.all(it => it.offer.answer is :confirmed)}/>
           } else {
             "{day.day}"
           }

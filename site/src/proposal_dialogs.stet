@@ -3,46 +3,53 @@ import calls
 import time
 import widgets/dialog
 import widgets/toasts
-import ../../share/chennai
+import ../../share/limits { max_open }
 import ../../share/words
-import ../../src/proposals
-import ../../src/schedule { Offer }
-import ../../src/runs { Run }
+import ../../src/proposals { Question }
+import ../../src/runs
+import ../../src/schedule { Offer, Tanker }
 import ../../src/summary { Summary }
 import ./layout { Field }
-import ./tank { best_hours }
+import ./tankers { best_hours, label_for, name_of, stops_on }
 
-// Returns the days that can be proposed now, up to four weeks' worth.
-pub fn open_days(building: Summary) -> List<time.Date> {
-  if building.stage is :paused { return [] }
-  if building.stage is :dry { return chennai.days_from(building.today, 2) }
-  window = building.window else return []
-  chennai.days_from(max(building.today, window.first_day()), 28).filter(day => window.has(day))
-}
+pub fn takes_proposals(building: Summary) -> Bool { building.stage is not :paused | :no_forecast }
 
-pub view ProposeButton(building: Summary, ...button) {
+// This adds a tanker, unless it's given one to move.
+pub view ProposeButton(building: Summary, moved: Offer? = none, ...button) {
   var is_open = false
-  live label = if building.plan.offer is none { "Propose a day" } else { "Change the day" }
+  live label = match (moved, building.plan.offers.is_empty()) {
+    (some(_), _) => "Change the day"
+    (none, true) => "Propose a day"
+    (none, false) => "Add a tanker"
+  }
+  live purpose = "{@label} for {building.details.name}"
 
-  if not open_days(building).is_empty() {
-    <button aria-label="{@label} for {building.details.name}" on.click={@is_open = true} ...>
+  if takes_proposals(building) {
+    <button
+      aria-label={
+        if moved is some(offer) { label_for(@purpose, building, offer) } else { @purpose }
+      }
+      on.click={@is_open = true}
+      ...
+    >
       {@label}
     </button>
   }
   if @is_open {
-    <ProposeDialog building={building} on.close={@is_open = false}/>
+    <ProposeDialog building={building} moved={moved} on.close={@is_open = false}/>
   }
 }
 
-view ProposeDialog(building: Summary, on.close) {
+view ProposeDialog(building: Summary, moved: Offer?, on.close) {
   live decision = calls.deciding_on(building.plan)
+  live choices = Server.proposals.choices(building.id, moved?.id)
   live planned = Server.runs.planned()
 
   <dialog.Dialog aria-label="Propose a day" class="day-dialog" on.close={on.close()}>
     <form
       key={building.id}
       on.submit={
-        await Server.proposals.propose(@decision.seen, form)
+        await Server.proposals.propose(@decision.seen, moved?.id, form)
         toasts.show("Proposed. {building.caretaker} can now confirm it.", kind: :success)
         on.close()
       }
@@ -51,43 +58,55 @@ view ProposeDialog(building: Summary, on.close) {
         <h2>"Which day should the tanker come?"</h2>
         <p>"{words.litres(building.plan.load)} for {building.details.name}"</p>
       </hgroup>
-      <fieldset name="day" class="days" aria-label="Days to choose from">
-        for day in open_days(building) key day {
-          <DayChoice building={building} day={day} planned={@planned}/>
+      if @choices is some(choices) {
+        <fieldset name="day" class="days" aria-label="Days to choose from">
+          for choice in choices key choice.offer.terms.day {
+            <DayChoice choice={choice} today={building.today} planned={@planned}/>
+          }
+        </fieldset>
+        if choices.is_empty() {
+          <p class="alert warning">{why_no_days(building, moved)}</p>
         }
-      </fieldset>
-      if building.plan.offer is some(offer) {
+      }
+      if moved is some(offer) {
         <p class="alert">{what_it_replaces(offer, building.today)}</p>
       }
       <footer>
         <button type="button" on.click={on.close()}>"Cancel"</button>
-        <button class="primary">"Propose it"</button>
+        <button class="primary" disabled={@choices?.is_empty() else true}>"Propose it"</button>
       </footer>
     </form>
   </dialog.Dialog>
 }
 
-view DayChoice(building: Summary, day: time.Date, planned: List<Run>?) {
+view DayChoice(choice: Tanker, today: time.Date, planned: List<Summary>?) {
+  live day = choice.offer.terms.day
+
   <label class="day">
-    <input
-      type="radio"
-      name="day"
-      value="{day}"
-      aria-label={words.day(day, building.today)}
-      required
-    />
-    <strong>{words.day(day, building.today)}</strong>
-    <small class="hours">{best_hours(building, day) else "any time"}</small>
-    if planned is some(all_runs) {
-      others = all_runs
-          .first_where(it => it.day == day)?.stops
-          .count(it => it.building.id != building.id)
-        else 0
+    <input type="radio" name="day" value="{@day}" aria-label={words.day(@day, today)} required/>
+    <strong>{words.day(@day, today)}</strong>
+    <small class="hours">{best_hours(choice, today) else "any time"}</small>
+    if planned is some(buildings) {
+      others =
+        buildings.sum(it => stops_on(it, @day).count(stop => stop.offer.id != choice.offer.id))
       <small class="others">
         if others == 0 { "no others" } else { {others.with_noun("other tanker", "other tankers")} }
       </small>
     }
   </label>
+}
+
+fn why_no_days(building: Summary, moved: Offer?) -> Text {
+  if building.stage is :paused { return "This building's deliveries are paused." }
+  if building.window is none {
+    return "With no forecast, only a dry tank gets a tanker, and just one."
+  }
+
+  if moved is none {
+    "A building can have up to {max_open} open tankers."
+  } else {
+    "No day suits both this tanker and the others. Move or withdraw one of them first."
+  }
 }
 
 fn what_it_replaces(offer: Offer, today: time.Date) -> Text {
@@ -100,11 +119,16 @@ fn what_it_replaces(offer: Offer, today: time.Date) -> Text {
   }
 }
 
+pub fn question_about(building: Summary, offer: Offer) -> Question {
+  Question { building_id: building.id, load: building.plan.load, offer }
+}
+
 pub view DeclineButton(building: Summary, offer: Offer) {
   var is_open = false
+  live label = if offer.answer is :confirmed { "Call it off" } else { "Not that day" }
 
-  <button class="ghost" on.click={@is_open = true}>
-    if offer.answer is :confirmed { "Call it off" } else { "Not that day" }
+  <button class="ghost" aria-label={label_for(@label, building, offer)} on.click={@is_open = true}>
+    {@label}
   </button>
   if @is_open {
     <DeclineDialog building={building} offer={offer} on.close={@is_open = false}/>
@@ -112,18 +136,18 @@ pub view DeclineButton(building: Summary, offer: Offer) {
 }
 
 view DeclineDialog(building: Summary, offer: Offer, on.close) {
-  live decision = calls.deciding_on(building.plan)
+  live decision = calls.deciding_on(question_about(building, offer))
 
   <dialog.Dialog aria-label="Decline the tanker" on.close={on.close()}>
     <form
-      key={building.id}
+      key={offer.id}
       on.submit={
         await Server.proposals.decline(@decision.seen, form)
         on.close()
       }
     >
       <hgroup>
-        <h2>"No tanker on {words.day(offer.terms.day, building.today)}?"</h2>
+        <h2>"Decline the tanker for {name_of(building, offer)}?"</h2>
         <p>{building.details.name}</p>
       </hgroup>
       <Field

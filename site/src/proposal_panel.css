@@ -10,3 +10,6 @@
 p { margin: 0.125rem 0 0; font-size: 0.875rem }
 .buttons:empty { display: none }
 .trouble { display: flex; gap: 0.375rem; align-items: center; color: var(--destructive); font-weight: 600 }
+
+.tankers { display: grid; gap: 0.5rem }
+.overview { padding: 0; background: none }

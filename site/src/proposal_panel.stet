@@ -1,26 +1,65 @@
-// A building's next tanker, with the buttons that this user has for it.
+// A building's tankers, with the buttons that this user has for each.
 import calls
 import icons { Icon }
+import time
 import widgets/dialog
 import ../../share/words
 import ../../src/proposals
-import ../../src/schedule { Offer }
-import ../../src/summary { Summary, Trouble }
+import ../../src/schedule { Tanker, Trouble }
+import ../../src/summary { Summary }
 import ./confirmation { Confirmation }
-import ./proposal_dialogs { DeclineButton, ProposeButton, open_days }
-import ./tank { best_hours }
+import ./proposal_dialogs { DeclineButton, ProposeButton, question_about, takes_proposals }
+import ./tankers { best_hours, label_for, name_of, turn_of }
 
 pub view ProposalPanel(building: Summary) {
-  live offer = building.plan.offer
-  live decision = calls.deciding_on(building.plan)
-  live is_current = building.trouble != :passed and @offer?.answer is some(:awaited | :confirmed)
+  live tankers = building.schedule.tankers
+
+  <div class="tankers" class.several={@tankers.size > 1}>
+    <div class="proposal" class.overview={not @tankers.is_empty()}>
+      if @tankers.is_empty() { <span class="lorry"><Icon name={icons.truck}/></span> }
+      <div class="words" role="status">
+        if @tankers.is_empty() {
+          <NoOfferText building={building}/>
+        } else {
+          <Overview building={building}/>
+        }
+      </div>
+      <div class="row buttons">
+        if building.allowed.has(:dispatch) {
+          <ProposeButton building={building} class.primary={@tankers.is_empty()}/>
+        }
+      </div>
+    </div>
+    for tanker in @tankers key tanker.offer.id { <TankerRow building={building} tanker={tanker}/> }
+  </div>
+}
+
+view Overview(building: Summary) {
+  live offers = building.plan.offers
+  live confirmed = @offers.count(it => it.answer is :confirmed)
+
+  if @offers.size > 1 {
+    <strong>"{@offers.size} tankers, {@confirmed} confirmed"</strong>
+  }
+}
+
+view TankerRow(building: Summary, tanker: Tanker) {
+  live offer = tanker.offer
+  live decision = calls.deciding_on(question_about(building, @offer))
+  live is_current = tanker.trouble != :passed and @offer.answer is :awaited | :confirmed
 
   action withdraw() {
     skip if running
 
+    others = if building.plan.offers.size == 1 {
+      "will have none on the way"
+    } else {
+      "keeps its other tankers"
+    }
+
     if await dialog.confirm(
-      "Withdraw this tanker?",
-      detail: "{building.details.name} will have none on the way.",
+      "Withdraw the tanker for {name_of(building, @offer)}?",
+      detail: "{building.details.name} {others}.",
       accept: "Withdraw it",
       is_destructive: true,
     ) {
@@ -29,65 +68,75 @@ pub view ProposalPanel(building: Summary) {
   }
 
   <div
-    class="proposal"
-    class.awaited={@is_current and @offer?.answer == :awaited}
-    class.confirmed={building.trouble is none and @offer?.answer == :confirmed}
+    class="proposal open"
+    class.awaited={@is_current and @offer.answer == :awaited}
+    class.confirmed={tanker.trouble is none and @offer.answer == :confirmed}
   >
     <span class="lorry"><Icon name={icons.truck}/></span>
-    <div class="words" role="status">
-      if @offer is some(offer) {
-        <OfferText building={building} offer={offer}/>
-      } else {
-        <NoOfferText building={building}/>
-      }
-    </div>
+    <div class="words" role="status"><OfferText building={building} tanker={tanker}/></div>
     <div class="row buttons">
-      if building.allowed.has(:look_after) and @is_current and @offer is some(offer) {
+      if building.allowed.has(:look_after) and @is_current {
         if Confirmation.of(@decision.seen, building.today) is some(shown) {
-          <button class="primary" on.click={await Server.proposals.confirm(shown.to_send())}>
+          <button
+            class="primary"
+            aria-label="{shown.label}{turn_of(building, @offer)}"
+            on.click={await Server.proposals.confirm(shown.to_send())}
+          >
             {shown.label}
           </button>
         }
-        <DeclineButton building={building} offer={offer}/>
+        <DeclineButton building={building} offer={@offer}/>
       }
       if building.allowed.has(:dispatch) {
-        <ProposeButton building={building} class.primary={not @is_current}/>
-        if @offer is not none {
-          <button class="ghost" on.click={withdraw()}>"Withdraw"</button>
-        }
+        <ProposeButton building={building} moved={@offer} class.primary={not @is_current}/>
+        <button
+          class="ghost"
+          aria-label={label_for("Withdraw", building, @offer)}
+          on.click={withdraw()}
+        >
+          "Withdraw"
+        </button>
       }
     </div>
   </div>
 }
 
-view OfferText(building: Summary, offer: Offer) {
-  live day = words.day(offer.terms.day, building.today)
-  live hours = best_hours(building, offer.terms.day)
+// In a list, each begins with its day, so that the days can be read straight down.
+view OfferText(building: Summary, tanker: Tanker) {
+  live offer = tanker.offer
+  live day = name_of(building, @offer)
 
   <strong>
-    match offer.answer {
-      :awaited => "A tanker is proposed for {@day}"
-      :confirmed => "A tanker is confirmed for {@day}"
-      :declined(_) => "The tanker for {@day} was declined"
+    match (@offer.answer, building.plan.offers.size) {
+      (:awaited, 1) => "A tanker is proposed for {@day}"
+      (:confirmed, 1) => "A tanker is confirmed for {@day}"
+      (:declined(_), 1) => "The tanker for {@day} was declined"
+      (:awaited, _) => "{@day} is proposed"
+      (:confirmed, _) => "{@day} is confirmed"
+      (:declined(_), _) => "{@day} was declined"
     }
   </strong>
   <p>
-    if offer.answer is :declined(reason) {
+    if @offer.answer is :declined(reason) {
       if not reason.is_blank() { "“{reason}” " }
       if not building.allowed.has(:dispatch) { "The dispatcher will propose another day." }
     } else {
-      "{words.litres(offer.terms.litres)}, {words.from_today(offer.terms.day, building.today)}"
-      if @hours is some(hours) { ", best {hours}." } else { "." }
-      if offer.answer is :awaited and not building.allowed.has(:look_after) {
+      "{words.litres(@offer.terms.litres)}, {words.from_today(@offer.terms.day, building.today)}"
+      if best_hours(tanker, building.today) is some(hours) { ", best {hours}." } else { "." }
+      if @offer.answer is :awaited and not building.allowed.has(:look_after) {
         " {building.caretaker} hasn't answered."
       }
     }
   </p>
-  if building.trouble is some(trouble) { <TroubleNote trouble={trouble}/> }
+  <TroubleNote tanker={tanker} today={building.today}/>
 }
 
-pub view TroubleNote(trouble: Trouble) {
-  <p class="trouble"><Icon name={icons.triangle_alert}/>{trouble_text(trouble)}</p>
+pub view TroubleNote(tanker: Tanker, today: time.Date) {
+  if tanker.trouble is some(trouble) {
+    <p class="trouble">
+      <Icon name={icons.triangle_alert}/>"{trouble_text(trouble)}{limit_missed(tanker, today)}"
+    </p>
+  }
 }
 
 table trouble_text(trouble: Trouble) -> Str {
@@ -98,13 +147,22 @@ table trouble_text(trouble: Trouble) -> Str {
   :too_late    => "By the latest forecast, the tank runs dry before that day."
 }
 
+// A later tanker's window is nowhere else on the screen.
+fn limit_missed(tanker: Tanker, today: time.Date) -> Text {
+  match (tanker.trouble, tanker.window) {
+    (some(:too_early), some(window)) => " It fits from {words.moment(window.fits_at, today)}."
+    (some(:too_late), some(window)) => " It's dry from {words.moment(window.empty_at, today)}."
+    else => ""
+  }
+}
+
 view NoOfferText(building: Summary) {
   <strong>"No tanker is planned"</strong>
   <p>
     {advice(
       building.stage,
       is_dispatcher: building.allowed.has(:dispatch),
-      has_days: not open_days(building).is_empty(),
+      has_days: takes_proposals(building),
     )}
   </p>
 }

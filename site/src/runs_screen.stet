@@ -1,15 +1,21 @@
 // The run sheet, which a dispatcher can print for the drivers.
 import icons { Icon }
+import time
 import ../../share/words
-import ../../src/runs { Run, Stop }
+import ../../src/runs
+import ../../src/schedule { Tanker }
+import ../../src/summary { Summary }
 import ./contact { Contact }
 import ./entry_forms { RecordDeliveryButton }
 import ./layout { Shell }
 import ./proposal_panel { TroubleNote }
-import ./tank { best_hours }
+import ./tankers { best_hours, stops, stops_on, turn_of }
 
 view RunSheet() at "/runs" in Shell {
   live planned = await Server.runs.planned()
+
+  // A day that has passed stays here until its tankers are recorded, moved or withdrawn.
+  live days = Set.of(@planned.flat_map(stops).map(it => it.offer.terms.day)).keys().sorted()
 
   <title>"Run sheet"</title>
   <header>
@@ -20,53 +26,59 @@ view RunSheet() at "/runs" in Shell {
       <Icon name={icons.printer}/>"Print"
     </button>
   </header>
-  if @planned.is_empty() {
+  if @planned.first() is some(first) {
+    for day in @days key day {
+      <RunCard day={day} today={first.today} buildings={@planned}/>
+    }
+  } else {
     <div class="empty">
       <Icon name={icons.truck}/>
       <h2>"No tankers are planned"</h2>
       <a href="/">"See which buildings need one"</a>
     </div>
   }
-  for run in @planned { <RunCard run={run}/> }
 }
 
-view RunCard(run: Run) {
-  live total = run.stops.sum(it => Int(it.offer.terms.litres))
-  live confirmed =
-    run.stops.filter(it => it.offer.answer is :confirmed).sum(it => Int(it.offer.terms.litres))
+view RunCard(day: time.Date, today: time.Date, buildings: List<Summary>) {
+  live offers = buildings.flat_map(it => stops_on(it, day)).map(it => it.offer)
+  live total = @offers.sum(it => Int(it.terms.litres))
+  live confirmed = @offers.filter(it => it.answer is :confirmed).sum(it => Int(it.terms.litres))
 
   <section class="card run">
     <header>
-      <h2>{words.day(run.day, run.today)}</h2>
+      <h2>{words.day(day, today)}</h2>
       <p class="run-total">
-        "{run.stops.size.with_noun("tanker", "tankers")} · {words.number(@confirmed)} of {words.litres(@total)} confirmed"
+        "{@offers.size.with_noun("tanker", "tankers")} · {words.number(@confirmed)} of {words.litres(@total)} confirmed"
       </p>
     </header>
-    for stop in run.stops key stop.building.id { <StopRow stop={stop}/> }
+    for building in buildings {
+      for tanker in stops_on(building, day) key tanker.offer.id {
+        <StopRow building={building} tanker={tanker}/>
+      }
+    }
   </section>
 }
 
-view StopRow(stop: Stop) {
-  live building = stop.building
-  live terms = stop.offer.terms
-
+view StopRow(building: Summary, tanker: Tanker) {
   <div class="stop">
     <div class="amount">
-      <strong>{words.litres(@terms.litres)}</strong>
-      if best_hours(@building, @terms.day) is some(hours) { <small>{hours}</small> }
+      <strong>{words.litres(tanker.offer.terms.litres)}</strong>
+      if best_hours(tanker, building.today) is some(hours) { <small>{hours}</small> }
     </div>
     <div class="place">
       <div class="row">
-        <a class="name" href="/buildings/{@building.id}">{@building.details.name}</a>
-        if stop.offer.answer is :confirmed {
+        <a class="name" href="/buildings/{building.id}">
+          "{building.details.name}{turn_of(building, tanker.offer)}"
+        </a>
+        if tanker.offer.answer is :confirmed {
           <span class="badge success">"Confirmed"</span>
         } else {
           <span class="badge tanker">"Not confirmed"</span>
         }
       </div>
-      <ul class="facts"><Contact building={@building}/></ul>
-      if @building.trouble is some(trouble) { <TroubleNote trouble={trouble}/> }
+      <ul class="facts"><Contact building={building}/></ul>
+      <TroubleNote tanker={tanker} today={building.today}/>
     </div>
-    <div class="screen-only"><RecordDeliveryButton building={@building}/></div>
+    <div class="screen-only"><RecordDeliveryButton building={building} stop={tanker.offer}/></div>
   </div>
 }

@@ -1,7 +1,6 @@
 // The small pieces that say how a building's tank stands.
 import time
 import ../../share/chennai
-import ../../share/window { is_today_or_tomorrow }
 import ../../share/words
 import ../../src/forecast { Outlook }
 import ../../src/summary { Stage, Summary }
@@ -25,15 +24,6 @@ table stage_tone(stage: Stage) -> Literal {
 
 pub view StageBadge(stage: Stage) {
   <span class="badge stage {stage_tone(stage)}">{stage_name(stage)}</span>
-}
-
-// When a tanker should come on this day. It's none if any hour will do, or if none will.
-pub fn best_hours(building: Summary, day: time.Date) -> Text? {
-  if building.stage is :dry and is_today_or_tomorrow(day, building.today) {
-    return "as early as possible"
-  }
-
-  building.window?.hours_on(day)
 }
 
 // Draws the tank from the side. A full load fits once the water is below the dashed line.

@@ -1,0 +1,42 @@
+// How a building's tankers are picked out and named, on every screen.
+import time
+import ../../share/window { is_today_or_tomorrow }
+import ../../share/words
+import ../../src/schedule { Offer, Tanker }
+import ../../src/summary { Summary }
+
+// A declined tanker isn't coming, so it's left off the run sheet and the strip of days.
+pub fn stops(building: Summary) -> List<Tanker> {
+  building.schedule.tankers.filter(it => it.offer.answer is not :declined(_))
+}
+
+pub fn stops_on(building: Summary, day: time.Date) -> List<Tanker> {
+  building.schedule.tankers.filter(it => is_stop_on(it.offer, day))
+}
+
+fn is_stop_on(offer: Offer, day: time.Date) -> Bool {
+  offer.terms.day == day and offer.answer is not :declined(_)
+}
+
+// Gives text such as " (2 of 3)" if other tankers are coming on its day.
+pub fn turn_of(building: Summary, offer: Offer) -> Text {
+  that_day = stops_on(building, offer.terms.day)
+  position = that_day.find_where(it => it.offer.id == offer.id) else return ""
+  if that_day.size == 1 { "" } else { " ({position + 1}\u{a0}of\u{a0}{that_day.size})" }
+}
+
+pub fn name_of(building: Summary, offer: Offer) -> Text {
+  "{words.day(offer.terms.day, building.today)}{turn_of(building, offer)}"
+}
+
+// Says which tanker a button is for, if there's any doubt.
+pub fn label_for(action: Str, building: Summary, offer: Offer) -> Text {
+  if building.plan.offers.size == 1 { action } else { "{action}, {name_of(building, offer)}" }
+}
+
+// When it should come on its day. It's none if any hour will do, or if none will.
+pub fn best_hours(tanker: Tanker, today: time.Date) -> Text? {
+  day = tanker.offer.terms.day
+  if tanker.finds_dry and is_today_or_tomorrow(day, today) { return "as early as possible" }
+  tanker.window?.hours_on(day)
+}
