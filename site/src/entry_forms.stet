@@ -9,9 +9,10 @@ import ../../share/words
 import ../../src/deliveries
 import ../../src/readings
 import ../../src/schedule { Offer }
+import ../../src/state { Answer }
 import ../../src/summary { Summary }
 import ./layout { Field }
-import ./tankers { label_for, stops }
+import ./tankers { label_for, name_of, stops }
 
 pub view AddReadingButton(building: Summary) {
   var is_open = false
@@ -91,7 +92,7 @@ pub view RecordDeliveryButton(building: Summary, stop: Offer? = none) {
     <Icon name={icons.truck}/>"Record a delivery"
   </button>
   if @is_open {
-    <DeliveryDialog building={building} stop={stop} on.close={@is_open = false}/>
+    <DeliveryDialog key={building.id} building={building} stop={stop} on.close={@is_open = false}/>
   }
 }
 
@@ -101,8 +102,9 @@ fn due_tanker(building: Summary) -> Offer? {
 }
 
 view DeliveryDialog(building: Summary, stop: Offer?, on.close) {
-  live due = if stop is none { due_tanker(building) } else { stop }
-  live likely_day = min(@due?.terms.day else building.today, building.today)
+  // This keeps the day that was shown, so that the server can refuse if the tanker has since moved.
+  var chosen = if stop is none { due_tanker(building) } else { stop }
+  live likely_day = min(@chosen?.terms.day else building.today, building.today)
 
   <dialog.Dialog aria-label="Record a delivery" on.close={on.close()}>
     // allow(unchecked-edit): It adds a delivery, and only suggests its load and its day.
@@ -115,16 +117,13 @@ view DeliveryDialog(building: Summary, stop: Offer?, on.close) {
       }
     >
       <hgroup><h2>"Record a delivery"</h2><p>{building.details.name}</p></hgroup>
-      if @due is some(offer) {
-        <input type="hidden" name="tanker.id" value={offer.id}/>
-        <input type="hidden" name="tanker.day" value="{offer.terms.day}"/>
-      }
+      <TankerField building={building} chosen={edit @chosen}/>
       <Field
         label="Litres delivered"
         hint="Count only what went into the tank."
         name="litres"
         inputmode="numeric"
-        value={@due?.terms.litres else building.details.load}
+        value={@chosen?.terms.litres else building.details.load}
         required
         autofocus
       />
@@ -146,11 +145,6 @@ view DeliveryDialog(building: Summary, stop: Offer?, on.close) {
         today={building.today}
         likely_day={@likely_day}
       />
-      if @due is none and stops(building).first()?.offer is some(offer) {
-        <p class="alert warning">
-          "The tanker for {words.day(offer.terms.day, building.today)} will stay planned. Withdraw it if this one takes its place."
-        </p>
-      }
       <footer>
         <button type="button" on.click={on.close()}>"Cancel"</button>
         <button class="primary">"Save delivery"</button>
@@ -159,11 +153,62 @@ view DeliveryDialog(building: Summary, stop: Offer?, on.close) {
   </dialog.Dialog>
 }
 
+view TankerField(building: Summary, edit chosen: Offer?) {
+  live offers = building.schedule.tankers.map(it => it.offer)
+
+  if @chosen is not none or not @offers.is_empty() {
+    <div class="field">
+      <label>
+        "Which tanker was this?"
+        <select
+          data-never-store=""
+          value={@chosen.map(option_for) else ""}
+          on.change={@chosen = @offers.first_where(it => option_for(it) == value)}
+        >
+          if @chosen is some(stale) and not @offers.any(it => option_for(it) == option_for(stale)) {
+            <option value={option_for(stale)}>
+              "{words.day(stale.terms.day, building.today)}, no longer planned"
+            </option>
+          }
+          for offer in @offers {
+            <option value={option_for(offer)}>
+              "{name_of(building, offer)}, {answer_name(offer.answer)}"
+            </option>
+          }
+          <option value="">"None of them"</option>
+        </select>
+      </label>
+      <small class="muted">
+        if @chosen is none {
+          "Every planned tanker will stay open."
+        } else {
+          "Only this one will be closed."
+        }
+      </small>
+    </div>
+  }
+  if @chosen is some(offer) {
+    <input type="hidden" name="tanker.id" value={offer.id}/>
+    <input type="hidden" name="tanker.day" value="{offer.terms.day}"/>
+  }
+}
+
+fn option_for(offer: Offer) -> Text { "{offer.id} {offer.terms.day}" }
+
+table answer_name(answer: Answer) -> Str {
+  :awaited     => "not confirmed"
+  :confirmed   => "confirmed"
+  :declined(_) => "declined"
+}
+
 // While the date and time aren't drawn, the server is sent none and uses its own clock.
 view WhenFields(question: Str, today: time.Date, likely_day: time.Date) {
-  var was_earlier = likely_day < today
+  var ticked: Bool? = none
+  live was_earlier = @ticked else (likely_day < today)
 
-  <label><input type="checkbox" checked={edit @was_earlier}/> {question}</label>
+  <label>
+    <input type="checkbox" checked={@was_earlier} on.change={@ticked = checked}/> {question}
+  </label>
   if @was_earlier {
     <div class="pair">
       <Field label="Date" name="when.day" type="date" value={likely_day} required/>
