@@ -1,15 +1,18 @@
 // The dispatcher's board, with a building in each state. It's Monday 1 March.
 import calls { Seen }
-import test_tabs { css }
-import server/scenarios { TestClient }
-import ./account { joined }
+import test_tabs { BrowserTab, css }
+import server/scenarios { TestClient, move_clock }
+import ../share/words { unbroken }
+import ./account { joined, signed_in }
 import ./buildings { add_building }
+import ./closing { with_two_a_day }
 import ./logbook { deliver, read_tank }
 import ./main { play }
 import ./people { invited }
 import ./proposals { confirm_day, propose_day, seen_tanker, with_proposal }
 import ./readings
 import ./state { PlaceName }
+import ./tankers { add_tanker, with_tank, with_tankers }
 import ./usage { Litres }
 
 // Adds a building that was read on 26 and 28 February.
@@ -111,5 +114,106 @@ test "a building that needs a day and has none to offer gets a phone link"
     tab = devi.open_tab("/")
     expect tab.is_visible("Call 98400 12345")
       and not tab.is_visible("Change the day for Kaveri Flats")
+  })
+}
+
+// ## Several tankers
+
+// Returns how many buildings need a day, are waiting for an answer, and are confirmed.
+fn bookings(board: BrowserTab) -> Text {
+  board.reload()
+  board.texts(css(".tallies strong"))[1..].join(" ")
+}
+
+test "a building needs a day until its tankers last beyond a week" with scenarios, test_tabs {
+  play(() => {
+    (mani, devi, id) = with_tankers([2, 4])
+    office = devi.open_tab("/")
+    expect bookings(office) == "1 0 0"
+    expect office.texts(css(".runs-out")) == ["With tankers: Sun 7 Mar, 4 pm"]
+    office.click("Add a tanker for Kaveri Flats")
+    office.click(css("[value='2027-03-06']"))
+    office.click("Propose it")
+    expect bookings(office) == "0 1 0" and office.texts(css(".empty-on")) == ["Wed 3 Mar"]
+    expect office.texts(css(".offer")) == ["Tue 2 Mar, Thu 4 Mar, Sat 6 Mar are proposed"]
+    expect office.count(css(".fortnight b")) == 3
+    for address in ["/", "/buildings/{id}"] {
+      expect mani.open_tab(address).texts(css(".runs-out"))
+        == ["With the planned tankers, the water runs out on Tue 9 Mar, 4 pm."]
+    }
+
+    for position in [0, 2] { confirm_day(mani, id, position) }
+    expect bookings(office) == "0 1 0"
+    confirm_day(mani, id, 1)
+    expect bookings(office) == "0 0 1"
+
+    // These reach 3:30 and 4:30 pm on Tuesday, either side of 168 hours before it runs out.
+    for (step, expected) in [(25h, "0 0 1"), (1h, "1 0 0")] {
+      move_clock(step)
+      expect bookings(signed_in("devi").open_tab("/")) == expected
+    }
+  })
+}
+
+test "a dry spell between two tankers is given as well as the end of the last one's water"
+    with scenarios, test_tabs {
+  play(() => {
+    (mani, devi, id) = with_tankers([2, 4, 6], are_confirmed: true)
+    mani.send(Server.proposals.decline(seen_tanker(mani, id, 1), ""))
+    expect mani.open_tab("/").texts(css(".runs-out")) == [
+      "With the planned tankers, the water runs out on Fri 5 Mar, 4 pm, and again on Mon 8 Mar, 12 am.",
+    ]
+
+    office = devi.open_tab("/")
+    expect office.texts(css(".offer"))
+      == ["Tue 2 Mar is confirmed", "Thu 4 Mar was declined", "Sat 6 Mar is too late"]
+    expect office.count(css(".fortnight b")) == 2
+  })
+}
+
+test "a declined tanker needs a day, however long the others last" with scenarios, test_tabs {
+  play(() => {
+    (mani, devi, id) = with_tankers([2, 4, 6, 8])
+    mani.send(Server.proposals.decline(seen_tanker(mani, id, 3), ""))
+    office = devi.open_tab("/")
+    expect bookings(office) == "1 0 0" and office.count(css(".trouble")) == 0
+    expect office.is_visible(unbroken("Change the day for Kaveri Flats, Mon 8 Mar"))
+    devi.send(Server.proposals.withdraw(seen_tanker(devi, id, 3)))
+    expect bookings(office) == "0 1 0"
+  })
+}
+
+test "the strip counts a day's tankers, and is green once all of them are confirmed"
+    with scenarios, test_tabs {
+  play(() => {
+    (mani, devi, id) = with_two_a_day()
+    for position in 0..3 { confirm_day(mani, id, position) }
+    office = devi.open_tab("/")
+    expect office.texts(css(".fortnight b")) == ["×2", "×2"]
+    expect office.count(css(".fortnight b.confirmed")) == 1
+    expect office.texts(css(".offer"))
+      == ["Mon 1 Mar ×2, Tue 2 Mar are confirmed", "Tue 2 Mar is proposed"]
+  })
+}
+
+test "the strip says how many tankers fall off each end" with scenarios, test_tabs {
+  play(() => {
+    _ = with_tankers([2, 4, 6, 8, 10, 12, 14, 16, 18, 20])
+    move_clock(48h)
+    office = signed_in("devi").open_tab("/")
+    expect office.count(css(".fortnight b")) == 7
+    expect office.texts(css(".beyond small")) == ["1 tanker earlier", "2 tankers later"]
+  })
+}
+
+test "with no forecast, a tanker is on the strip, and nothing says when the water runs out"
+    with scenarios, test_tabs {
+  play(() => {
+    (mani, devi, id) = with_tank(20_000)
+    read_tank(mani, id, day: 1, litres: 0)
+    add_tanker(devi, id, 2)
+    office = devi.open_tab("/")
+    expect office.count(css(".fortnight b")) == 1 and bookings(office) == "0 1 0"
+    expect office.count(css(".runs-out")) == 0 and mani.open_tab("/").count(css(".runs-out")) == 0
   })
 }

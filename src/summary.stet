@@ -17,7 +17,8 @@ import ./usage { History, Reading }
 // How a tank stands, with the most urgent first.
 pub type Stage = dry | running_low | has_room | no_room | no_forecast | paused
 
-// `water` is the estimate for now, to the nearest ten litres. `allowed` is what this user may do.
+// `water` is the estimate for now, to the nearest ten litres. `runs_out_soon` allows for the
+// planned tankers. `allowed` is what this user may do.
 pub data Summary {
   key id: Text,
   details: Details,
@@ -31,6 +32,7 @@ pub data Summary {
   stage: Stage,
   plan: Plan,
   schedule: Schedule,
+  runs_out_soon: Bool,
   allowed: List<access.Action>,
 }
 
@@ -78,6 +80,7 @@ pub fn of(db: State, user: User, permit: Permit, now: Moment) -> Summary {
   window = outlook.forecast()?.window
   plan = proposals.plan(db, permit)
   stage = if permit.building.is_paused { Stage.paused } else { stage_of(history, outlook, now) }
+  schedule = Tank.of(details, outlook, is_dry: stage is :dry).schedule(plan.offers, now)
   Summary {
     id: permit.id,
     details,
@@ -90,7 +93,8 @@ pub fn of(db: State, user: User, permit: Permit, now: Moment) -> Summary {
     water: water.map(litres => min(details.tank, (litres + 5) / 10 * 10)),
     stage,
     plan,
-    schedule: Tank.of(details, outlook, is_dry: stage is :dry).schedule(plan.offers, now),
+    schedule,
+    runs_out_soon: schedule.runs_out_at() is some(at) and at - now <= 168h,
     allowed: access.allowed(user, permit),
   }
 }

@@ -9,3 +9,4 @@
 .two-lines small { font-size: 0.8125rem; font-weight: 400 }
 .name { color: var(--foreground); font-weight: 600; text-decoration: none }
 .name:hover { text-decoration: underline }
+.offer, .runs-out { max-width: 16rem; white-space: normal }

@@ -11,6 +11,7 @@ import ./contact { dial_link }
 import ./fortnight { Fortnight, FortnightKey }
 import ./proposal_dialogs { ProposeButton, takes_proposals }
 import ./tank { StageBadge, stage_name }
+import ./tankers { runs_out }
 
 table Booking | label: Str {
   needed      | "Need a day"
@@ -30,7 +31,7 @@ fn booking_of(building: Summary) -> Booking {
     return if is_due or building.stage is :dry { :needed } else { :not_yet }
   }
 
-  if tankers.any(needs_moving) { return :needed }
+  if tankers.any(needs_moving) or building.runs_out_soon { return :needed }
   if tankers.any(it => it.offer.answer is :awaited) { :awaited } else { :confirmed }
 }
 
@@ -169,6 +170,7 @@ view EmptyOn(building: Summary) {
     if building.last_reading is some(reading) {
       <small>"read {words.from_today(chennai.day(reading.at), building.today)}"</small>
     }
+    if runs_out(building) is some(when) { <small class="runs-out">"With tankers: {when}"</small> }
   </div>
 }
 
@@ -184,20 +186,39 @@ view NextTanker(building: Summary) {
       <ProposeButton key={offer.id} building={building} moved={offer} class="small"/>
     }
     <ProposeButton building={building} class="small" hidden={not @is_needed or @moved is not none}/>
-    for tanker in building.schedule.tankers key tanker.offer.id {
-      <small class="offer" class.danger={@is_needed and needs_moving(tanker)}>
-        "{words.day(tanker.offer.terms.day, building.today)} {standing(tanker.offer.answer, tanker.trouble)}"
+    for wording, group in by_standing(building.schedule.tankers) {
+      <small class="offer" class.danger={@is_needed and group.any(needs_moving)}>
+        "{days_of(group, building.today)} {wording}"
       </small>
     }
   </div>
 }
 
-table standing(answer: Answer, trouble: Trouble?) -> Str {
-  :declined(_) | _                => "was declined"
-  _            | some(:passed)    => "has passed"
-  _            | some(:too_early) => "is too early"
-  _            | some(:too_late)  => "is too late"
-  _            | some(_)          => "needs checking"
-  :awaited     | none             => "is proposed"
-  :confirmed   | none             => "is confirmed"
+// Tankers that stand alike share a line, so that twenty still fit in a row of the board.
+fn by_standing(tankers: [Tanker]) -> Map<Text, List<Tanker>> {
+  var groups = Map<Text, List<Tanker>>()
+  for tanker in tankers {
+    (one, many) = standing(tanker.offer.answer, tanker.trouble)
+    is_alone = tankers.count(it => standing(it.offer.answer, it.trouble).0 == one) == 1
+    groups.get_or_insert(if is_alone { one } else { many }, []).push(tanker)
+  }
+
+  groups
+}
+
+fn days_of(tankers: [Tanker], today: time.Date) -> Text {
+  var counts = Map<time.Date, Int>()
+  for tanker in tankers { counts.get_or_insert(tanker.offer.terms.day, 0) += 1 }
+  counts.map((day, n) => words.day(day, today) + if n == 1 { "" } else { "\u{a0}×{n}" }).join(", ")
+}
+
+// The words for one tanker, and for several.
+table standing(answer: Answer, trouble: Trouble?) -> (Str, Str) {
+  :declined(_) | _                => ("was declined", "were declined")
+  _            | some(:passed)    => ("has passed", "have passed")
+  _            | some(:too_early) => ("is too early", "are too early")
+  _            | some(:too_late)  => ("is too late", "are too late")
+  _            | some(_)          => ("needs checking", "need checking")
+  :awaited     | none             => ("is proposed", "are proposed")
+  :confirmed   | none             => ("is confirmed", "are confirmed")
 }

@@ -1,11 +1,12 @@
-// A strip of the next 14 days, which shows a building's window and its tanker.
+// A strip of the next 14 days, which shows a building's window and its tankers.
 import icons { Icon }
 import time
 import ../../share/chennai
 import ../../share/window { Window }
 import ../../share/words
+import ../../src/schedule { Tanker }
 import ../../src/summary { Summary }
-import ./tankers { stops_on }
+import ./tankers { stops, stops_on }
 
 table DayKind | label: Str {
   full        | "No room yet"
@@ -18,33 +19,63 @@ fn kind_of(day: time.Date, window: Window) -> DayKind {
 }
 
 pub view Fortnight(building: Summary) {
+  live days = chennai.days_from(building.today, 14)
+  live coming = stops(building)
+
   if building.stage is :paused {
     <small class="muted">"Wants no tankers for now"</small>
-  } else if building.window is some(window) {
-    <div
-      class="fortnight"
-      role="img"
-      aria-label="Window from {words.day(window.first_day(), building.today)} to {words.day(window.last_day(), building.today)}"
-    >
-      for day in chennai.days_from(building.today, 14) key day {
-        kind = kind_of(day, window)
-        <span class="day-{kind.name}" data-tip="{words.day(day, building.today)}: {kind.label}">
-          coming = stops_on(building, day)
-          if not coming.is_empty() {
-            <Lorry is_confirmed={coming.all(it => it.offer.answer is :confirmed)}/>
-          } else {
-            "{day.day}"
-          }
-        </span>
-      }
-    </div>
-  } else {
+  } else if building.window is none and @coming.is_empty() {
     <small class="muted">"Waiting for more readings"</small>
+  } else {
+    <div class="fortnight" role="img" aria-label={window_in_words(building)}>
+      for day in @days key day { <Day building={building} day={day}/> }
+    </div>
+    <div class="beyond">
+      <Beyond tankers={@coming.filter(it => it.offer.terms.day < building.today)} side="earlier"/>
+      <Beyond tankers={@coming.filter(it => it.offer.terms.day > @days[13])} side="later"/>
+    </div>
   }
 }
 
-view Lorry(is_confirmed: Bool) {
-  <b class.confirmed={is_confirmed}><Icon name={icons.truck}/></b>
+fn window_in_words(building: Summary) -> Text {
+  window = building.window else return "No forecast"
+  "Window from {words.day(window.first_day(), building.today)} to {words.day(window.last_day(), building.today)}"
+}
+
+view Day(building: Summary, day: time.Date) {
+  live kind = building.window.map(window => kind_of(day, window))
+  live coming = stops_on(building, day)
+  live confirmed = @coming.count(it => it.offer.answer is :confirmed)
+  live tally = if @coming.size > 1 {
+    ". {@coming.size} tankers, {@confirmed} confirmed"
+  } else {
+    ""
+  }
+
+  <span
+    class="day-{@kind?.name else "unknown"}"
+    data-tip="{words.day(day, building.today)}: {@kind?.label else "No forecast"}{@tally}"
+  >
+    if @coming.is_empty() {
+      "{day.day}"
+    } else {
+      <Lorry is_confirmed={@confirmed == @coming.size} count={@coming.size}/>
+    }
+  </span>
+}
+
+// The tankers that fall off one end of the strip.
+view Beyond(tankers: List<Tanker>, side: Literal) {
+  if not tankers.is_empty() {
+    <small class="muted {side}">"{tankers.size.with_noun("tanker", "tankers")} {side}"</small>
+  }
+}
+
+view Lorry(is_confirmed: Bool, count: Int = 1) {
+  <b class.confirmed={is_confirmed}>
+    <Icon name={icons.truck}/>
+    if count > 1 { <small>"×{count}"</small> }
+  </b>
 }
 
 pub view FortnightKey() {

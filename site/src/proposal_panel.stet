@@ -9,7 +9,7 @@ import ../../src/schedule { Tanker, Trouble }
 import ../../src/summary { Summary }
 import ./confirmation { Confirmation }
 import ./proposal_dialogs { DeclineButton, ProposeButton, question_about, takes_proposals }
-import ./tankers { best_hours, label_for, name_of, turn_of }
+import ./tankers { best_hours, label_for, name_of, runs_out, turn_of }
 
 pub view ProposalPanel(building: Summary) {
   live tankers = building.schedule.tankers
@@ -40,6 +40,9 @@ view Overview(building: Summary) {
 
   if @offers.size > 1 {
     <strong>"{@offers.size} tankers, {@confirmed} confirmed"</strong>
+  }
+  if runs_out(building) is some(when) {
+    <p class="runs-out">"With the planned tankers, the water runs out on {when}."</p>
   }
 }
 

@@ -40,3 +40,18 @@ pub fn best_hours(tanker: Tanker, today: time.Date) -> Text? {
   if tanker.finds_dry and is_today_or_tomorrow(day, today) { return "as early as possible" }
   tanker.window?.hours_on(day)
 }
+
+// When the water runs out with the planned tankers. If it's going to do so before one of them
+// comes, that's given first, or the building would seem to have water all along.
+pub fn runs_out(building: Summary) -> Text? {
+  if building.plan.offers.is_empty() { return none }
+  end = words.moment(try building.schedule.next_window?.empty_at, building.today)
+  gap = building.schedule.tankers.filter_map(dry_spell_before).first() else return end
+  "{words.moment(gap, building.today)}, and again on {end}"
+}
+
+fn dry_spell_before(tanker: Tanker) -> Moment? {
+  window = try tanker.window
+  is_late = window.empty_day() < tanker.offer.terms.day
+  if is_late and tanker.counts and not tanker.finds_dry { window.empty_at } else { none }
+}
