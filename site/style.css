@@ -28,6 +28,7 @@
 
 /* A caretaker's buildings */
 .building-cards { display: grid; grid-template-columns: repeat(auto-fit, minmax(min(28rem, 100%), 1fr)); gap: 1.25rem }
+.building-cards:has(.several) { align-items: start }
 .building-card { display: flex; flex-direction: column; gap: 1.125rem }
 .building-card > div { margin-block: 0 }
 .building-card > header { justify-content: space-between; align-items: start; margin: 0 }

@@ -82,9 +82,13 @@ test "tankers are added one after another, each in its own window" with scenario
       expect office.texts(css(".figure")) == ["12,380 L", "6,000 L", "Tue 2 Mar", "Wed 3 Mar"]
     }
 
+    confirm_day(mani, id, 1)
     for address in ["/", "/buildings/{id}"] {
-      expect mani.open_tab(address).texts(css(".open strong"))
-        == ["Tue 2 Mar is proposed", "Thu 4 Mar is proposed", "Sat 6 Mar is proposed"]
+      tab = mani.open_tab(address)
+      expect tab.texts(css(".overview strong")) == ["3 tankers: 1 confirmed, 2 unanswered"]
+      expect tab.texts(css(".open strong"))
+        == ["Tue 2 Mar is proposed", "Thu 4 Mar is confirmed", "Sat 6 Mar is proposed"]
+      expect tab.texts(css(".open p")) == List<Text>.filled(3, "12,000 L, best after 8 am.")
     }
 
     office.visit("/runs")

@@ -209,7 +209,8 @@ fn by_standing(tankers: [Tanker]) -> Map<Text, List<Tanker>> {
 fn days_of(tankers: [Tanker], today: time.Date) -> Text {
   var counts = Map<time.Date, Int>()
   for tanker in tankers { counts.get_or_insert(tanker.offer.terms.day, 0) += 1 }
-  counts.map((day, n) => words.day(day, today) + if n == 1 { "" } else { "\u{a0}×{n}" }).join(", ")
+  days = counts.map((day, n) => words.day(day, today) + if n == 1 { "" } else { " ×{n}" })
+  days.map(it => it.replace(" ", "\u{a0}")).join(", ")  // A line only breaks between days.
 }
 
 // The words for one tanker, and for several.

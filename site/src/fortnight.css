@@ -6,7 +6,7 @@ span { display: grid; place-items: center; width: 1.5rem; height: 1.75rem; borde
 
 b { display: grid; place-items: center; place-self: stretch; border-radius: inherit; background: var(--tanker); color: var(--on-tanker); font-size: 0.875rem }
 b.confirmed { background: var(--success); color: var(--card) }
-b small { font-size: 0.6875rem; line-height: 1 }
+b small { color: inherit; font-size: 0.6875rem; line-height: 1 }
 
 .beyond { display: flex }
 .later { margin-left: auto }

@@ -69,7 +69,7 @@ view ProposeDialog(building: Summary, moved: Offer?, on.close) {
         }
       }
       if moved is some(offer) {
-        <p class="alert">{what_it_replaces(offer, building.today)}</p>
+        <p class="alert">{what_it_replaces(building, offer)}</p>
       }
       <footer>
         <button type="button" on.click={on.close()}>"Cancel"</button>
@@ -109,8 +109,8 @@ fn why_no_days(building: Summary, moved: Offer?) -> Text {
   }
 }
 
-fn what_it_replaces(offer: Offer, today: time.Date) -> Text {
-  day = words.day(offer.terms.day, today)
+fn what_it_replaces(building: Summary, offer: Offer) -> Text {
+  day = name_of(building, offer)
   match offer.answer {
     :awaited => "This replaces {day}, which hasn't been answered."
     :confirmed => "This replaces {day}, which is confirmed. The new day will need confirming."
@@ -123,11 +123,16 @@ pub fn question_about(building: Summary, offer: Offer) -> Question {
   Question { building_id: building.id, load: building.plan.load, offer }
 }
 
-pub view DeclineButton(building: Summary, offer: Offer) {
+pub view DeclineButton(building: Summary, offer: Offer, ...button) {
   var is_open = false
   live label = if offer.answer is :confirmed { "Call it off" } else { "Not that day" }
 
-  <button class="ghost" aria-label={label_for(@label, building, offer)} on.click={@is_open = true}>
+  <button
+    class="ghost"
+    aria-label={label_for(@label, building, offer)}
+    on.click={@is_open = true}
+    ...
+  >
     {@label}
   </button>
   if @is_open {

@@ -13,3 +13,11 @@ p { margin: 0.125rem 0 0; font-size: 0.875rem }
 
 .tankers { display: grid; gap: 0.5rem }
 .overview { padding: 0; background: none }
+
+/* A list has to hold twenty on a phone. */
+.several { gap: 0.25rem }
+.several .overview { margin-bottom: 0.25rem }
+.several .open { gap: 0.375rem 0.25rem; padding: 0.5rem 0.375rem 0.5rem 0.75rem; border-radius: var(--radius); font-size: 0.875rem }
+.several .open p { margin: 0; font-size: 0.8125rem }
+.several .open .lorry { display: none }
+.several .open .buttons { gap: 0.25rem }

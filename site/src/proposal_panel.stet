@@ -37,9 +37,10 @@ pub view ProposalPanel(building: Summary) {
 view Overview(building: Summary) {
   live offers = building.plan.offers
   live confirmed = @offers.count(it => it.answer is :confirmed)
+  live awaited = @offers.count(it => it.answer is :awaited)
 
   if @offers.size > 1 {
-    <strong>"{@offers.size} tankers, {@confirmed} confirmed"</strong>
+    <strong>"{@offers.size} tankers: {@confirmed} confirmed, {@awaited} unanswered"</strong>
   }
   if runs_out(building) is some(when) {
     <p class="runs-out">"With the planned tankers, the water runs out on {when}."</p>
@@ -50,16 +51,12 @@ view TankerRow(building: Summary, tanker: Tanker) {
   live offer = tanker.offer
   live decision = calls.deciding_on(question_about(building, @offer))
   live is_current = tanker.trouble != :passed and @offer.answer is :awaited | :confirmed
+  live is_listed = building.plan.offers.size > 1
 
   action withdraw() {
     skip if running
 
-    others = if building.plan.offers.size == 1 {
-      "will have none on the way"
-    } else {
-      "keeps its other tankers"
-    }
-
+    others = if @is_listed { "keeps its other tankers" } else { "will have none on the way" }
     if await dialog.confirm(
       "Withdraw the tanker for {name_of(building, @offer)}?",
       detail: "{building.details.name} {others}.",
@@ -82,18 +79,25 @@ view TankerRow(building: Summary, tanker: Tanker) {
         if Confirmation.of(@decision.seen, building.today) is some(shown) {
           <button
             class="primary"
+            class.small={@is_listed}
             aria-label="{shown.label}{turn_of(building, @offer)}"
             on.click={await Server.proposals.confirm(shown.to_send())}
           >
             {shown.label}
           </button>
         }
-        <DeclineButton building={building} offer={@offer}/>
+        <DeclineButton building={building} offer={@offer} class.small={@is_listed}/>
       }
       if building.allowed.has(:dispatch) {
-        <ProposeButton building={building} moved={@offer} class.primary={not @is_current}/>
+        <ProposeButton
+          building={building}
+          moved={@offer}
+          class.primary={not @is_current}
+          class.small={@is_listed}
+        />
         <button
           class="ghost"
+          class.small={@is_listed}
           aria-label={label_for("Withdraw", building, @offer)}
           on.click={withdraw()}
         >
@@ -108,15 +112,16 @@ view TankerRow(building: Summary, tanker: Tanker) {
 view OfferText(building: Summary, tanker: Tanker) {
   live offer = tanker.offer
   live day = name_of(building, @offer)
+  live is_alone = building.plan.offers.size == 1
 
   <strong>
-    match (@offer.answer, building.plan.offers.size) {
-      (:awaited, 1) => "A tanker is proposed for {@day}"
-      (:confirmed, 1) => "A tanker is confirmed for {@day}"
-      (:declined(_), 1) => "The tanker for {@day} was declined"
-      (:awaited, _) => "{@day} is proposed"
-      (:confirmed, _) => "{@day} is confirmed"
-      (:declined(_), _) => "{@day} was declined"
+    match (@offer.answer, @is_alone) {
+      (:awaited, true) => "A tanker is proposed for {@day}"
+      (:confirmed, true) => "A tanker is confirmed for {@day}"
+      (:declined(_), true) => "The tanker for {@day} was declined"
+      (:awaited, false) => "{@day} is proposed"
+      (:confirmed, false) => "{@day} is confirmed"
+      (:declined(_), false) => "{@day} was declined"
     }
   </strong>
   <p>
@@ -124,9 +129,10 @@ view OfferText(building: Summary, tanker: Tanker) {
       if not reason.is_blank() { "“{reason}” " }
       if not building.allowed.has(:dispatch) { "The dispatcher will propose another day." }
     } else {
-      "{words.litres(@offer.terms.litres)}, {words.from_today(@offer.terms.day, building.today)}"
+      {words.litres(@offer.terms.litres)}
+      if @is_alone { ", {words.from_today(@offer.terms.day, building.today)}" }
       if best_hours(tanker, building.today) is some(hours) { ", best {hours}." } else { "." }
-      if @offer.answer is :awaited and not building.allowed.has(:look_after) {
+      if @is_alone and @offer.answer is :awaited and not building.allowed.has(:look_after) {
         " {building.caretaker} hasn't answered."
       }
     }
