@@ -2,31 +2,34 @@
 // and compares what's accepted and what's then shown. The model calls none of the server's code.
 import calls { Edit, Seen }
 import server/scenarios { TestClient, checkpoint, kill, move_clock, set_peer, start, wait }
-import ../share/chennai { march }
+import ../share/chennai { march, march_at }
 import ./account { joined, signed_in }
 import ./buildings { Details, add_building, kaveri }
 import ./deliveries
 import ./logbook { deliver, read_tank, read_twice, usual_people }
 import ./main { play }
 import ./proposal_mail { mails_saying }
-import ./proposals { choice, confirm_day, propose_day, seen_tanker }
+import ./proposals { choice, confirm_day, seen_tanker }
 import ./readings
 import ./state { Answer }
+import ./tankers { add_tanker, move_tanker, offered }
 import ./upkeep
+import ./summary
 
 type Thousands = Int where 0 <= it <= 21
 type HoursAgo = Int where -1 <= it <= 100
-type DaysAhead = Int where -1 <= it <= 7
+type DaysAhead = Int where -1 <= it <= 14
 type Position = Int where 0 <= it <= 3
 
+// A tanker goes by its position, which wraps around. A proposal with none adds a tanker.
 type Step =
   | take_reading(HoursAgo, Thousands)
-  | record_delivery(HoursAgo, Bool, Bool)
+  | record_delivery(HoursAgo, Bool, Position?)
   | remove_line(Position)
-  | propose(DaysAhead)
-  | withdraw
-  | confirm
-  | decline
+  | propose(DaysAhead, Position?)
+  | withdraw(Position)
+  | confirm(Position)
+  | decline(Position)
   | set_paused(Bool)
   | change_load
   | next_day
@@ -43,16 +46,24 @@ data Event {
   closed: Booking? = none,
 }
 
-data Booking { day: Int, load: Int, made: Int, answer: Answer = :awaited, was_agreed: Bool = false }
+data Booking {
+  day: Int,
+  load: Int,
+  made: Int,
+  turn: Int,  // This counts proposals.
+  answer: Answer = :awaited,
+  was_agreed: Bool = false,
+}
 
-// It's always half past the hour in `now`. The events have the oldest first. `called_off` has the
-// day of each tanker that the caretaker has to be told is off.
+// It's always half past the hour in `now`. The events and the open bookings have the earliest
+// first. `called_off` has the day of each tanker that the caretaker has to be told is off.
 data Model {
   now: Int,
   events: List<Event>,
   load: Int,
   is_paused: Bool,
-  booking: Booking?,
+  bookings: List<Booking> = [],
+  turns: Int = 0,
   called_off: List<Int> = [],
 }
 
@@ -118,16 +129,82 @@ fn Model.is_dry(self) -> Bool {
   water * 48 <= (2 * (@now - hour) + 1) * daily
 }
 
-fn Model.is_good_day(self, day: Int) -> Bool {
-  today = @now / 24
-  if @is_dry() { return day == today or day == today + 1 }
-  (_, first, last) = @forecast() else return false
-  max(today, first) <= day <= last
+const day_ms = 86_400_000
+
+// A tanker's first and last days, if there's a forecast.
+data Standing { days: (Int, Int)?, counts: Bool, is_warned: Bool }
+
+// Delivers the bookings one by one, and also returns the day that the last of their water goes. A
+// tanker can be expected between two hours, so this works in milliseconds.
+fn Model.play_out(self, bookings: [Booking]) -> (List<Standing>, Int?) {
+  (today, daily) = (@now / 24, @forecast()?.0 else 0)
+  clock = (Clock.now() - march_at(0, 0)).ms()
+  var (water, since) = if daily == 0 { (0, 0) } else { @level(daily) }
+  since *= 3_600_000
+  var standings = List<Standing>()
+  for it in bookings {
+    days = if daily > 0 {
+      first = down_to(20_000 - @load, water, since, daily).floor_div(day_ms)
+      some((first, max(first, (down_to(0, water, since, daily) - 1).floor_div(day_ms))))
+    } else {
+      none
+    }
+
+    is_good = if @is_dry() and not standings.any(other => other.counts) {
+      it.day == today or it.day == today + 1
+    } else {
+      days is some((first, last)) and max(today, first) <= it.day <= last
+    }
+
+    room = if daily > 0 { down_to(20_000 - it.load, water, since, daily) } else { clock }
+    arrival = max(room, max(clock, it.day * day_ms))
+    is_wanted = it.answer is not :declined(_)
+    counts = is_wanted and arrival / day_ms == it.day
+    standings.push(Standing {
+      days,
+      counts,
+      is_warned: is_wanted and not (is_good and it.load == @load),
+    })
+
+    if counts {
+      water = max(0, water - (arrival - since) * daily / day_ms) + it.load
+      since = arrival
+    }
+  }
+
+  (
+    standings,
+    if daily > 0 { some(down_to(0, water, since, daily).floor_div(day_ms)) } else { none },
+  )
 }
 
-fn Model.has_warning(self) -> Bool {
-  open = @booking else return false
-  open.answer is not :declined(_) and not (@is_good_day(open.day) and open.load == @load)
+fn down_to(litres: Int, water: Int, since: Int, daily: Int) -> Int {
+  since + (max(0, water - litres) * day_ms).ceil_div(daily)
+}
+
+// Returns the bookings as they'd be after a proposal, or none if it's refused.
+fn Model.proposed(self, day: Int, moved: Booking?) -> List<Booking>? {
+  was_agreed = moved?.was_agreed == true and moved?.day == day
+  added = Booking { day, load: @load, made: @now, turn: @turns, was_agreed }
+  changed = (@bookings.filter(it => it != moved) + [added]).sorted_by(it => (it.day, it.turn))
+  (before, after) = (@play_out(@bookings).0, @play_out(changed).0)
+  for i, it in changed {
+    was_warned = @bookings.find(it) is some(j) and before[j].is_warned
+    if after[i].is_warned and not was_warned { return none }
+  }
+
+  is_second = after.count(it => it.counts) > max(1, before.count(it => it.counts))
+  if @is_paused or (is_second and @forecast() is none) { none } else { changed }
+}
+
+fn Model.index(self, position: Position?) -> Int? {
+  if @bookings.is_empty() { none } else { (try position) % @bookings.size }
+}
+
+fn Model.booking(self, position: Position?) -> Booking? { @bookings[try @index(position)] }
+
+fn Model.is_coming(self, booking: Booking) -> Bool {
+  booking.answer is not :declined(_) and booking.day >= @now / 24
 }
 
 fn Model.log(edit self, event: Event) -> Bool {
@@ -140,51 +217,45 @@ fn Model.log(edit self, event: Event) -> Bool {
 
 // Returns false if the step is refused.
 fn Model.apply(edit self, step: Step) -> Bool {
-  (today, open) = (@now / 24, @booking)
-  is_coming = open is some(planned) and planned.answer is not :declined(_) and planned.day >= today
-  promised = if is_coming and open?.was_agreed == true { open?.day } else { none }
   match step {
     :take_reading(ago, thousands) => {
       return @log(Event { hour: @now - ago, is_reading: true, litres: thousands * 1_000 })
     }
-    :record_delivery(ago, was_dry, is_planned) => {
-      closed = if is_planned { open } else { none }
+    :record_delivery(ago, was_dry, position) => {
+      closed = @booking(position)
       if closed is some(tanker) and @now - ago <= tanker.made { return false }
       if not @log(Event { hour: @now - ago, is_reading: false, litres: 6_000, was_dry, closed }) {
         return false
       }
 
-      if is_planned { @booking = none }
+      @bookings.retain(it => it != closed)
     }
     :remove_line(position) => if position < @events.size {
       removed = @events.remove(@events.size - 1 - position)
-      if removed.closed is not none and not @is_paused { @booking = removed.closed }
-    }
-    :propose(ahead) => {
-      if @is_paused or not @is_good_day(today + ahead) { return false }
-      if promised is some(day) and day != today + ahead { @called_off.push(day) }
-      @booking = Booking {
-        day: today + ahead,
-        load: @load,
-        made: @now,
-        was_agreed: promised == today + ahead,
+      if removed.closed is some(reopened) and not @is_paused {
+        @bookings.push(reopened)
+        @bookings.sort_by(it => (it.day, it.turn))
       }
     }
-    :withdraw => {
-      if open is none { return false }
-      if promised is some(day) { @called_off.push(day) }
-      @booking = none
-    }
-    :confirm if not is_coming => return false
-    :confirm | :decline => {
-      answered = open else return false
-      @booking = Booking {
-        ..answered,
-        answer: if step is :confirm { :confirmed } else { :declined("") },
-        was_agreed: step is :confirm,
+    :propose(ahead, position) => {
+      (day, moved) = (@now / 24 + ahead, @booking(position))
+      @bookings = @proposed(day, moved) else return false
+      @turns += 1
+      if moved is some(was) and was.was_agreed and @is_coming(was) and was.day != day {
+        @called_off.push(was.day)
       }
     }
-    :set_paused(is_paused) => if is_paused and is_coming {
+    :withdraw(position) => if @index(position) is some(i) {
+      was = @bookings.remove(i)
+      if was.was_agreed and @is_coming(was) { @called_off.push(was.day) }
+    }
+    :confirm(position) | :decline(position) => if @index(position) is some(i) {
+      is_yes = step is :confirm(_)
+      if is_yes and not @is_coming(@bookings[i]) { return false }
+      @bookings[i].answer = if is_yes { :confirmed } else { :declined("") }
+      @bookings[i].was_agreed = is_yes
+    }
+    :set_paused(is_paused) => if is_paused and @bookings.any(it => @is_coming(it)) {
       return false
     } else {
       @is_paused = is_paused
@@ -202,11 +273,8 @@ fn other_load(load: Int) -> state.Volume {
 }
 
 // Fails if the server refuses the step.
-fn send(step: Step, now: Int, mani: TestClient, devi: TestClient, id: Str) {
-  if step is :withdraw | :confirm | :decline and choice(devi, id) is none {
-    fail calls.invalid("There's no tanker.")
-  }
-
+fn send(step: Step, model: Model, mani: TestClient, devi: TestClient, id: Str) {
+  now = model.now
   match step {
     :take_reading(ago, thousands) => {
       read_tank(
@@ -217,8 +285,8 @@ fn send(step: Step, now: Int, mani: TestClient, devi: TestClient, id: Str) {
         hour: (now - ago).floor_mod(24),
       )
     }
-    :record_delivery(ago, was_dry, is_planned) => {
-      tanker = if is_planned { choice(devi, id) } else { none }
+    :record_delivery(ago, was_dry, position) => {
+      tanker = if model.index(position) is some(i) { choice(devi, id, i) } else { none }
       deliver(
         devi,
         id,
@@ -235,10 +303,17 @@ fn send(step: Step, now: Int, mani: TestClient, devi: TestClient, id: Str) {
         :delivery => devi.send(Server.deliveries.remove(Seen.of(line)))
       }
     }
-    :propose(ahead) => propose_day(devi, id, now / 24 + ahead)
-    :withdraw => devi.send(Server.proposals.withdraw(seen_tanker(devi, id)))
-    :confirm => confirm_day(mani, id)
-    :decline => mani.send(Server.proposals.decline(seen_tanker(mani, id), ""))
+    :propose(ahead, position) => match model.index(position) {
+      some(i) => move_tanker(devi, id, i, now / 24 + ahead)
+      none => add_tanker(devi, id, now / 24 + ahead)
+    }
+    :withdraw(position) => if model.index(position) is some(i) {
+      devi.send(Server.proposals.withdraw(seen_tanker(devi, id, i)))
+    }
+    :confirm(position) => if model.index(position) is some(i) { confirm_day(mani, id, i) }
+    :decline(position) => if model.index(position) is some(i) {
+      mani.send(Server.proposals.decline(seen_tanker(mani, id, i), ""))
+    }
     :set_paused(is_paused) => mani.send(Server.upkeep.set_paused(id, is_paused))
     :change_load => {
       saved = mani.send(Server.buildings.one(id)).details
@@ -253,7 +328,17 @@ fn send(step: Step, now: Int, mani: TestClient, devi: TestClient, id: Str) {
   }
 }
 
-// It begins on Wednesday 3 March, with a tanker proposed for that day. The mail relay is down
+fn expect_same_tankers(shown: summary.Summary, model: Model) {
+  (tankers, (standings, last_day)) = (shown.schedule.tankers, model.play_out(model.bookings))
+  expect tankers.map(it => (it.offer.terms.day, Int(it.offer.terms.litres), it.offer.answer))
+    == model.bookings.map(it => (march(it.day), it.load, it.answer))
+  expect tankers.map(it => it.window.map(window => (window.first_day(), window.last_day())))
+    == standings.map(it => it.days.map(days => (march(days.0), march(days.1))))
+  expect tankers.map(it => it.trouble is not none) == standings.map(it => it.is_warned)
+  expect shown.schedule.next_window?.empty_day() == last_day.map(march)
+}
+
+// It begins on Wednesday 3 March, with tankers for that day and the 10th. The mail relay is down
 // until the end, so that every later step has a chance to lose some news.
 test "the server accepts and shows what a plain model does" (starts_confirmed: Bool, steps: Steps)
     with scenarios {
@@ -270,13 +355,13 @@ test "the server accepts and shows what a plain model does" (starts_confirmed: B
       Event { hour: -40, is_reading: true, litres: 19_000 },
       Event { hour: 8, is_reading: true, litres: 15_000 },
     ]
-    var model = Model { now: 38, events, load: 12_000, is_paused: false, booking: none }
-    var opening: List<Step> = [:next_day, :next_day, :propose(0)]
-    if starts_confirmed { opening.push(:confirm) }
+    var model = Model { now: 38, events, load: 12_000, is_paused: false }
+    var opening: List<Step> = [:next_day, :next_day, :propose(0, none), :propose(7, none)]
+    if starts_confirmed { opening.extend([:confirm(0), :confirm(1)]) }
     set_peer("smtp", :down)
     for step in opening + steps {
       var is_accepted = true
-      send(step, model.now, mani, devi, id) catch refusal {
+      send(step, model, mani, devi, id) catch refusal {
         expect refusal.kind is :invalid
         is_accepted = false
       }
@@ -289,11 +374,16 @@ test "the server accepts and shows what a plain model does" (starts_confirmed: B
       expect shown.outlook.forecast()
           .map(it => (it.usage.daily, it.window.first_day(), it.window.last_day()))
         == model.forecast().map(it => (it.0, march(it.1), march(it.2)))
-      expect shown.plan.offers.first().map(it => (it.terms.day, Int(it.terms.litres), it.answer))
-        == model.booking.map(it => (march(it.day), it.load, it.answer))
+      expect_same_tankers(shown, model)
+      for position in [none, some(Position(0))] {
+        moved_id = if position is none { none } else { choice(devi, id)?.id }
+        days = List.filled_by(28, i => model.now / 24 + i)
+        expect offered(devi, id, moved_id).filter(it => it <= days[27])
+          == days.filter(it => model.proposed(it, model.booking(position)) is not none)
+      }
+
       expect (shown.stage is :paused) == model.is_paused
       expect (shown.stage is :dry) == (model.is_dry() and not model.is_paused)
-      expect shown.schedule.tankers.any(it => it.trouble is not none) == model.has_warning()
       expect mani.send(Server.logbook.lines(id))
           .map(it => (it.kind is :reading, it.litres, it.was_dry))
         == model.events.reversed().map(it => (it.is_reading, it.litres, it.was_dry))
