@@ -12,6 +12,21 @@ pub type Refusal = too_many | no_second | unsound(Tanker) | harms(Tanker)
 
 // Judges a change in which the tanker with this id is added or moved.
 pub fn refusal(before: Schedule, after: Schedule, id: Str) -> Refusal? {
+  spec is_extra = after.tankers.size > before.tankers.size
+  spec counted = after.tankers.count(it => it.counts)
+  spec is_second = counted >= 2 and counted > before.tankers.count(it => it.counts)
+  spec has_no_new_warning = every tanker in after.tankers {
+    tanker.trouble is none
+      or (tanker.offer.id != id and any was in before.tankers {
+        was.offer.id == tanker.offer.id and was.trouble is not none
+      })
+  }
+
+  claim (result is none)
+    == (has_no_new_warning
+      and not (is_extra and after.tankers.size > 30)
+      and not (is_second and after.next_window is none))
+
   if after.tankers.size > max(max_open, before.tankers.size) { return :too_many }
   if after.next_window is none and after.counted() > max(1, before.counted()) { return :no_second }
 

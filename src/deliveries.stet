@@ -33,6 +33,23 @@ export mutation record(
       and saved.was_dry == was_dry
   }
 
+  // It closes the tanker that was chosen, if that was open for the day that was shown, and no
+  // other.
+  claim if succeeds {
+    if tanker is some(chosen) {
+      (old db).saved_proposal(id, chosen.id) is some(was)
+        and was.delivered_at is none
+        and was.terms.day == chosen.day
+        and db.saved_proposal(id, chosen.id)
+          == Proposal { ..was, delivered_at: logbook.moment_meant(when, tx.now) }
+        and db.only_differs_in(old db, id, chosen.id)
+    } else {
+      every other: Text {
+        db.saved_proposal(id, other) == (old db).saved_proposal(id, other)
+      }
+    }
+  }
+
   permit = access.permit(db, User.of_staff(staff), id, :dispatch)
   logbook.check_fits(permit, litres)
   at = logbook.past_moment(when, tx.now)

@@ -134,7 +134,7 @@ spec fn level_after(last: Reading, deliveries: [Delivery], daily: Int, tank: Int
 }
 
 // When this much water has been used, to the next millisecond.
-spec fn used_up_at(litres: Int, since: Moment, daily: Int) -> Int {
+pub spec fn used_up_at(litres: Int, since: Moment, daily: Int) -> Int {
   opaque
 
   if daily < 1 { return 0 }

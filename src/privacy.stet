@@ -99,6 +99,8 @@ pub fn other_buildings_change_no_forecast(
   if access.open(db, user, id) is some(permit) {
     (ours, theirs) = (db.recent_history(permit), other.recent_history(permit))
     proof state.same_history(db, other, id, ours, theirs)
+    offers = (db.open_offers(permit), other.open_offers(permit))
+    proof state.same_offers(db, other, id, offers.0, offers.1)
   }
 
   summaries = in_both(db, other, it => buildings.one(user, it, now, id))
@@ -153,6 +155,7 @@ pub fn other_buildings_change_no_list(
       db.recent_history(permit),
       other.recent_history(permit),
     )
+    state.same_offers(db, other, permit.id, db.open_offers(permit), other.open_offers(permit))
   }
 
   proof_only(identical(lists.0, lists.1))

@@ -53,6 +53,7 @@ export mutation propose(
   day: time.Date,
 ) {
   // What's proposed is the day that was picked and the load that was shown, with no answer yet.
+  // No other tanker changes.
   claim if succeeds {
     any id: Text {
       db.saved_proposal(seen.value.building_id, id) is some(saved)
@@ -60,6 +61,8 @@ export mutation propose(
         and saved.terms.litres == seen.value.load
         and saved.answer is :awaited
         and saved.delivered_at is none
+        and (moved_id is none or moved_id == id)
+        and db.only_differs_in(old db, seen.value.building_id, id)
     }
   }
 
@@ -69,18 +72,17 @@ export mutation propose(
   if permit.building.is_paused { fail calls.invalid("This building's deliveries are paused.") }
 
   id = moved_id else tx.new_id()
-  var was_confirmed = false
-  if moved_id is not none {
+  terms = Terms { day, litres: permit.building.details.load, made_at: tx.now }
+  if moved_id is none {
+    db.add_proposal(permit, id, Proposal { terms })
+  } else {
     earlier = still_open(db, permit, id)
-    if earlier.terms.day == day {
-      was_confirmed = earlier.is_expected()
-    } else {
-      proposal_mail.call_off(edit tx, permit, earlier)
-    }
+    is_same_day = earlier.terms.day == day
+    if not is_same_day { proposal_mail.call_off(edit tx, permit, earlier) }
+    was_confirmed = is_same_day and earlier.is_expected()
+    db.set_proposal(permit, id, Proposal { terms, was_confirmed })
   }
 
-  terms = Terms { day, litres: permit.building.details.load, made_at: tx.now }
-  db.set_proposal(permit, id, Proposal { terms, was_confirmed })
   proposal_mail.announce(edit tx, permit, id, terms)
 
   // It's judged in its place among the others, and a refusal undoes all of the above.
@@ -132,11 +134,12 @@ export mutation withdraw(staff: Staff, edit db: State, edit tx: Tx, seen: Seen<Q
 export mutation confirm(user: User, edit db: State, edit tx: Tx, seen: Seen<Question>) {
   spec shown = seen.value
 
-  // What's confirmed is the tanker, the day and the load that were on the screen.
+  // What's confirmed is the tanker, the day and the load that were on the screen, and no other.
   claim if succeeds {
     db.saved_proposal(shown.building_id, shown.offer.id) is some(saved)
       and saved.answer is :confirmed
       and saved.terms == shown.offer.terms
+      and db.only_differs_in(old db, shown.building_id, shown.offer.id)
   }
 
   // Its caretaker's confirmation goes through unless the screen was out of date, or it's too late.

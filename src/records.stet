@@ -141,10 +141,48 @@ pub fn State.remove_delivery(edit self, permit: Permit, at: Moment) {
 pub fn State.has_proposals(self, permit: Permit) -> Bool { @proposals.count_under(permit.id) > 0 }
 
 // These are in order of id.
-pub fn State.open_offers(self, permit: Permit) -> List<Offer> { @offers_of(permit.id) }
+pub fn State.open_offers(self, permit: Permit) -> List<Offer> {
+  claim @are_open_offers(permit.id, result)
+
+  @offers_of(permit.id)
+}
 
 fn State.offers_of(self, id: Str) -> List<Offer> {
+  claim @are_open_offers(id, result)
+
   @proposals.all_with_key(it => it.open, id).to_list().map(((key, row)) => row.offer(key.1))
+}
+
+// Returns the first day from today on that has a tanker which isn't declined.
+pub fn State.next_tanker(self, permit: Permit, today: time.Date) -> time.Date? {
+  @next_tanker_day(permit.id, today)
+}
+
+fn State.next_tanker_day(self, id: Str, today: time.Date) -> time.Date? {
+  claim (result is not none) == any tanker_id: Text {
+    @proposals.row((id, tanker_id)) is some(saved)
+      and saved.delivered_at is none
+      and saved.answer is not :declined(_)
+      and saved.terms.day >= today
+  }
+
+  var first: time.Date? = none
+  for row in @proposals.all_with_key(it => it.open, id) {
+    invariant (first is not none) == any tanker_id: Text {
+      not _rest.rows_left().has((id, tanker_id))
+        and @proposals.row((id, tanker_id)) is some(saved)
+        and saved.delivered_at is none
+        and saved.answer is not :declined(_)
+        and saved.terms.day >= today
+    }
+
+    Proposal { terms, answer, .. } = row.value()
+    if answer is not :declined(_) and terms.day >= today {
+      first = min(terms.day, first else terms.day)
+    }
+  }
+
+  first
 }
 
 pub fn State.open_proposal(self, permit: Permit, tanker_id: Str) -> Proposal? {
@@ -156,6 +194,10 @@ pub fn State.open_proposal(self, permit: Permit, tanker_id: Str) -> Proposal? {
 pub fn State.closed_by(self, permit: Permit, at: Moment) -> (Text, Proposal)? {
   (key, proposal) = try @proposals.find(it => it.closed_by, (permit.id, at))
   (key.1, proposal)
+}
+
+pub fn State.add_proposal(edit self, permit: Permit, tanker_id: Str, take proposal: Proposal) {
+  @proposals.insert((permit.id, tanker_id), proposal)
 }
 
 pub fn State.set_proposal(edit self, permit: Permit, tanker_id: Str, take proposal: Proposal) {
@@ -244,6 +286,30 @@ pub spec fn State.are_all_readings(self, id: Str, found: [(Moment, Entry)]) -> B
 
 pub spec fn State.are_all_deliveries(self, id: Str, found: [(Moment, Entry)]) -> Bool {
   are_all_of(@deliveries, id, found)
+}
+
+// Whether these are this building's open proposals, each once and in order of id.
+pub spec fn State.are_open_offers(self, id: Str, found: [Offer]) -> Bool {
+  are_saved = every it in found {
+    @proposals.row((id, it.id)) is some(saved)
+      and saved.delivered_at is none
+      and saved.terms == it.terms
+      and saved.answer == it.answer
+  }
+
+  are_in_order = every i in 1..found.size { found[i - 1].id < found[i].id }
+  miss_none = every tanker_id: Text {
+    if @proposals.row((id, tanker_id)) is some(saved) and saved.delivered_at is none {
+      any it in found { it.id == tanker_id }
+    }
+  }
+
+  are_saved and are_in_order and miss_none
+}
+
+// Whether no proposal differs between two states, apart from this one.
+pub spec fn State.only_differs_in(self, other: State, building_id: Str, tanker_id: Str) -> Bool {
+  @proposals.differs_only_at(other.proposals, (building_id, tanker_id))
 }
 
 // Whether two states have the same rows for this building.

@@ -60,16 +60,17 @@ pub State is saved_state.Stored {
     proved require kept_days
 
     kept_windows = tx.keeps_rule(
-      "a tanker is only proposed within its own window, or for today or tomorrow if it finds the tank dry",
+      "a tanker is only proposed for a day that gives it no warning, and gives no other a new one",
       days_are_in_windows(before, after, tx.now, owner => private_rows.read_as(owner)),
     )
     proved require kept_windows
 
     are_few = after.proposals.all_changes(before.proposals, (key, was, _) => {
-      was is not none or after.proposals.count_by(it => it.open, key.0) <= 30
+      was is not none or after.offers_of(key.0).size <= max(30, before.offers_of(key.0).size)
     })
 
-    tx.guard_rule("no tanker is added to a building that has 30 open", are_few)
+    kept_count = tx.keeps_rule("no tanker is added to a building that has 30 open", are_few)
+    proved require kept_count
 
     kept_closed = tx.keeps_rule(
       "only a new delivery closes a tanker, and only one, and none that was proposed after it",
@@ -232,7 +233,12 @@ fn days_are_in_windows(
     history = after.history_of(key.0)
     outlook = forecast.outlook(history, details.tank, details.load)
     tank = Tank.of(details, outlook, outlook.is_dry(history, at))
-    now.delivered_at is none and not tank.schedule(after.offers_of(key.0), at).warns_about(key.1)
+    earlier = tank.schedule(before.offers_of(key.0), at).tankers
+    now.delivered_at is none and tank.schedule(after.offers_of(key.0), at).tankers.all(tanker => {
+      tanker.trouble is none
+        or (tanker.offer.id != key.1
+          and earlier.any(it => it.offer.id == tanker.offer.id and it.trouble is not none))
+    })
   })
 }
 
@@ -246,12 +252,16 @@ fn pauses_hold(
   after.proposals.all_changes(before.proposals, (key, _, _) => {
     before.breaks_pause(key, today, reader_for) or not after.breaks_pause(key, today, reader_for)
   })
-    and after.buildings.all_changes(before.buildings, (id, _, _) => {
-      after.proposals.all_with_key(it => it.open, id).keys().all(key => {
-        before.breaks_pause(key, today, reader_for)
-          or not after.breaks_pause(key, today, reader_for)
-      })
+    and after.buildings.all_changes(before.buildings, (id, was, now) => {
+      is_paused(was, reader_for)
+        or not is_paused(now, reader_for)
+        or after.next_tanker_day(id, today) is none
     })
+}
+
+fn is_paused(building: Private<Building>?, reader_for: fn(Str) -> Reader) -> Bool {
+  row = building else return false
+  row.read(reader_for(row.owner))?.is_paused == true
 }
 
 fn State.breaks_pause(
@@ -260,8 +270,8 @@ fn State.breaks_pause(
   today: time.Date,
   reader_for: fn(Str) -> Reader,
 ) -> Bool {
-  (some(row), some(proposal)) = (@buildings.get(key.0), @proposals.get(key)) else return false
-  row.read(reader_for(row.owner))?.is_paused == true
+  proposal = @proposals.get(key) else return false
+  is_paused(@buildings.get(key.0), reader_for)
     and proposal.delivered_at is none
     and proposal.answer is not :declined(_)
     and proposal.terms.day >= today

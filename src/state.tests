@@ -143,6 +143,11 @@ test "a second tanker is only proposed within its own window" {
   expect may_add == [0, 0, 1, 1, 0]
 }
 
+test "no proposal gives another tanker a warning" {
+  expect who_may(db => db.proposals.put(tanker("u"), proposal_for(4)), proposed(5)).is_empty()
+  expect who_may(db => db.proposals.put(tanker("u"), proposal_for(4)), proposed(8)) == [:devi]
+}
+
 test "no tanker is added to a building that has 30 open" {
   (count, allowed) = each((29, 1), (30, 0))
   var db = usual_state()

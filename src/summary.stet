@@ -57,14 +57,21 @@ pub spec fn Summary.is_true_to(self, db: State, now: Moment) -> Bool {
     @window is none and @water is none
   }
 
-  has_saved_offers = every offer in @plan.offers {
-    db.saved_proposal(@id, offer.id) is some(saved) and offer == saved.offer(offer.id)
+  // The tankers start from the recorded level, and nothing above depends on them.
+  has_its_schedule = any tank: Tank {
+    tank.size == @details.tank
+      and tank.load == @details.load
+      and tank.is_dry == (@stage is :dry)
+      and tank.supply?.start == @outlook.forecast()?.start
+      and tank.supply.map(it => Int(it.daily)) == @outlook.forecast()?.usage.daily
+      and @schedule.is_for(tank, @plan.offers, now)
   }
 
   has_saved_details
     and has_its_outlook
     and figures_agree
-    and has_saved_offers
+    and db.are_open_offers(@id, @plan.offers)
+    and has_its_schedule
     and @plan.building_id == @id
     and @today == chennai.day(now)
 }

@@ -34,11 +34,9 @@ export mutation hand_over(
 export mutation set_paused(user: User, edit db: State, edit tx: Tx, id: Text, is_paused: Bool) {
   permit = access.permit(db, user, id, :pause)
   today = chennai.day(tx.now)
-  coming =
-    db.open_offers(permit).filter(it => it.answer is not :declined(_) and it.terms.day >= today)
-  if is_paused and coming.min_by(it => it.terms.day) is some(first) {
+  if is_paused and db.next_tanker(permit, today) is some(day) {
     fail calls.invalid(
-      "The tanker for {words.day(first.terms.day, today)} has to be declined or withdrawn first."
+      "The tanker for {words.day(day, today)} has to be declined or withdrawn first."
     )
   }
 
