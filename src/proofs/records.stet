@@ -6,13 +6,10 @@ pub proof fn same_history(db: State, other: State, id: Str, a: History, b: Histo
   require db.agrees_on(other, id), db.is_recent_history(id, a), other.is_recent_history(id, b)
   claim identical(a, b)
 
-  prove db.are_recent_readings(id, b.readings)
-
   readings_are_among(db, id, a.readings, b.readings)
   readings_are_among(db, id, b.readings, a.readings)
   same_members_sorted(a.readings, b.readings, (x, y) => x.at < y.at)
   if a.readings.first() is some(first) {
-    prove db.are_deliveries_since(id, first.at, b.deliveries)
     same_deliveries(db, id, first.at, a.deliveries, b.deliveries)
   }
 }
@@ -24,9 +21,6 @@ proof fn readings_are_among(db: State, id: Str, a: [Reading], b: [Reading]) {
   }
 
   if a.size > 0 {
-    prove db.readings.row((id, a[a.size - 1].at)) is not none
-    prove b.size > 0
-    prove db.readings.row((id, b[b.size - 1].at)) is not none
     prove a[a.size - 1].at == b[b.size - 1].at
     prove db.readings.row((id, b[0].at)) is not none
     prove db.readings.row((id, a[0].at)) is not none
