@@ -1,13 +1,16 @@
+import calls { Seen }
 import tasks
 import server/scenarios { Checkpoint, checkpoint, kill, move_clock, set_peer, start, wait }
 import ../share/chennai { march }
 import ./account { signed_in }
+import ./deliveries
 import ./logbook { deliver, read_tank, read_twice, usual_people }
 import ./main { play }
 import ./people { id_of, invited }
 import ./proposals {
   choice, confirm_day, propose_day, seen_plan, seen_tanker, standing, with_proposal,
 }
+import ./tankers { add_tanker, with_tank }
 import ./upkeep { tenure }
 
 test "a caretaker is mailed the day, the amount and a link" with scenarios {
@@ -80,6 +83,25 @@ test "a delayed mail still goes on the proposed day, but not after it" with scen
     set_peer("smtp", :ok)
     wait(15m)
     expect since.outgoing_calls("MAIL mani@example.com").size == mails
+  })
+}
+
+test "no mail goes for a tanker that's withdrawn by removing a paused building's delivery"
+    with scenarios {
+  play(() => {
+    (mani, devi, id) = usual_people()
+    read_twice(mani, id)
+    set_peer("smtp", :down)
+    propose_day(devi, id, 4)
+    confirm_day(mani, id)
+    devi.send(Server.deliveries.record(id, 500, none, false, choice(devi, id)))
+    mani.send(Server.upkeep.set_paused(id, true))
+    devi.send(Server.deliveries.remove(Seen.of(devi.send(Server.logbook.lines(id))[0])))
+
+    since = checkpoint()
+    set_peer("smtp", :ok)
+    wait(15m)
+    expect since.outgoing_calls("MAIL").is_empty()
   })
 }
 
@@ -195,6 +217,28 @@ test "a confirmed day that's proposed again is still mailed as off, unless it's 
     off = if is_declined { 0 } else { 1 }
     expect mails_saying(since, "mani", "Thu 4 Mar is off") == off
     expect mails_saying(since, "mani", " is off") == off
+  })
+}
+
+test "each of a day's tankers has its own mail, and one that's off says nothing against the other"
+    with scenarios {
+  play(() => {
+    (mani, devi, id) = with_tank(50_000)
+    read_twice(mani, id)
+    set_peer("smtp", :down)
+    for _ in 0..3 { add_tanker(devi, id, 4) }
+    confirm_day(mani, id)
+    devi.send(Server.proposals.withdraw(seen_tanker(devi, id)))
+
+    since = checkpoint()
+    set_peer("smtp", :ok)
+    wait(15m)
+    expect mails_saying(since, "mani", "12,000 L to Kaveri Flats on Thu 4 Mar") == 2
+    expect mails_saying(
+      since,
+      "mani",
+      "is off.\n\nThis doesn't affect any other, even for the same day.",
+    ) == 1
   })
 }
 
