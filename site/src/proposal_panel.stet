@@ -40,7 +40,10 @@ view Overview(building: Summary) {
   live awaited = @offers.count(it => it.answer is :awaited)
 
   if @offers.size > 1 {
-    <strong>"{@offers.size} tankers: {@confirmed} confirmed, {@awaited} unanswered"</strong>
+    <strong>
+      "{@offers.size} tankers: {@confirmed} confirmed"
+      if @awaited > 0 { ", {@awaited} unanswered" }
+    </strong>
   }
   if runs_out(building) is some(when) {
     <p class="runs-out">"With the planned tankers, the water runs out on {when}."</p>
