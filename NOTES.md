@@ -62,7 +62,7 @@ What's saved:
 - A tanker is expected at the first moment of its day that hasn't passed, isn't before the previous tanker, and has room for its litres. It counts whether or not it's answered, unless it's declined, its day has passed or it has no room on its day.
 - Adding or moving a tanker is refused if another that has no warning would get one, and the refusal names that one's day.
 - Adding or moving is refused from a screen on which any of the building's tankers, or its load, is out of date. An answer or a withdrawal is refused only for a change to its own tanker or the load.
-- If its window moves away from a tanker's day, it stands and can still be confirmed. Both people are warned, with when a load fits or the tank runs dry, and the dispatcher is asked to propose again.
+- If its window moves away from a tanker's day, it stands and can still be confirmed. Both people are warned, and told when a load fits or the tank runs dry, and the dispatcher is asked to propose again.
 - A caretaker can decline a tanker, with a reason, even after confirming it. It then stays until it's moved, withdrawn or closed, but isn't on the run sheet or the strip. It can't be confirmed unless it's proposed again.
 - A confirmed tanker that's proposed again for its own day needs a new confirmation.
 - A delivery closes just the tanker that it's recorded as, whatever its answer, and even if it's early or late. It's refused if that tanker has gone, is no longer for the day that the form showed, or was last proposed after the delivery's time.

@@ -2,8 +2,8 @@
 
 A Chennai water supplier's portal. It finds the days when a building's tank has room for a whole load and hasn't yet run dry.
 
-- **Caretakers** add their buildings and enter readings. They see the daily use and the sums behind it, the first day that a load fits, and the day that the tank is empty. They're mailed each proposed day, and confirm or decline it. They're also mailed if a confirmed tanker is called off.
-- **Dispatchers** have a board of every building's window, with the most urgent first. They propose a day in the window, or today or tomorrow for a dry tank. They print a run sheet and record deliveries, with a tick if the tanker found the tank dry.
+- **Caretakers** add their buildings and enter readings. They see the daily use and the sums behind it, the first day that a load fits, and the day that the tank is empty. They're mailed each proposed tanker, confirm or decline it, and see when the water runs out with them all. They're also mailed if a confirmed tanker is called off.
+- **Dispatchers** have a board of every building's window, with the most urgent first. They propose up to 30 tankers for a building, each in the window that those before it leave, or today or tomorrow for a dry tank's first. They print a run sheet and record deliveries, saying which tanker each was, with a tick if it found the tank dry.
 - **Admins** are dispatchers who also give out roles, on the People screen. They can demote or disable each other.
 
 SPEC.md is the brief. NOTES.md has the rules, and the questions that the brief leaves open.
@@ -23,11 +23,11 @@ Open http://127.0.0.1:8081 and sign in as that admin, or create an account to be
 The proofs take Stet's libraries on trust, including the store, signing in and carrying calls between the page and the server. They're about calls that don't panic. No proof says what a screen draws.
 
 **Every change that the server can make** (src/rules.stet). These are also checked as each change is saved.
-- Only its caretaker adds or removes a building, edits its details, changes its readings, or confirms or declines its proposal.
+- Only its caretaker adds or removes a building, edits its details, changes its readings, or confirms or declines its tankers.
 - Only a dispatcher hands a building over, changes deliveries, or makes, withdraws or closes a proposal.
-- A new proposal is for a day in the window that the building's saved records give, or for today or tomorrow if they show the tank as dry.
+- A tanker that's added or moved has no warning, by the building's saved records, and gives none to a tanker that had none. None is added to a building that has 30 open.
 - An answer never carries over to another day, and no day is proposed or confirmed once it has passed.
-- Whenever a building's deliveries change, any proposal that it's left with is open exactly when none of them is both on or after the proposed day and no earlier than the proposal itself.
+- A tanker is only closed by a delivery that's being recorded, and that's no earlier than its proposal. A delivery closes one at most, which stays closed for just as long as that delivery is recorded.
 - No change brings about a paused building with a tanker that's proposed or confirmed for today or later.
 - When it's entered, no reading or delivery is dated in the future, or is larger than the tank.
 - Every record belongs to a building, and a building that's removed leaves none behind.
@@ -41,7 +41,14 @@ The proofs take Stet's libraries on trust, including the store, signing in and c
 - It starts from the last reading plus the deliveries since, less what was used meanwhile, and stays between empty and full. A ticked delivery goes into an empty tank. From then on, the window is exactly the time in which a full load fits and there's still water (src/forecast.stet).
 - The window's days are Chennai's, and only the first and last have hours outside it. Each has a moment inside it, unless the window has no length (share/window.stet).
 - A tank is dry exactly when its forecast has reached empty, or when it has no forecast, was last read as empty and has had no delivery since (src/forecast.stet).
-- What's sent for a building is that forecast, the water left now to within five litres, whether it's dry (unless it's paused), and its saved details and open proposal. Unless it was declined, that proposal is flagged exactly when its day has passed, the load has changed, or its day is neither in the window nor a dry tank's today or tomorrow (src/summary.stet, src/buildings.stet).
+- What's sent for a building is that forecast, the water left now to within five litres, whether it's dry (unless it's paused), and its saved details. None of that counts any planned water (src/summary.stet, src/buildings.stet).
+
+**Each tanker's window,** as it's sent for those screens (src/schedule.stet, src/summary.stet).
+- A building is sent with exactly its open tankers, by day and then by when they were last proposed.
+- Each is expected at the first moment of its day that hasn't passed, isn't before the previous tanker, and has room for its litres. If there's none, or it's declined, it brings no water.
+- Its window, and the time that the water runs out after the last, are the usual ones from the level that those before it leave.
+- Unless it was declined, it has a warning exactly when its day has passed, the load has changed, there's no room on its day, or its day is neither in its window nor today or tomorrow for a dry tank's first that counts.
+- So one that has no warning and isn't declined has room on its day, after those before it. With no forecast, that only means that a dry tank is large enough. Every day of a window that hasn't passed has room for a full load, up to the year 9998.
 
 **Caretakers see only their own buildings** (src/privacy.stet, src/buildings.stet).
 - A caretaker's list has all of their buildings and no others. A dispatcher's has every one.
@@ -49,30 +56,34 @@ The proofs take Stet's libraries on trust, including the store, signing in and c
 - Their list, summaries, charts, logbooks and sums are the same whatever other buildings exist, and whatever details, readings, deliveries, proposals and answers those have.
 - These proofs list the calls by hand, so they don't cover one that's added later. It's only tested that nothing leaks through the reply when a caretaker adds or changes a building of their own, and that they can't use a dispatcher's calls.
 
-**Proposing and confirming** (src/proposals.stet, site/src/app.stet).
-- A day passes the check for proposing exactly when it's in the window and hasn't passed, or for a dry tank, exactly when it's today or tomorrow. What's then saved is the day and the load that the page sent, with no answer.
+**Proposing, confirming and closing** (src/booking.stet, src/proposals.stet, src/deliveries.stet, site/src/app.stet).
+- A day passes the check for proposing exactly when the tanker would have no warning, no other would get its first, it isn't a 31st, and it isn't a second with no forecast. What's then saved is the day and the load that the page sent, with no answer, and no other tanker changes.
 - Any confirmation that the page sends is for the day that's named in the label made for its button. This rests on Stet's experimental model of pages. Drawing that label on that button, and how a date is written, are only tested.
-- The server accepts a confirmation exactly when it's from the building's caretaker, the proposal and the load are still as the page sent them, and the day hasn't passed or been declined. What's confirmed is that day and load.
+- The server accepts a confirmation exactly when it's from the building's caretaker, that tanker and the load are still as the page sent them, and the day hasn't passed or been declined. What's confirmed is that tanker, day and load, and no other tanker changes.
+- A delivery that's accepted closes the tanker that the page named, which was open for the day that the page sent, and changes no other. If it named none, none changes.
 
 ## What's checked at run time
 A full load is no larger than the tank, and only a dispatcher sets someone else's name. A change that breaks either saves nothing.
 
 ## What's only tested
 Everything else. That includes:
-- All that the screens draw, the chart's points, the list of sums, a tank's stages other than dry, the run sheet and the mail. That covers which tankers are mailed as off, and which dates have a year.
-- That a change of deliveries keeps the proposal, unless the building is paused, and that valid changes other than a confirmation are accepted. src/model.tests compares the main ones with a plain model, over generated steps.
+- All that the screens draw, the chart's points, the list of sums, a tank's stages other than dry, the run sheet and the mail. That covers which tankers are mailed as off, which warning is given, which buildings need a day, and which dates have a year.
+- That the days on offer are the first 28 that would be accepted. src/booking.tests compares them with trying every day.
+- That removing a delivery reopens its tanker with its answer, unless the building is paused, and that valid changes other than a confirmation are accepted. src/model.tests compares the main ones with a plain model, over generated steps.
 - Accounts, roles, who can be handed a building, when one can be removed, and the limits on names, counts and dates in NOTES.md.
 - Old screens, two people acting at once, lost replies and crashes.
+
+Opening an earlier release's proposals was tried by hand, and has no test. Going back to a release with one tanker to a building takes a backup.
 
 Nothing checks whether the time that a reply takes gives anything away. The forecast assumes steady use, and hasn't been compared with real tanks.
 
 The app only knows that a tank was dry if it was read as empty, or if its delivery was ticked. It doesn't guess, so a dry spell with neither lowers the daily use, and the tank will be empty sooner than it says.
 
 ## Finding your way
-- src/usage.stet and src/forecast.stet are the arithmetic. src/state.stet is what's saved, and src/access.stet says who may do what. Most other files in src/ export what the page calls.
+- src/usage.stet and src/forecast.stet are the arithmetic. src/schedule.stet carries it through a building's tankers, and src/booking.stet decides which days they can have. src/state.stet is what's saved, and src/access.stet says who may do what. Most other files in src/ export what the page calls.
 - src/privacy.stet and src/proofs/ are only for proofs, as is each `spec fn`. `stet prove` keeps its slower proofs in proofs/found/, so commit that.
 - site/src/ is the page, which starts in app.stet. share/ is what both sides use.
-- The page uses Stet's look, data tables, dialogs, menus, tabs, toasts, tooltips, combobox, avatars and icons. Stet has no chart, so that's drawn here. The run sheet and People don't use extra/data_table: the first is a printed list of addresses with no columns to sort, and the second is the starter's list.
+- The page uses Stet's look, data tables, dialogs, menus, tabs, toasts, tooltips, combobox, avatars and icons. Stet has no chart, so that's drawn here. The run sheet, a building's tankers and People don't use extra/data_table: the first is a printed list of addresses with no columns to sort, the second is a list of sentences and buttons in a fixed order, and the third is the starter's list.
 
 ## Putting it online
 Stet's pages are experimental, and `stet doc KNOWN.pages` lists their known bugs.
