@@ -1,14 +1,13 @@
 # Notes
 
 ## Open questions
-- **Does a tanker that already has a warning "gain" one if it changes?** Here it doesn't. So a tanker can be added ahead of one that's too late, even if that one then has no room. It's still warned.
-- **When does the water run out, if the tank goes dry between two tankers?** Here the screens give both times: the first dry spell that's still to come, and the end of the last tanker's water.
+None.
 
 ## Rules that always hold
 Who may see and do what:
 - A visitor sees nothing but the forms for signing in, joining and choosing a password. Whoever joins is a caretaker.
 - A caretaker sees only their own buildings, and can't tell whether any other exists.
-- Only a building's caretaker changes its details, enters or removes its readings, and confirms or declines its deliveries.
+- Only a building's caretaker changes its details, enters or removes its readings, and confirms or declines its deliveries, singly or with "Confirm all".
 - A dispatcher sees every building. Only a dispatcher records or removes a delivery, proposes or withdraws one, or hands a building to another caretaker.
 - An admin is a dispatcher who also gives out roles.
 
@@ -20,7 +19,9 @@ The forecast:
 Deliveries:
 - A tanker is proposed only for a day in its own window that hasn't passed, or for today or tomorrow if it's the first that counts for a dry tank.
 - No tanker is proposed, or left without a warning, unless there's room for it on its day after those before it.
-- A confirmation applies only to the one tanker and date that were on the caretaker's screen. A new date needs a new confirmation.
+- A confirmation applies only to the tankers and dates that its button stood for on the caretaker's screen. A new date needs a new confirmation.
+- "Confirm all" changes only answers, and only in its own building. No day, load, window or forecast changes.
+- "Confirm all" never confirms a tanker that's declined or has a warning.
 - Nobody confirms a date that has passed.
 - A delivery closes one tanker at most.
 - Planned water never counts as delivered. The chart, water now, daily use, the stage and "Empty on" go by what's recorded.
@@ -61,7 +62,12 @@ What's saved:
 - Tankers are taken by day, and within a day by when they were last proposed. Each one's window is the usual one, as though those before it had been delivered as expected. Its hours and warnings go by that window.
 - A tanker is expected at the first moment of its day that hasn't passed, isn't before the previous tanker, and has room for its litres. It counts whether or not it's answered, unless it's declined, its day has passed or it has no room on its day.
 - Adding or moving a tanker is refused if another that has no warning would get one, and the refusal names that one's day.
+- A tanker that already has a warning doesn't gain one when its warning changes. So one can be added ahead of a tanker that's too late, even if that one then has no room. It's still warned.
 - Adding or moving is refused from a screen on which any of the building's tankers, or its load, is out of date. An answer or a withdrawal is refused only for a change to its own tanker or the load.
+- A building's card and screen give its caretaker one button, above the tankers, for those that are unanswered and have no warning, if there are two or more. It reads "Confirm all 3", or "Confirm the 2 with no warning" if an unanswered one is left out, even one whose day has passed.
+- "Confirm all" asks nothing, mails nothing, and says how many it confirmed. Each is then like any other confirmed tanker.
+- It confirms all that it stood for, or none. It's refused, naming the day, if one of them has since gone, been proposed again or answered, or got a warning. A tanker that the screen didn't have yet, or showed with a warning, stays unanswered.
+- If someone else changes which tankers it stands for while the screen is open, the next press is stopped and says so.
 - If its window moves away from a tanker's day, it stands and can still be confirmed. Both people are warned, and told when a load fits or the tank runs dry, and the dispatcher is asked to propose again.
 - A caretaker can decline a tanker, with a reason, even after confirming it. It then stays until it's moved, withdrawn or closed, but isn't on the run sheet or the strip. It can't be confirmed unless it's proposed again.
 - A confirmed tanker that's proposed again for its own day needs a new confirmation.
@@ -71,7 +77,7 @@ What's saved:
 - For a building that the board calls dry, the first tanker that counts can only be for today or tomorrow, with or without a forecast. One with no forecast that isn't dry gets no proposal.
 - With no forecast there's no second tanker: while one counts, another can't be added, or brought back from being declined or past.
 - While a tank is dry, the first tanker that counts has no warning about the window if it's for today or tomorrow, and its hours are "as early as possible". Once it isn't dry, the usual rules apply.
-- For a building with a forecast and an open tanker, the card, its screen and the board say when the water runs out with the planned tankers.
+- For a building with a forecast and an open tanker, the card, its screen and the board say when the water runs out with the planned tankers. If the tank goes dry between two tankers, they give both times: the first dry spell that's still to come, and the end of the last tanker's water.
 - A building with tankers "needs a day" if any is declined or has a warning, or if the water runs out within 168 hours even with them. Otherwise it's "waiting for an answer" if any is unanswered.
 - One with none needs a day if it's dry or within 7 days of its window. A paused one does only for a warning.
 - A caretaker is mailed each proposal. A mail that's still waiting is dropped if its own tanker is withdrawn or proposed again, or its day passes.
