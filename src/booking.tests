@@ -26,6 +26,16 @@ test "a move is refused if it would make a later tanker too late" {
   expect days_for("0", tank_with(14_000, 6_000), offers_for([2, 4])) == [2, 3]
 }
 
+test "a tanker can go ahead of one that's too late, even if that one then has no room" {
+  // The tank is empty as the 6th begins. After a load on the 5th, the next fits on the 7th.
+  tank = tank_with(14_000, 3_000)
+  troubles = [offers_for([6]), offers_for([6, 5])].map(
+    offers => tank.schedule(offers, afternoon()).tankers.map(it => it.trouble)
+  )
+  expect troubles == [[some(:too_late)], [none, some(:too_early)]]
+  expect days_for("new", tank, offers_for([6])).has(5)
+}
+
 test "a dry tank's second tanker can go ahead of its first" {
   expect days_for("new", tank_with(0, 3_000), offers_for([2])) == [1, 3, 4, 5]
 }
