@@ -5,12 +5,13 @@ import server/two_worlds
 import ../share/chennai { march }
 import ./account { joined, signed_in }
 import ./buildings { Details, add_building, kaveri }
+import ./confirm_all { seen_batch }
 import ./deliveries
 import ./logbook { Line, deliver, read_twice }
 import ./main { play }
 import ./people { invited }
 import ./proposals {
-  Question, choice, confirm_day, propose_day, seen_plan, seen_tanker, with_proposal,
+  Batch, Question, choice, confirm_day, propose_day, seen_plan, seen_tanker, with_proposal,
 }
 import ./readings
 import ./chart
@@ -172,6 +173,7 @@ fn try_everything(caller: TestClient, id: Str) -> List<(Int, Text)> {
     caller.post_call(Server.readings.add(id, 30_000, none)),
     caller.post_call(Server.readings.remove(Seen.of(line))),
     caller.post_call(Server.proposals.confirm(tanker)),
+    caller.post_call(Server.proposals.confirm_all(Seen.of(Batch { building_id: id, offers: [offer] }))),
     caller.post_call(Server.proposals.decline(tanker, "")),
     caller.post_call(Server.upkeep.set_paused(id, true)),
     caller.post_call(Server.upkeep.remove(id, Seen.of(kaveri))),
@@ -199,6 +201,7 @@ fn set_up_users(name: Str) -> Customer {
 
   // Some of these only work once, and the test needs such a call to be its sender's last.
   propose_day(admin, id, 4)
+  _ = user.send(Server.proposals.confirm_all(seen_batch(user, id, [0])))
   confirm_day(user, id)
   user.send(Server.proposals.decline(seen_tanker(user, id), "{name} is away"))
   clerk.send(Server.deliveries.record(id, 500, none, false, choice(clerk, id)))

@@ -9,7 +9,7 @@ import ./chart
 import ./logbook
 import ./logbook { Line, When }
 import ./proposals
-import ./proposals { Question }
+import ./proposals { Batch, Question }
 import ./readings
 import ./state { Details, Reason, State }
 import ./summary
@@ -33,6 +33,7 @@ pub type Request =
   | add_reading(id: Text, litres: Litres, when: When?)
   | remove_reading(seen: Seen<Line>)
   | confirm(seen: Seen<Question>)
+  | confirm_all(seen: Seen<Batch>)
   | decline(seen: Seen<Question>, reason: Reason)
   | set_paused(id: Text, is_paused: Bool)
   | remove(id: Text, seen: Seen<Details>)
@@ -43,6 +44,7 @@ fn Request.building_id(self) -> Text {
     :update(id, _) | :add_reading(id, _, _) | :set_paused(id, _) | :remove(id, _) => id
     :remove_reading(seen) => seen.value.building_id
     :confirm(seen) | :decline(seen, _) => seen.value.building_id
+    :confirm_all(seen) => seen.value.building_id
   }
 }
 
@@ -56,6 +58,7 @@ fn send(request: Request, user: User, edit db: State, edit tx: Tx, now: Now) {
     :add_reading(id, litres, when) => readings.add(user, edit db, edit tx, id, litres, when)
     :remove_reading(seen) => readings.remove(user, edit db, seen)
     :confirm(seen) => proposals.confirm(user, edit db, edit tx, seen)
+    :confirm_all(seen) => _ = proposals.confirm_all(user, edit db, edit tx, seen)
     :decline(seen, reason) => proposals.decline(user, edit db, edit tx, seen, reason)
     :set_paused(id, is_paused) => upkeep.set_paused(user, edit db, edit tx, id, is_paused)
     :remove(id, seen) => upkeep.remove(user, edit db, id, seen)

@@ -13,6 +13,7 @@ import ./forecast
 import ./proposal_mail
 import ./schedule { Offer, Tank, Tanker }
 import ./state { Proposal, Reason, State, Terms }
+import ./summary
 
 // All that adding or moving a tanker depends on. The page sends back the one that it showed, and is
 // refused if any of it has changed since.
@@ -20,6 +21,9 @@ pub data Plan { building_id: Text, load: Int, offers: List<Offer> }
 
 // The same for an answer or a withdrawal, which the building's other tankers make no difference to.
 pub data Question { building_id: Text, load: Int, offer: Offer }
+
+// The tankers that a "Confirm all" button stands for. A new load gives each of them a warning.
+pub data Batch { building_id: Text, offers: List<Offer> }
 
 pub fn plan(db: State, permit: Permit) -> Plan {
   Plan {
@@ -167,6 +171,38 @@ export mutation confirm(user: User, edit db: State, edit tx: Tx, seen: Seen<Ques
   }
 
   db.set_proposal(permit, seen.value.offer.id, Proposal { ..proposal, answer: :confirmed })
+}
+
+// Confirms every tanker of the batch, or none, and returns how many. One that isn't in the batch
+// wasn't on the screen, or had a warning there, so it's left alone.
+export mutation confirm_all(user: User, edit db: State, edit tx: Tx, seen: Seen<Batch>) -> Int {
+  permit = access.permit(db, user, seen.value.building_id, :look_after)
+  building = summary.of(db, user, permit, tx.now)
+  for offer in seen.value.offers {
+    proposal = db.open_proposal(permit, offer.id)
+      else fail batch_refusal(offer, "has been withdrawn, or has already come", building.today)
+    if proposal.terms != offer.terms {
+      fail batch_refusal(offer, "has changed since you saw it", building.today)
+    }
+
+    if proposal.answer is not :awaited {
+      fail batch_refusal(offer, "has already been answered", building.today)
+    }
+
+    if building.schedule.warns_about(offer.id) {
+      fail batch_refusal(offer, "now has a warning", building.today)
+    }
+
+    db.set_proposal(permit, offer.id, Proposal { ..proposal, answer: :confirmed })
+  }
+
+  seen.value.offers.size
+}
+
+fn batch_refusal(offer: Offer, why: Str, today: time.Date) -> calls.CallError {
+  calls.invalid(
+    "Nothing was saved, because the tanker for {words.day(offer.terms.day, today)} {why}."
+  )
 }
 
 // A caretaker can also call off a day that they've confirmed.
