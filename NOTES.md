@@ -67,7 +67,7 @@ What's saved:
 - A building's card and screen give its caretaker one button, above the tankers, for those that are unanswered and have no warning, if there are two or more. It reads "Confirm all 3", or "Confirm the 2 with no warning" if an unanswered one is left out, even one whose day has passed.
 - "Confirm all" asks nothing, mails nothing, and says how many it confirmed. Each is then like any other confirmed tanker.
 - It confirms all that it stood for, or none. It's refused, naming the day, if one of them has since gone, been proposed again or answered, or got a warning. A tanker that the screen didn't have yet, or showed with a warning, stays unanswered.
-- If someone else changes which tankers it stands for while the screen is open, the next press is stopped and says so.
+- If someone else or the time of day changes which tankers it stands for while the screen is open, the next press is stopped and says so.
 - If its window moves away from a tanker's day, it stands and can still be confirmed. Both people are warned, and told when a load fits or the tank runs dry, and the dispatcher is asked to propose again.
 - A caretaker can decline a tanker, with a reason, even after confirming it. It then stays until it's moved, withdrawn or closed, but isn't on the run sheet or the strip. It can't be confirmed unless it's proposed again.
 - A confirmed tanker that's proposed again for its own day needs a new confirmation.

@@ -8,17 +8,25 @@ import ./layout { Layout }
 import ./account_screen
 import ./building_forms
 import ./building_screen
-import ./confirmation { Confirmation }
+import ./confirmation { BatchConfirmation, Confirmation }
 import ./home_screen
 import ./people_screen
 import ./reset_screens
 import ./runs_screen
 import ./welcome { Welcome }
 
-// On every screen, a confirmation is for the very day that its button's label names.
+// On every screen, one tanker's confirmation is for the very day that its button's label names.
 claim before Server.proposals.confirm(sent) {
   any Confirmation.to_send(button) returned _ {
     button.label == "Confirm {words.day(sent.value.offer.terms.day, button.today)}"
+  }
+}
+
+// A batch has just as many tankers as its button's label says.
+claim before Server.proposals.confirm_all(sent) {
+  any BatchConfirmation.to_send(button) returned _ {
+    button.label == "Confirm all {sent.value.offers.size}"
+      or button.label == "Confirm the {sent.value.offers.size} with no warning"
   }
 }
 

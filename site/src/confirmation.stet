@@ -2,7 +2,7 @@
 import calls { Seen }
 import time
 import ../../share/words
-import ../../src/proposals { Question }
+import ../../src/proposals { Batch, Question }
 
 pub type Confirmation {
   pub readonly label: Text,
@@ -21,5 +21,22 @@ pub fn Confirmation.of(seen: Seen<Question>, today: time.Date) -> Confirmation? 
   Confirmation { label: "Confirm {words.day(offer.terms.day, today)}", today, seen }
 }
 
-// app.stet claims that the page confirms nothing else.
+// app.stet claims that the page confirms nothing but what this and the next `to_send` return.
 pub fn Confirmation.to_send(self) -> Seen<Question> { @seen }
+
+pub type BatchConfirmation { pub readonly label: Text, seen: Seen<Batch> }
+  claim @label == "Confirm all {@seen.value.offers.size}"
+    or @label == "Confirm the {@seen.value.offers.size} with no warning"
+
+// Returns none unless the batch has two or more. `unanswered` counts those with a warning too.
+pub fn BatchConfirmation.of(seen: Seen<Batch>, unanswered: Int) -> BatchConfirmation? {
+  claim (result is not none) == (seen.value.offers.size >= 2)
+  claim if result is some(made) { made.seen.value == seen.value }
+
+  count = seen.value.offers.size
+  if count < 2 { return none }
+  label = if count == unanswered { "Confirm all {count}" } else { "Confirm the {count} with no warning" }
+  BatchConfirmation { label, seen }
+}
+
+pub fn BatchConfirmation.to_send(self) -> Seen<Batch> { @seen }

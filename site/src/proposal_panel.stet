@@ -3,11 +3,12 @@ import calls
 import icons { Icon }
 import time
 import widgets/dialog
+import widgets/toasts
 import ../../share/words
-import ../../src/proposals
+import ../../src/proposals { Batch }
 import ../../src/schedule { Tanker, Trouble }
 import ../../src/summary { Summary }
-import ./confirmation { Confirmation }
+import ./confirmation { BatchConfirmation, Confirmation }
 import ./proposal_dialogs { DeclineButton, ProposeButton, question_about, takes_proposals }
 import ./tankers { best_hours, label_for, name_of, runs_out, turn_of }
 
@@ -25,6 +26,7 @@ pub view ProposalPanel(building: Summary) {
         }
       </div>
       <div class="row buttons">
+        if building.allowed.has(:look_after) { <ConfirmAllButton building={building}/> }
         if building.allowed.has(:dispatch) {
           <ProposeButton building={building} class.primary={@tankers.is_empty()}/>
         }
@@ -47,6 +49,25 @@ view Overview(building: Summary) {
   }
   if runs_out(building) is some(when) {
     <p class="runs-out">"With the planned tankers, the water runs out on {when}."</p>
+  }
+}
+
+// The view stays while it has no button, so that it notices every change to the batch.
+view ConfirmAllButton(building: Summary) {
+  live unanswered = building.schedule.tankers.filter(it => it.offer.answer is :awaited)
+  live offers = @unanswered.filter(it => it.trouble is none).map(it => it.offer)
+  live decision = calls.deciding_on(Batch { building_id: building.id, offers: @offers })
+
+  if BatchConfirmation.of(@decision.seen, @unanswered.size) is some(shown) {
+    <button
+      class="primary"
+      on.click={
+        count = await Server.proposals.confirm_all(shown.to_send())
+        toasts.show("{count} tankers confirmed.", kind: :success)
+      }
+    >
+      {shown.label}
+    </button>
   }
 }
 
