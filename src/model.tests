@@ -5,6 +5,7 @@ import server/scenarios { TestClient, checkpoint, kill, move_clock, set_peer, st
 import ../share/chennai { march, march_at }
 import ./account { joined, signed_in }
 import ./buildings { Details, add_building, kaveri }
+import ./confirm_all { seen_batch }
 import ./deliveries
 import ./logbook { deliver, read_tank, read_twice, usual_people }
 import ./main { play }
@@ -21,7 +22,8 @@ type HoursAgo = Int where -1 <= it <= 100
 type DaysAhead = Int where -1 <= it <= 14
 type Position = Int where 0 <= it <= 3
 
-// A tanker goes by its position, which wraps around. A proposal with none adds a tanker.
+// A tanker goes by its position, which wraps around. A proposal with none adds a tanker. A batch is
+// the one on the button, or else is made up from the first few tankers.
 type Step =
   | take_reading(HoursAgo, Thousands)
   | record_delivery(HoursAgo, Bool, Position?)
@@ -29,6 +31,7 @@ type Step =
   | propose(DaysAhead, Position?)
   | withdraw(Position)
   | confirm(Position)
+  | confirm_all(Position?)
   | decline(Position)
   | set_paused(Bool)
   | change_load
@@ -207,6 +210,18 @@ fn Model.is_coming(self, booking: Booking) -> Bool {
   booking.answer is not :declined(_) and booking.day >= @now / 24
 }
 
+// Returns the positions of the bookings that are unanswered and have no warning.
+fn Model.ready(self) -> List<Int> {
+  standings = @play_out(@bookings).0
+  List
+    .filled_by(@bookings.size, i => i)
+    .filter(i => @bookings[i].answer is :awaited and not standings[i].is_warned)
+}
+
+fn Model.batch(self, last: Position?) -> List<Int> {
+  List.filled_by(1 + (@index(last) else return @ready()), i => i)
+}
+
 fn Model.log(edit self, event: Event) -> Bool {
   is_repeat = @events.any(it => it.hour == event.hour and it.is_reading == event.is_reading)
   if is_repeat or event.hour > @now or event.litres > 20_000 { return false }
@@ -254,6 +269,14 @@ fn Model.apply(edit self, step: Step) -> Bool {
       if is_yes and not @is_coming(@bookings[i]) { return false }
       @bookings[i].answer = if is_yes { :confirmed } else { :declined("") }
       @bookings[i].was_agreed = is_yes
+    }
+    :confirm_all(last) => {
+      batch = @batch(last)
+      if not batch.all(i => @ready().has(i)) { return false }
+      for i in batch {
+        @bookings[i].answer = :confirmed
+        @bookings[i].was_agreed = true
+      }
     }
     :set_paused(is_paused) => if is_paused and @bookings.any(it => @is_coming(it)) {
       return false
@@ -311,6 +334,11 @@ fn send(step: Step, model: Model, mani: TestClient, devi: TestClient, id: Str) {
       devi.send(Server.proposals.withdraw(seen_tanker(devi, id, i)))
     }
     :confirm(position) => if model.index(position) is some(i) { confirm_day(mani, id, i) }
+    :confirm_all(last) => {
+      batch = model.batch(last)
+      count = mani.send(Server.proposals.confirm_all(seen_batch(mani, id, batch)))
+      expect count == batch.size
+    }
     :decline(position) => if model.index(position) is some(i) {
       mani.send(Server.proposals.decline(seen_tanker(mani, id, i), ""))
     }
