@@ -173,7 +173,10 @@ fn try_everything(caller: TestClient, id: Str) -> List<(Int, Text)> {
     caller.post_call(Server.readings.add(id, 30_000, none)),
     caller.post_call(Server.readings.remove(Seen.of(line))),
     caller.post_call(Server.proposals.confirm(tanker)),
-    caller.post_call(Server.proposals.confirm_all(Seen.of(Batch { building_id: id, offers: [offer] }))),
+    caller.post_call(Server.proposals.confirm_all(Seen.of(Batch {
+      building_id: id,
+      offers: [offer],
+    }))),
     caller.post_call(Server.proposals.decline(tanker, "")),
     caller.post_call(Server.upkeep.set_paused(id, true)),
     caller.post_call(Server.upkeep.remove(id, Seen.of(kaveri))),

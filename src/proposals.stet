@@ -176,9 +176,31 @@ export mutation confirm(user: User, edit db: State, edit tx: Tx, seen: Seen<Ques
 // Confirms every tanker of the batch, or none, and returns how many. One that isn't in the batch
 // wasn't on the screen, or had a warning there, so it's left alone.
 export mutation confirm_all(user: User, edit db: State, edit tx: Tx, seen: Seen<Batch>) -> Int {
+  spec id = seen.value.building_id
+  spec shown = seen.value.offers
+
+  // The batch's answers become yes, and nothing else that's saved changes, in any building.
+  claim if succeeds { db.only_confirms(old db, id, shown) and result == shown.size }
+
+  // Its caretaker's press goes through just if the batch is ready, by what the screen would now
+  // show.
+  claim succeeds
+    == ((old db).buildings.row(id)?.owner == user.id
+      and access.open(old db, user, id) is some(own)
+      and are_ready(old db, summary.of(old db, user, own, tx.now), shown))
+
+  // Whatever is sent, it confirms no day that has passed.
+  claim if succeeds {
+    every it in shown { it.terms.day >= chennai.day(tx.now) }
+  }
+
   permit = access.permit(db, user, seen.value.building_id, :look_after)
   building = summary.of(db, user, permit, tx.now)
-  for offer in seen.value.offers {
+  for done, offer in seen.value.offers {
+    invariant db.only_confirms(old db, id, shown[..done])
+    invariant are_ready(old db, building, shown[..done])
+    invariant every it in shown[..done] { it.terms.day >= chennai.day(tx.now) }
+
     proposal = db.open_proposal(permit, offer.id)
       else fail batch_refusal(offer, "has been withdrawn, or has already come", building.today)
     if proposal.terms != offer.terms {
@@ -193,10 +215,38 @@ export mutation confirm_all(user: User, edit db: State, edit tx: Tx, seen: Seen<
       fail batch_refusal(offer, "now has a warning", building.today)
     }
 
+    // A day that has passed has a warning.
+    prove any it in building.plan.offers {
+      it.id == offer.id and it.terms == offer.terms and it.answer is :awaited
+    }
+
+    prove any it in building.schedule.tankers {
+      it.offer.id == offer.id and it.offer.terms == offer.terms and it.offer.answer is :awaited
+    }
+
+    prove every it in building.schedule.tankers {
+      if it.offer.answer is :awaited and it.trouble is none { it.offer.terms.day >= building.today }
+    }
+
+    prove offer.terms.day >= building.today
     db.set_proposal(permit, offer.id, Proposal { ..proposal, answer: :confirmed })
   }
 
   seen.value.offers.size
+}
+
+// Whether these are different tankers, each open on these terms, unanswered and with no warning.
+spec fn are_ready(db: State, building: summary.Summary, offers: [Offer]) -> Bool {
+  every i in 0..offers.size {
+    db.saved_proposal(building.id, offers[i].id) is some(open)
+      and open.delivered_at is none
+      and open.terms == offers[i].terms
+      and open.answer is :awaited
+      and (every it in building.schedule.tankers {
+        it.offer.id != offers[i].id or it.trouble is none
+      })
+      and every j in 0..i { offers[j].id != offers[i].id }
+  }
 }
 
 fn batch_refusal(offer: Offer, why: Str, today: time.Date) -> calls.CallError {

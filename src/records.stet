@@ -312,6 +312,18 @@ pub spec fn State.only_differs_in(self, other: State, building_id: Str, tanker_i
   @proposals.differs_only_at(other.proposals, (building_id, tanker_id))
 }
 
+// Whether this is `other` with these tankers of one building confirmed, and no other change.
+pub spec fn State.only_confirms(self, other: State, building_id: Str, offers: [Offer]) -> Bool {
+  identical(self, State { ..other, proposals: @proposals }) and every key: (Text, Text) {
+    if key.0 == building_id and any it in offers { it.id == key.1 } {
+      other.proposals.row(key) is some(was)
+        and @proposals.row(key) == Proposal { ..was, answer: :confirmed }
+    } else {
+      identical(@proposals.row(key), other.proposals.row(key))
+    }
+  }
+}
+
 // Whether two states have the same rows for this building.
 pub spec fn State.agrees_on(self, other: State, id: Str) -> Bool {
   identical(@buildings.row(id), other.buildings.row(id))

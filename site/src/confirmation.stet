@@ -35,7 +35,12 @@ pub fn BatchConfirmation.of(seen: Seen<Batch>, unanswered: Int) -> BatchConfirma
 
   count = seen.value.offers.size
   if count < 2 { return none }
-  label = if count == unanswered { "Confirm all {count}" } else { "Confirm the {count} with no warning" }
+  label = if count == unanswered {
+    "Confirm all {count}"
+  } else {
+    "Confirm the {count} with no warning"
+  }
+
   BatchConfirmation { label, seen }
 }
 
