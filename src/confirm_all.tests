@@ -357,3 +357,13 @@ test "a press whose reply is lost is counted once, and doesn't land on a newer d
     expect answers(mani, id) == [(2, earlier), (4, earlier), (7, :awaited)]
   })
 }
+
+test "one press confirms as many tankers as a building can have" with scenarios, test_tabs {
+  play(() => {
+    (mani, _, id) = with_tankers(List.filled_by(30, i => 2 + 2 * i))
+    tab = mani.open_tab("/")
+    tab.click("Confirm all 30")
+    expect tab.is_visible("30 tankers confirmed.")
+    expect tab.texts(css(".overview strong")) == ["30 tankers: 30 confirmed"]
+  })
+}
