@@ -215,20 +215,7 @@ export mutation confirm_all(user: User, edit db: State, edit tx: Tx, seen: Seen<
       fail batch_refusal(offer, "now has a warning", building.today)
     }
 
-    // A day that has passed has a warning.
-    prove any it in building.plan.offers {
-      it.id == offer.id and it.terms == offer.terms and it.answer is :awaited
-    }
-
-    prove any it in building.schedule.tankers {
-      it.offer.id == offer.id and it.offer.terms == offer.terms and it.offer.answer is :awaited
-    }
-
-    prove every it in building.schedule.tankers {
-      if it.offer.answer is :awaited and it.trouble is none { it.offer.terms.day >= building.today }
-    }
-
-    prove offer.terms.day >= building.today
+    proof no_warning_means_not_passed(old db, building, tx.now, proposal.offer(offer.id))
     db.set_proposal(permit, offer.id, Proposal { ..proposal, answer: :confirmed })
   }
 
@@ -247,6 +234,21 @@ spec fn are_ready(db: State, building: summary.Summary, offers: [Offer]) -> Bool
       })
       and every j in 0..i { offers[j].id != offers[i].id }
   }
+}
+
+proof fn no_warning_means_not_passed(
+  db: State,
+  building: summary.Summary,
+  now: Moment,
+  offer: Offer,
+) {
+  require building.is_true_to(db, now) and offer.answer is :awaited
+  require db.saved_proposal(building.id, offer.id) is some(open)
+    and open.delivered_at is none
+    and open.offer(offer.id) == offer
+  claim building.schedule.warns_about(offer.id) or offer.terms.day >= chennai.day(now)
+
+  prove any it in building.schedule.tankers { it.offer == offer }
 }
 
 fn batch_refusal(offer: Offer, why: Str, today: time.Date) -> calls.CallError {
