@@ -2,11 +2,11 @@
 
 A Chennai water supplier's portal. It finds the days when a building's tank has room for a whole load and hasn't yet run dry.
 
-- **Caretakers** add their buildings and enter readings. They see the daily use and the sums behind it, the first day that a load fits, and the day that the tank is empty. They're mailed each proposed tanker, confirm or decline it, and see when the water runs out with them all. They're also mailed if a confirmed tanker is called off.
+- **Caretakers** add their buildings and enter readings. They see the daily use and the sums behind it, the first day that a load fits, and the day that the tank is empty. They're mailed each proposed tanker, confirm or decline it, and see when the water runs out with them all. One press confirms all of a building's unanswered tankers that have no warning. They're also mailed if a confirmed tanker is called off.
 - **Dispatchers** have a board of every building's window, with the most urgent first. They propose up to 30 tankers for a building, each in the window that those before it leave, or today or tomorrow for a dry tank's first. They print a run sheet and record deliveries, saying which tanker each was, with a tick if it found the tank dry.
 - **Admins** are dispatchers who also give out roles, on the People screen. They can demote or disable each other.
 
-SPEC.md is the brief. NOTES.md has the rules, and the questions that the brief leaves open.
+SPEC.md is the brief. NOTES.md has the rules, and any questions that the brief leaves open.
 
 ## Starting it
 It's written in Stet. Its tests and `stet run --watch` need Node 22.15 or later.
@@ -52,14 +52,16 @@ The proofs take Stet's libraries on trust, including the store, signing in and c
 
 **Caretakers see only their own buildings** (src/privacy.stet, src/buildings.stet).
 - A caretaker's list has all of their buildings and no others. A dispatcher's has every one.
-- Each of a caretaker's eleven calls about a building gives the same refusal for someone else's as for one that doesn't exist.
+- Each of a caretaker's twelve calls about a building gives the same refusal for someone else's as for one that doesn't exist.
 - Their list, summaries, charts, logbooks and sums are the same whatever other buildings exist, and whatever details, readings, deliveries, proposals and answers those have.
 - These proofs list the calls by hand, so they don't cover one that's added later. It's only tested that nothing leaks through the reply when a caretaker adds or changes a building of their own, and that they can't use a dispatcher's calls.
 
 **Proposing, confirming and closing** (src/booking.stet, src/proposals.stet, src/deliveries.stet, site/src/app.stet).
 - A day passes the check for proposing exactly when the tanker would have no warning, no other would get its first, it isn't a 31st, and it isn't a second with no forecast. What's then saved is the day and the load that the page sent, with no answer, and no other tanker changes.
-- Any confirmation that the page sends is for the day that's named in the label made for its button. This rests on Stet's experimental model of pages. Drawing that label on that button, and how a date is written, are only tested.
-- The server accepts a confirmation exactly when it's from the building's caretaker, that tanker and the load are still as the page sent them, and the day hasn't passed or been declined. What's confirmed is that tanker, day and load, and no other tanker changes.
+- Any confirmation that the page sends for one tanker is for the day that's named in the label made for its button. One for several has as many tankers as its label says. This rests on Stet's experimental model of pages. Drawing that label on that button, and how a date is written, are only tested.
+- The server accepts one tanker's confirmation exactly when it's from the building's caretaker, that tanker and the load are still as the page sent them, and the day hasn't passed or been declined. What's confirmed is that tanker, day and load, and no other tanker changes.
+- The server accepts "Confirm all" exactly when it's from the building's caretaker, and each tanker that the page sent is listed once, is still open and unanswered with the day and load that were sent, and would now be shown with no warning. So none of them is declined or past.
+- It then confirms just those tankers, and replies with their number. No other answer changes, and nor does any saved day, load, reading, delivery or building.
 - A delivery that's accepted closes the tanker that the page named, which was open for the day that the page sent, and changes no other. If it named none, none changes.
 
 ## What's checked at run time
@@ -68,6 +70,7 @@ A full load is no larger than the tank, and only a dispatcher sets someone else'
 ## What's only tested
 Everything else. That includes:
 - All that the screens draw, the chart's points, the list of sums, a tank's stages other than dry, the run sheet and the mail. That covers which tankers are mailed as off, which warning is given, which buildings need a day, and which dates have a year.
+- Which tankers the page puts behind "Confirm all", when it says "all", that the press mails nothing, and that the windows and forecast that are shown stay the same after it.
 - That the days on offer are the first 28 that would be accepted. src/booking.tests compares them with trying every day.
 - That removing a delivery reopens its tanker with its answer, unless the building is paused, and that valid changes other than a confirmation are accepted. src/model.tests compares the main ones with a plain model, over generated steps.
 - Accounts, roles, who can be handed a building, when one can be removed, and the limits on names, counts and dates in NOTES.md.
