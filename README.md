@@ -20,7 +20,9 @@ Open http://127.0.0.1:8081 and sign in as that admin, or create an account to be
     stet accept                       # records the saved types, after they change
 
 ## What's proved
-The proofs take Stet's libraries on trust, including the store, signing in and carrying calls between the page and the server. They're about calls that don't panic. No proof says what a screen draws.
+The proofs take Stet's libraries on trust, including the store, signing in and carrying calls between the page and the server. They're about calls that don't panic. No proof says what a screen draws, or that a form sends what was typed in it. REVIEWS.md has a case in which one doesn't.
+
+Wherever a rule says that a tank has room, has water or is dry, that's by the forecast, which assumes steady use and knows only what was recorded.
 
 **Every change that the server can make** (src/rules.stet). These are also checked as each change is saved.
 - Only its caretaker adds or removes a building, edits its details, changes its readings, or confirms or declines its tankers.
@@ -32,23 +34,25 @@ The proofs take Stet's libraries on trust, including the store, signing in and c
 - When it's entered, no reading or delivery is dated in the future, or is larger than the tank.
 - Every record belongs to a building, and a building that's removed leaves none behind.
 
-**The forecast,** from what's typed to what's sent for the cards, the board and a building's screen:
-- A reading or a delivery that's accepted is saved under its building, with the amount, the Chennai time and any tick that were given (src/readings.stet, src/deliveries.stet).
-- The history that's fetched is exactly that building's saved readings from the 30 days up to the last, the reading before those, and every saved delivery since, with its tick, each once and in order (src/records.stet).
-- Once there are two readings, each delivery in that history that's ticked "The tank was dry" counts as a reading of 0 L just before its water went in. No other delivery does (src/usage.stet).
-- Daily use allows for every delivery between two readings, ticked or not. The spans that count are the ones that NOTES.md says, less any wait for a tanker after an empty reading, and there's an estimate whenever they come to 12 hours. If no span is left out, the water used is the first reading less the last, plus all that was delivered between them (src/usage.stet).
+**The forecast,** from what the server receives to what it sends for the cards, the board and a building's screen:
+- A reading or a delivery that's accepted is saved under its building, with the amount, the Chennai time and any tick that the page sent (src/readings.stet, src/deliveries.stet).
+- A forecast uses just that building's records: its last 30 days of readings, the reading before those, however old, and every delivery since. None is missed or used twice (src/records.stet).
+- Once there are two readings, each of those deliveries that's ticked "The tank was dry" counts as a reading of 0 L just before its water went in. No other delivery does (src/usage.stet).
+- Daily use allows for every delivery between two readings, ticked or not. If no time is left out, the water used is the first reading less the last, plus all that was delivered between them (src/usage.stet).
+- The only time that's left out is what NOTES.md says: a rise that no delivery explains, the wait for a tanker after an empty reading, and time up to an empty reading that would lower the daily use. There's an estimate whenever the rest comes to 12 hours.
 - There's a forecast exactly when that estimate is at least a litre a day, and never with fewer than two saved readings, whatever is ticked.
-- It starts from the last reading plus the deliveries since, less what was used meanwhile, and stays between empty and full. A ticked delivery goes into an empty tank. From then on, the window is exactly the time in which a full load fits and there's still water (src/forecast.stet).
+- The level starts from the last reading plus the deliveries since, less what was used meanwhile, and stays between empty and full. A ticked delivery goes into an empty tank. From then on, the window is exactly the time in which a full load fits and there's still water (src/forecast.stet).
 - The window's days are Chennai's, and only the first and last have hours outside it. Each has a moment inside it, unless the window has no length (share/window.stet).
 - A tank is dry exactly when its forecast has reached empty, or when it has no forecast, was last read as empty and has had no delivery since (src/forecast.stet).
-- What's sent for a building is that forecast, the water left now to within five litres, whether it's dry (unless it's paused), and its saved details. None of that counts any planned water (src/summary.stet, src/buildings.stet).
+- The screens are sent that forecast, the water left now to within five litres, whether the tank is dry (unless the building is paused), and its saved details. None of that counts any planned water (src/summary.stet, src/buildings.stet).
 
 **Each tanker's window,** as it's sent for those screens (src/schedule.stet, src/summary.stet).
 - A building is sent with exactly its open tankers, by day and then by when they were last proposed.
 - Each is expected at the first moment of its day that hasn't passed, isn't before the previous tanker, and has room for its litres. If there's none, or it's declined, it brings no water.
-- Its window, and the time that the water runs out after the last, are the usual ones from the level that those before it leave.
-- Unless it was declined, it has a warning exactly when its day has passed, the load has changed, there's no room on its day, or its day is neither in its window nor today or tomorrow for a dry tank's first that counts.
-- So one that has no warning and isn't declined has room on its day, after those before it. With no forecast, that only means that a dry tank is large enough. Every day of a window that hasn't passed has room for a full load, up to the year 9998.
+- Its window is worked out like the building's own, as though those before it came when expected. So is the time that the water runs out after the last.
+- Unless it was declined, it has a warning exactly when its day has passed, the load has changed, there's no room on its day, or its day isn't in its window. The first tanker that brings water to a dry tank needs no window for today or tomorrow.
+- So one that has no warning and isn't declined has room on its day, if those before it come when expected, which can be as early as midnight. With no forecast, that only means that a dry tank is large enough.
+- Every day of a window that hasn't passed has room for a full load, up to the year 9998.
 
 **Caretakers see only their own buildings** (src/privacy.stet, src/buildings.stet).
 - A caretaker's list has all of their buildings and no others. A dispatcher's has every one.
@@ -57,8 +61,9 @@ The proofs take Stet's libraries on trust, including the store, signing in and c
 - These proofs list the calls by hand, so they don't cover one that's added later. It's only tested that nothing leaks through the reply when a caretaker adds or changes a building of their own, and that they can't use a dispatcher's calls.
 
 **Proposing, confirming and closing** (src/booking.stet, src/proposals.stet, src/deliveries.stet, site/src/app.stet).
-- A day passes the check for proposing exactly when the tanker would have no warning, no other would get its first, it isn't a 31st, and it isn't a second with no forecast. What's then saved is the day and the load that the page sent, with no answer, and no other tanker changes.
-- Any confirmation that the page sends for one tanker is for the day that's named in the label made for its button. One for several has as many tankers as its label says. This rests on Stet's experimental model of pages. Drawing that label on that button, and how a date is written, are only tested.
+- The check for proposing passes a day exactly when the tanker would have no warning, would give none to a tanker that had none, isn't the building's 31st, and isn't a second one with no forecast. That the server then refuses such a second one is only tested.
+- A proposal that's accepted saves one tanker, with the day and the load that the page sent and no answer, and changes no other. That an added tanker never takes an existing one's place is only tested.
+- Any confirmation that the page sends for one tanker is for the day that's named in the label made for its button. "Confirm all" sends as many tankers as its label says. This rests on Stet's experimental model of pages. Drawing that label on that button, and how a date is written, are only tested.
 - The server accepts one tanker's confirmation exactly when it's from the building's caretaker, that tanker and the load are still as the page sent them, and the day hasn't passed or been declined. What's confirmed is that tanker, day and load, and no other tanker changes.
 - The server accepts "Confirm all" exactly when it's from the building's caretaker, and each tanker that the page sent is listed once, is still open and unanswered with the day and load that were sent, and would now be shown with no warning. So none of them is declined or past.
 - It then confirms just those tankers, and replies with their number. No other answer changes, and nor does any saved day, load, reading, delivery or building.
@@ -71,6 +76,7 @@ A full load is no larger than the tank, and only a dispatcher sets someone else'
 Everything else. That includes:
 - All that the screens draw, the chart's points, the list of sums, a tank's stages other than dry, the run sheet and the mail. That covers which tankers are mailed as off, which warning is given, which buildings need a day, and which dates have a year.
 - Which tankers the page puts behind "Confirm all", when it says "all", that the press mails nothing, and that the windows and forecast that are shown stay the same after it.
+- That declining or withdrawing changes just the tanker that was on the screen, and that adding or removing a reading or a delivery leaves the others alone.
 - That the days on offer are the first 28 that would be accepted. src/booking.tests compares them with trying every day.
 - That removing a delivery reopens its tanker with its answer, unless the building is paused, and that valid changes other than a confirmation are accepted. src/model.tests compares the main ones with a plain model, over generated steps.
 - Accounts, roles, who can be handed a building, when one can be removed, and the limits on names, counts and dates in NOTES.md.
@@ -78,7 +84,7 @@ Everything else. That includes:
 
 Opening an earlier release's proposals was tried by hand, and has no test. Going back to a release with one tanker to a building takes a backup.
 
-Nothing checks whether the time that a reply takes gives anything away. The forecast assumes steady use, and hasn't been compared with real tanks.
+Nothing checks whether the time that a reply takes gives anything away. The forecast hasn't been compared with real tanks.
 
 The app only knows that a tank was dry if it was read as empty, or if its delivery was ticked. It doesn't guess, so a dry spell with neither lowers the daily use, and the tank will be empty sooner than it says.
 
