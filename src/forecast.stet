@@ -15,6 +15,7 @@ pub type Outlook = too_few_readings | too_little_time | no_use | known(Forecast)
 
 pub fn outlook(history: History, tank: Litres, load: Litres) -> Outlook {
   require load <= tank
+  proved require history.has_no_long_gap()
   claim (result is :too_few_readings) == (history.readings.size < 2)
   claim (result is :known(_)) == (history.usage() is some(measured) and measured.daily >= 1)
   claim if result is :known(found) {
@@ -159,7 +160,7 @@ pub spec fn is_outlook_for(given: Outlook, history: History, tank: Int, load: In
 
 // The harm to rule out is a tanker that overflows the tank, or that comes when it's already dry.
 pub proof fn window_is_safe(history: History, tank: Litres, load: Litres, arrival: Moment) {
-  require load <= tank and arrival.micros() <= 1 << 58
+  require load <= tank and arrival.micros() <= 1 << 58 and history.has_no_long_gap()
 
   claim if outlook(history, tank, load) is :known(found) and history.readings.last() is some(last) {
     (at, litres) = level_after(last, history.deliveries, history.daily_use(), tank)

@@ -19,6 +19,7 @@ import ./summary
 
 type Thousands = Int where 0 <= it <= 21
 type HoursAgo = Int where -1 <= it <= 100
+type HoursLongAgo = Int where 1_000 <= it <= 1_400  // That's 42 to 58 days.
 type DaysAhead = Int where -1 <= it <= 14
 type Position = Int where 0 <= it <= 3
 
@@ -27,6 +28,8 @@ type Position = Int where 0 <= it <= 3
 type Step =
   | take_reading(HoursAgo, Thousands)
   | record_delivery(HoursAgo, Bool, Position?)
+  | take_old_reading(HoursLongAgo)
+  | record_old_delivery(HoursLongAgo, Bool)
   | remove_line(Position)
   | propose(DaysAhead, Position?)
   | withdraw(Position)
@@ -70,11 +73,22 @@ data Model {
   called_off: List<Int> = [],
 }
 
+// The reading before the last 30 days counts if the next is within 45 days of it. Nothing counts
+// from before the first reading that does.
+fn Model.counted_events(self) -> List<Event> {
+  hours = @events.filter(it => it.is_reading).map(it => it.hour)
+  recent = hours.filter(it => hours[hours.size - 1] - it < 30 * 24)
+  next = recent.first() else return []
+  earlier = hours.last_where(it => it < next) else next
+  first = if next - earlier <= 45 * 24 { earlier } else { next }
+  @events.filter(it => it.hour > first or (it.hour == first and it.is_reading))
+}
+
 // Each tick after the first reading puts a reading of 0 L just before its delivery.
 fn Model.events_with_ticks(self) -> List<Event> {
   var all = List<Event>()
-  for event in @events {
-    if event.was_dry and all.any(it => it.is_reading) {
+  for event in @counted_events() {
+    if event.was_dry {
       all.push(Event { hour: event.hour, is_reading: true, litres: 0 })
     }
 
@@ -119,7 +133,7 @@ fn Model.level(self, daily: Int) -> (Int, Int) {
 // Returns the daily use, the first day that a load fits, and the last that begins with water.
 fn Model.forecast(self) -> (Int, Int, Int)? {
   daily = max(@average(with_dry: true), @average(with_dry: false))
-  if daily == 0 or @events.count(it => it.is_reading) < 2 { return none }
+  if daily == 0 or @counted_events().count(it => it.is_reading) < 2 { return none }
   (water, hour) = @level(daily)
   first = (hour * daily + max(0, water + @load - 20_000) * 24).floor_div(24 * daily)
   last = (hour * daily + water * 24 - 1).floor_div(24 * daily)
@@ -245,6 +259,12 @@ fn Model.apply(edit self, step: Step) -> Bool {
 
       @bookings.retain(it => it != closed)
     }
+    :take_old_reading(ago) => {
+      return @log(Event { hour: @now - ago, is_reading: true, litres: 20_000 })
+    }
+    :record_old_delivery(ago, was_dry) => {
+      return @log(Event { hour: @now - ago, is_reading: false, litres: 6_000, was_dry })
+    }
     :remove_line(position) => if position < @events.size {
       removed = @events.remove(@events.size - 1 - position)
       if removed.closed is some(reopened) and not @is_paused {
@@ -319,6 +339,12 @@ fn send(step: Step, model: Model, mani: TestClient, devi: TestClient, id: Str) {
         was_dry,
         tanker,
       )
+    }
+    :take_old_reading(ago) => {
+      read_tank(mani, id, (now - ago).floor_div(24), 20_000, (now - ago).floor_mod(24))
+    }
+    :record_old_delivery(ago, was_dry) => {
+      deliver(devi, id, (now - ago).floor_div(24), 6_000, (now - ago).floor_mod(24), was_dry)
     }
     :remove_line(position) => if mani.send(Server.logbook.lines(id)).get(position) is some(line) {
       match line.kind {

@@ -143,6 +143,11 @@ spec fn History.reading(self, i: Int) -> Reading? { @readings_with_ticks().get(i
 
 spec fn History.span_count(self) -> Int { max(0, @readings_with_ticks().size - 1) }
 
+// Over a longer gap between the caretaker's readings, the building may have had other water.
+pub spec fn History.has_no_long_gap(self) -> Bool {
+  every i in 1..@readings.size { @readings[i].at - @readings[i - 1].at <= 24h * 45 }
+}
+
 // Within one moment, the tick comes first, then its delivery, and then the caretaker's reading.
 spec fn are_in_order(first: Reading, second: Reading) -> Bool {
   first.at < second.at or (first.at == second.at and (first.is_tick or not second.is_tick))
