@@ -14,6 +14,7 @@ Who may see and do what:
 The forecast:
 - Daily use always allows for the water that was delivered between two readings, ticked or not.
 - A building with only one reading gets no forecast, whatever is ticked.
+- No forecast rests on a gap of over 45 days between the caretaker's readings.
 - From the hour that the window opens until the hour that it closes, the forecast has room for a full load and still has water in the tank.
 
 Deliveries:
@@ -46,7 +47,8 @@ What's saved:
 - The time up to a reading of an empty tank is left out if it would lower the daily use, since the tank may have been dry for days. If there are several such spans, they all count or none does. They always count if the others come to less than 12 hours.
 - A building whose readings show no use gets no forecast.
 - The forecast starts from the last reading and adds the deliveries since. Its level never goes below empty or above full.
-- Only the 30 days up to the last reading count toward daily use, along with the reading before them.
+- Only the 30 days up to the last reading count toward daily use, along with the reading before them, if the caretaker's next reading is at most 45 days after it.
+- After a longer gap, that gap's deliveries and ticks are left out of the forecast, the sums and the chart too, though the logbook keeps everything. If that leaves one reading, there's no forecast, and the screens ask for another.
 - A reading or a delivery can be dated up to a year back. To correct one, remove it and enter it again.
 - The form for a delivery asks which open tanker it was, or none. It starts on the stop that was pressed on the run sheet, or else on the first that isn't declined and whose day has come, or else on none.
 - That form suggests the chosen tanker's load. If its day has passed, it also suggests that day and asks for the time.

@@ -36,11 +36,12 @@ Wherever a rule says that a tank has room, has water or is dry, that's by the fo
 
 **The forecast,** from what the server receives to what it sends for the cards, the board and a building's screen:
 - A reading or a delivery that's accepted is saved under its building, with the amount, the Chennai time and any tick that the page sent (src/readings.stet, src/deliveries.stet).
-- A forecast uses just that building's records: its last 30 days of readings, the reading before those, however old, and every delivery since. None is missed or used twice (src/records.stet).
+- A forecast uses just that building's records: its last 30 days of readings, the reading before those if the next is within 45 days of it, and every delivery since the first of them. None is missed or used twice (src/records.stet).
+- No forecast, whether it's shown or a tanker is judged by it, rests on a gap of over 45 days between the caretaker's readings (src/forecast.stet).
 - Once there are two readings, each of those deliveries that's ticked "The tank was dry" counts as a reading of 0 L just before its water went in. No other delivery does (src/usage.stet).
 - Daily use allows for every delivery between two readings, ticked or not. If no time is left out, the water used is the first reading less the last, plus all that was delivered between them (src/usage.stet).
 - The only time that's left out is what NOTES.md says: a rise that no delivery explains, the wait for a tanker after an empty reading, and time up to an empty reading that would lower the daily use. There's an estimate whenever the rest comes to 12 hours.
-- There's a forecast exactly when that estimate is at least a litre a day, and never with fewer than two saved readings, whatever is ticked.
+- There's a forecast exactly when that estimate is at least a litre a day, and never with fewer than two of those readings, whatever is ticked.
 - The level starts from the last reading plus the deliveries since, less what was used meanwhile, and stays between empty and full. A ticked delivery goes into an empty tank. From then on, the window is exactly the time in which a full load fits and there's still water (src/forecast.stet).
 - The window's days are Chennai's, and only the first and last have hours outside it. Each has a moment inside it, unless the window has no length (share/window.stet).
 - A tank is dry exactly when its forecast has reached empty, or when it has no forecast, was last read as empty and has had no delivery since (src/forecast.stet).
@@ -87,6 +88,8 @@ Opening an earlier release's proposals was tried by hand, and has no test. Going
 Nothing checks whether the time that a reply takes gives anything away. The forecast hasn't been compared with real tanks.
 
 The app only knows that a tank was dry if it was read as empty, or if its delivery was ticked. It doesn't guess, so a dry spell with neither lowers the daily use, and the tank will be empty sooner than it says.
+
+Nor does it know about other water, such as rain or a borewell. A gap of over 45 days between readings is left out, but other water in a shorter gap still lowers the daily use.
 
 ## Finding your way
 - src/usage.stet and src/forecast.stet are the arithmetic. src/schedule.stet carries it through a building's tankers, and src/booking.stet decides which days they can have. src/state.stet is what's saved, and src/access.stet says who may do what. Most other files in src/ export what the page calls.

@@ -32,6 +32,8 @@ fn across(span: Span, deliveries: [Delivery], tank: Litres) -> List<Level> {
 }
 
 fn projected(history: History, tank: Litres, load: Litres) -> List<Level> {
+  proved require history.has_no_long_gap()
+
   found = forecast.outlook(history, tank, load).forecast() else return []
   last = history.readings_with_ticks().last() else return []
   var levels =

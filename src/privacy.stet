@@ -161,11 +161,6 @@ pub fn other_buildings_change_no_list(
     state.same_offers(db, other, permit.id, db.open_offers(permit), other.open_offers(permit))
   }
 
-  prove identical(
-    ours.map(permit => summary.of(db, user, permit, now)),
-    theirs.map(permit => summary.of(other, user, permit, now)),
-  )
-
   proof_only(identical(lists.0, lists.1))
 }
 

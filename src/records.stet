@@ -5,8 +5,11 @@ part of state
 // Use changes with the season, so only this much of the past counts toward it.
 const recent = 24h * 30
 
+// There's no telling what happened in a longer gap between readings, such as a monsoon.
+const max_gap = 24h * 45
+
 // Returns what the forecast needs: the readings of the 30 days up to the last one, the reading
-// before those, and every delivery since.
+// before those unless a long gap follows it, and every delivery since the first of them.
 pub fn State.recent_history(self, permit: Permit) -> History {
   claim @is_recent_history(permit.id, result)
 
@@ -31,6 +34,7 @@ fn State.recent_readings(self, id: Str) -> List<Reading> {
     }
 
     invariant every i in 1..found.size { found[i].at < found[i - 1].at }
+    invariant every i in 1..found.size { found[i - 1].at - found[i].at <= max_gap }
     invariant every it in found { found[0].at - it.at < recent }
     invariant every at: Moment {
       if _rest.rows_left().has((id, at)) {
@@ -41,6 +45,7 @@ fn State.recent_readings(self, id: Str) -> List<Reading> {
     }
 
     at = row.key().1
+    if found.last() is some(next) and next.at - at > max_gap { break }
     found.push(Reading { at, litres: row.value().litres })
     if found[0].at - at >= recent { break }
   }
@@ -226,16 +231,18 @@ spec fn State.are_recent_readings(self, id: Str, found: [Reading]) -> Bool {
 
   are_in_order = every i in 1..found.size { found[i - 1].at < found[i].at }
 
-  // Only the first may be 30 days older than the last, and only what's before such a one is left
-  // out.
+  // Only the first may be 30 days older than the last. A reading is only left out if it's before
+  // such a one, or over 45 days before the first.
   are_recent = every i in 1..found.size { found[found.size - 1].at - found[i].at < 720h }
+  are_close = every i in 1..found.size { found[i].at - found[i - 1].at <= 24h * 45 }
   miss_none = every at: Moment {
     @readings.row((id, at)) is none
       or (any it in found { it.at == at })
       or (found.size > 0 and at < found[0].at and found[found.size - 1].at - found[0].at >= 720h)
+      or (found.size > 0 and found[0].at - at > 24h * 45)
   }
 
-  are_saved and are_in_order and are_recent and miss_none
+  are_saved and are_in_order and are_recent and are_close and miss_none
 }
 
 spec fn State.are_deliveries_since(self, id: Str, since: Moment, found: [Delivery]) -> Bool {

@@ -88,7 +88,7 @@ view DayFigure(label: Str, at: Moment, today: time.Date) {
 table why_no_forecast(outlook: Outlook, has_reading: Bool) -> Str {
   :too_little_time | _     => "No forecast yet. It takes two readings with at least 12 hours of water between them, and any delivery in that time recorded."
   :no_use          | _     => "No forecast yet, because the readings show no water being used."
-  _                | true  => "One reading isn't enough for a forecast. It takes a second, a day or so later."
+  _                | true  => "One reading isn't enough for a forecast. It takes a second, a day or so later. A reading from before a gap of over 45 days doesn't count."
   _                | false => "No readings yet. A forecast takes two, a day or so apart."
 }
 
