@@ -17,14 +17,14 @@ import ./tankers {
 import ./upkeep
 import ./buildings
 
-const which = "Which tanker was this?"
+pub const which = "Which tanker was this?"
 
 fn remove_last_delivery(dispatcher: TestClient, id: Str) {
   dispatcher.send(Server.deliveries.remove(Seen.of(dispatcher.send(Server.logbook.lines(id))[0])))
 }
 
 // Returns the value that the form's option for this tanker has.
-fn option(reader: TestClient, id: Str, position: Int) -> Text {
+pub fn option(reader: TestClient, id: Str, position: Int) -> Text {
   chosen = choice(reader, id, position) else panic("no such tanker")
   "{chosen.id} {chosen.day}"
 }
