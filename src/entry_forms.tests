@@ -1,7 +1,7 @@
 // What the forms for a reading and a delivery save. It's Monday 1 March at 2:30 pm.
-import test_tabs { css }
+import test_tabs { BrowserTab, css, wait }
 import server/scenarios { TestClient, move_clock }
-import ../share/chennai { march_at }
+import ../share/chennai { march, march_at }
 import ./account { signed_in }
 import ./closing { option, which }
 import ./logbook { Kind, read_tank }
@@ -70,5 +70,103 @@ test "the date follows the tanker until a time is typed, and then it stays"
     expect (office.value("Date"), office.value("Time")) == ("2027-03-02", "13:00")
     office.click("Save delivery")
     expect saved(devi, id, :delivery) == [(march_at(2, 13), 12_000)]
+  })
+}
+
+type Pick = Int where 0 <= it <= 3
+type PastDay = Int where 2 <= it <= 3
+type Hour = Int where 0 <= it <= 13
+type Touch = pick(Pick) | type_day(PastDay) | type_hour(Hour) | type_litres | press_the_box
+type Touches = List<Touch> where it.size <= 10
+
+// Returns what the Date and Time fields hold, if they're showing.
+fn shown_when(tab: BrowserTab) -> (Text, Text)? {
+  if tab.is_visible("Date") { (tab.value("Date"), tab.value("Time")) } else { none }
+}
+
+fn as_shown(day: Int, hour: Int?) -> (Text, Text) {
+  ("{march(day)}", hour.map(it => "{it.zero_pad(2)}:00") else "")
+}
+
+// It's Thursday, so one tanker is late, one is today's and one is early. The last pick is none.
+test "a delivery is saved as it was entered, in whatever order its form is filled in" (
+  touches: Touches,
+) with scenarios, test_tabs {
+  set_time_limit(2m)
+  play(() => {
+    (_, _, id) = with_tankers([2, 4, 6])
+    move_clock(72h)
+    devi = signed_in("devi")
+    office = devi.open_tab("/buildings/{id}")
+    office.click(record)
+
+    var day = 2, litres = 12_000, suggested_day = 2
+    var hour: Int? = none
+    var is_earlier = true, has_said_if_earlier = false, has_typed = false
+    for touch in touches {
+      match touch {
+        :pick(position) => {
+          office.type(which, if position == 3 { "" } else { option(devi, id, position) })
+          suggested_day = if position == 0 { 2 } else { 4 }
+        }
+        :type_day(_) | :type_hour(_) if not is_earlier => continue
+        :type_day(typed) => {
+          office.type("Date", as_shown(typed, hour).0)
+          (day, has_typed, has_said_if_earlier) = (typed, true, true)
+        }
+        :type_hour(typed) => {
+          office.type("Time", as_shown(day, typed).1)
+          (hour, has_typed, has_said_if_earlier) = (typed, true, true)
+        }
+        :type_litres => {
+          office.type("Litres delivered", "6000")
+          litres = 6_000
+        }
+        :press_the_box => {
+          office.click("It finished unloading earlier, not just now")
+          (is_earlier, hour, has_typed, has_said_if_earlier) = (not is_earlier, none, false, true)
+        }
+      }
+
+      if not has_typed { day = suggested_day }
+      if not has_said_if_earlier { is_earlier = suggested_day < 4 }
+      expect shown_when(office) == if is_earlier { some(as_shown(day, hour)) } else { none }
+    }
+
+    if is_earlier and hour is none { office.type("Time", "09:00") }
+    office.click("Save delivery")
+    at = if is_earlier { march_at(day, hour else 9) } else { march_at(4, 14) + 30m }
+    expect saved(devi, id, :delivery).map(it => (it.0.round_down(10m), it.1)) == [(at, litres)]
+  })
+}
+
+test "a time that's typed for a reading before midnight keeps its date" with scenarios, test_tabs {
+  play(() => {
+    (mani, _, id) = with_tankers([])
+    move_clock(9h + 29m)
+    tab = mani.open_tab("/")
+    tab.click("Add a reading for Kaveri Flats")
+    tab.click("½")
+    tab.click("I read it earlier, not just now")
+    tab.type("Time", "23:00")
+    wait(2m)
+    expect tab.is_visible("Last read yesterday: 14,000 L.")
+    expect shown_when(tab) == as_shown(1, 23)
+    tab.click("Save reading")
+    expect saved(mani, id, :reading).last() == (march_at(1, 23), 10_000)
+  })
+}
+
+// A browser gives such a field no value, and sends no input event, until all of it is filled in.
+test "a time that's only partly typed isn't hidden either" with scenarios, test_tabs {
+  (key, stays) = each(("1", true), ("tab", false))
+  play(() => {
+    (_, _, id) = with_tankers([2])
+    move_clock(48h)
+    office = signed_in("devi").open_tab("/buildings/{id}")
+    office.click(record)
+    office.press_in("Time", key)
+    office.type(which, "")
+    expect shown_when(office) == if stays { some(as_shown(2, none)) } else { none }
   })
 }
