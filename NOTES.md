@@ -52,6 +52,7 @@ What's saved:
 - A reading or a delivery can be dated up to a year back. To correct one, remove it and enter it again.
 - The form for a delivery asks which open tanker it was, or none. It starts on the stop that was pressed on the run sheet, or else on the first that isn't declined and whose day has come, or else on none.
 - That form suggests the chosen tanker's load. If its day has passed, it also suggests that day and asks for the time.
+- Once a date or a time has been typed for a delivery or a reading, nothing changes or hides either, such as picking another tanker or none, or midnight passing. Until then, the suggestions follow the tanker. Unticking the box above them clears them, and means just now.
 - A second reading for the same moment is refused, and so is a delivery within ten minutes of another.
 - Anyone may join. A dispatcher can disable a stranger's account and pause each of their buildings, but not remove one.
 - Only a caretaker can add a building. One who is later made a dispatcher keeps theirs, and may confirm for them, until they're handed over.

@@ -204,14 +204,25 @@ table answer_name(answer: Answer) -> Str {
 // While the date and time aren't drawn, the server is sent none and uses its own clock.
 view WhenFields(question: Str, today: time.Date, likely_day: time.Date) {
   var ticked: Bool? = none
+  var held_day: time.Date? = none
   live was_earlier = @ticked else (likely_day < today)
+  live suggested_day = @held_day else likely_day
+
+  // Once either field is typed in, no later suggestion may change them or hide them.
+  fn hold() { (@ticked, @held_day) = (true, @suggested_day) }
 
   <label>
-    <input type="checkbox" checked={@was_earlier} on.change={@ticked = checked}/> {question}
+    <input
+      type="checkbox"
+      checked={@was_earlier}
+      on.change={(@ticked, @held_day) = (checked, none)}
+    />
+    {question}
   </label>
   if @was_earlier {
-    <div class="pair">
-      <Field label="Date" name="when.day" type="date" value={likely_day} required/>
+    // A field that's only partly filled in sends no input event.
+    <div class="pair" on.input={hold()} on.keydown={if event.key.to_int() is not none { hold() }}>
+      <Field label="Date" name="when.day" type="date" value={@suggested_day} required/>
       <Field label="Time" name="when.clock" type="time" required/>
     </div>
   }
