@@ -1,12 +1,15 @@
 // What the forms for a reading and a delivery save. It's Monday 1 March at 2:30 pm.
+import test_server
 import test_tabs { BrowserTab, css, wait }
 import server/scenarios { TestClient, move_clock }
 import ../share/chennai { march, march_at }
+import ../share/words
+import ../share/words { unbroken }
 import ./account { signed_in }
 import ./closing { option, which }
 import ./logbook { Kind, read_tank }
 import ./main { play }
-import ./tankers { answers, with_tankers }
+import ./tankers { answers, with_tank, with_tankers }
 import ./buildings
 
 const record = "Record a delivery to Kaveri Flats"
@@ -168,5 +171,82 @@ test "a time that's only partly typed isn't hidden either" with scenarios, test_
     office.press_in("Time", key)
     office.type(which, "")
     expect shown_when(office) == if stays { some(as_shown(2, none)) } else { none }
+  })
+}
+
+// ## Lost replies
+
+// Presses a form's button, and loses every reply until the page has stopped trying.
+pub fn press_unheard(tab: BrowserTab, button: Str) {
+  tab.set_network(:lost_reply(test_server.every_time))
+  tab.click(button)
+  wait(1m)
+  tab.set_network(:ok)
+  wait(5s)
+  expect tab.has_text(css("dialog"), "This may or may not have been saved.")
+}
+
+type Sequel = save_again | five_hours_later | at_once | after_removing
+
+test "after a lost reply, the open form saves a delivery once, and a fresh one is a new delivery"
+    with scenarios, test_tabs {
+  set_time_limit(2m)
+  sequel = each(Sequel.all)
+  play(() => {
+    (mani, devi, id) = with_tank(60_000)
+    read_tank(mani, id, day: 0, litres: 20_000)
+    read_tank(mani, id, day: 1, litres: 14_000)
+    office = devi.open_tab("/buildings/{id}")
+    office.click(record)
+    press_unheard(office, "Save delivery")
+    if sequel is not :save_again {
+      office.click("Cancel")
+      if sequel is :five_hours_later { move_clock(5h) }
+      if sequel is :after_removing {
+        office.click(unbroken("Remove the delivery of Mon 1 Mar, 2:30 pm"))
+        office.click("Remove it")
+      }
+
+      office.click(record)
+    }
+
+    office.click("Save delivery")
+    if sequel is :at_once {
+      expect office.has_text(css("dialog"), "A delivery is already recorded for")
+    } else {
+      expect office.is_visible("Delivery recorded.")
+    }
+
+    (times, last_day) = match sequel {
+      :save_again | :at_once => ("2:30 pm", 5)
+      :five_hours_later => ("2:30 pm, 7:31 pm", 7)
+      :after_removing => ("2:31 pm", 5)
+    }
+
+    delivered = saved(devi, id, :delivery)
+    expect delivered.map(it => words.clock(it.0)).join(", ") == unbroken(times)
+    expect delivered.all(it => it.1 == 12_000)
+    expect office.texts(css(".figure"))[3].ends_with(" {last_day} Mar")
+    expect office.texts(css(".note"))[3].ends_with("about 4 pm")
+  })
+}
+
+test "after a lost reply, the same reading on the next morning is a new one"
+    with scenarios, test_tabs {
+  play(() => {
+    (mani, _, id) = with_tankers([])
+    tab = mani.open_tab("/")
+    tab.click("Add a reading for Kaveri Flats")
+    tab.click("½")
+    press_unheard(tab, "Save reading")
+    tab.click("Cancel")
+
+    move_clock(18h)
+    tab.click("Add a reading for Kaveri Flats")
+    tab.click("½")
+    tab.click("Save reading")
+    expect saved(mani, id, :reading)[2..].map(it => (it.0.round_down(30m), it.1))
+      == [(march_at(1, 14) + 30m, 10_000), (march_at(2, 8) + 30m, 10_000)]
+    expect tab.is_visible("Last read today: 10,000 L.")
   })
 }
