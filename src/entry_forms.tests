@@ -1,5 +1,4 @@
 // What the forms for a reading and a delivery save. It's Monday 1 March at 2:30 pm.
-import test_server
 import test_tabs { BrowserTab, css, wait }
 import server/scenarios { TestClient, move_clock }
 import ../share/chennai { march, march_at }
@@ -7,7 +6,7 @@ import ../share/words
 import ../share/words { unbroken }
 import ./account { signed_in }
 import ./closing { option, which }
-import ./logbook { Kind, read_tank }
+import ./logbook { Kind, press_unheard, read_tank }
 import ./main { play }
 import ./tankers { answers, with_tank, with_tankers }
 import ./buildings
@@ -176,16 +175,6 @@ test "a time that's only partly typed isn't hidden either" with scenarios, test_
 
 // ## Lost replies
 
-// Presses a form's button, and loses every reply until the page has stopped trying.
-pub fn press_unheard(tab: BrowserTab, button: Str) {
-  tab.set_network(:lost_reply(test_server.every_time))
-  tab.click(button)
-  wait(1m)
-  tab.set_network(:ok)
-  wait(5s)
-  expect tab.has_text(css("dialog"), "This may or may not have been saved.")
-}
-
 type Sequel = save_again | five_hours_later | at_once | after_removing
 
 test "after a lost reply, the open form saves a delivery once, and a fresh one is a new delivery"
@@ -248,5 +237,62 @@ test "after a lost reply, the same reading on the next morning is a new one"
     expect saved(mani, id, :reading)[2..].map(it => (it.0.round_down(30m), it.1))
       == [(march_at(1, 14) + 30m, 10_000), (march_at(2, 8) + 30m, 10_000)]
     expect tab.is_visible("Last read today: 10,000 L.")
+  })
+}
+
+type Ending = heard | unheard_then_cancel | unheard_then_save_again | unheard_then_remove
+
+// The form is opened, filled in for just now and saved.
+data Visit { is_hours_later: Bool, is_large: Bool, ending: Ending }
+type Visits = List<Visit> where it.size <= 4
+
+test "each opening of a form saves one entry or is refused, whichever replies are lost" (
+  kind: Kind,
+  visits: Visits,
+) with scenarios, test_tabs {
+  set_time_limit(5m)
+  (open, field, save, done) = match kind {
+    :reading =>
+      ("Add a reading for Kaveri Flats", "Litres in the tank", "Save reading", "Reading saved.")
+    :delivery => (record, "Litres delivered", "Save delivery", "Delivery recorded.")
+  }
+
+  play(() => {
+    (mani, devi, id) = with_tank(60_000)
+    person = if kind is :reading { mani } else { devi }
+    tab = person.open_tab("/buildings/{id}")
+    var hour = 14, entered = List<(Moment, Int)>()
+    for visit in visits {
+      if visit.is_hours_later {
+        move_clock(2h)
+        hour += 2
+      }
+
+      entry = (march_at(1, hour) + 30m, if visit.is_large { 12_000 } else { 6_000 })
+      tab.click(open)
+      tab.type(field, "{entry.1}")
+      if kind is :delivery and entered.last()?.0 == entry.0 {
+        tab.click(save)
+        expect tab.has_text(css("dialog"), "A delivery is already recorded for")
+        tab.click("Cancel")
+        continue
+      }
+
+      if visit.ending is not :heard { press_unheard(tab, save) }
+      if visit.ending is :heard | :unheard_then_save_again {
+        tab.click(save)
+        expect tab.is_visible(done) and not tab.is_visible(save)
+      } else {
+        tab.click("Cancel")
+      }
+
+      entered.push(entry)
+      expect saved(person, id, kind).map(it => (it.0.round_down(30m), it.1)) == entered
+      if visit.ending is :unheard_then_remove {
+        tab.click(css("tbody tr:first-child button"))
+        tab.click("Remove it")
+        _ = entered.pop()
+      }
+    }
   })
 }

@@ -1,5 +1,6 @@
 import calls { Seen }
 import tasks
+import test_server
 import test_tabs { BrowserTab, css }
 import server/scenarios { TestClient, kill, start }
 import ../share/chennai { march }
@@ -45,6 +46,16 @@ pub fn deliver(
 pub fn read_twice(caretaker: TestClient, id: Str) {
   read_tank(caretaker, id, day: -2, litres: 19_000)
   read_tank(caretaker, id, day: 0, litres: 15_000)
+}
+
+// Presses a form's button, and loses every reply until the page has stopped trying.
+pub fn press_unheard(tab: BrowserTab, button: Str) {
+  tab.set_network(:lost_reply(test_server.every_time))
+  tab.click(button)
+  test_tabs.wait(1m)
+  tab.set_network(:ok)
+  test_tabs.wait(5s)
+  expect tab.has_text(css("dialog"), "This may or may not have been saved.")
 }
 
 fn listed(reader: TestClient, id: Str) -> List<Text> {

@@ -9,7 +9,7 @@ import ../share/words
 import ../share/words { unbroken }
 import ./account { joined }
 import ./buildings { Details, kaveri }
-import ./logbook { read_tank, usual_people }
+import ./logbook { press_unheard, read_tank, usual_people }
 import ./main { play }
 import ./people { invited }
 import ./proposal_mail { mails_saying }
@@ -251,5 +251,23 @@ test "another tanker's answer stops a proposal but not a withdrawal, and a new l
     expect devi.send(Server.proposals.propose(newer, none, march(6))) fails e
       and e.message.contains("changed")
     expect answers(mani, id) == [(2, :confirmed), (4, :awaited)]
+  })
+}
+
+test "a day that's withdrawn after a lost reply can be proposed again" with scenarios, test_tabs {
+  play(() => {
+    (_, devi, id) = with_tankers([])
+    office = devi.open_tab("/buildings/{id}")
+    office.click("Propose a day for Kaveri Flats")
+    office.click(css("[value='2027-03-02']"))
+    press_unheard(office, "Propose it")
+    office.click("Cancel")
+    office.click("Withdraw")
+    office.click("Withdraw it")
+
+    office.click("Propose a day for Kaveri Flats")
+    office.click(css("[value='2027-03-02']"))
+    office.click("Propose it")
+    expect answers(devi, id) == [(2, :awaited)]
   })
 }

@@ -5,7 +5,7 @@ import ../share/words { unbroken }
 import ./account { signed_in }
 import ./buildings { add_building, kaveri }
 import ./deliveries
-import ./logbook { deliver, read_tank, read_twice, usual_people }
+import ./logbook { deliver, press_unheard, read_tank, read_twice, usual_people }
 import ./main { play }
 import ./people { id_of, invited }
 import ./proposals { choice, confirm_day, propose_day, seen_tanker, standing, with_proposal }
@@ -158,5 +158,28 @@ test "a building that's handed over keeps its forecast, its answer and its pause
     now = selvi.send(Server.buildings.one(id))
     expect now.details == was.details and now.outlook == was.outlook and now.plan == was.plan
     expect now.stage is :paused
+  })
+}
+
+test "a building that's handed back after a lost reply can be handed over again"
+    with scenarios, test_tabs {
+  play(() => {
+    ((_, devi, id), _) = (usual_people(), invited("selvi"))
+    office = devi.open_tab("/buildings/{id}")
+    for is_first in [true, false] {
+      office.click("More")
+      office.click("Change the caretaker")
+      office.type("New caretaker", "sel")
+      office.click("selvi (selvi@example.com)")
+      if is_first {
+        press_unheard(office, "Hand it over")
+        office.click("Cancel")
+        devi.send(Server.upkeep.hand_over(tenure(id, "selvi"), id_of(devi, "mani")))
+        test_tabs.wait(3s)
+      }
+    }
+
+    office.click("Hand it over")
+    expect devi.send(Server.buildings.one(id)).caretaker == "selvi"
   })
 }
