@@ -26,6 +26,7 @@ export mutation record(
   when: When?,
   was_dry: Bool = false,
   tanker: Choice? = none,
+  _form_id: Int = 0,  // See FormId, in the page's layout.stet.
 ) {
   claim if succeeds {
     db.saved_delivery(id, logbook.moment_meant(when, tx.now)) is some(saved)

@@ -55,6 +55,7 @@ export mutation propose(
   seen: Seen<Plan>,
   moved_id: Text?,
   day: time.Date,
+  _form_id: Int = 0,  // See FormId, in the page's layout.stet.
 ) {
   // What's proposed is the day that was picked and the load that was shown, with no answer yet.
   // No other tanker changes.

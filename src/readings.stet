@@ -19,6 +19,7 @@ export mutation add(
   id: Text,
   litres: Litres,
   when: When?,
+  _form_id: Int = 0,  // See FormId, in the page's layout.stet.
 ) {
   claim if succeeds {
     db.saved_reading(id, logbook.moment_meant(when, tx.now))?.litres == litres

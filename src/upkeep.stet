@@ -17,6 +17,7 @@ export mutation hand_over(
   edit tx: Tx,
   seen: Seen<Tenure>,
   successor_id: Text,
+  _form_id: Int = 0,  // See FormId, in the page's layout.stet.
 ) {
   permit = access.permit(db, User.of_staff(staff), seen.value.building_id, :dispatch)
   seen.check_unchanged(Tenure { building_id: permit.id, caretaker_id: permit.caretaker_id })

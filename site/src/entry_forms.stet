@@ -11,7 +11,7 @@ import ../../src/readings
 import ../../src/schedule { Offer }
 import ../../src/state { Answer }
 import ../../src/summary { Summary }
-import ./layout { Field }
+import ./layout { Field, FormId }
 import ./tankers { label_for, name_of, stops }
 
 pub view AddReadingButton(building: Summary) {
@@ -48,6 +48,7 @@ view ReadingDialog(building: Summary, on.close) {
         on.close()
       }
     >
+      <FormId/>
       <hgroup><h2>"How much water is left?"</h2><p>{building.details.name}</p></hgroup>
       <Field
         label="Litres in the tank"
@@ -116,6 +117,7 @@ view DeliveryDialog(building: Summary, stop: Offer?, on.close) {
         on.close()
       }
     >
+      <FormId/>
       <hgroup><h2>"Record a delivery"</h2><p>{building.details.name}</p></hgroup>
       <TankerField building={building} chosen={edit @chosen}/>
       <Field

@@ -79,3 +79,12 @@ pub view Field(label: Str, hint: Str = "", ...input) {
     if not hint.is_empty() { <small class="muted">{hint}</small> }
   </div>
 }
+
+// After a lost reply, Stet takes a call with the same arguments for another try, even if the form
+// has been closed and opened since. This gives each opening an argument of its own, so put it in any
+// dialog whose call can rightly be made twice. The mutation takes it as `_form_id`, and ignores it.
+pub view FormId() {
+  var id = Random.below(1 << 50)
+
+  <input type="hidden" name="form_id" value={@id}/>
+}

@@ -9,7 +9,7 @@ import ../../src/proposals { Question }
 import ../../src/runs
 import ../../src/schedule { Offer, Tanker }
 import ../../src/summary { Summary }
-import ./layout { Field }
+import ./layout { Field, FormId }
 import ./tankers { best_hours, label_for, name_of, stops_on }
 
 pub fn takes_proposals(building: Summary) -> Bool { building.stage is not :paused | :no_forecast }
@@ -54,6 +54,7 @@ view ProposeDialog(building: Summary, moved: Offer?, on.close) {
         on.close()
       }
     >
+      <FormId/>
       <hgroup>
         <h2>"Which day should the tanker come?"</h2>
         <p>"{words.litres(building.plan.load)} for {building.details.name}"</p>
