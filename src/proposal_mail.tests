@@ -1,8 +1,11 @@
 import calls { Seen }
 import tasks
-import server/scenarios { Checkpoint, checkpoint, kill, move_clock, set_peer, start, wait }
+import server/scenarios {
+  Behavior, Checkpoint, checkpoint, kill, move_clock, set_peer, set_peer_behavior, start, wait,
+}
 import ../share/chennai { march }
-import ./account { signed_in }
+import ./account { joined, signed_in }
+import ./buildings { add_building }
 import ./deliveries
 import ./logbook { deliver, read_tank, read_twice, usual_people }
 import ./main { play }
@@ -10,7 +13,7 @@ import ./people { id_of, invited }
 import ./proposals {
   choice, confirm_day, propose_day, seen_plan, seen_tanker, standing, with_proposal,
 }
-import ./tankers { add_tanker, with_tank }
+import ./tankers { add_tanker, move_tanker, with_tank, with_tankers }
 import ./upkeep { tenure }
 
 test "a caretaker is mailed the day, the amount and a link" with scenarios {
@@ -285,5 +288,64 @@ test "two dispatchers who withdraw and move a tanker at once call it off once" w
     expect tasks.map(both, call => call.send()).count(reply => reply.status() == 200) == 1
     wait(20s)
     expect mails_saying(since, "mani", "Thu 4 Mar is off") == 1
+  })
+}
+
+// ## Mail that's refused
+
+// Has the relay refuse Mani's mail with this code, and take everyone else's.
+fn refuse_mani(code: Int) {
+  refusal = Behavior { response: :status(code), path: "mani@example.com" }
+  set_peer_behavior("smtp", refusal, optional: true)
+}
+
+fn take_all_mail() {
+  set_peer_behavior("smtp", Behavior { path: "mani@example.com" }, optional: true)
+  set_peer("smtp", :ok, optional: true)
+}
+
+test "a full mailbox delays a proposal's mail until its day has passed, and stops nobody else's"
+    with scenarios {
+  is_full_until_thursday = each(false, true)
+  play(() => {
+    ((_, devi, id), selvi) = (with_tankers([2], are_confirmed: true), joined("selvi"))
+    hers = add_building(selvi, "Palar Court")
+    read_twice(selvi, hers)
+    wait(20s)
+
+    since = checkpoint()
+    refuse_mani(552)
+    move_tanker(devi, id, position: 0, day: 3)
+    wait(3s)
+    if is_full_until_thursday {
+      propose_day(devi, hers, 4)
+      wait(20s)
+      expect mails_saying(since, "selvi", "12,000 L to Palar Court on Thu 4 Mar") == 1
+      move_clock(58h)
+      wait(15m)
+    }
+
+    expect since.outgoing_calls("MAIL mani@example.com").is_empty()
+    take_all_mail()
+    wait(30m)
+    expect mails_saying(since, "mani", "Tue 2 Mar is off") == 1
+    expect mails_saying(since, "mani", "Wed 3 Mar") == if is_full_until_thursday { 0 } else { 1 }
+  })
+}
+
+test "a proposal's mail outlasts an outage of over three days" with scenarios {
+  play(() => {
+    (mani, devi, id) = usual_people()
+    read_twice(mani, id)
+    set_peer("smtp", :down)
+    propose_day(devi, id, 7)
+    wait(20s)
+    move_clock(74h)
+    wait(15m)
+
+    since = checkpoint()
+    set_peer("smtp", :ok)
+    wait(15m)
+    expect mails_saying(since, "mani", "Sun 7 Mar") == 1
   })
 }
