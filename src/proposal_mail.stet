@@ -103,6 +103,9 @@ fn send_call_off(mailer: Mailer, site_url: Href, notice: Notice) {
 // Ends the text with a link to the building. If this fails, it's called again later. By then the
 // building may have another caretaker.
 fn send(mailer: Mailer, site_url: Href, building_id: Str, subject: Str, text: Str) {
+  // Nothing that goes wrong here is a reason to stop trying.
+  claim never uses jobs.give_up except [jobs.require_sent]
+
   building = database.state().buildings.get(building_id) else return
   caretaker = database.members().get(building.owner) else return
   if caretaker.disabled { return }

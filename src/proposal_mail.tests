@@ -349,3 +349,45 @@ test "a proposal's mail outlasts an outage of over three days" with scenarios {
     expect mails_saying(since, "mani", "Sun 7 Mar") == 1
   })
 }
+
+type RefusalCode = Int where 450 <= it <= 452 or 550 <= it <= 554
+
+// A relay that stalls is left out. It takes the mail and doesn't say so, so each try is a copy.
+type Obstacle = refusal(RefusalCode) | outage | crash
+type Days = Int where 0 <= it <= 4
+type Spells = List<(Obstacle, Days)> where it.size <= 4
+
+test "whatever stops a proposal's mail, and for however long, it goes if its day hasn't passed" (
+  spells: Spells,
+) with scenarios {
+  set_time_limit(5m)
+  play(() => {
+    (mani, devi, id) = usual_people()
+    read_twice(mani, id)
+    since = checkpoint()
+    set_peer("smtp", :down)
+    propose_day(devi, id, 7)
+    for (obstacle, days) in spells {
+      match obstacle {
+        :refusal(code) => {
+          refuse_mani(code)
+          set_peer("smtp", :ok, optional: true)
+        }
+        :outage => set_peer("smtp", :down, optional: true)
+        :crash => {
+          kill()
+          start([])
+        }
+      }
+
+      wait(12m)
+      move_clock(24h * days)
+      wait(12m)
+    }
+
+    take_all_mail()
+    wait(30m)
+    today = 1 + spells.sum(it => Int(it.1))
+    expect mails_saying(since, "mani", "Sun 7 Mar") == if today <= 7 { 1 } else { 0 }
+  })
+}
