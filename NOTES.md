@@ -27,6 +27,7 @@ Deliveries:
 - A delivery closes one tanker at most.
 - Planned water never counts as delivered. The chart, water now, daily use, the stage and "Empty on" go by what's recorded.
 - No tanker is on its way to a paused building.
+- A proposal's mail is given up only if its own tanker is withdrawn or proposed again, its day passes, its caretaker is disabled or its building is gone.
 
 What's saved:
 - A full load is never larger than the tank. Nor is a reading or a delivery, when it's entered.
@@ -86,7 +87,7 @@ What's saved:
 - For a building with a forecast and an open tanker, the card, its screen and the board say when the water runs out with the planned tankers. If the tank goes dry between two tankers, they give both times: the first dry spell that's still to come, and the end of the last tanker's water.
 - A building with tankers "needs a day" if any is declined or has a warning, or if the water runs out within 168 hours even with them. Otherwise it's "waiting for an answer" if any is unanswered.
 - One with none needs a day if it's dry or within 7 days of its window. A paused one does only for a warning.
-- A caretaker is mailed each proposal. A mail that's still waiting is dropped if its own tanker is withdrawn or proposed again, or its day passes.
+- A caretaker is mailed each proposal. That mail is tried until it goes or is given up as above, whatever stopped it and for however long. One caretaker's refused mail doesn't stop another's.
 - When a dispatcher withdraws a confirmed tanker for today or later, or moves it to another day, the caretaker is mailed that this one tanker is off, with the building and that day. That mail is tried until it goes, whatever is proposed later, and even once the day has passed.
 - The same goes for a confirmed tanker that was proposed again for its own day, and hasn't been answered since.
 - Nothing else about deliveries is mailed, such as withdrawing a tanker that was never confirmed for its day, or is declined, past or already recorded as delivered. Mail goes to whoever is the caretaker when it's sent, unless they're disabled or the building is gone.

@@ -57,11 +57,19 @@ pub fn call_off(edit tx: Tx, permit: Permit, proposal: Proposal) {
   }
 }
 
+// A relay's refusal can sound final when it's only a full mailbox.
+const until_sent = jobs.Options { give_up: :not_ever }
+
 // These two send mail until the server stops. account_mail.stet logs what's wrong with the
 // settings.
 pub fn send_proposals() {
   (mailer, site_url) = (mail_settings.mailer(), mail_settings.site_url()) catch _ { return }
-  Notices {}.run_calls(database, :one_peer, job => send_proposal(mailer, site_url, job.value))
+  Notices {}.run_calls(
+    database,
+    :one_peer,
+    job => send_proposal(mailer, site_url, job.value),
+    until_sent,
+  )
 }
 
 pub fn send_call_offs() {
@@ -70,7 +78,7 @@ pub fn send_call_offs() {
     database,
     :one_peer,
     job => send_call_off(mailer, site_url, job.value),
-    jobs.Options { give_up: :not_ever },
+    until_sent,
   )
 }
 
@@ -110,8 +118,7 @@ fn send(mailer: Mailer, site_url: Href, building_id: Str, subject: Str, text: St
   caretaker = database.members().get(building.owner) else return
   if caretaker.disabled { return }
 
-  address = smtp.Address.parse_international(caretaker.name)
-    else fail jobs.give_up(error.other("bad address"))
+  address = smtp.Address.parse_international(caretaker.name) else fail error.other("bad address")
   link: Href = "{site_url}/buildings/{building_id}"
   message = smtp.Mail {
     sender: smtp.Mailbox { name: "Room for a Tanker", address: mailer.sender },

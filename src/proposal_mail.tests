@@ -295,13 +295,9 @@ test "two dispatchers who withdraw and move a tanker at once call it off once" w
 
 // Has the relay refuse Mani's mail with this code, and take everyone else's.
 fn refuse_mani(code: Int) {
+  set_peer("smtp", :ok, optional: true)
   refusal = Behavior { response: :status(code), path: "mani@example.com" }
   set_peer_behavior("smtp", refusal, optional: true)
-}
-
-fn take_all_mail() {
-  set_peer_behavior("smtp", Behavior { path: "mani@example.com" }, optional: true)
-  set_peer("smtp", :ok, optional: true)
 }
 
 test "a full mailbox delays a proposal's mail until its day has passed, and stops nobody else's"
@@ -326,7 +322,7 @@ test "a full mailbox delays a proposal's mail until its day has passed, and stop
     }
 
     expect since.outgoing_calls("MAIL mani@example.com").is_empty()
-    take_all_mail()
+    set_peer("smtp", :ok, optional: true)
     wait(30m)
     expect mails_saying(since, "mani", "Tue 2 Mar is off") == 1
     expect mails_saying(since, "mani", "Wed 3 Mar") == if is_full_until_thursday { 0 } else { 1 }
@@ -369,10 +365,7 @@ test "whatever stops a proposal's mail, and for however long, it goes if its day
     propose_day(devi, id, 7)
     for (obstacle, days) in spells {
       match obstacle {
-        :refusal(code) => {
-          refuse_mani(code)
-          set_peer("smtp", :ok, optional: true)
-        }
+        :refusal(code) => refuse_mani(code)
         :outage => set_peer("smtp", :down, optional: true)
         :crash => {
           kill()
@@ -385,7 +378,8 @@ test "whatever stops a proposal's mail, and for however long, it goes if its day
       wait(12m)
     }
 
-    take_all_mail()
+    expect since.outgoing_calls("MAIL").is_empty()
+    set_peer("smtp", :ok, optional: true)
     wait(30m)
     today = 1 + spells.sum(it => Int(it.1))
     expect mails_saying(since, "mani", "Sun 7 Mar") == if today <= 7 { 1 } else { 0 }
