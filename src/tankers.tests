@@ -271,3 +271,33 @@ test "a day that's withdrawn after a lost reply can be proposed again" with scen
     expect answers(devi, id) == [(2, :awaited)]
   })
 }
+
+test "a tanker whose tank is dry from the start of its day has a warning and no hour"
+    with scenarios, test_tabs {
+  play(() => {
+    (mani, devi, id) = with_tankers([2, 4, 6])
+    mani.send(Server.proposals.decline(seen_tanker(mani, id), ""))
+    warning: Text =
+      "By the latest forecast, the tank runs dry before that day. It's dry from Sat 6 Mar, 12 am."
+    for address in ["/", "/buildings/{id}"] {
+      expect mani.open_tab(address).texts(css(".open:last-child p")) == ["12,000 L.", warning]
+    }
+
+    office = devi.open_tab("/runs")
+    expect office.texts(css(".run:last-child .amount")) == ["12,000 L"]
+    expect office.texts(css(".run:last-child .trouble")) == [warning]
+  })
+}
+
+test "a tank that runs dry in a day's first minute needs its tanker before 12:01 am"
+    with scenarios, test_tabs {
+  play(() => {
+    (mani, devi, id) = usual_people()
+    read_tank(mani, id, day: 0, litres: 16_002)
+    read_tank(mani, id, day: 1, litres: 10_002)
+    add_tanker(devi, id, 3)
+    expect mani.open_tab("/").texts(css(".open p"))
+      == ["12,000 L, in 2 days, best before 12:01 am."]
+    expect devi.open_tab("/runs").texts(css(".amount small")) == ["before 12:01 am"]
+  })
+}
