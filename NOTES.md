@@ -63,6 +63,7 @@ What's saved:
 - The caretaker sets the size of a full load, for each building.
 - The window's first and last days count, however little of each is inside it. The screens give the hour, as in "after 4 pm".
 - A tank that's empty on the stroke of midnight is empty on the day that then begins, and its window ends the day before. A window with no length, as when a load is as large as the tank, has the one day that it falls on.
+- A tanker whose tank is dry from the midnight that starts its day has its warning and no hour. Hours that end within a day's first minute end at "12:01 am". So a window with no length that falls on midnight is "from 12 am to 12:01 am", with no warning.
 - A tank is "running low" within 48 hours of empty. One whose last reading was empty is "dry" until a delivery, even with no forecast.
 - A new reading is asked for once the last is a week old.
 - A building can be given up to 30 open tankers, counting those that are declined or past. Each is proposed, answered, moved and withdrawn by itself.

@@ -29,10 +29,14 @@ pub fn is_today_or_tomorrow(day: time.Date, today: time.Date) -> Bool {
 
 // Says which part of a day is inside the window, if it opens or the tank runs dry on that day.
 pub fn Window.hours_on(self, day: time.Date) -> Text? {
+  if not @has(day) { return none }
+
+  // A deadline of "12 am" would be taken for the end of the day.
+  deadline = words.clock(max(@empty_at, chennai.midnight(day) + 1m))
   match (day == @first_day(), day == @empty_day()) {
-    (true, true) => "from {words.clock(@fits_at)} to {words.clock(@empty_at)}"
+    (true, true) => "from {words.clock(@fits_at)} to {deadline}"
     (true, false) => "after {words.clock(@fits_at)}"
-    (false, true) => "before {words.clock(@empty_at)}"
+    (false, true) => "before {deadline}"
     (false, false) => none
   }
 }
