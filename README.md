@@ -9,7 +9,7 @@ A Chennai water supplier's portal. It finds the days when a building's tank has 
 SPEC.md is the brief. NOTES.md has the rules, and any questions that the brief leaves open.
 
 ## Starting it
-It's written in Stet. Its tests and `stet run --watch` need Node 22.15 or later.
+It's written in Stet. Its tests and `stet run --watch` need Node 22.15 or later, and one test needs Chromium.
 
     ADMIN_EMAIL=you@example.com ADMIN_PASSWORD=choose-one stet run --watch
 
@@ -20,7 +20,7 @@ Open http://127.0.0.1:8081 and sign in as that admin, or create an account to be
     stet accept                       # records the saved types, after they change
 
 ## What's proved
-The proofs take Stet's libraries on trust, including the store, signing in and carrying calls between the page and the server. They're about calls that don't panic. No proof says what a screen draws, or that a form sends what was typed in it. REVIEWS.md has a case in which one doesn't.
+The proofs take Stet's libraries on trust, including the store, signing in and carrying calls between the page and the server. They're about calls that don't panic. No proof says what a screen draws, or that a form sends what was typed in it.
 
 Wherever a rule says that a tank has room, has water or is dry, that's by the forecast, which assumes steady use and knows only what was recorded.
 
@@ -81,9 +81,14 @@ Everything else. That includes:
 - That the days on offer are the first 28 that would be accepted. src/booking.tests compares them with trying every day.
 - That removing a delivery reopens its tanker with its answer, unless the building is paused, and that valid changes other than a confirmation are accepted. src/model.tests compares the main ones with a plain model, over generated steps.
 - Accounts, roles, who can be handed a building, when one can be removed, and the limits on names, counts and dates in NOTES.md.
-- Old screens, two people acting at once, lost replies and crashes.
+- That a form saves the amount and time that were entered, and that each opening of it saves one entry, even if replies are lost. src/entry_forms.tests draws both.
+- That a proposal's mail outlasts refusals, outages and crashes, and that one caretaker's refused mail doesn't stop another's.
+- That the words for a tanker's hours match its window. share/window.tests reads them back as a driver would.
+- Old screens, two people acting at once, other lost replies and crashes.
 
 Opening an earlier release's proposals was tried by hand, and has no test. Going back to a release with one tanker to a building takes a backup.
+
+A mail can arrive more than once, if the relay takes it and doesn't say so.
 
 Nothing checks whether the time that a reply takes gives anything away. The forecast hasn't been compared with real tanks.
 

@@ -1,4 +1,5 @@
 # Reviews
+Bugs 1 to 5 below have since been fixed. The owner has answered the question about an old reading with the limit of 45 days in NOTES.md, and settled the others as the program works.
 
 ## 8 January 2027, at 216416e
 
