@@ -81,8 +81,8 @@ pub view Field(label: Str, hint: Str = "", ...input) {
 }
 
 // After a lost reply, Stet takes a call with the same arguments for another try, even if the form
-// has been closed and opened since. This gives each opening an argument of its own, so put it in any
-// dialog whose call can rightly be made twice. The mutation takes it as `_form_id`, and ignores it.
+// has been closed and opened since. This gives each opening an argument of its own, so put it in
+// any dialog whose call can rightly be made twice. The mutation takes an unused `_form_id`.
 pub view FormId() {
   var id = Random.below(1 << 50)
 
