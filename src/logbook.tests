@@ -224,3 +224,22 @@ test "a tanker that a reading already shows is dated before it, and counted once
     expect office.texts(css(".figure")) == ["13,460 L", "2,000 L", "Thu 4 Mar", "Mon 8 Mar"]
   })
 }
+
+test "an entry that's made again after its removal's reply was lost can be removed again"
+    with scenarios, test_tabs {
+  kind = each(Kind.all)
+  play(() => {
+    (mani, devi, id) = usual_people()
+    tab = (if kind is :reading { mani } else { devi }).open_tab("/buildings/{id}")
+    for is_lost in [true, false] {
+      if kind is :reading { read_tank(mani, id, 1, 500) } else { deliver(devi, id, 1, 500) }
+      test_tabs.wait(5s)
+      tab.click(unbroken("Remove the {kind.name} of Mon 1 Mar, 8 am"))
+      if is_lost { tab.set_network(:lost_reply(test_server.every_time)) }
+      tab.click("Remove it")
+      test_tabs.wait(1m)
+      tab.set_network(:ok)
+      expect listed(mani, id).is_empty()
+    }
+  })
+}
