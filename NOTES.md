@@ -55,7 +55,7 @@ What's saved:
 - The form for a delivery asks which open tanker it was, or none. It starts on the stop that was pressed on the run sheet, or else on the first that isn't declined and whose day has come, or else on none.
 - That form suggests the chosen tanker's load. If its day has passed, it also suggests that day and asks for the time.
 - Once a date or a time has been typed for a delivery or a reading, nothing changes or hides either, such as picking another tanker or none, or midnight passing. Until then, the suggestions follow the tanker. Unticking the box above them clears them, and means just now.
-- A form that's opened afresh is a new entry, saved or refused by the usual rules, even if it reads the same as one whose reply was lost. The same goes for proposing a day and handing a building over.
+- A form that's opened afresh is a new entry, saved or refused by the usual rules, even if it reads the same as one whose reply was lost. The same goes for proposing a day, handing a building over, and removing an entry that was made again.
 - After a lost reply, pressing Save again in the form that's still open saves it once. If the form has been changed, or 23 hours have passed, that press is stopped and tells of the earlier try, and the next is a new entry.
 - A second reading for the same moment is refused, and so is a delivery within ten minutes of another.
 - Anyone may join. A dispatcher can disable a stranger's account and pause each of their buildings, but not remove one.

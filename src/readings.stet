@@ -45,7 +45,7 @@ export mutation add(
   db.add_reading(permit, at, Entry { litres, author_id: user.id })
 }
 
-export mutation remove(user: User, edit db: State, seen: Seen<Line>) {
+export mutation remove(user: User, edit db: State, seen: Seen<Line>, _form_id: Int = 0) {
   Line { building_id, at, .. } = seen.value
   permit = access.permit(db, user, building_id, :look_after)
   entry = db.reading(permit, at) else return

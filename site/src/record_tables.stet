@@ -86,6 +86,8 @@ view LineCell(building: Summary, line: Line, field: Str) {
 }
 
 view RemoveButton(line: Line, today: time.Date) {
+  // As with FormId, this tells its call from the one that removed an earlier entry just like it.
+  var id = Random.below(1 << 50)
   live decision = calls.deciding_on(line)
   live label = "Remove the {line.kind.name} of {words.moment(line.at, today)}"
 
@@ -103,8 +105,8 @@ view RemoveButton(line: Line, today: time.Date) {
     }
 
     match line.kind {
-      :reading => await Server.readings.remove(@decision.seen)
-      :delivery => await Server.deliveries.remove(@decision.seen)
+      :reading => await Server.readings.remove(@decision.seen, @id)
+      :delivery => await Server.deliveries.remove(@decision.seen, @id)
     }
   }
 
