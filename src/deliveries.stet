@@ -82,7 +82,13 @@ fn close(edit db: State, permit: Permit, chosen: Choice, at: Moment, today: time
   db.set_proposal(permit, chosen.id, Proposal { ..proposal, delivered_at: at })
 }
 
-export mutation remove(staff: Staff, edit db: State, edit tx: Tx, seen: Seen<Line>, _form_id: Int = 0) {
+export mutation remove(
+  staff: Staff,
+  edit db: State,
+  edit tx: Tx,
+  seen: Seen<Line>,
+  _form_id: Int = 0,
+) {
   Line { building_id, at, .. } = seen.value
   permit = access.permit(db, User.of_staff(staff), building_id, :dispatch)
   entry = db.delivery(permit, at) else return
