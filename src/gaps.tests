@@ -3,7 +3,6 @@ import test_tabs { css }
 import server/scenarios { TestClient }
 import ../share/chennai { march_at }
 import ./buildings
-import ./chart
 import ./logbook { cells, deliver, read_tank, usual_people }
 import ./main { play }
 import ./tankers { add_tanker, offered }

@@ -4,7 +4,7 @@ import calls
 
 pub type Role = caretaker | dispatcher | admin
 
-// The gap is for roles that you add later, since a saved rank can't change its meaning.
+// Accounts are saved with these ranks, so none can be renumbered.
 pub table Role.rank(self) -> Int {
   :caretaker  => 0
   :dispatcher => 1

@@ -1,5 +1,4 @@
-// The page. Each screen is a view with an address. To add one, write it in a file of its own and
-// import that file here.
+// The page's root, which imports each screen's file and has the claims about every Confirm button.
 import calls { CallError }
 import site
 import ../../share/words
@@ -30,7 +29,6 @@ claim before Server.proposals.confirm_all(sent) {
   }
 }
 
-// The page's settings, which an ordinary app leaves as they are.
 const config = site.Config {}
 
 // This takes a screen's place if there's no such address, or if a query that the screen awaits is
