@@ -1,5 +1,4 @@
-import ./chennai { march, march_at }
-import ./words
+import ./test_dates { march, march_at }
 
 // Returns the minute of the day that a driver takes a time such as "4:30 pm" for. To them, a
 // deadline of 12 am is the end of the day.

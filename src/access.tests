@@ -2,22 +2,24 @@ import calls { Edit, Seen }
 import server/access_test { Customer }
 import server/scenarios { TestClient, anonymous }
 import server/two_worlds
-import ../share/chennai { march }
-import ./account { joined, signed_in }
-import ./buildings { Details, add_building, kaveri }
-import ./confirm_all { seen_batch }
-import ./deliveries
-import ./logbook { Line, deliver, read_twice }
-import ./main { play }
-import ./people { invited }
-import ./proposals {
-  Batch, Question, choice, confirm_day, propose_day, seen_plan, seen_tanker, with_proposal,
-}
-import ./readings
+import ../share/test_dates { march }
+import ./buildings
 import ./chart
-import ./workings
-import ./upkeep { tenure }
+import ./deliveries
+import ./helpers {
+  add_building, choice, confirm_day, deliver, invited, joined, propose_day, read_twice, seen_batch,
+  seen_plan, seen_tanker, signed_in, tenure, with_proposal,
+}
+import ./logbook { Line }
+import ./main { play }
+import ./people
+import ./proposals { Batch, Question }
+import ./readings
+import ./samples { kaveri }
 import ./schedule
+import ./state { Details }
+import ./upkeep
+import ./workings
 
 // This fails if a user can see or change what's another's, or use what's only for staff. It finds
 // each export by itself.

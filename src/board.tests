@@ -1,49 +1,16 @@
 // The dispatcher's board, with a building in each state. It's Monday 1 March.
 import calls { Seen }
 import test_tabs { BrowserTab, css }
-import server/scenarios { TestClient, move_clock }
-import ../share/words { unbroken }
-import ./account { joined, signed_in }
-import ./buildings { add_building }
-import ./closing { with_two_a_day }
-import ./logbook { deliver, read_tank }
+import server/scenarios { move_clock }
+import ../share/test_dates { unbroken }
+import ./helpers {
+  add_read, add_tanker, busy_week, confirm_day, invited, joined, read_tank, seen_tanker, signed_in,
+  with_proposal, with_tank, with_tankers, with_two_a_day,
+}
+import ./logbook
 import ./main { play }
-import ./people { invited }
-import ./proposals { confirm_day, propose_day, seen_tanker, with_proposal }
+import ./proposals
 import ./readings
-import ./state { PlaceName }
-import ./tankers { add_tanker, with_tank, with_tankers }
-import ./usage { Litres }
-
-// Adds a building that was read on 26 and 28 February.
-fn add_read(caretaker: TestClient, name: PlaceName, first: Litres, second: Litres) -> Text {
-  id = add_building(caretaker, name)
-  read_tank(caretaker, id, day: -2, litres: first)
-  read_tank(caretaker, id, day: 0, litres: second)
-  id
-}
-
-// Returns the dispatcher. Each comment gives a building's window, in March.
-pub fn busy_week() -> TestClient {
-  (mani, devi, _) = with_proposal()  // Kaveri Flats, 3 to 7
-  _ = add_building(mani, "Adyar Nest")
-  _ = add_read(mani, "Vaigai Towers", 8_000, 1_000)    // It ran dry yesterday.
-  _ = add_read(mani, "Bhavani Villa", 20_000, 19_000)  // From the 22nd
-
-  palar = add_read(mani, "Palar Court", 9_000, 5_000)  // Until the 2nd
-  propose_day(devi, palar, 1)
-  confirm_day(mani, palar)
-
-  noyyal = add_read(mani, "Noyyal House", 11_000, 9_000)  // 1 to 9
-  propose_day(devi, noyyal, 2)
-  mani.send(Server.proposals.decline(seen_tanker(mani, noyyal), ""))
-
-  cooum = add_read(mani, "Cooum View", 19_000, 15_000)  // 6 to 10, after this delivery
-  propose_day(devi, cooum, 4)
-  confirm_day(mani, cooum)
-  deliver(devi, cooum, day: 1, litres: 6_000)
-  devi
-}
 
 test "the board has the most urgent first, and says what each needs" with scenarios, test_tabs {
   play(() => {

@@ -1,8 +1,8 @@
 // It's Monday 1 March at 2:30 pm.
-import ../share/chennai { march }
-import ./schedule { afternoon, offers_for, tank_with }
-import ./state { Answer, Volume }
+import ../share/test_dates { march }
 import ./forecast
+import ./samples { afternoon, offers_for, tank_with }
+import ./state { Answer, Volume }
 import ./usage
 
 // Returns days of March, counting on past its end. The tankers' ids are "0", "1" and so on.

@@ -1,23 +1,11 @@
 import test_tabs { BrowserTab, css, open_tab }
-import server/scenarios { TestClient }
-import ./account { join_by_form, joined, signed_in }
-import ./logbook { read_twice, usual_people }
+import server/scenarios
+import ./helpers {
+  add_building, invited, join_by_form, joined, read_twice, signed_in, usual_people,
+}
 import ./main { play }
-import ./people { invited }
-
-// Most tests use this building. A load fits once its tank is down to 8,000 L.
-pub const kaveri = Details {
-  name: "Kaveri Flats",
-  area: "Velachery",
-  address: "12, 3rd Main Road",
-  phone: "98400 12345",
-  tank: 20_000,
-  load: 12_000,
-}
-
-pub fn add_building(caretaker: TestClient, name: state.PlaceName = "Kaveri Flats") -> Text {
-  caretaker.send(Server.buildings.add(Details { ..kaveri, name }))
-}
+import ./people
+import ./samples { kaveri }
 
 fn fill_in(tab: BrowserTab, tank: Str, load: Str) {
   tab.type("Building name", "Kaveri Flats")

@@ -1,9 +1,9 @@
 import test_tabs { css }
 import server/scenarios
-import ../share/chennai { march_at }
-import ./logbook { deliver, read_tank, usual_people }
+import ../share/test_dates { march_at }
+import ./helpers { deliver, read_tank, usual_people }
 import ./main { play }
-import ./usage { delivery, reading }
+import ./samples { delivery, reading }
 
 test "the line lies along the bottom while the tank is dry" {
   levels = steps(reading(1, 4_000), [delivery(6, 12_000)], daily: 2_000, tank: 20_000)

@@ -3,30 +3,22 @@ import calls { Seen }
 import tasks
 import test_tabs { css, wait }
 import server/scenarios { TestClient, checkpoint, move_clock }
-import ../share/chennai { march }
-import ../share/words { unbroken }
-import ./account { signed_in }
-import ./deliveries
-import ./logbook { deliver, read_tank, when }
-import ./main { play }
-import ./people { invited }
-import ./proposals { choice, confirm_day, seen_tanker }
-import ./tankers {
-  add_tanker, answers, in_words, move_tanker, offered, runs_out, with_tank, with_tankers,
-}
-import ./upkeep
+import ../share/chennai
+import ../share/test_dates { march, unbroken }
 import ./buildings
-
-pub const which = "Which tanker was this?"
+import ./deliveries
+import ./helpers {
+  add_tanker, answers, choice, confirm_day, deliver, in_words, invited, move_tanker, offered,
+  option, read_tank, runs_out, seen_tanker, signed_in, when, which, with_tank, with_tankers,
+  with_two_a_day,
+}
+import ./logbook
+import ./main { play }
+import ./proposals
+import ./upkeep
 
 fn remove_last_delivery(dispatcher: TestClient, id: Str) {
   dispatcher.send(Server.deliveries.remove(Seen.of(dispatcher.send(Server.logbook.lines(id))[0])))
-}
-
-// Returns the value that the form's option for this tanker has.
-pub fn option(reader: TestClient, id: Str, position: Int) -> Text {
-  chosen = choice(reader, id, position) else panic("no such tanker")
-  "{chosen.id} {chosen.day}"
 }
 
 fn room_from(reader: TestClient, id: Str) -> List<Text> {
@@ -55,20 +47,6 @@ test "a delivery that's none of the tankers closes none, and warns about the one
     expect mani.send(Server.upkeep.set_paused(id, true)) fails e
       and e.message.contains(unbroken("Thu 4 Mar has to be declined"))
   })
-}
-
-// The building uses 30,000 L a day, and has two tankers for each of Monday and Tuesday.
-pub fn with_two_a_day() -> (TestClient, TestClient, Text) {
-  (mani, devi, id) = with_tank(40_000)
-  read_tank(mani, id, day: 0, litres: 36_000)
-  read_tank(mani, id, day: 1, litres: 30_000)
-  for hour in [14, 20] { deliver(devi, id, day: 0, litres: 12_000, hour) }
-  for day in [1, 2] {
-    for _ in 0..2 { add_tanker(devi, id, day) }
-    expect add_tanker(devi, id, day) fails e and e.message.contains("won't fit")
-  }
-
-  (mani, devi, id)
 }
 
 test "of two tankers on one day, a delivery closes one, and the rest keep their windows"

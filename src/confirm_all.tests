@@ -3,26 +3,19 @@
 import calls { Edit, Seen }
 import tasks
 import test_tabs { BrowserTab, css, wait }
-import server/scenarios { TestClient, becomes_true, checkpoint, kill, move_clock, start }
-import ../share/chennai { march, march_at }
-import ../share/words { unbroken }
-import ./account { joined, signed_in }
-import ./buildings { Details, add_building, kaveri }
-import ./closing { with_two_a_day }
+import server/scenarios { becomes_true, checkpoint, kill, move_clock, start }
+import ../share/test_dates { march, march_at, unbroken }
+import ./buildings
 import ./deliveries
-import ./logbook { read_tank }
-import ./main { play }
-import ./proposal_mail { mails_saying }
-import ./proposals { Batch, choice, confirm_day, seen_plan, seen_tanker }
-import ./summary
-import ./tankers { add_tanker, answers, move_tanker, runs_out, with_tankers }
-import ./state
-
-// Returns the tankers at these positions, as a screen would send them back.
-pub fn seen_batch(reader: TestClient, id: Str, positions: [Int]) -> Seen<Batch> {
-  tankers = reader.send(Server.buildings.one(id)).schedule.tankers
-  Seen.of(Batch { building_id: id, offers: positions.map(i => tankers[i].offer) })
+import ./helpers {
+  add_building, add_tanker, answers, choice, confirm_day, joined, mails_saying, move_tanker,
+  read_tank, runs_out, seen_batch, seen_plan, seen_tanker, signed_in, with_tankers, with_two_a_day,
 }
+import ./main { play }
+import ./proposals { Batch }
+import ./samples { kaveri }
+import ./state { Details }
+import ./summary
 
 test "a batch is confirmed, outlasts a crash and changes nothing else" with scenarios {
   play(() => {

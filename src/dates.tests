@@ -1,18 +1,22 @@
 // A date has its year exactly when that isn't Chennai's current one.
-import test_tabs { css }
-import server/scenarios { checkpoint, move_clock, wait }
-import ../share/chennai { march, march_at }
+import test_tabs { css, wait }
+import server/scenarios { checkpoint, move_clock }
+import ../share/chennai
+import ../share/test_dates { march, march_at, unbroken }
 import ../share/words
-import ../share/words { unbroken }
-import ./account { joined, signed_in }
-import ./buildings { Details, add_building, kaveri }
-import ./logbook { When, deliver, read_tank, usual_people, when }
-import ./main { play }
-import ./people { invited }
-import ./proposals { confirm_day, first_id, propose_day, seen_plan, seen_tanker }
-import ./upkeep
-import ./readings
+import ./buildings
 import ./deliveries
+import ./helpers {
+  add_building, confirm_day, deliver, first_id, invited, joined, propose_day, read_tank, seen_plan,
+  seen_tanker, signed_in, usual_people, when,
+}
+import ./logbook { When }
+import ./main { play }
+import ./proposals
+import ./readings
+import ./samples { kaveri }
+import ./state { Details }
+import ./upkeep
 
 test "a window in October of next year doesn't read as this year's" with scenarios, test_tabs {
   play(() => {

@@ -1,14 +1,13 @@
 // Tankers that found the tank dry. It's Monday 1 March, and each figure was worked out by hand.
 import test_tabs { css }
 import server/scenarios { TestClient, kill, start }
-import ../share/chennai { march_at }
+import ../share/test_dates { march_at }
+import ./buildings
 import ./chart
-import ./logbook { cells, deliver, read_tank, usual_people }
+import ./helpers { cells, deliver, propose_day, read_tank, usual_people }
 import ./main { play }
-import ./proposals { propose_day }
 import ./readings
 import ./workings
-import ./buildings
 
 // Returns the daily use, when a load fits, and when the tank is empty.
 fn figures(reader: TestClient, id: Str) -> (Int, Moment, Moment)? {

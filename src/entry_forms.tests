@@ -1,15 +1,14 @@
 // What the forms for a reading and a delivery save. It's Monday 1 March at 2:30 pm.
 import test_tabs { BrowserTab, css, wait }
 import server/scenarios { TestClient, move_clock }
-import ../share/chennai { march, march_at }
+import ../share/test_dates { march, march_at, unbroken }
 import ../share/words
-import ../share/words { unbroken }
-import ./account { signed_in }
-import ./closing { option, which }
-import ./logbook { Kind, press_unheard, read_tank }
-import ./main { play }
-import ./tankers { answers, with_tank, with_tankers }
 import ./buildings
+import ./helpers {
+  answers, option, press_unheard, read_tank, signed_in, which, with_tank, with_tankers,
+}
+import ./logbook { Kind }
+import ./main { play }
 
 const record = "Record a delivery to Kaveri Flats"
 

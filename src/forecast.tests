@@ -1,5 +1,5 @@
-import ../share/chennai { march, march_at }
-import ./usage { Reading, delivery, reading }
+import ../share/test_dates { march, march_at }
+import ./samples { delivery, reading }
 
 // These tests use a 20,000 L tank and a 12,000 L load.
 fn outlook_of(readings: List<Reading>, deliveries: List<Delivery> = []) -> Outlook {

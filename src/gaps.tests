@@ -1,11 +1,10 @@
 // Long gaps between a caretaker's readings. It's Monday 1 March, and day 0 is Sunday 28 February.
 import test_tabs { css }
 import server/scenarios { TestClient }
-import ../share/chennai { march_at }
+import ../share/test_dates { march_at }
 import ./buildings
-import ./logbook { cells, deliver, read_tank, usual_people }
+import ./helpers { add_tanker, cells, deliver, offered, read_tank, usual_people }
 import ./main { play }
-import ./tankers { add_tanker, offered }
 
 fn daily_use(reader: TestClient, id: Str) -> Int? {
   reader.send(Server.buildings.one(id)).outlook.forecast()?.usage.daily

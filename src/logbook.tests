@@ -1,62 +1,13 @@
 import calls { Seen }
 import tasks
 import test_server
-import test_tabs { BrowserTab, css }
+import test_tabs { css }
 import server/scenarios { TestClient, kill, start }
-import ../share/chennai { march }
-import ../share/words { unbroken }
-import ./account { joined }
-import ./buildings { add_building }
+import ../share/test_dates { march, unbroken }
 import ./deliveries
+import ./helpers { add_building, cells, deliver, invited, read_tank, read_twice, usual_people }
 import ./main { play }
-import ./people { invited }
 import ./readings
-import ./state { Volume }
-import ./usage { Litres }
-
-// Returns Mani the caretaker, Devi the dispatcher, and the id of Mani's building, Kaveri Flats.
-pub fn usual_people() -> (TestClient, TestClient, Text) {
-  mani = joined("mani")
-  id = add_building(mani)
-  (mani, invited("devi", :dispatcher).0, id)
-}
-
-pub fn when(day: Int, hour: Int) -> When {
-  When { day: march(day), clock: time.TimeOfDay.of(hour, 0, 0) else panic("no such hour") }
-}
-
-pub fn read_tank(caretaker: TestClient, id: Str, day: Int, litres: Litres, hour: Int = 8) {
-  caretaker.send(Server.readings.add(id, litres, when(day, hour)))
-}
-
-pub fn deliver(
-  dispatcher: TestClient,
-  id: Str,
-  day: Int,
-  litres: Volume,
-  hour: Int = 8,
-  was_dry: Bool = false,
-  tanker: deliveries.Choice? = none,
-) {
-  dispatcher.send(Server.deliveries.record(id, litres, when(day, hour), was_dry, tanker))
-}
-
-// This comes to 2,000 L a day. A load fits at 8 pm on Wed 3 March, and the tank is empty at 8 pm on
-// Sun 7 March.
-pub fn read_twice(caretaker: TestClient, id: Str) {
-  read_tank(caretaker, id, day: -2, litres: 19_000)
-  read_tank(caretaker, id, day: 0, litres: 15_000)
-}
-
-// Presses a form's button, and loses every reply until the page has stopped trying.
-pub fn press_unheard(tab: BrowserTab, button: Str) {
-  tab.set_network(:lost_reply(test_server.every_time))
-  tab.click(button)
-  test_tabs.wait(1m)
-  tab.set_network(:ok)
-  test_tabs.wait(5s)
-  expect tab.has_text(css("dialog"), "This may or may not have been saved.")
-}
 
 fn listed(reader: TestClient, id: Str) -> List<Text> {
   reader.send(Server.logbook.lines(id)).map(it => "{it.kind.name} {it.litres} {it.author}")
@@ -171,11 +122,6 @@ test "a reading that's sent again after a crash is saved once" with scenarios {
     same_call.send(Server.readings.add(id, 9_000, none))
     expect listed(mani, id) == ["reading 9000 mani"]
   })
-}
-
-// Returns the cells of a table's row, counting from 1.
-pub fn cells(tab: BrowserTab, row: Int) -> List<Text> {
-  tab.texts(css("tbody tr:nth-child({row}) > *"))
 }
 
 test "a delivery moves the caretaker's forecast, and removing it moves it back"

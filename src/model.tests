@@ -2,20 +2,21 @@
 // and compares what's accepted and what's then shown. The model calls none of the server's code.
 import calls { Edit, Seen }
 import server/scenarios { TestClient, checkpoint, kill, move_clock, set_peer, start, wait }
-import ../share/chennai { march, march_at }
-import ./account { joined, signed_in }
-import ./buildings { Details, add_building, kaveri }
-import ./confirm_all { seen_batch }
+import ../share/test_dates { march, march_at }
+import ./buildings
 import ./deliveries
-import ./logbook { deliver, read_tank, read_twice, usual_people }
+import ./helpers {
+  add_building, add_tanker, choice, confirm_day, deliver, joined, mails_saying, move_tanker,
+  offered, read_tank, read_twice, seen_batch, seen_tanker, signed_in, usual_people,
+}
+import ./logbook
 import ./main { play }
-import ./proposal_mail { mails_saying }
-import ./proposals { choice, confirm_day, seen_tanker }
+import ./proposals
 import ./readings
-import ./state { Answer }
-import ./tankers { add_tanker, move_tanker, offered }
-import ./upkeep
+import ./samples { kaveri }
+import ./state { Answer, Details }
 import ./summary
+import ./upkeep
 
 type Thousands = Int where 0 <= it <= 21
 type HoursAgo = Int where -1 <= it <= 100

@@ -1,20 +1,20 @@
 import calls { Seen }
 import tasks
 import server/scenarios {
-  Behavior, Checkpoint, checkpoint, kill, move_clock, set_peer, set_peer_behavior, start, wait,
+  Behavior, checkpoint, kill, move_clock, set_peer, set_peer_behavior, start, wait,
 }
-import ../share/chennai { march }
-import ./account { joined, signed_in }
-import ./buildings { add_building }
+import ../share/test_dates { march }
 import ./deliveries
-import ./logbook { deliver, read_tank, read_twice, usual_people }
-import ./main { play }
-import ./people { id_of, invited }
-import ./proposals {
-  choice, confirm_day, propose_day, seen_plan, seen_tanker, standing, with_proposal,
+import ./helpers {
+  add_building, add_tanker, choice, confirm_day, deliver, id_of, invited, joined, mails_saying,
+  move_tanker, propose_day, read_tank, read_twice, seen_plan, seen_tanker, signed_in, standing,
+  tenure, usual_people, with_proposal, with_tank, with_tankers,
 }
-import ./tankers { add_tanker, move_tanker, with_tank, with_tankers }
-import ./upkeep { tenure }
+import ./logbook
+import ./main { play }
+import ./people
+import ./proposals
+import ./upkeep
 
 test "a caretaker is mailed the day, the amount and a link" with scenarios {
   play(() => {
@@ -109,11 +109,6 @@ test "no mail goes for a tanker that's withdrawn by removing a paused building's
 }
 
 // ## Tankers that are called off
-
-// Returns how many of the mails to this person have this text.
-pub fn mails_saying(since: Checkpoint, name: Str, text: Str) -> Int {
-  since.outgoing_calls("MAIL {name}@example.com").count(it => it.body.contains(text))
-}
 
 test "a caretaker hears that a withdrawn tanker is off, despite an outage and a later proposal"
     with scenarios {

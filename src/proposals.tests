@@ -2,62 +2,20 @@
 import tasks
 import test_tabs { css, wait }
 import server/scenarios { TestClient, checkpoint, kill, move_clock, start }
-import ../share/chennai { march }
-import ../share/words { unbroken }
-import ./account { signed_in }
-import ./buildings { add_building, kaveri }
+import ../share/test_dates { march, unbroken }
+import ./buildings
 import ./deliveries
-import ./logbook { deliver, read_tank, read_twice, usual_people }
+import ./helpers {
+  add_building, choice, confirm_day, deliver, first_id, propose_day, read_tank, read_twice,
+  seen_plan, seen_tanker, signed_in, standing, usual_people, with_proposal,
+}
+import ./logbook
 import ./main { play }
 import ./readings
-
-pub fn seen_plan(reader: TestClient, id: Str) -> Seen<Plan> {
-  Seen.of(reader.send(Server.buildings.one(id)).plan)
-}
-
-// Returns the tanker at this position among the building's, as a screen would send it back.
-pub fn seen_tanker(reader: TestClient, id: Str, position: Int = 0) -> Seen<Question> {
-  shown = reader.send(Server.buildings.one(id))
-  offer = shown.schedule.tankers[position].offer
-  Seen.of(Question { building_id: id, load: shown.plan.load, offer })
-}
-
-pub fn first_id(reader: TestClient, id: Str) -> Text? { choice(reader, id)?.id }
-
-// Moves the building's first tanker, or adds one if it has none.
-pub fn propose_day(dispatcher: TestClient, id: Str, day: Int) {
-  dispatcher.send(
-    Server.proposals.propose(seen_plan(dispatcher, id), first_id(dispatcher, id), march(day))
-  )
-}
-
-pub fn confirm_day(caretaker: TestClient, id: Str, position: Int = 0) {
-  caretaker.send(Server.proposals.confirm(seen_tanker(caretaker, id, position)))
-}
-
-// The tanker at this position, as the form for a delivery sends it.
-pub fn choice(reader: TestClient, id: Str, position: Int = 0) -> deliveries.Choice? {
-  offer = try reader.send(Server.buildings.one(id)).schedule.tankers.get(position)?.offer
-  deliveries.Choice { id: offer.id, day: offer.terms.day }
-}
-
-// Returns the open proposal's day of the month, and its answer.
-pub fn standing(reader: TestClient, id: Str) -> (Int, state.Answer)? {
-  offers = seen_plan(reader, id).value.offers
-  expect offers.size <= 1
-  offers.first().map(it => (Int(it.terms.day.day), copy it.answer))
-}
+import ./samples { kaveri }
 
 fn warning(reader: TestClient, id: Str) -> schedule.Trouble? {
   reader.send(Server.buildings.one(id)).schedule.tankers.first()?.trouble
-}
-
-// The usual people, with a tanker proposed for Thursday 4 March.
-pub fn with_proposal() -> (TestClient, TestClient, Text) {
-  (mani, devi, id) = usual_people()
-  read_twice(mani, id)
-  propose_day(devi, id, 4)
-  (mani, devi, id)
 }
 
 test "a day can be proposed only in the window, and only until it has passed" with scenarios {

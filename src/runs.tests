@@ -1,14 +1,17 @@
 import calls { Edit }
 import test_tabs { BrowserTab, css }
 import server/scenarios { move_clock }
-import ../share/chennai { march, march_at }
-import ../share/words { unbroken }
-import ./account { joined, signed_in }
-import ./board { busy_week }
-import ./buildings { Details, kaveri }
-import ./logbook { read_tank, read_twice, usual_people }
+import ../share/chennai
+import ../share/test_dates { march, march_at, unbroken }
+import ./buildings
+import ./helpers {
+  busy_week, confirm_day, joined, propose_day, read_tank, read_twice, signed_in, usual_people,
+  with_proposal,
+}
+import ./logbook
 import ./main { play }
-import ./proposals { confirm_day, propose_day, with_proposal }
+import ./samples { kaveri }
+import ./state { Details }
 
 test "the run sheet totals each day's tankers, and drops one that's delivered"
     with scenarios, test_tabs {

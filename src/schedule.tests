@@ -1,21 +1,6 @@
 // It's Monday 1 March at 2:30 pm, and each figure was worked out by hand.
-import ../share/chennai { march, march_at }
-
-pub fn afternoon() -> Moment { march_at(1, 14) + 30m }
-
-// A tank that held this much at 8 am.
-pub fn tank_with(litres: usage.Litres, daily: Rate, size: Volume = 20_000) -> Tank {
-  supply = Supply { start: Level { at: march_at(1, 8), litres }, daily }
-  Tank { size, load: 12_000, supply, is_dry: litres == 0 }
-}
-
-// They were proposed in this order.
-pub fn offers_for(days: [Int]) -> List<Offer> {
-  List.filled_by(days.size, i => {
-    terms = Terms { day: march(days[i]), litres: 12_000, made_at: march_at(1, 9) + 1m * i }
-    Offer { id: "{i}", terms, answer: :awaited }
-  })
-}
+import ../share/test_dates { march_at }
+import ./samples { afternoon, offers_for, tank_with }
 
 fn troubles(tank: Tank, offers: [Offer], now: Moment = afternoon()) -> List<Trouble?> {
   tank.schedule(offers, now).tankers.map(it => it.trouble)

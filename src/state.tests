@@ -1,7 +1,7 @@
 // These tests break each rule in rules.stet on purpose. The mutations never do, so nothing else
 // would notice if a rule were weakened or removed.
-import ../share/chennai { march, march_at }
-import ./buildings { kaveri }
+import ../share/test_dates { march, march_at }
+import ./samples { kaveri }
 
 // Mani looks after the building "k". Selvi is another caretaker, and Devi is a dispatcher.
 type Person = mani | selvi | devi

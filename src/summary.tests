@@ -1,11 +1,11 @@
 // What a caretaker's card shows. Each figure here was worked out by hand.
 import test_tabs { BrowserTab, css }
 import server/scenarios { move_clock }
-import ../share/chennai { march_at }
-import ./account { signed_in }
-import ./logbook { deliver, read_tank, read_twice, usual_people }
-import ./main { play }
+import ../share/test_dates { march_at }
 import ./buildings
+import ./helpers { deliver, read_tank, read_twice, signed_in, usual_people }
+import ./logbook
+import ./main { play }
 
 fn enter_reading(tab: BrowserTab, litres: Str, date: Str) {
   tab.click("Add a reading for Kaveri Flats")

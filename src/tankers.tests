@@ -2,67 +2,17 @@
 import calls { Edit }
 import tasks
 import test_tabs { css, wait }
-import time
-import server/scenarios { TestClient, checkpoint, set_peer }
-import ../share/chennai { march }
-import ../share/words
-import ../share/words { unbroken }
-import ./account { joined }
-import ./buildings { Details, kaveri }
-import ./logbook { press_unheard, read_tank, usual_people }
+import server/scenarios { checkpoint, set_peer }
+import ../share/test_dates { march, unbroken }
+import ./buildings
+import ./helpers {
+  add_tanker, answers, confirm_day, invited, mails_saying, move_tanker, offered, press_unheard,
+  read_tank, runs_out, seen_plan, seen_tanker, usual_people, with_tankers,
+}
 import ./main { play }
-import ./people { invited }
-import ./proposal_mail { mails_saying }
-import ./proposals { confirm_day, seen_plan, seen_tanker }
-import ./state { Answer, Volume }
-
-// Returns Mani, Devi and a building with this tank, which has no readings yet.
-pub fn with_tank(tank: Volume) -> (TestClient, TestClient, Text) {
-  mani = joined("mani")
-  id = mani.send(Server.buildings.add(Details { ..kaveri, tank }))
-  (mani, invited("devi", :dispatcher).0, id)
-}
-
-// Kaveri Flats uses 6,000 L a day. Its own window is from Tuesday at 8 am to Wednesday at 4 pm.
-pub fn with_tankers(days: [Int], are_confirmed: Bool = false) -> (TestClient, TestClient, Text) {
-  (mani, devi, id) = usual_people()
-  read_tank(mani, id, day: 0, litres: 20_000)
-  read_tank(mani, id, day: 1, litres: 14_000)
-  for position, day in days {
-    add_tanker(devi, id, day)
-    if are_confirmed { confirm_day(mani, id, position) }
-  }
-
-  (mani, devi, id)
-}
-
-pub fn add_tanker(dispatcher: TestClient, id: Str, day: Int) {
-  dispatcher.send(Server.proposals.propose(seen_plan(dispatcher, id), none, march(day)))
-}
-
-pub fn move_tanker(dispatcher: TestClient, id: Str, position: Int, day: Int) {
-  moved_id = seen_tanker(dispatcher, id, position).value.offer.id
-  dispatcher.send(Server.proposals.propose(seen_plan(dispatcher, id), moved_id, march(day)))
-}
-
-fn day_of_march(day: time.Date) -> Int { time.days_between(march(0), day) }
-
-pub fn offered(dispatcher: TestClient, id: Str, moved_id: Text? = none) -> List<Int> {
-  dispatcher.send(Server.proposals.choices(id, moved_id))
-    .map(it => day_of_march(it.offer.terms.day))
-}
-
-// Returns each open tanker's day and answer.
-pub fn answers(reader: TestClient, id: Str) -> List<(Int, Answer)> {
-  tankers = reader.send(Server.buildings.one(id)).schedule.tankers
-  tankers.map(it => (day_of_march(it.offer.terms.day), copy it.offer.answer))
-}
-
-pub fn in_words(at: Moment?) -> Text { words.plain(words.moment(at else return "", march(1))) }
-
-pub fn runs_out(reader: TestClient, id: Str) -> Text {
-  in_words(reader.send(Server.buildings.one(id)).schedule.runs_out_at())
-}
+import ./proposals
+import ./samples { kaveri }
+import ./state { Details }
 
 test "tankers are added one after another, each in its own window" with scenarios, test_tabs {
   play(() => {

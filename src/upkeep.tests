@@ -1,19 +1,19 @@
 import calls { Edit }
 import test_tabs { css }
 import server/scenarios
-import ../share/words { unbroken }
-import ./account { signed_in }
-import ./buildings { add_building, kaveri }
+import ../share/test_dates { unbroken }
+import ./buildings
 import ./deliveries
-import ./logbook { deliver, press_unheard, read_tank, read_twice, usual_people }
-import ./main { play }
-import ./people { id_of, invited }
-import ./proposals { choice, confirm_day, propose_day, seen_tanker, standing, with_proposal }
-import ./runs
-
-pub fn tenure(building_id: Str, caretaker: Str) -> Seen<Tenure> {
-  Seen.of(Tenure { building_id, caretaker_id: id_of(signed_in("admin"), caretaker) })
+import ./helpers {
+  add_building, choice, confirm_day, deliver, id_of, invited, press_unheard, propose_day, read_tank,
+  read_twice, seen_tanker, standing, tenure, usual_people, with_proposal,
 }
+import ./logbook
+import ./main { play }
+import ./people
+import ./proposals
+import ./runs
+import ./samples { kaveri }
 
 test "a building that's handed over leaves one caretaker's screen for another's"
     with scenarios, test_tabs {

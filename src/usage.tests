@@ -1,12 +1,5 @@
-import ../share/chennai { march_at }
-
-pub fn reading(day: Int, litres: Litres, hour: Int = 8) -> Reading {
-  Reading { at: march_at(day, hour), litres }
-}
-
-pub fn delivery(day: Int, litres: Litres, hour: Int = 8) -> Delivery {
-  Delivery { at: march_at(day, hour), litres }
-}
+import ../share/test_dates { march_at }
+import ./samples { delivery, reading }
 
 fn daily(readings: List<Reading>, deliveries: List<Delivery> = []) -> Int? {
   History { readings, deliveries }.usage()?.daily

@@ -1,9 +1,9 @@
 import test_tabs { css }
 import server/scenarios
-import ../share/words { unbroken }
-import ./logbook { cells, deliver, read_tank, usual_people }
-import ./main { play }
+import ../share/test_dates { unbroken }
 import ./chart
+import ./helpers { cells, deliver, read_tank, usual_people }
+import ./main { play }
 
 test "the sums show each delivery, and which spans were left out" with scenarios, test_tabs {
   play(() => {

@@ -1,0 +1,308 @@
+// What the scenes share. A scene begins on Monday 1 March 2027, at 2:30 pm in Chennai. Each `day`
+// here is a day of that March, so day 0 is Sunday 28 February.
+import calls { Seen }
+import test_server
+import test_tabs { BrowserTab, css }
+import time
+import server/scenarios {
+  Checkpoint, Reply, TestClient, anonymous, as_user, becomes_true, checkpoint, last_as_reply,
+}
+import ../share/test_dates { march }
+import ../share/words
+import ./account
+import ./buildings
+import ./deliveries
+import ./logbook { When }
+import ./people
+import ./proposals { Batch, Plan, Question }
+import ./readings
+import ./reset
+import ./roles { Role }
+import ./samples { kaveri }
+import ./state { Answer, Details, PlaceName, Volume }
+import ./upkeep { Tenure }
+import ./usage { Litres }
+
+// ## People
+
+// `Server.FILE.NAME(…)` makes the call that the page would. A client's `send` sends it and returns
+// the result, or fails as it would on the page. `post_call` returns the whole reply.
+pub fn joined(name: Str) -> TestClient {
+  since = checkpoint()
+  _ = post_join(name, none)
+  as_user(name).with_login(post_join(name, mailed_code(name, since)))
+}
+
+pub fn post_join(name: Str, code: Text?) -> Reply {
+  anonymous().post_call(Server.account.join(name, "{name}@example.com", "a-password", code))
+}
+
+// The settings in `play` add an admin, who is `signed_in("admin")`.
+pub fn signed_in(name: Str) -> TestClient {
+  signing_in = Server.account.sign_in("{name}@example.com", "a-password")
+  as_user(name).with_login(anonymous().post_call(signing_in))
+}
+
+// Returns someone whom the admin has invited, and their account's id.
+pub fn invited(name: Str, role: Role = :caretaker) -> (TestClient, Text) {
+  (admin, since) = (signed_in("admin"), checkpoint())
+  admin.send(Server.people.invite(name, "{name}@example.com", role))
+  anonymous().send(Server.reset.set_password(mailed_code(name, since), "a-password"))
+  (signed_in(name), id_of(admin, name))
+}
+
+pub fn id_of(staff: TestClient, name: Str) -> Text {
+  everyone = staff.send(Server.people.list())
+  copy (everyone.first_where(it => it.email == "{name}@example.com") else panic("not listed")).id
+}
+
+pub fn join_by_form(tab: BrowserTab, name: Str) {
+  tab.click("Create an account")
+  tab.type("Email", "{name}@example.com")
+  tab.type("Name", name)
+  tab.type("Password", "a-password")
+  since = checkpoint()
+  tab.click("Join")
+  tab.type("Code", mailed_code(name, since))
+  tab.click("Join")
+}
+
+pub fn sign_in_by_form(tab: BrowserTab, name: Str, password: Str) {
+  tab.type("Email", "{name}@example.com")
+  tab.type("Password", password)
+  tab.click("Sign in")
+}
+
+// ## Mail
+
+// Returns the code in the newest mail to them, which starts with that or with a link that ends in
+// it.
+pub fn mailed_code(name: Str, since: Checkpoint) -> Text {
+  to_them: Text = "MAIL {name.lower_ascii()}@example.com"
+  expect becomes_true(20s, () => not since.outgoing_calls(to_them).is_empty())
+  line = copy last_as_reply(since.outgoing_calls(to_them)).body.lines()[0]
+  Text(line.cut('#').1 else line)
+}
+
+// Returns how many of the mails to this person have this text.
+pub fn mails_saying(since: Checkpoint, name: Str, text: Str) -> Int {
+  since.outgoing_calls("MAIL {name}@example.com").count(it => it.body.contains(text))
+}
+
+// ## Buildings
+
+pub fn add_building(caretaker: TestClient, name: state.PlaceName = "Kaveri Flats") -> Text {
+  caretaker.send(Server.buildings.add(Details { ..kaveri, name }))
+}
+
+pub fn tenure(building_id: Str, caretaker: Str) -> Seen<Tenure> {
+  Seen.of(Tenure { building_id, caretaker_id: id_of(signed_in("admin"), caretaker) })
+}
+
+// ## Readings and deliveries
+
+pub fn when(day: Int, hour: Int) -> When {
+  When { day: march(day), clock: time.TimeOfDay.of(hour, 0, 0) else panic("no such hour") }
+}
+
+pub fn read_tank(caretaker: TestClient, id: Str, day: Int, litres: Litres, hour: Int = 8) {
+  caretaker.send(Server.readings.add(id, litres, when(day, hour)))
+}
+
+// This comes to 2,000 L a day. A load fits at 8 pm on Wed 3 March, and the tank is empty at 8 pm on
+// Sun 7 March.
+pub fn read_twice(caretaker: TestClient, id: Str) {
+  read_tank(caretaker, id, day: -2, litres: 19_000)
+  read_tank(caretaker, id, day: 0, litres: 15_000)
+}
+
+pub fn deliver(
+  dispatcher: TestClient,
+  id: Str,
+  day: Int,
+  litres: Volume,
+  hour: Int = 8,
+  was_dry: Bool = false,
+  tanker: deliveries.Choice? = none,
+) {
+  dispatcher.send(Server.deliveries.record(id, litres, when(day, hour), was_dry, tanker))
+}
+
+// ## Tankers
+
+pub fn seen_plan(reader: TestClient, id: Str) -> Seen<Plan> {
+  Seen.of(reader.send(Server.buildings.one(id)).plan)
+}
+
+// Returns the tanker at this position among the building's, as a screen would send it back.
+pub fn seen_tanker(reader: TestClient, id: Str, position: Int = 0) -> Seen<Question> {
+  shown = reader.send(Server.buildings.one(id))
+  offer = shown.schedule.tankers[position].offer
+  Seen.of(Question { building_id: id, load: shown.plan.load, offer })
+}
+
+// Returns the tankers at these positions, as a screen would send them back.
+pub fn seen_batch(reader: TestClient, id: Str, positions: [Int]) -> Seen<Batch> {
+  tankers = reader.send(Server.buildings.one(id)).schedule.tankers
+  Seen.of(Batch { building_id: id, offers: positions.map(i => tankers[i].offer) })
+}
+
+// The tanker at this position, as the form for a delivery sends it.
+pub fn choice(reader: TestClient, id: Str, position: Int = 0) -> deliveries.Choice? {
+  offer = try reader.send(Server.buildings.one(id)).schedule.tankers.get(position)?.offer
+  deliveries.Choice { id: offer.id, day: offer.terms.day }
+}
+
+pub fn first_id(reader: TestClient, id: Str) -> Text? { choice(reader, id)?.id }
+
+// Moves the building's first tanker, or adds one if it has none.
+pub fn propose_day(dispatcher: TestClient, id: Str, day: Int) {
+  dispatcher.send(
+    Server.proposals.propose(seen_plan(dispatcher, id), first_id(dispatcher, id), march(day))
+  )
+}
+
+pub fn add_tanker(dispatcher: TestClient, id: Str, day: Int) {
+  dispatcher.send(Server.proposals.propose(seen_plan(dispatcher, id), none, march(day)))
+}
+
+pub fn move_tanker(dispatcher: TestClient, id: Str, position: Int, day: Int) {
+  moved_id = seen_tanker(dispatcher, id, position).value.offer.id
+  dispatcher.send(Server.proposals.propose(seen_plan(dispatcher, id), moved_id, march(day)))
+}
+
+pub fn confirm_day(caretaker: TestClient, id: Str, position: Int = 0) {
+  caretaker.send(Server.proposals.confirm(seen_tanker(caretaker, id, position)))
+}
+
+// Returns the open proposal's day of the month, and its answer.
+pub fn standing(reader: TestClient, id: Str) -> (Int, state.Answer)? {
+  offers = seen_plan(reader, id).value.offers
+  expect offers.size <= 1
+  offers.first().map(it => (Int(it.terms.day.day), copy it.answer))
+}
+
+// Returns each open tanker's day and answer.
+pub fn answers(reader: TestClient, id: Str) -> List<(Int, Answer)> {
+  tankers = reader.send(Server.buildings.one(id)).schedule.tankers
+  tankers.map(it => (day_of_march(it.offer.terms.day), copy it.offer.answer))
+}
+
+pub fn offered(dispatcher: TestClient, id: Str, moved_id: Text? = none) -> List<Int> {
+  dispatcher.send(Server.proposals.choices(id, moved_id))
+    .map(it => day_of_march(it.offer.terms.day))
+}
+
+fn day_of_march(day: time.Date) -> Int { time.days_between(march(0), day) }
+
+pub fn runs_out(reader: TestClient, id: Str) -> Text {
+  in_words(reader.send(Server.buildings.one(id)).schedule.runs_out_at())
+}
+
+pub fn in_words(at: Moment?) -> Text { words.plain(words.moment(at else return "", march(1))) }
+
+// ## Screens
+
+// Returns the cells of a table's row, counting from 1.
+pub fn cells(tab: BrowserTab, row: Int) -> List<Text> {
+  tab.texts(css("tbody tr:nth-child({row}) > *"))
+}
+
+// Presses a form's button, and loses every reply until the page has stopped trying.
+pub fn press_unheard(tab: BrowserTab, button: Str) {
+  tab.set_network(:lost_reply(test_server.every_time))
+  tab.click(button)
+  test_tabs.wait(1m)
+  tab.set_network(:ok)
+  test_tabs.wait(5s)
+  expect tab.has_text(css("dialog"), "This may or may not have been saved.")
+}
+
+pub const which = "Which tanker was this?"
+
+// Returns the value that the form's option for this tanker has.
+pub fn option(reader: TestClient, id: Str, position: Int) -> Text {
+  chosen = choice(reader, id, position) else panic("no such tanker")
+  "{chosen.id} {chosen.day}"
+}
+
+// ## Where a scene starts
+
+// Returns Mani the caretaker, Devi the dispatcher, and the id of Mani's building, Kaveri Flats.
+pub fn usual_people() -> (TestClient, TestClient, Text) {
+  mani = joined("mani")
+  id = add_building(mani)
+  (mani, invited("devi", :dispatcher).0, id)
+}
+
+// Returns Mani, Devi and a building with this tank, which has no readings yet.
+pub fn with_tank(tank: Volume) -> (TestClient, TestClient, Text) {
+  mani = joined("mani")
+  id = mani.send(Server.buildings.add(Details { ..kaveri, tank }))
+  (mani, invited("devi", :dispatcher).0, id)
+}
+
+// The usual people, with a tanker proposed for Thursday 4 March.
+pub fn with_proposal() -> (TestClient, TestClient, Text) {
+  (mani, devi, id) = usual_people()
+  read_twice(mani, id)
+  propose_day(devi, id, 4)
+  (mani, devi, id)
+}
+
+// Kaveri Flats uses 6,000 L a day. Its own window is from Tuesday at 8 am to Wednesday at 4 pm.
+pub fn with_tankers(days: [Int], are_confirmed: Bool = false) -> (TestClient, TestClient, Text) {
+  (mani, devi, id) = usual_people()
+  read_tank(mani, id, day: 0, litres: 20_000)
+  read_tank(mani, id, day: 1, litres: 14_000)
+  for position, day in days {
+    add_tanker(devi, id, day)
+    if are_confirmed { confirm_day(mani, id, position) }
+  }
+
+  (mani, devi, id)
+}
+
+// The building uses 30,000 L a day, and has two tankers for each of Monday and Tuesday.
+pub fn with_two_a_day() -> (TestClient, TestClient, Text) {
+  (mani, devi, id) = with_tank(40_000)
+  read_tank(mani, id, day: 0, litres: 36_000)
+  read_tank(mani, id, day: 1, litres: 30_000)
+  for hour in [14, 20] { deliver(devi, id, day: 0, litres: 12_000, hour) }
+  for day in [1, 2] {
+    for _ in 0..2 { add_tanker(devi, id, day) }
+    expect add_tanker(devi, id, day) fails e and e.message.contains("won't fit")
+  }
+
+  (mani, devi, id)
+}
+
+// Returns the dispatcher. Each comment gives a building's window, in March.
+pub fn busy_week() -> TestClient {
+  (mani, devi, _) = with_proposal()  // Kaveri Flats, 3 to 7
+  _ = add_building(mani, "Adyar Nest")
+  _ = add_read(mani, "Vaigai Towers", 8_000, 1_000)    // It ran dry yesterday.
+  _ = add_read(mani, "Bhavani Villa", 20_000, 19_000)  // From the 22nd
+
+  palar = add_read(mani, "Palar Court", 9_000, 5_000)  // Until the 2nd
+  propose_day(devi, palar, 1)
+  confirm_day(mani, palar)
+
+  noyyal = add_read(mani, "Noyyal House", 11_000, 9_000)  // 1 to 9
+  propose_day(devi, noyyal, 2)
+  mani.send(Server.proposals.decline(seen_tanker(mani, noyyal), ""))
+
+  cooum = add_read(mani, "Cooum View", 19_000, 15_000)  // 6 to 10, after this delivery
+  propose_day(devi, cooum, 4)
+  confirm_day(mani, cooum)
+  deliver(devi, cooum, day: 1, litres: 6_000)
+  devi
+}
+
+// Adds a building that was read on 26 and 28 February.
+pub fn add_read(caretaker: TestClient, name: PlaceName, first: Litres, second: Litres) -> Text {
+  id = add_building(caretaker, name)
+  read_tank(caretaker, id, day: -2, litres: first)
+  read_tank(caretaker, id, day: 0, litres: second)
+  id
+}
