@@ -7,8 +7,8 @@ import ./buildings
 import ./chart
 import ./deliveries
 import ./helpers {
-  add_building, choice, confirm_day, deliver, invited, joined, propose_day, read_twice, seen_batch,
-  seen_plan, seen_tanker, signed_in, tenure, with_proposal,
+  add_building, add_tanker, choice, confirm_day, deliver, invited, joined, read_twice, seen_batch,
+  seen_line, seen_plan, seen_tanker, signed_in, tenure, with_proposal,
 }
 import ./logbook { Line }
 import ./main { play }
@@ -81,7 +81,7 @@ test "no reply to another caretaker depends on anything else about a building" w
     ((mani, devi, id), selvi) = (with_proposal(), joined("selvi"))
     hers = add_building(selvi, "Palar Court")
     read_twice(selvi, hers)
-    propose_day(devi, hers, 4)
+    add_tanker(devi, hers, 4)
     tanker = seen_tanker(mani, id)
     call = secret_call(secret, mani, devi, id)
     _ = worlds.secretly(owner: copy devi, outsiders: [copy selvi], () => call.send())
@@ -94,9 +94,7 @@ fn secret_call(secret: Secret, mani: TestClient, devi: TestClient, id: Str) -> s
   (plan, tanker) = (seen_plan(mani, id), seen_tanker(mani, id))
   match secret {
     :delivery => devi.new_call(Server.deliveries.record(id, 6_000, none))
-    :removed_reading => {
-      mani.new_call(Server.readings.remove(Seen.of(mani.send(Server.logbook.lines(id))[0])))
-    }
+    :removed_reading => { mani.new_call(Server.readings.remove(seen_line(mani, id))) }
     :new_day => devi.new_call(Server.proposals.propose(plan, tanker.value.offer.id, march(6)))
     :withdrawal => devi.new_call(Server.proposals.withdraw(tanker))
     :confirmation => mani.new_call(Server.proposals.confirm(tanker))
@@ -205,7 +203,7 @@ fn set_up_users(name: Str) -> Customer {
   deliver(clerk, id, day: -5, litres: 6_000)
 
   // Some of these only work once, and the test needs such a call to be its sender's last.
-  propose_day(admin, id, 4)
+  add_tanker(admin, id, 4)
   _ = user.send(Server.proposals.confirm_all(seen_batch(user, id, [0])))
   confirm_day(user, id)
   user.send(Server.proposals.decline(seen_tanker(user, id), "{name} is away"))

@@ -1,16 +1,13 @@
 // The dispatcher's board, with a building in each state. It's Monday 1 March.
-import calls { Seen }
 import test_tabs { BrowserTab, css }
 import server/scenarios { move_clock }
 import ../share/test_dates { unbroken }
 import ./helpers {
-  add_read, add_tanker, busy_week, confirm_day, invited, joined, read_tank, seen_tanker, signed_in,
-  with_proposal, with_tank, with_tankers, with_two_a_day,
+  add_read, add_tanker, busy_week, confirm_day, invited, joined, read_tank, remove_line,
+  seen_tanker, signed_in, with_building, with_proposal, with_tankers, with_two_a_day,
 }
-import ./logbook
 import ./main { play }
 import ./proposals
-import ./readings
 
 test "the board has the most urgent first, and says what each needs" with scenarios, test_tabs {
   play(() => {
@@ -77,7 +74,7 @@ test "a building that needs a day and has none to offer gets a phone link"
     with scenarios, test_tabs {
   play(() => {
     (mani, devi, id) = with_proposal()
-    mani.send(Server.readings.remove(Seen.of(mani.send(Server.logbook.lines(id))[0])))
+    remove_line(mani, id)
     tab = devi.open_tab("/")
     expect tab.is_visible("Call 98400 12345")
       and not tab.is_visible("Change the day for Kaveri Flats")
@@ -176,7 +173,7 @@ test "the strip says how many tankers fall off each end" with scenarios, test_ta
 test "with no forecast, a tanker is on the strip, and nothing says when the water runs out"
     with scenarios, test_tabs {
   play(() => {
-    (mani, devi, id) = with_tank(20_000)
+    (mani, devi, id) = with_building(tank: 20_000)
     read_tank(mani, id, day: 1, litres: 0)
     add_tanker(devi, id, 2)
     office = devi.open_tab("/")

@@ -1,7 +1,7 @@
 import test_tabs { BrowserTab, css, open_tab }
 import server/scenarios
 import ./helpers {
-  add_building, invited, join_by_form, joined, read_twice, signed_in, usual_people,
+  add_building, invited, join_by_form, joined, read_twice, signed_in, with_building,
 }
 import ./main { play }
 import ./people
@@ -70,7 +70,7 @@ test "a dispatcher sees every building, and can't add one" with scenarios {
 test "a smaller load opens the window sooner, and only the caretaker can choose it"
     with scenarios, test_tabs {
   play(() => {
-    (mani, devi, id) = usual_people()
+    (mani, devi, id) = with_building()
     read_twice(mani, id)
     office = devi.open_tab("/buildings/{id}")
     expect office.attribute("98400 12345", "href") == "tel:9840012345"

@@ -1,7 +1,7 @@
 import test_tabs { css }
 import server/scenarios
 import ../share/test_dates { march_at }
-import ./helpers { deliver, read_tank, usual_people }
+import ./helpers { deliver, read_tank, with_building }
 import ./main { play }
 import ./samples { delivery, reading }
 
@@ -13,7 +13,7 @@ test "the line lies along the bottom while the tank is dry" {
 
 test "the chart draws each reading and delivery, and the window" with scenarios, test_tabs {
   play(() => {
-    (mani, devi, id) = usual_people()
+    (mani, devi, id) = with_building()
     read_tank(mani, id, day: -2, litres: 6_000, hour: 0)
     deliver(devi, id, day: -1, litres: 10_000, hour: 0)
     read_tank(mani, id, day: 0, litres: 12_000, hour: 0)

@@ -1,5 +1,4 @@
 // Which of a building's tankers a delivery closes. It's Monday 1 March at 2:30 pm.
-import calls { Seen }
 import tasks
 import test_tabs { css, wait }
 import server/scenarios { TestClient, checkpoint, move_clock }
@@ -9,17 +8,13 @@ import ./buildings
 import ./deliveries
 import ./helpers {
   add_tanker, answers, choice, confirm_day, deliver, in_words, invited, move_tanker, offered,
-  option, read_tank, runs_out, seen_tanker, signed_in, when, which, with_tank, with_tankers,
-  with_two_a_day,
+  read_tank, remove_line, runs_out, seen_tanker, signed_in, tanker_field, tanker_option, when,
+  with_building, with_tankers, with_two_a_day,
 }
 import ./logbook
 import ./main { play }
 import ./proposals
 import ./upkeep
-
-fn remove_last_delivery(dispatcher: TestClient, id: Str) {
-  dispatcher.send(Server.deliveries.remove(Seen.of(dispatcher.send(Server.logbook.lines(id))[0])))
-}
 
 fn room_from(reader: TestClient, id: Str) -> List<Text> {
   reader.send(Server.buildings.one(id)).schedule.tankers.map(it => in_words(it.window?.fits_at))
@@ -67,7 +62,7 @@ test "of two tankers on one day, a delivery closes one, and the rest keep their 
       and e.message.contains("last proposed")
     deliver(devi, id, day: 1, litres: 12_000, hour: 15, tanker: first)
     expect room_from(mani, id) == later
-    remove_last_delivery(devi, id)
+    remove_line(devi, id)
     expect answers(mani, id) == all and choice(devi, id) == first
   })
 }
@@ -75,7 +70,7 @@ test "of two tankers on one day, a delivery closes one, and the rest keep their 
 test "a tanker that comes a day early is picked on the form, and nothing is mailed"
     with scenarios, test_tabs {
   play(() => {
-    (mani, devi, id) = with_tank(50_000)
+    (mani, devi, id) = with_building(tank: 50_000)
     read_tank(mani, id, day: 0, litres: 19_000)
     read_tank(mani, id, day: 1, litres: 16_000)
     for position, day in [2, 6] {
@@ -88,10 +83,10 @@ test "a tanker that comes a day early is picked on the form, and nothing is mail
     expect runs_out(mani, id) == "Sun 14 Mar, 4 pm"
     (since, office) = (checkpoint(), devi.open_tab("/buildings/{id}"))
     office.click("Record a delivery to Kaveri Flats")
-    expect office.value(which) == ""
+    expect office.value(tanker_field) == ""
     expect office.texts(css("option"))
       == ["Tue 2 Mar, confirmed", "Sat 6 Mar, confirmed", "None of them"]
-    office.type(which, option(devi, id, 0))
+    office.type(tanker_field, tanker_option(devi, id, 0))
     office.click("Save delivery")
 
     office.visit("/runs")
@@ -111,8 +106,8 @@ test "the form starts on the stop that was pressed, or else on the first that's 
     office = devi.open_tab("/buildings/{id}")
     for _ in 0..2 {
       office.click("Record a delivery to Kaveri Flats")
-      expect office.value(which) == option(devi, id, 1)
-      office.type(which, option(devi, id, 0))
+      expect office.value(tanker_field) == tanker_option(devi, id, 1)
+      office.type(tanker_field, tanker_option(devi, id, 0))
       if ending == "reload" { office.reload() } else { office.click(ending) }
     }
 
@@ -121,7 +116,7 @@ test "the form starts on the stop that was pressed, or else on the first that's 
       == ["Kaveri Flats", "Kaveri Flats (1 of 2)", "Kaveri Flats (2 of 2)"]
     kept = choice(devi, id, 2)
     office.click(css(".run:last-child .stop:last-child button"))
-    expect office.value(which) == option(devi, id, 3)
+    expect office.value(tanker_field) == tanker_option(devi, id, 3)
     office.click("Save delivery")
     expect answers(devi, id).size == 3 and choice(devi, id, 2) == kept
   })
@@ -135,7 +130,7 @@ test "the form's date follows the tanker that's picked" with scenarios, test_tab
     office = devi.open_tab("/buildings/{id}")
     office.click("Record a delivery to Kaveri Flats")
     expect office.value("Date") == "2027-03-02"
-    office.type(which, option(devi, id, 1))
+    office.type(tanker_field, tanker_option(devi, id, 1))
     expect not office.is_visible("Date")
     office.click("Save delivery")
     expect answers(devi, id) == [(2, :awaited)]
@@ -167,7 +162,7 @@ test "an open form is refused if its tanker moves or goes, and doesn't turn to a
       if is_moved { "has been moved" } else { "has been withdrawn" },
     )
     expect answers(devi, id) == before
-    office.type(which, "")
+    office.type(tanker_field, "")
     office.click("Save delivery")
     expect office.is_visible("Delivery recorded.") and answers(devi, id) == before
   })
@@ -190,7 +185,7 @@ test "two dispatchers who record one tanker for different times save one deliver
 
 test "a 31st tanker can't be added, but removing a delivery reopens one" with scenarios {
   play(() => {
-    (mani, devi, id) = with_tank(500_000)
+    (mani, devi, id) = with_building(tank: 500_000)
     read_tank(mani, id, day: 0, litres: 19_000)
     read_tank(mani, id, day: 1, litres: 16_000)
     for _ in 0..30 { add_tanker(devi, id, 2) }
@@ -200,7 +195,7 @@ test "a 31st tanker can't be added, but removing a delivery reopens one" with sc
 
     devi.send(Server.deliveries.record(id, 12_000, none, false, choice(devi, id)))
     add_tanker(devi, id, 2)
-    remove_last_delivery(devi, id)
+    remove_line(devi, id)
     move_tanker(devi, id, position: 0, day: 3)
     expect answers(devi, id).size == 31
   })

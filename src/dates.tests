@@ -7,8 +7,8 @@ import ../share/words
 import ./buildings
 import ./deliveries
 import ./helpers {
-  add_building, confirm_day, deliver, first_id, invited, joined, propose_day, read_tank, seen_plan,
-  seen_tanker, signed_in, usual_people, when,
+  add_building, add_tanker, choice, confirm_day, deliver, invited, joined, move_tanker, read_tank,
+  seen_plan, seen_tanker, signed_in, when, with_building,
 }
 import ./logbook { When }
 import ./main { play }
@@ -24,7 +24,7 @@ test "a window in October of next year doesn't read as this year's" with scenari
     id = mani.send(Server.buildings.add(Details { ..kaveri, tank: 200_000 }))
     read_tank(mani, id, day: 0, litres: 200_000)
     read_tank(mani, id, day: 1, litres: 199_980)
-    expect propose_day(devi, id, 2) fails e
+    expect add_tanker(devi, id, 2) fails e
       and e.message == unbroken("A full load won't fit until Fri 20 Oct 2028.")
     for address in ["/", "/buildings/{id}"] {
       expect mani.open_tab(address).texts(css(".figure"))[2..]
@@ -67,7 +67,7 @@ test "around New Year, every screen, refusal and mail gives just the other year'
   // it's still 2027 in UTC.
   (later, year) = each((9h, 2027), (10h, 2028))
   play(() => {
-    var (mani, devi, id) = usual_people()
+    var (mani, devi, id) = with_building()
     dry = add_building(mani, "Vaigai Towers")
     move_clock(24h * 305)
     (mani, devi) = (signed_in("mani"), signed_in("devi"))
@@ -80,23 +80,23 @@ test "around New Year, every screen, refusal and mail gives just the other year'
     deliver(devi, id, day: 302, litres: 500, was_dry: true)
     read_tank(mani, dry, day: 303, litres: 9_000)
     for hour in 0..24 { read_tank(mani, dry, day: 304, litres: 0, hour) }
-    propose_day(devi, dry, 306)
+    add_tanker(devi, dry, 306)
     move_clock(later)
     (mani, devi) = (signed_in("mani"), signed_in("devi"))
 
     since = checkpoint()
-    propose_day(devi, id, 310)
+    add_tanker(devi, id, 310)
     old_plan = seen_tanker(mani, id)
     confirm_day(mani, id)
     wait(20s)
-    propose_day(devi, id, 309)
+    move_tanker(devi, id, position: 0, day: 309)
     wait(20s)
     expect since.outgoing_calls("MAIL").size == 3
     for mail in since.outgoing_calls("MAIL") { check_dates(mail.body, year) }
 
     for day in [305, 307, 320] {
       reply = devi.post_call(
-        Server.proposals.propose(seen_plan(devi, id), first_id(devi, id), march(day))
+        Server.proposals.propose(seen_plan(devi, id), choice(devi, id)?.id, march(day))
       )
       check_dates(reply.text_at("message"), year)
     }

@@ -4,7 +4,7 @@ import server/scenarios { TestClient, kill, start }
 import ../share/test_dates { march_at }
 import ./buildings
 import ./chart
-import ./helpers { cells, deliver, propose_day, read_tank, usual_people }
+import ./helpers { add_tanker, cells, deliver, read_tank, remove_line, seen_line, with_building }
 import ./main { play }
 import ./readings
 import ./workings
@@ -15,15 +15,10 @@ fn figures(reader: TestClient, id: Str) -> (Int, Moment, Moment)? {
   (found.usage.daily, found.window.fits_at, found.window.empty_at)
 }
 
-// Positions count from the logbook's newest line.
-fn seen_line(reader: TestClient, id: Str, position: Int) -> Seen<Line> {
-  Seen.of(reader.send(Server.logbook.lines(id))[position])
-}
-
 test "a tank that its tanker found dry isn't promised water that it hasn't got"
     with scenarios, test_tabs {
   play(() => {
-    (mani, devi, id) = usual_people()
+    (mani, devi, id) = with_building()
     read_tank(mani, id, day: -8, litres: 4_000)
     read_tank(mani, id, day: 1, litres: 10_000)
     office = devi.open_tab("/buildings/{id}")
@@ -40,7 +35,7 @@ test "a tank that its tanker found dry isn't promised water that it hasn't got"
 
 test "both people see a tick in the logbook, on its own delivery alone" with scenarios, test_tabs {
   play(() => {
-    (mani, devi, id) = usual_people()
+    (mani, devi, id) = with_building()
     deliver(devi, id, day: -4, litres: 6_000)
     deliver(devi, id, day: 0, litres: 12_000, was_dry: true)
     read_tank(mani, id, day: 0, litres: 12_000)
@@ -58,7 +53,7 @@ test "the box starts unticked, for a dry tank too, and however it was left"
     with scenarios, test_tabs {
   ending = each("Save delivery", "Cancel", "reload")
   play(() => {
-    (mani, devi, id) = usual_people()
+    (mani, devi, id) = with_building()
     read_tank(mani, id, day: 0, litres: 0)
     office = devi.open_tab("/buildings/{id}")
     office.click("Record a delivery to Kaveri Flats")
@@ -72,9 +67,9 @@ test "the box starts unticked, for a dry tank too, and however it was left"
 
 test "a tick goes with its delivery, and an old screen can't remove the correction" with scenarios {
   play(() => {
-    (_, devi, id) = usual_people()
+    (_, devi, id) = with_building()
     deliver(devi, id, day: 0, litres: 12_000, was_dry: true)
-    removal = Server.deliveries.remove(seen_line(devi, id, 0))
+    removal = Server.deliveries.remove(seen_line(devi, id))
     devi.send(removal)
     deliver(devi, id, day: 0, litres: 12_000)
     expect devi.send(removal) fails e and e.message.contains("changed")
@@ -85,7 +80,7 @@ test "a tick goes with its delivery, and an old screen can't remove the correcti
 test "a reading at a tick's own moment includes its delivery, and no tick is guessed"
     with scenarios, test_tabs {
   play(() => {
-    (mani, devi, id) = usual_people()
+    (mani, devi, id) = with_building()
     read_tank(mani, id, day: -8, litres: 4_000)
     read_tank(mani, id, day: 1, litres: 10_000)
     deliver(devi, id, day: 0, litres: 12_000, was_dry: true)
@@ -102,8 +97,8 @@ test "a reading at a tick's own moment includes its delivery, and no tick is gue
       "Sun 28 Feb, 8 am (tanker found it dry) | 8 days | 4,000 | 0 | 0 | 4,000 | No, it may have been dry",
     ]
 
-    mani.send(Server.readings.remove(seen_line(mani, id, 1)))
-    devi.send(Server.deliveries.remove(seen_line(devi, id, 1)))
+    remove_line(mani, id, 1)
+    remove_line(devi, id, 1)
     deliver(devi, id, day: 0, litres: 12_000)
     expect figures(mani, id)?.0 == 667
   })
@@ -112,7 +107,7 @@ test "a reading at a tick's own moment includes its delivery, and no tick is gue
 test "a tick since the last reading counts in daily use, the level, the sums and the chart"
     with scenarios, test_tabs {
   play(() => {
-    (mani, devi, id) = usual_people()
+    (mani, devi, id) = with_building()
     read_tank(mani, id, day: -3, litres: 10_000)
     read_tank(mani, id, day: -2, litres: 9_000)
     deliver(devi, id, day: 1, litres: 12_000, was_dry: true)
@@ -130,7 +125,7 @@ test "a tick since the last reading counts in daily use, the level, the sums and
     expect tab.texts(css(".total")) == ["10,000 L used in 4 days makes 2,500 L a day."]
     expect cells(tab, 1)[1..] == ["3 days", "9,000", "0", "0", "9,000", "Yes"]
 
-    devi.send(Server.deliveries.remove(seen_line(devi, id, 0)))
+    remove_line(devi, id)
     deliver(devi, id, day: 1, litres: 12_000)
     expect figures(mani, id) == (1_000, march_at(11, 8), march_at(19, 8))
   })
@@ -138,14 +133,14 @@ test "a tick since the last reading counts in daily use, the level, the sums and
 
 test "one reading gives no forecast, whatever is ticked" with scenarios {
   play(() => {
-    (mani, devi, id) = usual_people()
+    (mani, devi, id) = with_building()
     read_tank(mani, id, day: -8, litres: 4_000)
     for day in [-6, 0] { deliver(devi, id, day, litres: 12_000, was_dry: true) }
     shown = mani.send(Server.buildings.one(id))
     expect shown.outlook is :too_few_readings and shown.stage is :no_forecast
     expect mani.send(Server.workings.sums(id)).is_empty()
     for day in 0..=7 {
-      expect propose_day(devi, id, day) fails e and e.message.contains("has no forecast")
+      expect add_tanker(devi, id, day) fails e and e.message.contains("has no forecast")
     }
   })
 }
@@ -153,7 +148,7 @@ test "one reading gives no forecast, whatever is ticked" with scenarios {
 test "the 30 days and the request for a new reading go by the caretaker's readings"
     with scenarios, test_tabs {
   play(() => {
-    (mani, devi, id) = usual_people()
+    (mani, devi, id) = with_building()
     read_tank(mani, id, day: -45, litres: 20_000)
     deliver(devi, id, day: -44, litres: 12_000, was_dry: true)
     read_tank(mani, id, day: -40, litres: 20_000)
@@ -171,7 +166,7 @@ test "the 30 days and the request for a new reading go by the caretaker's readin
 
 test "a tick takes none of a day's 24 readings" with scenarios {
   play(() => {
-    (mani, devi, id) = usual_people()
+    (mani, devi, id) = with_building()
     deliver(devi, id, day: 1, litres: 6_000, was_dry: true)
     for _ in 0..24 { mani.send(Server.readings.add(id, 5_000, none)) }
     deliver(devi, id, day: 1, litres: 6_000, hour: 9, was_dry: true)

@@ -5,7 +5,8 @@ import ../share/test_dates { march, march_at, unbroken }
 import ../share/words
 import ./buildings
 import ./helpers {
-  answers, option, press_unheard, read_tank, signed_in, which, with_tank, with_tankers,
+  answers, press_unheard, read_tank, signed_in, tanker_field, tanker_option, with_building,
+  with_tankers,
 }
 import ./logbook { Kind }
 import ./main { play }
@@ -38,7 +39,7 @@ test "a typed date and time are still saved after picking none of the tankers"
       expect office.has_text(css("dialog"), "it can't have come before then")
     }
 
-    office.type(which, "")
+    office.type(tanker_field, "")
     expect office.is_visible("Date") and office.is_visible("Time")
     expect (office.value("Date"), office.value("Time")) == ("2027-03-01", "13:00")
     office.click("Save delivery")
@@ -58,15 +59,15 @@ test "the date follows the tanker until a time is typed, and then it stays"
     office = devi.open_tab("/buildings/{id}")
     office.click(record)
     expect office.value("Date") == "2027-03-02"
-    office.type(which, option(devi, id, 1))
+    office.type(tanker_field, tanker_option(devi, id, 1))
     expect office.value("Date") == "2027-03-04"
-    office.type(which, "")
+    office.type(tanker_field, "")
     expect not office.is_visible("Date")
     office.click("Cancel")
 
     office.click(record)
     office.type("Time", "13:00")
-    office.type(which, "")
+    office.type(tanker_field, "")
     expect office.is_visible("Date") and office.is_visible("Time")
     expect (office.value("Date"), office.value("Time")) == ("2027-03-02", "13:00")
     office.click("Save delivery")
@@ -107,7 +108,10 @@ test "a delivery is saved as it was entered, in whatever order its form is fille
     for touch in touches {
       match touch {
         :pick(position) => {
-          office.type(which, if position == 3 { "" } else { option(devi, id, position) })
+          office.type(
+            tanker_field,
+            if position == 3 { "" } else { tanker_option(devi, id, position) },
+          )
           suggested_day = if position == 0 { 2 } else { 4 }
         }
         :type_day(_) | :type_hour(_) if not is_earlier => continue
@@ -167,7 +171,7 @@ test "a time that's only partly typed isn't hidden either" with scenarios, test_
     office = signed_in("devi").open_tab("/buildings/{id}")
     office.click(record)
     office.press_in("Time", key)
-    office.type(which, "")
+    office.type(tanker_field, "")
     expect shown_when(office) == if stays { some(as_shown(2, none)) } else { none }
   })
 }
@@ -181,7 +185,7 @@ test "after a lost reply, the open form saves a delivery once, and a fresh one i
   set_time_limit(2m)
   sequel = each(Sequel.all)
   play(() => {
-    (mani, devi, id) = with_tank(60_000)
+    (mani, devi, id) = with_building(tank: 60_000)
     read_tank(mani, id, day: 0, litres: 20_000)
     read_tank(mani, id, day: 1, litres: 14_000)
     office = devi.open_tab("/buildings/{id}")
@@ -257,7 +261,7 @@ test "each opening of a form saves one entry or is refused, whichever replies ar
   }
 
   play(() => {
-    (mani, devi, id) = with_tank(60_000)
+    (mani, devi, id) = with_building(tank: 60_000)
     person = if kind is :reading { mani } else { devi }
     tab = person.open_tab("/buildings/{id}")
     var hour = 14, entered = List<(Moment, Int)>()

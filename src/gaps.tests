@@ -3,7 +3,7 @@ import test_tabs { css }
 import server/scenarios { TestClient }
 import ../share/test_dates { march_at }
 import ./buildings
-import ./helpers { add_tanker, cells, deliver, offered, read_tank, usual_people }
+import ./helpers { add_tanker, cells, deliver, offered, read_tank, with_building }
 import ./main { play }
 
 fn daily_use(reader: TestClient, id: Str) -> Int? {
@@ -13,7 +13,7 @@ fn daily_use(reader: TestClient, id: Str) -> Int? {
 test "a reading from before the monsoon doesn't hide that a tank is nearly empty"
     with scenarios, test_tabs {
   play(() => {
-    (mani, devi, id) = usual_people()
+    (mani, devi, id) = with_building()
     read_tank(mani, id, day: -90, litres: 20_000)
     deliver(devi, id, day: -18, litres: 12_000, was_dry: true)
     read_tank(mani, id, day: 0, litres: 14_000)
@@ -38,7 +38,7 @@ test "a reading from before the monsoon doesn't hide that a tank is nearly empty
 test "a gap of exactly 45 days counts, and one that's an hour longer doesn't" with scenarios {
   (hour, daily) = each((8, 261), (7, 6_000))
   play(() => {
-    (mani, _, id) = usual_people()
+    (mani, _, id) = with_building()
     read_tank(mani, id, day: -45, litres: 20_000, hour)
     read_tank(mani, id, day: 0, litres: 14_000)
     read_tank(mani, id, day: 1, litres: 8_000)
@@ -48,7 +48,7 @@ test "a gap of exactly 45 days counts, and one that's an hour longer doesn't" wi
 
 test "a building that's read monthly keeps its forecast" with scenarios {
   play(() => {
-    (mani, devi, id) = usual_people()
+    (mani, devi, id) = with_building()
     read_tank(mani, id, day: -30, litres: 20_000)
     for day in [-18, -8] { deliver(devi, id, day, litres: 12_000) }
     read_tank(mani, id, day: 1, litres: 13_000)

@@ -12,7 +12,7 @@ import ../share/words
 import ./account
 import ./buildings
 import ./deliveries
-import ./logbook { When }
+import ./logbook { Line, When }
 import ./people
 import ./proposals { Batch, Plan, Question }
 import ./readings
@@ -91,7 +91,7 @@ pub fn mails_saying(since: Checkpoint, name: Str, text: Str) -> Int {
 
 // ## Buildings
 
-pub fn add_building(caretaker: TestClient, name: state.PlaceName = "Kaveri Flats") -> Text {
+pub fn add_building(caretaker: TestClient, name: PlaceName = "Kaveri Flats") -> Text {
   caretaker.send(Server.buildings.add(Details { ..kaveri, name }))
 }
 
@@ -128,6 +128,19 @@ pub fn deliver(
   dispatcher.send(Server.deliveries.record(id, litres, when(day, hour), was_dry, tanker))
 }
 
+// Returns a line of the logbook as a screen would send it back. Positions count from the newest.
+pub fn seen_line(reader: TestClient, id: Str, position: Int = 0) -> Seen<Line> {
+  Seen.of(reader.send(Server.logbook.lines(id))[position])
+}
+
+pub fn remove_line(person: TestClient, id: Str, position: Int = 0) {
+  seen = seen_line(person, id, position)
+  match seen.value.kind {
+    :reading => person.send(Server.readings.remove(seen))
+    :delivery => person.send(Server.deliveries.remove(seen))
+  }
+}
+
 // ## Tankers
 
 pub fn seen_plan(reader: TestClient, id: Str) -> Seen<Plan> {
@@ -153,15 +166,6 @@ pub fn choice(reader: TestClient, id: Str, position: Int = 0) -> deliveries.Choi
   deliveries.Choice { id: offer.id, day: offer.terms.day }
 }
 
-pub fn first_id(reader: TestClient, id: Str) -> Text? { choice(reader, id)?.id }
-
-// Moves the building's first tanker, or adds one if it has none.
-pub fn propose_day(dispatcher: TestClient, id: Str, day: Int) {
-  dispatcher.send(
-    Server.proposals.propose(seen_plan(dispatcher, id), first_id(dispatcher, id), march(day))
-  )
-}
-
 pub fn add_tanker(dispatcher: TestClient, id: Str, day: Int) {
   dispatcher.send(Server.proposals.propose(seen_plan(dispatcher, id), none, march(day)))
 }
@@ -173,13 +177,6 @@ pub fn move_tanker(dispatcher: TestClient, id: Str, position: Int, day: Int) {
 
 pub fn confirm_day(caretaker: TestClient, id: Str, position: Int = 0) {
   caretaker.send(Server.proposals.confirm(seen_tanker(caretaker, id, position)))
-}
-
-// Returns the open proposal's day of the month, and its answer.
-pub fn standing(reader: TestClient, id: Str) -> (Int, state.Answer)? {
-  offers = seen_plan(reader, id).value.offers
-  expect offers.size <= 1
-  offers.first().map(it => (Int(it.terms.day.day), copy it.answer))
 }
 
 // Returns each open tanker's day and answer.
@@ -218,41 +215,36 @@ pub fn press_unheard(tab: BrowserTab, button: Str) {
   expect tab.has_text(css("dialog"), "This may or may not have been saved.")
 }
 
-pub const which = "Which tanker was this?"
+// The label of the field on a delivery's form that picks its tanker.
+pub const tanker_field = "Which tanker was this?"
 
-// Returns the value that the form's option for this tanker has.
-pub fn option(reader: TestClient, id: Str, position: Int) -> Text {
+// Returns the value that that field's option for this tanker has.
+pub fn tanker_option(reader: TestClient, id: Str, position: Int) -> Text {
   chosen = choice(reader, id, position) else panic("no such tanker")
   "{chosen.id} {chosen.day}"
 }
 
 // ## Where a scene starts
 
-// Returns Mani the caretaker, Devi the dispatcher, and the id of Mani's building, Kaveri Flats.
-pub fn usual_people() -> (TestClient, TestClient, Text) {
-  mani = joined("mani")
-  id = add_building(mani)
-  (mani, invited("devi", :dispatcher).0, id)
-}
-
-// Returns Mani, Devi and a building with this tank, which has no readings yet.
-pub fn with_tank(tank: Volume) -> (TestClient, TestClient, Text) {
+// Returns Mani the caretaker, Devi the dispatcher, and the id of Mani's building. That's Kaveri
+// Flats, which has no readings yet.
+pub fn with_building(tank: Volume = kaveri.tank) -> (TestClient, TestClient, Text) {
   mani = joined("mani")
   id = mani.send(Server.buildings.add(Details { ..kaveri, tank }))
   (mani, invited("devi", :dispatcher).0, id)
 }
 
-// The usual people, with a tanker proposed for Thursday 4 March.
+// Kaveri Flats has been read as in `read_twice`, and has a tanker for Thursday 4 March.
 pub fn with_proposal() -> (TestClient, TestClient, Text) {
-  (mani, devi, id) = usual_people()
+  (mani, devi, id) = with_building()
   read_twice(mani, id)
-  propose_day(devi, id, 4)
+  add_tanker(devi, id, 4)
   (mani, devi, id)
 }
 
 // Kaveri Flats uses 6,000 L a day. Its own window is from Tuesday at 8 am to Wednesday at 4 pm.
 pub fn with_tankers(days: [Int], are_confirmed: Bool = false) -> (TestClient, TestClient, Text) {
-  (mani, devi, id) = usual_people()
+  (mani, devi, id) = with_building()
   read_tank(mani, id, day: 0, litres: 20_000)
   read_tank(mani, id, day: 1, litres: 14_000)
   for position, day in days {
@@ -265,7 +257,7 @@ pub fn with_tankers(days: [Int], are_confirmed: Bool = false) -> (TestClient, Te
 
 // The building uses 30,000 L a day, and has two tankers for each of Monday and Tuesday.
 pub fn with_two_a_day() -> (TestClient, TestClient, Text) {
-  (mani, devi, id) = with_tank(40_000)
+  (mani, devi, id) = with_building(tank: 40_000)
   read_tank(mani, id, day: 0, litres: 36_000)
   read_tank(mani, id, day: 1, litres: 30_000)
   for hour in [14, 20] { deliver(devi, id, day: 0, litres: 12_000, hour) }
@@ -285,15 +277,15 @@ pub fn busy_week() -> TestClient {
   _ = add_read(mani, "Bhavani Villa", 20_000, 19_000)  // From the 22nd
 
   palar = add_read(mani, "Palar Court", 9_000, 5_000)  // Until the 2nd
-  propose_day(devi, palar, 1)
+  add_tanker(devi, palar, 1)
   confirm_day(mani, palar)
 
   noyyal = add_read(mani, "Noyyal House", 11_000, 9_000)  // 1 to 9
-  propose_day(devi, noyyal, 2)
+  add_tanker(devi, noyyal, 2)
   mani.send(Server.proposals.decline(seen_tanker(mani, noyyal), ""))
 
   cooum = add_read(mani, "Cooum View", 19_000, 15_000)  // 6 to 10, after this delivery
-  propose_day(devi, cooum, 4)
+  add_tanker(devi, cooum, 4)
   confirm_day(mani, cooum)
   deliver(devi, cooum, day: 1, litres: 6_000)
   devi

@@ -5,7 +5,7 @@ import test_tabs { css }
 import server/scenarios { TestClient, kill, start }
 import ../share/test_dates { march, unbroken }
 import ./deliveries
-import ./helpers { add_building, cells, deliver, invited, read_tank, read_twice, usual_people }
+import ./helpers { add_building, cells, deliver, invited, read_tank, read_twice, with_building }
 import ./main { play }
 import ./readings
 
@@ -15,7 +15,7 @@ fn listed(reader: TestClient, id: Str) -> List<Text> {
 
 test "readings and deliveries are listed by when they happened" with scenarios {
   play(() => {
-    (mani, devi, id) = usual_people()
+    (mani, devi, id) = with_building()
     mani.send(Server.readings.add(id, 9_000, none))
     read_twice(mani, id)
     deliver(devi, id, day: 0, litres: 500)
@@ -27,7 +27,7 @@ test "readings and deliveries are listed by when they happened" with scenarios {
 
 test "a mistaken amount or time is refused, with the reason" with scenarios {
   play(() => {
-    (mani, devi, id) = usual_people()
+    (mani, devi, id) = with_building()
     too_much = "The tank only holds 20,000 L."
     expect read_tank(mani, id, 1, 20_001) fails e and e.message == too_much
     expect deliver(devi, id, 1, 20_001) fails e and e.message == too_much
@@ -47,7 +47,7 @@ test "a mistaken amount or time is refused, with the reason" with scenarios {
 test "readings are the caretaker's to add and remove, and deliveries the dispatcher's"
     with scenarios {
   play(() => {
-    (mani, devi, id) = usual_people()
+    (mani, devi, id) = with_building()
     expect read_tank(devi, id, 1, 100) fails e
       and e.message == "Only this building's caretaker can do that."
     expect deliver(mani, id, 0, 200) fails e and e.kind is :forbidden
@@ -71,7 +71,7 @@ test "readings are the caretaker's to add and remove, and deliveries the dispatc
 
 test "an entry can be dated 365 days back, and no further" with scenarios {
   play(() => {
-    (mani, devi, id) = usual_people()
+    (mani, devi, id) = with_building()
     read_tank(mani, id, -364, 100, hour: 15)
     deliver(devi, id, -364, 100, hour: 15)
     expect deliver(devi, id, -364, 100, hour: 14) fails e and e.message.contains("over a year ago")
@@ -80,7 +80,7 @@ test "an entry can be dated 365 days back, and no further" with scenarios {
 
 test "a second tanker is taken ten minutes either side of the first, and no closer" with scenarios {
   play(() => {
-    (_, devi, id) = usual_people()
+    (_, devi, id) = with_building()
     statuses = [30, 21, 39, 20, 40].map(minute => {
       clock = time.TimeOfDay.of(8, minute, 0) else panic("no such minute")
       devi.post_call(Server.deliveries.record(id, 6_000, When { day: march(1), clock })).status()
@@ -92,7 +92,7 @@ test "a second tanker is taken ten minutes either side of the first, and no clos
 
 test "a day takes 24 readings, and no more" with scenarios {
   play(() => {
-    (mani, _, id) = usual_people()
+    (mani, _, id) = with_building()
     for _ in 0..24 { mani.send(Server.readings.add(id, 9_000, none)) }
     expect read_tank(mani, id, 1, 9_000) fails e
       and e.message.contains(unbroken("Mon 1 Mar already has 24 readings"))
@@ -102,7 +102,7 @@ test "a day takes 24 readings, and no more" with scenarios {
 
 test "two dispatchers who record the same tanker at once save one delivery" with scenarios {
   play(() => {
-    (mani, devi, id) = usual_people()
+    (mani, devi, id) = with_building()
     both = [devi, invited("ravi", :dispatcher).0]
     replies = tasks.map(both, one => one.post_call(Server.deliveries.record(id, 12_000, none)))
     expect replies.count(
@@ -114,7 +114,7 @@ test "two dispatchers who record the same tanker at once save one delivery" with
 
 test "a reading that's sent again after a crash is saved once" with scenarios {
   play(() => {
-    (mani, _, id) = usual_people()
+    (mani, _, id) = with_building()
     same_call = mani.with_header("idempotency-key", "k1")
     same_call.send(Server.readings.add(id, 9_000, none))
     kill()
@@ -127,7 +127,7 @@ test "a reading that's sent again after a crash is saved once" with scenarios {
 test "a delivery moves the caretaker's forecast, and removing it moves it back"
     with scenarios, test_tabs {
   play(() => {
-    (mani, devi, id) = usual_people()
+    (mani, devi, id) = with_building()
     read_twice(mani, id)
     (tab, office) = (mani.open_tab("/buildings/{id}"), devi.open_tab("/buildings/{id}"))
     office.click("Record a delivery to Kaveri Flats")
@@ -157,7 +157,7 @@ test "a delivery moves the caretaker's forecast, and removing it moves it back"
 test "a tanker that a reading already shows is dated before it, and counted once"
     with scenarios, test_tabs {
   play(() => {
-    (mani, devi, id) = usual_people()
+    (mani, devi, id) = with_building()
     read_tank(mani, id, day: -1, litres: 6_000)
     read_tank(mani, id, day: 1, litres: 14_000)
     office = devi.open_tab("/buildings/{id}")
@@ -175,7 +175,7 @@ test "an entry that's made again after its removal's reply was lost can be remov
     with scenarios, test_tabs {
   kind = each(Kind.all)
   play(() => {
-    (mani, devi, id) = usual_people()
+    (mani, devi, id) = with_building()
     tab = (if kind is :reading { mani } else { devi }).open_tab("/buildings/{id}")
     for is_lost in [true, false] {
       if kind is :reading { read_tank(mani, id, 1, 500) } else { deliver(devi, id, 1, 500) }

@@ -1,18 +1,16 @@
 // Plays generated days at the office against the real server and against a plain model of NOTES.md,
 // and compares what's accepted and what's then shown. The model calls none of the server's code.
-import calls { Edit, Seen }
+import calls { Edit }
 import server/scenarios { TestClient, checkpoint, kill, move_clock, set_peer, start, wait }
 import ../share/test_dates { march, march_at }
 import ./buildings
-import ./deliveries
 import ./helpers {
   add_building, add_tanker, choice, confirm_day, deliver, joined, mails_saying, move_tanker,
-  offered, read_tank, read_twice, seen_batch, seen_tanker, signed_in, usual_people,
+  offered, read_tank, read_twice, remove_line, seen_batch, seen_tanker, signed_in, with_building,
 }
 import ./logbook
 import ./main { play }
 import ./proposals
-import ./readings
 import ./samples { kaveri }
 import ./state { Answer, Details }
 import ./summary
@@ -348,10 +346,7 @@ fn send(step: Step, model: Model, mani: TestClient, devi: TestClient, id: Str) {
       deliver(devi, id, (now - ago).floor_div(24), 6_000, (now - ago).floor_mod(24), was_dry)
     }
     :remove_line(position) => if mani.send(Server.logbook.lines(id)).get(position) is some(line) {
-      match line.kind {
-        :reading => mani.send(Server.readings.remove(Seen.of(line)))
-        :delivery => devi.send(Server.deliveries.remove(Seen.of(line)))
-      }
+      remove_line(if line.kind is :reading { mani } else { devi }, id, position)
     }
     :propose(ahead, position) => match model.index(position) {
       some(i) => move_tanker(devi, id, i, now / 24 + ahead)
@@ -399,7 +394,7 @@ test "the server accepts and shows what a plain model does" (starts_confirmed: B
     with scenarios {
   set_time_limit(5m)
   play(() => {
-    var (mani, devi, id) = usual_people()
+    var (mani, devi, id) = with_building()
     read_twice(mani, id)
     neighbour = joined("selvi")
     next_door = add_building(neighbour)

@@ -1,4 +1,3 @@
-import calls { Seen }
 import tasks
 import server/scenarios {
   Behavior, checkpoint, kill, move_clock, set_peer, set_peer_behavior, start, wait,
@@ -6,11 +5,10 @@ import server/scenarios {
 import ../share/test_dates { march }
 import ./deliveries
 import ./helpers {
-  add_building, add_tanker, choice, confirm_day, deliver, id_of, invited, joined, mails_saying,
-  move_tanker, propose_day, read_tank, read_twice, seen_plan, seen_tanker, signed_in, standing,
-  tenure, usual_people, with_proposal, with_tank, with_tankers,
+  add_building, add_tanker, answers, choice, confirm_day, deliver, id_of, invited, joined,
+  mails_saying, move_tanker, read_tank, read_twice, remove_line, seen_plan, seen_tanker, signed_in,
+  tenure, with_building, with_proposal, with_tankers,
 }
-import ./logbook
 import ./main { play }
 import ./people
 import ./proposals
@@ -18,10 +16,10 @@ import ./upkeep
 
 test "a caretaker is mailed the day, the amount and a link" with scenarios {
   play(() => {
-    (mani, devi, id) = usual_people()
+    (mani, devi, id) = with_building()
     read_twice(mani, id)
     since = checkpoint()
-    propose_day(devi, id, 4)
+    add_tanker(devi, id, 4)
     wait(20s)
     sent = since.outgoing_calls("MAIL mani@example.com")
     expect sent.size == 1 and sent[0].body.contains("12,000 L to Kaveri Flats on Thu 4 Mar")
@@ -32,11 +30,11 @@ test "a caretaker is mailed the day, the amount and a link" with scenarios {
 test "after an outage, no mail goes for a day that was changed or withdrawn" with scenarios {
   is_withdrawn = each(false, true)
   play(() => {
-    (mani, devi, id) = usual_people()
+    (mani, devi, id) = with_building()
     read_twice(mani, id)
     set_peer("smtp", :down)
-    propose_day(devi, id, 4)
-    propose_day(devi, id, 6)
+    add_tanker(devi, id, 4)
+    move_tanker(devi, id, position: 0, day: 6)
     if is_withdrawn { devi.send(Server.proposals.withdraw(seen_tanker(devi, id))) }
     wait(20s)
 
@@ -52,10 +50,10 @@ test "after an outage, no mail goes for a day that was changed or withdrawn" wit
 test "a delayed mail never goes to a caretaker who has since left" with scenarios {
   is_handed_over = each(false, true)
   play(() => {
-    ((mani, devi, id), (_, selvi_id)) = (usual_people(), invited("selvi"))
+    ((mani, devi, id), (_, selvi_id)) = (with_building(), invited("selvi"))
     read_twice(mani, id)
     set_peer("smtp", :down)
-    propose_day(devi, id, 4)
+    add_tanker(devi, id, 4)
     if is_handed_over {
       devi.send(Server.upkeep.hand_over(tenure(id, "mani"), selvi_id))
     } else {
@@ -75,10 +73,10 @@ test "a delayed mail still goes on the proposed day, but not after it" with scen
   // These reach the afternoons of 4 and 5 March.
   (delay, mails) = each((72h, 1), (96h, 0))
   play(() => {
-    (mani, devi, id) = usual_people()
+    (mani, devi, id) = with_building()
     read_twice(mani, id)
     set_peer("smtp", :down)
-    propose_day(devi, id, 4)
+    add_tanker(devi, id, 4)
     wait(20s)
     move_clock(delay)
 
@@ -92,14 +90,14 @@ test "a delayed mail still goes on the proposed day, but not after it" with scen
 test "no mail goes for a tanker that's withdrawn by removing a paused building's delivery"
     with scenarios {
   play(() => {
-    (mani, devi, id) = usual_people()
+    (mani, devi, id) = with_building()
     read_twice(mani, id)
     set_peer("smtp", :down)
-    propose_day(devi, id, 4)
+    add_tanker(devi, id, 4)
     confirm_day(mani, id)
     devi.send(Server.deliveries.record(id, 500, none, false, choice(devi, id)))
     mani.send(Server.upkeep.set_paused(id, true))
-    devi.send(Server.deliveries.remove(Seen.of(devi.send(Server.logbook.lines(id))[0])))
+    remove_line(devi, id)
 
     since = checkpoint()
     set_peer("smtp", :ok)
@@ -113,15 +111,15 @@ test "no mail goes for a tanker that's withdrawn by removing a paused building's
 test "a caretaker hears that a withdrawn tanker is off, despite an outage and a later proposal"
     with scenarios {
   play(() => {
-    (mani, devi, id) = usual_people()
+    (mani, devi, id) = with_building()
     read_tank(mani, id, day: 0, litres: 10_000)
     read_tank(mani, id, day: 1, litres: 8_000)
-    propose_day(devi, id, 2)
+    add_tanker(devi, id, 2)
     confirm_day(mani, id)
     wait(20s)
     set_peer("smtp", :down)
     devi.send(Server.proposals.withdraw(seen_tanker(devi, id)))
-    propose_day(devi, id, 3)
+    add_tanker(devi, id, 3)
     wait(20s)
 
     since = checkpoint()
@@ -138,15 +136,15 @@ test "a caretaker hears that a withdrawn tanker is off, despite an outage and a 
 
 test "a caretaker hears both that a moved tanker is off and which day is proposed" with scenarios {
   play(() => {
-    (mani, devi, id) = usual_people()
+    (mani, devi, id) = with_building()
     read_tank(mani, id, day: 0, litres: 10_000)
     read_tank(mani, id, day: 1, litres: 8_000)
-    propose_day(devi, id, 2)
+    add_tanker(devi, id, 2)
     confirm_day(mani, id)
     wait(20s)
 
     since = checkpoint()
-    propose_day(devi, id, 4)
+    move_tanker(devi, id, position: 0, day: 4)
     wait(20s)
     expect mails_saying(since, "mani", "Kaveri Flats on Tue 2 Mar is off") == 1
     expect mails_saying(since, "mani", "12,000 L to Kaveri Flats on Thu 4 Mar") == 1
@@ -181,7 +179,11 @@ test "just a confirmed tanker that's still to come is mailed as off, when it goe
 
     since = checkpoint()
     if new_day is some(day) {
-      propose_day(devi, id, day)
+      if standing is :delivered {
+        add_tanker(devi, id, day)
+      } else {
+        move_tanker(devi, id, position: 0, day)
+      }
     } else {
       reply = devi.post_call(Server.proposals.withdraw(seen))
       expect reply.status() == if standing is :delivered { 400 } else { 200 }
@@ -202,14 +204,14 @@ test "a confirmed day that's proposed again is still mailed as off, unless it's 
     (mani, devi, id) = with_proposal()
     confirm_day(mani, id)
     since = checkpoint()
-    for _ in 0..repeats { propose_day(devi, id, 4) }
-    expect standing(mani, id) == (4, :awaited)
+    for _ in 0..repeats { move_tanker(devi, id, position: 0, day: 4) }
+    expect answers(mani, id) == [(4, :awaited)]
     if is_declined {
       mani.send(Server.proposals.decline(seen_tanker(mani, id), ""))
-      propose_day(devi, id, 4)
+      move_tanker(devi, id, position: 0, day: 4)
     }
 
-    if is_moved { propose_day(devi, id, 6) }
+    if is_moved { move_tanker(devi, id, position: 0, day: 6) }
     devi.send(Server.proposals.withdraw(seen_tanker(devi, id)))
     wait(20s)
     off = if is_declined { 0 } else { 1 }
@@ -221,7 +223,7 @@ test "a confirmed day that's proposed again is still mailed as off, unless it's 
 test "each of a day's tankers has its own mail, and one that's off says nothing against the other"
     with scenarios {
   play(() => {
-    (mani, devi, id) = with_tank(50_000)
+    (mani, devi, id) = with_building(tank: 50_000)
     read_twice(mani, id)
     set_peer("smtp", :down)
     for _ in 0..3 { add_tanker(devi, id, 4) }
@@ -309,7 +311,7 @@ test "a full mailbox delays a proposal's mail until its day has passed, and stop
     move_tanker(devi, id, position: 0, day: 3)
     wait(3s)
     if is_full_until_thursday {
-      propose_day(devi, hers, 4)
+      add_tanker(devi, hers, 4)
       wait(20s)
       expect mails_saying(since, "selvi", "12,000 L to Palar Court on Thu 4 Mar") == 1
       move_clock(58h)
@@ -326,10 +328,10 @@ test "a full mailbox delays a proposal's mail until its day has passed, and stop
 
 test "a proposal's mail outlasts an outage of over three days" with scenarios {
   play(() => {
-    (mani, devi, id) = usual_people()
+    (mani, devi, id) = with_building()
     read_twice(mani, id)
     set_peer("smtp", :down)
-    propose_day(devi, id, 7)
+    add_tanker(devi, id, 7)
     wait(20s)
     move_clock(74h)
     wait(15m)
@@ -353,11 +355,11 @@ test "whatever stops a proposal's mail, and for however long, it goes if its day
 ) with scenarios {
   set_time_limit(5m)
   play(() => {
-    (mani, devi, id) = usual_people()
+    (mani, devi, id) = with_building()
     read_twice(mani, id)
     since = checkpoint()
     set_peer("smtp", :down)
-    propose_day(devi, id, 7)
+    add_tanker(devi, id, 7)
     for (obstacle, days) in spells {
       match obstacle {
         :refusal(code) => refuse_mani(code)

@@ -4,10 +4,9 @@ import test_tabs { css, wait }
 import server/scenarios { TestClient, checkpoint, kill, move_clock, start }
 import ../share/test_dates { march, unbroken }
 import ./buildings
-import ./deliveries
 import ./helpers {
-  add_building, choice, confirm_day, deliver, first_id, propose_day, read_tank, read_twice,
-  seen_plan, seen_tanker, signed_in, standing, usual_people, with_proposal,
+  add_building, add_tanker, answers, choice, confirm_day, deliver, move_tanker, read_tank,
+  read_twice, remove_line, seen_plan, seen_tanker, signed_in, with_building, with_proposal,
 }
 import ./logbook
 import ./main { play }
@@ -20,20 +19,21 @@ fn warning(reader: TestClient, id: Str) -> schedule.Trouble? {
 
 test "a day can be proposed only in the window, and only until it has passed" with scenarios {
   play(() => {
-    (mani, devi, id) = usual_people()
-    expect propose_day(devi, id, 4) fails e and e.message.contains("has no forecast")
+    (mani, devi, id) = with_building()
+    expect add_tanker(devi, id, 4) fails e and e.message.contains("has no forecast")
     read_twice(mani, id)
-    expect propose_day(devi, id, 2) fails e
+    expect add_tanker(devi, id, 2) fails e
       and e.message == unbroken("A full load won't fit until Wed 3 Mar.")
-    expect propose_day(devi, id, 8) fails e
+    expect add_tanker(devi, id, 8) fails e
       and e.message == unbroken("That's too late. The tank runs dry on Sun 7 Mar.")
-    for day in 3..=7 { propose_day(devi, id, day) }
+    add_tanker(devi, id, 3)
+    for day in 4..=7 { move_tanker(devi, id, position: 0, day) }
 
     // It's now 12:30 am on the 5th in Chennai, and still the 4th in UTC.
     move_clock(82h)
-    expect propose_day(signed_in("devi"), id, 4) fails e
+    expect move_tanker(signed_in("devi"), id, position: 0, day: 4) fails e
       and e.message == unbroken("Thu 4 Mar has already passed.")
-    propose_day(signed_in("devi"), id, 5)
+    move_tanker(signed_in("devi"), id, position: 0, day: 5)
   })
 }
 
@@ -41,10 +41,10 @@ test "a day can't be proposed if the tank is empty by the midnight that begins i
     with scenarios, test_tabs {
   play(() => {
     // At 3,000 L a day, the last 2,000 L go in 16 hours.
-    (mani, devi, id) = usual_people()
+    (mani, devi, id) = with_building()
     read_tank(mani, id, day: 0, litres: 5_000)
     read_tank(mani, id, day: 1, litres: 2_000)
-    expect propose_day(devi, id, 2) fails e
+    expect add_tanker(devi, id, 2) fails e
       and e.message == unbroken("That's too late. The tank runs dry on Tue 2 Mar.")
 
     office = devi.open_tab("/")
@@ -62,9 +62,9 @@ test "a confirmation outlasts a crash, but not a change of date" with scenarios 
     confirm_day(mani, id)
     kill()
     start([])
-    expect standing(devi, id) == (4, :confirmed)
-    propose_day(devi, id, 6)
-    expect standing(devi, id) == (6, :awaited)
+    expect answers(devi, id) == [(4, :confirmed)]
+    move_tanker(devi, id, position: 0, day: 6)
+    expect answers(devi, id) == [(6, :awaited)]
   })
 }
 
@@ -72,14 +72,14 @@ test "an answer from an old screen is refused, even if the date has moved back" 
   play(() => {
     (mani, devi, id) = with_proposal()
     seen = seen_tanker(mani, id)
-    propose_day(devi, id, 6)
+    move_tanker(devi, id, position: 0, day: 6)
     expect mani.send(Server.proposals.confirm(seen)) fails e
       and e.message.contains(unbroken("It's now for Sat 6 Mar."))
     expect mani.send(Server.proposals.decline(seen, "")) fails e
       and e.message.contains("has changed")
-    propose_day(devi, id, 4)
+    move_tanker(devi, id, position: 0, day: 4)
     expect mani.send(Server.proposals.confirm(seen)) fails e and e.message.contains("has changed")
-    expect standing(mani, id) == (4, :awaited)
+    expect answers(mani, id) == [(4, :awaited)]
 
     devi.send(Server.proposals.withdraw(seen_tanker(devi, id)))
     expect mani.send(Server.proposals.confirm(seen)) fails e and e.message.contains("withdrawn")
@@ -97,7 +97,7 @@ test "of a confirmation and a new date that are sent at once, just one is saved"
     ]
     if is_reversed { both.reverse() }
     expect tasks.map(both, call => call.send()).count(reply => reply.contains("changed")) == 1
-    expect standing(mani, id) is some((4, :confirmed)) | some((6, :awaited))
+    expect answers(mani, id) is [(4, :confirmed)] | [(6, :awaited)]
   })
 }
 
@@ -107,7 +107,7 @@ test "an old screen can't withdraw a day that has been confirmed since" with sce
     seen = seen_tanker(devi, id)
     confirm_day(mani, id)
     expect devi.send(Server.proposals.withdraw(seen)) fails e and e.message.contains("has changed")
-    expect standing(mani, id) == (4, :confirmed)
+    expect answers(mani, id) == [(4, :confirmed)]
   })
 }
 
@@ -126,7 +126,7 @@ test "a confirmed day can be called off, but not confirmed again" with scenarios
     confirm_day(mani, id)
     mani.send(Server.proposals.decline(seen_tanker(mani, id), "Road works"))
     expect confirm_day(mani, id) fails e and e.message.contains("You've declined")
-    expect standing(mani, id) == (4, :declined("Road works"))
+    expect answers(mani, id) == [(4, :declined("Road works"))]
   })
 }
 
@@ -134,7 +134,7 @@ test "neither side can take the other's part" with scenarios {
   play(() => {
     (mani, devi, id) = with_proposal()
     seen = seen_tanker(mani, id)
-    expect propose_day(mani, id, 5) fails e and e.kind is :forbidden
+    expect move_tanker(mani, id, position: 0, day: 5) fails e and e.kind is :forbidden
     expect mani.send(Server.proposals.withdraw(seen)) fails e and e.kind is :forbidden
     for office in [devi, signed_in("admin")] {
       expect confirm_day(office, id) fails e and e.kind is :forbidden
@@ -152,16 +152,15 @@ test "a delivery closes the tanker that it's recorded as, early or late, and rem
     move_clock(96h)
     devi = signed_in("devi")
     deliver(devi, id, day, litres: 500, hour: 7)
-    expect standing(devi, id) == (4, :confirmed)
+    expect answers(devi, id) == [(4, :confirmed)]
     deliver(devi, id, day, litres: 12_000, tanker: choice(devi, id))
-    expect standing(devi, id) is none
+    expect answers(devi, id).is_empty()
     deliver(devi, id, day, litres: 500, hour: 9)
 
-    lines = devi.send(Server.logbook.lines(id))
-    devi.send(Server.deliveries.remove(Seen.of(lines[2])))
-    expect standing(devi, id) is none
-    devi.send(Server.deliveries.remove(Seen.of(lines[1])))
-    expect standing(devi, id) == (4, :confirmed)
+    remove_line(devi, id, 2)
+    expect answers(devi, id).is_empty()
+    remove_line(devi, id, 1)
+    expect answers(devi, id) == [(4, :confirmed)]
   })
 }
 
@@ -172,7 +171,7 @@ test "a delivery is refused if its tanker has moved or gone, or was proposed aft
     thursday = choice(devi, id)
     expect deliver(devi, id, day: 1, litres: 500, hour: 14, tanker: thursday) fails e
       and e.message.contains(unbroken("last proposed on Mon 1 Mar, 2:30 pm"))
-    propose_day(devi, id, 5)
+    move_tanker(devi, id, position: 0, day: 5)
     move_clock(2h)
     expect deliver(devi, id, day: 1, litres: 500, hour: 15, tanker: thursday) fails e
       and e.message.contains(unbroken("moved to Fri 5 Mar"))
@@ -193,10 +192,10 @@ test "a proposal is flagged when the window or the load changes under it" with s
     expect warning(mani, id) is none
     read_tank(mani, id, day: 1, litres: 4_000)
     expect warning(mani, id) == :too_late
-    mani.send(Server.readings.remove(Seen.of(mani.send(Server.logbook.lines(id))[0])))
+    remove_line(mani, id)
     deliver(devi, id, day: 1, litres: 6_000)
     expect warning(mani, id) == :too_early
-    mani.send(Server.readings.remove(Seen.of(mani.send(Server.logbook.lines(id))[1])))
+    remove_line(mani, id, 1)
     expect warning(mani, id) == :no_forecast
     _ = mani.send(Server.buildings.update(id, calls.Edit.of(kaveri, state.Details {
       ..kaveri,
@@ -212,12 +211,12 @@ test "a proposal is flagged when the window or the load changes under it" with s
 test "a tank that ran dry two days ago gets a tanker for today or tomorrow"
     with scenarios, test_tabs {
   play(() => {
-    (mani, devi, id) = usual_people()
+    (mani, devi, id) = with_building()
     read_tank(mani, id, day: -4, litres: 9_000)
     read_tank(mani, id, day: -2, litres: 3_000)
-    propose_day(devi, id, 1)
+    add_tanker(devi, id, 1)
     for day in [0, 3] {
-      expect propose_day(devi, id, day) fails e
+      expect move_tanker(devi, id, position: 0, day) fails e
         and e.message == "The tank is dry, so choose today or tomorrow."
     }
 
@@ -235,7 +234,7 @@ test "a tank that ran dry two days ago gets a tanker for today or tomorrow"
 
     mani.send(Server.readings.add(id, 19_000, none))
     wait(3s)
-    expect standing(mani, id) == (2, :confirmed) and tab.texts(css(".figure"))[2] == "Fri 5 Mar"
+    expect answers(mani, id) == [(2, :confirmed)] and tab.texts(css(".figure"))[2] == "Fri 5 Mar"
     expect office.texts(css(".trouble")) == [
       "By the latest forecast, a full load won't fit that day. It fits from Fri 5 Mar, 6:30 am.",
     ]
@@ -245,10 +244,10 @@ test "a tank that ran dry two days ago gets a tanker for today or tomorrow"
 
 test "a dry tank with no forecast gets one tanker, and then no more" with scenarios, test_tabs {
   play(() => {
-    (mani, devi, id) = usual_people()
+    (mani, devi, id) = with_building()
     read_tank(mani, id, day: 1, litres: 0)
     since = checkpoint()
-    propose_day(devi, id, 1)
+    add_tanker(devi, id, 1)
     wait(20s)
     expect since.outgoing_calls("MAIL mani@example.com").count(it => it.body.contains("Mon 1 Mar"))
       == 1
@@ -259,9 +258,9 @@ test "a dry tank with no forecast gets one tanker, and then no more" with scenar
 
     move_clock(30m)
     deliver(devi, id, day: 1, litres: 12_000, hour: 15, tanker: choice(devi, id))
-    expect standing(devi, id) is none
+    expect answers(devi, id).is_empty()
     for day in 1..=3 {
-      expect propose_day(devi, id, day) fails e and e.message.contains("has no forecast")
+      expect add_tanker(devi, id, day) fails e and e.message.contains("has no forecast")
     }
   })
 }
@@ -281,7 +280,7 @@ test "whenever the board says dry, just today and tomorrow are offered and accep
   // The second is 12:30 am in Chennai, when it's still the day before in UTC.
   (later, today) = each((0h, 1), (10h, 2))
   play(() => {
-    (mani, _, id) = usual_people()
+    (mani, _, id) = with_building()
     if first is some(litres) { read_tank(mani, id, day - 1, litres) }
     read_tank(mani, id, day, last)
     move_clock(later)
@@ -297,7 +296,7 @@ test "whenever the board says dry, just today and tomorrow are offered and accep
     expect office.texts(css(".day .hours")).all(it => (it == "as early as possible") == is_dry)
     for asked in 0..=4 {
       reply = devi.post_call(
-        Server.proposals.propose(seen_plan(devi, id), first_id(devi, id), march(asked))
+        Server.proposals.propose(seen_plan(devi, id), choice(devi, id)?.id, march(asked))
       )
       expect reply.status() == if good_days.has(asked) { 200 } else { 400 }
       expect warning(devi, id) is none
@@ -309,7 +308,7 @@ test "whenever the board says dry, just today and tomorrow are offered and accep
 
 test "a day is proposed, declined, changed, confirmed and withdrawn" with scenarios, test_tabs {
   play(() => {
-    (mani, devi, id) = usual_people()
+    (mani, devi, id) = with_building()
     read_twice(mani, id)
     (tab, office) = (mani.open_tab("/"), devi.open_tab("/buildings/{id}"))
     office.click("Propose a day for Kaveri Flats")
@@ -348,7 +347,7 @@ test "a day is proposed, declined, changed, confirmed and withdrawn" with scenar
 
 test "of a long window, the first 28 days are offered" with scenarios, test_tabs {
   play(() => {
-    (mani, devi, id) = usual_people()
+    (mani, devi, id) = with_building()
     read_tank(mani, id, day: -2, litres: 8_200)
     read_tank(mani, id, day: 0, litres: 8_000)
     office = devi.open_tab("/buildings/{id}")
@@ -365,12 +364,12 @@ test "a slow confirmation doesn't land on a date that was changed meanwhile"
     tab = mani.open_tab("/")
     tab.set_network(:late_request(1s))
     tab.click(unbroken("Confirm Thu 4 Mar"))
-    propose_day(devi, id, 6)
+    move_tanker(devi, id, position: 0, day: 6)
     wait(5s)
     expect tab.has_text(css("body"), unbroken("It's now for Sat 6 Mar."))
-    expect standing(mani, id) == (6, :awaited)
+    expect answers(mani, id) == [(6, :awaited)]
     tab.click(unbroken("Confirm Sat 6 Mar"))
-    expect standing(mani, id) == (6, :confirmed)
+    expect answers(mani, id) == [(6, :confirmed)]
   })
 }
 
@@ -380,14 +379,14 @@ test "a press just after the date changed on the screen confirms nothing"
   play(() => {
     (mani, devi, id) = with_proposal()
     tab = mani.open_tab(if is_on_home { "/" } else { "/buildings/{id}" })
-    propose_day(devi, id, 6)
+    move_tanker(devi, id, position: 0, day: 6)
     wait(3s)
     expect tab.is_visible(unbroken("A tanker is proposed for Sat 6 Mar"))
     tab.click(unbroken("Confirm Sat 6 Mar"))
-    expect standing(mani, id) == (6, :awaited)
+    expect answers(mani, id) == [(6, :awaited)]
     wait(3s)
     tab.click(unbroken("Confirm Sat 6 Mar"))
-    expect standing(mani, id) == (6, :confirmed)
+    expect answers(mani, id) == [(6, :confirmed)]
   })
 }
 
@@ -399,10 +398,10 @@ test "each card confirms its own building's day" with scenarios, test_tabs {
     // This card comes first, and pushes the other along.
     nest = add_building(mani, "Adyar Nest")
     read_twice(mani, nest)
-    propose_day(devi, nest, 6)
+    add_tanker(devi, nest, 6)
     wait(3s)
     tab.click(unbroken("Confirm Thu 4 Mar"))
-    expect standing(mani, id) == (4, :confirmed) and standing(mani, nest) == (6, :awaited)
+    expect answers(mani, id) == [(4, :confirmed)] and answers(mani, nest) == [(6, :awaited)]
   })
 }
 
@@ -413,11 +412,11 @@ test "a confirmation that's sent again doesn't land on a newer date" with scenar
     tab = mani.open_tab("/")
     tab.set_network(if was_received { :lost_reply(3) } else { :offline })
     tab.click(unbroken("Confirm Thu 4 Mar"))
-    expect standing(mani, id) == (4, if was_received { :confirmed } else { :awaited })
-    propose_day(devi, id, 6)
+    expect answers(mani, id) == [(4, if was_received { :confirmed } else { :awaited })]
+    move_tanker(devi, id, position: 0, day: 6)
     tab.set_network(:ok)
     wait(1m)
-    expect standing(mani, id) == (6, :awaited) and tab.is_visible(unbroken("Confirm Sat 6 Mar"))
+    expect answers(mani, id) == [(6, :awaited)] and tab.is_visible(unbroken("Confirm Sat 6 Mar"))
   })
 }
 

@@ -5,8 +5,8 @@ import ../share/chennai
 import ../share/test_dates { march, march_at, unbroken }
 import ./buildings
 import ./helpers {
-  busy_week, confirm_day, joined, propose_day, read_tank, read_twice, signed_in, usual_people,
-  with_proposal,
+  add_tanker, busy_week, confirm_day, joined, move_tanker, read_tank, read_twice, signed_in,
+  with_building, with_proposal,
 }
 import ./logbook
 import ./main { play }
@@ -102,7 +102,7 @@ test "a day's stops are in order of area, each with the load that was proposed"
     nest = Details { ..kaveri, name: "The Nest", area: "Adyar", load: 9_000 }
     id = mani.send(Server.buildings.add(nest))
     read_twice(mani, id)
-    propose_day(devi, id, 4)
+    add_tanker(devi, id, 4)
     _ = mani.send(Server.buildings.update(id, Edit.of(nest, Details { ..nest, load: 6_000 })))
 
     tab = devi.open_tab("/runs")
@@ -115,10 +115,10 @@ test "a day's stops are in order of area, each with the load that was proposed"
 test "the run sheet doesn't give the driver of a dry tank an hour that has passed"
     with scenarios, test_tabs {
   play(() => {
-    (mani, devi, id) = usual_people()
+    (mani, devi, id) = with_building()
     read_tank(mani, id, day: 0, litres: 5_000)
     read_tank(mani, id, day: 1, litres: 0)
-    propose_day(devi, id, 1)
+    add_tanker(devi, id, 1)
     expect devi.open_tab("/runs").texts(css(".amount small")) == ["as early as possible"]
   })
 }
@@ -130,7 +130,7 @@ test "every screen gives the hour that a tank runs dry until then, and then says
   advice = if hour < 20 { "before 8 pm" } else { "as early as possible" }
   play(() => {
     (_, devi, id) = with_proposal()
-    propose_day(devi, id, 7)
+    move_tanker(devi, id, position: 0, day: 7)
     move_clock(130h + 1h * hour)
     expect signed_in("mani").open_tab("/").is_visible(unbroken("12,000 L, today, best {advice}."))
 

@@ -26,7 +26,7 @@ pub fn delivery(day: Int, litres: Litres, hour: Int = 8) -> Delivery {
 pub fn afternoon() -> Moment { march_at(1, 14) + 30m }
 
 // A tank that held this much at 8 am.
-pub fn tank_with(litres: usage.Litres, daily: Rate, size: Volume = 20_000) -> Tank {
+pub fn tank_with(litres: Litres, daily: Rate, size: Volume = 20_000) -> Tank {
   supply = Supply { start: Level { at: march_at(1, 8), litres }, daily }
   Tank { size, load: 12_000, supply, is_dry: litres == 0 }
 }

@@ -3,7 +3,7 @@ import test_tabs { BrowserTab, css }
 import server/scenarios { move_clock }
 import ../share/test_dates { march_at }
 import ./buildings
-import ./helpers { deliver, read_tank, read_twice, signed_in, usual_people }
+import ./helpers { deliver, read_tank, read_twice, signed_in, with_building }
 import ./logbook
 import ./main { play }
 
@@ -18,7 +18,7 @@ fn enter_reading(tab: BrowserTab, litres: Str, date: Str) {
 
 test "the forecast appears with the second reading, and not the first" with scenarios, test_tabs {
   play(() => {
-    tab = usual_people().0.open_tab("/")
+    tab = with_building().0.open_tab("/")
     expect tab.has_text(css(".no-forecast"), "No readings yet.")
     enter_reading(tab, "19000", "2027-02-26")
     expect tab.has_text(css(".no-forecast"), "One reading isn't enough")
@@ -38,7 +38,7 @@ test "the forecast appears with the second reading, and not the first" with scen
 
 test "a reading by eye is saved once, though its reply is lost" with scenarios, test_tabs {
   play(() => {
-    (mani, _, id) = usual_people()
+    (mani, _, id) = with_building()
     tab = mani.open_tab("/")
     tab.click("Add a reading for Kaveri Flats")
     tab.type("Litres in the tank", "25000")
@@ -55,7 +55,7 @@ test "a reading by eye is saved once, though its reply is lost" with scenarios, 
 
 test "a tank goes from having no room to being dry as the days pass" with scenarios, test_tabs {
   play(() => {
-    (mani, _, id) = usual_people()
+    (mani, _, id) = with_building()
     read_twice(mani, id)
 
     // These reach 7:30 and 8:30 pm on each of 3, 5 and 7 March.
@@ -73,7 +73,7 @@ test "a tank goes from having no room to being dry as the days pass" with scenar
 
 test "a tank whose only reading is empty is dry until a tanker comes" with scenarios {
   play(() => {
-    (mani, devi, id) = usual_people()
+    (mani, devi, id) = with_building()
     read_tank(mani, id, day: 0, litres: 0)
     expect devi.send(Server.buildings.list())[0].stage is :dry
     deliver(devi, id, day: 0, litres: 500)  // The reading already includes this one.
@@ -85,7 +85,7 @@ test "a tank whose only reading is empty is dry until a tanker comes" with scena
 
 test "an empty reading is dry despite a delivery at the same moment" with scenarios {
   play(() => {
-    (mani, devi, id) = usual_people()
+    (mani, devi, id) = with_building()
     read_tank(mani, id, day: 0, litres: 100, hour: 7)
     read_tank(mani, id, day: 0, litres: 0)
     deliver(devi, id, day: 0, litres: 500)
@@ -95,7 +95,7 @@ test "an empty reading is dry despite a delivery at the same moment" with scenar
 
 test "the days that an empty tank waited for its tanker don't lower its daily use" with scenarios {
   play(() => {
-    (mani, devi, id) = usual_people()
+    (mani, devi, id) = with_building()
     read_tank(mani, id, day: -5, litres: 0)
     deliver(devi, id, day: -1, litres: 12_000)
     read_tank(mani, id, day: 0, litres: 10_000)
@@ -109,7 +109,7 @@ test "the days that an empty tank waited for its tanker don't lower its daily us
 
 test "daily use covers the last 30 days of readings, with their deliveries" with scenarios {
   play(() => {
-    (mani, devi, id) = usual_people()
+    (mani, devi, id) = with_building()
     read_tank(mani, id, day: -41, litres: 20_000)
     read_tank(mani, id, day: -40, litres: 10_000)
     deliver(devi, id, day: -35, litres: 12_000)
@@ -121,7 +121,7 @@ test "daily use covers the last 30 days of readings, with their deliveries" with
 
 test "a reading exactly 30 days before the last is the oldest that counts" with scenarios {
   play(() => {
-    (mani, _, id) = usual_people()
+    (mani, _, id) = with_building()
     read_tank(mani, id, day: -31, litres: 20_000)
     read_tank(mani, id, day: -30, litres: 10_000)
     read_tank(mani, id, day: 0, litres: 4_000)
@@ -131,7 +131,7 @@ test "a reading exactly 30 days before the last is the oldest that counts" with 
 
 test "deliveries since the last reading are added in the order that they came" with scenarios {
   play(() => {
-    (mani, devi, id) = usual_people()
+    (mani, devi, id) = with_building()
     read_tank(mani, id, day: -9, litres: 6_000)
     read_tank(mani, id, day: -7, litres: 2_000)
     deliver(devi, id, day: 0, litres: 12_000)

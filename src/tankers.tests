@@ -7,7 +7,7 @@ import ../share/test_dates { march, unbroken }
 import ./buildings
 import ./helpers {
   add_tanker, answers, confirm_day, invited, mails_saying, move_tanker, offered, press_unheard,
-  read_tank, runs_out, seen_plan, seen_tanker, usual_people, with_tankers,
+  read_tank, runs_out, seen_plan, seen_tanker, with_building, with_tankers,
 }
 import ./main { play }
 import ./proposals
@@ -107,7 +107,7 @@ test "declining one tanker warns about a later one, until the declined one is mo
 
 test "only a dry tank's first tanker is to come as early as possible" with scenarios, test_tabs {
   play(() => {
-    (mani, devi, id) = usual_people()
+    (mani, devi, id) = with_building()
     read_tank(mani, id, day: -4, litres: 9_000)
     read_tank(mani, id, day: -2, litres: 3_000)
     add_tanker(devi, id, 2)
@@ -125,7 +125,7 @@ test "only a dry tank's first tanker is to come as early as possible" with scena
 test "a tank whose only reading is empty gets no second tanker" with scenarios, test_tabs {
   first = each(1, 2)
   play(() => {
-    (mani, devi, id) = usual_people()
+    (mani, devi, id) = with_building()
     read_tank(mani, id, day: 1, litres: 0)
     add_tanker(devi, id, first)
     for day in 1..=9 {
@@ -242,7 +242,7 @@ test "a tanker whose tank is dry from the start of its day has a warning and no 
 test "a tank that runs dry in a day's first minute needs its tanker before 12:01 am"
     with scenarios, test_tabs {
   play(() => {
-    (mani, devi, id) = usual_people()
+    (mani, devi, id) = with_building()
     read_tank(mani, id, day: 0, litres: 16_002)
     read_tank(mani, id, day: 1, litres: 10_002)
     add_tanker(devi, id, 3)

@@ -5,10 +5,10 @@ import ../share/test_dates { unbroken }
 import ./buildings
 import ./deliveries
 import ./helpers {
-  add_building, choice, confirm_day, deliver, id_of, invited, press_unheard, propose_day, read_tank,
-  read_twice, seen_tanker, standing, tenure, usual_people, with_proposal,
+  add_building, add_tanker, answers, choice, confirm_day, deliver, id_of, invited, move_tanker,
+  press_unheard, read_tank, read_twice, remove_line, seen_tanker, tenure, with_building,
+  with_proposal,
 }
-import ./logbook
 import ./main { play }
 import ./people
 import ./proposals
@@ -31,13 +31,13 @@ test "a building that's handed over leaves one caretaker's screen for another's"
     expect not old_tab.screen().contains("Kaveri")
     expect mani.send(Server.proposals.confirm(old_plan)) fails e and e.kind is :not_found
     confirm_day(selvi, id)
-    expect standing(devi, id) == (4, :confirmed)
+    expect answers(devi, id) == [(4, :confirmed)]
   })
 }
 
 test "only a dispatcher hands over, from a fresh screen, to a working caretaker" with scenarios {
   play(() => {
-    ((mani, devi, id), (_, selvi_id)) = (usual_people(), invited("selvi"))
+    ((mani, devi, id), (_, selvi_id)) = (with_building(), invited("selvi"))
     to_selvi = Server.upkeep.hand_over(tenure(id, "mani"), selvi_id)
     expect mani.send(to_selvi) fails e and e.kind is :forbidden
     expect devi.send(Server.upkeep.hand_over(tenure(id, "selvi"), selvi_id)) fails e
@@ -51,7 +51,7 @@ test "only a dispatcher hands over, from a fresh screen, to a working caretaker"
 
 test "an invitation can't be withdrawn from someone who has been handed a building" with scenarios {
   play(() => {
-    (_, devi, id) = usual_people()
+    (_, devi, id) = with_building()
     devi.send(Server.people.invite("Anbu", "anbu@example.com", :caretaker))
     devi.send(Server.upkeep.hand_over(tenure(id, "mani"), id_of(devi, "anbu")))
     expect devi.send(Server.people.withdraw(id_of(devi, "anbu"))) fails e
@@ -71,20 +71,19 @@ test "a paused building gets no proposals until it's resumed" with scenarios, te
 
     office = devi.open_tab("/")
     expect office.is_visible("Paused") and office.texts(css(".tallies strong"))[1] == "0"
-    expect propose_day(devi, id, 5) fails e
+    expect move_tanker(devi, id, position: 0, day: 5) fails e
       and e.message == "This building's deliveries are paused."
     devi.send(Server.upkeep.set_paused(id, false))
-    propose_day(devi, id, 5)
+    move_tanker(devi, id, position: 0, day: 5)
   })
 }
 
 test "a paused building gets no proposal, even when it's dry" with scenarios, test_tabs {
   play(() => {
-    (mani, devi, id) = usual_people()
+    (mani, devi, id) = with_building()
     read_tank(mani, id, day: 0, litres: 0)
     mani.send(Server.upkeep.set_paused(id, true))
-    expect propose_day(devi, id, 1) fails e
-      and e.message == "This building's deliveries are paused."
+    expect add_tanker(devi, id, 1) fails e and e.message == "This building's deliveries are paused."
     expect not devi.open_tab("/buildings/{id}").is_visible("Propose a day for Kaveri Flats")
   })
 }
@@ -92,24 +91,24 @@ test "a paused building gets no proposal, even when it's dry" with scenarios, te
 test "removing a delivery doesn't send a tanker to a building that has since been paused"
     with scenarios {
   play(() => {
-    (mani, devi, id) = usual_people()
+    (mani, devi, id) = with_building()
     read_tank(mani, id, day: -2, litres: 9_000)
     read_tank(mani, id, day: 0, litres: 5_000)
-    propose_day(devi, id, 1)
+    add_tanker(devi, id, 1)
     confirm_day(mani, id)
     devi.send(Server.deliveries.record(id, 12_000, none, false, choice(devi, id)))
     mani.send(Server.upkeep.set_paused(id, true))
 
-    devi.send(Server.deliveries.remove(Seen.of(devi.send(Server.logbook.lines(id))[0])))
+    remove_line(devi, id)
     expect devi.send(Server.runs.planned()).is_empty()
     mani.send(Server.upkeep.set_paused(id, false))
-    expect standing(mani, id) is none
+    expect answers(mani, id).is_empty()
   })
 }
 
 test "a caretaker removes a building, unless it has had a delivery" with scenarios, test_tabs {
   play(() => {
-    (mani, devi, id) = usual_people()
+    (mani, devi, id) = with_building()
     read_twice(mani, id)
     expect devi.send(Server.upkeep.remove(id, Seen.of(kaveri))) fails e and e.kind is :forbidden
     tab = mani.open_tab("/buildings/{id}")
@@ -139,7 +138,7 @@ test "a building isn't removed while it has a proposal, or from an old screen" w
 test "after a handover, the old caretaker can't get the details by repeating a call"
     with scenarios {
   play(() => {
-    ((mani, devi, id), (_, selvi_id)) = (usual_people(), invited("selvi"))
+    ((mani, devi, id), (_, selvi_id)) = (with_building(), invited("selvi"))
     same_call = mani.with_header("idempotency-key", "k1")
     change = Server.buildings.update(id, Edit.of(kaveri, Details { ..kaveri, load: 9_000 }))
     for _ in 0..2 { expect same_call.post_call(change).contains("Kaveri") }
@@ -164,7 +163,7 @@ test "a building that's handed over keeps its forecast, its answer and its pause
 test "a building that's handed back after a lost reply can be handed over again"
     with scenarios, test_tabs {
   play(() => {
-    ((_, devi, id), _) = (usual_people(), invited("selvi"))
+    ((_, devi, id), _) = (with_building(), invited("selvi"))
     office = devi.open_tab("/buildings/{id}")
     for is_first in [true, false] {
       office.click("More")

@@ -2,12 +2,12 @@ import test_tabs { css }
 import server/scenarios
 import ../share/test_dates { unbroken }
 import ./chart
-import ./helpers { cells, deliver, read_tank, usual_people }
+import ./helpers { cells, deliver, read_tank, with_building }
 import ./main { play }
 
 test "the sums show each delivery, and which spans were left out" with scenarios, test_tabs {
   play(() => {
-    (mani, devi, id) = usual_people()
+    (mani, devi, id) = with_building()
     read_tank(mani, id, day: -9, litres: 1_000)
     read_tank(mani, id, day: -5, litres: 0)
     read_tank(mani, id, day: -3, litres: 5_000)
@@ -28,7 +28,7 @@ test "the sums show each delivery, and which spans were left out" with scenarios
 test "after an empty reading, the sums and the chart begin with the tanker"
     with scenarios, test_tabs {
   play(() => {
-    (mani, devi, id) = usual_people()
+    (mani, devi, id) = with_building()
     read_tank(mani, id, day: -7, litres: 0)
     read_tank(mani, id, day: -5, litres: 0)
     deliver(devi, id, day: -1, litres: 12_000)
