@@ -19,6 +19,7 @@ import ./readings
 import ./reset
 import ./roles { Role }
 import ./samples { kaveri }
+import ./schedule { Trouble }
 import ./state { Answer, Details, PlaceName, Volume }
 import ./upkeep { Tenure }
 import ./usage { Litres }
@@ -183,6 +184,11 @@ pub fn confirm_day(caretaker: TestClient, id: Str, position: Int = 0) {
 pub fn answers(reader: TestClient, id: Str) -> List<(Int, Answer)> {
   tankers = reader.send(Server.buildings.one(id)).schedule.tankers
   tankers.map(it => (day_of_march(it.offer.terms.day), copy it.offer.answer))
+}
+
+// The first tanker's warning.
+pub fn warning(reader: TestClient, id: Str) -> Trouble? {
+  reader.send(Server.buildings.one(id)).schedule.tankers.first()?.trouble
 }
 
 pub fn offered(dispatcher: TestClient, id: Str, moved_id: Text? = none) -> List<Int> {

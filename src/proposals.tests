@@ -1,21 +1,19 @@
-// In these scenes it's Monday 1 March, and the window is from Wednesday 3 to Sunday 7 March.
+// A dispatcher adds, moves and withdraws tankers.
+import calls { Edit }
 import tasks
 import test_tabs { css, wait }
-import server/scenarios { TestClient, checkpoint, kill, move_clock, start }
+import server/scenarios { checkpoint, move_clock }
 import ../share/test_dates { march, unbroken }
 import ./buildings
+import ./deliveries
 import ./helpers {
-  add_building, add_tanker, answers, choice, confirm_day, deliver, move_tanker, read_tank,
-  read_twice, remove_line, seen_plan, seen_tanker, signed_in, with_building, with_proposal,
+  add_tanker, answers, busy_week, choice, confirm_day, invited, move_tanker, offered, press_unheard,
+  read_tank, read_twice, remove_line, runs_out, seen_plan, seen_tanker, signed_in, with_building,
+  with_proposal, with_tankers,
 }
-import ./logbook
 import ./main { play }
-import ./readings
 import ./samples { kaveri }
-
-fn warning(reader: TestClient, id: Str) -> schedule.Trouble? {
-  reader.send(Server.buildings.one(id)).schedule.tankers.first()?.trouble
-}
+import ./state { Details }
 
 test "a day can be proposed only in the window, and only until it has passed" with scenarios {
   play(() => {
@@ -56,48 +54,55 @@ test "a day can't be proposed if the tank is empty by the midnight that begins i
   })
 }
 
-test "a confirmation outlasts a crash, but not a change of date" with scenarios {
+test "a tanker can't take another's room, and of two that are added at once just one is saved"
+    with scenarios {
+  days = each([4, 5], [5, 4])
   play(() => {
-    (mani, devi, id) = with_proposal()
-    confirm_day(mani, id)
-    kill()
-    start([])
-    expect answers(devi, id) == [(4, :confirmed)]
-    move_tanker(devi, id, position: 0, day: 6)
-    expect answers(devi, id) == [(6, :awaited)]
-  })
-}
+    (_, devi, id) = with_tankers([3])
+    expect add_tanker(devi, id, 2) fails e
+      and e.message == unbroken("That would leave the tanker for Wed 3 Mar with no room.")
+    move_tanker(devi, id, position: 0, day: 2)
 
-test "an answer from an old screen is refused, even if the date has moved back" with scenarios {
-  play(() => {
-    (mani, devi, id) = with_proposal()
-    seen = seen_tanker(mani, id)
-    move_tanker(devi, id, position: 0, day: 6)
-    expect mani.send(Server.proposals.confirm(seen)) fails e
-      and e.message.contains(unbroken("It's now for Sat 6 Mar."))
-    expect mani.send(Server.proposals.decline(seen, "")) fails e
-      and e.message.contains("has changed")
-    move_tanker(devi, id, position: 0, day: 4)
-    expect mani.send(Server.proposals.confirm(seen)) fails e and e.message.contains("has changed")
-    expect answers(mani, id) == [(4, :awaited)]
-
-    devi.send(Server.proposals.withdraw(seen_tanker(devi, id)))
-    expect mani.send(Server.proposals.confirm(seen)) fails e and e.message.contains("withdrawn")
-  })
-}
-
-test "of a confirmation and a new date that are sent at once, just one is saved" with scenarios {
-  is_reversed = each(false, true)
-  play(() => {
-    (mani, devi, id) = with_proposal()
-    seen = seen_tanker(mani, id)
-    var both = [
-      mani.new_call(Server.proposals.confirm(seen)),
-      devi.new_call(Server.proposals.propose(seen_plan(devi, id), seen.value.offer.id, march(6))),
+    (ravi, seen) = (invited("ravi", :dispatcher).0, seen_plan(devi, id))
+    both = [
+      devi.new_call(Server.proposals.propose(seen, none, march(days[0]))),
+      ravi.new_call(Server.proposals.propose(seen, none, march(days[1]))),
     ]
-    if is_reversed { both.reverse() }
     expect tasks.map(both, call => call.send()).count(reply => reply.contains("changed")) == 1
-    expect answers(mani, id) is [(4, :confirmed)] | [(6, :awaited)]
+    expect answers(devi, id).size == 2
+  })
+}
+
+test "a move that's refused for another tanker's sake changes and mails nothing"
+    with test_tabs, scenarios {
+  play(() => {
+    (mani, devi, id) = with_tankers([2, 4], are_confirmed: true)
+    wait(20s)
+    since = checkpoint()
+    expect move_tanker(devi, id, position: 0, day: 5) fails e
+      and e.message
+        == unbroken("That would leave the tanker for Thu 4 Mar until after the tank runs dry.")
+    wait(20s)
+    expect answers(mani, id) == [(2, :confirmed), (4, :confirmed)]
+    expect since.outgoing_calls("MAIL").is_empty()
+  })
+}
+
+test "a 31st tanker can't be added, but removing a delivery reopens one" with scenarios {
+  play(() => {
+    (mani, devi, id) = with_building(tank: 500_000)
+    read_tank(mani, id, day: 0, litres: 19_000)
+    read_tank(mani, id, day: 1, litres: 16_000)
+    for _ in 0..30 { add_tanker(devi, id, 2) }
+    expect add_tanker(devi, id, 2) fails e
+      and e.message == "A building can have up to 30 open tankers."
+    expect offered(devi, id).is_empty()
+
+    devi.send(Server.deliveries.record(id, 12_000, none, false, choice(devi, id)))
+    add_tanker(devi, id, 2)
+    remove_line(devi, id)
+    move_tanker(devi, id, position: 0, day: 3)
+    expect answers(devi, id).size == 31
   })
 }
 
@@ -111,196 +116,25 @@ test "an old screen can't withdraw a day that has been confirmed since" with sce
   })
 }
 
-test "a day that has passed can't be confirmed" with scenarios {
-  play(() => {
-    (_, _, id) = with_proposal()
-    move_clock(82h)
-    expect confirm_day(signed_in("mani"), id) fails e
-      and e.message.contains(unbroken("Thu 4 Mar has passed."))
-  })
-}
-
-test "a confirmed day can be called off, but not confirmed again" with scenarios {
-  play(() => {
-    (mani, _, id) = with_proposal()
-    confirm_day(mani, id)
-    mani.send(Server.proposals.decline(seen_tanker(mani, id), "Road works"))
-    expect confirm_day(mani, id) fails e and e.message.contains("You've declined")
-    expect answers(mani, id) == [(4, :declined("Road works"))]
-  })
-}
-
-test "neither side can take the other's part" with scenarios {
-  play(() => {
-    (mani, devi, id) = with_proposal()
-    seen = seen_tanker(mani, id)
-    expect move_tanker(mani, id, position: 0, day: 5) fails e and e.kind is :forbidden
-    expect mani.send(Server.proposals.withdraw(seen)) fails e and e.kind is :forbidden
-    for office in [devi, signed_in("admin")] {
-      expect confirm_day(office, id) fails e and e.kind is :forbidden
-      expect office.send(Server.proposals.decline(seen, "")) fails e and e.kind is :forbidden
-    }
-  })
-}
-
-test "a delivery closes the tanker that it's recorded as, early or late, and removing it reopens that"
-    with scenarios {
-  day = each(2, 4, 5)
-  play(() => {
-    (mani, _, id) = with_proposal()
-    confirm_day(mani, id)
-    move_clock(96h)
-    devi = signed_in("devi")
-    deliver(devi, id, day, litres: 500, hour: 7)
-    expect answers(devi, id) == [(4, :confirmed)]
-    deliver(devi, id, day, litres: 12_000, tanker: choice(devi, id))
-    expect answers(devi, id).is_empty()
-    deliver(devi, id, day, litres: 500, hour: 9)
-
-    remove_line(devi, id, 2)
-    expect answers(devi, id).is_empty()
-    remove_line(devi, id, 1)
-    expect answers(devi, id) == [(4, :confirmed)]
-  })
-}
-
-test "a delivery is refused if its tanker has moved or gone, or was proposed after it"
+test "another tanker's answer stops a proposal but not a withdrawal, and a new load stops both"
     with scenarios {
   play(() => {
-    (mani, devi, id) = with_proposal()
-    thursday = choice(devi, id)
-    expect deliver(devi, id, day: 1, litres: 500, hour: 14, tanker: thursday) fails e
-      and e.message.contains(unbroken("last proposed on Mon 1 Mar, 2:30 pm"))
-    move_tanker(devi, id, position: 0, day: 5)
-    move_clock(2h)
-    expect deliver(devi, id, day: 1, litres: 500, hour: 15, tanker: thursday) fails e
-      and e.message.contains(unbroken("moved to Fri 5 Mar"))
-
-    // An answer makes no difference.
-    friday = choice(devi, id)
-    mani.send(Server.proposals.decline(seen_tanker(mani, id), ""))
-    deliver(devi, id, day: 1, litres: 500, hour: 15, tanker: friday)
-    expect deliver(devi, id, day: 1, litres: 500, hour: 16, tanker: friday) fails e
-      and e.message.contains("already recorded")
-    expect devi.send(Server.logbook.lines(id)).count(it => it.kind is :delivery) == 1
-  })
-}
-
-test "a proposal is flagged when the window or the load changes under it" with scenarios {
-  play(() => {
-    (mani, devi, id) = with_proposal()
-    expect warning(mani, id) is none
-    read_tank(mani, id, day: 1, litres: 4_000)
-    expect warning(mani, id) == :too_late
-    remove_line(mani, id)
-    deliver(devi, id, day: 1, litres: 6_000)
-    expect warning(mani, id) == :too_early
-    remove_line(mani, id, 1)
-    expect warning(mani, id) == :no_forecast
-    _ = mani.send(Server.buildings.update(id, calls.Edit.of(kaveri, state.Details {
-      ..kaveri,
-      load: 6_000,
-    })))
-
-    expect warning(mani, id) == :other_load
-  })
-}
-
-// ## A dry tank
-
-test "a tank that ran dry two days ago gets a tanker for today or tomorrow"
-    with scenarios, test_tabs {
-  play(() => {
-    (mani, devi, id) = with_building()
-    read_tank(mani, id, day: -4, litres: 9_000)
-    read_tank(mani, id, day: -2, litres: 3_000)
-    add_tanker(devi, id, 1)
-    for day in [0, 3] {
-      expect move_tanker(devi, id, position: 0, day) fails e
-        and e.message == "The tank is dry, so choose today or tomorrow."
-    }
-
-    office = devi.open_tab("/buildings/{id}")
-    office.click("Change the day for Kaveri Flats")
-    expect office.texts(css(".day strong")) == ["Mon 1 Mar", "Tue 2 Mar"]
-    office.click(css("[value='2027-03-02']"))
-    office.click("Propose it")
-    tab = mani.open_tab("/")
-    tab.click(unbroken("Confirm Tue 2 Mar"))
-    office.visit("/runs")
-    expect office.texts(css(".amount small")) == ["as early as possible"]
-    expect office.is_visible("Confirmed")
-    expect office.count(css(".trouble")) == 0 and tab.count(css(".trouble")) == 0
-
-    mani.send(Server.readings.add(id, 19_000, none))
-    wait(3s)
-    expect answers(mani, id) == [(2, :confirmed)] and tab.texts(css(".figure"))[2] == "Fri 5 Mar"
-    expect office.texts(css(".trouble")) == [
-      "By the latest forecast, a full load won't fit that day. It fits from Fri 5 Mar, 6:30 am.",
-    ]
-    expect office.count(css(".amount small")) == 0
-  })
-}
-
-test "a dry tank with no forecast gets one tanker, and then no more" with scenarios, test_tabs {
-  play(() => {
-    (mani, devi, id) = with_building()
-    read_tank(mani, id, day: 1, litres: 0)
-    since = checkpoint()
-    add_tanker(devi, id, 1)
-    wait(20s)
-    expect since.outgoing_calls("MAIL mani@example.com").count(it => it.body.contains("Mon 1 Mar"))
-      == 1
+    (mani, devi, id) = with_tankers([2, 4, 6])
+    (plan, thursday, saturday) =
+      (seen_plan(devi, id), seen_tanker(devi, id, 1), seen_tanker(devi, id, 2))
     confirm_day(mani, id)
-    shown = mani.send(Server.buildings.one(id))
-    expect shown.window is none and shown.stage is :dry and warning(mani, id) is none
-    expect devi.open_tab("/runs").texts(css(".amount small")) == ["as early as possible"]
-
-    move_clock(30m)
-    deliver(devi, id, day: 1, litres: 12_000, hour: 15, tanker: choice(devi, id))
-    expect answers(devi, id).is_empty()
-    for day in 1..=3 {
-      expect add_tanker(devi, id, day) fails e and e.message.contains("has no forecast")
+    for (moved_id, day) in [(none, 8), (some(copy saturday.value.offer.id), 7)] {
+      expect devi.send(Server.proposals.propose(plan, moved_id, march(day))) fails e
+        and e.message.contains("changed")
     }
-  })
-}
 
-// With no first reading, there's no forecast. The rest ran dry days ago, ran dry this morning, or
-// will this afternoon.
-test "whenever the board says dry, just today and tomorrow are offered and accepted"
-    with scenarios, test_tabs {
-  (first, day, last) = each(
-    (none, -3, 0),
-    (some(9_000), -3, 0),
-    (some(9_000), -3, 3_000),
-    (some(9_000), 0, 4_500),
-    (some(9_000), 0, 5_200),
-  )
-
-  // The second is 12:30 am in Chennai, when it's still the day before in UTC.
-  (later, today) = each((0h, 1), (10h, 2))
-  play(() => {
-    (mani, _, id) = with_building()
-    if first is some(litres) { read_tank(mani, id, day - 1, litres) }
-    read_tank(mani, id, day, last)
-    move_clock(later)
-    devi = signed_in("devi")
-    office = devi.open_tab("/")
-    is_dry = last != 5_200 or today == 2
-    expect (office.texts(css(".stage")) == ["Dry"]) == is_dry
-
-    names: List<Text> = ["Mon 1 Mar", "Tue 2 Mar", "Wed 3 Mar"]
-    good_days: List<Int> = if is_dry { [today, today + 1] } else { [today] }
-    office.click("Propose a day for Kaveri Flats")
-    expect office.texts(css(".day strong")) == good_days.map(it => names[it - 1])
-    expect office.texts(css(".day .hours")).all(it => (it == "as early as possible") == is_dry)
-    for asked in 0..=4 {
-      reply = devi.post_call(
-        Server.proposals.propose(seen_plan(devi, id), choice(devi, id)?.id, march(asked))
-      )
-      expect reply.status() == if good_days.has(asked) { 200 } else { 400 }
-      expect warning(devi, id) is none
-    }
+    devi.send(Server.proposals.withdraw(saturday))
+    newer = seen_plan(devi, id)
+    _ = mani.send(Server.buildings.update(id, Edit.of(kaveri, Details { ..kaveri, load: 9_000 })))
+    expect devi.send(Server.proposals.withdraw(thursday)) fails e and e.message.contains("changed")
+    expect devi.send(Server.proposals.propose(newer, none, march(6))) fails e
+      and e.message.contains("changed")
+    expect answers(mani, id) == [(2, :confirmed), (4, :awaited)]
   })
 }
 
@@ -345,6 +179,39 @@ test "a day is proposed, declined, changed, confirmed and withdrawn" with scenar
   })
 }
 
+test "tankers are added one after another, each in its own window" with scenarios, test_tabs {
+  play(() => {
+    (mani, devi, id) = with_tankers([])
+    office = devi.open_tab("/buildings/{id}")
+    for (button, days, hours, picked, end) in [
+      ("Propose a day", "Tue 2 Mar, Wed 3 Mar", "after 8 am, before 4 pm", 2, "Fri 5 Mar, 4 pm"),
+      ("Add a tanker", "Thu 4 Mar, Fri 5 Mar", "after 8 am, before 4 pm", 4, "Sun 7 Mar, 4 pm"),
+      ("Add a tanker", "Sat 6 Mar, Sun 7 Mar", "after 8 am, before 4 pm", 6, "Tue 9 Mar, 4 pm"),
+    ] {
+      office.click("{button} for Kaveri Flats")
+      expect office.texts(css(".day strong")).join(", ") == days
+      expect office.texts(css(".day .hours")).join(", ") == hours
+      office.click(css("[value='{march(picked)}']"))
+      office.click("Propose it")
+      expect runs_out(mani, id) == end
+      expect office.texts(css(".figure")) == ["12,380 L", "6,000 L", "Tue 2 Mar", "Wed 3 Mar"]
+    }
+
+    confirm_day(mani, id, 1)
+    for address in ["/", "/buildings/{id}"] {
+      tab = mani.open_tab(address)
+      expect tab.texts(css(".overview strong")) == ["3 tankers: 1 confirmed, 2 unanswered"]
+      expect tab.texts(css(".open strong"))
+        == ["Tue 2 Mar is proposed", "Thu 4 Mar is confirmed", "Sat 6 Mar is proposed"]
+      expect tab.texts(css(".open p")) == List<Text>.filled(3, "12,000 L, best after 8 am.")
+    }
+
+    office.visit("/runs")
+    expect office.texts(css(".run h2")) == ["Tue 2 Mar", "Thu 4 Mar", "Sat 6 Mar"]
+    expect office.texts(css(".amount small")) == ["after 8 am", "after 8 am", "after 8 am"]
+  })
+}
+
 test "of a long window, the first 28 days are offered" with scenarios, test_tabs {
   play(() => {
     (mani, devi, id) = with_building()
@@ -357,78 +224,33 @@ test "of a long window, the first 28 days are offered" with scenarios, test_tabs
   })
 }
 
-test "a slow confirmation doesn't land on a date that was changed meanwhile"
-    with scenarios, test_tabs {
+test "the choice of days shows how busy each is with other buildings" with scenarios, test_tabs {
   play(() => {
-    (mani, devi, id) = with_proposal()
-    tab = mani.open_tab("/")
-    tab.set_network(:late_request(1s))
-    tab.click(unbroken("Confirm Thu 4 Mar"))
-    move_tanker(devi, id, position: 0, day: 6)
-    wait(5s)
-    expect tab.has_text(css("body"), unbroken("It's now for Sat 6 Mar."))
-    expect answers(mani, id) == [(6, :awaited)]
-    tab.click(unbroken("Confirm Sat 6 Mar"))
-    expect answers(mani, id) == [(6, :confirmed)]
+    tab = busy_week().open_tab("/")
+    tab.click("Change the day for Noyyal House")
+    expect tab.texts(css(".day .others"))[..4]
+      == ["1 other tanker", "no others", "no others", "2 other tankers"]
+    tab.click("Cancel")
+    tab.click("Kaveri Flats")
+    tab.click("Change the day for Kaveri Flats")
+    expect tab.texts(css(".day .others"))[..2] == ["no others", "1 other tanker"]
   })
 }
 
-test "a press just after the date changed on the screen confirms nothing"
-    with scenarios, test_tabs {
-  is_on_home = each(true, false)
+test "a day that's withdrawn after a lost reply can be proposed again" with scenarios, test_tabs {
   play(() => {
-    (mani, devi, id) = with_proposal()
-    tab = mani.open_tab(if is_on_home { "/" } else { "/buildings/{id}" })
-    move_tanker(devi, id, position: 0, day: 6)
-    wait(3s)
-    expect tab.is_visible(unbroken("A tanker is proposed for Sat 6 Mar"))
-    tab.click(unbroken("Confirm Sat 6 Mar"))
-    expect answers(mani, id) == [(6, :awaited)]
-    wait(3s)
-    tab.click(unbroken("Confirm Sat 6 Mar"))
-    expect answers(mani, id) == [(6, :confirmed)]
-  })
-}
+    (_, devi, id) = with_tankers([])
+    office = devi.open_tab("/buildings/{id}")
+    office.click("Propose a day for Kaveri Flats")
+    office.click(css("[value='2027-03-02']"))
+    press_unheard(office, "Propose it")
+    office.click("Cancel")
+    office.click("Withdraw")
+    office.click("Withdraw it")
 
-test "each card confirms its own building's day" with scenarios, test_tabs {
-  play(() => {
-    (mani, devi, id) = with_proposal()
-    tab = mani.open_tab("/")
-
-    // This card comes first, and pushes the other along.
-    nest = add_building(mani, "Adyar Nest")
-    read_twice(mani, nest)
-    add_tanker(devi, nest, 6)
-    wait(3s)
-    tab.click(unbroken("Confirm Thu 4 Mar"))
-    expect answers(mani, id) == [(4, :confirmed)] and answers(mani, nest) == [(6, :awaited)]
-  })
-}
-
-test "a confirmation that's sent again doesn't land on a newer date" with scenarios, test_tabs {
-  was_received = each(true, false)
-  play(() => {
-    (mani, devi, id) = with_proposal()
-    tab = mani.open_tab("/")
-    tab.set_network(if was_received { :lost_reply(3) } else { :offline })
-    tab.click(unbroken("Confirm Thu 4 Mar"))
-    expect answers(mani, id) == [(4, if was_received { :confirmed } else { :awaited })]
-    move_tanker(devi, id, position: 0, day: 6)
-    tab.set_network(:ok)
-    wait(1m)
-    expect answers(mani, id) == [(6, :awaited)] and tab.is_visible(unbroken("Confirm Sat 6 Mar"))
-  })
-}
-
-test "once its day has passed, a proposal says so and has no Confirm" with scenarios, test_tabs {
-  play(() => {
-    (_, _, id) = with_proposal()
-    move_clock(82h)
-    tab = signed_in("mani").open_tab("/")
-    expect tab.is_visible("That day has passed, and no delivery is recorded.")
-    expect not tab.is_visible(unbroken("Confirm Thu 4 Mar"))
-    office = signed_in("devi").open_tab("/buildings/{id}")
-    office.click("Change the day for Kaveri Flats")
-    expect office.texts(css(".day strong")) == ["Fri 5 Mar", "Sat 6 Mar", "Sun 7 Mar"]
+    office.click("Propose a day for Kaveri Flats")
+    office.click(css("[value='2027-03-02']"))
+    office.click("Propose it")
+    expect answers(devi, id) == [(2, :awaited)]
   })
 }

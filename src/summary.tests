@@ -107,28 +107,6 @@ test "the days that an empty tank waited for its tanker don't lower its daily us
   })
 }
 
-test "daily use covers the last 30 days of readings, with their deliveries" with scenarios {
-  play(() => {
-    (mani, devi, id) = with_building()
-    read_tank(mani, id, day: -41, litres: 20_000)
-    read_tank(mani, id, day: -40, litres: 10_000)
-    deliver(devi, id, day: -35, litres: 12_000)
-    read_tank(mani, id, day: -29, litres: 18_000)
-    read_tank(mani, id, day: 0, litres: 2_000)
-    expect mani.send(Server.buildings.list())[0].outlook.forecast()?.usage.daily == 500
-  })
-}
-
-test "a reading exactly 30 days before the last is the oldest that counts" with scenarios {
-  play(() => {
-    (mani, _, id) = with_building()
-    read_tank(mani, id, day: -31, litres: 20_000)
-    read_tank(mani, id, day: -30, litres: 10_000)
-    read_tank(mani, id, day: 0, litres: 4_000)
-    expect mani.send(Server.buildings.one(id)).outlook.forecast()?.usage.daily == 200
-  })
-}
-
 test "deliveries since the last reading are added in the order that they came" with scenarios {
   play(() => {
     (mani, devi, id) = with_building()

@@ -1,14 +1,60 @@
-// Long gaps between a caretaker's readings. It's Monday 1 March, and day 0 is Sunday 28 February.
+// Which records count toward a forecast: the last 30 days, and none from before a gap of over 45.
 import test_tabs { css }
 import server/scenarios { TestClient }
 import ../share/test_dates { march_at }
 import ./buildings
 import ./helpers { add_tanker, cells, deliver, offered, read_tank, with_building }
 import ./main { play }
+import ./workings
 
 fn daily_use(reader: TestClient, id: Str) -> Int? {
   reader.send(Server.buildings.one(id)).outlook.forecast()?.usage.daily
 }
+
+// ## The last 30 days
+
+test "daily use covers the last 30 days of readings, with their deliveries" with scenarios {
+  play(() => {
+    (mani, devi, id) = with_building()
+    read_tank(mani, id, day: -41, litres: 20_000)
+    read_tank(mani, id, day: -40, litres: 10_000)
+    deliver(devi, id, day: -35, litres: 12_000)
+    read_tank(mani, id, day: -29, litres: 18_000)
+    read_tank(mani, id, day: 0, litres: 2_000)
+    expect mani.send(Server.buildings.list())[0].outlook.forecast()?.usage.daily == 500
+  })
+}
+
+test "a reading exactly 30 days before the last is the oldest that counts" with scenarios {
+  play(() => {
+    (mani, _, id) = with_building()
+    read_tank(mani, id, day: -31, litres: 20_000)
+    read_tank(mani, id, day: -30, litres: 10_000)
+    read_tank(mani, id, day: 0, litres: 4_000)
+    expect daily_use(mani, id) == 200
+  })
+}
+
+test "the 30 days and the request for a new reading go by the caretaker's readings"
+    with scenarios, test_tabs {
+  play(() => {
+    (mani, devi, id) = with_building()
+    read_tank(mani, id, day: -45, litres: 20_000)
+    deliver(devi, id, day: -44, litres: 12_000, was_dry: true)
+    read_tank(mani, id, day: -40, litres: 20_000)
+    read_tank(mani, id, day: -35, litres: 10_000)
+    read_tank(mani, id, day: -10, litres: 5_000)
+    deliver(devi, id, day: 0, litres: 12_000, was_dry: true)
+
+    // The 30 days begin on day -40, and 20,000 L went in the 40 days from then to the last tick.
+    expect daily_use(mani, id) == 500
+    expect mani.send(Server.workings.sums(id)).size == 3
+    expect mani.open_tab("/")
+      .is_visible("Last read 11 days ago: 5,000 L. It's time for a new reading.")
+  })
+}
+
+// ## Long gaps
 
 test "a reading from before the monsoon doesn't hide that a tank is nearly empty"
     with scenarios, test_tabs {
