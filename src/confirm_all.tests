@@ -2,14 +2,15 @@
 // 12,000 L.
 import calls { Edit, Seen }
 import tasks
-import test_tabs { BrowserTab, css, wait }
+import test_tabs { css, wait }
 import server/scenarios { becomes_true, checkpoint, kill, move_clock, start }
 import ../share/test_dates { march, march_at, unbroken }
 import ./buildings
 import ./deliveries
 import ./helpers {
-  add_building, add_tanker, answers, choice, confirm_day, joined, mails_saying, move_tanker,
-  read_tank, runs_out, seen_batch, seen_plan, seen_tanker, signed_in, with_tankers, with_two_a_day,
+  add_building, add_tanker, answers, choice, confirm_buttons, confirm_day, counted_as, joined,
+  mails_saying, move_tanker, read_tank, runs_out, seen_batch, seen_plan, seen_tanker, signed_in,
+  with_tankers, with_two_a_day,
 }
 import ./main { play }
 import ./proposals { Batch }
@@ -149,11 +150,6 @@ test "nobody but its caretaker can confirm a building's batch" with scenarios {
 
 // ## Through the page
 
-// Returns the words on each button that confirms, from the top down.
-fn confirm_buttons(tab: BrowserTab) -> List<Text> {
-  tab.texts(css(".tankers button")).filter(it => it.starts_with("Confirm"))
-}
-
 test "one press confirms all three, and mails nothing" with scenarios, test_tabs {
   is_on_home = each(true, false)
   play(() => {
@@ -171,7 +167,7 @@ test "one press confirms all three, and mails nothing" with scenarios, test_tabs
     office = devi.open_tab("/runs")
     expect office.texts(css(".stop .badge")) == ["Confirmed", "Confirmed", "Confirmed"]
     office.visit("/")
-    expect office.texts(css(".tallies a:not(.zero) span")) == ["Confirmed"]
+    expect counted_as(office) == ["Confirmed"]
     wait(15m)
     expect since.outgoing_calls("MAIL").is_empty()
   })

@@ -4,8 +4,8 @@ import server/scenarios { checkpoint, move_clock }
 import ../share/test_dates { march, unbroken }
 import ./buildings
 import ./helpers {
-  add_tanker, answers, choice, confirm_day, deliver, move_tanker, offered, read_tank, seen_plan,
-  signed_in, warning, with_building,
+  add_tanker, answers, choice, confirm_day, deliver, move_tanker, offered, read_tank, remove_line,
+  seen_plan, signed_in, warning, with_building, with_tankers,
 }
 import ./main { play }
 import ./proposals
@@ -149,5 +149,21 @@ test "a tank whose only reading is empty gets no second tanker" with scenarios, 
     office = devi.open_tab("/buildings/{id}")
     office.click("Add a tanker for Kaveri Flats")
     expect office.has_text(css("dialog"), "just one") and office.is_disabled("Propose it")
+  })
+}
+
+test "of two tankers that lose their forecast, only a dry tank's first has no warning"
+    with scenarios, test_tabs {
+  play(() => {
+    (mani, devi, id) = with_tankers([2, 4])
+    for _ in 0..2 { remove_line(mani, id) }
+    read_tank(mani, id, day: 1, litres: 0)
+    tab = mani.open_tab("/")
+    expect tab.texts(css(".open:not(:last-child) p")) == ["12,000 L, best as early as possible."]
+    expect tab.texts(css(".open:last-child .trouble"))
+      == ["There's no longer a forecast, so the load may not fit."]
+    expect move_tanker(devi, id, position: 1, day: 1) fails e
+      and e.message
+        == unbroken("That would leave the tanker for Tue 2 Mar with no forecast to go by.")
   })
 }

@@ -243,6 +243,26 @@ test "after a lost reply, the same reading on the next morning is a new one"
   })
 }
 
+test "after a lost reply, a form that has been changed is stopped once, and then saves a new entry"
+    with scenarios, test_tabs {
+  play(() => {
+    (mani, _, id) = with_tankers([])
+    tab = mani.open_tab("/")
+    tab.click("Add a reading for Kaveri Flats")
+    tab.click("½")
+    press_unheard(tab, "Save reading")
+    tab.click("¾")
+    tab.click("Save reading")
+    expect tab.has_text(
+      css("dialog"),
+      "Your earlier try was saved, so this one wasn't sent. Please check.",
+    )
+    expect saved(mani, id, :reading)[2..].map(it => it.1) == [10_000]
+    tab.click("Save reading")
+    expect saved(mani, id, :reading)[2..].map(it => it.1) == [10_000, 15_000]
+  })
+}
+
 type Ending = heard | unheard_then_cancel | unheard_then_save_again | unheard_then_remove
 
 // The form is opened, filled in for just now and saved.

@@ -211,6 +211,16 @@ pub fn cells(tab: BrowserTab, row: Int) -> List<Text> {
   tab.texts(css("tbody tr:nth-child({row}) > *"))
 }
 
+// Returns the words on each button that confirms, from the top down.
+pub fn confirm_buttons(tab: BrowserTab) -> List<Text> {
+  tab.texts(css(".tankers button")).filter(it => it.starts_with("Confirm"))
+}
+
+// Returns the labels of the board's counts that aren't 0.
+pub fn counted_as(board: BrowserTab) -> List<Text> {
+  board.texts(css(".tallies a:not(.zero) span"))
+}
+
 // Presses a form's button, and loses every reply until the page has stopped trying.
 pub fn press_unheard(tab: BrowserTab, button: Str) {
   tab.set_network(:lost_reply(test_server.every_time))

@@ -254,3 +254,25 @@ test "a day that's withdrawn after a lost reply can be proposed again" with scen
     expect answers(devi, id) == [(2, :awaited)]
   })
 }
+
+test "changing the day says what it replaces, and withdrawing the only tanker asks first"
+    with scenarios, test_tabs {
+  play(() => {
+    (mani, devi, id) = with_tankers([2])
+    office = devi.open_tab("/buildings/{id}")
+    office.click("Change the day for Kaveri Flats")
+    expect office.texts(css("dialog .alert"))
+      == ["This replaces Tue 2 Mar, which hasn't been answered."]
+    confirm_day(mani, id)
+    wait(3s)
+    expect office.texts(css("dialog .alert"))
+      == ["This replaces Tue 2 Mar, which is confirmed. The new day will need confirming."]
+
+    office.reload()
+    office.click("Withdraw")
+    expect office.is_visible("Kaveri Flats will have none on the way.")
+    expect answers(mani, id) == [(2, :confirmed)]
+    office.click("Withdraw it")
+    expect answers(mani, id).is_empty()
+  })
+}

@@ -2,8 +2,11 @@ import calls { Edit }
 import test_tabs { css }
 import server/scenarios
 import ./buildings
-import ./helpers { add_tanker, busy_week, joined, read_twice, signed_in, with_proposal }
+import ./helpers {
+  add_tanker, busy_week, joined, read_twice, seen_tanker, signed_in, with_proposal, with_tankers,
+}
 import ./main { play }
+import ./proposals
 import ./samples { kaveri }
 import ./state { Details }
 
@@ -40,6 +43,23 @@ test "a day's stops are in order of area, each with the load that was proposed"
     expect tab.texts(css("a.name")) == ["The Nest", "Kaveri Flats"]
     expect tab.texts(css(".amount strong")) == ["9,000 L", "12,000 L"]
     expect tab.texts(css(".run-total")) == ["2 tankers · 0 of 21,000 L confirmed"]
+  })
+}
+
+test "a declined tanker leaves the run sheet, and brings no water on the board"
+    with scenarios, test_tabs {
+  play(() => {
+    (mani, devi, id) = with_tankers([2, 4])
+    mani.send(Server.proposals.decline(seen_tanker(mani, id, 0), ""))
+    office = devi.open_tab("/runs")
+    expect office.count(css(".stop")) == 1 and office.texts(css(".run h2")) == ["Thu 4 Mar"]
+
+    mani.send(Server.proposals.decline(seen_tanker(mani, id, 1), ""))
+    office.reload()
+    expect office.is_visible("No tankers are planned")
+    office.visit("/")
+    expect office.texts(css(".offer")) == ["Tue 2 Mar, Thu 4 Mar were declined"]
+    expect office.texts(css(".runs-out")) == ["With tankers: Wed 3 Mar, 4 pm"]
   })
 }
 

@@ -1,11 +1,13 @@
 // What a caretaker's card shows. Each figure here was worked out by hand.
+import calls { Edit }
 import test_tabs { BrowserTab, css }
 import server/scenarios { move_clock }
 import ../share/test_dates { march_at }
 import ./buildings
-import ./helpers { deliver, read_tank, read_twice, signed_in, with_building }
+import ./helpers { deliver, read_tank, read_twice, signed_in, with_building, with_tankers }
 import ./logbook
 import ./main { play }
+import ./samples { kaveri }
 
 fn enter_reading(tab: BrowserTab, litres: Str, date: Str) {
   tab.click("Add a reading for Kaveri Flats")
@@ -33,6 +35,24 @@ test "the forecast appears with the second reading, and not the first" with scen
     expect tab.is_visible("Last read yesterday: 15,000 L.") and tab.is_visible("No room yet")
     expect tab.attribute(css(".water"), "style")?.contains("62%") == true
     expect tab.attribute(css(".room"), "style")?.contains("60%") == true
+  })
+}
+
+test "readings that are too close, or that show no use, give no forecast and say why"
+    with scenarios, test_tabs {
+  play(() => {
+    (mani, devi, id) = with_building()
+    for hour in [8, 14] { read_tank(mani, id, day: 1, litres: 14_000, hour) }
+    expect mani.open_tab("/").has_text(
+      css(".no-forecast"),
+      "takes two readings with at least 12 hours of water between them",
+    )
+
+    read_tank(mani, id, day: 0, litres: 14_000)
+    expect mani.open_tab("/").texts(css(".no-forecast"))
+      == ["No forecast yet, because the readings show no water being used."]
+    office = devi.open_tab("/")
+    expect office.is_visible("Not known") and office.is_visible("Waiting for more readings")
   })
 }
 
@@ -117,5 +137,22 @@ test "deliveries since the last reading are added in the order that they came" w
 
     // The first found the tank dry, and 4,000 L of it was left when the second came.
     expect mani.send(Server.buildings.one(id)).window?.last_day().day == 8
+  })
+}
+
+test "a tank that's corrected to less than its last reading starts from full"
+    with scenarios, test_tabs {
+  play(() => {
+    (mani, devi, id) = with_tankers([])
+    _ = mani.send(Server.buildings.update(id, Edit.of(kaveri, Details { ..kaveri, tank: 13_000 })))
+    tab = mani.open_tab("/")
+    expect tab.texts(css(".figure"))[1..] == ["6,000 L", "Wed 3 Mar", "Wed 3 Mar"]
+    expect tab.texts(css(".note"))[2..] == ["in 2 days, about 8 am", "in 2 days, about 12 pm"]
+    expect tab.is_visible("Last read today: 14,000 L.")
+
+    office = devi.open_tab("/")
+    office.click("Propose a day for Kaveri Flats")
+    expect office.texts(css(".day strong")) == ["Wed 3 Mar"]
+    expect office.texts(css(".day .hours")) == ["from 8 am to 12 pm"]
   })
 }

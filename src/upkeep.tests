@@ -1,13 +1,13 @@
 import calls { Edit }
 import test_tabs { css }
-import server/scenarios
+import server/scenarios { move_clock }
 import ../share/test_dates { unbroken }
 import ./buildings
 import ./deliveries
 import ./helpers {
-  add_building, add_tanker, answers, choice, confirm_day, deliver, id_of, invited, move_tanker,
-  press_unheard, read_tank, read_twice, remove_line, seen_tanker, tenure, with_building,
-  with_proposal,
+  add_building, add_tanker, answers, choice, confirm_day, counted_as, deliver, id_of, invited,
+  move_tanker, press_unheard, read_tank, read_twice, remove_line, seen_tanker, signed_in, tenure,
+  with_building, with_proposal, with_tankers,
 }
 import ./main { play }
 import ./people
@@ -85,6 +85,32 @@ test "a paused building gets no proposal, even when it's dry" with scenarios, te
     mani.send(Server.upkeep.set_paused(id, true))
     expect add_tanker(devi, id, 1) fails e and e.message == "This building's deliveries are paused."
     expect not devi.open_tab("/buildings/{id}").is_visible("Propose a day for Kaveri Flats")
+  })
+}
+
+test "a paused building isn't dry until it's resumed, and needs a day only for a warning"
+    with scenarios, test_tabs {
+  play(() => {
+    (_, _, id) = with_tankers([2])
+    move_clock(72h)
+    (mani, devi) = (signed_in("mani"), signed_in("devi"))
+    mani.send(Server.upkeep.set_paused(id, true))
+    office = devi.open_tab("/")
+    expect office.texts(css(".stage")) == ["Paused"]
+    expect office.is_visible("Wants no tankers for now") and office.is_visible("Call 98400 12345")
+    expect office.texts(css(".offer")) == ["Tue 2 Mar has passed"]
+    expect counted_as(office) == ["Need a day"]
+
+    devi.send(Server.proposals.withdraw(seen_tanker(devi, id)))
+    office.reload()
+    expect office.texts(css(".tallies strong")) == ["0", "0", "0", "0"]
+
+    mani.send(Server.upkeep.set_paused(id, false))
+    expect mani.open_tab("/").has_text(css(".tankers"), "Phone them now")
+    office.reload()
+    expect office.texts(css(".stage")) == ["Dry"]
+    office.click("Propose a day for Kaveri Flats")
+    expect office.texts(css(".day strong")) == ["Thu 4 Mar", "Fri 5 Mar"]
   })
 }
 

@@ -1,17 +1,17 @@
 // What the screens say about a tanker's day: its warning, and its best hours.
-import calls
+import calls { Edit }
 import test_tabs { css, wait }
 import server/scenarios { move_clock }
 import ../share/test_dates { unbroken }
 import ./buildings
 import ./helpers {
-  add_tanker, answers, deliver, move_tanker, read_tank, remove_line, seen_tanker, signed_in,
-  warning, with_building, with_proposal, with_tankers,
+  add_tanker, answers, confirm_buttons, counted_as, deliver, move_tanker, read_tank, remove_line,
+  seen_tanker, signed_in, warning, with_building, with_proposal, with_tankers,
 }
 import ./main { play }
 import ./proposals
 import ./samples { kaveri }
-import ./state
+import ./state { Details }
 
 test "a proposal is flagged when the window or the load changes under it" with scenarios {
   play(() => {
@@ -30,6 +30,26 @@ test "a proposal is flagged when the window or the load changes under it" with s
     })))
 
     expect warning(mani, id) == :other_load
+  })
+}
+
+test "after the load is changed, each tanker keeps its litres and gets a warning"
+    with scenarios, test_tabs {
+  play(() => {
+    (mani, devi, id) = with_tankers([2, 4])
+    _ = mani.send(Server.buildings.update(id, Edit.of(kaveri, Details { ..kaveri, load: 9_000 })))
+    tab = mani.open_tab("/")
+    expect tab.texts(css(".open p:not(.trouble)")).map(it => it.starts_with("12,000 L"))
+      == [true, true]
+    expect tab.texts(css(".trouble"))
+      == List<Text>.filled(2, "The size of this building's load has changed since.")
+    expect confirm_buttons(tab) == ["Confirm Tue 2 Mar", "Confirm Thu 4 Mar"]
+    expect tab.texts(css(".runs-out"))
+      == ["With the planned tankers, the water runs out on Sun 7 Mar, 4 pm."]
+
+    office = devi.open_tab("/")
+    expect office.texts(css(".offer")) == ["Tue 2 Mar, Thu 4 Mar need checking"]
+    expect counted_as(office) == ["Need a day"]
   })
 }
 
