@@ -2,6 +2,7 @@ import calls { Edit, Seen }
 import server/access_test { Customer }
 import server/scenarios { TestClient, anonymous }
 import server/two_worlds
+import ../share/tankers { Offer, Terms }
 import ../share/test_dates { march }
 import ./buildings
 import ./chart
@@ -16,7 +17,6 @@ import ./people
 import ./proposals { Batch, Question }
 import ./readings
 import ./samples { kaveri }
-import ./schedule
 import ./state { Details }
 import ./upkeep
 import ./workings
@@ -160,8 +160,8 @@ test "a tanker can't be reached through another building" with scenarios {
 
 // Makes each call that a caretaker can make about a building, and returns each status and body.
 fn try_everything(caller: TestClient, id: Str) -> List<(Int, Text)> {
-  terms = state.Terms { day: march(4), litres: 12_000, made_at: Moment.epoch() }
-  offer = schedule.Offer { id, terms, answer: :awaited }
+  terms = Terms { day: march(4), litres: 12_000, made_at: Moment.epoch() }
+  offer = Offer { id, terms, answer: :awaited }
   tanker = Seen.of(Question { building_id: id, load: 12_000, offer })
   line = Line { building_id: id, kind: :reading, at: Moment.epoch(), litres: 0, author: "" }
   replies = [

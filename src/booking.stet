@@ -2,8 +2,8 @@
 import time
 import ../share/chennai
 import ../share/limits { max_open }
-import ./schedule { Offer, Schedule, Tank, Tanker }
-import ./state { Terms }
+import ../share/tankers { Offer, Schedule, Tanker, Terms }
+import ./schedule { Tank }
 
 const days_offered = 28
 

@@ -1,8 +1,9 @@
 // It's Monday 1 March at 2:30 pm.
+import ../share/limits { Volume }
+import ../share/tankers { Answer }
 import ../share/test_dates { march }
 import ./forecast
 import ./samples { afternoon, offers_for, tank_with }
-import ./state { Answer, Volume }
 import ./usage
 
 // Returns days of March, counting on past its end. The tankers' ids are "0", "1" and so on.

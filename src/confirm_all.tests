@@ -4,6 +4,7 @@ import calls { Edit, Seen }
 import tasks
 import test_tabs { css, wait }
 import server/scenarios { becomes_true, checkpoint, kill, move_clock, start }
+import ../share/tankers { Answer }
 import ../share/test_dates { march, march_at, unbroken }
 import ./buildings
 import ./deliveries
@@ -233,7 +234,7 @@ test "a declined tanker stays declined, and a confirmed one can be withdrawn by 
     tab.type("Note for the dispatcher", "The gate is being mended")
     tab.click("Decline it")
     tab.click("Confirm all 3")
-    monday = (8, state.Answer.declined("The gate is being mended"))
+    monday = (8, Answer.declined("The gate is being mended"))
     expect answers(mani, id) == [(2, :confirmed), (4, :confirmed), (6, :confirmed), monday]
 
     since = checkpoint()
@@ -342,7 +343,7 @@ test "a press whose reply is lost is counted once, and doesn't land on a newer d
     tab.set_network(:ok)
     told = if was_received { "3 tankers confirmed." } else { "Sat 6 Mar has changed" }
     expect becomes_true(1m, () => tab.has_text(css("body"), unbroken(told)))
-    earlier = if was_received { state.Answer.confirmed } else { state.Answer.awaited }
+    earlier = if was_received { Answer.confirmed } else { Answer.awaited }
     expect answers(mani, id) == [(2, earlier), (4, earlier), (7, :awaited)]
   })
 }

@@ -3,13 +3,12 @@ import calls { Seen }
 import time
 import server/backend { Staff, Tx, User }
 import ../share/chennai
+import ../share/limits { Volume }
 import ../share/words
-import ./access
 import ./access { Permit }
-import ./logbook
 import ./logbook { Line, When }
 import ./proposal_mail
-import ./state { Entry, Proposal, State, Volume }
+import ./state { Entry, Proposal, State }
 
 // No tanker unloads this quickly, so two deliveries this close are one that's been entered twice.
 const min_gap = 10m

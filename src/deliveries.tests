@@ -256,7 +256,7 @@ test "a tanker that's recorded days late isn't added to a reading that shows it"
 test "a tanker that's recorded as suggested is saved with the run sheet's day and load"
     with scenarios, test_tabs {
   days_late = each(0, 1, 3)
-  load_now = each(state.Volume(12_000), state.Volume(6_000))
+  load_now = each(Volume(12_000), Volume(6_000))
   is_on_run_sheet = each(true, false)
   play(() => {
     (mani, _, id) = with_proposal()

@@ -7,6 +7,8 @@ import time
 import server/scenarios {
   Checkpoint, Reply, TestClient, anonymous, as_user, becomes_true, checkpoint, last_as_reply,
 }
+import ../share/limits { Volume }
+import ../share/tankers { Answer, Trouble }
 import ../share/test_dates { march }
 import ../share/words
 import ./account
@@ -19,8 +21,7 @@ import ./readings
 import ./reset
 import ./roles { Role }
 import ./samples { kaveri }
-import ./schedule { Trouble }
-import ./state { Answer, Details, PlaceName, Volume }
+import ./state { Details, PlaceName }
 import ./upkeep { Tenure }
 import ./usage { Litres }
 

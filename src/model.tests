@@ -2,6 +2,8 @@
 // and compares what's accepted and what's then shown. The model calls none of the server's code.
 import calls { Edit }
 import server/scenarios { TestClient, checkpoint, kill, move_clock, set_peer, start, wait }
+import ../share/limits { Volume }
+import ../share/tankers { Answer }
 import ../share/test_dates { march, march_at }
 import ./buildings
 import ./helpers {
@@ -12,7 +14,7 @@ import ./logbook
 import ./main { play }
 import ./proposals
 import ./samples { kaveri }
-import ./state { Answer, Details }
+import ./state { Details }
 import ./summary
 import ./upkeep
 
@@ -310,7 +312,7 @@ fn Model.apply(edit self, step: Step) -> Bool {
   true
 }
 
-fn other_load(load: Int) -> state.Volume {
+fn other_load(load: Int) -> Volume {
   if load == 12_000 { 6_000 } else { 12_000 }
 }
 

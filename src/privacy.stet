@@ -2,16 +2,14 @@
 // Nothing calls this code. Give each new export that a caretaker can call a case here.
 import calls { CallError, Edit, Seen }
 import server/backend { Now, Tx, User }
-import ./access
+import ../share/tankers { Reason }
 import ./access { may_see }
 import ./buildings
 import ./chart
-import ./logbook
 import ./logbook { Line, When }
-import ./proposals
 import ./proposals { Batch, Question }
 import ./readings
-import ./state { Details, Reason, State }
+import ./state { Details, State }
 import ./summary
 import ./upkeep
 import ./usage { Litres }

@@ -8,11 +8,11 @@ import server/backend { Tx }
 import server/jobs
 import server/mail
 import ../share/chennai
+import ../share/tankers { Terms }
 import ../share/words
 import ./access { Permit }
-import ./mail_settings
 import ./mail_settings { Mailer }
-import ./state { Proposal, Terms, database }
+import ./state { Proposal, database }
 
 data Notice { building_id: Text, building_name: Text, day: time.Date, litres: Int }
 Notice is Json { is_saved = true }

@@ -4,15 +4,14 @@ import time
 import server/backend { Now, Staff, Tx, User }
 import ../share/chennai
 import ../share/limits { max_open }
+import ../share/tankers { Offer, Reason, Tanker, Terms }
 import ../share/words
-import ./access
 import ./access { Permit }
-import ./booking
 import ./booking { Refusal }
 import ./forecast
 import ./proposal_mail
-import ./schedule { Offer, Tank, Tanker }
-import ./state { Proposal, Reason, State, Terms }
+import ./schedule { Tank }
+import ./state { Proposal, State }
 import ./summary
 
 // All that adding or moving a tanker depends on. The page sends back the one that it showed, and is

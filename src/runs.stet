@@ -12,6 +12,6 @@ export query planned(staff: Staff, db: State, now: Now) -> List<Summary> {
   user = User.of_staff(staff)
   access.visible_buildings(db, user)
     .map(permit => summary.of(db, user, permit, now))
-    .filter(it => it.plan.offers.any(offer => offer.answer is not :declined(_)))
+    .filter(it => it.schedule.tankers.any(tanker => tanker.is_stop()))
     .sorted_by(it => unicode.name_key(it.details.area))
 }

@@ -1,8 +1,10 @@
 // Plain values that tests share. They need no server.
+import ../share/limits { Volume }
+import ../share/tankers { Offer, Terms }
 import ../share/test_dates { march, march_at }
 import ./forecast { Level, Rate }
-import ./schedule { Offer, Supply, Tank }
-import ./state { Details, Terms, Volume }
+import ./schedule { Supply, Tank }
+import ./state { Details }
 import ./usage { Delivery, Litres, Reading }
 
 // Most tests use this building. A load fits once its tank is down to 8,000 L.

@@ -1,34 +1,12 @@
 // Gives each of a building's open tankers a window of its own, as though those before it had been
 // delivered as expected. It works on a copy of the level, so planned water reaches nothing else.
-import time
 import ../share/chennai
+import ../share/limits { Volume }
+import ../share/tankers { Offer, Schedule, Tanker, Terms, Trouble }
 import ../share/window { Window, is_today_or_tomorrow }
-import ./forecast
 import ./forecast { Level, Outlook, Rate }
-import ./state { Answer, Details, Terms, Volume }
+import ./state { Details }
 import ./usage { Delivery }
-
-// A proposal whose tanker hasn't come yet.
-pub data Offer { key id: Text, terms: Terms, answer: Answer }
-
-// Why a tanker needs another look.
-pub type Trouble = passed | other_load | no_forecast | too_early | too_late
-
-// If it `counts`, the later ones allow for its water. It `finds_dry` if the tank is dry now, and
-// none before it counts.
-pub data Tanker { offer: Offer, window: Window?, counts: Bool, finds_dry: Bool, trouble: Trouble? }
-
-// `next_window` is the one after all of the tankers, and is none if there's no forecast.
-pub data Schedule { tankers: List<Tanker>, next_window: Window? }
-
-// When the last of the planned water is gone.
-pub fn Schedule.runs_out_at(self) -> Moment? { @next_window?.empty_at }
-
-pub fn Schedule.counted(self) -> Int { @tankers.count(it => it.counts) }
-
-pub fn Schedule.warns_about(self, id: Str) -> Bool {
-  @tankers.any(it => it.offer.id == id and it.trouble is not none)
-}
 
 pub data Supply { start: Level, daily: Rate }
 
@@ -41,14 +19,16 @@ pub fn Tank.of(details: Details, outlook: Outlook, is_dry: Bool) -> Tank {
 }
 
 pub fn Tank.schedule(self, offers: [Offer], now: Moment) -> Schedule {
-  claim result.is_for(self, offers, now)
+  claim is_schedule_for(result, self, offers, now)
 
   ordered = in_turn(offers)
   var tank = self, tankers = List<Tanker>()
   for done, offer in ordered {
     invariant tank == @after_all(ordered[..done], now)
     invariant tankers.map(it => it.offer) == ordered[..done]
-    invariant every i in 0..done { tankers[i].is_true_to(@after_all(ordered[..i], now), now) }
+    invariant every i in 0..done {
+      is_tanker_for(tankers[i], @after_all(ordered[..i], now), now)
+    }
 
     tankers.push(tank.meet(offer, now))
     tank = tank.after(offer, now)
@@ -109,7 +89,7 @@ fn Tank.after(self, offer: Offer, now: Moment) -> Tank {
 }
 
 fn Tank.meet(self, offer: Offer, now: Moment) -> Tanker {
-  claim result.offer == offer and result.is_true_to(self, now)
+  claim result.offer == offer and is_tanker_for(result, self, now)
 
   Tanker {
     offer,
@@ -135,14 +115,14 @@ fn Tank.trouble(self, offer: Offer, now: Moment) -> Trouble? {
 // These share only `arrival` and `after` with the code above, whose own claims say what they give.
 
 // Whether it has just these offers, in turn, each against the tank that those before it leave.
-pub spec fn Schedule.is_for(self, tank: Tank, offers: [Offer], now: Moment) -> Bool {
-  ordered = @tankers.map(it => it.offer)
+pub spec fn is_schedule_for(given: Schedule, tank: Tank, offers: [Offer], now: Moment) -> Bool {
+  ordered = given.tankers.map(it => it.offer)
   is_permutation(ordered, offers)
     and (every i in 1..ordered.size { are_in_turn(ordered[i - 1].terms, ordered[i].terms) })
     and (every i in 0..ordered.size {
-      @tankers[i].is_true_to(tank.after_all(ordered[..i], now), now)
+      is_tanker_for(given.tankers[i], tank.after_all(ordered[..i], now), now)
     })
-    and tank.after_all(ordered, now).has_window(@next_window)
+    and tank.after_all(ordered, now).has_window(given.next_window)
 }
 
 spec fn are_in_turn(first: Terms, second: Terms) -> Bool {
@@ -175,18 +155,18 @@ spec fn Tank.has_window(self, given: Window?) -> Bool {
     and window.empty_at.micros() == forecast.used_up_at(start.litres, start.at, daily)
 }
 
-spec fn Tanker.is_true_to(self, tank: Tank, now: Moment) -> Bool {
-  (day, today) = (@offer.terms.day, chennai.day_number_of(now))
+spec fn is_tanker_for(given: Tanker, tank: Tank, now: Moment) -> Bool {
+  (day, today) = (given.offer.terms.day, chennai.day_number_of(now))
   is_urgent = tank.is_dry and day.day_number() <= today + 1
   is_sound = day.day_number() >= today
-    and @offer.terms.litres == tank.load
-    and @counts
-    and (is_urgent or @window?.has(day) == true)
+    and given.offer.terms.litres == tank.load
+    and given.counts
+    and (is_urgent or given.window?.has(day) == true)
 
-  tank.has_window(@window)
-    and @counts == (tank.arrival(@offer, now) is not none)
-    and @finds_dry == tank.is_dry
-    and (@trouble is none) == (is_sound or @offer.answer is :declined(_))
+  tank.has_window(given.window)
+    and given.counts == (tank.arrival(given.offer, now) is not none)
+    and given.finds_dry == tank.is_dry
+    and (given.trouble is none) == (is_sound or given.offer.answer is :declined(_))
 }
 
 // The harm to rule out is a tanker that's sent with no warning, and overflows the tank.

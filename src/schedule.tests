@@ -1,4 +1,5 @@
 // It's Monday 1 March at 2:30 pm, and each figure was worked out by hand.
+import time
 import ../share/test_dates { march_at }
 import ./samples { afternoon, offers_for, tank_with }
 

@@ -11,10 +11,12 @@ import server/private_rows { Private, Reader }
 import server/saved_state
 import server/store
 import ../share/chennai
+import ../share/limits { Volume }
+import ../share/tankers { Answer, Offer, Terms }
 import ./access { Permit }
 import ./forecast
 import ./roles { Role }
-import ./schedule { Offer, Tank }
+import ./schedule { Tank }
 import ./usage { Delivery, History, Litres, Reading }
 
 // A form shows the message that follows each `where`.
@@ -30,9 +32,6 @@ pub type Address = Text
 pub type Phone = Text
   where it.size <= 20 and it.bytes.count(c => c.is_digit()) >= 8,
     "Enter one phone number, such as 98400 12345."
-
-// The size of a tank or a load. The limit is far above any apartment's sump.
-pub type Volume = Int where 1 <= it <= 2_000_000, "Enter from 1 to 20,00,000 litres."
 
 // What a caretaker says about their building. `tank` and `load` are in litres.
 pub data Details {
@@ -58,13 +57,6 @@ pub BuildingIndexes is store.Indexes<Text, Private<Building>> {
 pub data Entry { litres: Litres, author_id: Text, was_dry: Bool = false }
 
 type Entries = store.Table<(Text, Moment), Entry>
-
-// `made_at` tells a proposal from an earlier one for the same day.
-pub data Terms { day: time.Date, litres: Volume, made_at: Moment }
-
-pub type Reason = Text where it.char_count() <= 200, "Keep it to 200 characters."
-
-pub type Answer = awaited | confirmed | declined(reason: Reason)
 
 // A proposal is open until `delivered_at` has the time of the delivery that closed it. If
 // `was_confirmed`, its day had been confirmed when it was proposed again.

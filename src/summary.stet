@@ -2,15 +2,13 @@
 import time
 import server/backend { User }
 import ../share/chennai
+import ../share/tankers { Schedule }
 import ../share/window { Window }
-import ./access
 import ./access { Permit }
 import ./account
-import ./forecast
 import ./forecast { Outlook }
-import ./proposals
 import ./proposals { Plan }
-import ./schedule { Schedule, Tank }
+import ./schedule { Tank, is_schedule_for }
 import ./state { Details, State }
 import ./usage { History, Reading }
 
@@ -64,7 +62,7 @@ pub spec fn Summary.is_true_to(self, db: State, now: Moment) -> Bool {
       and tank.is_dry == (@stage is :dry)
       and tank.supply?.start == @outlook.forecast()?.start
       and tank.supply.map(it => Int(it.daily)) == @outlook.forecast()?.usage.daily
-      and @schedule.is_for(tank, @plan.offers, now)
+      and is_schedule_for(@schedule, tank, @plan.offers, now)
   }
 
   has_saved_details

@@ -3,15 +3,14 @@ import fields
 import time
 import extra/data_table { FilterOption, Query }
 import ../../share/chennai
+import ../../share/tankers { Answer, Tanker, Trouble }
 import ../../share/words
-import ../../src/state { Answer }
-import ../../src/schedule { Tanker, Trouble }
 import ../../src/summary { Stage, Summary }
 import ./contact { dial_link }
 import ./fortnight { Fortnight, FortnightKey }
 import ./proposal_dialogs { ProposeButton, takes_proposals }
 import ./tank { StageBadge, stage_name }
-import ./tankers { runs_out }
+import ./tanker_words { runs_out }
 
 table Booking | label: Str {
   needed      | "Need a day"

@@ -5,14 +5,13 @@ import time
 import widgets/dialog
 import widgets/toasts
 import ../../share/chennai
+import ../../share/tankers { Answer, Offer }
 import ../../share/words
 import ../../src/deliveries
 import ../../src/readings
-import ../../src/schedule { Offer }
-import ../../src/state { Answer }
 import ../../src/summary { Summary }
 import ./layout { Field, FormId }
-import ./tankers { label_for, name_of, stops }
+import ./tanker_words { label_for, name_of }
 
 pub view AddReadingButton(building: Summary) {
   var is_open = false
@@ -99,7 +98,7 @@ pub view RecordDeliveryButton(building: Summary, stop: Offer? = none) {
 
 // A tanker whose day has come is most likely the one that's being recorded.
 fn due_tanker(building: Summary) -> Offer? {
-  stops(building).first_where(it => it.offer.terms.day <= building.today)?.offer
+  building.schedule.stops().first_where(it => it.offer.terms.day <= building.today)?.offer
 }
 
 view DeliveryDialog(building: Summary, stop: Offer?, on.close) {

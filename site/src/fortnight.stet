@@ -2,11 +2,10 @@
 import icons { Icon }
 import time
 import ../../share/chennai
+import ../../share/tankers { Tanker }
 import ../../share/window { Window }
 import ../../share/words
-import ../../src/schedule { Tanker }
 import ../../src/summary { Summary }
-import ./tankers { stops, stops_on }
 
 table DayKind | label: Str {
   full        | "No room yet"
@@ -20,7 +19,7 @@ fn kind_of(day: time.Date, window: Window) -> DayKind {
 
 pub view Fortnight(building: Summary) {
   live days = chennai.days_from(building.today, 14)
-  live coming = stops(building)
+  live coming = building.schedule.stops()
 
   if building.stage is :paused {
     <small class="muted">"Wants no tankers for now"</small>
@@ -44,7 +43,7 @@ fn window_in_words(building: Summary) -> Text {
 
 view Day(building: Summary, day: time.Date) {
   live kind = building.window.map(window => kind_of(day, window))
-  live coming = stops_on(building, day)
+  live coming = building.schedule.stops_on(day)
   live confirmed = @coming.count(it => it.offer.answer is :confirmed)
   live tally = if @coming.size > 1 {
     ". {@coming.size} tankers, {@confirmed} confirmed"

@@ -4,13 +4,13 @@ import time
 import widgets/dialog
 import widgets/toasts
 import ../../share/limits { max_open }
+import ../../share/tankers { Offer, Tanker }
 import ../../share/words
 import ../../src/proposals { Question }
 import ../../src/runs
-import ../../src/schedule { Offer, Tanker }
 import ../../src/summary { Summary }
 import ./layout { Field, FormId }
-import ./tankers { best_hours, label_for, name_of, stops_on }
+import ./tanker_words { best_hours, label_for, name_of }
 
 pub fn takes_proposals(building: Summary) -> Bool { building.stage is not :paused | :no_forecast }
 
@@ -88,8 +88,9 @@ view DayChoice(choice: Tanker, today: time.Date, planned: List<Summary>?) {
     <strong>{words.day(@day, today)}</strong>
     <small class="hours">{best_hours(choice, today) else "any time"}</small>
     if planned is some(buildings) {
-      others =
-        buildings.sum(it => stops_on(it, @day).count(stop => stop.offer.id != choice.offer.id))
+      others = buildings.sum(
+        it => it.schedule.stops_on(@day).count(stop => stop.offer.id != choice.offer.id)
+      )
       <small class="others">
         if others == 0 { "no others" } else { {others.with_noun("other tanker", "other tankers")} }
       </small>

@@ -4,13 +4,13 @@ import icons { Icon }
 import time
 import widgets/dialog
 import widgets/toasts
+import ../../share/tankers { Tanker, Trouble }
 import ../../share/words
 import ../../src/proposals { Batch }
-import ../../src/schedule { Tanker, Trouble }
 import ../../src/summary { Summary }
 import ./confirmation { BatchConfirmation, Confirmation }
 import ./proposal_dialogs { DeclineButton, ProposeButton, question_about, takes_proposals }
-import ./tankers { best_hours, label_for, name_of, runs_out, turn_of }
+import ./tanker_words { best_hours, label_for, name_of, runs_out, turn_of }
 
 pub view ProposalPanel(building: Summary) {
   live tankers = building.schedule.tankers

@@ -1,21 +1,23 @@
 // The run sheet, which a dispatcher can print for the drivers.
 import icons { Icon }
 import time
+import ../../share/tankers { Tanker }
 import ../../share/words
 import ../../src/runs
-import ../../src/schedule { Tanker }
 import ../../src/summary { Summary }
 import ./contact { Contact }
 import ./entry_forms { RecordDeliveryButton }
 import ./layout { Shell }
 import ./proposal_panel { TroubleNote }
-import ./tankers { best_hours, stops, stops_on, turn_of }
+import ./tanker_words { best_hours, turn_of }
 
 view RunSheet() at "/runs" in Shell {
   live planned = await Server.runs.planned()
 
   // A day that has passed stays here until its tankers are recorded, moved or withdrawn.
-  live days = Set.of(@planned.flat_map(stops).map(it => it.offer.terms.day)).keys().sorted()
+  live days = Set.of(@planned.flat_map(it => it.schedule.stops()).map(it => it.offer.terms.day))
+    .keys()
+    .sorted()
 
   <title>"Run sheet"</title>
   <header>
@@ -40,7 +42,7 @@ view RunSheet() at "/runs" in Shell {
 }
 
 view RunCard(day: time.Date, today: time.Date, buildings: List<Summary>) {
-  live offers = buildings.flat_map(it => stops_on(it, day)).map(it => it.offer)
+  live offers = buildings.flat_map(it => it.schedule.stops_on(day)).map(it => it.offer)
   live total = @offers.sum(it => Int(it.terms.litres))
   live confirmed = @offers.filter(it => it.answer is :confirmed).sum(it => Int(it.terms.litres))
 
@@ -52,7 +54,7 @@ view RunCard(day: time.Date, today: time.Date, buildings: List<Summary>) {
       </p>
     </header>
     for building in buildings {
-      for tanker in stops_on(building, day) key tanker.offer.id {
+      for tanker in building.schedule.stops_on(day) key tanker.offer.id {
         <StopRow building={building} tanker={tanker}/>
       }
     }

@@ -1,26 +1,13 @@
-// How a building's tankers are picked out and named, on every screen.
+// How a building's tankers are named and timed, on every screen.
 import time
+import ../../share/tankers { Offer, Tanker }
 import ../../share/window { is_today_or_tomorrow }
 import ../../share/words
-import ../../src/schedule { Offer, Tanker }
 import ../../src/summary { Summary }
-
-// A declined tanker isn't coming, so it's left off the run sheet and the strip of days.
-pub fn stops(building: Summary) -> List<Tanker> {
-  building.schedule.tankers.filter(it => it.offer.answer is not :declined(_))
-}
-
-pub fn stops_on(building: Summary, day: time.Date) -> List<Tanker> {
-  building.schedule.tankers.filter(it => is_stop_on(it.offer, day))
-}
-
-fn is_stop_on(offer: Offer, day: time.Date) -> Bool {
-  offer.terms.day == day and offer.answer is not :declined(_)
-}
 
 // Gives text such as " (2 of 3)" if other tankers are coming on its day.
 pub fn turn_of(building: Summary, offer: Offer) -> Text {
-  that_day = stops_on(building, offer.terms.day)
+  that_day = building.schedule.stops_on(offer.terms.day)
   position = that_day.find_where(it => it.offer.id == offer.id) else return ""
   if that_day.size == 1 { "" } else { " ({position + 1}\u{a0}of\u{a0}{that_day.size})" }
 }
@@ -45,7 +32,7 @@ pub fn best_hours(tanker: Tanker, today: time.Date) -> Text? {
 // comes, that's given first, or the building would seem to have water all along.
 pub fn runs_out(building: Summary) -> Text? {
   if building.plan.offers.is_empty() { return none }
-  end = words.moment(try building.schedule.next_window?.empty_at, building.today)
+  end = words.moment(try building.schedule.runs_out_at(), building.today)
   gap = building.schedule.tankers.filter_map(dry_spell_before).first() else return end
   "{words.moment(gap, building.today)}, and again on {end}"
 }

@@ -1,0 +1,42 @@
+// A building's tankers, as both the server and the page have them.
+import time
+import ./limits { Volume }
+import ./window { Window }
+
+// `made_at` tells a proposal from an earlier one for the same day.
+pub data Terms { day: time.Date, litres: Volume, made_at: Moment }
+
+pub type Reason = Text where it.char_count() <= 200, "Keep it to 200 characters."
+
+pub type Answer = awaited | confirmed | declined(reason: Reason)
+
+// A proposal whose tanker hasn't come yet.
+pub data Offer { key id: Text, terms: Terms, answer: Answer }
+
+// Why a tanker needs another look.
+pub type Trouble = passed | other_load | no_forecast | too_early | too_late
+
+// If it `counts`, the later ones allow for its water. It `finds_dry` if the tank is dry now, and
+// none before it counts.
+pub data Tanker { offer: Offer, window: Window?, counts: Bool, finds_dry: Bool, trouble: Trouble? }
+
+// A declined tanker isn't coming, so it's left off the run sheet and the strip of days.
+pub fn Tanker.is_stop(self) -> Bool { @offer.answer is not :declined(_) }
+
+// `next_window` is the one after all of the tankers, and is none if there's no forecast.
+pub data Schedule { tankers: List<Tanker>, next_window: Window? }
+
+// When the last of the planned water is gone.
+pub fn Schedule.runs_out_at(self) -> Moment? { @next_window?.empty_at }
+
+pub fn Schedule.counted(self) -> Int { @tankers.count(it => it.counts) }
+
+pub fn Schedule.warns_about(self, id: Str) -> Bool {
+  @tankers.any(it => it.offer.id == id and it.trouble is not none)
+}
+
+pub fn Schedule.stops(self) -> List<Tanker> { @tankers.filter(it => it.is_stop()) }
+
+pub fn Schedule.stops_on(self, day: time.Date) -> List<Tanker> {
+  @tankers.filter(it => it.offer.terms.day == day and it.is_stop())
+}
