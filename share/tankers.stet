@@ -40,3 +40,17 @@ pub fn Schedule.stops(self) -> List<Tanker> { @tankers.filter(it => it.is_stop()
 pub fn Schedule.stops_on(self, day: time.Date) -> List<Tanker> {
   @tankers.filter(it => it.offer.terms.day == day and it.is_stop())
 }
+
+// All that adding or moving a tanker depends on. The page sends back the one that it showed, and is
+// refused if any of it has changed since.
+pub data Plan { building_id: Text, load: Int, offers: List<Offer> }
+
+pub fn Plan.of(building_id: Str, load: Int, schedule: Schedule) -> Plan {
+  Plan { building_id, load, offers: schedule.tankers.map(it => it.offer) }
+}
+
+// The same for an answer or a withdrawal, which the building's other tankers make no difference to.
+pub data Question { building_id: Text, load: Int, offer: Offer }
+
+// The tankers that a "Confirm all" button stands for. A new load gives each of them a warning.
+pub data Batch { building_id: Text, offers: List<Offer> }

@@ -2,7 +2,7 @@ import calls { Edit, Seen }
 import server/access_test { Customer }
 import server/scenarios { TestClient, anonymous }
 import server/two_worlds
-import ../share/tankers { Offer, Terms }
+import ../share/tankers { Batch, Offer, Question, Terms }
 import ../share/test_dates { march }
 import ./buildings
 import ./chart
@@ -14,7 +14,7 @@ import ./helpers {
 import ./logbook { Line }
 import ./main { play }
 import ./people
-import ./proposals { Batch, Question }
+import ./proposals
 import ./readings
 import ./samples { kaveri }
 import ./state { Details }

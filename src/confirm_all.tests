@@ -4,7 +4,7 @@ import calls { Edit, Seen }
 import tasks
 import test_tabs { css, wait }
 import server/scenarios { becomes_true, checkpoint, kill, move_clock, start }
-import ../share/tankers { Answer }
+import ../share/tankers { Answer, Batch }
 import ../share/test_dates { march, march_at, unbroken }
 import ./buildings
 import ./deliveries
@@ -14,7 +14,7 @@ import ./helpers {
   with_tankers, with_two_a_day,
 }
 import ./main { play }
-import ./proposals { Batch }
+import ./proposals
 import ./samples { kaveri }
 import ./state { Details }
 import ./summary
@@ -31,7 +31,7 @@ test "a batch is confirmed, outlasts a crash and changes nothing else" with scen
     after = mani.send(Server.buildings.one(id))
     expect after.schedule.tankers.map(it => (it.offer.terms, it.window))
       == before.schedule.tankers.map(it => (it.offer.terms, it.window))
-    expect summary.Summary { ..after, plan: before.plan, schedule: before.schedule } == before
+    expect summary.Summary { ..after, schedule: before.schedule } == before
   })
 }
 

@@ -249,7 +249,8 @@ test "a tanker that's recorded days late isn't added to a reading that shows it"
     save_delivery(tab)
 
     // 17,000 L lasts eight and a half days.
-    expect signed_in("mani").send(Server.buildings.one(id)).window?.empty_at == march_at(13, 20)
+    expect signed_in("mani").send(Server.buildings.one(id)).outlook.forecast()?.window.empty_at
+      == march_at(13, 20)
   })
 }
 

@@ -123,7 +123,7 @@ test "a dry tank with no forecast gets one tanker, and then no more" with scenar
       == 1
     confirm_day(mani, id)
     shown = mani.send(Server.buildings.one(id))
-    expect shown.window is none and shown.stage is :dry and warning(mani, id) is none
+    expect shown.outlook.forecast() is none and shown.stage is :dry and warning(mani, id) is none
     expect devi.open_tab("/runs").texts(css(".amount small")) == ["as early as possible"]
 
     move_clock(30m)

@@ -45,7 +45,8 @@ test "a typed date and time are still saved after picking none of the tankers"
     office.click("Save delivery")
     expect saved(devi, id, :delivery) == [(march_at(1, 13), 6_000)]
     expect office.texts(css(".figure"))[1] == "6,000 L"
-    expect devi.send(Server.buildings.one(id)).window?.empty_at == march_at(4, 16)
+    expect devi.send(Server.buildings.one(id)).outlook.forecast()?.window.empty_at
+      == march_at(4, 16)
     expect answers(devi, id) == [(2, :awaited)]
   })
 }

@@ -8,7 +8,7 @@ import server/scenarios {
   Checkpoint, Reply, TestClient, anonymous, as_user, becomes_true, checkpoint, last_as_reply,
 }
 import ../share/limits { Volume }
-import ../share/tankers { Answer, Trouble }
+import ../share/tankers { Answer, Batch, Plan, Question, Trouble }
 import ../share/test_dates { march }
 import ../share/words
 import ./account
@@ -16,7 +16,7 @@ import ./buildings
 import ./deliveries
 import ./logbook { Line, When }
 import ./people
-import ./proposals { Batch, Plan, Question }
+import ./proposals
 import ./readings
 import ./reset
 import ./roles { Role }
@@ -146,14 +146,15 @@ pub fn remove_line(person: TestClient, id: Str, position: Int = 0) {
 // ## Tankers
 
 pub fn seen_plan(reader: TestClient, id: Str) -> Seen<Plan> {
-  Seen.of(reader.send(Server.buildings.one(id)).plan)
+  shown = reader.send(Server.buildings.one(id))
+  Seen.of(Plan.of(id, shown.details.load, shown.schedule))
 }
 
 // Returns the tanker at this position among the building's, as a screen would send it back.
 pub fn seen_tanker(reader: TestClient, id: Str, position: Int = 0) -> Seen<Question> {
   shown = reader.send(Server.buildings.one(id))
   offer = shown.schedule.tankers[position].offer
-  Seen.of(Question { building_id: id, load: shown.plan.load, offer })
+  Seen.of(Question { building_id: id, load: shown.details.load, offer })
 }
 
 // Returns the tankers at these positions, as a screen would send them back.

@@ -2,18 +2,18 @@
 // Nothing calls this code. Give each new export that a caretaker can call a case here.
 import calls { CallError, Edit, Seen }
 import server/backend { Now, Tx, User }
-import ../share/tankers { Reason }
+import ../share/tankers { Batch, Question, Reason }
 import ./access { may_see }
 import ./buildings
 import ./chart
 import ./logbook { Line, When }
-import ./proposals { Batch, Question }
 import ./readings
 import ./state { Details, State }
 import ./summary
 import ./upkeep
 import ./usage { Litres }
 import ./workings
+import ./proposals
 
 type Outcome<T, E> = replied(T) | refused(E)
 

@@ -4,46 +4,25 @@ import time
 import server/backend { Now, Staff, Tx, User }
 import ../share/chennai
 import ../share/limits { max_open }
-import ../share/tankers { Offer, Reason, Tanker, Terms }
+import ../share/tankers { Batch, Offer, Plan, Question, Reason, Tanker, Terms }
 import ../share/words
 import ./access { Permit }
 import ./booking { Refusal }
-import ./forecast
 import ./proposal_mail
-import ./schedule { Tank }
 import ./state { Proposal, State }
 import ./summary
 
-// All that adding or moving a tanker depends on. The page sends back the one that it showed, and is
-// refused if any of it has changed since.
-pub data Plan { building_id: Text, load: Int, offers: List<Offer> }
-
-// The same for an answer or a withdrawal, which the building's other tankers make no difference to.
-pub data Question { building_id: Text, load: Int, offer: Offer }
-
-// The tankers that a "Confirm all" button stands for. A new load gives each of them a warning.
-pub data Batch { building_id: Text, offers: List<Offer> }
-
-pub fn plan(db: State, permit: Permit) -> Plan {
-  Plan {
-    building_id: permit.id,
-    load: permit.building.details.load,
-    offers: db.open_offers(permit),
-  }
-}
-
-fn tank_of(db: State, permit: Permit, now: Moment) -> Tank {
-  details = permit.building.details
-  history = db.recent_history(permit)
-  outlook = forecast.outlook(history, details.tank, details.load)
-  Tank.of(details, outlook, outlook.is_dry(history, now))
-}
-
 // The days that `propose` would accept now. With no `moved_id`, they're for another tanker.
 export query choices(staff: Staff, db: State, now: Now, id: Text, moved_id: Text?) -> List<Tanker> {
-  permit = access.permit(db, User.of_staff(staff), id, :dispatch)
+  user = User.of_staff(staff)
+  permit = access.permit(db, user, id, :dispatch)
   if permit.building.is_paused { return [] }
-  booking.choices(tank_of(db, permit, now), db.open_offers(permit), moved_id else "new", now)
+  booking.choices(
+    summary.of(db, user, permit, now).tank(),
+    db.open_offers(permit),
+    moved_id else "new",
+    now,
+  )
 }
 
 // This adds a tanker, or moves the one with `moved_id`, which then needs a new answer.
@@ -70,9 +49,10 @@ export mutation propose(
     }
   }
 
-  permit = access.permit(db, User.of_staff(staff), seen.value.building_id, :dispatch)
-  shown = plan(db, permit)
-  seen.check_unchanged(shown)
+  user = User.of_staff(staff)
+  permit = access.permit(db, user, seen.value.building_id, :dispatch)
+  before = summary.of(db, user, permit, tx.now)
+  seen.check_unchanged(Plan.of(before.id, before.details.load, before.schedule))
   if permit.building.is_paused { fail calls.invalid("This building's deliveries are paused.") }
 
   id = moved_id else tx.new_id()
@@ -90,11 +70,9 @@ export mutation propose(
   proposal_mail.announce(edit tx, permit, id, terms)
 
   // It's judged in its place among the others, and a refusal undoes all of the above.
-  tank = tank_of(db, permit, tx.now)
-  before = tank.schedule(shown.offers, tx.now)
-  after = tank.schedule(db.open_offers(permit), tx.now)
-  if booking.refusal(before, after, id) is some(refusal) {
-    fail calls.invalid(reason_for(refusal, chennai.day(tx.now)))
+  after = before.tank().schedule(db.open_offers(permit), tx.now)
+  if booking.refusal(before.schedule, after, id) is some(refusal) {
+    fail calls.invalid(reason_for(refusal, before.today))
   }
 }
 

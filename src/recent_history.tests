@@ -99,6 +99,7 @@ test "a building that's read monthly keeps its forecast" with scenarios {
     for day in [-18, -8] { deliver(devi, id, day, litres: 12_000) }
     read_tank(mani, id, day: 1, litres: 13_000)
     expect daily_use(mani, id) == 1_000
-    expect mani.send(Server.buildings.one(id)).window?.empty_at == march_at(14, 8)
+    expect mani.send(Server.buildings.one(id)).outlook.forecast()?.window.empty_at
+      == march_at(14, 8)
   })
 }

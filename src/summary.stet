@@ -2,12 +2,10 @@
 import time
 import server/backend { User }
 import ../share/chennai
-import ../share/tankers { Schedule }
-import ../share/window { Window }
+import ../share/tankers { Offer, Schedule }
 import ./access { Permit }
 import ./account
 import ./forecast { Outlook }
-import ./proposals { Plan }
 import ./schedule { Tank, is_schedule_for }
 import ./state { Details, State }
 import ./usage { History, Reading }
@@ -15,8 +13,9 @@ import ./usage { History, Reading }
 // How a tank stands, with the most urgent first.
 pub type Stage = dry | running_low | has_room | no_room | no_forecast | paused
 
-// `water` is the estimate for now, to the nearest ten litres. `runs_out_soon` allows for the
-// planned tankers. `allowed` is what this user may do.
+// The building's own window is in `outlook`, and its open tankers are in `schedule`. `water` is the
+// estimate for now, to the nearest ten litres. `runs_out_soon` allows for the planned tankers.
+// `allowed` is what this user may do.
 pub data Summary {
   key id: Text,
   details: Details,
@@ -25,10 +24,8 @@ pub data Summary {
   today: time.Date,
   last_reading: Reading?,
   outlook: Outlook,
-  window: Window?,
   water: Int?,
   stage: Stage,
-  plan: Plan,
   schedule: Schedule,
   runs_out_soon: Bool,
   allowed: List<access.Action>,
@@ -47,12 +44,9 @@ pub spec fn Summary.is_true_to(self, db: State, now: Moment) -> Bool {
 
   figures_agree = if @outlook is :known(found) {
     left = forecast.water_left(found.start.litres, found.start.at, now, found.usage.daily)
-    db.has_two_readings(@id)
-      and @window == found.window
-      and @water is some(litres)
-      and left - 5 <= litres <= left + 5
+    db.has_two_readings(@id) and @water is some(litres) and left - 5 <= litres <= left + 5
   } else {
-    @window is none and @water is none
+    @water is none
   }
 
   // The tankers start from the recorded level, and nothing above depends on them.
@@ -62,15 +56,15 @@ pub spec fn Summary.is_true_to(self, db: State, now: Moment) -> Bool {
       and tank.is_dry == (@stage is :dry)
       and tank.supply?.start == @outlook.forecast()?.start
       and tank.supply.map(it => Int(it.daily)) == @outlook.forecast()?.usage.daily
-      and is_schedule_for(@schedule, tank, @plan.offers, now)
+      and any offers: List<Offer> {
+        db.are_open_offers(@id, offers) and is_schedule_for(@schedule, tank, offers, now)
+      }
   }
 
   has_saved_details
     and has_its_outlook
     and figures_agree
-    and db.are_open_offers(@id, @plan.offers)
     and has_its_schedule
-    and @plan.building_id == @id
     and @today == chennai.day(now)
 }
 
@@ -82,10 +76,8 @@ pub fn of(db: State, user: User, permit: Permit, now: Moment) -> Summary {
   history = db.recent_history(permit)
   outlook = forecast.outlook(history, details.tank, details.load)
   water = outlook.forecast().map(it => it.start.left_at(now, it.usage.daily))
-  window = outlook.forecast()?.window
-  plan = proposals.plan(db, permit)
   stage = if permit.building.is_paused { Stage.paused } else { stage_of(history, outlook, now) }
-  schedule = Tank.of(details, outlook, is_dry: stage is :dry).schedule(plan.offers, now)
+  schedule = tank_of(details, outlook, stage).schedule(db.open_offers(permit), now)
   Summary {
     id: permit.id,
     details,
@@ -94,14 +86,20 @@ pub fn of(db: State, user: User, permit: Permit, now: Moment) -> Summary {
     today: chennai.day(now),
     last_reading: history.readings.last(),
     outlook,
-    window,
     water: water.map(litres => min(details.tank, (litres + 5) / 10 * 10)),
     stage,
-    plan,
     schedule,
     runs_out_soon: schedule.runs_out_at() is some(at) and at - now <= 168h,
     allowed: access.allowed(user, permit),
   }
+}
+
+// The tank that its schedule starts from, for trying a tanker on another day.
+pub fn Summary.tank(self) -> Tank { tank_of(@details, @outlook, @stage) }
+
+// Being dry is what makes a tanker urgent. A paused building wants none, so it never counts as dry.
+fn tank_of(details: Details, outlook: Outlook, stage: Stage) -> Tank {
+  Tank.of(details, outlook, is_dry: stage is :dry)
 }
 
 fn stage_of(history: History, outlook: Outlook, now: Moment) -> Stage {

@@ -123,7 +123,7 @@ test "the days that an empty tank waited for its tanker don't lower its daily us
     // 2,000 L went in the one day that there was water, so the rest lasts five more.
     shown = mani.send(Server.buildings.one(id))
     expect shown.outlook.forecast()?.usage.daily == 2_000
-    expect shown.window?.empty_at == march_at(5, 8)
+    expect shown.outlook.forecast()?.window.empty_at == march_at(5, 8)
   })
 }
 
@@ -136,7 +136,7 @@ test "deliveries since the last reading are added in the order that they came" w
     deliver(devi, id, day: -4, litres: 12_000)
 
     // The first found the tank dry, and 4,000 L of it was left when the second came.
-    expect mani.send(Server.buildings.one(id)).window?.last_day().day == 8
+    expect mani.send(Server.buildings.one(id)).outlook.forecast()?.window.last_day().day == 8
   })
 }
 

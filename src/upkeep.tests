@@ -181,7 +181,8 @@ test "a building that's handed over keeps its forecast, its answer and its pause
     was = mani.send(Server.buildings.one(id))
     devi.send(Server.upkeep.hand_over(tenure(id, "mani"), selvi_id))
     now = selvi.send(Server.buildings.one(id))
-    expect now.details == was.details and now.outlook == was.outlook and now.plan == was.plan
+    expect now.details == was.details and now.outlook == was.outlook
+    expect now.schedule == was.schedule
     expect now.stage is :paused
   })
 }

@@ -9,7 +9,7 @@ import ../../src/summary { Stage, Summary }
 import ./contact { dial_link }
 import ./fortnight { Fortnight, FortnightKey }
 import ./proposal_dialogs { ProposeButton, takes_proposals }
-import ./tank { StageBadge, stage_name }
+import ./tank { StageBadge, stage_name, window_of }
 import ./tanker_words { runs_out }
 
 table Booking | label: Str {
@@ -24,8 +24,8 @@ fn booking_of(building: Summary) -> Booking {
   tankers = building.schedule.tankers
   if tankers.any(it => it.trouble is not none) { return :needed }
   if building.stage is :paused { return :not_yet }
-  is_due =
-    building.window is some(window) and time.days_between(building.today, window.first_day()) <= 7
+  is_due = window_of(building) is some(window)
+    and time.days_between(building.today, window.first_day()) <= 7
   if tankers.is_empty() {
     return if is_due or building.stage is :dry { :needed } else { :not_yet }
   }
@@ -60,7 +60,7 @@ fn row_for(position: Int, building: Summary) -> Row {
     area: building.details.area.trim(),
     caretaker: building.caretaker,
     stage: building.stage,
-    empty_at: building.window?.empty_at,
+    empty_at: window_of(building)?.empty_at,
     booking: booking_of(building),
   }
 }
@@ -160,7 +160,7 @@ view Cell(building: Summary, field: Str) {
 view EmptyOn(building: Summary) {
   <div class="two-lines">
     <span class="empty-on">
-      if building.window is some(window) {
+      if window_of(building) is some(window) {
         {words.day(window.empty_day(), building.today)}
       } else {
         "Not known"

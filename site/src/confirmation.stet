@@ -1,8 +1,8 @@
 // The words on a Confirm button, tied to what it sends.
 import calls { Seen }
 import time
+import ../../share/tankers { Batch, Question }
 import ../../share/words
-import ../../src/proposals { Batch, Question }
 
 pub type Confirmation {
   pub readonly label: Text,

@@ -6,6 +6,7 @@ import ../../share/tankers { Tanker }
 import ../../share/window { Window }
 import ../../share/words
 import ../../src/summary { Summary }
+import ./tank { window_of }
 
 table DayKind | label: Str {
   full        | "No room yet"
@@ -23,7 +24,7 @@ pub view Fortnight(building: Summary) {
 
   if building.stage is :paused {
     <small class="muted">"Wants no tankers for now"</small>
-  } else if building.window is none and @coming.is_empty() {
+  } else if window_of(building) is none and @coming.is_empty() {
     <small class="muted">"Waiting for more readings"</small>
   } else {
     <div class="fortnight" role="img" aria-label={window_in_words(building)}>
@@ -37,12 +38,12 @@ pub view Fortnight(building: Summary) {
 }
 
 fn window_in_words(building: Summary) -> Text {
-  window = building.window else return "No forecast"
+  window = window_of(building) else return "No forecast"
   "Window from {words.day(window.first_day(), building.today)} to {words.day(window.last_day(), building.today)}"
 }
 
 view Day(building: Summary, day: time.Date) {
-  live kind = building.window.map(window => kind_of(day, window))
+  live kind = window_of(building).map(window => kind_of(day, window))
   live coming = building.schedule.stops_on(day)
   live confirmed = @coming.count(it => it.offer.answer is :confirmed)
   live tally = if @coming.size > 1 {

@@ -4,12 +4,13 @@ import time
 import widgets/dialog
 import widgets/toasts
 import ../../share/limits { max_open }
-import ../../share/tankers { Offer, Tanker }
+import ../../share/tankers { Offer, Plan, Question, Tanker }
 import ../../share/words
-import ../../src/proposals { Question }
+import ../../src/proposals
 import ../../src/runs
 import ../../src/summary { Summary }
 import ./layout { Field, FormId }
+import ./tank { window_of }
 import ./tanker_words { best_hours, label_for, name_of }
 
 pub fn takes_proposals(building: Summary) -> Bool { building.stage is not :paused | :no_forecast }
@@ -17,7 +18,7 @@ pub fn takes_proposals(building: Summary) -> Bool { building.stage is not :pause
 // This adds a tanker, unless it's given one to move.
 pub view ProposeButton(building: Summary, moved: Offer? = none, ...button) {
   var is_open = false
-  live label = match (moved, building.plan.offers.is_empty()) {
+  live label = match (moved, building.schedule.tankers.is_empty()) {
     (some(_), _) => "Change the day"
     (none, true) => "Propose a day"
     (none, false) => "Add a tanker"
@@ -41,7 +42,7 @@ pub view ProposeButton(building: Summary, moved: Offer? = none, ...button) {
 }
 
 view ProposeDialog(building: Summary, moved: Offer?, on.close) {
-  live decision = calls.deciding_on(building.plan)
+  live decision = calls.deciding_on(Plan.of(building.id, building.details.load, building.schedule))
   live choices = Server.proposals.choices(building.id, moved?.id)
   live planned = Server.runs.planned()
 
@@ -57,7 +58,7 @@ view ProposeDialog(building: Summary, moved: Offer?, on.close) {
       <FormId/>
       <hgroup>
         <h2>"Which day should the tanker come?"</h2>
-        <p>"{words.litres(building.plan.load)} for {building.details.name}"</p>
+        <p>"{words.litres(building.details.load)} for {building.details.name}"</p>
       </hgroup>
       if @choices is some(choices) {
         <fieldset name="day" class="days" aria-label="Days to choose from">
@@ -100,7 +101,7 @@ view DayChoice(choice: Tanker, today: time.Date, planned: List<Summary>?) {
 
 fn why_no_days(building: Summary, moved: Offer?) -> Text {
   if building.stage is :paused { return "This building's deliveries are paused." }
-  if building.window is none {
+  if window_of(building) is none {
     return "With no forecast, only a dry tank gets a tanker, and just one."
   }
 
@@ -122,7 +123,7 @@ fn what_it_replaces(building: Summary, offer: Offer) -> Text {
 }
 
 pub fn question_about(building: Summary, offer: Offer) -> Question {
-  Question { building_id: building.id, load: building.plan.load, offer }
+  Question { building_id: building.id, load: building.details.load, offer }
 }
 
 pub view DeclineButton(building: Summary, offer: Offer, ...button) {

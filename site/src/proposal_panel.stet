@@ -4,9 +4,9 @@ import icons { Icon }
 import time
 import widgets/dialog
 import widgets/toasts
-import ../../share/tankers { Tanker, Trouble }
+import ../../share/tankers { Batch, Tanker, Trouble }
 import ../../share/words
-import ../../src/proposals { Batch }
+import ../../src/proposals
 import ../../src/summary { Summary }
 import ./confirmation { BatchConfirmation, Confirmation }
 import ./proposal_dialogs { DeclineButton, ProposeButton, question_about, takes_proposals }
@@ -37,13 +37,13 @@ pub view ProposalPanel(building: Summary) {
 }
 
 view Overview(building: Summary) {
-  live offers = building.plan.offers
-  live confirmed = @offers.count(it => it.answer is :confirmed)
-  live awaited = @offers.count(it => it.answer is :awaited)
+  live tankers = building.schedule.tankers
+  live confirmed = @tankers.count(it => it.offer.answer is :confirmed)
+  live awaited = @tankers.count(it => it.offer.answer is :awaited)
 
-  if @offers.size > 1 {
+  if @tankers.size > 1 {
     <strong>
-      "{@offers.size} tankers: {@confirmed} confirmed"
+      "{@tankers.size} tankers: {@confirmed} confirmed"
       if @awaited > 0 { ", {@awaited} unanswered" }
     </strong>
   }
@@ -75,7 +75,7 @@ view TankerRow(building: Summary, tanker: Tanker) {
   live offer = tanker.offer
   live decision = calls.deciding_on(question_about(building, @offer))
   live is_current = tanker.trouble != :passed and @offer.answer is :awaited | :confirmed
-  live is_listed = building.plan.offers.size > 1
+  live is_listed = building.schedule.tankers.size > 1
 
   action withdraw() {
     skip if running
@@ -136,7 +136,7 @@ view TankerRow(building: Summary, tanker: Tanker) {
 view OfferText(building: Summary, tanker: Tanker) {
   live offer = tanker.offer
   live day = name_of(building, @offer)
-  live is_alone = building.plan.offers.size == 1
+  live is_alone = building.schedule.tankers.size == 1
 
   <strong>
     match (@offer.answer, @is_alone) {

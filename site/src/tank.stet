@@ -1,9 +1,15 @@
 // The small pieces that say how a building's tank stands.
 import time
 import ../../share/chennai
+import ../../share/window { Window }
 import ../../share/words
 import ../../src/forecast { Outlook }
 import ../../src/summary { Stage, Summary }
+
+// The building's own window, which counts no planned water.
+pub fn window_of(building: Summary) -> Window? {
+  if building.outlook is :known(forecast) { forecast.window } else { none }
+}
 
 pub table stage_name(stage: Stage) -> Str {
   :dry         => "Dry"

@@ -18,7 +18,7 @@ pub fn name_of(building: Summary, offer: Offer) -> Text {
 
 // Says which tanker a button is for, if there's any doubt.
 pub fn label_for(action: Str, building: Summary, offer: Offer) -> Text {
-  if building.plan.offers.size == 1 { action } else { "{action}, {name_of(building, offer)}" }
+  if building.schedule.tankers.size == 1 { action } else { "{action}, {name_of(building, offer)}" }
 }
 
 // When it should come on its day. It's none if any hour will do, or if none will.
@@ -31,7 +31,7 @@ pub fn best_hours(tanker: Tanker, today: time.Date) -> Text? {
 // When the water runs out with the planned tankers. If it's going to do so before one of them
 // comes, that's given first, or the building would seem to have water all along.
 pub fn runs_out(building: Summary) -> Text? {
-  if building.plan.offers.is_empty() { return none }
+  if building.schedule.tankers.is_empty() { return none }
   end = words.moment(try building.schedule.runs_out_at(), building.today)
   gap = building.schedule.tankers.filter_map(dry_spell_before).first() else return end
   "{words.moment(gap, building.today)}, and again on {end}"
