@@ -1,7 +1,7 @@
 // A building's tankers, as both the server and the page have them.
 import time
 import ./limits { Volume }
-import ./window { Window }
+import ./window { Window, is_today_or_tomorrow }
 
 // `made_at` tells a proposal from an earlier one for the same day.
 pub data Terms { day: time.Date, litres: Volume, made_at: Moment }
@@ -22,6 +22,13 @@ pub data Tanker { offer: Offer, window: Window?, counts: Bool, finds_dry: Bool, 
 
 // A declined tanker isn't coming, so it's left off the run sheet and the strip of days.
 pub fn Tanker.is_stop(self) -> Bool { @offer.answer is not :declined(_) }
+
+// When it should come on its day. It's none if any hour will do, or if none will.
+pub fn Tanker.best_hours(self, today: time.Date) -> Text? {
+  day = @offer.terms.day
+  if @finds_dry and is_today_or_tomorrow(day, today) { return "as early as possible" }
+  @window?.hours_on(day)
+}
 
 // `next_window` is the one after all of the tankers, and is none if there's no forecast.
 pub data Schedule { tankers: List<Tanker>, next_window: Window? }

@@ -213,7 +213,7 @@ fn set_up_users(name: Str) -> Customer {
     staff: [copy admin, copy clerk],  // They may see every user's data.
     staff_only: [
       "/_calls/people/*", "/_calls/upkeep/hand_over", "/_calls/runs/*", "/_calls/deliveries/*",
-      "/_calls/proposals/propose", "/_calls/proposals/withdraw", "/_calls/proposals/choices",
+      "/_calls/proposals/propose", "/_calls/proposals/withdraw", "/_calls/proposals/days_on_offer",
     ],
     refused: [(signed_out, "/_calls/account/my_name"), (clerk, only_for_admins)],
     leavers: [(leaver, admin.new_call(Server.people.set_disabled(leaver_id, true)))],

@@ -194,8 +194,7 @@ pub fn warning(reader: TestClient, id: Str) -> Trouble? {
 }
 
 pub fn offered(dispatcher: TestClient, id: Str, moved_id: Text? = none) -> List<Int> {
-  dispatcher.send(Server.proposals.choices(id, moved_id))
-    .map(it => day_of_march(it.offer.terms.day))
+  dispatcher.send(Server.proposals.days_on_offer(id, moved_id)).map(it => day_of_march(it.day))
 }
 
 fn day_of_march(day: time.Date) -> Int { time.days_between(march(0), day) }

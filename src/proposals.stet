@@ -7,22 +7,24 @@ import ../share/limits { max_open }
 import ../share/tankers { Batch, Offer, Plan, Question, Reason, Tanker, Terms }
 import ../share/words
 import ./access { Permit }
-import ./booking { Refusal }
+import ./proposal_days { DayOnOffer, Refusal }
 import ./proposal_mail
 import ./state { Proposal, State }
 import ./summary
 
 // The days that `propose` would accept now. With no `moved_id`, they're for another tanker.
-export query choices(staff: Staff, db: State, now: Now, id: Text, moved_id: Text?) -> List<Tanker> {
+export query days_on_offer(
+  staff: Staff,
+  db: State,
+  now: Now,
+  id: Text,
+  moved_id: Text?,
+) -> List<DayOnOffer> {
   user = User.of_staff(staff)
   permit = access.permit(db, user, id, :dispatch)
   if permit.building.is_paused { return [] }
-  booking.choices(
-    summary.of(db, user, permit, now).tank(),
-    db.open_offers(permit),
-    moved_id else "new",
-    now,
-  )
+  tank = summary.of(db, user, permit, now).tank()
+  proposal_days.on_offer(tank, db.open_offers(permit), moved_id, now)
 }
 
 // This adds a tanker, or moves the one with `moved_id`, which then needs a new answer.
@@ -71,7 +73,7 @@ export mutation propose(
 
   // It's judged in its place among the others, and a refusal undoes all of the above.
   after = before.tank().schedule(db.open_offers(permit), tx.now)
-  if booking.refusal(before.schedule, after, id) is some(refusal) {
+  if proposal_days.refusal(before.schedule, after, id) is some(refusal) {
     fail calls.invalid(reason_for(refusal, before.today))
   }
 }

@@ -4,14 +4,15 @@ import time
 import widgets/dialog
 import widgets/toasts
 import ../../share/limits { max_open }
-import ../../share/tankers { Offer, Plan, Question, Tanker }
+import ../../share/tankers { Offer, Plan, Question }
 import ../../share/words
+import ../../src/proposal_days { DayOnOffer }
 import ../../src/proposals
 import ../../src/runs
 import ../../src/summary { Summary }
 import ./layout { Field, FormId }
 import ./tank { window_of }
-import ./tanker_words { best_hours, label_for, name_of }
+import ./tanker_words { label_for, name_of }
 
 pub fn takes_proposals(building: Summary) -> Bool { building.stage is not :paused | :no_forecast }
 
@@ -43,7 +44,7 @@ pub view ProposeButton(building: Summary, moved: Offer? = none, ...button) {
 
 view ProposeDialog(building: Summary, moved: Offer?, on.close) {
   live decision = calls.deciding_on(Plan.of(building.id, building.details.load, building.schedule))
-  live choices = Server.proposals.choices(building.id, moved?.id)
+  live days = Server.proposals.days_on_offer(building.id, moved?.id)
   live planned = Server.runs.planned()
 
   <dialog.Dialog aria-label="Propose a day" class="day-dialog" on.close={on.close()}>
@@ -60,13 +61,18 @@ view ProposeDialog(building: Summary, moved: Offer?, on.close) {
         <h2>"Which day should the tanker come?"</h2>
         <p>"{words.litres(building.details.load)} for {building.details.name}"</p>
       </hgroup>
-      if @choices is some(choices) {
+      if @days is some(days) {
         <fieldset name="day" class="days" aria-label="Days to choose from">
-          for choice in choices key choice.offer.terms.day {
-            <DayChoice choice={choice} today={building.today} planned={@planned}/>
+          for option in days {
+            <DayOption
+              option={option}
+              moved_id={moved?.id}
+              today={building.today}
+              planned={@planned}
+            />
           }
         </fieldset>
-        if choices.is_empty() {
+        if days.is_empty() {
           <p class="alert warning">{why_no_days(building, moved)}</p>
         }
       }
@@ -75,23 +81,22 @@ view ProposeDialog(building: Summary, moved: Offer?, on.close) {
       }
       <footer>
         <button type="button" on.click={on.close()}>"Cancel"</button>
-        <button class="primary" disabled={@choices?.is_empty() else true}>"Propose it"</button>
+        <button class="primary" disabled={@days?.is_empty() else true}>"Propose it"</button>
       </footer>
     </form>
   </dialog.Dialog>
 }
 
-view DayChoice(choice: Tanker, today: time.Date, planned: List<Summary>?) {
-  live day = choice.offer.terms.day
+view DayOption(option: DayOnOffer, moved_id: Text?, today: time.Date, planned: List<Summary>?) {
+  live day = option.day
 
   <label class="day">
     <input type="radio" name="day" value="{@day}" aria-label={words.day(@day, today)} required/>
     <strong>{words.day(@day, today)}</strong>
-    <small class="hours">{best_hours(choice, today) else "any time"}</small>
+    <small class="hours">{option.best_hours else "any time"}</small>
     if planned is some(buildings) {
-      others = buildings.sum(
-        it => it.schedule.stops_on(@day).count(stop => stop.offer.id != choice.offer.id)
-      )
+      others =
+        buildings.sum(it => it.schedule.stops_on(@day).count(stop => stop.offer.id != moved_id))
       <small class="others">
         if others == 0 { "no others" } else { {others.with_noun("other tanker", "other tankers")} }
       </small>

@@ -10,7 +10,7 @@ import ../../src/proposals
 import ../../src/summary { Summary }
 import ./confirmation { BatchConfirmation, Confirmation }
 import ./proposal_dialogs { DeclineButton, ProposeButton, question_about, takes_proposals }
-import ./tanker_words { best_hours, label_for, name_of, runs_out, turn_of }
+import ./tanker_words { label_for, name_of, runs_out, turn_of }
 
 pub view ProposalPanel(building: Summary) {
   live tankers = building.schedule.tankers
@@ -155,7 +155,7 @@ view OfferText(building: Summary, tanker: Tanker) {
     } else {
       {words.litres(@offer.terms.litres)}
       if @is_alone { ", {words.from_today(@offer.terms.day, building.today)}" }
-      if best_hours(tanker, building.today) is some(hours) { ", best {hours}." } else { "." }
+      if tanker.best_hours(building.today) is some(hours) { ", best {hours}." } else { "." }
       if @is_alone and @offer.answer is :awaited and not building.allowed.has(:look_after) {
         " {building.caretaker} hasn't answered."
       }

@@ -9,7 +9,7 @@ import ./contact { Contact }
 import ./entry_forms { RecordDeliveryButton }
 import ./layout { Shell }
 import ./proposal_panel { TroubleNote }
-import ./tanker_words { best_hours, turn_of }
+import ./tanker_words { turn_of }
 
 view RunSheet() at "/runs" in Shell {
   live planned = await Server.runs.planned()
@@ -65,7 +65,7 @@ view StopRow(building: Summary, tanker: Tanker) {
   <div class="stop">
     <div class="amount">
       <strong>{words.litres(tanker.offer.terms.litres)}</strong>
-      if best_hours(tanker, building.today) is some(hours) { <small>{hours}</small> }
+      if tanker.best_hours(building.today) is some(hours) { <small>{hours}</small> }
     </div>
     <div class="place">
       <div class="row">

@@ -1,7 +1,5 @@
 // How a building's tankers are named and timed, on every screen.
-import time
 import ../../share/tankers { Offer, Tanker }
-import ../../share/window { is_today_or_tomorrow }
 import ../../share/words
 import ../../src/summary { Summary }
 
@@ -19,13 +17,6 @@ pub fn name_of(building: Summary, offer: Offer) -> Text {
 // Says which tanker a button is for, if there's any doubt.
 pub fn label_for(action: Str, building: Summary, offer: Offer) -> Text {
   if building.schedule.tankers.size == 1 { action } else { "{action}, {name_of(building, offer)}" }
-}
-
-// When it should come on its day. It's none if any hour will do, or if none will.
-pub fn best_hours(tanker: Tanker, today: time.Date) -> Text? {
-  day = tanker.offer.terms.day
-  if tanker.finds_dry and is_today_or_tomorrow(day, today) { return "as early as possible" }
-  tanker.window?.hours_on(day)
 }
 
 // When the water runs out with the planned tankers. If it's going to do so before one of them

@@ -35,24 +35,29 @@ pub fn refusal(before: Schedule, after: Schedule, id: Str) -> Refusal? {
   :harms(try warned.first_where(it => not before.warns_about(it.offer.id)))
 }
 
-// Returns the tanker as it would be on each of the first days that would be accepted for it. It's
-// an extra one unless `offers` has its id.
-pub fn choices(tank: Tank, offers: [Offer], id: Str, now: Moment) -> List<Tanker> {
+pub data DayOnOffer { key day: time.Date, best_hours: Text? }
+
+// Returns the first days that would be accepted for the tanker with `moved_id`, or for another one.
+pub fn on_offer(tank: Tank, offers: [Offer], moved_id: Text?, now: Moment) -> List<DayOnOffer> {
+  id = moved_id else id_after(offers)
+  today = chennai.day(now)
   before = tank.schedule(offers, now)
   others = offers.filter(it => it.id != id)
-  var found = List<Tanker>()
-  for day in days_to_try(tank.schedule(others, now), chennai.day(now)) {
-    terms = Terms { day, litres: tank.load, made_at: now }
-    after = tank.schedule(with_offer(others, Offer { id, terms, answer: :awaited }), now)
+  var found = List<DayOnOffer>()
+  for day in days_to_try(tank.schedule(others, now), today) {
+    tried = Offer { id, terms: Terms { day, litres: tank.load, made_at: now }, answer: :awaited }
+    after = tank.schedule((copy others) + [tried], now)
     if refusal(before, after, id) is not none { continue }
-    found.extend(after.tankers.filter(it => it.offer.id == id))
+    own = after.tankers.first_where(it => it.offer.id == id) else panic("it was just scheduled")
+    found.push(DayOnOffer { day, best_hours: own.best_hours(today) })
     if found.size == days_offered { break }
   }
 
   found
 }
 
-fn with_offer(others: [Offer], offer: Offer) -> List<Offer> { others + [offer] }
+// A tanker only gets its id when it's saved. Like that id, this one sorts after the others.
+fn id_after(offers: [Offer]) -> Text { "{offers.map(it => it.id[..]).max() else ""}+" }
 
 // A window can be centuries long, so this takes just the start of the one after each tanker. That
 // misses nothing. From a window's second day until the next tanker, a load leaves the same water
