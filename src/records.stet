@@ -1,5 +1,6 @@
 // A building's own rows. Their tables are private to this module, and each public function here
-// takes a Permit, so an export can't reach them without asking access.stet first.
+// takes a Permit, so an export can't reach them without asking access.stet first. The rules have no
+// Permit, so a function that they need too has a private twin, whose name ends in `without_permit`.
 part of state
 
 // Use changes with the season, so only this much of the past counts toward it.
@@ -13,10 +14,10 @@ const max_gap = 24h * 45
 pub fn State.recent_history(self, permit: Permit) -> History {
   claim @is_recent_history(permit.id, result)
 
-  @history_of(permit.id)
+  @recent_history_without_permit(permit.id)
 }
 
-fn State.history_of(self, id: Str) -> History {
+fn State.recent_history_without_permit(self, id: Str) -> History {
   claim @is_recent_history(id, result)
 
   readings = @recent_readings(id)
@@ -149,21 +150,21 @@ pub fn State.has_proposals(self, permit: Permit) -> Bool { @proposals.count_unde
 pub fn State.open_offers(self, permit: Permit) -> List<Offer> {
   claim @are_open_offers(permit.id, result)
 
-  @offers_of(permit.id)
+  @open_offers_without_permit(permit.id)
 }
 
-fn State.offers_of(self, id: Str) -> List<Offer> {
+fn State.open_offers_without_permit(self, id: Str) -> List<Offer> {
   claim @are_open_offers(id, result)
 
   @proposals.all_with_key(it => it.open, id).to_list().map(((key, row)) => row.offer(key.1))
 }
 
 // Returns the first day from today on that has a tanker which isn't declined.
-pub fn State.next_tanker(self, permit: Permit, today: time.Date) -> time.Date? {
-  @next_tanker_day(permit.id, today)
+pub fn State.next_tanker_day(self, permit: Permit, today: time.Date) -> time.Date? {
+  @next_tanker_day_without_permit(permit.id, today)
 }
 
-fn State.next_tanker_day(self, id: Str, today: time.Date) -> time.Date? {
+fn State.next_tanker_day_without_permit(self, id: Str, today: time.Date) -> time.Date? {
   claim (result is not none) == any tanker_id: Text {
     @proposals.row((id, tanker_id)) is some(saved)
       and saved.delivered_at is none

@@ -66,7 +66,9 @@ pub State is saved_state.Stored {
     proved require kept_windows
 
     are_few = after.proposals.all_changes(before.proposals, (key, was, _) => {
-      was is not none or after.offers_of(key.0).size <= max(30, before.offers_of(key.0).size)
+      was is not none
+        or after.open_offers_without_permit(key.0).size
+          <= max(30, before.open_offers_without_permit(key.0).size)
     })
 
     kept_count = tx.keeps_rule("no tanker is added to a building that has 30 open", are_few)
@@ -230,15 +232,16 @@ fn days_are_in_windows(
     now = new_row else return true
     if was?.terms == now.terms { return true }
     details = after.details_of(key.0, reader_for) else return false
-    history = after.history_of(key.0)
+    history = after.recent_history_without_permit(key.0)
     outlook = forecast.outlook(history, details.tank, details.load)
     tank = Tank.of(details, outlook, outlook.is_dry(history, at))
-    earlier = tank.schedule(before.offers_of(key.0), at).tankers
-    now.delivered_at is none and tank.schedule(after.offers_of(key.0), at).tankers.all(tanker => {
-      tanker.trouble is none
-        or (tanker.offer.id != key.1
-          and earlier.any(it => it.offer.id == tanker.offer.id and it.trouble is not none))
-    })
+    earlier = tank.schedule(before.open_offers_without_permit(key.0), at).tankers
+    now.delivered_at is none
+      and tank.schedule(after.open_offers_without_permit(key.0), at).tankers.all(tanker => {
+        tanker.trouble is none
+          or (tanker.offer.id != key.1
+            and earlier.any(it => it.offer.id == tanker.offer.id and it.trouble is not none))
+      })
   })
 }
 
@@ -255,7 +258,7 @@ fn pauses_hold(
     and after.buildings.all_changes(before.buildings, (id, was, now) => {
       is_paused(was, reader_for)
         or not is_paused(now, reader_for)
-        or after.next_tanker_day(id, today) is none
+        or after.next_tanker_day_without_permit(id, today) is none
     })
 }
 

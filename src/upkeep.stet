@@ -35,7 +35,7 @@ export mutation hand_over(
 export mutation set_paused(user: User, edit db: State, edit tx: Tx, id: Text, is_paused: Bool) {
   permit = access.permit(db, user, id, :pause)
   today = chennai.day(tx.now)
-  if is_paused and db.next_tanker(permit, today) is some(day) {
+  if is_paused and db.next_tanker_day(permit, today) is some(day) {
     fail calls.invalid(
       "The tanker for {words.day(day, today)} has to be declined or withdrawn first."
     )
