@@ -4,6 +4,8 @@ import server/scenarios { TestClient, anonymous }
 import server/two_worlds
 import ../share/tankers { Batch, Offer, Question, Terms }
 import ../share/test_dates { march }
+import ./answering
+import ./batches
 import ./buildings
 import ./chart
 import ./deliveries
@@ -97,8 +99,8 @@ fn secret_call(secret: Secret, mani: TestClient, devi: TestClient, id: Str) -> s
     :removed_reading => { mani.new_call(Server.readings.remove(seen_line(mani, id))) }
     :new_day => devi.new_call(Server.proposals.propose(plan, tanker.value.offer.id, march(6)))
     :withdrawal => devi.new_call(Server.proposals.withdraw(tanker))
-    :confirmation => mani.new_call(Server.proposals.confirm(tanker))
-    :refusal => mani.new_call(Server.proposals.decline(tanker, "Road works"))
+    :confirmation => mani.new_call(Server.answering.confirm(tanker))
+    :refusal => mani.new_call(Server.answering.decline(tanker, "Road works"))
     :details => mani.new_call(Server.buildings.update(id, Edit.of(kaveri, Details {
       name: "Palar Court",
       area: "Adyar",
@@ -108,7 +110,7 @@ fn secret_call(secret: Secret, mani: TestClient, devi: TestClient, id: Str) -> s
       load: 9_000,
     })))
     :pause => {
-      mani.send(Server.proposals.decline(tanker, ""))
+      mani.send(Server.answering.decline(tanker, ""))
       mani.new_call(Server.upkeep.set_paused(id, true))
     }
     :handover => devi.new_call(Server.upkeep.hand_over(tenure(id, "mani"), invited("anbu").1))
@@ -147,8 +149,8 @@ test "a tanker can't be reached through another building" with scenarios {
     his = seen_tanker(mani, id).value
     borrowed = Seen.of(Question { ..his, building_id: hers })
     replies = [
-      selvi.post_call(Server.proposals.confirm(borrowed)),
-      selvi.post_call(Server.proposals.decline(borrowed, "")),
+      selvi.post_call(Server.answering.confirm(borrowed)),
+      selvi.post_call(Server.answering.decline(borrowed, "")),
       devi.post_call(Server.proposals.withdraw(borrowed)),
       devi.post_call(Server.proposals.propose(seen_plan(devi, hers), his.offer.id, march(5))),
       devi.post_call(Server.deliveries.record(hers, 500, none, false, choice(devi, id))),
@@ -172,12 +174,12 @@ fn try_everything(caller: TestClient, id: Str) -> List<(Int, Text)> {
     caller.post_call(Server.workings.sums(id)),
     caller.post_call(Server.readings.add(id, 30_000, none)),
     caller.post_call(Server.readings.remove(Seen.of(line))),
-    caller.post_call(Server.proposals.confirm(tanker)),
-    caller.post_call(Server.proposals.confirm_all(Seen.of(Batch {
+    caller.post_call(Server.answering.confirm(tanker)),
+    caller.post_call(Server.batches.confirm_all(Seen.of(Batch {
       building_id: id,
       offers: [offer],
     }))),
-    caller.post_call(Server.proposals.decline(tanker, "")),
+    caller.post_call(Server.answering.decline(tanker, "")),
     caller.post_call(Server.upkeep.set_paused(id, true)),
     caller.post_call(Server.upkeep.remove(id, Seen.of(kaveri))),
   ]
@@ -204,16 +206,16 @@ fn set_up_users(name: Str) -> Customer {
 
   // Some of these only work once, and the test needs such a call to be its sender's last.
   add_tanker(admin, id, 4)
-  _ = user.send(Server.proposals.confirm_all(seen_batch(user, id, [0])))
+  _ = user.send(Server.batches.confirm_all(seen_batch(user, id, [0])))
   confirm_day(user, id)
-  user.send(Server.proposals.decline(seen_tanker(user, id), "{name} is away"))
+  user.send(Server.answering.decline(seen_tanker(user, id), "{name} is away"))
   clerk.send(Server.deliveries.record(id, 500, none, false, choice(clerk, id)))
   Customer {
     people: [user],
     staff: [copy admin, copy clerk],  // They may see every user's data.
     staff_only: [
       "/_calls/people/*", "/_calls/upkeep/hand_over", "/_calls/runs/*", "/_calls/deliveries/*",
-      "/_calls/proposals/propose", "/_calls/proposals/withdraw", "/_calls/proposals/days_on_offer",
+      "/_calls/proposals/*",
     ],
     refused: [(signed_out, "/_calls/account/my_name"), (clerk, only_for_admins)],
     leavers: [(leaver, admin.new_call(Server.people.set_disabled(leaver_id, true)))],

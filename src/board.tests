@@ -2,6 +2,7 @@
 import test_tabs { BrowserTab, css }
 import server/scenarios { move_clock }
 import ../share/test_dates { unbroken }
+import ./answering
 import ./helpers {
   add_read, add_tanker, busy_week, confirm_day, invited, joined, read_tank, remove_line,
   seen_tanker, signed_in, with_building, with_proposal, with_tankers, with_two_a_day,
@@ -123,7 +124,7 @@ test "a dry spell between two tankers is given as well as the end of the last on
     with scenarios, test_tabs {
   play(() => {
     (mani, devi, id) = with_tankers([2, 4, 6], are_confirmed: true)
-    mani.send(Server.proposals.decline(seen_tanker(mani, id, 1), ""))
+    mani.send(Server.answering.decline(seen_tanker(mani, id, 1), ""))
     expect mani.open_tab("/").texts(css(".runs-out")) == [
       "With the planned tankers, the water runs out on Fri 5 Mar, 4 pm, and again on Mon 8 Mar, 12 am.",
     ]
@@ -138,7 +139,7 @@ test "a dry spell between two tankers is given as well as the end of the last on
 test "a declined tanker needs a day, however long the others last" with scenarios, test_tabs {
   play(() => {
     (mani, devi, id) = with_tankers([2, 4, 6, 8])
-    mani.send(Server.proposals.decline(seen_tanker(mani, id, 3), ""))
+    mani.send(Server.answering.decline(seen_tanker(mani, id, 3), ""))
     office = devi.open_tab("/")
     expect bookings(office) == "1 0 0" and office.count(css(".trouble")) == 0
     expect office.is_visible(unbroken("Change the day for Kaveri Flats, Mon 8 Mar"))

@@ -4,6 +4,7 @@ import server/scenarios { checkpoint, move_clock }
 import ../share/chennai
 import ../share/test_dates { march, march_at, unbroken }
 import ../share/words
+import ./answering
 import ./buildings
 import ./deliveries
 import ./helpers {
@@ -102,8 +103,8 @@ test "around New Year, every screen, refusal and mail gives just the other year'
     }
 
     refusals = [
-      mani.post_call(Server.proposals.confirm(old_plan)),
-      mani.post_call(Server.proposals.decline(old_plan, "")),
+      mani.post_call(Server.answering.confirm(old_plan)),
+      mani.post_call(Server.answering.decline(old_plan, "")),
       mani.post_call(Server.upkeep.set_paused(id, true)),
       mani.post_call(Server.readings.add(id, 0, when(306, 8))),
       mani.post_call(Server.readings.add(id, 0, when(308, 8))),

@@ -4,6 +4,7 @@ import tasks
 import test_tabs { BrowserTab, css, wait }
 import server/scenarios { TestClient, checkpoint, move_clock }
 import ../share/test_dates { march, march_at, unbroken }
+import ./answering
 import ./buildings
 import ./helpers {
   add_tanker, answers, choice, confirm_day, deliver, in_words, invited, move_tanker, read_tank,
@@ -56,7 +57,7 @@ test "a delivery is refused if its tanker has moved or gone, or was proposed aft
 
     // An answer makes no difference.
     friday = choice(devi, id)
-    mani.send(Server.proposals.decline(seen_tanker(mani, id), ""))
+    mani.send(Server.answering.decline(seen_tanker(mani, id), ""))
     deliver(devi, id, day: 1, litres: 500, hour: 15, tanker: friday)
     expect deliver(devi, id, day: 1, litres: 500, hour: 16, tanker: friday) fails e
       and e.message.contains("already recorded")
@@ -163,7 +164,7 @@ test "the form starts on the stop that was pressed, or else on the first that's 
   ending = each("Cancel", "reload")
   play(() => {
     (mani, devi, id) = with_two_a_day()
-    mani.send(Server.proposals.decline(seen_tanker(mani, id), ""))
+    mani.send(Server.answering.decline(seen_tanker(mani, id), ""))
     office = devi.open_tab("/buildings/{id}")
     for _ in 0..2 {
       office.click("Record a delivery to Kaveri Flats")

@@ -12,6 +12,7 @@ import ../share/tankers { Answer, Batch, Plan, Question, Trouble }
 import ../share/test_dates { march }
 import ../share/words
 import ./account
+import ./answering
 import ./buildings
 import ./deliveries
 import ./logbook { Line, When }
@@ -179,7 +180,7 @@ pub fn move_tanker(dispatcher: TestClient, id: Str, position: Int, day: Int) {
 }
 
 pub fn confirm_day(caretaker: TestClient, id: Str, position: Int = 0) {
-  caretaker.send(Server.proposals.confirm(seen_tanker(caretaker, id, position)))
+  caretaker.send(Server.answering.confirm(seen_tanker(caretaker, id, position)))
 }
 
 // Returns each open tanker's day and answer.
@@ -299,7 +300,7 @@ pub fn busy_week() -> TestClient {
 
   noyyal = add_read(mani, "Noyyal House", 11_000, 9_000)  // 1 to 9
   add_tanker(devi, noyyal, 2)
-  mani.send(Server.proposals.decline(seen_tanker(mani, noyyal), ""))
+  mani.send(Server.answering.decline(seen_tanker(mani, noyyal), ""))
 
   cooum = add_read(mani, "Cooum View", 19_000, 15_000)  // 6 to 10, after this delivery
   add_tanker(devi, cooum, 4)

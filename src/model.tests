@@ -5,6 +5,8 @@ import server/scenarios { TestClient, checkpoint, kill, move_clock, set_peer, st
 import ../share/limits { Volume }
 import ../share/tankers { Answer }
 import ../share/test_dates { march, march_at }
+import ./answering
+import ./batches
 import ./buildings
 import ./helpers {
   add_building, add_tanker, choice, confirm_day, deliver, joined, mails_saying, move_tanker,
@@ -360,11 +362,11 @@ fn send(step: Step, model: Model, mani: TestClient, devi: TestClient, id: Str) {
     :confirm(position) => if model.index(position) is some(i) { confirm_day(mani, id, i) }
     :confirm_all(last) => {
       batch = model.batch(last)
-      count = mani.send(Server.proposals.confirm_all(seen_batch(mani, id, batch)))
+      count = mani.send(Server.batches.confirm_all(seen_batch(mani, id, batch)))
       expect count == batch.size
     }
     :decline(position) => if model.index(position) is some(i) {
-      mani.send(Server.proposals.decline(seen_tanker(mani, id, i), ""))
+      mani.send(Server.answering.decline(seen_tanker(mani, id, i), ""))
     }
     :set_paused(is_paused) => mani.send(Server.upkeep.set_paused(id, is_paused))
     :change_load => {

@@ -4,6 +4,8 @@ import calls { CallError, Edit, Seen }
 import server/backend { Now, Tx, User }
 import ../share/tankers { Batch, Question, Reason }
 import ./access { may_see }
+import ./answering
+import ./batches
 import ./buildings
 import ./chart
 import ./logbook { Line, When }
@@ -13,7 +15,6 @@ import ./summary
 import ./upkeep
 import ./usage { Litres }
 import ./workings
-import ./proposals
 
 type Outcome<T, E> = replied(T) | refused(E)
 
@@ -55,9 +56,9 @@ fn send(request: Request, user: User, edit db: State, edit tx: Tx, now: Now) {
     :update(id, change) => _ = buildings.update(user, edit db, id, change)
     :add_reading(id, litres, when) => readings.add(user, edit db, edit tx, id, litres, when)
     :remove_reading(seen) => readings.remove(user, edit db, seen)
-    :confirm(seen) => proposals.confirm(user, edit db, edit tx, seen)
-    :confirm_all(seen) => _ = proposals.confirm_all(user, edit db, edit tx, seen)
-    :decline(seen, reason) => proposals.decline(user, edit db, edit tx, seen, reason)
+    :confirm(seen) => answering.confirm(user, edit db, edit tx, seen)
+    :confirm_all(seen) => _ = batches.confirm_all(user, edit db, edit tx, seen)
+    :decline(seen, reason) => answering.decline(user, edit db, edit tx, seen, reason)
     :set_paused(id, is_paused) => upkeep.set_paused(user, edit db, edit tx, id, is_paused)
     :remove(id, seen) => upkeep.remove(user, edit db, id, seen)
   }

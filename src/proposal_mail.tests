@@ -3,6 +3,7 @@ import server/scenarios {
   Behavior, checkpoint, kill, move_clock, set_peer, set_peer_behavior, start, wait,
 }
 import ../share/test_dates { march }
+import ./answering
 import ./deliveries
 import ./helpers {
   add_building, add_tanker, answers, choice, confirm_day, deliver, id_of, invited, joined,
@@ -166,7 +167,7 @@ test "just a confirmed tanker that's still to come is mailed as off, when it goe
     (mani, _, id) = with_proposal()
     if standing is not :unanswered { confirm_day(mani, id) }
     if standing is :declined {
-      mani.send(Server.proposals.decline(seen_tanker(mani, id), ""))
+      mani.send(Server.answering.decline(seen_tanker(mani, id), ""))
     }
 
     wait(20s)
@@ -207,7 +208,7 @@ test "a confirmed day that's proposed again is still mailed as off, unless it's 
     for _ in 0..repeats { move_tanker(devi, id, position: 0, day: 4) }
     expect answers(mani, id) == [(4, :awaited)]
     if is_declined {
-      mani.send(Server.proposals.decline(seen_tanker(mani, id), ""))
+      mani.send(Server.answering.decline(seen_tanker(mani, id), ""))
       move_tanker(devi, id, position: 0, day: 4)
     }
 

@@ -3,6 +3,8 @@ import server/backend
 import server/http
 import ./account
 import ./account_mail
+import ./answering
+import ./batches
 import ./buildings
 import ./chart
 import ./deliveries
@@ -26,6 +28,8 @@ pub fn config() -> http.Config {
 // A file's add_routes serves its queries and mutations.
 pub fn add(edit router: backend.Router) {
   account.add_routes(edit router)
+  answering.add_routes(edit router)
+  batches.add_routes(edit router)
   buildings.add_routes(edit router)
   chart.add_routes(edit router)
   deliveries.add_routes(edit router)

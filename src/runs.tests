@@ -1,12 +1,12 @@
 import calls { Edit }
 import test_tabs { css }
 import server/scenarios
+import ./answering
 import ./buildings
 import ./helpers {
   add_tanker, busy_week, joined, read_twice, seen_tanker, signed_in, with_proposal, with_tankers,
 }
 import ./main { play }
-import ./proposals
 import ./samples { kaveri }
 import ./state { Details }
 
@@ -50,11 +50,11 @@ test "a declined tanker leaves the run sheet, and brings no water on the board"
     with scenarios, test_tabs {
   play(() => {
     (mani, devi, id) = with_tankers([2, 4])
-    mani.send(Server.proposals.decline(seen_tanker(mani, id, 0), ""))
+    mani.send(Server.answering.decline(seen_tanker(mani, id, 0), ""))
     office = devi.open_tab("/runs")
     expect office.count(css(".stop")) == 1 and office.texts(css(".run h2")) == ["Thu 4 Mar"]
 
-    mani.send(Server.proposals.decline(seen_tanker(mani, id, 1), ""))
+    mani.send(Server.answering.decline(seen_tanker(mani, id, 1), ""))
     office.reload()
     expect office.is_visible("No tankers are planned")
     office.visit("/")

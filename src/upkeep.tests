@@ -2,6 +2,7 @@ import calls { Edit }
 import test_tabs { css }
 import server/scenarios { move_clock }
 import ../share/test_dates { unbroken }
+import ./answering
 import ./buildings
 import ./deliveries
 import ./helpers {
@@ -29,7 +30,7 @@ test "a building that's handed over leaves one caretaker's screen for another's"
 
     test_tabs.wait(5s)
     expect not old_tab.screen().contains("Kaveri")
-    expect mani.send(Server.proposals.confirm(old_plan)) fails e and e.kind is :not_found
+    expect mani.send(Server.answering.confirm(old_plan)) fails e and e.kind is :not_found
     confirm_day(selvi, id)
     expect answers(devi, id) == [(4, :confirmed)]
   })
@@ -64,7 +65,7 @@ test "a paused building gets no proposals until it's resumed" with scenarios, te
     (mani, devi, id) = with_proposal()
     expect mani.send(Server.upkeep.set_paused(id, true)) fails e
       and e.message.contains(unbroken("Thu 4 Mar has to be declined"))
-    mani.send(Server.proposals.decline(seen_tanker(mani, id), "The monsoon has filled our well"))
+    mani.send(Server.answering.decline(seen_tanker(mani, id), "The monsoon has filled our well"))
     tab = mani.open_tab("/buildings/{id}")
     tab.click("More")
     tab.click("Pause deliveries")
@@ -176,7 +177,7 @@ test "after a handover, the old caretaker can't get the details by repeating a c
 test "a building that's handed over keeps its forecast, its answer and its pause" with scenarios {
   play(() => {
     ((mani, devi, id), (selvi, selvi_id)) = (with_proposal(), invited("selvi"))
-    mani.send(Server.proposals.decline(seen_tanker(mani, id), "Monsoon"))
+    mani.send(Server.answering.decline(seen_tanker(mani, id), "Monsoon"))
     mani.send(Server.upkeep.set_paused(id, true))
     was = mani.send(Server.buildings.one(id))
     devi.send(Server.upkeep.hand_over(tenure(id, "mani"), selvi_id))

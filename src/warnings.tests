@@ -3,13 +3,13 @@ import calls { Edit }
 import test_tabs { css, wait }
 import server/scenarios { move_clock }
 import ../share/test_dates { unbroken }
+import ./answering
 import ./buildings
 import ./helpers {
   add_tanker, answers, confirm_buttons, counted_as, deliver, move_tanker, read_tank, remove_line,
   seen_tanker, signed_in, warning, with_building, with_proposal, with_tankers,
 }
 import ./main { play }
-import ./proposals
 import ./samples { kaveri }
 import ./state { Details }
 
@@ -81,7 +81,7 @@ test "a tanker whose tank is dry from the start of its day has a warning and no 
     with scenarios, test_tabs {
   play(() => {
     (mani, devi, id) = with_tankers([2, 4, 6])
-    mani.send(Server.proposals.decline(seen_tanker(mani, id), ""))
+    mani.send(Server.answering.decline(seen_tanker(mani, id), ""))
     warning: Text =
       "By the latest forecast, the tank runs dry before that day. It's dry from Sat 6 Mar, 12 am."
     for address in ["/", "/buildings/{id}"] {

@@ -2,7 +2,8 @@
 import calls { CallError }
 import site
 import ../../share/words
-import ../../src/proposals
+import ../../src/answering
+import ../../src/batches
 import ./layout { Layout }
 import ./account_screen
 import ./building_forms
@@ -15,14 +16,14 @@ import ./runs_screen
 import ./welcome { Welcome }
 
 // On every screen, one tanker's confirmation is for the very day that its button's label names.
-claim before Server.proposals.confirm(sent) {
+claim before Server.answering.confirm(sent) {
   any Confirmation.to_send(button) returned _ {
     button.label == "Confirm {words.day(sent.value.offer.terms.day, button.today)}"
   }
 }
 
 // A batch has just as many tankers as its button's label says.
-claim before Server.proposals.confirm_all(sent) {
+claim before Server.batches.confirm_all(sent) {
   any BatchConfirmation.to_send(button) returned _ {
     button.label == "Confirm all {sent.value.offers.size}"
       or button.label == "Confirm the {sent.value.offers.size} with no warning"

@@ -6,6 +6,7 @@ import widgets/toasts
 import ../../share/limits { max_open }
 import ../../share/tankers { Offer, Plan, Question }
 import ../../share/words
+import ../../src/answering
 import ../../src/proposal_days { DayOnOffer }
 import ../../src/proposals
 import ../../src/runs
@@ -155,7 +156,7 @@ view DeclineDialog(building: Summary, offer: Offer, on.close) {
     <form
       key={offer.id}
       on.submit={
-        await Server.proposals.decline(@decision.seen, form)
+        await Server.answering.decline(@decision.seen, form)
         on.close()
       }
     >

@@ -6,6 +6,8 @@ import widgets/dialog
 import widgets/toasts
 import ../../share/tankers { Batch, Tanker, Trouble }
 import ../../share/words
+import ../../src/answering
+import ../../src/batches
 import ../../src/proposals
 import ../../src/summary { Summary }
 import ./confirmation { BatchConfirmation, Confirmation }
@@ -62,7 +64,7 @@ view ConfirmAllButton(building: Summary) {
     <button
       class="primary"
       on.click={
-        count = await Server.proposals.confirm_all(shown.to_send())
+        count = await Server.batches.confirm_all(shown.to_send())
         toasts.show("{count} tankers confirmed.", kind: :success)
       }
     >
@@ -105,7 +107,7 @@ view TankerRow(building: Summary, tanker: Tanker) {
             class="primary"
             class.small={@is_listed}
             aria-label="{shown.label}{turn_of(building, @offer)}"
-            on.click={await Server.proposals.confirm(shown.to_send())}
+            on.click={await Server.answering.confirm(shown.to_send())}
           >
             {shown.label}
           </button>

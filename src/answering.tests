@@ -8,7 +8,6 @@ import ./helpers {
   seen_tanker, signed_in, with_proposal, with_tankers,
 }
 import ./main { play }
-import ./proposals
 
 test "a confirmation outlasts a crash, but not a change of date" with scenarios {
   play(() => {
@@ -27,16 +26,16 @@ test "an answer from an old screen is refused, even if the date has moved back" 
     (mani, devi, id) = with_proposal()
     seen = seen_tanker(mani, id)
     move_tanker(devi, id, position: 0, day: 6)
-    expect mani.send(Server.proposals.confirm(seen)) fails e
+    expect mani.send(Server.answering.confirm(seen)) fails e
       and e.message.contains(unbroken("It's now for Sat 6 Mar."))
-    expect mani.send(Server.proposals.decline(seen, "")) fails e
+    expect mani.send(Server.answering.decline(seen, "")) fails e
       and e.message.contains("has changed")
     move_tanker(devi, id, position: 0, day: 4)
-    expect mani.send(Server.proposals.confirm(seen)) fails e and e.message.contains("has changed")
+    expect mani.send(Server.answering.confirm(seen)) fails e and e.message.contains("has changed")
     expect answers(mani, id) == [(4, :awaited)]
 
     devi.send(Server.proposals.withdraw(seen_tanker(devi, id)))
-    expect mani.send(Server.proposals.confirm(seen)) fails e and e.message.contains("withdrawn")
+    expect mani.send(Server.answering.confirm(seen)) fails e and e.message.contains("withdrawn")
   })
 }
 
@@ -46,7 +45,7 @@ test "of a confirmation and a new date that are sent at once, just one is saved"
     (mani, devi, id) = with_proposal()
     seen = seen_tanker(mani, id)
     var both = [
-      mani.new_call(Server.proposals.confirm(seen)),
+      mani.new_call(Server.answering.confirm(seen)),
       devi.new_call(Server.proposals.propose(seen_plan(devi, id), seen.value.offer.id, march(6))),
     ]
     if is_reversed { both.reverse() }
@@ -68,7 +67,7 @@ test "a confirmed day can be called off, but not confirmed again" with scenarios
   play(() => {
     (mani, _, id) = with_proposal()
     confirm_day(mani, id)
-    mani.send(Server.proposals.decline(seen_tanker(mani, id), "Road works"))
+    mani.send(Server.answering.decline(seen_tanker(mani, id), "Road works"))
     expect confirm_day(mani, id) fails e and e.message.contains("You've declined")
     expect answers(mani, id) == [(4, :declined("Road works"))]
   })
@@ -82,7 +81,7 @@ test "neither side can take the other's part" with scenarios {
     expect mani.send(Server.proposals.withdraw(seen)) fails e and e.kind is :forbidden
     for office in [devi, signed_in("admin")] {
       expect confirm_day(office, id) fails e and e.kind is :forbidden
-      expect office.send(Server.proposals.decline(seen, "")) fails e and e.kind is :forbidden
+      expect office.send(Server.answering.decline(seen, "")) fails e and e.kind is :forbidden
     }
   })
 }
@@ -94,9 +93,9 @@ test "one tanker's move leaves another's confirmation and mail alone" with test_
     for day in [2, 4] { add_tanker(devi, id, day) }
     (tuesday, thursday) = (seen_tanker(mani, id, 0), seen_tanker(mani, id, 1))
     move_tanker(devi, id, position: 1, day: 5)
-    expect mani.send(Server.proposals.confirm(thursday)) fails e
+    expect mani.send(Server.answering.confirm(thursday)) fails e
       and e.message.contains(unbroken("It's now for Fri 5 Mar."))
-    mani.send(Server.proposals.confirm(tuesday))
+    mani.send(Server.answering.confirm(tuesday))
     expect answers(mani, id) == [(2, :confirmed), (5, :awaited)]
 
     since = checkpoint()

@@ -1,11 +1,12 @@
 // Confirming several tankers with one press. It's Monday 1 March at 2:30 pm, and a load is
 // 12,000 L.
-import calls { Edit, Seen }
+import calls { Edit }
 import tasks
 import test_tabs { css, wait }
 import server/scenarios { becomes_true, checkpoint, kill, move_clock, start }
-import ../share/tankers { Answer, Batch }
+import ../share/tankers { Answer }
 import ../share/test_dates { march, march_at, unbroken }
+import ./answering
 import ./buildings
 import ./deliveries
 import ./helpers {
@@ -17,13 +18,12 @@ import ./main { play }
 import ./proposals
 import ./samples { kaveri }
 import ./state { Details }
-import ./summary
 
 test "a batch is confirmed, outlasts a crash and changes nothing else" with scenarios {
   play(() => {
     (mani, _, id) = with_tankers([2, 4, 6])
     before = mani.send(Server.buildings.one(id))
-    expect mani.send(Server.proposals.confirm_all(seen_batch(mani, id, [0, 1, 2]))) == 3
+    expect mani.send(Server.batches.confirm_all(seen_batch(mani, id, [0, 1, 2]))) == 3
     kill()
     start([])
     expect answers(mani, id) == [(2, :confirmed), (4, :confirmed), (6, :confirmed)]
@@ -39,7 +39,7 @@ test "each tanker of a batch is mailed as off if it's moved or withdrawn"
     with scenarios, test_tabs {
   play(() => {
     (mani, devi, id) = with_tankers([2, 4, 6])
-    _ = mani.send(Server.proposals.confirm_all(seen_batch(mani, id, [0, 1, 2])))
+    _ = mani.send(Server.batches.confirm_all(seen_batch(mani, id, [0, 1, 2])))
     since = checkpoint()
     move_tanker(devi, id, position: 1, day: 5)
     devi.send(Server.proposals.withdraw(seen_tanker(devi, id, 2)))
@@ -72,7 +72,7 @@ test "a batch from an old screen saves nothing, and says why" with scenarios {
       :moved_back => for day in [7, 6] { move_tanker(devi, id, position: 2, day) }
       :withdrawn => devi.send(Server.proposals.withdraw(seen_tanker(devi, id, 2)))
       :delivered => devi.send(Server.deliveries.record(id, 500, none, false, choice(devi, id)))
-      :declined => mani.send(Server.proposals.decline(seen_tanker(mani, id, 2), ""))
+      :declined => mani.send(Server.answering.decline(seen_tanker(mani, id, 2), ""))
       :confirmed => confirm_day(mani, id, 2)
       :no_room => devi.send(Server.deliveries.record(id, 7_000, none))
       :other_load => {
@@ -84,7 +84,7 @@ test "a batch from an old screen saves nothing, and says why" with scenarios {
 
     caretaker = signed_in("mani")
     before = answers(caretaker, id)
-    expect caretaker.send(Server.proposals.confirm_all(seen)) fails e
+    expect caretaker.send(Server.batches.confirm_all(seen)) fails e
       and e.message == "Nothing was saved, because the tanker for {unbroken(change.why)}."
     expect answers(caretaker, id) == before
   })
@@ -95,7 +95,7 @@ test "a tanker that's added after the screen was drawn stays unanswered" with sc
     (mani, devi, id) = with_tankers([2, 4])
     seen = seen_batch(mani, id, [0, 1])
     add_tanker(devi, id, 6)
-    expect mani.send(Server.proposals.confirm_all(seen)) == 2
+    expect mani.send(Server.batches.confirm_all(seen)) == 2
     expect answers(mani, id) == [(2, :confirmed), (4, :confirmed), (6, :awaited)]
   })
 }
@@ -105,9 +105,9 @@ test "a made-up batch can't confirm a declined or a warned tanker, or count one 
   positions = each([1, 2, 0], [1, 2, 3], [1, 2, 1])
   play(() => {
     (mani, devi, id) = with_tankers([2, 4, 6, 8])
-    mani.send(Server.proposals.decline(seen_tanker(mani, id, 3), ""))
+    mani.send(Server.answering.decline(seen_tanker(mani, id, 3), ""))
     devi.send(Server.deliveries.record(id, 7_000, none))
-    expect mani.send(Server.proposals.confirm_all(seen_batch(mani, id, positions))) fails e
+    expect mani.send(Server.batches.confirm_all(seen_batch(mani, id, positions))) fails e
       and e.kind is :invalid
     expect answers(mani, id) == [(2, :awaited), (4, :awaited), (6, :awaited), (8, :declined(""))]
   })
@@ -118,7 +118,7 @@ test "of a batch and a new date that are sent at once, just one is saved" with s
   play(() => {
     (mani, devi, id) = with_tankers([2, 4, 6])
     var both = [
-      mani.new_call(Server.proposals.confirm_all(seen_batch(mani, id, [0, 1, 2]))),
+      mani.new_call(Server.batches.confirm_all(seen_batch(mani, id, [0, 1, 2]))),
       devi.new_call(
         Server.proposals.propose(seen_plan(devi, id), choice(devi, id, 2)?.id, march(7))
       ),
@@ -136,11 +136,11 @@ test "nobody but its caretaker can confirm a building's batch" with scenarios {
     ((mani, devi, id), selvi) = (with_tankers([2, 4, 6]), joined("selvi"))
     seen = seen_batch(mani, id, [0, 1, 2])
     for office in [devi, signed_in("admin")] {
-      expect office.send(Server.proposals.confirm_all(seen)) fails e and e.kind is :forbidden
+      expect office.send(Server.batches.confirm_all(seen)) fails e and e.kind is :forbidden
     }
 
     replies = [id, "no-such-id", add_building(selvi)].map(building_id => {
-      selvi.post_call(Server.proposals.confirm_all(Seen.of(Batch { ..seen.value, building_id })))
+      selvi.post_call(Server.batches.confirm_all(Seen.of(Batch { ..seen.value, building_id })))
     })
 
     expect replies.map(it => Int(it.status())) == [404, 404, 400]
