@@ -2,7 +2,7 @@ import calls { Edit, Seen }
 import server/access_test { Customer }
 import server/scenarios { TestClient, anonymous }
 import server/two_worlds
-import ../share/tankers { Batch, Offer, Question, Terms }
+import ../share/tankers { Batch, OpenProposal, ShownProposal, Terms }
 import ../share/test_dates { march }
 import ./answering
 import ./batches
@@ -10,7 +10,7 @@ import ./buildings
 import ./chart
 import ./deliveries
 import ./helpers {
-  add_building, add_tanker, choice, confirm_day, deliver, invited, joined, read_twice, seen_batch,
+  add_building, add_tanker, confirm_day, deliver, invited, joined, picked, read_twice, seen_batch,
   seen_line, seen_plan, seen_tanker, signed_in, tenure, with_proposal,
 }
 import ./logbook { Line }
@@ -97,7 +97,7 @@ fn secret_call(secret: Secret, mani: TestClient, devi: TestClient, id: Str) -> s
   match secret {
     :delivery => devi.new_call(Server.deliveries.record(id, 6_000, none))
     :removed_reading => { mani.new_call(Server.readings.remove(seen_line(mani, id))) }
-    :new_day => devi.new_call(Server.proposals.propose(plan, tanker.value.offer.id, march(6)))
+    :new_day => devi.new_call(Server.proposals.propose(plan, tanker.value.proposal.id, march(6)))
     :withdrawal => devi.new_call(Server.proposals.withdraw(tanker))
     :confirmation => mani.new_call(Server.answering.confirm(tanker))
     :refusal => mani.new_call(Server.answering.decline(tanker, "Road works"))
@@ -147,13 +147,13 @@ test "a tanker can't be reached through another building" with scenarios {
     hers = add_building(selvi)
     read_twice(selvi, hers)
     his = seen_tanker(mani, id).value
-    borrowed = Seen.of(Question { ..his, building_id: hers })
+    borrowed = Seen.of(ShownProposal { ..his, building_id: hers })
     replies = [
       selvi.post_call(Server.answering.confirm(borrowed)),
       selvi.post_call(Server.answering.decline(borrowed, "")),
       devi.post_call(Server.proposals.withdraw(borrowed)),
-      devi.post_call(Server.proposals.propose(seen_plan(devi, hers), his.offer.id, march(5))),
-      devi.post_call(Server.deliveries.record(hers, 500, none, false, choice(devi, id))),
+      devi.post_call(Server.proposals.propose(seen_plan(devi, hers), his.proposal.id, march(5))),
+      devi.post_call(Server.deliveries.record(hers, 500, none, false, picked(devi, id))),
     ]
     expect replies.all(reply => reply.status() == 400 and reply.contains("has been withdrawn"))
     expect seen_tanker(mani, id).value == his
@@ -163,8 +163,8 @@ test "a tanker can't be reached through another building" with scenarios {
 // Makes each call that a caretaker can make about a building, and returns each status and body.
 fn try_everything(caller: TestClient, id: Str) -> List<(Int, Text)> {
   terms = Terms { day: march(4), litres: 12_000, made_at: Moment.epoch() }
-  offer = Offer { id, terms, answer: :awaited }
-  tanker = Seen.of(Question { building_id: id, load: 12_000, offer })
+  proposal = OpenProposal { id, terms, answer: :awaited }
+  tanker = Seen.of(ShownProposal { building_id: id, load: 12_000, proposal })
   line = Line { building_id: id, kind: :reading, at: Moment.epoch(), litres: 0, author: "" }
   replies = [
     caller.post_call(Server.buildings.one(id)),
@@ -177,7 +177,7 @@ fn try_everything(caller: TestClient, id: Str) -> List<(Int, Text)> {
     caller.post_call(Server.answering.confirm(tanker)),
     caller.post_call(Server.batches.confirm_all(Seen.of(Batch {
       building_id: id,
-      offers: [offer],
+      proposals: [proposal],
     }))),
     caller.post_call(Server.answering.decline(tanker, "")),
     caller.post_call(Server.upkeep.set_paused(id, true)),
@@ -209,7 +209,7 @@ fn set_up_users(name: Str) -> Customer {
   _ = user.send(Server.batches.confirm_all(seen_batch(user, id, [0])))
   confirm_day(user, id)
   user.send(Server.answering.decline(seen_tanker(user, id), "{name} is away"))
-  clerk.send(Server.deliveries.record(id, 500, none, false, choice(clerk, id)))
+  clerk.send(Server.deliveries.record(id, 500, none, false, picked(clerk, id)))
   Customer {
     people: [user],
     staff: [copy admin, copy clerk],  // They may see every user's data.

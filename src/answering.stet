@@ -2,31 +2,31 @@
 import calls { Seen }
 import server/backend { Tx, User }
 import ../share/chennai
-import ../share/tankers { Question, Reason }
+import ../share/tankers { Reason, ShownProposal }
 import ../share/words
 import ./access
 import ./proposals { as_seen }
 import ./state { Proposal, State }
 
-export mutation confirm(user: User, edit db: State, edit tx: Tx, seen: Seen<Question>) {
+export mutation confirm(user: User, edit db: State, edit tx: Tx, seen: Seen<ShownProposal>) {
   spec shown = seen.value
 
   // What's confirmed is the tanker, the day and the load that were on the screen, and no other.
   claim if succeeds {
-    db.saved_proposal(shown.building_id, shown.offer.id) is some(saved)
+    db.saved_proposal(shown.building_id, shown.proposal.id) is some(saved)
       and saved.answer is :confirmed
-      and saved.terms == shown.offer.terms
-      and db.only_differs_in(old db, shown.building_id, shown.offer.id)
+      and saved.terms == shown.proposal.terms
+      and db.only_differs_in(old db, shown.building_id, shown.proposal.id)
   }
 
   // Its caretaker's confirmation goes through unless the screen was out of date, or it's too late.
   claim succeeds
     == ((old db).buildings.row(shown.building_id)?.owner == user.id
       and (old db).saved_building(shown.building_id)?.details.load == shown.load
-      and (old db).saved_proposal(shown.building_id, shown.offer.id) is some(open)
+      and (old db).saved_proposal(shown.building_id, shown.proposal.id) is some(open)
       and open.delivered_at is none
-      and open.terms == shown.offer.terms
-      and open.answer == shown.offer.answer
+      and open.terms == shown.proposal.terms
+      and open.answer == shown.proposal.answer
       and open.answer is not :declined(_)
       and open.terms.day >= chennai.day(tx.now))
 
@@ -43,7 +43,7 @@ export mutation confirm(user: User, edit db: State, edit tx: Tx, seen: Seen<Ques
     )
   }
 
-  db.set_proposal(permit, seen.value.offer.id, Proposal { ..proposal, answer: :confirmed })
+  db.set_proposal(permit, seen.value.proposal.id, Proposal { ..proposal, answer: :confirmed })
 }
 
 // A caretaker can also call off a day that they've confirmed.
@@ -51,10 +51,13 @@ export mutation decline(
   user: User,
   edit db: State,
   edit tx: Tx,
-  seen: Seen<Question>,
+  seen: Seen<ShownProposal>,
   reason: Reason,
 ) {
   permit = access.permit(db, user, seen.value.building_id, :look_after)
   proposal = as_seen(db, permit, seen, chennai.day(tx.now))
-  db.set_proposal(permit, seen.value.offer.id, Proposal { ..proposal, answer: :declined(reason) })
+  db.set_proposal(permit, seen.value.proposal.id, Proposal {
+    ..proposal,
+    answer: :declined(reason),
+  })
 }

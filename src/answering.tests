@@ -46,7 +46,9 @@ test "of a confirmation and a new date that are sent at once, just one is saved"
     seen = seen_tanker(mani, id)
     var both = [
       mani.new_call(Server.answering.confirm(seen)),
-      devi.new_call(Server.proposals.propose(seen_plan(devi, id), seen.value.offer.id, march(6))),
+      devi.new_call(
+        Server.proposals.propose(seen_plan(devi, id), seen.value.proposal.id, march(6))
+      ),
     ]
     if is_reversed { both.reverse() }
     expect tasks.map(both, call => call.send()).count(reply => reply.contains("changed")) == 1

@@ -5,7 +5,7 @@ import calls { Seen }
 import time
 import server/backend { Tx, User }
 import ../share/chennai
-import ../share/tankers { Batch, Offer }
+import ../share/tankers { Batch, OpenProposal }
 import ../share/words
 import ./access
 import ./state { Proposal, State }
@@ -15,7 +15,7 @@ import ./summary { Summary }
 // wasn't on the screen, or had a warning there, so it's left alone.
 export mutation confirm_all(user: User, edit db: State, edit tx: Tx, seen: Seen<Batch>) -> Int {
   spec id = seen.value.building_id
-  spec shown = seen.value.offers
+  spec shown = seen.value.proposals
 
   // The batch's answers become yes, and nothing else that's saved changes, in any building.
   claim if succeeds { db.only_confirms(old db, id, shown) and result == shown.size }
@@ -34,48 +34,48 @@ export mutation confirm_all(user: User, edit db: State, edit tx: Tx, seen: Seen<
 
   permit = access.permit(db, user, seen.value.building_id, :look_after)
   building = summary.of(db, user, permit, tx.now)
-  for done, offer in seen.value.offers {
+  for done, proposal in seen.value.proposals {
     invariant db.only_confirms(old db, id, shown[..done])
     invariant are_ready(old db, building, shown[..done])
     invariant every it in shown[..done] { it.terms.day >= chennai.day(tx.now) }
 
-    proposal = db.open_proposal(permit, offer.id)
-      else fail batch_refusal(offer, "has been withdrawn, or has already come", building.today)
-    if proposal.terms != offer.terms {
-      fail batch_refusal(offer, "has changed since you saw it", building.today)
+    saved = db.proposal_if_open(permit, proposal.id)
+      else fail batch_refusal(proposal, "has been withdrawn, or has already come", building.today)
+    if saved.terms != proposal.terms {
+      fail batch_refusal(proposal, "has changed since you saw it", building.today)
     }
 
-    if proposal.answer is not :awaited {
-      fail batch_refusal(offer, "has already been answered", building.today)
+    if saved.answer is not :awaited {
+      fail batch_refusal(proposal, "has already been answered", building.today)
     }
 
-    if building.schedule.warns_about(offer.id) {
-      fail batch_refusal(offer, "now has a warning", building.today)
+    if building.schedule.warns_about(proposal.id) {
+      fail batch_refusal(proposal, "now has a warning", building.today)
     }
 
-    proof no_warning_means_not_passed(old db, building, tx.now, proposal.offer(offer.id))
-    db.set_proposal(permit, offer.id, Proposal { ..proposal, answer: :confirmed })
+    proof no_warning_means_not_passed(old db, building, tx.now, saved.with_id(proposal.id))
+    db.set_proposal(permit, proposal.id, Proposal { ..saved, answer: :confirmed })
   }
 
-  seen.value.offers.size
+  seen.value.proposals.size
 }
 
-fn batch_refusal(offer: Offer, why: Str, today: time.Date) -> calls.CallError {
+fn batch_refusal(proposal: OpenProposal, why: Str, today: time.Date) -> calls.CallError {
   calls.invalid(
-    "Nothing was saved, because the tanker for {words.day(offer.terms.day, today)} {why}."
+    "Nothing was saved, because the tanker for {words.day(proposal.terms.day, today)} {why}."
   )
 }
 
 // Whether these are different tankers, each open on these terms, unanswered and with no warning.
-spec fn are_ready(db: State, building: Summary, offers: [Offer]) -> Bool {
-  every i in 0..offers.size {
-    db.saved_proposal(building.id, offers[i].id) is some(open)
+spec fn are_ready(db: State, building: Summary, proposals: [OpenProposal]) -> Bool {
+  every i in 0..proposals.size {
+    db.saved_proposal(building.id, proposals[i].id) is some(open)
       and open.delivered_at is none
-      and open.terms == offers[i].terms
+      and open.terms == proposals[i].terms
       and open.answer is :awaited
       and (every it in building.schedule.tankers {
-        it.offer.id != offers[i].id or it.trouble is none
+        it.proposal.id != proposals[i].id or it.trouble is none
       })
-      and every j in 0..i { offers[j].id != offers[i].id }
+      and every j in 0..i { proposals[j].id != proposals[i].id }
   }
 }

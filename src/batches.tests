@@ -10,8 +10,8 @@ import ./answering
 import ./buildings
 import ./deliveries
 import ./helpers {
-  add_building, add_tanker, answers, choice, confirm_buttons, confirm_day, counted_as, joined,
-  mails_saying, move_tanker, read_tank, runs_out, seen_batch, seen_plan, seen_tanker, signed_in,
+  add_building, add_tanker, answers, confirm_buttons, confirm_day, counted_as, joined, mails_saying,
+  move_tanker, picked, read_tank, runs_out, seen_batch, seen_plan, seen_tanker, signed_in,
   with_tankers, with_two_a_day,
 }
 import ./main { play }
@@ -29,8 +29,8 @@ test "a batch is confirmed, outlasts a crash and changes nothing else" with scen
     expect answers(mani, id) == [(2, :confirmed), (4, :confirmed), (6, :confirmed)]
 
     after = mani.send(Server.buildings.one(id))
-    expect after.schedule.tankers.map(it => (it.offer.terms, it.window))
-      == before.schedule.tankers.map(it => (it.offer.terms, it.window))
+    expect after.schedule.tankers.map(it => (it.proposal.terms, it.window))
+      == before.schedule.tankers.map(it => (it.proposal.terms, it.window))
     expect summary.Summary { ..after, schedule: before.schedule } == before
   })
 }
@@ -71,7 +71,7 @@ test "a batch from an old screen saves nothing, and says why" with scenarios {
       :moved => move_tanker(devi, id, position: 2, day: 7)
       :moved_back => for day in [7, 6] { move_tanker(devi, id, position: 2, day) }
       :withdrawn => devi.send(Server.proposals.withdraw(seen_tanker(devi, id, 2)))
-      :delivered => devi.send(Server.deliveries.record(id, 500, none, false, choice(devi, id)))
+      :delivered => devi.send(Server.deliveries.record(id, 500, none, false, picked(devi, id)))
       :declined => mani.send(Server.answering.decline(seen_tanker(mani, id, 2), ""))
       :confirmed => confirm_day(mani, id, 2)
       :no_room => devi.send(Server.deliveries.record(id, 7_000, none))
@@ -120,7 +120,7 @@ test "of a batch and a new date that are sent at once, just one is saved" with s
     var both = [
       mani.new_call(Server.batches.confirm_all(seen_batch(mani, id, [0, 1, 2]))),
       devi.new_call(
-        Server.proposals.propose(seen_plan(devi, id), choice(devi, id, 2)?.id, march(7))
+        Server.proposals.propose(seen_plan(devi, id), picked(devi, id, 2)?.id, march(7))
       ),
     ]
     if is_reversed { both.reverse() }

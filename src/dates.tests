@@ -8,7 +8,7 @@ import ./answering
 import ./buildings
 import ./deliveries
 import ./helpers {
-  add_building, add_tanker, choice, confirm_day, deliver, invited, joined, move_tanker, read_tank,
+  add_building, add_tanker, confirm_day, deliver, invited, joined, move_tanker, picked, read_tank,
   seen_plan, seen_tanker, signed_in, when, with_building,
 }
 import ./logbook { When }
@@ -97,7 +97,7 @@ test "around New Year, every screen, refusal and mail gives just the other year'
 
     for day in [305, 307, 320] {
       reply = devi.post_call(
-        Server.proposals.propose(seen_plan(devi, id), choice(devi, id)?.id, march(day))
+        Server.proposals.propose(seen_plan(devi, id), picked(devi, id)?.id, march(day))
       )
       check_dates(reply.text_at("message"), year)
     }
@@ -153,6 +153,6 @@ test "around New Year, every screen, refusal and mail gives just the other year'
     tab.click(
       if year == 2028 { unbroken("Confirm Mon 3 Jan") } else { unbroken("Confirm Mon 3 Jan 2028") }
     )
-    expect seen_tanker(mani, id).value.offer.answer == :confirmed
+    expect seen_tanker(mani, id).value.proposal.answer == :confirmed
   })
 }

@@ -4,6 +4,7 @@ import time
 import server/backend { Staff, Tx, User }
 import ../share/chennai
 import ../share/limits { Volume }
+import ../share/tankers { PickedProposal }
 import ../share/words
 import ./access { Permit }
 import ./logbook { Line, When }
@@ -13,9 +14,6 @@ import ./state { Entry, Proposal, State }
 // No tanker unloads this quickly, so two deliveries this close are one that's been entered twice.
 const min_gap = 10m
 
-// The open tanker that a delivery was, with the day that the form showed for it.
-pub data Choice { id: Text, day: time.Date }
-
 export mutation record(
   staff: Staff,
   edit db: State,
@@ -24,7 +22,7 @@ export mutation record(
   litres: Volume,
   when: When?,
   was_dry: Bool = false,
-  tanker: Choice? = none,
+  tanker: PickedProposal? = none,
   _form_id: Int = 0,  // See FormId, in the page's layout.stet.
 ) {
   claim if succeeds {
@@ -63,8 +61,8 @@ export mutation record(
   if tanker is some(chosen) { close(edit db, permit, chosen, at, chennai.day(tx.now)) }
 }
 
-fn close(edit db: State, permit: Permit, chosen: Choice, at: Moment, today: time.Date) {
-  proposal = db.open_proposal(permit, chosen.id)
+fn close(edit db: State, permit: Permit, chosen: PickedProposal, at: Moment, today: time.Date) {
+  proposal = db.proposal_if_open(permit, chosen.id)
     else fail calls.invalid("That tanker has been withdrawn, or is already recorded.")
   if proposal.terms.day != chosen.day {
     fail calls.invalid(

@@ -7,7 +7,7 @@ import ../share/test_dates { march, march_at, unbroken }
 import ./answering
 import ./buildings
 import ./helpers {
-  add_tanker, answers, choice, confirm_day, deliver, in_words, invited, move_tanker, read_tank,
+  add_tanker, answers, confirm_day, deliver, in_words, invited, move_tanker, picked, read_tank,
   remove_line, runs_out, seen_tanker, signed_in, tanker_field, tanker_option, when, with_building,
   with_proposal, with_tankers, with_two_a_day,
 }
@@ -32,7 +32,7 @@ test "a delivery closes the tanker that it's recorded as, early or late, and rem
     devi = signed_in("devi")
     deliver(devi, id, day, litres: 500, hour: 7)
     expect answers(devi, id) == [(4, :confirmed)]
-    deliver(devi, id, day, litres: 12_000, tanker: choice(devi, id))
+    deliver(devi, id, day, litres: 12_000, tanker: picked(devi, id))
     expect answers(devi, id).is_empty()
     deliver(devi, id, day, litres: 500, hour: 9)
 
@@ -47,7 +47,7 @@ test "a delivery is refused if its tanker has moved or gone, or was proposed aft
     with scenarios {
   play(() => {
     (mani, devi, id) = with_proposal()
-    thursday = choice(devi, id)
+    thursday = picked(devi, id)
     expect deliver(devi, id, day: 1, litres: 500, hour: 14, tanker: thursday) fails e
       and e.message.contains(unbroken("last proposed on Mon 1 Mar, 2:30 pm"))
     move_tanker(devi, id, position: 0, day: 5)
@@ -56,7 +56,7 @@ test "a delivery is refused if its tanker has moved or gone, or was proposed aft
       and e.message.contains(unbroken("moved to Fri 5 Mar"))
 
     // An answer makes no difference.
-    friday = choice(devi, id)
+    friday = picked(devi, id)
     mani.send(Server.answering.decline(seen_tanker(mani, id), ""))
     deliver(devi, id, day: 1, litres: 500, hour: 15, tanker: friday)
     expect deliver(devi, id, day: 1, litres: 500, hour: 16, tanker: friday) fails e
@@ -102,13 +102,13 @@ test "of two tankers on one day, a delivery closes one, and the rest keep their 
     for position in [0, 2, 3] { confirm_day(mani, id, position) }
 
     move_clock(30m)
-    (all, first) = (answers(mani, id), choice(devi, id))
+    (all, first) = (answers(mani, id), picked(devi, id))
     expect deliver(devi, id, day: 1, litres: 12_000, hour: 13, tanker: first) fails e
       and e.message.contains("last proposed")
     deliver(devi, id, day: 1, litres: 12_000, hour: 15, tanker: first)
     expect room_from(mani, id) == later
     remove_line(devi, id)
-    expect answers(mani, id) == all and choice(devi, id) == first
+    expect answers(mani, id) == all and picked(devi, id) == first
   })
 }
 
@@ -118,8 +118,8 @@ test "two dispatchers who record one tanker for different times save one deliver
     move_clock(24h)
     (devi, ravi) = (signed_in("devi"), invited("ravi", :dispatcher).0)
     both = [
-      devi.new_call(Server.deliveries.record(id, 12_000, when(2, 9), false, choice(devi, id))),
-      ravi.new_call(Server.deliveries.record(id, 12_000, when(2, 10), false, choice(devi, id))),
+      devi.new_call(Server.deliveries.record(id, 12_000, when(2, 9), false, picked(devi, id))),
+      ravi.new_call(Server.deliveries.record(id, 12_000, when(2, 10), false, picked(devi, id))),
     ]
     expect tasks.map(both, call => call.send()).count(reply => reply.status() == 200) == 1
     expect answers(devi, id) == [(4, :awaited)]
@@ -176,11 +176,11 @@ test "the form starts on the stop that was pressed, or else on the first that's 
     office.visit("/runs")
     expect office.texts(css("a.name"))
       == ["Kaveri Flats", "Kaveri Flats (1 of 2)", "Kaveri Flats (2 of 2)"]
-    kept = choice(devi, id, 2)
+    kept = picked(devi, id, 2)
     office.click(css(".run:last-child .stop:last-child button"))
     expect office.value(tanker_field) == tanker_option(devi, id, 3)
     office.click("Save delivery")
-    expect answers(devi, id).size == 3 and choice(devi, id, 2) == kept
+    expect answers(devi, id).size == 3 and picked(devi, id, 2) == kept
   })
 }
 

@@ -4,7 +4,7 @@ import server/scenarios { checkpoint, move_clock }
 import ../share/test_dates { march, unbroken }
 import ./buildings
 import ./helpers {
-  add_tanker, answers, choice, confirm_day, deliver, move_tanker, offered, read_tank, remove_line,
+  add_tanker, answers, confirm_day, deliver, move_tanker, offered, picked, read_tank, remove_line,
   seen_plan, signed_in, warning, with_building, with_tankers,
 }
 import ./main { play }
@@ -76,7 +76,7 @@ test "whenever the board says dry, just today and tomorrow are offered and accep
     expect office.texts(css(".day .hours")).all(it => (it == "as early as possible") == is_dry)
     for asked in 0..=4 {
       reply = devi.post_call(
-        Server.proposals.propose(seen_plan(devi, id), choice(devi, id)?.id, march(asked))
+        Server.proposals.propose(seen_plan(devi, id), picked(devi, id)?.id, march(asked))
       )
       expect reply.status() == if good_days.has(asked) { 200 } else { 400 }
       expect warning(devi, id) is none
@@ -127,7 +127,7 @@ test "a dry tank with no forecast gets one tanker, and then no more" with scenar
     expect devi.open_tab("/runs").texts(css(".amount small")) == ["as early as possible"]
 
     move_clock(30m)
-    deliver(devi, id, day: 1, litres: 12_000, hour: 15, tanker: choice(devi, id))
+    deliver(devi, id, day: 1, litres: 12_000, hour: 15, tanker: picked(devi, id))
     expect answers(devi, id).is_empty()
     for day in 1..=3 {
       expect add_tanker(devi, id, day) fails e and e.message.contains("has no forecast")

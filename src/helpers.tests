@@ -8,7 +8,7 @@ import server/scenarios {
   Checkpoint, Reply, TestClient, anonymous, as_user, becomes_true, checkpoint, last_as_reply,
 }
 import ../share/limits { Volume }
-import ../share/tankers { Answer, Batch, Plan, Question, Trouble }
+import ../share/tankers { Answer, Batch, PickedProposal, Plan, ShownProposal, Trouble }
 import ../share/test_dates { march }
 import ../share/words
 import ./account
@@ -126,7 +126,7 @@ pub fn deliver(
   litres: Volume,
   hour: Int = 8,
   was_dry: Bool = false,
-  tanker: deliveries.Choice? = none,
+  tanker: PickedProposal? = none,
 ) {
   dispatcher.send(Server.deliveries.record(id, litres, when(day, hour), was_dry, tanker))
 }
@@ -152,22 +152,22 @@ pub fn seen_plan(reader: TestClient, id: Str) -> Seen<Plan> {
 }
 
 // Returns the tanker at this position among the building's, as a screen would send it back.
-pub fn seen_tanker(reader: TestClient, id: Str, position: Int = 0) -> Seen<Question> {
+pub fn seen_tanker(reader: TestClient, id: Str, position: Int = 0) -> Seen<ShownProposal> {
   shown = reader.send(Server.buildings.one(id))
-  offer = shown.schedule.tankers[position].offer
-  Seen.of(Question { building_id: id, load: shown.details.load, offer })
+  proposal = shown.schedule.tankers[position].proposal
+  Seen.of(ShownProposal { building_id: id, load: shown.details.load, proposal })
 }
 
 // Returns the tankers at these positions, as a screen would send them back.
 pub fn seen_batch(reader: TestClient, id: Str, positions: [Int]) -> Seen<Batch> {
   tankers = reader.send(Server.buildings.one(id)).schedule.tankers
-  Seen.of(Batch { building_id: id, offers: positions.map(i => tankers[i].offer) })
+  Seen.of(Batch { building_id: id, proposals: positions.map(i => tankers[i].proposal) })
 }
 
 // The tanker at this position, as the form for a delivery sends it.
-pub fn choice(reader: TestClient, id: Str, position: Int = 0) -> deliveries.Choice? {
-  offer = try reader.send(Server.buildings.one(id)).schedule.tankers.get(position)?.offer
-  deliveries.Choice { id: offer.id, day: offer.terms.day }
+pub fn picked(reader: TestClient, id: Str, position: Int = 0) -> PickedProposal? {
+  proposal = try reader.send(Server.buildings.one(id)).schedule.tankers.get(position)?.proposal
+  PickedProposal { id: proposal.id, day: proposal.terms.day }
 }
 
 pub fn add_tanker(dispatcher: TestClient, id: Str, day: Int) {
@@ -175,7 +175,7 @@ pub fn add_tanker(dispatcher: TestClient, id: Str, day: Int) {
 }
 
 pub fn move_tanker(dispatcher: TestClient, id: Str, position: Int, day: Int) {
-  moved_id = seen_tanker(dispatcher, id, position).value.offer.id
+  moved_id = seen_tanker(dispatcher, id, position).value.proposal.id
   dispatcher.send(Server.proposals.propose(seen_plan(dispatcher, id), moved_id, march(day)))
 }
 
@@ -186,7 +186,7 @@ pub fn confirm_day(caretaker: TestClient, id: Str, position: Int = 0) {
 // Returns each open tanker's day and answer.
 pub fn answers(reader: TestClient, id: Str) -> List<(Int, Answer)> {
   tankers = reader.send(Server.buildings.one(id)).schedule.tankers
-  tankers.map(it => (day_of_march(it.offer.terms.day), copy it.offer.answer))
+  tankers.map(it => (day_of_march(it.proposal.terms.day), copy it.proposal.answer))
 }
 
 // The first tanker's warning.
@@ -238,7 +238,7 @@ pub const tanker_field = "Which tanker was this?"
 
 // Returns the value that that field's option for this tanker has.
 pub fn tanker_option(reader: TestClient, id: Str, position: Int) -> Text {
-  chosen = choice(reader, id, position) else panic("no such tanker")
+  chosen = picked(reader, id, position) else panic("no such tanker")
   "{chosen.id} {chosen.day}"
 }
 

@@ -9,8 +9,8 @@ import ./answering
 import ./batches
 import ./buildings
 import ./helpers {
-  add_building, add_tanker, choice, confirm_day, deliver, joined, mails_saying, move_tanker,
-  offered, read_tank, read_twice, remove_line, seen_batch, seen_tanker, signed_in, with_building,
+  add_building, add_tanker, confirm_day, deliver, joined, mails_saying, move_tanker, offered,
+  picked, read_tank, read_twice, remove_line, seen_batch, seen_tanker, signed_in, with_building,
 }
 import ./logbook
 import ./main { play }
@@ -332,7 +332,7 @@ fn send(step: Step, model: Model, mani: TestClient, devi: TestClient, id: Str) {
       )
     }
     :record_delivery(ago, was_dry, position) => {
-      tanker = if model.index(position) is some(i) { choice(devi, id, i) } else { none }
+      tanker = if model.index(position) is some(i) { picked(devi, id, i) } else { none }
       deliver(
         devi,
         id,
@@ -384,8 +384,9 @@ fn send(step: Step, model: Model, mani: TestClient, devi: TestClient, id: Str) {
 
 fn expect_same_tankers(shown: summary.Summary, model: Model) {
   (tankers, (standings, last_day)) = (shown.schedule.tankers, model.play_out(model.bookings))
-  expect tankers.map(it => (it.offer.terms.day, Int(it.offer.terms.litres), it.offer.answer))
-    == model.bookings.map(it => (march(it.day), it.load, it.answer))
+  expect tankers.map(
+    it => (it.proposal.terms.day, Int(it.proposal.terms.litres), it.proposal.answer)
+  ) == model.bookings.map(it => (march(it.day), it.load, it.answer))
   expect tankers.map(it => it.window.map(window => (window.first_day(), window.last_day())))
     == standings.map(it => it.days.map(days => (march(days.0), march(days.1))))
   expect tankers.map(it => it.trouble is not none) == standings.map(it => it.is_warned)
@@ -430,7 +431,7 @@ test "the server accepts and shows what a plain model does" (starts_confirmed: B
         == model.forecast().map(it => (it.0, march(it.1), march(it.2)))
       expect_same_tankers(shown, model)
       for position in [none, some(Position(0))] {
-        moved_id = if position is none { none } else { choice(devi, id)?.id }
+        moved_id = if position is none { none } else { picked(devi, id)?.id }
         days = List.filled_by(28, i => model.now / 24 + i)
         expect offered(devi, id, moved_id).filter(it => it <= days[27])
           == days.filter(it => model.proposed(it, model.booking(position)) is not none)

@@ -2,7 +2,7 @@
 // Nothing calls this code. Give each new export that a caretaker can call a case here.
 import calls { CallError, Edit, Seen }
 import server/backend { Now, Tx, User }
-import ../share/tankers { Batch, Question, Reason }
+import ../share/tankers { Batch, Reason, ShownProposal }
 import ./access { may_see }
 import ./answering
 import ./batches
@@ -31,9 +31,9 @@ pub type Request =
   | update(id: Text, change: Edit<Details>)
   | add_reading(id: Text, litres: Litres, when: When?)
   | remove_reading(seen: Seen<Line>)
-  | confirm(seen: Seen<Question>)
+  | confirm(seen: Seen<ShownProposal>)
   | confirm_all(seen: Seen<Batch>)
-  | decline(seen: Seen<Question>, reason: Reason)
+  | decline(seen: Seen<ShownProposal>, reason: Reason)
   | set_paused(id: Text, is_paused: Bool)
   | remove(id: Text, seen: Seen<Details>)
 
@@ -101,8 +101,8 @@ pub fn other_buildings_change_no_forecast(
   if access.open(db, user, id) is some(permit) {
     (ours, theirs) = (db.recent_history(permit), other.recent_history(permit))
     proof state.same_history(db, other, id, ours, theirs)
-    offers = (db.open_offers(permit), other.open_offers(permit))
-    proof state.same_offers(db, other, id, offers.0, offers.1)
+    proposals = (db.open_proposals(permit), other.open_proposals(permit))
+    proof state.same_proposals(db, other, id, proposals.0, proposals.1)
   }
 
   summaries = in_both(db, other, it => buildings.one(user, it, now, id))
@@ -157,7 +157,13 @@ pub fn other_buildings_change_no_list(
       db.recent_history(permit),
       other.recent_history(permit),
     )
-    state.same_offers(db, other, permit.id, db.open_offers(permit), other.open_offers(permit))
+    state.same_proposals(
+      db,
+      other,
+      permit.id,
+      db.open_proposals(permit),
+      other.open_proposals(permit),
+    )
   }
 
   proof_only(identical(lists.0, lists.1))

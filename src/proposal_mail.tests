@@ -6,8 +6,8 @@ import ../share/test_dates { march }
 import ./answering
 import ./deliveries
 import ./helpers {
-  add_building, add_tanker, answers, choice, confirm_day, deliver, id_of, invited, joined,
-  mails_saying, move_tanker, read_tank, read_twice, remove_line, seen_plan, seen_tanker, signed_in,
+  add_building, add_tanker, answers, confirm_day, deliver, id_of, invited, joined, mails_saying,
+  move_tanker, picked, read_tank, read_twice, remove_line, seen_plan, seen_tanker, signed_in,
   tenure, with_building, with_proposal, with_tankers,
 }
 import ./main { play }
@@ -96,7 +96,7 @@ test "no mail goes for a tanker that's withdrawn by removing a paused building's
     set_peer("smtp", :down)
     add_tanker(devi, id, 4)
     confirm_day(mani, id)
-    devi.send(Server.deliveries.record(id, 500, none, false, choice(devi, id)))
+    devi.send(Server.deliveries.record(id, 500, none, false, picked(devi, id)))
     mani.send(Server.upkeep.set_paused(id, true))
     remove_line(devi, id)
 
@@ -175,7 +175,7 @@ test "just a confirmed tanker that's still to come is mailed as off, when it goe
     devi = signed_in("devi")
     seen = seen_tanker(devi, id)
     if standing is :delivered {
-      deliver(devi, id, day: 4, litres: 500, tanker: choice(devi, id))
+      deliver(devi, id, day: 4, litres: 500, tanker: picked(devi, id))
     }
 
     since = checkpoint()
@@ -280,7 +280,9 @@ test "two dispatchers who withdraw and move a tanker at once call it off once" w
     (seen, since) = (seen_tanker(devi, id), checkpoint())
     var both = [
       devi.new_call(Server.proposals.withdraw(seen)),
-      ravi.new_call(Server.proposals.propose(seen_plan(ravi, id), seen.value.offer.id, march(6))),
+      ravi.new_call(
+        Server.proposals.propose(seen_plan(ravi, id), seen.value.proposal.id, march(6))
+      ),
     ]
     if is_reversed { both.reverse() }
     expect tasks.map(both, call => call.send()).count(reply => reply.status() == 200) == 1

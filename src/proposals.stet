@@ -3,7 +3,7 @@ import calls { Seen }
 import time
 import server/backend { Now, Staff, Tx, User }
 import ../share/chennai
-import ../share/tankers { Plan, Question, Terms }
+import ../share/tankers { Plan, ShownProposal, Terms }
 import ../share/words
 import ./access { Permit }
 import ./proposal_days { DayOnOffer }
@@ -24,7 +24,7 @@ export query days_on_offer(
   permit = access.permit(db, user, id, :dispatch)
   if permit.building.is_paused { return [] }
   tank = summary.of(db, user, permit, now).tank()
-  proposal_days.on_offer(tank, db.open_offers(permit), moved_id, now)
+  proposal_days.on_offer(tank, db.open_proposals(permit), moved_id, now)
 }
 
 // This adds a tanker, or moves the one with `moved_id`, which then needs a new answer.
@@ -72,30 +72,30 @@ export mutation propose(
   proposal_mail.announce(edit tx, permit, id, terms)
 
   // It's judged in its place among the others, and a refusal undoes all of the above.
-  after = before.tank().schedule(db.open_offers(permit), tx.now)
+  after = before.tank().schedule(db.open_proposals(permit), tx.now)
   if proposal_days.refusal(before.schedule, after, id) is some(refusal) {
     fail calls.invalid(reason_for(refusal, before.today))
   }
 }
 
-export mutation withdraw(staff: Staff, edit db: State, edit tx: Tx, seen: Seen<Question>) {
+export mutation withdraw(staff: Staff, edit db: State, edit tx: Tx, seen: Seen<ShownProposal>) {
   permit = access.permit(db, User.of_staff(staff), seen.value.building_id, :dispatch)
   proposal = as_seen(db, permit, seen, chennai.day(tx.now))
-  db.remove_proposal(permit, seen.value.offer.id)
-  proposal_mail.cancel(edit tx, seen.value.offer.id)
+  db.remove_proposal(permit, seen.value.proposal.id)
+  proposal_mail.cancel(edit tx, seen.value.proposal.id)
   proposal_mail.call_off(edit tx, permit, proposal)
 }
 
 // Returns the tanker's proposal, if it's still the one that was on the screen.
-pub fn as_seen(db: State, permit: Permit, seen: Seen<Question>, today: time.Date) -> Proposal {
-  id = seen.value.offer.id
+pub fn as_seen(db: State, permit: Permit, seen: Seen<ShownProposal>, today: time.Date) -> Proposal {
+  id = seen.value.proposal.id
   proposal = still_open(db, permit, id)
   day = words.day(proposal.terms.day, today)
   seen.check_unchanged(
-    Question {
+    ShownProposal {
       building_id: permit.id,
       load: permit.building.details.load,
-      offer: proposal.offer(id),
+      proposal: proposal.with_id(id),
     },
     "Nothing was saved, because the proposal has changed since you saw it. It's now for {day}.",
   )
@@ -103,6 +103,6 @@ pub fn as_seen(db: State, permit: Permit, seen: Seen<Question>, today: time.Date
 }
 
 fn still_open(db: State, permit: Permit, tanker_id: Str) -> Proposal {
-  db.open_proposal(permit, tanker_id)
+  db.proposal_if_open(permit, tanker_id)
     else fail calls.invalid("That proposal has been withdrawn, or its tanker has already come.")
 }

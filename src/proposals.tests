@@ -7,7 +7,7 @@ import ../share/test_dates { march, unbroken }
 import ./buildings
 import ./deliveries
 import ./helpers {
-  add_tanker, answers, busy_week, choice, confirm_day, invited, move_tanker, offered, press_unheard,
+  add_tanker, answers, busy_week, confirm_day, invited, move_tanker, offered, picked, press_unheard,
   read_tank, read_twice, remove_line, runs_out, seen_plan, seen_tanker, signed_in, with_building,
   with_proposal, with_tankers,
 }
@@ -98,7 +98,7 @@ test "a 31st tanker can't be added, but removing a delivery reopens one" with sc
       and e.message == "A building can have up to 30 open tankers."
     expect offered(devi, id).is_empty()
 
-    devi.send(Server.deliveries.record(id, 12_000, none, false, choice(devi, id)))
+    devi.send(Server.deliveries.record(id, 12_000, none, false, picked(devi, id)))
     add_tanker(devi, id, 2)
     remove_line(devi, id)
     move_tanker(devi, id, position: 0, day: 3)
@@ -123,7 +123,7 @@ test "another tanker's answer stops a proposal but not a withdrawal, and a new l
     (plan, thursday, saturday) =
       (seen_plan(devi, id), seen_tanker(devi, id, 1), seen_tanker(devi, id, 2))
     confirm_day(mani, id)
-    for (moved_id, day) in [(none, 8), (some(copy saturday.value.offer.id), 7)] {
+    for (moved_id, day) in [(none, 8), (some(copy saturday.value.proposal.id), 7)] {
       expect devi.send(Server.proposals.propose(plan, moved_id, march(day))) fails e
         and e.message.contains("changed")
     }

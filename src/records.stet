@@ -147,16 +147,16 @@ pub fn State.remove_delivery(edit self, permit: Permit, at: Moment) {
 pub fn State.has_proposals(self, permit: Permit) -> Bool { @proposals.count_under(permit.id) > 0 }
 
 // These are in order of id.
-pub fn State.open_offers(self, permit: Permit) -> List<Offer> {
-  claim @are_open_offers(permit.id, result)
+pub fn State.open_proposals(self, permit: Permit) -> List<OpenProposal> {
+  claim @are_open_proposals(permit.id, result)
 
-  @open_offers_without_permit(permit.id)
+  @open_proposals_without_permit(permit.id)
 }
 
-fn State.open_offers_without_permit(self, id: Str) -> List<Offer> {
-  claim @are_open_offers(id, result)
+fn State.open_proposals_without_permit(self, id: Str) -> List<OpenProposal> {
+  claim @are_open_proposals(id, result)
 
-  @proposals.all_with_key(it => it.open, id).to_list().map(((key, row)) => row.offer(key.1))
+  @proposals.all_with_key(it => it.open, id).to_list().map(((key, row)) => row.with_id(key.1))
 }
 
 // Returns the first day from today on that has a tanker which isn't declined.
@@ -191,7 +191,7 @@ fn State.next_tanker_day_without_permit(self, id: Str, today: time.Date) -> time
   first
 }
 
-pub fn State.open_proposal(self, permit: Permit, tanker_id: Str) -> Proposal? {
+pub fn State.proposal_if_open(self, permit: Permit, tanker_id: Str) -> Proposal? {
   found = try @proposals.get((permit.id, tanker_id))
   if found.delivered_at is none { found } else { none }
 }
@@ -297,7 +297,7 @@ pub spec fn State.are_all_deliveries(self, id: Str, found: [(Moment, Entry)]) ->
 }
 
 // Whether these are this building's open proposals, each once and in order of id.
-pub spec fn State.are_open_offers(self, id: Str, found: [Offer]) -> Bool {
+pub spec fn State.are_open_proposals(self, id: Str, found: [OpenProposal]) -> Bool {
   are_saved = every it in found {
     @proposals.row((id, it.id)) is some(saved)
       and saved.delivered_at is none
@@ -321,9 +321,14 @@ pub spec fn State.only_differs_in(self, other: State, building_id: Str, tanker_i
 }
 
 // Whether this is `other` with these tankers of one building confirmed, and no other change.
-pub spec fn State.only_confirms(self, other: State, building_id: Str, offers: [Offer]) -> Bool {
+pub spec fn State.only_confirms(
+  self,
+  other: State,
+  building_id: Str,
+  proposals: [OpenProposal],
+) -> Bool {
   identical(self, State { ..other, proposals: @proposals }) and every key: (Text, Text) {
-    if key.0 == building_id and any it in offers { it.id == key.1 } {
+    if key.0 == building_id and any it in proposals { it.id == key.1 } {
       other.proposals.row(key) is some(was)
         and @proposals.row(key) == Proposal { ..was, answer: :confirmed }
     } else {

@@ -17,7 +17,7 @@ pub fn reason_for(refusal: Refusal, today: time.Date) -> Text {
         else => "with no forecast to go by"
       }
 
-      "That would leave the tanker for {words.day(other.offer.terms.day, today)} {harm}."
+      "That would leave the tanker for {words.day(other.proposal.terms.day, today)} {harm}."
     }
   }
 }
@@ -27,7 +27,7 @@ fn why_unsound(own: Tanker, today: time.Date) -> Text {
   window =
     own.window else return "This building has no forecast, so there's no window to propose in."
   match own.trouble {
-    some(:passed) => "{words.day(own.offer.terms.day, today)} has already passed."
+    some(:passed) => "{words.day(own.proposal.terms.day, today)} has already passed."
     some(:too_late) =>
       "That's too late. The tank runs dry on {words.day(window.empty_day(), today)}."
     else => "A full load won't fit until {words.day(window.first_day(), today)}."

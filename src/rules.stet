@@ -67,8 +67,8 @@ pub State is saved_state.Stored {
 
     are_few = after.proposals.all_changes(before.proposals, (key, was, _) => {
       was is not none
-        or after.open_offers_without_permit(key.0).size
-          <= max(30, before.open_offers_without_permit(key.0).size)
+        or after.open_proposals_without_permit(key.0).size
+          <= max(30, before.open_proposals_without_permit(key.0).size)
     })
 
     kept_count = tx.keeps_rule("no tanker is added to a building that has 30 open", are_few)
@@ -235,12 +235,12 @@ fn days_are_in_windows(
     history = after.recent_history_without_permit(key.0)
     outlook = forecast.outlook(history, details.tank, details.load)
     tank = Tank.of(details, outlook, outlook.is_dry(history, at))
-    earlier = tank.schedule(before.open_offers_without_permit(key.0), at).tankers
+    earlier = tank.schedule(before.open_proposals_without_permit(key.0), at).tankers
     now.delivered_at is none
-      and tank.schedule(after.open_offers_without_permit(key.0), at).tankers.all(tanker => {
+      and tank.schedule(after.open_proposals_without_permit(key.0), at).tankers.all(tanker => {
         tanker.trouble is none
-          or (tanker.offer.id != key.1
-            and earlier.any(it => it.offer.id == tanker.offer.id and it.trouble is not none))
+          or (tanker.proposal.id != key.1
+            and earlier.any(it => it.proposal.id == tanker.proposal.id and it.trouble is not none))
       })
   })
 }

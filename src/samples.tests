@@ -1,6 +1,6 @@
 // Plain values that tests share. They need no server.
 import ../share/limits { Volume }
-import ../share/tankers { Offer, Terms }
+import ../share/tankers { OpenProposal, Terms }
 import ../share/test_dates { march, march_at }
 import ./forecast { Level, Rate }
 import ./schedule { Supply, Tank }
@@ -34,9 +34,9 @@ pub fn tank_with(litres: Litres, daily: Rate, size: Volume = 20_000) -> Tank {
 }
 
 // They were proposed in this order.
-pub fn offers_for(days: [Int]) -> List<Offer> {
+pub fn proposals_for(days: [Int]) -> List<OpenProposal> {
   List.filled_by(days.size, i => {
     terms = Terms { day: march(days[i]), litres: 12_000, made_at: march_at(1, 9) + 1m * i }
-    Offer { id: "{i}", terms, answer: :awaited }
+    OpenProposal { id: "{i}", terms, answer: :awaited }
   })
 }

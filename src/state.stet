@@ -12,7 +12,7 @@ import server/saved_state
 import server/store
 import ../share/chennai
 import ../share/limits { Volume }
-import ../share/tankers { Answer, Offer, Terms }
+import ../share/tankers { Answer, OpenProposal, Terms }
 import ./access { Permit }
 import ./forecast
 import ./roles { Role }
@@ -59,7 +59,8 @@ pub data Entry { litres: Litres, author_id: Text, was_dry: Bool = false }
 type Entries = store.Table<(Text, Moment), Entry>
 
 // A proposal is open until `delivered_at` has the time of the delivery that closed it. If
-// `was_confirmed`, its day had been confirmed when it was proposed again.
+// `was_confirmed`, its day had been confirmed when it was proposed again. share/tankers.stet lists
+// the other forms that a tanker takes.
 pub data Proposal {
   terms: Terms,
   answer: Answer = :awaited,
@@ -67,7 +68,9 @@ pub data Proposal {
   was_confirmed: Bool = false,
 }
 
-pub fn Proposal.offer(self, id: Str) -> Offer { Offer { id, terms: @terms, answer: @answer } }
+pub fn Proposal.with_id(self, id: Str) -> OpenProposal {
+  OpenProposal { id, terms: @terms, answer: @answer }
+}
 
 // Whether the caretaker's last word on its day was yes.
 pub fn Proposal.is_expected(self) -> Bool {

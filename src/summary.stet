@@ -2,7 +2,7 @@
 import time
 import server/backend { User }
 import ../share/chennai
-import ../share/tankers { Offer, Schedule }
+import ../share/tankers { OpenProposal, Schedule }
 import ./access { Permit }
 import ./account
 import ./forecast { Outlook }
@@ -56,8 +56,8 @@ pub spec fn Summary.is_true_to(self, db: State, now: Moment) -> Bool {
       and tank.is_dry == (@stage is :dry)
       and tank.supply?.start == @outlook.forecast()?.start
       and tank.supply.map(it => Int(it.daily)) == @outlook.forecast()?.usage.daily
-      and any offers: List<Offer> {
-        db.are_open_offers(@id, offers) and is_schedule_for(@schedule, tank, offers, now)
+      and any proposals: List<OpenProposal> {
+        db.are_open_proposals(@id, proposals) and is_schedule_for(@schedule, tank, proposals, now)
       }
   }
 
@@ -77,7 +77,7 @@ pub fn of(db: State, user: User, permit: Permit, now: Moment) -> Summary {
   outlook = forecast.outlook(history, details.tank, details.load)
   water = outlook.forecast().map(it => it.start.left_at(now, it.usage.daily))
   stage = if permit.building.is_paused { Stage.paused } else { stage_of(history, outlook, now) }
-  schedule = tank_of(details, outlook, stage).schedule(db.open_offers(permit), now)
+  schedule = tank_of(details, outlook, stage).schedule(db.open_proposals(permit), now)
   Summary {
     id: permit.id,
     details,

@@ -6,8 +6,8 @@ import ./answering
 import ./buildings
 import ./deliveries
 import ./helpers {
-  add_building, add_tanker, answers, choice, confirm_day, counted_as, deliver, id_of, invited,
-  move_tanker, press_unheard, read_tank, read_twice, remove_line, seen_tanker, signed_in, tenure,
+  add_building, add_tanker, answers, confirm_day, counted_as, deliver, id_of, invited, move_tanker,
+  picked, press_unheard, read_tank, read_twice, remove_line, seen_tanker, signed_in, tenure,
   with_building, with_proposal, with_tankers,
 }
 import ./main { play }
@@ -123,7 +123,7 @@ test "removing a delivery doesn't send a tanker to a building that has since bee
     read_tank(mani, id, day: 0, litres: 5_000)
     add_tanker(devi, id, 1)
     confirm_day(mani, id)
-    devi.send(Server.deliveries.record(id, 12_000, none, false, choice(devi, id)))
+    devi.send(Server.deliveries.record(id, 12_000, none, false, picked(devi, id)))
     mani.send(Server.upkeep.set_paused(id, true))
 
     remove_line(devi, id)

@@ -18,15 +18,15 @@ import ./welcome { Welcome }
 // On every screen, one tanker's confirmation is for the very day that its button's label names.
 claim before Server.answering.confirm(sent) {
   any Confirmation.to_send(button) returned _ {
-    button.label == "Confirm {words.day(sent.value.offer.terms.day, button.today)}"
+    button.label == "Confirm {words.day(sent.value.proposal.terms.day, button.today)}"
   }
 }
 
 // A batch has just as many tankers as its button's label says.
 claim before Server.batches.confirm_all(sent) {
   any BatchConfirmation.to_send(button) returned _ {
-    button.label == "Confirm all {sent.value.offers.size}"
-      or button.label == "Confirm the {sent.value.offers.size} with no warning"
+    button.label == "Confirm all {sent.value.proposals.size}"
+      or button.label == "Confirm the {sent.value.proposals.size} with no warning"
   }
 }
 

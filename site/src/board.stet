@@ -12,15 +12,15 @@ import ./proposal_dialogs { ProposeButton, takes_proposals }
 import ./tank { StageBadge, stage_name, window_of }
 import ./tanker_words { runs_out }
 
-table Booking | label: Str {
-  needed      | "Need a day"
-  awaited     | "Waiting for an answer"
-  confirmed   | "Confirmed"
-  not_yet     | "Nothing to do yet"
+table BookingStatus | label: Str {
+  needed            | "Need a day"
+  awaited           | "Waiting for an answer"
+  confirmed         | "Confirmed"
+  not_yet           | "Nothing to do yet"
 }
 
 // A building with no tanker planned needs a day once its window is within a week.
-fn booking_of(building: Summary) -> Booking {
+fn booking_status(building: Summary) -> BookingStatus {
   tankers = building.schedule.tankers
   if tankers.any(it => it.trouble is not none) { return :needed }
   if building.stage is :paused { return :not_yet }
@@ -31,11 +31,11 @@ fn booking_of(building: Summary) -> Booking {
   }
 
   if tankers.any(needs_moving) or building.runs_out_soon { return :needed }
-  if tankers.any(it => it.offer.answer is :awaited) { :awaited } else { :confirmed }
+  if tankers.any(it => it.proposal.answer is :awaited) { :awaited } else { :confirmed }
 }
 
 fn needs_moving(tanker: Tanker) -> Bool {
-  tanker.trouble is not none or tanker.offer.answer is :declined(_)
+  tanker.trouble is not none or tanker.proposal.answer is :declined(_)
 }
 
 // The table sorts, searches and filters by these fields. `position` is in the list of buildings.
@@ -47,7 +47,7 @@ data Row {
   caretaker: Text,
   stage: Stage,
   empty_at: Moment?,
-  booking: Booking,
+  booking: BookingStatus,
 }
 
 Row is fields.Fields
@@ -61,13 +61,13 @@ fn row_for(position: Int, building: Summary) -> Row {
     caretaker: building.caretaker,
     stage: building.stage,
     empty_at: window_of(building)?.empty_at,
-    booking: booking_of(building),
+    booking: booking_status(building),
   }
 }
 
 fn board_columns() -> List<data_table.Column> {
   stages = Stage.all.map(it => FilterOption { value: it.name, label: stage_name(it) })
-  bookings = Booking.all.map(it => FilterOption { value: it.name, label: it.label })
+  bookings = BookingStatus.all.map(it => FilterOption { value: it.name, label: it.label })
   [
     data_table.column("name", "Building", cell_class: "wrap", also_shows: ["area", "caretaker"]),
     data_table.column("area", "Area", filter: true, hidden: true),
@@ -108,7 +108,7 @@ pub view Board(list: List<Summary>, query: Query, on.query: Query) {
       query={query}
       class="urgent"
     />
-    for booking in [Booking.needed, Booking.awaited, Booking.confirmed] {
+    for booking in [BookingStatus.needed, BookingStatus.awaited, BookingStatus.confirmed] {
       <Tally
         label={booking.label}
         count={@rows.count(it => it.booking == booking)}
@@ -174,15 +174,15 @@ view EmptyOn(building: Summary) {
 }
 
 view NextTanker(building: Summary) {
-  live is_needed = booking_of(building) is :needed
-  live moved = building.schedule.tankers.first_where(needs_moving)?.offer
+  live is_needed = booking_status(building) is :needed
+  live moved = building.schedule.tankers.first_where(needs_moving)?.proposal
 
   <div class="two-lines tanker-cell">
     if @is_needed and not takes_proposals(building) {
       <a href={dial_link(building.details.phone)}>"Call {building.details.phone}"</a>
     }
-    if @is_needed and @moved is some(offer) {
-      <ProposeButton key={offer.id} building={building} moved={offer} class="small"/>
+    if @is_needed and @moved is some(proposal) {
+      <ProposeButton key={proposal.id} building={building} moved={proposal} class="small"/>
     }
     <ProposeButton building={building} class="small" hidden={not @is_needed or @moved is not none}/>
     for wording, group in by_standing(building.schedule.tankers) {
@@ -197,8 +197,8 @@ view NextTanker(building: Summary) {
 fn by_standing(tankers: [Tanker]) -> Map<Text, List<Tanker>> {
   var groups = Map<Text, List<Tanker>>()
   for tanker in tankers {
-    (one, many) = standing(tanker.offer.answer, tanker.trouble)
-    is_alone = tankers.count(it => standing(it.offer.answer, it.trouble).0 == one) == 1
+    (one, many) = standing(tanker.proposal.answer, tanker.trouble)
+    is_alone = tankers.count(it => standing(it.proposal.answer, it.trouble).0 == one) == 1
     groups.get_or_insert(if is_alone { one } else { many }, []).push(tanker)
   }
 
@@ -207,7 +207,7 @@ fn by_standing(tankers: [Tanker]) -> Map<Text, List<Tanker>> {
 
 fn days_of(tankers: [Tanker], today: time.Date) -> Text {
   var counts = Map<time.Date, Int>()
-  for tanker in tankers { counts.get_or_insert(tanker.offer.terms.day, 0) += 1 }
+  for tanker in tankers { counts.get_or_insert(tanker.proposal.terms.day, 0) += 1 }
   days = counts.map((day, n) => words.day(day, today) + if n == 1 { "" } else { " ×{n}" })
   days.map(it => it.replace(" ", "\u{a0}")).join(", ")  // A line only breaks between days.
 }

@@ -5,7 +5,7 @@ import time
 import widgets/dialog
 import widgets/toasts
 import ../../share/chennai
-import ../../share/tankers { Answer, Offer }
+import ../../share/tankers { Answer, OpenProposal }
 import ../../share/words
 import ../../src/deliveries
 import ../../src/readings
@@ -81,12 +81,14 @@ view ReadingDialog(building: Summary, on.close) {
   </dialog.Dialog>
 }
 
-pub view RecordDeliveryButton(building: Summary, stop: Offer? = none) {
+pub view RecordDeliveryButton(building: Summary, stop: OpenProposal? = none) {
   var is_open = false
   live purpose = "Record a delivery to {building.details.name}"
 
   <button
-    aria-label={if stop is some(offer) { label_for(@purpose, building, offer) } else { @purpose }}
+    aria-label={
+      if stop is some(proposal) { label_for(@purpose, building, proposal) } else { @purpose }
+    }
     on.click={@is_open = true}
   >
     <Icon name={icons.truck}/>"Record a delivery"
@@ -97,11 +99,11 @@ pub view RecordDeliveryButton(building: Summary, stop: Offer? = none) {
 }
 
 // A tanker whose day has come is most likely the one that's being recorded.
-fn due_tanker(building: Summary) -> Offer? {
-  building.schedule.stops().first_where(it => it.offer.terms.day <= building.today)?.offer
+fn due_tanker(building: Summary) -> OpenProposal? {
+  building.schedule.stops().first_where(it => it.proposal.terms.day <= building.today)?.proposal
 }
 
-view DeliveryDialog(building: Summary, stop: Offer?, on.close) {
+view DeliveryDialog(building: Summary, stop: OpenProposal?, on.close) {
   // This keeps the day that was shown, so that the server can refuse if the tanker has since moved.
   var chosen = if stop is none { due_tanker(building) } else { stop }
   live likely_day = min(@chosen?.terms.day else building.today, building.today)
@@ -154,26 +156,27 @@ view DeliveryDialog(building: Summary, stop: Offer?, on.close) {
   </dialog.Dialog>
 }
 
-view TankerField(building: Summary, edit chosen: Offer?) {
-  live offers = building.schedule.tankers.map(it => it.offer)
+view TankerField(building: Summary, edit chosen: OpenProposal?) {
+  live proposals = building.schedule.tankers.map(it => it.proposal)
 
-  if @chosen is not none or not @offers.is_empty() {
+  if @chosen is not none or not @proposals.is_empty() {
     <div class="field">
       <label>
         "Which tanker was this?"
         <select
           data-never-store=""
           value={@chosen.map(option_for) else ""}
-          on.change={@chosen = @offers.first_where(it => option_for(it) == value)}
+          on.change={@chosen = @proposals.first_where(it => option_for(it) == value)}
         >
-          if @chosen is some(stale) and not @offers.any(it => option_for(it) == option_for(stale)) {
+          if @chosen is some(stale)
+              and not @proposals.any(it => option_for(it) == option_for(stale)) {
             <option value={option_for(stale)}>
               "{words.day(stale.terms.day, building.today)}, no longer planned"
             </option>
           }
-          for offer in @offers {
-            <option value={option_for(offer)}>
-              "{name_of(building, offer)}, {answer_name(offer.answer)}"
+          for proposal in @proposals {
+            <option value={option_for(proposal)}>
+              "{name_of(building, proposal)}, {answer_name(proposal.answer)}"
             </option>
           }
           <option value="">"None of them"</option>
@@ -188,13 +191,13 @@ view TankerField(building: Summary, edit chosen: Offer?) {
       </small>
     </div>
   }
-  if @chosen is some(offer) {
-    <input type="hidden" name="tanker.id" value={offer.id}/>
-    <input type="hidden" name="tanker.day" value="{offer.terms.day}"/>
+  if @chosen is some(proposal) {
+    <input type="hidden" name="tanker.id" value={proposal.id}/>
+    <input type="hidden" name="tanker.day" value="{proposal.terms.day}"/>
   }
 }
 
-fn option_for(offer: Offer) -> Text { "{offer.id} {offer.terms.day}" }
+fn option_for(proposal: OpenProposal) -> Text { "{proposal.id} {proposal.terms.day}" }
 
 table answer_name(answer: Answer) -> Str {
   :awaited     => "not confirmed"

@@ -31,8 +31,11 @@ pub view Fortnight(building: Summary) {
       for day in @days key day { <Day building={building} day={day}/> }
     </div>
     <div class="beyond">
-      <Beyond tankers={@coming.filter(it => it.offer.terms.day < building.today)} side="earlier"/>
-      <Beyond tankers={@coming.filter(it => it.offer.terms.day > @days[13])} side="later"/>
+      <Beyond
+        tankers={@coming.filter(it => it.proposal.terms.day < building.today)}
+        side="earlier"
+      />
+      <Beyond tankers={@coming.filter(it => it.proposal.terms.day > @days[13])} side="later"/>
     </div>
   }
 }
@@ -45,7 +48,7 @@ fn window_in_words(building: Summary) -> Text {
 view Day(building: Summary, day: time.Date) {
   live kind = window_of(building).map(window => kind_of(day, window))
   live coming = building.schedule.stops_on(day)
-  live confirmed = @coming.count(it => it.offer.answer is :confirmed)
+  live confirmed = @coming.count(it => it.proposal.answer is :confirmed)
   live tally = if @coming.size > 1 {
     ". {@coming.size} tankers, {@confirmed} confirmed"
   } else {

@@ -4,7 +4,7 @@ import time
 import widgets/dialog
 import widgets/toasts
 import ../../share/limits { max_open }
-import ../../share/tankers { Offer, Plan, Question }
+import ../../share/tankers { OpenProposal, Plan, ShownProposal }
 import ../../share/words
 import ../../src/answering
 import ../../src/proposal_days { DayOnOffer }
@@ -18,7 +18,7 @@ import ./tanker_words { label_for, name_of }
 pub fn takes_proposals(building: Summary) -> Bool { building.stage is not :paused | :no_forecast }
 
 // This adds a tanker, unless it's given one to move.
-pub view ProposeButton(building: Summary, moved: Offer? = none, ...button) {
+pub view ProposeButton(building: Summary, moved: OpenProposal? = none, ...button) {
   var is_open = false
   live label = match (moved, building.schedule.tankers.is_empty()) {
     (some(_), _) => "Change the day"
@@ -30,7 +30,7 @@ pub view ProposeButton(building: Summary, moved: Offer? = none, ...button) {
   if takes_proposals(building) {
     <button
       aria-label={
-        if moved is some(offer) { label_for(@purpose, building, offer) } else { @purpose }
+        if moved is some(proposal) { label_for(@purpose, building, proposal) } else { @purpose }
       }
       on.click={@is_open = true}
       ...
@@ -43,7 +43,7 @@ pub view ProposeButton(building: Summary, moved: Offer? = none, ...button) {
   }
 }
 
-view ProposeDialog(building: Summary, moved: Offer?, on.close) {
+view ProposeDialog(building: Summary, moved: OpenProposal?, on.close) {
   live decision = calls.deciding_on(Plan.of(building.id, building.details.load, building.schedule))
   live days = Server.proposals.days_on_offer(building.id, moved?.id)
   live planned = Server.runs.planned()
@@ -77,8 +77,8 @@ view ProposeDialog(building: Summary, moved: Offer?, on.close) {
           <p class="alert warning">{why_no_days(building, moved)}</p>
         }
       }
-      if moved is some(offer) {
-        <p class="alert">{what_it_replaces(building, offer)}</p>
+      if moved is some(proposal) {
+        <p class="alert">{what_it_replaces(building, proposal)}</p>
       }
       <footer>
         <button type="button" on.click={on.close()}>"Cancel"</button>
@@ -97,7 +97,7 @@ view DayOption(option: DayOnOffer, moved_id: Text?, today: time.Date, planned: L
     <small class="hours">{option.best_hours else "any time"}</small>
     if planned is some(buildings) {
       others =
-        buildings.sum(it => it.schedule.stops_on(@day).count(stop => stop.offer.id != moved_id))
+        buildings.sum(it => it.schedule.stops_on(@day).count(stop => stop.proposal.id != moved_id))
       <small class="others">
         if others == 0 { "no others" } else { {others.with_noun("other tanker", "other tankers")} }
       </small>
@@ -105,7 +105,7 @@ view DayOption(option: DayOnOffer, moved_id: Text?, today: time.Date, planned: L
   </label>
 }
 
-fn why_no_days(building: Summary, moved: Offer?) -> Text {
+fn why_no_days(building: Summary, moved: OpenProposal?) -> Text {
   if building.stage is :paused { return "This building's deliveries are paused." }
   if window_of(building) is none {
     return "With no forecast, only a dry tank gets a tanker, and just one."
@@ -118,9 +118,9 @@ fn why_no_days(building: Summary, moved: Offer?) -> Text {
   }
 }
 
-fn what_it_replaces(building: Summary, offer: Offer) -> Text {
-  day = name_of(building, offer)
-  match offer.answer {
+fn what_it_replaces(building: Summary, proposal: OpenProposal) -> Text {
+  day = name_of(building, proposal)
+  match proposal.answer {
     :awaited => "This replaces {day}, which hasn't been answered."
     :confirmed => "This replaces {day}, which is confirmed. The new day will need confirming."
     :declined(reason) if reason.is_blank() => "{day} was declined."
@@ -128,40 +128,40 @@ fn what_it_replaces(building: Summary, offer: Offer) -> Text {
   }
 }
 
-pub fn question_about(building: Summary, offer: Offer) -> Question {
-  Question { building_id: building.id, load: building.details.load, offer }
+pub fn shown_proposal(building: Summary, proposal: OpenProposal) -> ShownProposal {
+  ShownProposal { building_id: building.id, load: building.details.load, proposal }
 }
 
-pub view DeclineButton(building: Summary, offer: Offer, ...button) {
+pub view DeclineButton(building: Summary, proposal: OpenProposal, ...button) {
   var is_open = false
-  live label = if offer.answer is :confirmed { "Call it off" } else { "Not that day" }
+  live label = if proposal.answer is :confirmed { "Call it off" } else { "Not that day" }
 
   <button
     class="ghost"
-    aria-label={label_for(@label, building, offer)}
+    aria-label={label_for(@label, building, proposal)}
     on.click={@is_open = true}
     ...
   >
     {@label}
   </button>
   if @is_open {
-    <DeclineDialog building={building} offer={offer} on.close={@is_open = false}/>
+    <DeclineDialog building={building} proposal={proposal} on.close={@is_open = false}/>
   }
 }
 
-view DeclineDialog(building: Summary, offer: Offer, on.close) {
-  live decision = calls.deciding_on(question_about(building, offer))
+view DeclineDialog(building: Summary, proposal: OpenProposal, on.close) {
+  live decision = calls.deciding_on(shown_proposal(building, proposal))
 
   <dialog.Dialog aria-label="Decline the tanker" on.close={on.close()}>
     <form
-      key={offer.id}
+      key={proposal.id}
       on.submit={
         await Server.answering.decline(@decision.seen, form)
         on.close()
       }
     >
       <hgroup>
-        <h2>"Decline the tanker for {name_of(building, offer)}?"</h2>
+        <h2>"Decline the tanker for {name_of(building, proposal)}?"</h2>
         <p>{building.details.name}</p>
       </hgroup>
       <Field

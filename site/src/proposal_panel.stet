@@ -11,7 +11,7 @@ import ../../src/batches
 import ../../src/proposals
 import ../../src/summary { Summary }
 import ./confirmation { BatchConfirmation, Confirmation }
-import ./proposal_dialogs { DeclineButton, ProposeButton, question_about, takes_proposals }
+import ./proposal_dialogs { DeclineButton, ProposeButton, shown_proposal, takes_proposals }
 import ./tanker_words { label_for, name_of, runs_out, turn_of }
 
 pub view ProposalPanel(building: Summary) {
@@ -22,7 +22,7 @@ pub view ProposalPanel(building: Summary) {
       if @tankers.is_empty() { <span class="lorry"><Icon name={icons.truck}/></span> }
       <div class="words" role="status">
         if @tankers.is_empty() {
-          <NoOfferText building={building}/>
+          <NoTankerText building={building}/>
         } else {
           <Overview building={building}/>
         }
@@ -34,14 +34,16 @@ pub view ProposalPanel(building: Summary) {
         }
       </div>
     </div>
-    for tanker in @tankers key tanker.offer.id { <TankerRow building={building} tanker={tanker}/> }
+    for tanker in @tankers key tanker.proposal.id {
+      <TankerRow building={building} tanker={tanker}/>
+    }
   </div>
 }
 
 view Overview(building: Summary) {
   live tankers = building.schedule.tankers
-  live confirmed = @tankers.count(it => it.offer.answer is :confirmed)
-  live awaited = @tankers.count(it => it.offer.answer is :awaited)
+  live confirmed = @tankers.count(it => it.proposal.answer is :confirmed)
+  live awaited = @tankers.count(it => it.proposal.answer is :awaited)
 
   if @tankers.size > 1 {
     <strong>
@@ -56,9 +58,9 @@ view Overview(building: Summary) {
 
 // The view stays while it has no button, so that it notices every change to the batch.
 view ConfirmAllButton(building: Summary) {
-  live unanswered = building.schedule.tankers.filter(it => it.offer.answer is :awaited)
-  live offers = @unanswered.filter(it => it.trouble is none).map(it => it.offer)
-  live decision = calls.deciding_on(Batch { building_id: building.id, offers: @offers })
+  live unanswered = building.schedule.tankers.filter(it => it.proposal.answer is :awaited)
+  live proposals = @unanswered.filter(it => it.trouble is none).map(it => it.proposal)
+  live decision = calls.deciding_on(Batch { building_id: building.id, proposals: @proposals })
 
   if BatchConfirmation.of(@decision.seen, @unanswered.size) is some(shown) {
     <button
@@ -74,9 +76,9 @@ view ConfirmAllButton(building: Summary) {
 }
 
 view TankerRow(building: Summary, tanker: Tanker) {
-  live offer = tanker.offer
-  live decision = calls.deciding_on(question_about(building, @offer))
-  live is_current = tanker.trouble != :passed and @offer.answer is :awaited | :confirmed
+  live proposal = tanker.proposal
+  live decision = calls.deciding_on(shown_proposal(building, @proposal))
+  live is_current = tanker.trouble != :passed and @proposal.answer is :awaited | :confirmed
   live is_listed = building.schedule.tankers.size > 1
 
   action withdraw() {
@@ -84,7 +86,7 @@ view TankerRow(building: Summary, tanker: Tanker) {
 
     others = if @is_listed { "keeps its other tankers" } else { "will have none on the way" }
     if await dialog.confirm(
-      "Withdraw the tanker for {name_of(building, @offer)}?",
+      "Withdraw the tanker for {name_of(building, @proposal)}?",
       detail: "{building.details.name} {others}.",
       accept: "Withdraw it",
       is_destructive: true,
@@ -95,36 +97,36 @@ view TankerRow(building: Summary, tanker: Tanker) {
 
   <div
     class="proposal open"
-    class.awaited={@is_current and @offer.answer == :awaited}
-    class.confirmed={tanker.trouble is none and @offer.answer == :confirmed}
+    class.awaited={@is_current and @proposal.answer == :awaited}
+    class.confirmed={tanker.trouble is none and @proposal.answer == :confirmed}
   >
     <span class="lorry"><Icon name={icons.truck}/></span>
-    <div class="words" role="status"><OfferText building={building} tanker={tanker}/></div>
+    <div class="words" role="status"><TankerText building={building} tanker={tanker}/></div>
     <div class="row buttons">
       if building.allowed.has(:look_after) and @is_current {
         if Confirmation.of(@decision.seen, building.today) is some(shown) {
           <button
             class="primary"
             class.small={@is_listed}
-            aria-label="{shown.label}{turn_of(building, @offer)}"
+            aria-label="{shown.label}{turn_of(building, @proposal)}"
             on.click={await Server.answering.confirm(shown.to_send())}
           >
             {shown.label}
           </button>
         }
-        <DeclineButton building={building} offer={@offer} class.small={@is_listed}/>
+        <DeclineButton building={building} proposal={@proposal} class.small={@is_listed}/>
       }
       if building.allowed.has(:dispatch) {
         <ProposeButton
           building={building}
-          moved={@offer}
+          moved={@proposal}
           class.primary={not @is_current}
           class.small={@is_listed}
         />
         <button
           class="ghost"
           class.small={@is_listed}
-          aria-label={label_for("Withdraw", building, @offer)}
+          aria-label={label_for("Withdraw", building, @proposal)}
           on.click={withdraw()}
         >
           "Withdraw"
@@ -135,13 +137,13 @@ view TankerRow(building: Summary, tanker: Tanker) {
 }
 
 // In a list, each begins with its day, so that the days can be read straight down.
-view OfferText(building: Summary, tanker: Tanker) {
-  live offer = tanker.offer
-  live day = name_of(building, @offer)
+view TankerText(building: Summary, tanker: Tanker) {
+  live proposal = tanker.proposal
+  live day = name_of(building, @proposal)
   live is_alone = building.schedule.tankers.size == 1
 
   <strong>
-    match (@offer.answer, @is_alone) {
+    match (@proposal.answer, @is_alone) {
       (:awaited, true) => "A tanker is proposed for {@day}"
       (:confirmed, true) => "A tanker is confirmed for {@day}"
       (:declined(_), true) => "The tanker for {@day} was declined"
@@ -151,14 +153,14 @@ view OfferText(building: Summary, tanker: Tanker) {
     }
   </strong>
   <p>
-    if @offer.answer is :declined(reason) {
+    if @proposal.answer is :declined(reason) {
       if not reason.is_blank() { "“{reason}” " }
       if not building.allowed.has(:dispatch) { "The dispatcher will propose another day." }
     } else {
-      {words.litres(@offer.terms.litres)}
-      if @is_alone { ", {words.from_today(@offer.terms.day, building.today)}" }
+      {words.litres(@proposal.terms.litres)}
+      if @is_alone { ", {words.from_today(@proposal.terms.day, building.today)}" }
       if tanker.best_hours(building.today) is some(hours) { ", best {hours}." } else { "." }
-      if @is_alone and @offer.answer is :awaited and not building.allowed.has(:look_after) {
+      if @is_alone and @proposal.answer is :awaited and not building.allowed.has(:look_after) {
         " {building.caretaker} hasn't answered."
       }
     }
@@ -191,7 +193,7 @@ fn limit_missed(tanker: Tanker, today: time.Date) -> Text {
   }
 }
 
-view NoOfferText(building: Summary) {
+view NoTankerText(building: Summary) {
   <strong>"No tanker is planned"</strong>
   <p>
     {advice(

@@ -15,7 +15,7 @@ view RunSheet() at "/runs" in Shell {
   live planned = await Server.runs.planned()
 
   // A day that has passed stays here until its tankers are recorded, moved or withdrawn.
-  live days = Set.of(@planned.flat_map(it => it.schedule.stops()).map(it => it.offer.terms.day))
+  live days = Set.of(@planned.flat_map(it => it.schedule.stops()).map(it => it.proposal.terms.day))
     .keys()
     .sorted()
 
@@ -42,19 +42,19 @@ view RunSheet() at "/runs" in Shell {
 }
 
 view RunCard(day: time.Date, today: time.Date, buildings: List<Summary>) {
-  live offers = buildings.flat_map(it => it.schedule.stops_on(day)).map(it => it.offer)
-  live total = @offers.sum(it => Int(it.terms.litres))
-  live confirmed = @offers.filter(it => it.answer is :confirmed).sum(it => Int(it.terms.litres))
+  live proposals = buildings.flat_map(it => it.schedule.stops_on(day)).map(it => it.proposal)
+  live total = @proposals.sum(it => Int(it.terms.litres))
+  live confirmed = @proposals.filter(it => it.answer is :confirmed).sum(it => Int(it.terms.litres))
 
   <section class="card run">
     <header>
       <h2>{words.day(day, today)}</h2>
       <p class="run-total">
-        "{@offers.size.with_noun("tanker", "tankers")} · {words.number(@confirmed)} of {words.litres(@total)} confirmed"
+        "{@proposals.size.with_noun("tanker", "tankers")} · {words.number(@confirmed)} of {words.litres(@total)} confirmed"
       </p>
     </header>
     for building in buildings {
-      for tanker in building.schedule.stops_on(day) key tanker.offer.id {
+      for tanker in building.schedule.stops_on(day) key tanker.proposal.id {
         <StopRow building={building} tanker={tanker}/>
       }
     }
@@ -64,15 +64,15 @@ view RunCard(day: time.Date, today: time.Date, buildings: List<Summary>) {
 view StopRow(building: Summary, tanker: Tanker) {
   <div class="stop">
     <div class="amount">
-      <strong>{words.litres(tanker.offer.terms.litres)}</strong>
+      <strong>{words.litres(tanker.proposal.terms.litres)}</strong>
       if tanker.best_hours(building.today) is some(hours) { <small>{hours}</small> }
     </div>
     <div class="place">
       <div class="row">
         <a class="name" href="/buildings/{building.id}">
-          "{building.details.name}{turn_of(building, tanker.offer)}"
+          "{building.details.name}{turn_of(building, tanker.proposal)}"
         </a>
-        if tanker.offer.answer is :confirmed {
+        if tanker.proposal.answer is :confirmed {
           <span class="badge success">"Confirmed"</span>
         } else {
           <span class="badge tanker">"Not confirmed"</span>
@@ -81,6 +81,8 @@ view StopRow(building: Summary, tanker: Tanker) {
       <ul class="facts"><Contact building={building}/></ul>
       <TroubleNote tanker={tanker} today={building.today}/>
     </div>
-    <div class="screen-only"><RecordDeliveryButton building={building} stop={tanker.offer}/></div>
+    <div class="screen-only">
+      <RecordDeliveryButton building={building} stop={tanker.proposal}/>
+    </div>
   </div>
 }

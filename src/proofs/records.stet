@@ -50,8 +50,14 @@ pub proof fn same_entries(
   same_members_sorted(a, b, (x, y) => x.0 < y.0)
 }
 
-pub proof fn same_offers(db: State, other: State, id: Str, a: [Offer], b: [Offer]) {
-  require db.agrees_on(other, id), db.are_open_offers(id, a), other.are_open_offers(id, b)
+pub proof fn same_proposals(
+  db: State,
+  other: State,
+  id: Str,
+  a: [OpenProposal],
+  b: [OpenProposal],
+) {
+  require db.agrees_on(other, id), db.are_open_proposals(id, a), other.are_open_proposals(id, b)
   claim identical(a, b)
 
   same_members_sorted(a, b, (x, y) => x.id < y.id)
