@@ -3,6 +3,7 @@ import calls { Seen }
 import time
 import server/backend { Staff, Tx, User }
 import ../share/chennai
+import ../share/form_id { FormId }
 import ../share/limits { Volume }
 import ../share/tankers { PickedProposal }
 import ../share/words
@@ -23,7 +24,7 @@ export mutation record(
   when: When?,
   was_dry: Bool = false,
   tanker: PickedProposal? = none,
-  _form_id: Int = 0,  // See FormId, in the page's layout.stet.
+  _form_id: FormId = 0,
 ) {
   claim if succeeds {
     db.saved_delivery(id, logbook.moment_meant(when, tx.now)) is some(saved)
@@ -84,7 +85,7 @@ export mutation remove(
   edit db: State,
   edit tx: Tx,
   seen: Seen<Line>,
-  _form_id: Int = 0,
+  _form_id: FormId = 0,
 ) {
   Line { building_id, at, .. } = seen.value
   permit = access.permit(db, User.of_staff(staff), building_id, :dispatch)

@@ -3,6 +3,7 @@ import calls { Seen }
 import time
 import server/backend { Now, Staff, Tx, User }
 import ../share/chennai
+import ../share/form_id { FormId }
 import ../share/tankers { Plan, ShownProposal, Terms }
 import ../share/words
 import ./access { Permit }
@@ -35,7 +36,7 @@ export mutation propose(
   seen: Seen<Plan>,
   moved_id: Text?,
   day: time.Date,
-  _form_id: Int = 0,  // See FormId, in the page's layout.stet.
+  _form_id: FormId = 0,
 ) {
   // What's proposed is the day that was picked and the load that was shown, with no answer yet.
   // No other tanker changes.

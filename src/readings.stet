@@ -2,9 +2,9 @@
 import calls { Seen }
 import server/backend { Tx, User }
 import ../share/chennai
+import ../share/form_id { FormId }
 import ../share/words
 import ./access
-import ./logbook
 import ./logbook { Line, When }
 import ./state { Entry, State }
 import ./usage { Litres }
@@ -19,7 +19,7 @@ export mutation add(
   id: Text,
   litres: Litres,
   when: When?,
-  _form_id: Int = 0,  // See FormId, in the page's layout.stet.
+  _form_id: FormId = 0,
 ) {
   claim if succeeds {
     db.saved_reading(id, logbook.moment_meant(when, tx.now))?.litres == litres
@@ -45,7 +45,7 @@ export mutation add(
   db.add_reading(permit, at, Entry { litres, author_id: user.id })
 }
 
-export mutation remove(user: User, edit db: State, seen: Seen<Line>, _form_id: Int = 0) {
+export mutation remove(user: User, edit db: State, seen: Seen<Line>, _form_id: FormId = 0) {
   Line { building_id, at, .. } = seen.value
   permit = access.permit(db, user, building_id, :look_after)
   entry = db.reading(permit, at) else return

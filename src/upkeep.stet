@@ -3,6 +3,7 @@ import calls { Seen }
 import server/backend { Staff, Tx, User }
 import server/private_rows { Private }
 import ../share/chennai
+import ../share/form_id { FormId }
 import ../share/words
 import ./access
 import ./roles
@@ -17,7 +18,7 @@ export mutation hand_over(
   edit tx: Tx,
   seen: Seen<Tenure>,
   successor_id: Text,
-  _form_id: Int = 0,  // See FormId, in the page's layout.stet.
+  _form_id: FormId = 0,
 ) {
   permit = access.permit(db, User.of_staff(staff), seen.value.building_id, :dispatch)
   seen.check_unchanged(Tenure { building_id: permit.id, caretaker_id: permit.caretaker_id })

@@ -2,7 +2,8 @@
 import editing { Draft }
 import router
 import ../../src/buildings { Details }
-import ./layout { Field, Shell }
+import ./form_fields { Field }
+import ./layout { Shell }
 
 view NewBuilding() at "/new-building" in Shell {
   var draft = Draft<Details>.blank()

@@ -10,7 +10,7 @@ import ../../share/words
 import ../../src/deliveries
 import ../../src/readings
 import ../../src/summary { Summary }
-import ./layout { Field, FormId }
+import ./form_fields { Field, FormIdField }
 import ./tanker_words { label_for, name_of }
 
 pub view AddReadingButton(building: Summary) {
@@ -47,7 +47,7 @@ view ReadingDialog(building: Summary, on.close) {
         on.close()
       }
     >
-      <FormId/>
+      <FormIdField/>
       <hgroup><h2>"How much water is left?"</h2><p>{building.details.name}</p></hgroup>
       <Field
         label="Litres in the tank"
@@ -118,7 +118,7 @@ view DeliveryDialog(building: Summary, stop: OpenProposal?, on.close) {
         on.close()
       }
     >
-      <FormId/>
+      <FormIdField/>
       <hgroup><h2>"Record a delivery"</h2><p>{building.details.name}</p></hgroup>
       <TankerField building={building} chosen={edit @chosen}/>
       <Field

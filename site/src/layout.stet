@@ -1,4 +1,4 @@
-// What the screens share.
+// The frames that go around the screens.
 import avatar { Avatar }
 import icons { Icon }
 import router
@@ -69,22 +69,4 @@ view AccountMenu(name: Str) {
     <menus.MenuLink href="/account">"Your account"</menus.MenuLink>
     <menus.MenuItem on.click={Server.sign_out("/")}>"Sign out"</menus.MenuItem>
   </menus.Menu>
-}
-
-// An input and its label. If what's typed is refused, Stet puts the reason after the label, inside
-// the div.
-pub view Field(label: Str, hint: Str = "", ...input) {
-  <div class="field">
-    <label>{label} <input .../></label>
-    if not hint.is_empty() { <small class="muted">{hint}</small> }
-  </div>
-}
-
-// After a lost reply, Stet takes a call with the same arguments for another try, even if the form
-// has been closed and opened since. This gives each opening an argument of its own, so put it in
-// any dialog whose call can rightly be made twice. The mutation takes an unused `_form_id`.
-pub view FormId() {
-  var id = Random.below(1 << 50)
-
-  <input type="hidden" name="form_id" value={@id}/>
 }

@@ -11,7 +11,7 @@ import ../../src/proposal_days { DayOnOffer }
 import ../../src/proposals
 import ../../src/runs
 import ../../src/summary { Summary }
-import ./layout { Field, FormId }
+import ./form_fields { Field, FormIdField }
 import ./tank { window_of }
 import ./tanker_words { label_for, name_of }
 
@@ -57,7 +57,7 @@ view ProposeDialog(building: Summary, moved: OpenProposal?, on.close) {
         on.close()
       }
     >
-      <FormId/>
+      <FormIdField/>
       <hgroup>
         <h2>"Which day should the tanker come?"</h2>
         <p>"{words.litres(building.details.load)} for {building.details.name}"</p>

@@ -9,7 +9,6 @@
 .words { flex: 1 1 12rem; overflow-wrap: anywhere }
 p { margin: 0.125rem 0 0; font-size: 0.875rem }
 .buttons:empty { display: none }
-.trouble { display: flex; gap: 0.375rem; align-items: center; color: var(--destructive); font-weight: 600 }
 
 .tankers { display: grid; gap: 0.5rem }
 .overview { padding: 0; background: none }
@@ -18,6 +17,6 @@ p { margin: 0.125rem 0 0; font-size: 0.875rem }
 .several { gap: 0.25rem }
 .several .overview { margin-bottom: 0.25rem }
 .several .open { gap: 0.375rem 0.25rem; padding: 0.5rem 0.375rem 0.5rem 0.75rem; border-radius: var(--radius); font-size: 0.875rem }
-.several .open p { margin: 0; font-size: 0.8125rem }
+.several .open p, .several .open :global(.trouble) { margin: 0; font-size: 0.8125rem }
 .several .open .lorry { display: none }
 .several .open .buttons { gap: 0.25rem }

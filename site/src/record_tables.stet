@@ -12,6 +12,7 @@ import ../../src/logbook { Line }
 import ../../src/readings
 import ../../src/summary { Summary }
 import ../../src/workings { Sum }
+import ./form_fields { new_form_id }
 
 table Tab | label: Str {
   records | "Readings and deliveries"
@@ -86,8 +87,7 @@ view LineCell(building: Summary, line: Line, field: Str) {
 }
 
 view RemoveButton(line: Line, today: time.Date) {
-  // As with FormId, this tells its call from the one that removed an earlier entry just like it.
-  var id = Random.below(1 << 50)
+  var form_id = new_form_id()
   live decision = calls.deciding_on(line)
   live label = "Remove the {line.kind.name} of {words.moment(line.at, today)}"
 
@@ -105,8 +105,8 @@ view RemoveButton(line: Line, today: time.Date) {
     }
 
     match line.kind {
-      :reading => await Server.readings.remove(@decision.seen, @id)
-      :delivery => await Server.deliveries.remove(@decision.seen, @id)
+      :reading => await Server.readings.remove(@decision.seen, @form_id)
+      :delivery => await Server.deliveries.remove(@decision.seen, @form_id)
     }
   }
 

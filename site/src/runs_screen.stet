@@ -8,8 +8,8 @@ import ../../src/summary { Summary }
 import ./contact { Contact }
 import ./entry_forms { RecordDeliveryButton }
 import ./layout { Shell }
-import ./proposal_panel { TroubleNote }
 import ./tanker_words { turn_of }
+import ./trouble_note { TroubleNote }
 
 view RunSheet() at "/runs" in Shell {
   live planned = await Server.runs.planned()

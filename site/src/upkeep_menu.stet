@@ -9,7 +9,7 @@ import widgets/menus
 import ../../src/people
 import ../../src/summary { Summary }
 import ../../src/upkeep { Tenure }
-import ./layout { FormId }
+import ./form_fields { FormIdField }
 
 pub view UpkeepMenu(building: Summary) {
   var is_handing_over = false
@@ -58,7 +58,7 @@ view HandOverDialog(building: Summary, on.close) {
         on.close()
       }
     >
-      <FormId/>
+      <FormIdField/>
       <hgroup>
         <h2>"Who looks after {building.details.name} now?"</h2>
         <p>"{building.caretaker} will no longer see it. Its records stay with it."</p>
