@@ -12,6 +12,7 @@ import ../../src/readings
 import ../../src/summary { Summary }
 import ./form_fields { Field, FormIdField }
 import ./tanker_words { label_for, name_of }
+import ./when_fields { WhenFields }
 
 pub view AddReadingButton(building: Summary) {
   var is_open = false
@@ -70,8 +71,8 @@ view ReadingDialog(building: Summary, on.close) {
       </div>
       <WhenFields
         question="I read it earlier, not just now"
+        suggested_day={building.today}
         today={building.today}
-        likely_day={building.today}
       />
       <footer>
         <button type="button" on.click={on.close()}>"Cancel"</button>
@@ -106,7 +107,7 @@ fn due_tanker(building: Summary) -> OpenProposal? {
 view DeliveryDialog(building: Summary, stop: OpenProposal?, on.close) {
   // This keeps the day that was shown, so that the server can refuse if the tanker has since moved.
   var chosen = if stop is none { due_tanker(building) } else { stop }
-  live likely_day = min(@chosen?.terms.day else building.today, building.today)
+  live suggested_day = min(@chosen?.terms.day else building.today, building.today)
 
   <dialog.Dialog aria-label="Record a delivery" on.close={on.close()}>
     // allow(unchecked-edit): It adds a delivery, and only suggests its load and its day.
@@ -138,15 +139,15 @@ view DeliveryDialog(building: Summary, stop: OpenProposal?, on.close) {
           "The tank was read on {words.moment(reading.at, building.today)}. If the tanker came before that, enter its time below."
         </p>
       }
-      if @likely_day < building.today {
+      if @suggested_day < building.today {
         <p class="alert">
-          "This tanker was planned for {words.day(@likely_day, building.today)}. Check the date below, or untick “It finished unloading earlier” if it has only just come."
+          "This tanker was planned for {words.day(@suggested_day, building.today)}. Check the date below, or untick “It finished unloading earlier” if it has only just come."
         </p>
       }
       <WhenFields
         question="It finished unloading earlier, not just now"
+        suggested_day={@suggested_day}
         today={building.today}
-        likely_day={@likely_day}
       />
       <footer>
         <button type="button" on.click={on.close()}>"Cancel"</button>
@@ -203,31 +204,4 @@ table answer_name(answer: Answer) -> Str {
   :awaited     => "not confirmed"
   :confirmed   => "confirmed"
   :declined(_) => "declined"
-}
-
-// While the date and time aren't drawn, the server is sent none and uses its own clock.
-view WhenFields(question: Str, today: time.Date, likely_day: time.Date) {
-  var ticked: Bool? = none
-  var held_day: time.Date? = none
-  live was_earlier = @ticked else (likely_day < today)
-  live suggested_day = @held_day else likely_day
-
-  // Once either field is typed in, no later suggestion may change them or hide them.
-  fn hold() { (@ticked, @held_day) = (true, @suggested_day) }
-
-  <label>
-    <input
-      type="checkbox"
-      checked={@was_earlier}
-      on.change={(@ticked, @held_day) = (checked, none)}
-    />
-    {question}
-  </label>
-  if @was_earlier {
-    // A field that's only partly filled in sends no input event.
-    <div class="pair" on.input={hold()} on.keydown={if event.key.to_int() is not none { hold() }}>
-      <Field label="Date" name="when.day" type="date" value={@suggested_day} required/>
-      <Field label="Time" name="when.clock" type="time" required/>
-    </div>
-  }
 }
