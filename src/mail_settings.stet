@@ -13,8 +13,12 @@ import server/mail
 
 pub type Mailer { pub readonly relay: mail.Relay, pub readonly sender: smtp.Address }
 
-// Fails if a setting is missing or wrong, with a message that names it.
-pub fn mailer() -> Mailer {
+// Returns the mailer and the site's address. Start a link with that, as in
+// "{site_url}/buildings/{id}", which escapes the values. Fails if a setting is missing or wrong,
+// with a message that names it.
+pub fn read() -> (Mailer, Href) { (mailer(), site_url()) }
+
+fn mailer() -> Mailer {
   relay = relay_from_settings()
   sender = Env.get("MAIL_FROM") else if prints_mail() { "app@example.com" } else { "" }
   address = smtp.Address.parse(sender)
@@ -23,8 +27,7 @@ pub fn mailer() -> Mailer {
   Mailer { relay, sender: address }
 }
 
-// Start a link with this, as in "{site_url}/buildings/{id}", which escapes the values.
-pub fn site_url() -> Href {
+fn site_url() -> Href {
   url = settings.url("SITE_URL") catch invalid { fail error.other("mail: {invalid}") }
   if url is some(public_url) { return "{public_url}" }
   if not prints_mail() {

@@ -57,60 +57,50 @@ pub fn call_off(edit tx: Tx, permit: Permit, proposal: Proposal) {
   }
 }
 
-// A relay's refusal can sound final when it's only a full mailbox.
-const until_sent = jobs.Options { give_up: :not_ever }
+// These two send mail until the server stops.
+pub fn send_proposals() { send_queue(Notices {}, proposal_wording) }
+pub fn send_call_offs() { send_queue(CallOffs {}, call_off_wording) }
 
-// These two send mail until the server stops. account_mail.stet logs what's wrong with the
-// settings.
-pub fn send_proposals() {
-  (mailer, site_url) = (mail_settings.mailer(), mail_settings.site_url()) catch _ { return }
-  Notices {}.run_calls(
-    database,
-    :one_peer,
-    job => send_proposal(mailer, site_url, job.value),
-    until_sent,
-  )
-}
+// The text is followed by a link to the building.
+data Wording { subject: Text, text: Text }
 
-pub fn send_call_offs() {
-  (mailer, site_url) = (mail_settings.mailer(), mail_settings.site_url()) catch _ { return }
-  CallOffs {}.run_calls(
-    database,
-    :one_peer,
-    job => send_call_off(mailer, site_url, job.value),
-    until_sent,
-  )
-}
-
-fn send_proposal(mailer: Mailer, site_url: Href, notice: Notice) {
-  today = chennai.day(Clock.now())
-  if notice.day < today { return }
+// There's nothing to ask once the day has passed.
+fn proposal_wording(notice: Notice, today: time.Date) -> Wording? {
+  if notice.day < today { return none }
   day = words.plain(words.day(notice.day, today))
-  send(
-    mailer,
-    site_url,
-    notice.building_id,
+  Wording {
     subject: "Can you take a tanker on {day}?",
     text: "We'd like to bring {words.litres(notice.litres)} to {notice.building_name} on {day}.\n\nPlease confirm or decline it here:",
-  )
+  }
 }
 
 // The day may have other tankers, or get one before this arrives, so it doesn't say that none is
 // coming.
-fn send_call_off(mailer: Mailer, site_url: Href, notice: Notice) {
-  day = words.plain(words.day(notice.day, chennai.day(Clock.now())))
-  send(
-    mailer,
-    site_url,
-    notice.building_id,
+fn call_off_wording(notice: Notice, today: time.Date) -> Wording? {
+  day = words.plain(words.day(notice.day, today))
+  Wording {
     subject: "One tanker on {day} is off",
     text: "One tanker that was confirmed for {notice.building_name} on {day} is off.\n\nThis doesn't affect any other, even for the same day. You'll find all that are planned here:",
-  )
+  }
 }
 
-// Ends the text with a link to the building. If this fails, it's called again later. By then the
-// building may have another caretaker.
-fn send(mailer: Mailer, site_url: Href, building_id: Str, subject: Str, text: Str) {
+// A relay's refusal can sound final when it's only a full mailbox.
+const until_sent = jobs.Options { give_up: :not_ever }
+
+// account_mail.stet logs what's wrong with the settings.
+fn send_queue<Q: jobs.Queue of Notice>(
+  queue: Q,
+  wording_for: concurrent fn(Notice, time.Date) -> Wording?,
+) {
+  (mailer, site_url) = mail_settings.read() catch _ { return }
+  queue.run_calls(database, :one_peer, job => {
+    wording = wording_for(job.value, chennai.day(Clock.now())) else return
+    send(mailer, site_url, job.value.building_id, wording)
+  }, until_sent)
+}
+
+// If this fails, it's called again later. By then the building may have another caretaker.
+fn send(mailer: Mailer, site_url: Href, building_id: Str, wording: Wording) {
   // Nothing that goes wrong here is a reason to stop trying.
   claim never uses jobs.give_up except [jobs.require_sent]
 
@@ -123,8 +113,8 @@ fn send(mailer: Mailer, site_url: Href, building_id: Str, subject: Str, text: St
   message = smtp.Mail {
     sender: smtp.Mailbox { name: "Room for a Tanker", address: mailer.sender },
     to: [smtp.Mailbox { name: "", address }],
-    subject,
-    text: "{text}\n{link}\n",
+    subject: wording.subject,
+    text: "{wording.text}\n{link}\n",
   }
 
   with mail.Transport = mailer.relay { jobs.require_sent(mail.try_send("", message)) }
