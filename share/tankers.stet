@@ -51,6 +51,8 @@ pub data Schedule { tankers: List<Tanker>, next_window: Window? }
 // When the last of the planned water is gone.
 pub fn Schedule.runs_out_at(self) -> Moment? { @next_window?.empty_at }
 
+pub fn Schedule.proposals(self) -> List<OpenProposal> { @tankers.map(it => it.proposal) }
+
 pub fn Schedule.counted(self) -> Int { @tankers.count(it => it.counts) }
 
 pub fn Schedule.warns_about(self, id: Str) -> Bool {
@@ -69,11 +71,12 @@ pub fn Schedule.stops_on(self, day: time.Date) -> List<Tanker> {
 // refused if any of it has changed since.
 pub data Plan { building_id: Text, load: Int, proposals: List<OpenProposal> }
 
-pub fn Plan.of(building_id: Str, load: Int, schedule: Schedule) -> Plan {
-  Plan { building_id, load, proposals: schedule.tankers.map(it => it.proposal) }
+// The proposals may be given in any order.
+pub fn Plan.of(building_id: Str, load: Int, proposals: [OpenProposal]) -> Plan {
+  Plan { building_id, load, proposals: proposals.sorted_by(it => it.id[..]) }
 }
 
-// The same for an answer or a withdrawal, which the building's other tankers make no difference to.
+// All that an answer or a withdrawal depends on. The building's other tankers make no difference.
 pub data ShownProposal { building_id: Text, load: Int, proposal: OpenProposal }
 
 // The tankers that a "Confirm all" button stands for. A new load gives each of them a warning.

@@ -148,7 +148,7 @@ pub fn remove_line(person: TestClient, id: Str, position: Int = 0) {
 
 pub fn seen_plan(reader: TestClient, id: Str) -> Seen<Plan> {
   shown = reader.send(Server.buildings.one(id))
-  Seen.of(Plan.of(id, shown.details.load, shown.schedule))
+  Seen.of(Plan.of(id, shown.details.load, shown.schedule.proposals()))
 }
 
 // Returns the tanker at this position among the building's, as a screen would send it back.

@@ -7,11 +7,11 @@ import ../share/form_id { FormId }
 import ../share/tankers { Plan, ShownProposal, Terms }
 import ../share/words
 import ./access { Permit }
+import ./estimate { Estimate }
 import ./proposal_days { DayOnOffer }
 import ./proposal_mail
 import ./refusal_words { reason_for }
 import ./state { Proposal, State }
-import ./summary
 
 // The days that `propose` would accept now. With no `moved_id`, they're for another tanker.
 export query days_on_offer(
@@ -21,11 +21,14 @@ export query days_on_offer(
   id: Text,
   moved_id: Text?,
 ) -> List<DayOnOffer> {
-  user = User.of_staff(staff)
-  permit = access.permit(db, user, id, :dispatch)
+  permit = access.permit(db, User.of_staff(staff), id, :dispatch)
   if permit.building.is_paused { return [] }
-  tank = summary.of(db, user, permit, now).tank()
-  proposal_days.on_offer(tank, db.open_proposals(permit), moved_id, now)
+  proposal_days.on_offer(
+    Estimate.of(db, permit, now).tank,
+    db.open_proposals(permit),
+    moved_id,
+    now,
+  )
 }
 
 // This adds a tanker, or moves the one with `moved_id`, which then needs a new answer.
@@ -52,10 +55,9 @@ export mutation propose(
     }
   }
 
-  user = User.of_staff(staff)
-  permit = access.permit(db, user, seen.value.building_id, :dispatch)
-  before = summary.of(db, user, permit, tx.now)
-  seen.check_unchanged(Plan.of(before.id, before.details.load, before.schedule))
+  permit = access.permit(db, User.of_staff(staff), seen.value.building_id, :dispatch)
+  open = db.open_proposals(permit)
+  seen.check_unchanged(Plan.of(permit.id, permit.building.details.load, open))
   if permit.building.is_paused { fail calls.invalid("This building's deliveries are paused.") }
 
   id = moved_id else tx.new_id()
@@ -73,9 +75,11 @@ export mutation propose(
   proposal_mail.announce(edit tx, permit, id, terms)
 
   // It's judged in its place among the others, and a refusal undoes all of the above.
-  after = before.tank().schedule(db.open_proposals(permit), tx.now)
-  if proposal_days.refusal(before.schedule, after, id) is some(refusal) {
-    fail calls.invalid(reason_for(refusal, before.today))
+  tank = Estimate.of(db, permit, tx.now).tank
+  before = tank.schedule(open, tx.now)
+  after = tank.schedule(db.open_proposals(permit), tx.now)
+  if proposal_days.refusal(before, after, id) is some(refusal) {
+    fail calls.invalid(reason_for(refusal, chennai.day(tx.now)))
   }
 }
 

@@ -20,6 +20,7 @@ pub fn Tank.of(details: Details, outlook: Outlook, is_dry: Bool) -> Tank {
 
 pub fn Tank.schedule(self, proposals: [OpenProposal], now: Moment) -> Schedule {
   claim is_schedule_for(result, self, proposals, now)
+  claim result.tankers.size == proposals.size
 
   ordered = in_turn(proposals)
   var tank = self, tankers = List<Tanker>()

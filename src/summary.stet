@@ -5,6 +5,7 @@ import ../share/chennai
 import ../share/tankers { OpenProposal, Schedule }
 import ./access { Permit }
 import ./account
+import ./estimate { Estimate }
 import ./forecast { Outlook }
 import ./schedule { Tank, is_schedule_for }
 import ./state { Details, State }
@@ -73,11 +74,10 @@ pub fn of(db: State, user: User, permit: Permit, now: Moment) -> Summary {
   claim if db.saved_building(permit.id) == permit.building { result.is_true_to(db, now) }
 
   details = permit.building.details
-  history = db.recent_history(permit)
-  outlook = forecast.outlook(history, details.tank, details.load)
+  Estimate { history, outlook, tank } = Estimate.of(db, permit, now)
   water = outlook.forecast().map(it => it.start.left_at(now, it.usage.daily))
-  stage = if permit.building.is_paused { Stage.paused } else { stage_of(history, outlook, now) }
-  schedule = tank_of(details, outlook, stage).schedule(db.open_proposals(permit), now)
+  stage = if permit.building.is_paused { Stage.paused } else { stage_of(tank, outlook, now) }
+  schedule = tank.schedule(db.open_proposals(permit), now)
   Summary {
     id: permit.id,
     details,
@@ -94,16 +94,8 @@ pub fn of(db: State, user: User, permit: Permit, now: Moment) -> Summary {
   }
 }
 
-// The tank that its schedule starts from, for trying a tanker on another day.
-pub fn Summary.tank(self) -> Tank { tank_of(@details, @outlook, @stage) }
-
-// Being dry is what makes a tanker urgent. A paused building wants none, so it never counts as dry.
-fn tank_of(details: Details, outlook: Outlook, stage: Stage) -> Tank {
-  Tank.of(details, outlook, is_dry: stage is :dry)
-}
-
-fn stage_of(history: History, outlook: Outlook, now: Moment) -> Stage {
-  if outlook.is_dry(history, now) { return :dry }
+fn stage_of(tank: Tank, outlook: Outlook, now: Moment) -> Stage {
+  if tank.is_dry { return :dry }
   window = outlook.forecast()?.window else return :no_forecast
   if window.empty_at - now <= 48h { return :running_low }
   if now >= window.fits_at { :has_room } else { :no_room }

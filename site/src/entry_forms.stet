@@ -158,7 +158,7 @@ view DeliveryDialog(building: Summary, stop: OpenProposal?, on.close) {
 }
 
 view TankerField(building: Summary, edit chosen: OpenProposal?) {
-  live proposals = building.schedule.tankers.map(it => it.proposal)
+  live proposals = building.schedule.proposals()
 
   if @chosen is not none or not @proposals.is_empty() {
     <div class="field">

@@ -44,7 +44,8 @@ pub view ProposeButton(building: Summary, moved: OpenProposal? = none, ...button
 }
 
 view ProposeDialog(building: Summary, moved: OpenProposal?, on.close) {
-  live decision = calls.deciding_on(Plan.of(building.id, building.details.load, building.schedule))
+  live decision =
+    calls.deciding_on(Plan.of(building.id, building.details.load, building.schedule.proposals()))
   live days = Server.proposals.days_on_offer(building.id, moved?.id)
   live planned = Server.runs.planned()
 
