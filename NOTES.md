@@ -47,7 +47,7 @@ There are none.
 - A new reading is asked for once the last is a week old.
 
 ### Daily use and the window
-- Daily use is all the water used between readings, divided by all the time between them, to the nearest litre. There's no forecast unless that time comes to 12 hours, and the readings show some use.
+- Daily use is all the water used between readings, divided by all the time between them, to the nearest litre.
 - The readings that count are those of the 30 days up to the last one, and the one before them if the next is at most 45 days after it. The deliveries and ticks in a longer gap are left out of the forecast, the sums and the chart too, though the logbook keeps everything. If that leaves one reading, the screens ask for another.
 - If the level rose by more than was delivered, the time between those two readings is left out.
 - The forecast starts from the last reading and adds the deliveries since. Its level never goes below empty or above full.
@@ -90,10 +90,8 @@ There are none.
 - A form that's opened afresh is a new entry, even if it reads the same as one whose reply was lost. The same goes for proposing a day, handing a building over, and removing an entry that was made again.
 
 ### Mail
-- A caretaker is mailed each proposal.
-- They're also mailed that one tanker is off, with its building and its day, when a dispatcher withdraws it or moves it to another day. That's only for an open tanker for today or later whose last answer for that day was yes, even if the same day has been proposed again since. This mail still goes after a later proposal, and after the day has passed.
-- Nothing else about tankers is mailed.
-- Mail is tried until it goes, whatever stopped it and for however long, and one caretaker's refused mail doesn't stop another's. It goes to whoever is the caretaker when it's sent, unless they're disabled or the building is gone.
+- Besides each proposal, a caretaker is mailed that one tanker is off, with its building and its day, when a dispatcher withdraws it or moves it to another day. That's only for an open tanker for today or later whose last answer for that day was yes, even if the same day has been proposed again since. This mail still goes after a later proposal, and after the day has passed.
+- Nothing else about tankers is mailed. Unless it's given up as above, each of those mails is tried until it goes, whatever stopped it and for however long, and one caretaker's refused mail doesn't stop another's. It goes to whoever is the caretaker when it's sent, unless they're disabled or the building is gone.
 
 ### Screens
 - Every date and time is Chennai's, wherever the device is. On every screen, and in refusals and mail, a date outside Chennai's current year has its year. The chart's axis and the numbers in the strip of days go without.

@@ -1,20 +1,11 @@
-import test_tabs { BrowserTab, css, open_tab }
+import test_tabs { css, open_tab }
 import server/scenarios
 import ./helpers {
-  add_building, invited, join_by_form, joined, read_twice, signed_in, with_building,
+  add_building, enter_details, invited, join_by_form, joined, read_twice, signed_in, with_building,
 }
 import ./main { play }
 import ./people
 import ./samples { kaveri }
-
-fn fill_in(tab: BrowserTab, tank: Str, load: Str) {
-  tab.type("Building name", "Kaveri Flats")
-  tab.type("Area", "Velachery")
-  tab.type("Address", "12, 3rd Main Road")
-  tab.type("Phone", "98400 12345")
-  tab.type("Tank size in litres", tank)
-  tab.type("Full load in litres", load)
-}
 
 test "a caretaker joins and adds a building, whose load has to fit its tank"
     with scenarios, test_tabs {
@@ -22,7 +13,7 @@ test "a caretaker joins and adds a building, whose load has to fit its tank"
     tab = open_tab("/")
     join_by_form(tab, "mani")
     tab.click("Add a building")
-    fill_in(tab, tank: "11999", load: "12000")
+    enter_details(tab, tank: "11999", load: "12000")
     tab.click("Add building")
     expect tab.is_visible("A full load has to fit in the empty tank. Choose a smaller load.")
     tab.type("Tank size in litres", "1,20,000")

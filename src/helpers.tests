@@ -208,6 +208,26 @@ pub fn in_words(at: Moment?) -> Text { words.plain(words.moment(at else return "
 
 // ## Screens
 
+// Fills in the form for a building as Kaveri Flats.
+pub fn enter_details(tab: BrowserTab, tank: Str, load: Str) {
+  tab.type("Building name", "Kaveri Flats")
+  tab.type("Area", "Velachery")
+  tab.type("Address", "12, 3rd Main Road")
+  tab.type("Phone", "98400 12345")
+  tab.type("Tank size in litres", tank)
+  tab.type("Full load in litres", load)
+}
+
+// Saves a reading of Kaveri Flats for 8 am on this date.
+pub fn enter_reading(tab: BrowserTab, litres: Str, date: Str) {
+  tab.click("Add a reading for Kaveri Flats")
+  tab.type("Litres in the tank", litres)
+  tab.click("I read it earlier, not just now")
+  tab.type("Date", date)
+  tab.type("Time", "08:00")
+  tab.click("Save reading")
+}
+
 // Returns the cells of a table's row, counting from 1.
 pub fn cells(tab: BrowserTab, row: Int) -> List<Text> {
   tab.texts(css("tbody tr:nth-child({row}) > *"))

@@ -1,22 +1,15 @@
 // What a caretaker's card shows. Each figure here was worked out by hand.
 import calls { Edit }
-import test_tabs { BrowserTab, css }
+import test_tabs { css }
 import server/scenarios { move_clock }
 import ../share/test_dates { march_at }
 import ./buildings
-import ./helpers { deliver, read_tank, read_twice, signed_in, with_building, with_tankers }
+import ./helpers {
+  deliver, enter_reading, read_tank, read_twice, signed_in, with_building, with_tankers,
+}
 import ./logbook
 import ./main { play }
 import ./samples { kaveri }
-
-fn enter_reading(tab: BrowserTab, litres: Str, date: Str) {
-  tab.click("Add a reading for Kaveri Flats")
-  tab.type("Litres in the tank", litres)
-  tab.click("I read it earlier, not just now")
-  tab.type("Date", date)
-  tab.type("Time", "08:00")
-  tab.click("Save reading")
-}
 
 test "the forecast appears with the second reading, and not the first" with scenarios, test_tabs {
   play(() => {
