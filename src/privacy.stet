@@ -166,6 +166,10 @@ pub fn other_buildings_change_no_list(
     )
   }
 
+  prove identical(
+    ours.map(permit => summary.of(db, user, permit, now)),
+    theirs.map(permit => summary.of(other, user, permit, now)),
+  )
   proof_only(identical(lists.0, lists.1))
 }
 
